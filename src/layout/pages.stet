@@ -1,0 +1,43 @@
+// One screen of buttons.
+
+pub type ProductId = distinct Int
+pub type CategoryId = distinct Int
+
+// A page keeps its id for as long as it lasts, and a store never uses one twice.
+pub type PageId = distinct Int
+
+// `more` leads to the next page of the same section.
+pub type Button = product(ProductId) | category(CategoryId) | more
+
+pub type SlotCount = Int where 3 <= it <= 200
+
+// A slot that holds none is a gap.
+pub data Page { id: PageId, slots: List<Button?> }
+
+pub fn Page.blank(id: PageId, slot_count: SlotCount) -> Page {
+  Page { id, slots: List<Button?>.filled(slot_count, none) }
+}
+
+// Leaves just these buttons on the page. Those that are already there keep their slots.
+pub fn Page.show_only(edit self, buttons: [Button]) {
+  require buttons.size <= @slots.size
+
+  for edit slot in @slots {
+    if slot is some(button) and not buttons.has(button) { slot = none }
+  }
+
+  for button in buttons {
+    if not @slots.has(button) { @slots[@gap_for(button)] = button }
+  }
+}
+
+// Shoppers look for "More" at the end of a page.
+fn Page.gap_for(self, button: Button) -> Int {
+  gap = if button is :more {
+    @slots.find_last_where(slot => slot is none)
+  } else {
+    @slots.find_where(slot => slot is none)
+  }
+
+  gap else panic("a page that isn't full has a gap")
+}
