@@ -11,11 +11,11 @@ pub type Button = product(ProductId) | category(CategoryId) | more
 
 pub type SlotCount = Int where 3 <= it <= 200
 
-// A slot that holds none is a gap.
-pub data Page { id: PageId, slots: List<Button?> }
+// A home page has no category, and a slot that holds none is a gap.
+pub data Page { id: PageId, category: CategoryId?, slots: List<Button?> }
 
-pub fn Page.blank(id: PageId, slot_count: SlotCount) -> Page {
-  Page { id, slots: List<Button?>.filled(slot_count, none) }
+pub fn Page.blank(id: PageId, category: CategoryId?, slot_count: SlotCount) -> Page {
+  Page { id, category, slots: List<Button?>.filled(slot_count, none) }
 }
 
 // Leaves just these buttons on the page. Those that are already there keep their slots.

@@ -1,5 +1,6 @@
 // Writes pages as text, for tests. In "1 . c2 > | 3 4 . ." a number is a product, c2 is a category,
 // > is "More", a dot is a gap, and a bar begins the next page.
+import ./menus { Menu, Stocked }
 import ./pages { Button, CategoryId, Page, PageId, ProductId }
 
 pub fn draw(section: [Page]) -> Text {
@@ -15,13 +16,14 @@ fn draw_slot(slot: Button?) -> Text {
   }
 }
 
-// The pages' ids count up from `first_id`.
-pub fn section_of(picture: Str, first_id: Int = 1) -> List<Page> {
+// The home pages' ids count up from 1, category 1's from 11, and so on.
+pub fn section_of(picture: Str, category: CategoryId? = none) -> List<Page> {
+  first_id = 10 * Int(category else 0) + 1
   var section = List<Page>()
   for part in picture.split('|') {
     slots = part.words().map(word => slot_of(word))
     if not slots.is_empty() {
-      section.push(Page { id: PageId(first_id + section.size), slots })
+      section.push(Page { id: PageId(first_id + section.size), category, slots })
     }
   }
 
@@ -32,4 +34,34 @@ fn slot_of(word: Str) -> Button? {
   if word == ">" { return :more }
   if word.strip_prefix("c") is some(id) { return :category(CategoryId(try id.to_int())) }
   :product(ProductId(try word.to_int()))
+}
+
+// Takes the home section, and then those of categories 1, 2 and so on. Pages have four slots.
+pub fn menu_of(pictures: [Str], pinned: [Int] = []) -> Menu {
+  var all = List<Page>()
+  for at, picture in pictures {
+    all.append(section_of(picture, if at == 0 { none } else { CategoryId(at) }))
+  }
+
+  Menu {
+    slot_count: 4,
+    pages: all,
+    pinned: Set.of(pinned.map(id => ProductId(id))),
+    next_page_id: 100,
+  }
+}
+
+pub fn draw_menu(menu: Menu) -> Text {
+  var text = draw(menu.section(none))
+  for id in 1..=9 {
+    section = menu.section(CategoryId(id))
+    if not section.is_empty() { text.add("; c{id}: {draw(section)}") }
+  }
+
+  text
+}
+
+// A product's hundreds are its category, and the rest is its sales.
+pub fn range_of(products: [Int]) -> List<Stocked> {
+  products.map(id => Stocked { id: ProductId(id), category: CategoryId(id / 100), sales: id % 100 })
 }

@@ -1,6 +1,6 @@
 // A section is a run of pages joined by "More" buttons: the home pages, or one category's. This
 // module decides which of its pages each button goes on.
-import ./pages { Button, Page, PageId, SlotCount }
+import ./pages { Button, CategoryId, Page, PageId, SlotCount }
 
 // A button that a section has to show. One that's held can't leave the slot that it's in.
 pub data Entry { button: Button, sales: Int, is_held: Bool }
@@ -14,6 +14,7 @@ const newcomer_depth = -1
 // Returns the section's pages once they show just these entries. It works from the front, and
 // whatever doesn't fit on a page asks for a slot on the next.
 pub fn arrange(
+  category: CategoryId?,
   before: [Page],
   entries: [Entry],
   slot_count: SlotCount,
@@ -31,7 +32,7 @@ pub fn arrange(
       var page = if depth < before.size {
         copy before[depth]
       } else {
-        new_page(edit next_page_id, slot_count)
+        new_page(edit next_page_id, category, slot_count)
       }
 
       var buttons = here.map(candidate => candidate.entry.button)
@@ -58,8 +59,8 @@ fn depths_of(section: [Page]) -> Map<Button, Int> {
   depths
 }
 
-fn new_page(edit next_page_id: PageId, slot_count: SlotCount) -> Page {
-  page = Page.blank(next_page_id, slot_count)
+fn new_page(edit next_page_id: PageId, category: CategoryId?, slot_count: SlotCount) -> Page {
+  page = Page.blank(next_page_id, category, slot_count)
   next_page_id += 1
   page
 }

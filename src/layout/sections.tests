@@ -10,7 +10,7 @@ fn arranged(before: Str, products: [Int], held: [Int] = []) -> Text {
   })
 
   var next_page_id = PageId(100)
-  draw(arrange(section_of(before), entries, 4, edit next_page_id))
+  draw(arrange(none, section_of(before), entries, 4, edit next_page_id))
 }
 
 test "a new section has its best sellers at the front" {
