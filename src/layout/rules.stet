@@ -1,7 +1,7 @@
 // Checks a finished menu. It calls nothing of the code that lays one out, so that one slip can't be
 // in both.
 import ./menus { Menu, Stocked }
-import ./pages { Button, CategoryId, Page }
+import ./pages { Button, CategoryId, Page, PageId, ProductId }
 
 // Rules 1 to 3 of NOTES.md.
 pub fn is_sound(menu: Menu, range: [Stocked]) -> Bool {
@@ -44,4 +44,21 @@ fn has_one_button_for_each(all: [Page], range: [Stocked]) -> Bool {
   }
 
   missing.is_empty()
+}
+
+// Each pinned product that's still in the range is still pinned, on the same page and in the same
+// slot, unless it's the one that was released.
+pub fn keeps_pins(before: Menu, after: Menu, range: [Stocked], released: ProductId?) -> Bool {
+  range.all(product => {
+    if not before.pinned.has(product.id) or released == product.id { return true }
+    after.pinned.has(product.id) and spot_of(after, product.id) == spot_of(before, product.id)
+  })
+}
+
+fn spot_of(menu: Menu, id: ProductId) -> (PageId, Int)? {
+  for page in menu.pages {
+    if page.slots.find(:product(id)) is some(slot) { return (page.id, slot) }
+  }
+
+  none
 }

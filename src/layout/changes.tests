@@ -1,0 +1,63 @@
+import ./pictures { draw_menu, menu_of, range_of }
+
+// The pages' ids are 1; 11 and 12; and 21.
+const shop: List<Str> = ["c1 c2 301 .", "150 140 130 > | 120 110 105 .", "220 210 . ."]
+const products: List<Int> = [105, 110, 120, 130, 140, 150, 210, 220, 301]
+
+fn changed(change: Change, pinned: [Int] = [], range: [Int] = products) -> Text {
+  draw_menu(apply(menu_of(shop, pinned), change, range_of(range)))
+}
+
+fn pin_at(id: ProductId, page_id: PageId, slot: Int) -> Change { :pin(id, Spot { page_id, slot }) }
+
+test "pinning a button where it is moves nothing" {
+  expect changed(:pin(110, none)) == draw_menu(menu_of(shop))
+  expect changed(pin_at(110, 12, 1), pinned: [110]) == draw_menu(menu_of(shop))
+}
+
+test "a favorite is pinned at home, and goes back to its category when it's unpinned" {
+  pinned = apply(menu_of(shop), pin_at(150, 1, 3), range_of(products))
+  expect draw_menu(pinned) == "c1 c2 301 150; c1: 120 140 130 > | . 110 105 .; c2: 220 210 . ."
+  expect draw_menu(apply(pinned, :unpin(150), range_of(products))) == draw_menu(menu_of(shop))
+}
+
+test "a button that's in a pin's way changes places with it, or pushes a slower one back" {
+  expect changed(pin_at(105, 12, 0)).contains("c1: 150 140 130 > | 105 110 120 .")
+  expect changed(pin_at(105, 11, 0)).contains("c1: 105 140 150 > | 120 110 130 .")
+}
+
+test "a pin is refused where it can't go" {
+  expect changed(:pin(999, none)) fails :not_in_range
+  expect changed(pin_at(105, 2, 0)) fails :no_such_slot
+  expect changed(pin_at(105, 1, each(-1, 4))) fails :no_such_slot
+  expect changed(pin_at(105, 21, 2)) fails :wrong_category
+  expect changed(pin_at(105, 11, 3)) fails :slot_is_fixed
+  expect changed(pin_at(105, 11, 0), pinned: [150]) fails :slot_is_fixed
+  expect changed(pin_at(105, 1, 1), pinned: [210]) fails :slot_is_fixed
+}
+
+test "each page keeps a slot that More could have" {
+  expect changed(pin_at(150, 12, 3), pinned: [105, 110, 120]) fails :too_many_pins
+  expect changed(pin_at(150, 1, 3), pinned: [105, 210, 301]) fails :too_many_pins
+}
+
+fn merged_into(merged: Int, survivor: Int, pinned: [Int] = []) -> Text {
+  var range = products.filter(id => id != merged)
+  range.push_unique(survivor)
+  changed(:merge(ProductId(merged), ProductId(survivor)), pinned, range)
+}
+
+test "a survivor that's new to the store takes over the merged product's button" {
+  expect merged_into(140, 101).contains("c1: 150 101 130 > | 120 110 105 .")
+}
+
+test "a survivor from another category goes to its own, unless it inherits a pin" {
+  expect merged_into(105, 201).contains("| 120 110 . .; c2: 220 210 201 .")
+  expect merged_into(105, 201, pinned: [105]).contains("| 120 110 201 .; c2: 220 210 . .")
+}
+
+test "a survivor keeps its own button, unless only the other was pinned" {
+  expect merged_into(140, 105).contains("c1: 150 120 130 > | . 110 105 .")
+  expect merged_into(140, 105, pinned: [105, 140]).contains("c1: 150 120 130 > | . 110 105 .")
+  expect merged_into(140, 105, pinned: [140]).contains("c1: 150 105 130 > | 120 110 . .")
+}
