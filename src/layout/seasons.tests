@@ -1,0 +1,177 @@
+// Takes a store through a long run of random changes, and looks at each menu as a shopper would.
+import random
+import ./changes { Change, Spot }
+import ./menus { Menu, Stocked }
+import ./pages { Button, CategoryId, PageId, ProductId, SlotCount }
+import ./places
+
+data Sighting { page_id: PageId, slot: Int, section: CategoryId?, depth: Int, taps: Int }
+type Tour = Map<Button, Sighting>
+
+// Presses every button, starting at the first home page.
+fn tour(menu: Menu) -> Tour {
+  var seen = Tour()
+  if not menu.pages.is_empty() { visit(menu, none, 0, 1, edit seen) }
+  seen
+}
+
+fn visit(menu: Menu, section: CategoryId?, depth: Int, taps: Int, edit seen: Tour) {
+  page = menu.pages.filter(each => each.category == section)[depth]
+  expect page.slots.size == menu.slot_count
+  expect page.slots.any(slot => slot is some(button) and button != :more)
+
+  for slot, shown in page.slots {
+    button = shown else continue
+    if button is :more {
+      visit(menu, section, depth + 1, taps + 1, edit seen)
+      continue
+    }
+
+    expect not seen.has(button)
+    seen[button] = Sighting { page_id: page.id, slot, section, depth, taps }
+    if button is :category(id) { visit(menu, id, 0, taps + 1, edit seen) }
+  }
+}
+
+type Shop { menu: Menu, range: List<Stocked>, rng: random.Rng, category_count: Int }
+
+fn Shop.any_product(edit self) -> Stocked {
+  Stocked {
+    id: ProductId(@rng.below(40)),
+    category: CategoryId(@rng.below(@category_count)),
+    sales: @rng.below(8),
+  }
+}
+
+// Alters the range, if the change that it picks calls for that.
+fn Shop.next_change(edit self) -> Change {
+  (product, other) = (@any_product(), @any_product())
+  match @rng.below(10) {
+    0 => return :pin(product.id, none)
+    1 | 2 => if @rng.choice(@menu.pages) is some(page) {
+      return :pin(product.id, Spot { page_id: page.id, slot: @rng.below(@menu.slot_count) })
+    }
+    3 => return :unpin(product.id)
+    4 => if product.id != other.id and @sells(product.id) {
+      @range.retain(each => each.id != product.id)
+      if not @sells(other.id) { @range.push(other) }
+      return :merge(product.id, other.id)
+    }
+    5 | 6 => for _ in 0..@rng.below(20) {
+      leaving = @any_product()
+      @range.retain(each => each.id != leaving.id)
+    }
+    // One that's already sold gets new sales and a new category.
+    else => for _ in 0..@rng.below(10) {
+      arriving = @any_product()
+      @range.retain(each => each.id != arriving.id)
+      @range.push(arriving)
+    }
+  }
+
+  :restock
+}
+
+fn Shop.sells(self, id: ProductId) -> Bool { @range.any(product => product.id == id) }
+
+fn Shop.products_behind(self, button: Button, seen: Tour) -> List<Stocked> {
+  @range.filter(product => match button {
+    :category(id) => seen.get(:product(product.id))?.section == id
+    else => button == :product(product.id)
+  })
+}
+
+fn Shop.sales_behind(self, button: Button, seen: Tour) -> Int {
+  @products_behind(button, seen).sum(product => product.sales)
+}
+
+fn Shop.expect_whole_range(self, seen: Tour) {
+  expect seen.count((button, _) => button is :product(_)) == @range.size
+  for product in @range {
+    expect seen.get(:product(product.id)) is some(found)
+      and (found.section is none
+        or found.section == product.category
+        or @menu.pinned.has(product.id))
+  }
+}
+
+// These moves aren't overflows: a pin takes the slot that it's given, and an heir goes to its pin.
+fn is_moved_by_a_pin(old_menu: Menu, change: Change, button: Button, was: Sighting) -> Bool {
+  match change {
+    :pin(id, some(spot)) => button == :product(id)
+      or spot == Spot { page_id: was.page_id, slot: was.slot }
+    :merge(merged, survivor) => button == :product(survivor) and old_menu.pinned.has(merged)
+    else => false
+  }
+}
+
+// Whatever was pushed off a page sells no more than anything unpinned that's on it now.
+fn Shop.expect_slowest_moved(self, old_menu: Menu, change: Change, before: Tour, after: Tour) {
+  for button, was in before {
+    now = after.get(button) else continue
+    if now.section != was.section or now.depth <= was.depth { continue }
+    if is_moved_by_a_pin(old_menu, change, button, was) { continue }
+    for rival, there in after {
+      if there.page_id != was.page_id { continue }
+      expect @products_behind(rival, after).any(product => @menu.pinned.has(product.id))
+        or @sales_behind(rival, after) >= @sales_behind(button, after)
+    }
+  }
+}
+
+fn expect_stability(menu: Menu, change: Change, before: Tour, after: Tour) {
+  for button, was in before {
+    now = after.get(button) else continue
+    if now.page_id == was.page_id and change is :restock | :unpin(_) { expect now.slot == was.slot }
+
+    :product(id) = button else continue
+    if change is :pin(named, some(_)) | :unpin(named) and named == id { continue }
+    if menu.pinned.has(id) {
+      expect now.page_id == was.page_id and now.slot == was.slot and now.taps <= was.taps
+    }
+  }
+}
+
+// An attendant who knew the old menu, and reads the moves, knows the new one.
+fn expect_moves_told(old_menu: Menu, new_menu: Menu, before: Tour, after: Tour) {
+  var known = directions(before)
+  for move in places.moves_between(places.locate(old_menu), places.locate(new_menu)) {
+    _ = known.swap_remove(move.button)
+    if move.now is some(place) { known[move.button] = (place.page_id, place.slot, place.taps) }
+  }
+
+  expect known == directions(after)
+}
+
+fn directions(seen: Tour) -> Map<Button, (PageId, Int, Int)> {
+  Map.of_pairs(seen.map((button, at) => (button, (at.page_id, at.slot, at.taps))))
+}
+
+type FewSlots = SlotCount where it <= 6
+type FewCategories = Int where 1 <= it <= 12
+
+test "every rule holds through the seasons" (
+  seed: u64,
+  slot_count: FewSlots,
+  category_count: FewCategories,
+) {
+  set_time_limit(120s)
+  var shop = Shop { menu: Menu { slot_count }, range: [], rng: random.new(seed), category_count }
+  for _ in 0..100 {
+    change = shop.next_change()
+    old_menu = copy shop.menu
+    shop.menu = changes.apply(old_menu, change, shop.range) catch _ {
+      expect change is :pin(_, _)
+      continue
+    }
+
+    (before, after) = (tour(old_menu), tour(shop.menu))
+    shop.expect_whole_range(after)
+    expect_stability(old_menu, change, before, after)
+    expect_moves_told(old_menu, shop.menu, before, after)
+    shop.expect_slowest_moved(old_menu, change, before, after)
+
+    other_sales = shop.range.map(product => Stocked { ..product, sales: 8 - product.sales })
+    expect changes.apply(shop.menu, :restock, other_sales) == shop.menu
+  }
+}
