@@ -1,27 +1,78 @@
 // Who is calling, and which rows they may reach. A statement takes each table from one of these
 // functions, and the library adds the owner's condition, so a handler can't forget it.
 
+import error
 import json { Json }
 import keys
 import sql { Row }
 import server/auth
-import server/http { Staff }
+import server/db { Tx }
+import server/http { SignedIn, Staff }
+import server/owned
 import server/row_ids { Id }
 import server/tables
+import server/verbs
 
 // ## Callers
 
 // In order of rank, since the library knows a role by its number.
 pub type Role = attendant | checkout | manager | head_office
+pub Role is Json
+pub Role is Row
 
 const admin_id: Str = "admin"
 
+data TokenOwner is Row { id: Int, role: Role }
+
+// The admin's token is a setting. Every other is stored, as its hash.
 pub fn sign_in(request: http.SignInRequest, admin_token: keys.Key) -> auth.SignIn<Text> {
   proof = auth.verify_key("ADMIN_TOKEN", request.bearer(), admin_token) catch e {
     return auth.key_unavailable(e)
   }
 
-  auth.by_proof_lookup(proof, _ => :found(copy admin_id, Int(Role.head_office)))
+  if proof is not none {
+    return auth.by_proof_lookup(proof, _ => :found(copy admin_id, Int(Role.head_office)))
+  }
+
+  auth.by_hash(request.bearer(), hash => {
+    owner = Accounts.whole().find_by_token<TokenOwner>("token_hash", hash) else return :unknown
+    :found("{owner.id}", Int(owner.role))
+  })
+}
+
+pub type Accounts {}
+Accounts is tables.Shared { name = "account" }
+
+pub fn all_accounts(staff: Staff<Text>) -> sql.Writable<Accounts, sql.Everyone> {
+  Accounts.whole().for_staff(staff)
+}
+
+// The store in the path, for a caller who works there or at head office.
+pub check VisibleStore { pub readonly id: Int, tenant: owned.TenantOf<StoreTenant> }
+
+data InStore { store_id: Int }
+
+pub VisibleStore is verbs.Caller<Text> {
+  checks = ["own store"]
+
+  fn admit(take by: SignedIn<Text>, given: InStore, edit tx: Tx) -> VisibleStore {
+    if by.role < Int(Role.head_office) and workplace_of(edit tx, by) != given.store_id {
+      fail error.not_found()
+    }
+
+    store = any_store(given.store_id)
+    _ = error.found(tx.one<Int>("select id from {store.details()}"))
+    store
+  }
+}
+
+fn workplace_of(edit tx: Tx, caller: SignedIn<Text>) -> Int? {
+  id = caller.id.to_int() else panic("only the admin has no account")
+  try tx.one<Int?>("select store_id from {Accounts.rows()} where id = {id}")
+}
+
+fn any_store(id: Int) -> VisibleStore {
+  VisibleStore { id, tenant: owned.any_tenant<StoreTenant>("{id}") }
 }
 
 // ## The catalog
@@ -45,3 +96,27 @@ pub fn categories() -> sql.Rows<Category> { Categories.readable() }
 pub fn editable_categories(staff: Staff<Text>) -> sql.Writable<Categories, sql.Everyone> {
   Categories.whole().for_staff(staff)
 }
+
+// ## A store's own tables
+
+pub type StoreTenant {}
+pub StoreTenant is auth.TenantKind { name = "store" }
+
+pub type Stores {}
+
+Stores is tables.OfTenant {
+  Tenant = StoreTenant
+  name = "store"
+  tenant_column = "id"
+}
+
+pub Stores is row_ids.Table {
+  Key = Int
+  fn column() -> row_ids.Column { Stores.whole().ids_in("id") }
+}
+
+pub fn all_stores(staff: Staff<Text>) -> sql.Writable<Stores, sql.Everyone> {
+  Stores.whole().for_staff(staff)
+}
+
+pub fn VisibleStore.details(self) -> sql.Rows<Stores> { Stores.readable(@tenant) }

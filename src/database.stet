@@ -15,5 +15,26 @@ pub Migrations is db.Schema {
       "create_category",
       "create table category (id bigserial primary key, name text not null unique)",
     ),
+    db.step(
+      "create_store",
+      """
+        create table store (
+          id bigserial primary key,
+          name text not null,
+          slots_per_page integer not null)
+        """,
+    ),
+    db.step(
+      "create_account",
+      """
+        create table account (
+          id bigserial primary key,
+          name text not null,
+          role text not null,
+          store_id bigint references store,
+          token_hash bytea not null unique,
+          check ((role = 'head_office') = (store_id is null)))
+        """,
+    ),
   ]
 }

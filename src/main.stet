@@ -9,11 +9,15 @@ import server/config
 import server/db { Db, Tx }
 import server/http
 import ./access { Role }
+import ./accounts
 import ./categories
 import ./database
+import ./stores
 
 fn add_routes(edit router: http.Router<Text>) {
   categories.add_routes(edit router)
+  stores.add_routes(edit router)
+  accounts.add_routes(edit router)
   router.health("/healthz", () => true)
 }
 

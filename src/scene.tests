@@ -25,3 +25,15 @@ pub fn office() -> TestClient { with_token("office", admin_token) }
 pub fn new_category(name: Str) -> Int {
   office().post("/categories", json.object().put("name", name).finish()).int_at("id")
 }
+
+// Its pages have four slots.
+pub fn new_store(name: Str) -> Int {
+  office()
+    .post("/stores", json.object().put("name", name).put("slots_per_page", 4).finish())
+    .int_at("id")
+}
+
+pub fn new_account(name: Str, role: Str, store: Int?) -> TestClient {
+  body = json.object().put("name", name).put("role", role).put("store_id", store).finish()
+  with_token(name, office().post("/accounts", body).text_at("token"))
+}

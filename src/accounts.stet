@@ -1,0 +1,49 @@
+// Head office gives each person or checkout an account, and its token.
+import error
+import json { Json }
+import sql { Row }
+import server/auth
+import server/db { Page, Tx }
+import server/http { Staff }
+import server/row
+import server/verbs { Verbs }
+import ./access { Role }
+import ./inputs { Name, Paging }
+
+pub fn add_routes(edit router: http.Router<Text>) {
+  router.read("GET /accounts", list_accounts)
+  router.change("POST /accounts", add_account)
+  router.change("DELETE /accounts/:id", remove_account)
+}
+
+data Account is Json, Row { id: Int, name: Text, role: Role, store_id: Int? }
+
+fn list_accounts(staff: Staff<Text>, paging: Paging) -> Page<Account> {
+  db.page<Account>(access.all_accounts(staff), "id", paging.page())
+}
+
+data NewAccount is Json { name: Name, role: Role, store_id: Int? }
+
+// The token is shown this once, since only its hash is stored.
+fn add_account(staff: Staff<Text>, edit tx: Tx, new: NewAccount) -> http.Response {
+  error.check(
+    (new.role is :head_office) == (new.store_id is none),
+    "Head office has no store_id, and every other role needs one.",
+  )
+
+  if new.store_id is some(id)
+      and tx.one<Int>("select id from {access.all_stores(staff)} where id = {id}") is none {
+    fail error.new(422, "There's no store {id}.", code: "unknown_store")
+  }
+
+  token = auth.new_token()
+  added = row.required(tx.execute_one<Account>("""
+    insert into {access.all_accounts(staff)} (name, role, store_id, token_hash)
+    values ({new.name}, {new.role}, {new.store_id}, {token.hash}) returning *
+    """))
+  http.json(201, json.encode(added)).with_token("token", token)
+}
+
+fn remove_account(staff: Staff<Text>, edit tx: Tx, id: Int) {
+  tx.must_change("delete from {access.all_accounts(staff)} where id = {id}")
+}
