@@ -12,6 +12,7 @@ import server/owned
 import server/row_ids { Id }
 import server/tables
 import server/verbs
+import ./layout/pages { CategoryId }
 
 // ## Callers
 
@@ -95,6 +96,32 @@ pub fn categories() -> sql.Rows<Category> { Categories.readable() }
 
 pub fn editable_categories(staff: Staff<Text>) -> sql.Writable<Categories, sql.Everyone> {
   Categories.whole().for_staff(staff)
+}
+
+pub type Products {}
+
+pub data Product is Json, Row {
+  id: Id<Products>,
+  name: Text,
+  code: Text,
+  picture: Text?,
+  category_id: CategoryId,
+}
+
+Products is tables.Unowned {
+  name = "product"
+  Public = Product
+}
+
+pub Products is row_ids.Table {
+  Key = Int
+  fn column() -> row_ids.Column { Products.whole().ids_in("id") }
+}
+
+pub fn products() -> sql.Rows<Product> { Products.readable() }
+
+pub fn editable_products(staff: Staff<Text>) -> sql.Writable<Products, sql.Everyone> {
+  Products.whole().for_staff(staff)
 }
 
 // ## A store's own tables

@@ -36,5 +36,17 @@ pub Migrations is db.Schema {
           check ((role = 'head_office') = (store_id is null)))
         """,
     ),
+    db.step(
+      "create_product",
+      """
+        create table product (
+          id bigserial primary key,
+          name text not null,
+          code text not null unique,
+          picture text,
+          category_id bigint not null references category);
+        create index product_by_category on product (category_id, id)
+        """,
+    ),
   ]
 }

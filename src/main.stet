@@ -12,12 +12,14 @@ import ./access { Role }
 import ./accounts
 import ./categories
 import ./database
+import ./products
 import ./stores
 
 fn add_routes(edit router: http.Router<Text>) {
   categories.add_routes(edit router)
   stores.add_routes(edit router)
   accounts.add_routes(edit router)
+  products.add_routes(edit router)
   router.health("/healthz", () => true)
 }
 

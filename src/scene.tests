@@ -37,3 +37,8 @@ pub fn new_account(name: Str, role: Str, store: Int?) -> TestClient {
   body = json.object().put("name", name).put("role", role).put("store_id", store).finish()
   with_token(name, office().post("/accounts", body).text_at("token"))
 }
+
+pub fn new_product(name: Str, category: Int) -> Int {
+  body = json.object().put("name", name).put("code", name).put("picture", "{name}.png")
+  office().post("/products", body.put("category_id", category).finish()).int_at("id")
+}

@@ -1,7 +1,14 @@
 // One screen of buttons.
+import json { Json }
+import sql { Row }
 
 pub type ProductId = distinct Int
+pub ProductId is Json
+pub ProductId is Row
+
 pub type CategoryId = distinct Int
+pub CategoryId is Json
+pub CategoryId is Row
 
 // A page keeps its id for as long as it lasts, and a store never uses one twice.
 pub type PageId = distinct Int
