@@ -57,14 +57,18 @@ pub VisibleStore is verbs.Caller<Text> {
   checks = ["own store"]
 
   fn admit(take by: SignedIn<Text>, given: InStore, edit tx: Tx) -> VisibleStore {
-    if by.role < Int(Role.head_office) and workplace_of(edit tx, by) != given.store_id {
-      fail error.not_found()
-    }
-
-    store = any_store(given.store_id)
-    _ = error.found(tx.one<Int>("select id from {store.details()}"))
-    store
+    open_store(edit tx, by, given.store_id)
   }
+}
+
+fn open_store(edit tx: Tx, caller: SignedIn<Text>, id: Int) -> VisibleStore {
+  if caller.role < Int(Role.head_office) and workplace_of(edit tx, caller) != id {
+    fail error.not_found()
+  }
+
+  store = any_store(id)
+  _ = error.found(tx.one<Int>("select id from {store.details()}"))
+  store
 }
 
 fn workplace_of(edit tx: Tx, caller: SignedIn<Text>) -> Int? {
@@ -74,6 +78,46 @@ fn workplace_of(edit tx: Tx, caller: SignedIn<Text>) -> Int? {
 
 fn any_store(id: Int) -> VisibleStore {
   VisibleStore { id, tenant: owned.any_tenant<StoreTenant>("{id}") }
+}
+
+// ## Locks
+// A table can only be written through one of these values, and making one takes its locks. So one
+// store's changes take turns, and a change to the catalog has every store to itself.
+
+const catalog_lock = 1
+
+// A store that nobody else can change, with a catalog that nobody else can, until the commit.
+pub check LockedStore { pub readonly visible: VisibleStore }
+
+fn lock_store(edit tx: Tx, caller: SignedIn<Text>, id: Int) -> LockedStore {
+  visible = open_store(edit tx, caller, id)
+  _ = tx.one<Text>("select pg_advisory_xact_lock_shared({catalog_lock})::text")
+  _ = tx.one<Int>("select id from {Stores.writable(visible.tenant)} for no key update")
+  LockedStore { visible }
+}
+
+// The manager of the store in the path, or someone at head office.
+pub check Manager { pub readonly store: LockedStore }
+
+pub Manager is verbs.Caller<Text> {
+  checks = ["own store"]
+  role = Int(Role.manager)
+
+  fn admit(take by: SignedIn<Text>, given: InStore, edit tx: Tx) -> Manager {
+    Manager { store: lock_store(edit tx, by, given.store_id) }
+  }
+}
+
+// Someone at head office, who has waited for every other change to finish.
+pub check CatalogEditor { staff: Staff<Text> }
+
+pub CatalogEditor is verbs.Caller<Text> {
+  checks = ["head office"]
+
+  fn admit(take by: Staff<Text>, _given: (), edit tx: Tx) -> CatalogEditor {
+    _ = tx.one<Text>("select pg_advisory_xact_lock({catalog_lock})::text")
+    CatalogEditor { staff: by }
+  }
 }
 
 // ## The catalog
@@ -94,8 +138,8 @@ pub Categories is row_ids.Table {
 
 pub fn categories() -> sql.Rows<Category> { Categories.readable() }
 
-pub fn editable_categories(staff: Staff<Text>) -> sql.Writable<Categories, sql.Everyone> {
-  Categories.whole().for_staff(staff)
+pub fn CatalogEditor.categories(self) -> sql.Writable<Categories, sql.Everyone> {
+  Categories.whole().for_staff(@staff)
 }
 
 pub type Products {}
@@ -120,8 +164,8 @@ pub Products is row_ids.Table {
 
 pub fn products() -> sql.Rows<Product> { Products.readable() }
 
-pub fn editable_products(staff: Staff<Text>) -> sql.Writable<Products, sql.Everyone> {
-  Products.whole().for_staff(staff)
+pub fn CatalogEditor.products(self) -> sql.Writable<Products, sql.Everyone> {
+  Products.whole().for_staff(@staff)
 }
 
 // ## A store's own tables
@@ -147,3 +191,15 @@ pub fn all_stores(staff: Staff<Text>) -> sql.Writable<Stores, sql.Everyone> {
 }
 
 pub fn VisibleStore.details(self) -> sql.Rows<Stores> { Stores.readable(@tenant) }
+
+// A listing says that a product is in a store's range.
+pub type Listings {}
+
+Listings is tables.OfTenant {
+  Tenant = StoreTenant
+  name = "listing"
+  tenant_column = "store_id"
+}
+
+pub fn VisibleStore.listings(self) -> sql.Rows<Listings> { Listings.readable(@tenant) }
+pub fn LockedStore.listings(self) -> sql.Writable<Listings> { Listings.writable(@visible.tenant) }

@@ -4,7 +4,7 @@ import json { Json }
 import server/db { Page, Tx }
 import server/http { Created, SignedIn, Staff }
 import server/verbs { Verbs }
-import ./access { Category }
+import ./access { CatalogEditor, Category }
 import ./inputs { Name, Paging }
 
 pub fn add_routes(edit router: http.Router<Text>) {
@@ -18,9 +18,9 @@ fn list_categories(_: SignedIn<Text>, paging: Paging) -> Page<Category> {
 
 data Details is Json { name: Name }
 
-fn add_category(staff: Staff<Text>, edit tx: Tx, new: Details) -> Created<Category> {
+fn add_category(editor: CatalogEditor, edit tx: Tx, new: Details) -> Created<Category> {
   added = tx.execute_one<Category>("""
-    insert into {access.editable_categories(staff)} (name) values ({new.name})
+    insert into {editor.categories()} (name) values ({new.name})
     on conflict (name) do nothing returning *
     """)
   Created(added else fail error.conflict("Another category has that name.", code: "name_taken"))

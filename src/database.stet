@@ -48,5 +48,15 @@ pub Migrations is db.Schema {
         create index product_by_category on product (category_id, id)
         """,
     ),
+    db.step(
+      "create_listing",
+      """
+        create table listing (
+          store_id bigint not null references store,
+          product_id bigint not null references product,
+          primary key (store_id, product_id));
+        create index listing_by_product on listing (product_id)
+        """,
+    ),
   ]
 }

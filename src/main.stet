@@ -13,6 +13,7 @@ import ./accounts
 import ./categories
 import ./database
 import ./products
+import ./ranges
 import ./stores
 
 fn add_routes(edit router: http.Router<Text>) {
@@ -20,6 +21,7 @@ fn add_routes(edit router: http.Router<Text>) {
   stores.add_routes(edit router)
   accounts.add_routes(edit router)
   products.add_routes(edit router)
+  ranges.add_routes(edit router)
   router.health("/healthz", () => true)
 }
 
@@ -38,9 +40,9 @@ pub fn main() {
   // Check the settings first, since a migration can't be undone.
   http_config.validate(host)
 
-  // Transactions behave as if they ran one at a time, across all copies of the server. So what a
-  // handler has checked is still true when it commits.
-  var opened = db.open_from_settings(db.all_serializable())
+  // Writes take turns by the locks in access.stet. At the serializable level, a change to every
+  // store's menu would keep being started again as the checkouts reported their sales.
+  var opened = db.open_from_settings(db.all_read_committed())
   opened.migrate<database.Migrations>()
 
   // Up to four cores serve requests. They share what's created above, and the database's

@@ -5,7 +5,7 @@ import sql { Row }
 import server/db { Page, Tx }
 import server/http { Created, SignedIn, Staff }
 import server/verbs { Verbs }
-import ./access { Category, Product }
+import ./access { CatalogEditor, Category, Product }
 import ./inputs { Name, Paging }
 import ./layout/pages { CategoryId, ProductId }
 
@@ -39,10 +39,10 @@ type Picture = Text where 1 <= it.size <= 2_000
 
 data Details is Json, Row { name: Name, code: Code, picture: Picture?, category_id: CategoryId }
 
-fn add_product(staff: Staff<Text>, edit tx: Tx, new: Details) -> Created<Product> {
+fn add_product(editor: CatalogEditor, edit tx: Tx, new: Details) -> Created<Product> {
   require_category(edit tx, new.category_id)
   added = tx.execute_one<Product>("""
-    insert into {access.editable_products(staff)} (name, code, picture, category_id)
+    insert into {editor.products()} (name, code, picture, category_id)
     values ({new.name}, {new.code}, {new.picture}, {new.category_id})
     on conflict (code) do nothing returning *
     """)

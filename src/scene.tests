@@ -42,3 +42,8 @@ pub fn new_product(name: Str, category: Int) -> Int {
   body = json.object().put("name", name).put("code", name).put("picture", "{name}.png")
   office().post("/products", body.put("category_id", category).finish()).int_at("id")
 }
+
+// Adds this many products. Ids count up from 1 in each scene.
+pub fn new_products(count: Int, category: Int) {
+  for number in 1..=count { _ = new_product("c{category}p{number}", category) }
+}
