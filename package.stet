@@ -8,3 +8,6 @@ limits src/main.stet
   // One file says which rows a statement can reach. Plain SQL can reach any.
   only src/access may use server/tables
   nobody may use db.unchecked
+
+  // So a menu can only be saved once it has passed the checks in src/layout/rules.stet.
+  only src/saved_menus may use src/access.LockedStore.pages, src/access.LockedStore.buttons

@@ -179,6 +179,7 @@ Stores is tables.OfTenant {
   Tenant = StoreTenant
   name = "store"
   tenant_column = "id"
+  outlives = ["next_page_id"]  // It's a counter, and names no page yet.
 }
 
 pub Stores is row_ids.Table {
@@ -191,6 +192,7 @@ pub fn all_stores(staff: Staff<Text>) -> sql.Writable<Stores, sql.Everyone> {
 }
 
 pub fn VisibleStore.details(self) -> sql.Rows<Stores> { Stores.readable(@tenant) }
+pub fn LockedStore.details(self) -> sql.Writable<Stores> { Stores.writable(@visible.tenant) }
 
 // A listing says that a product is in a store's range.
 pub type Listings {}
@@ -203,3 +205,25 @@ Listings is tables.OfTenant {
 
 pub fn VisibleStore.listings(self) -> sql.Rows<Listings> { Listings.readable(@tenant) }
 pub fn LockedStore.listings(self) -> sql.Writable<Listings> { Listings.writable(@visible.tenant) }
+
+pub type Pages {}
+
+Pages is tables.OfTenant {
+  Tenant = StoreTenant
+  name = "page"
+  tenant_column = "store_id"
+}
+
+pub fn VisibleStore.pages(self) -> sql.Rows<Pages> { Pages.readable(@tenant) }
+pub fn LockedStore.pages(self) -> sql.Writable<Pages> { Pages.writable(@visible.tenant) }
+
+pub type Buttons {}
+
+Buttons is tables.OfTenant {
+  Tenant = StoreTenant
+  name = "button"
+  tenant_column = "store_id"
+}
+
+pub fn VisibleStore.buttons(self) -> sql.Rows<Buttons> { Buttons.readable(@tenant) }
+pub fn LockedStore.buttons(self) -> sql.Writable<Buttons> { Buttons.writable(@visible.tenant) }

@@ -58,5 +58,36 @@ pub Migrations is db.Schema {
         create index listing_by_product on listing (product_id)
         """,
     ),
+    // Listings and buttons refer to each other, so neither can be committed without the other.
+    db.step(
+      "create_menu",
+      """
+        alter table store
+          add revision bigint not null default 0,
+          add next_page_id bigint not null default 1;
+        create table page (
+          store_id bigint not null references store,
+          id bigint not null,
+          category_id bigint references category,
+          primary key (store_id, id));
+        create index page_by_category on page (category_id);
+        create table button (
+          store_id bigint not null,
+          page_id bigint not null,
+          slot integer not null check (slot >= 0),
+          product_id bigint,
+          category_id bigint references category,
+          is_pinned boolean not null,
+          primary key (store_id, page_id, slot),
+          unique (store_id, product_id),
+          unique (category_id, store_id),
+          foreign key (store_id, page_id) references page,
+          foreign key (store_id, product_id) references listing deferrable initially deferred,
+          check (product_id is null or category_id is null),
+          check (product_id is not null or not is_pinned));
+        alter table listing add foreign key (store_id, product_id)
+          references button (store_id, product_id) deferrable initially deferred
+        """,
+    ),
   ]
 }

@@ -9,6 +9,7 @@ import server/verbs { Verbs }
 import ./access { LockedStore, Manager, Product, VisibleStore }
 import ./inputs { Paging }
 import ./layout/pages { ProductId }
+import ./saved_menus { Revision }
 
 // A menu is read and laid out whole, so a range has a quota.
 const max_products = 2_000
@@ -25,7 +26,7 @@ fn list_range(store: VisibleStore, edit tx: Tx, paging: Paging) -> Page<Product>
 
 data RangeChange is Json { add: List<ProductId> = [], remove: List<ProductId> = [] }
 
-fn change_range(manager: Manager, edit tx: Tx, change: RangeChange) {
+fn change_range(manager: Manager, edit tx: Tx, change: RangeChange) -> Revision {
   added = Set.of(change.add)
   error.check(
     not added.has_any(Set.of(change.remove)),
@@ -35,6 +36,7 @@ fn change_range(manager: Manager, edit tx: Tx, change: RangeChange) {
   store = manager.store
   tx.execute("delete from {store.listings()} where product_id = any({change.remove})")
   add_products(edit tx, store, added.keys())
+  saved_menus.update(edit tx, store, :restock)
 }
 
 data Listing is Row { product_id: ProductId }

@@ -9,8 +9,8 @@ test "a store's manager chooses its range" {
   with_server(() => {
     new_products(3, new_category("Fruit"))
     ann = new_account("ann", "manager", new_store("North"))
-    expect ann.patch("/stores/1/range", `{"add":[1,2,2]}`).status() == 204
-    expect ann.patch("/stores/1/range", `{"add":[2,3],"remove":[1,99]}`).status() == 204
+    expect ann.patch("/stores/1/range", `{"add":[1,2,2]}`).int_at("revision") == 1
+    expect ann.patch("/stores/1/range", `{"add":[2,3],"remove":[1,99]}`).int_at("revision") == 2
 
     range = ann.get("/stores/1/range")
     expect range.int_at("items.size") == 2 and range.int_at("items.0.id") == 2

@@ -47,3 +47,42 @@ pub fn new_product(name: Str, category: Int) -> Int {
 pub fn new_products(count: Int, category: Int) {
   for number in 1..=count { _ = new_product("c{category}p{number}", category) }
 }
+
+pub fn restock(store: Int, add: List<Int> = [], remove: List<Int> = []) {
+  body = json.object().put("add", add).put("remove", remove).finish()
+  expect office().patch("/stores/{store}/range", body).status() == 200
+}
+
+data SeenMenu is json.Json { slots_per_page: Size, pages: List<SeenPage> }
+data SeenPage { id: Int, buttons: List<SeenButton> }
+
+data SeenButton {
+  slot: Int,
+  label: Text,
+  opens_page: Int?,
+  product_id: Int?,
+  is_pinned: Bool = false,
+}
+
+// Follows the menu's links from its first page. In "Fruit[1 2* . .] 3 . ." a number is a product, a
+// star is a pin, a dot is a gap, and brackets hold the page that a button opens.
+pub fn menu_of(store: Int) -> Text {
+  menu = json.decode<SeenMenu>(office().get("/stores/{store}/menu").body)
+  draw(menu, menu.pages.first() else return "")
+}
+
+fn draw(menu: SeenMenu, page: SeenPage) -> Text {
+  var slots = List<Text>.filled(menu.slots_per_page, ".")
+  for button in page.buttons {
+    expect slots[button.slot] == "."
+    slots[button.slot] = if button.product_id is some(id) {
+      if button.is_pinned { "{id}*" } else { "{id}" }
+    } else {
+      opened =
+        menu.pages.first_where(each => each.id == button.opens_page) else panic("a dead link")
+      "{button.label}[{draw(menu, opened)}]"
+    }
+  }
+
+  slots.join(" ")
+}

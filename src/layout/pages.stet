@@ -12,6 +12,8 @@ pub CategoryId is Row
 
 // A page keeps its id for as long as it lasts, and a store never uses one twice.
 pub type PageId = distinct Int
+pub PageId is Json
+pub PageId is Row
 
 // `more` leads to the next page of the same section.
 pub type Button = product(ProductId) | category(CategoryId) | more

@@ -1,0 +1,131 @@
+// Keeps each store's menu in the database. Every change to one goes through `update`.
+import error
+import json { Json }
+import sql { Row }
+import server/db { Tx }
+import server/row
+import ./access { LockedStore, VisibleStore }
+import ./layout/changes { Change, PinRefusal }
+import ./layout/menus { Menu, Stocked }
+import ./layout/pages { Button, CategoryId, Page, PageId, ProductId, SlotCount }
+
+// It goes up by one each time that a store's buttons or pins change.
+pub data Revision is Json, Row { revision: Int }
+
+// Call this once the store's listings and the catalog are as the change leaves them.
+pub fn update(edit tx: Tx, store: LockedStore, change: Change) -> Revision {
+  before = load(edit tx, store.visible)
+  range = load_range(edit tx, store.visible)
+  after = changes.apply(before, change, range) catch refusal { fail explain(refusal) }
+  if button_rows(after) != button_rows(before) { save(edit tx, store, before, after) }
+  revision_of(edit tx, store.visible)
+}
+
+fn explain(refusal: PinRefusal) -> error.Error {
+  reason: error.Sentence = match refusal {
+    :not_in_range => "The store doesn't sell that product."
+    :no_such_slot => "The menu has no such page or slot."
+    :wrong_category => "A product can only be pinned at home, or on a page of its own category."
+    :slot_is_fixed => "That slot holds More, a pinned product, or the category that leads to one."
+    :too_many_pins => "A page would be left with no slot that More could have."
+  }
+
+  error.conflict(reason, code: "{refusal}")
+}
+
+pub fn revision_of(edit tx: Tx, store: VisibleStore) -> Revision {
+  row.required(tx.one<Revision>("select revision from {store.details()}"))
+}
+
+data RangeRow is Row { id: ProductId, category_id: CategoryId }
+
+fn load_range(edit tx: Tx, store: VisibleStore) -> List<Stocked> {
+  rows = tx.all<RangeRow>("""
+    select product.id, product.category_id
+    from {store.listings()} join {access.products()} product on product.id = listing.product_id
+    order by product.id
+    """)
+  rows.map(each => Stocked { id: each.id, category: each.category_id, sales: 0 })
+}
+
+data StoreRow is Row { slots_per_page: SlotCount, next_page_id: PageId }
+
+// Pages are only added at the end of a section, so a section's are in the order of their ids.
+data PageRow is Row { id: PageId, category_id: CategoryId? }
+
+// A button with neither a product nor a category is "More".
+data ButtonRow is Row {
+  page_id: PageId,
+  slot: Int,
+  product_id: ProductId? = none,
+  category_id: CategoryId? = none,
+  is_pinned: Bool = false,
+}
+
+fn ButtonRow.button(self) -> Button {
+  if @product_id is some(id) { return :product(id) }
+  if @category_id is some(id) { :category(id) } else { :more }
+}
+
+pub fn load(edit tx: Tx, store: VisibleStore) -> Menu {
+  details =
+    row.required(tx.one<StoreRow>("select slots_per_page, next_page_id from {store.details()}"))
+  slot_count = details.slots_per_page
+
+  var by_id = Map<PageId, Page>(), pinned = Set<ProductId>()
+  for page in tx.all<PageRow>(
+    "select * from {store.pages()} order by category_id nulls first, id"
+  ) {
+    by_id[page.id] = Page.blank(page.id, page.category_id, slot_count)
+  }
+
+  for saved in tx.all<ButtonRow>("select * from {store.buttons()}") {
+    edit page = by_id.get(saved.page_id) else panic("a foreign key keeps each button's page")
+    page.slots[saved.slot] = saved.button()
+    if saved.is_pinned and saved.product_id is some(id) { pinned.add(id) }
+  }
+
+  Menu { slot_count, pages: by_id.values(), pinned, next_page_id: details.next_page_id }
+}
+
+fn page_rows(menu: Menu) -> Set<PageRow> {
+  Set.of(menu.pages.map(page => PageRow { id: page.id, category_id: page.category }))
+}
+
+fn button_rows(menu: Menu) -> Set<ButtonRow> {
+  var rows = Set<ButtonRow>()
+  for page in menu.pages {
+    for slot, shown in page.slots {
+      button = shown else continue
+      bare = ButtonRow { page_id: page.id, slot }
+      rows.add(match button {
+        :product(id) => ButtonRow { ..bare, product_id: id, is_pinned: menu.pinned.has(id) }
+        :category(id) => ButtonRow { ..bare, category_id: id }
+        :more => bare
+      })
+    }
+  }
+
+  rows
+}
+
+// Writes just the rows that differ.
+fn save(edit tx: Tx, store: LockedStore, before: Menu, after: Menu) {
+  (old_buttons, new_buttons) = (button_rows(before), button_rows(after))
+  (old_pages, new_pages) = (page_rows(before), page_rows(after))
+
+  stale = old_buttons.difference(new_buttons)
+  (page_ids, slots) = (stale.map(button => button.page_id), stale.map(button => button.slot))
+  tx.execute("""
+    delete from {store.buttons()}
+    where (page_id, slot) in (select * from unnest({page_ids}::bigint[], {slots}::bigint[]))
+    """)
+
+  dropped = old_pages.difference(new_pages).map(page => page.id)
+  tx.execute("delete from {store.pages()} where id = any({dropped})")
+  _ = tx.insert_all(store.pages(), new_pages.difference(old_pages).keys())
+  _ = tx.insert_all(store.buttons(), new_buttons.difference(old_buttons).keys())
+  tx.must_change(
+    "update {store.details()} set revision = revision + 1, next_page_id = {after.next_page_id}"
+  )
+}
