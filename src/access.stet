@@ -108,6 +108,18 @@ pub Manager is verbs.Caller<Text> {
   }
 }
 
+// A checkout at the store in the path, or anyone who could be its Manager.
+pub check Checkout { pub readonly store: LockedStore }
+
+pub Checkout is verbs.Caller<Text> {
+  checks = ["own store"]
+  role = Int(Role.checkout)
+
+  fn admit(take by: SignedIn<Text>, given: InStore, edit tx: Tx) -> Checkout {
+    Checkout { store: lock_store(edit tx, by, given.store_id) }
+  }
+}
+
 // Someone at head office, who has waited for every other change to finish.
 pub check CatalogEditor { staff: Staff<Text> }
 
@@ -227,3 +239,17 @@ Buttons is tables.OfTenant {
 
 pub fn VisibleStore.buttons(self) -> sql.Rows<Buttons> { Buttons.readable(@tenant) }
 pub fn LockedStore.buttons(self) -> sql.Writable<Buttons> { Buttons.writable(@visible.tenant) }
+
+pub type SalesTotals {}
+
+SalesTotals is tables.OfTenant {
+  Tenant = StoreTenant
+  name = "sales_total"
+  tenant_column = "store_id"
+}
+
+pub fn VisibleStore.sales(self) -> sql.Rows<SalesTotals> { SalesTotals.readable(@tenant) }
+
+pub fn LockedStore.sales(self) -> sql.Writable<SalesTotals> {
+  SalesTotals.writable(@visible.tenant)
+}

@@ -89,5 +89,16 @@ pub Migrations is db.Schema {
           references button (store_id, product_id) deferrable initially deferred
         """,
     ),
+    db.step(
+      "create_sales_total",
+      """
+        create table sales_total (
+          store_id bigint not null references store,
+          product_id bigint not null references product on delete cascade,
+          sold bigint not null check (sold >= 0),
+          primary key (store_id, product_id));
+        create index sales_total_by_product on sales_total (product_id)
+        """,
+    ),
   ]
 }

@@ -14,6 +14,7 @@ import ./categories
 import ./database
 import ./products
 import ./ranges
+import ./sales
 import ./screens
 import ./stores
 
@@ -24,6 +25,7 @@ fn add_routes(edit router: http.Router<Text>) {
   products.add_routes(edit router)
   ranges.add_routes(edit router)
   screens.add_routes(edit router)
+  sales.add_routes(edit router)
   router.health("/healthz", () => true)
 }
 

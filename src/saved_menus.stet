@@ -37,15 +37,16 @@ pub fn revision_of(edit tx: Tx, store: VisibleStore) -> Revision {
   row.required(tx.one<Revision>("select revision from {store.details()}"))
 }
 
-data RangeRow is Row { id: ProductId, category_id: CategoryId }
+data RangeRow is Row { id: ProductId, category_id: CategoryId, sales: Int }
 
 fn load_range(edit tx: Tx, store: VisibleStore) -> List<Stocked> {
   rows = tx.all<RangeRow>("""
-    select product.id, product.category_id
+    select product.id, product.category_id, coalesce(sales_total.sold, 0) as sales
     from {store.listings()} join {access.products()} product on product.id = listing.product_id
+    left join {store.sales()} on sales_total.product_id = product.id
     order by product.id
     """)
-  rows.map(each => Stocked { id: each.id, category: each.category_id, sales: 0 })
+  rows.map(each => Stocked { id: each.id, category: each.category_id, sales: each.sales })
 }
 
 data StoreRow is Row { slots_per_page: SlotCount, next_page_id: PageId }

@@ -53,6 +53,12 @@ pub fn restock(store: Int, add: List<Int> = [], remove: List<Int> = []) {
   expect office().patch("/stores/{store}/range", body).status() == 200
 }
 
+pub fn sell(store: Int, product: Int, count: Int) {
+  line = json.object().put("product_id", product).put("count", count).finish()
+  receipt = office().post("/stores/{store}/sales", "\{\"sales\":[{line}]}")
+  expect receipt.int_at("unknown_products.size") == 0
+}
+
 data SeenMenu is json.Json { slots_per_page: Size, pages: List<SeenPage> }
 data SeenPage { id: Int, buttons: List<SeenButton> }
 

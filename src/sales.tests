@@ -1,0 +1,61 @@
+import keys
+import tasks
+import server/scenarios
+import server/test_db
+import ./scene {
+  menu_of, new_account, new_category, new_products, new_store, office, restock, sell, with_server,
+}
+
+with scenarios
+with Keys, keys.KeyChecks = scene.test_keys()
+
+fn total_sold() -> Text? { test_db.rows("select sum(sold) from sales_total")[0][0] }
+
+test "a store's own sales decide what moves when its page overflows, and not before" {
+  with_server(() => {
+    new_products(5, new_category("Fruit"))
+    (north, south) = (new_store("North"), new_store("South"))
+    for store in [north, south] { restock(store, add: [1, 2, 3, 4]) }
+    for product in [3, 4, 5] { sell(north, product, 10) }
+    expect menu_of(north) == "Fruit[1 2 3 4] . . ."
+
+    for store in [north, south] { restock(store, add: [5]) }
+    expect menu_of(north) == "Fruit[5 More[1 2 . .] 3 4] . . ."
+    expect menu_of(south) == "Fruit[1 2 3 More[4 5 . .]] . . ."
+  })
+}
+
+test "a report's lines add up, and it's told of products that don't exist" {
+  with_server(() => {
+    new_products(1, new_category("Fruit"))
+    till = new_account("till", "checkout", new_store("North"))
+    body =
+      `{"sales":[{"product_id":1,"count":2},{"product_id":9,"count":1},{"product_id":1,"count":3}]}`
+    expect till.post("/stores/1/sales", body).body == `{"unknown_products":[9]}`
+    expect till.post("/stores/1/sales", body.replace("3", "-3")).status() == 400
+    expect new_account("al", "attendant", 1).post("/stores/1/sales", body).status() == 403
+    expect total_sold() == "5"
+  })
+}
+
+const one_sale: Str = `{"sales":[{"product_id":1,"count":1}]}`
+
+test "reports that arrive at once are all counted" {
+  with_server(() => {
+    new_products(1, new_category("Fruit"))
+    till = new_account("till", "checkout", new_store("North"))
+    _ = tasks.map_index(8, _ => till.post("/stores/1/sales", one_sale).status())
+    expect total_sold() == "8"
+  })
+}
+
+test "a report that's sent again after a lost reply is counted once" {
+  set_time_limit(120s)
+  with_server(() => {
+    new_products(1, new_category("Fruit"))
+    till = new_account("till", "checkout", new_store("North")).with_header("idempotency-key", "k")
+    _ = simulate(only: [:lost_reply], () => till.post("/stores/1/sales", one_sale))
+    expect till.post("/stores/1/sales", one_sale).status() == 200
+    expect total_sold() == "1"
+  })
+}
