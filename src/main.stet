@@ -12,6 +12,7 @@ import ./access { Role }
 import ./accounts
 import ./categories
 import ./database
+import ./pins
 import ./products
 import ./ranges
 import ./sales
@@ -26,6 +27,7 @@ fn add_routes(edit router: http.Router<Text>) {
   ranges.add_routes(edit router)
   screens.add_routes(edit router)
   sales.add_routes(edit router)
+  pins.add_routes(edit router)
   router.health("/healthz", () => true)
 }
 

@@ -59,6 +59,11 @@ pub fn sell(store: Int, product: Int, count: Int) {
   expect receipt.int_at("unknown_products.size") == 0
 }
 
+pub fn pin_in_place(store: Int, product: Int) {
+  body = json.object().put("product_id", product).finish()
+  expect office().post("/stores/{store}/pins", body).status() == 200
+}
+
 data SeenMenu is json.Json { slots_per_page: Size, pages: List<SeenPage> }
 data SeenPage { id: Int, buttons: List<SeenButton> }
 

@@ -1,0 +1,25 @@
+// A store pins its favorite buttons.
+import json { Json }
+import server/db { Tx }
+import server/http
+import server/verbs { Verbs }
+import ./access { Manager }
+import ./layout/changes { Spot }
+import ./layout/pages { ProductId }
+import ./saved_menus { Revision }
+
+pub fn add_routes(edit router: http.Router<Text>) {
+  router.change("POST /stores/:store_id/pins", pin)
+  router.change("DELETE /stores/:store_id/pins/:product_id", unpin)
+}
+
+// Without `at`, the button is pinned where it is.
+data NewPin is Json { product_id: ProductId, at: Spot? }
+
+fn pin(manager: Manager, edit tx: Tx, new: NewPin) -> Revision {
+  saved_menus.update(edit tx, manager.store, :pin(new.product_id, new.at))
+}
+
+fn unpin(manager: Manager, edit tx: Tx, product_id: ProductId) -> Revision {
+  saved_menus.update(edit tx, manager.store, :unpin(product_id))
+}
