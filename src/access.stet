@@ -253,3 +253,15 @@ pub fn VisibleStore.sales(self) -> sql.Rows<SalesTotals> { SalesTotals.readable(
 pub fn LockedStore.sales(self) -> sql.Writable<SalesTotals> {
   SalesTotals.writable(@visible.tenant)
 }
+
+pub type Moves {}
+
+Moves is tables.OfTenant {
+  Tenant = StoreTenant
+  name = "button_move"
+  tenant_column = "store_id"
+  outlives = ["product_id", "category_id"]
+}
+
+pub fn VisibleStore.moves(self) -> sql.Rows<Moves> { Moves.readable(@tenant) }
+pub fn LockedStore.moves(self) -> sql.Writable<Moves> { Moves.writable(@visible.tenant) }

@@ -100,5 +100,22 @@ pub Migrations is db.Schema {
         create index sales_total_by_product on sales_total (product_id)
         """,
     ),
+    db.step(
+      "create_button_move",
+      """
+        create table button_move (
+          store_id bigint not null references store,
+          revision bigint not null,
+          position integer not null,
+          moved_at timestamptz not null,
+          kind text not null,
+          label text not null,
+          product_id bigint,
+          category_id bigint,
+          was_at jsonb,
+          now_at jsonb,
+          primary key (store_id, revision, position))
+        """,
+    ),
   ]
 }

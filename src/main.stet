@@ -10,6 +10,7 @@ import server/db { Db, Tx }
 import server/http
 import ./access { Role }
 import ./accounts
+import ./attendants
 import ./categories
 import ./database
 import ./pins
@@ -28,6 +29,7 @@ fn add_routes(edit router: http.Router<Text>) {
   screens.add_routes(edit router)
   sales.add_routes(edit router)
   pins.add_routes(edit router)
+  attendants.add_routes(edit router)
   router.health("/healthz", () => true)
 }
 

@@ -5,6 +5,7 @@ import sql { Row }
 import server/db { Tx }
 import server/row
 import ./access { LockedStore, VisibleStore }
+import ./attendants
 import ./layout/changes { Change, PinRefusal }
 import ./layout/menus { Menu, Stocked }
 import ./layout/pages { Button, CategoryId, Page, PageId, ProductId, SlotCount }
@@ -17,8 +18,12 @@ pub fn update(edit tx: Tx, store: LockedStore, change: Change) -> Revision {
   before = load(edit tx, store.visible)
   range = load_range(edit tx, store.visible)
   after = changes.apply(before, change, range) catch refusal { fail explain(refusal) }
-  if button_rows(after) != button_rows(before) { save(edit tx, store, before, after) }
-  revision_of(edit tx, store.visible)
+  if button_rows(after) == button_rows(before) { return revision_of(edit tx, store.visible) }
+
+  save(edit tx, store, before, after)
+  saved = revision_of(edit tx, store.visible)
+  attendants.log_moves(edit tx, store, saved.revision, before, after)
+  saved
 }
 
 fn explain(refusal: PinRefusal) -> error.Error {
@@ -39,7 +44,7 @@ pub fn revision_of(edit tx: Tx, store: VisibleStore) -> Revision {
 
 data RangeRow is Row { id: ProductId, category_id: CategoryId, sales: Int }
 
-fn load_range(edit tx: Tx, store: VisibleStore) -> List<Stocked> {
+pub fn load_range(edit tx: Tx, store: VisibleStore) -> List<Stocked> {
   rows = tx.all<RangeRow>("""
     select product.id, product.category_id, coalesce(sales_total.sold, 0) as sales
     from {store.listings()} join {access.products()} product on product.id = listing.product_id

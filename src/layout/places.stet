@@ -1,4 +1,5 @@
 // What attendants are told: where each button is, and which have moved.
+import sql { Row }
 import ./menus { Menu }
 import ./pages { Button, CategoryId, PageId }
 
@@ -7,6 +8,7 @@ pub data Place { page_id: PageId, category: CategoryId?, page_number: Int, slot:
 
 // A button that's rerouted is on the same page and in the same slot, but the way there has changed.
 pub type MoveKind = added | removed | moved | rerouted
+pub MoveKind is Row
 
 pub data Move { button: Button, kind: MoveKind, was: Place?, now: Place? }
 

@@ -1,0 +1,63 @@
+import keys
+import server/scenarios { Reply }
+import ./scene {
+  new_account, new_category, new_product, new_store, pin_in_place, restock, sell, with_server,
+}
+
+with scenarios
+with Keys, keys.KeyChecks = scene.test_keys()
+
+// Store 1's Fruit page is full at revision 1, and divided at revision 2.
+fn set_up() -> scenarios.TestClient {
+  fruit = new_category("Fruit")
+  for name in ["Pear", "apple", "Fig", "Kiwi", "Lime"] { _ = new_product(name, fruit) }
+  restock(new_store("North"), add: [1, 2, 3, 4])
+  restock(1, add: [5])
+  new_account("al", "attendant", 1)
+}
+
+fn summary(moves: Reply) -> List<Text> {
+  List.filled_by(
+    moves.int_at("items.size"),
+    i => "{moves.text_at("items.{i}.label")} {moves.text_at("items.{i}.kind")}",
+  )
+}
+
+test "an attendant gets the taps to each product, by name" {
+  with_server(() => {
+    al = set_up()
+    sell(1, 2, 7)
+    pin_in_place(1, 2)
+    taps = al.get("/stores/1/taps")
+    expect taps.json_at("products.0")
+      == `{"product_id":2,"name":"apple","code":"apple","sales":7,"is_pinned":true,`
+        + `"at":{"title":"Fruit","page_number":1,"page_id":1,"slot":1,"taps":2}}`
+    expect List.filled_by(
+      5,
+      i => "{taps.text_at("products.{i}.name")} {taps.int_at("products.{i}.at.taps")}",
+    ) == ["apple 2", "Fig 2", "Kiwi 3", "Lime 3", "Pear 2"]
+  })
+}
+
+test "an attendant gets the moves since a revision, with where each button was and is" {
+  with_server(() => {
+    moves = set_up().get("/stores/1/moves?since=1")
+    expect summary(moves) == ["Lime added", "Kiwi moved"]
+    expect moves.json_at("items.1.was_at")
+      == `{"title":"Fruit","page_number":1,"page_id":1,"slot":3,"taps":2}`
+    expect moves.json_at("items.1.now_at")
+      == `{"title":"Fruit","page_number":2,"page_id":3,"slot":0,"taps":3}`
+  })
+}
+
+test "moves come newest first, a page at a time, and include a category's button" {
+  with_server(() => {
+    al = set_up()
+    restock(1, remove: [1, 2, 3, 4])
+    first = al.get("/stores/1/moves?limit=5")
+    expect summary(first)
+      == ["Lime moved", "Kiwi removed", "Fig removed", "apple removed", "Pear removed"]
+    expect summary(al.get("/stores/1/moves?limit=2&after={first.text_at("next")}"))
+      == ["Fruit removed", "Lime added"]
+  })
+}
