@@ -12,7 +12,7 @@ import server/owned
 import server/row_ids { Id }
 import server/tables
 import server/verbs
-import ./layout/pages { CategoryId }
+import ./layout/pages { CategoryId, ProductId }
 
 // ## Callers
 
@@ -130,6 +130,19 @@ pub CatalogEditor is verbs.Caller<Text> {
     _ = tx.one<Text>("select pg_advisory_xact_lock({catalog_lock})::text")
     CatalogEditor { staff: by }
   }
+}
+
+pub fn CatalogEditor.find_store(self, edit tx: Tx, id: Int) -> LockedStore? {
+  found = try tx.one<Int>("select id from {all_stores(@staff)} where id = {id}")
+  LockedStore { visible: any_store(found) }
+}
+
+pub fn CatalogEditor.stores_selling(self, edit tx: Tx, product: ProductId) -> List<LockedStore> {
+  listings = Listings.whole().for_staff(@staff)
+  ids = tx.all<Int>(
+    "select store_id from {listings} where product_id = {product} order by store_id"
+  )
+  ids.map(id => LockedStore { visible: any_store(id) })
 }
 
 // ## The catalog

@@ -1,5 +1,6 @@
-// Head office's loose products.
+// Head office's loose products. A change to one reaches every store's menu in the same transaction.
 import error
+import format { Flat }
 import json { Json }
 import sql { Row }
 import server/db { Page, Tx }
@@ -8,11 +9,17 @@ import server/verbs { Verbs }
 import ./access { CatalogEditor, Category, Product }
 import ./inputs { Name, Paging }
 import ./layout/pages { CategoryId, ProductId }
+import ./ranges
+import ./saved_menus
 
 pub fn add_routes(edit router: http.Router<Text>) {
   router.read("GET /products", list_products)
   router.query("GET /products/:id", show_product)
-  router.change("POST /products", add_product)
+  router.with(inputs.across_stores, group => {
+    group.change("POST /products", add_product)
+    group.change("PATCH /products/:id", edit_product)
+    group.change("DELETE /products/:id", remove_product)
+  })
 }
 
 data Filter is http.Query { category_id: Int? = none }
@@ -24,7 +31,7 @@ fn list_products(_: SignedIn<Text>, filter: Filter, paging: Paging) -> Page<Prod
 }
 
 fn show_product(_: SignedIn<Text>, edit tx: Tx, id: ProductId) -> Product {
-  error.found(tx.one<Product>("select * from {access.products()} where id = {id}"))
+  require_product(edit tx, id)
 }
 
 // What the checkout rings up, such as a PLU code.
@@ -39,14 +46,65 @@ type Picture = Text where 1 <= it.size <= 2_000
 
 data Details is Json, Row { name: Name, code: Code, picture: Picture?, category_id: CategoryId }
 
-fn add_product(editor: CatalogEditor, edit tx: Tx, new: Details) -> Created<Product> {
-  require_category(edit tx, new.category_id)
+// `store_ids` are the stores that start selling it at once.
+data NewProduct is Json { details: Flat<Details>, store_ids: List<Int> = [] }
+
+fn add_product(editor: CatalogEditor, edit tx: Tx, new: NewProduct) -> Created<Product> {
+  details = new.details.value
+  require_category(edit tx, details.category_id)
   added = tx.execute_one<Product>("""
     insert into {editor.products()} (name, code, picture, category_id)
-    values ({new.name}, {new.code}, {new.picture}, {new.category_id})
+    values ({details.name}, {details.code}, {details.picture}, {details.category_id})
     on conflict (code) do nothing returning *
     """)
-  Created(added else fail code_taken())
+    else fail code_taken()
+
+  for id in Set.of(new.store_ids) {
+    store = editor.find_store(edit tx, id)
+      else fail error.new(422, "There's no store {id}.", code: "unknown_store")
+    ranges.add_products(edit tx, store, [ProductId(added.id.value)])
+    _ = saved_menus.update(edit tx, store, :restock)
+  }
+
+  Created(added)
+}
+
+data Editable is Row { id: ProductId, details: Details }
+
+fn edit_product(
+  editor: CatalogEditor,
+  edit tx: Tx,
+  id: ProductId,
+  patch: http.Patch<Details>,
+) -> Product {
+  before = error.found(tx.find<Editable>(editor.products(), id))
+  details = patch.applied_to(before.details)
+  require_category(edit tx, details.category_id)
+  holder = tx.one<ProductId>("select id from {access.products()} where code = {details.code}")
+  if holder is some(other) and other != id { fail code_taken() }
+
+  tx.save(editor.products(), before, Editable { id, details })
+  if details.category_id != before.details.category_id {
+    for store in editor.stores_selling(edit tx, id) {
+      _ = saved_menus.update(edit tx, store, :restock)
+    }
+  }
+
+  require_product(edit tx, id)
+}
+
+fn remove_product(editor: CatalogEditor, edit tx: Tx, id: ProductId) {
+  for store in editor.stores_selling(edit tx, id) {
+    ranges.remove_products(edit tx, store, [id])
+    _ = saved_menus.update(edit tx, store, :restock)
+  }
+
+  // This comes last, since the stores' lists of moves need its name.
+  tx.must_change("delete from {editor.products()} where id = {id}")
+}
+
+pub fn require_product(edit tx: Tx, id: ProductId) -> Product {
+  error.found(tx.one<Product>("select * from {access.products()} where id = {id}"))
 }
 
 fn code_taken() -> error.Error {

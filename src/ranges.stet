@@ -34,9 +34,14 @@ fn change_range(manager: Manager, edit tx: Tx, change: RangeChange) -> Revision 
   )
 
   store = manager.store
-  tx.execute("delete from {store.listings()} where product_id = any({change.remove})")
+  remove_products(edit tx, store, change.remove)
   add_products(edit tx, store, added.keys())
   saved_menus.update(edit tx, store, :restock)
+}
+
+// Skips any that the store doesn't sell.
+pub fn remove_products(edit tx: Tx, store: LockedStore, ids: [ProductId]) {
+  tx.execute("delete from {store.listings()} where product_id = any({ids})")
 }
 
 data Listing is Row { product_id: ProductId }
