@@ -193,6 +193,22 @@ pub fn CatalogEditor.products(self) -> sql.Writable<Products, sql.Everyone> {
   Products.whole().for_staff(@staff)
 }
 
+// The ids of merged products, each with the product that it now stands for.
+pub type MergedProducts {}
+pub data MergedProduct is Row { former_id: ProductId, survivor_id: ProductId }
+
+MergedProducts is tables.Unowned {
+  name = "merged_product"
+  Public = MergedProduct
+  outlives = ["former_id"]
+}
+
+pub fn merged_products() -> sql.Rows<MergedProduct> { MergedProducts.readable() }
+
+pub fn CatalogEditor.merged_products(self) -> sql.Writable<MergedProducts, sql.Everyone> {
+  MergedProducts.whole().for_staff(@staff)
+}
+
 // ## A store's own tables
 
 pub type StoreTenant {}
@@ -265,6 +281,10 @@ pub fn VisibleStore.sales(self) -> sql.Rows<SalesTotals> { SalesTotals.readable(
 
 pub fn LockedStore.sales(self) -> sql.Writable<SalesTotals> {
   SalesTotals.writable(@visible.tenant)
+}
+
+pub fn CatalogEditor.sales(self) -> sql.Writable<SalesTotals, sql.Everyone> {
+  SalesTotals.whole().for_staff(@staff)
 }
 
 pub type Moves {}

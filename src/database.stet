@@ -117,5 +117,14 @@ pub Migrations is db.Schema {
           primary key (store_id, revision, position))
         """,
     ),
+    db.step(
+      "create_merged_product",
+      """
+        create table merged_product (
+          former_id bigint primary key,
+          survivor_id bigint not null references product on delete cascade);
+        create index merged_product_by_survivor on merged_product (survivor_id)
+        """,
+    ),
   ]
 }

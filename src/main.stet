@@ -13,6 +13,7 @@ import ./accounts
 import ./attendants
 import ./categories
 import ./database
+import ./merges
 import ./pins
 import ./products
 import ./ranges
@@ -30,6 +31,7 @@ fn add_routes(edit router: http.Router<Text>) {
   sales.add_routes(edit router)
   pins.add_routes(edit router)
   attendants.add_routes(edit router)
+  merges.add_routes(edit router)
   router.health("/healthz", () => true)
 }
 

@@ -31,7 +31,7 @@ fn list_products(_: SignedIn<Text>, filter: Filter, paging: Paging) -> Page<Prod
 }
 
 fn show_product(_: SignedIn<Text>, edit tx: Tx, id: ProductId) -> Product {
-  require_product(edit tx, id)
+  error.found(find(edit tx, id))
 }
 
 // What the checkout rings up, such as a PLU code.
@@ -90,7 +90,7 @@ fn edit_product(
     }
   }
 
-  require_product(edit tx, id)
+  error.found(find(edit tx, id))
 }
 
 fn remove_product(editor: CatalogEditor, edit tx: Tx, id: ProductId) {
@@ -103,8 +103,8 @@ fn remove_product(editor: CatalogEditor, edit tx: Tx, id: ProductId) {
   tx.must_change("delete from {editor.products()} where id = {id}")
 }
 
-pub fn require_product(edit tx: Tx, id: ProductId) -> Product {
-  error.found(tx.one<Product>("select * from {access.products()} where id = {id}"))
+pub fn find(edit tx: Tx, id: ProductId) -> Product? {
+  tx.one<Product>("select * from {access.products()} where id = {id}")
 }
 
 fn code_taken() -> error.Error {

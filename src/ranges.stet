@@ -49,9 +49,7 @@ data Listing is Row { product_id: ProductId }
 // Skips any that the store already sells.
 pub fn add_products(edit tx: Tx, store: LockedStore, ids: [ProductId]) {
   known = Set.of(tx.all<ProductId>("select id from {access.products()} where id = any({ids})"))
-  if ids.first_where(id => not known.has(id)) is some(unknown) {
-    fail error.new(422, "There's no product {unknown}.", code: "unknown_product")
-  }
+  if ids.first_where(id => not known.has(id)) is some(unknown) { fail unknown_product(unknown) }
 
   listings = ids.map(product_id => Listing { product_id })
   _ = tx.insert_all(store.listings(), listings, on_conflict: "(product_id) do nothing")
@@ -61,4 +59,8 @@ pub fn add_products(edit tx: Tx, store: LockedStore, ids: [ProductId]) {
       code: "range_full",
     )
   }
+}
+
+pub fn unknown_product(id: ProductId) -> error.Error {
+  error.new(422, "There's no product {id}.", code: "unknown_product")
 }

@@ -5,7 +5,7 @@ import sql { Row }
 import server/db { Tx }
 import server/http
 import server/verbs { Verbs }
-import ./access { Checkout, LockedStore }
+import ./access { CatalogEditor, Checkout, LockedStore, MergedProduct }
 import ./layout/pages { ProductId }
 
 pub fn add_routes(edit router: http.Router<Text>) {
@@ -21,12 +21,11 @@ data Receipt is Json { unknown_products: List<ProductId> }
 // A product may be removed between its sale and the report. That mustn't lose the other lines, so
 // the reply names it, and the rest are counted.
 fn report_sales(checkout: Checkout, edit tx: Tx, report: Report) -> Receipt {
-  ids = report.sales.map(line => line.product_id)
-  known = Set.of(tx.all<ProductId>("select id from {access.products()} where id = any({ids})"))
+  current = current_ids(edit tx, report.sales.map(line => line.product_id))
   var counts = Map<ProductId, Int>(), unknown = Set<ProductId>()
   for line in report.sales {
-    if known.has(line.product_id) {
-      counts.get_or_insert(line.product_id, 0) += line.count
+    if current.get(line.product_id) is some(id) {
+      counts.get_or_insert(id, 0) += line.count
     } else {
       unknown.add(line.product_id)
     }
@@ -40,6 +39,18 @@ fn report_sales(checkout: Checkout, edit tx: Tx, report: Report) -> Receipt {
   Receipt { unknown_products: unknown.keys() }
 }
 
+// Maps each id to itself, or to its survivor's if it was merged. It leaves out any others.
+fn current_ids(edit tx: Tx, ids: [ProductId]) -> Map<ProductId, ProductId> {
+  merged =
+    tx.all<MergedProduct>("select * from {access.merged_products()} where former_id = any({ids})")
+  var current = Map.of(merged, each => (each.former_id, each.survivor_id))
+  for id in tx.all<ProductId>("select id from {access.products()} where id = any({ids})") {
+    current[id] = id
+  }
+
+  current
+}
+
 data Total is Row { product_id: ProductId, sold: Int }
 
 fn add_to_totals(edit tx: Tx, store: LockedStore, totals: [Total]) {
@@ -48,4 +59,20 @@ fn add_to_totals(edit tx: Tx, store: LockedStore, totals: [Total]) {
     totals,
     on_conflict: "(product_id) do update set sold = sales_total.sold + excluded.sold",
   )
+}
+
+data StoreTotal is Row { store_id: Int, product_id: ProductId, sold: Int }
+
+// Credits a merged product's sales to its survivor in every store, and any that are reported later.
+pub fn hand_over(editor: CatalogEditor, edit tx: Tx, merged: ProductId, survivor: ProductId) {
+  totals = tx.all<StoreTotal>("select * from {editor.sales()} where product_id = {merged}")
+  _ = tx.insert_all(
+    editor.sales(),
+    totals.map(total => StoreTotal { ..total, product_id: survivor }),
+    on_conflict: "(store_id, product_id) do update set sold = sales_total.sold + excluded.sold",
+  )
+
+  aliases = editor.merged_products()
+  tx.execute("update {aliases} set survivor_id = {survivor} where survivor_id = {merged}")
+  tx.insert(aliases, MergedProduct { former_id: merged, survivor_id: survivor })
 }

@@ -1,0 +1,36 @@
+// Head office merges one product into another, in every store at once.
+import error
+import json { Json }
+import server/db { Tx }
+import server/http
+import server/verbs { Verbs }
+import ./access { CatalogEditor, Product }
+import ./inputs
+import ./layout/pages { ProductId }
+import ./products
+import ./ranges
+import ./sales
+import ./saved_menus
+
+pub fn add_routes(edit router: http.Router<Text>) {
+  router.with(inputs.across_stores, group => group.change("POST /products/:id/merge", merge))
+}
+
+data Merge is Json { into: ProductId }
+
+fn merge(editor: CatalogEditor, edit tx: Tx, id: ProductId, body: Merge) -> Product {
+  _ = error.found(products.find(edit tx, id))
+  error.check(body.into != id, "A product can't be merged into itself.")
+  survivor = products.find(edit tx, body.into) else fail ranges.unknown_product(body.into)
+
+  // The sales go first, since they decide which buttons fill the gaps.
+  sales.hand_over(editor, edit tx, id, body.into)
+  for store in editor.stores_selling(edit tx, id) {
+    ranges.remove_products(edit tx, store, [id])
+    ranges.add_products(edit tx, store, [body.into])
+    _ = saved_menus.update(edit tx, store, :merge(id, body.into))
+  }
+
+  tx.must_change("delete from {editor.products()} where id = {id}")
+  survivor
+}

@@ -1,0 +1,54 @@
+import keys
+import server/scenarios { Reply }
+import ./scene {
+  menu_of, new_category, new_products, new_store, office, pin_in_place, restock, sell, with_server,
+}
+
+with scenarios
+with Keys, keys.KeyChecks = scene.test_keys()
+
+fn merge_into(merged: Int, survivor: Int) -> Reply {
+  office().post("/products/{merged}/merge", json.object().put("into", survivor).finish())
+}
+
+test "each store that sold the merged product sells the survivor, with one button" {
+  with_server(() => {
+    new_products(4, new_category("Fruit"))
+    restock(new_store("Sold one"), add: [1, 2, 3])
+    restock(new_store("Sold both"), add: [1, 2, 3, 4])
+    restock(new_store("Pinned one"), add: [1, 2, 3, 4])
+    restock(new_store("Sold neither"), add: [2, 3])
+    pin_in_place(3, 1)
+
+    expect merge_into(1, 4).int_at("id") == 4
+    expect menu_of(1) == "Fruit[4 2 3 .] . . ."
+    expect menu_of(2) == "Fruit[. 2 3 4] . . ."
+    expect menu_of(3) == "Fruit[4* 2 3 .] . . ."
+    expect menu_of(4) == "Fruit[2 3 . .] . . ."
+    expect office().get("/products/1").status() == 404
+  })
+}
+
+test "sales follow a product through two merges, even if they're reported late" {
+  with_server(() => {
+    new_products(3, new_category("Fruit"))
+    restock(new_store("North"), add: [3])
+    sell(1, 1, 1)
+    sell(1, 3, 20)
+    expect merge_into(1, 2).status() == 200 and merge_into(2, 3).status() == 200
+    sell(1, 1, 300)
+    sell(1, 2, 4_000)
+    expect office().get("/stores/1/taps").int_at("products.0.sales") == 4_321
+    expect office().delete("/products/3").status() == 204
+  })
+}
+
+test "a merge needs two products that both still exist" {
+  with_server(() => {
+    new_products(2, new_category("Fruit"))
+    expect merge_into(1, 1).status() == 400
+    expect merge_into(1, 2).status() == 200
+    expect merge_into(1, 2).status() == 404
+    expect merge_into(2, 1).text_at("code") == "unknown_product"
+  })
+}
