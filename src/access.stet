@@ -258,6 +258,8 @@ Pages is tables.OfTenant {
 pub fn VisibleStore.pages(self) -> sql.Rows<Pages> { Pages.readable(@tenant) }
 pub fn LockedStore.pages(self) -> sql.Writable<Pages> { Pages.writable(@visible.tenant) }
 
+pub fn CatalogEditor.pages(self) -> sql.Rows<Pages> { Pages.whole().for_staff(@staff).read_only() }
+
 pub type Buttons {}
 
 Buttons is tables.OfTenant {

@@ -10,6 +10,8 @@ import ./inputs { Name, Paging }
 pub fn add_routes(edit router: http.Router<Text>) {
   router.read("GET /categories", list_categories)
   router.change("POST /categories", add_category)
+  router.change("PUT /categories/:id", rename_category)
+  router.change("DELETE /categories/:id", remove_category)
 }
 
 fn list_categories(_: SignedIn<Text>, paging: Paging) -> Page<Category> {
@@ -23,5 +25,35 @@ fn add_category(editor: CatalogEditor, edit tx: Tx, new: Details) -> Created<Cat
     insert into {editor.categories()} (name) values ({new.name})
     on conflict (name) do nothing returning *
     """)
-  Created(added else fail error.conflict("Another category has that name.", code: "name_taken"))
+  Created(added else fail name_taken())
+}
+
+fn name_taken() -> error.Error {
+  error.conflict("Another category has that name.", code: "name_taken")
+}
+
+fn rename_category(editor: CatalogEditor, edit tx: Tx, id: Int, new: Details) -> Category {
+  holder = tx.one<Int>("select id from {access.categories()} where name = {new.name}")
+  if holder is some(other) and other != id { fail name_taken() }
+
+  error.found(
+    tx.execute_one<Category>(
+      "update {editor.categories()} set name = {new.name} where id = {id} returning *"
+    )
+  )
+}
+
+fn remove_category(editor: CatalogEditor, edit tx: Tx, id: Int) {
+  if tx.one<Int>("select id from {access.products()} where category_id = {id} limit 1")
+      is some(product) {
+    fail error.conflict("Product {product} is in that category.", code: "category_in_use")
+  }
+
+  // A pin keeps a product on its page after it has moved to another category.
+  if tx.one<Int>("select store_id from {editor.pages()} where category_id = {id} limit 1")
+      is some(store) {
+    fail error.conflict("Store {store} has a pin in that category.", code: "category_in_use")
+  }
+
+  tx.must_change("delete from {editor.categories()} where id = {id}")
 }

@@ -1,6 +1,8 @@
 import keys
 import server/scenarios { anonymous }
-import ./scene { new_category, office, with_server }
+import ./scene {
+  menu_of, new_category, new_products, new_store, office, pin_in_place, restock, with_server,
+}
 
 with scenarios
 with Keys, keys.KeyChecks = scene.test_keys()
@@ -21,5 +23,34 @@ test "a name has to be fit for a button" {
     }
 
     _ = new_category("é".repeat(100))
+  })
+}
+
+test "a category's button stays where it is when it's renamed" {
+  with_server(() => {
+    new_products(2, new_category("Fruit"))
+    restock(new_store("North"), add: [1, 2])
+    expect office().put("/categories/1", `{"name":"Apples"}`).status() == 200
+    expect menu_of(1) == "Apples[1 2 . .] . . ."
+    expect office().put("/categories/{new_category("Herbs")}", `{"name":"Apples"}`).status() == 409
+    expect office().put("/categories/9", `{"name":"Nuts"}`).status() == 404
+  })
+}
+
+test "a category can't be removed while a product or a pin is in it" {
+  with_server(() => {
+    new_products(2, new_category("Fruit"))
+    restock(new_store("North"), add: [1, 2])
+    pin_in_place(1, 1)
+    expect office().delete("/categories/1").text_at("error") == "Product 1 is in that category."
+
+    _ = new_category("Salad")
+    for id in [1, 2] { _ = office().patch("/products/{id}", `{"category_id":2}`) }
+    expect office().delete("/categories/1").text_at("error")
+      == "Store 1 has a pin in that category."
+
+    _ = office().delete("/stores/1/pins/1")
+    expect office().delete("/categories/1").status() == 204
+    expect office().delete("/categories/1").status() == 404
   })
 }
