@@ -1,0 +1,140 @@
+// Tests that span the routes: races, failures and who may do what.
+import error
+import json
+import tasks
+import server/access_test { Customer }
+import server/scenarios
+import server/test_db
+import ./scene {
+  menu_of, new_account, new_category, new_products, new_store, office, pin_in_place, restock, sell,
+  with_server,
+}
+
+with scenarios
+with Keys, keys.KeyChecks = scene.test_keys()
+
+// Stores 1 and 2 sell the first three of six fruits.
+fn set_up() {
+  new_products(6, new_category("Fruit"))
+  for name in ["North", "South"] { restock(new_store(name), add: [1, 2, 3]) }
+}
+
+fn add_to_range(product: Int) -> Int {
+  office().patch("/stores/1/range", json.object().put("add", [product]).finish()).status()
+}
+
+test "changes to one store that arrive at once are all kept" {
+  with_server(() => {
+    set_up()
+    expect tasks.map_index(3, i => add_to_range(4 + i)) == [200, 200, 200]
+    taps = office().get("/stores/1/taps")
+    expect taps.int_at("revision") == 4 and taps.int_at("products.size") == 6
+  })
+}
+
+test "a product that's removed just as a store adds it leaves no button" {
+  with_server(() => {
+    set_up()
+    remover = each(0, 1)
+    statuses = tasks.map_index(2, i => if i == remover {
+      office().delete("/products/4").status()
+    } else {
+      add_to_range(4)
+    })
+
+    expect statuses[remover] == 204 and statuses[1 - remover] is 200 | 422
+    expect menu_of(1) == "Fruit[1 2 3 .] . . ."
+  })
+}
+
+test "whatever fails, a merge reaches every store or none, and counts its sales once" {
+  set_time_limit(5m)
+  with_server(() => {
+    set_up()
+    sell(2, 1, 5)
+    retrying = office().with_header("idempotency-key", "k")
+    _ = simulate(() => retrying.post("/products/1/merge", `{"into":4}`))
+    expect test_db.rows("select 1 from button where product_id = 1").size is 0 | 2
+
+    expect retrying.post("/products/1/merge", `{"into":4}`).status() == 200
+    for store in [1, 2] { expect menu_of(store) == "Fruit[4 2 3 .] . . ." }
+    expect office().get("/stores/2/taps").int_at("products.2.sales") == 5
+    expect office().get("/stores/2/moves?since=1").int_at("items.size") == 2
+  })
+}
+
+test "the database refuses a product with no button, and a button with no product" {
+  with_server(() => {
+    set_up()
+    with db.Pool = db.new_pool(), Db = test_db.of_scene() {
+      expect db.execute("delete from button where product_id = 1") fails error.Error {
+        cause: :foreign_key(_),
+        ..,
+      }
+
+      expect db.execute("delete from listing where product_id = 1") fails error.Error {
+        cause: :foreign_key(_),
+        ..,
+      }
+
+      expect db.execute("delete from product where id = 1") fails error.Error {
+        cause: :foreign_key(_),
+        ..,
+      }
+    }
+  })
+}
+
+fn with_catalog(steps: fn()) {
+  with_server(() => {
+    new_products(6, new_category("Fruit"))
+    steps()
+  })
+}
+
+fn set_up_store(name: Str) -> Customer {
+  store = new_store(name)
+  manager = new_account("{name}-manager", "manager", store)
+  checkout = new_account("{name}-checkout", "checkout", store)
+  attendant = new_account("{name}-attendant", "attendant", store)
+
+  // Each store sells different products, so that it shows if their menus are mixed up.
+  first = 3 * store - 2
+  _ = manager.patch(
+    "/stores/{store}/range",
+    json.object().put("add", [first, first + 1, first + 2]).finish(),
+  )
+  at = json.object().put("page_id", 1).put("slot", 3)
+  _ = manager.post(
+    "/stores/{store}/pins",
+    json.object().put("product_id", first).object("at", at).finish(),
+  )
+  sell(store, first, 1)
+  Customer {
+    people: [manager, checkout, attendant],
+    staff: [office(), new_account("{name}-buyer", "head_office", none)],
+    staff_only: [
+      "/accounts/*",
+      "/stores",
+      "POST PUT DELETE /categories/*",
+      "POST PATCH DELETE /products/*",
+    ],
+    refused: [
+      (attendant, "POST PATCH DELETE /stores/:store_id/*"),
+      (checkout, "POST PATCH DELETE /stores/:store_id/* except /stores/:store_id/sales"),
+    ],
+  }
+}
+
+// This finds each route by itself, and fails if one store can see or change another's data.
+test "each route keeps stores and roles apart" {
+  set_time_limit(5m)
+  access_test.run(with_catalog, set_up_store, [
+    :shared("GET /categories"),
+    :shared("GET /products/*"),
+
+    // Products are head office's, so any store may name any of them.
+    :shared_input("PATCH /stores/:store_id/range", ""),  // The items of a list have no name.
+    :shared_input("/stores/:store_id/*", "product_id"),
+  ])
+}
