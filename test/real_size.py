@@ -1,0 +1,175 @@
+#!/usr/bin/env python3
+"""Runs two copies of the built server on one database: the largest menus, a large chain, a race."""
+import json
+import os
+import random
+import subprocess
+import time
+import urllib.error
+import urllib.request
+from concurrent.futures import ThreadPoolExecutor
+from contextlib import contextmanager
+
+TOKEN = "a-token-for-this-test-only"
+PORTS = [int(os.environ["PORT"]), int(os.environ["PORT"]) + 1]
+MAX_RANGE = 2000
+
+
+def send(method, path, body=None, port=PORTS[0]):
+    request = urllib.request.Request(
+        f"http://127.0.0.1:{port}{path}",
+        None if body is None else json.dumps(body).encode(),
+        {"Authorization": f"Bearer {TOKEN}", "Content-Type": "application/json"},
+        method=method,
+    )
+    try:
+        with urllib.request.urlopen(request, timeout=300) as reply:
+            return reply.status, json.loads(reply.read() or "null")
+    except urllib.error.HTTPError as refusal:
+        return refusal.code, refusal.read()
+
+
+def call(method, path, body=None):
+    status, reply = send(method, path, body)
+    assert status < 300, (method, path, status, reply)
+    return reply
+
+
+@contextmanager
+def timed(what):
+    start = time.monotonic()
+    yield
+    print(f"{time.monotonic() - start:6.2f} s  {what}", flush=True)
+
+
+def wait_until_up(port):
+    for _ in range(600):
+        try:
+            return send("GET", "/stores", port=port)
+        except OSError:
+            time.sleep(0.1)
+    raise SystemExit("the server didn't start")
+
+
+def new_category(name):
+    return call("POST", "/categories", {"name": name})["id"]
+
+
+def new_product(code, category, **more):
+    body = {"name": code, "code": code, "category_id": category, **more}
+    return call("POST", "/products", body)["id"]
+
+
+def new_store(slots, products):
+    store = call("POST", "/stores", {"name": "Store", "slots_per_page": slots})["id"]
+    sales = [{"product_id": each, "count": random.randrange(1_000_001)} for each in products]
+    call("POST", f"/stores/{store}/sales", {"sales": sales})
+    call("PATCH", f"/stores/{store}/range", {"add": products})
+    return store
+
+
+def reachable_products(store):
+    """Presses every button, and checks the taps that attendants are told."""
+    menu = call("GET", f"/stores/{store}/menu")
+    unvisited = {page["id"]: page["buttons"] for page in menu["pages"]}
+    to_visit = [(page["id"], 1) for page in menu["pages"][:1]]
+    found = {}
+    while to_visit:
+        page, taps = to_visit.pop()
+        buttons = unvisited.pop(page)
+        slots = {button["slot"] for button in buttons}
+        assert len(slots) == len(buttons) and slots <= set(range(menu["slots_per_page"]))
+        assert any(button["kind"] != "more" for button in buttons)
+        for button in buttons:
+            if button["kind"] == "product":
+                assert button["product_id"] not in found
+                found[button["product_id"]] = taps
+            else:
+                to_visit.append((button["opens_page"], taps + 1))
+
+    told = call("GET", f"/stores/{store}/taps")["products"]
+    assert not unvisited and found == {line["product_id"]: line["at"]["taps"] for line in told}
+    return set(found)
+
+
+def largest_menus(what, products):
+    spare = products.pop()
+    for slots in [3, 200]:
+        with timed(f"lay out {what}, {slots} to a page"):
+            store = new_store(slots, products)
+        assert send("PATCH", f"/stores/{store}/range", {"add": [spare]})[0] == 409
+        with timed("  read its menu and taps"):
+            assert reachable_products(store) == set(products)
+        with timed("  drop a third of them"):
+            call("PATCH", f"/stores/{store}/range", {"remove": products[::3]})
+        assert reachable_products(store) == set(products) - set(products[::3])
+
+
+def large_chain(products, category):
+    with timed("open 200 stores of 200 products"), ThreadPoolExecutor(4) as pool:
+        stores = list(pool.map(lambda _: new_store(12, products), range(200)))
+    with timed("  add a product to them all"):
+        added = new_product("launch", category, store_ids=stores)
+    with timed("  merge one"):
+        call("POST", f"/products/{products.pop()}/merge", {"into": added})
+    with timed("  remove one"):
+        call("DELETE", f"/products/{products.pop()}")
+    for store in stores[::20]:
+        assert reachable_products(store) == {added, *products}
+
+
+def race(products):
+    store = new_store(4, products[:20])
+
+    def act(seed):
+        rng = random.Random(seed)
+        one, other = rng.sample(products, 2)
+        [(method, path, body, allowed)] = rng.choices([
+            ("PATCH", f"/stores/{store}/range", {"add": [one], "remove": [other]}, {200, 422}),
+            ("POST", f"/stores/{store}/sales", {"sales": [{"product_id": one, "count": 9}]}, {200}),
+            ("POST", f"/stores/{store}/pins", {"product_id": one}, {200, 409}),
+            ("POST", f"/products/{one}/merge", {"into": other}, {200, 404, 422}),
+            ("DELETE", f"/products/{one}", None, {204, 404}),
+        ], weights=[20, 10, 10, 1, 1])
+        status, reply = send(method, path, body, rng.choice(PORTS))
+        assert status in allowed, (method, path, status, reply)
+
+    with timed("600 changes through both copies at once"), ThreadPoolExecutor(12) as pool:
+        list(pool.map(act, range(600)))
+    sold = call("GET", f"/stores/{store}/range")["items"]
+    assert reachable_products(store) == {product["id"] for product in sold}
+
+
+def main():
+    random.seed(1)
+    categories = [new_category(f"Category {i}") for i in range(MAX_RANGE // 2)]
+    longest = {"name": "🍎" * 100, "picture": "p" * 2000}
+    numbers = range(MAX_RANGE + 1)
+    largest_menus(
+        "2,000 products in one category",
+        [new_product(f"a{i}", categories[0], **longest) for i in numbers],
+    )
+    largest_menus(
+        "2,000 products in 1,000 categories",
+        [new_product(f"b{i}", categories[i % len(categories)]) for i in numbers],
+    )
+    large_chain([new_product(f"c{i}", categories[i % 10]) for i in range(200)], categories[0])
+    race([new_product(f"d{i}", categories[i % 6]) for i in range(60)])
+
+
+servers = [
+    subprocess.Popen(
+        [os.environ["PROGRAM"]],
+        env={**os.environ, "PORT": str(port), "ADMIN_TOKEN": TOKEN},
+        stderr=open(f"server-{port}.log", "w"),
+    )
+    for port in PORTS
+]
+try:
+    for port in PORTS:
+        wait_until_up(port)
+    main()
+finally:
+    for server in servers:
+        server.terminate()
+        server.wait()
