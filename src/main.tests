@@ -136,5 +136,9 @@ test "each route keeps stores and roles apart" {
     // Products are head office's, so any store may name any of them.
     :shared_input("PATCH /stores/:store_id/range", ""),  // The items of a list have no name.
     :shared_input("/stores/:store_id/*", "product_id"),
+
+    // Each store numbers its own pages and slots, so they all use the same numbers.
+    :shared_input("POST /stores/:store_id/pins", "page_id"),
+    :shared_input("POST /stores/:store_id/pins", "slot"),
   ])
 }
