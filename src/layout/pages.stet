@@ -30,6 +30,15 @@ pub fn Page.blank(id: PageId, category: CategoryId?, slot_count: SlotCount) -> P
 // Leaves just these buttons on the page. Those that are already there keep their slots.
 pub fn Page.show_only(edit self, buttons: [Button]) {
   require buttons.size <= @slots.size
+  claim @id == old @id and @category == old @category and @slots.size == (old @slots).size
+  claim every button in buttons { @slots.has(button) }
+  claim every slot in @slots {
+    if slot is some(button) { buttons.has(button) }
+  }
+
+  claim every at, slot in old @slots {
+    if slot is some(button) and buttons.has(button) { @slots[at] == slot }
+  }
 
   for edit slot in @slots {
     if slot is some(button) and not buttons.has(button) { slot = none }

@@ -20,11 +20,29 @@ pub fn arrange(
   slot_count: SlotCount,
   edit next_page_id: PageId,
 ) -> List<Page> {
+  require before.all(page => page.category == category and page.slots.size == slot_count)
+  require entries.all(entry => entry.button is not :more)
+
+  claim every entry in entries { result.any(page => page.slots.has(entry.button)) }
+  claim every page in result { page.category == category and page.slots.size == slot_count }
+  claim every page in result { shows_some_of(page, entries) }
+  claim every at, page in result { page.slots.has(Button.more) == (at < result.size - 1) }
+
   depths = depths_of(before)
   var waiting =
     entries.map(entry => Candidate { entry, depth: depths.get(entry.button) else newcomer_depth })
   var after = List<Page>(), depth = 0
   while not waiting.is_empty() {
+    invariant every each in waiting { entries.has(each.entry) }
+    invariant every entry in entries {
+      waiting.any(each => each.entry == entry) or after.any(page => page.slots.has(entry.button))
+    }
+
+    invariant every page in after { shows_some_of(page, entries) }
+    invariant every at, page in after {
+      page.slots.has(Button.more) == (at < after.size - 1 or not waiting.is_empty())
+    }
+
     (here, deeper) = divide(waiting, depth, slot_count)
 
     // If all that's left is held further on, this page would only say "More", so it's dropped.
@@ -46,6 +64,13 @@ pub fn arrange(
   }
 
   after
+}
+
+// The page has at least one of these entries, and nothing else but "More".
+pub spec fn shows_some_of(page: Page, entries: [Entry]) -> Bool {
+  entries.any(entry => page.slots.has(entry.button)) and every slot in page.slots {
+    slot is none | some(:more) or entries.any(entry => slot == entry.button)
+  }
 }
 
 fn depths_of(section: [Page]) -> Map<Button, Int> {
@@ -71,6 +96,35 @@ fn divide(
   depth: Int,
   slot_count: SlotCount,
 ) -> (List<Candidate>, List<Candidate>) {
+  // Nothing is lost or made up.
+  claim result.0.size + result.1.size == waiting.size
+  claim every each in waiting { result.0.has(each) or result.1.has(each) }
+  claim every each in result.0 + result.1 { waiting.has(each) }
+
+  // The page has room for them, and for "More" if it needs that.
+  claim result.0.size <= if result.1.is_empty() { slot_count } else { slot_count - 1 }
+
+  // A held button neither comes forward nor is pushed back.
+  claim every kept in result.0 {
+    if kept.entry.is_held { kept.depth <= depth }
+  }
+
+  claim every left in result.1 {
+    if left.entry.is_held { left.depth > depth }
+  }
+
+  // Whatever is pushed back sells no more than anything that could have gone in its place.
+  claim every left in result.1 {
+    every kept in result.0 {
+      if left.depth <= depth and not kept.entry.is_held { left.entry.sales <= kept.entry.sales }
+    }
+  }
+
+  // Nothing that could move is left behind a gap, or behind a "More" that isn't needed.
+  claim if result.1.any(left => not left.entry.is_held) {
+    result.0.size == slot_count - 1 and result.1.size > 1
+  }
+
   held_here = waiting.filter(each => each.entry.is_held and each.depth <= depth)
   held_deeper = waiting.filter(each => each.entry.is_held and each.depth > depth)
   var movable = waiting.filter(each => not each.entry.is_held)
