@@ -21,11 +21,53 @@ pub fn Menu.page_with(self, button: Button) -> read Page? {
   @pages.first_where(page => page.slots.has(button))
 }
 
-// Returns the menu once it shows just this range, with as few buttons moved as the rules allow.
+// Returns the menu once it shows just this range, moving only the buttons that the rules call for.
 pub fn Menu.arranged(self, range: [Stocked]) -> Menu {
+  claim every product in range {
+    result.pages.any(page => page.slots.has(Button.product(product.id)))
+  }
+
+  claim every page in result.pages { page.slots.size == @slot_count and offers_only(page, range) }
+
+  // A category has pages just if it has a button, and that's on a home page.
+  claim every page in result.pages {
+    if page.category is some(id) {
+      result.pages.any(other => other.category is none and other.slots.has(Button.category(id)))
+    }
+  }
+
+  claim every page in result.pages {
+    every slot in page.slots {
+      if slot is some(:category(id)) { result.pages.any(other => other.category == id) }
+    }
+  }
+
   var home = @section(none), home_entries = List<Entry>()
   var category_pages = List<Page>(), next_page_id = @next_page_id
-  for section, entries in @entries_by_section(range) {
+  groups = @entries_by_section(range)
+  for section, entries in groups {
+    invariant every page in category_pages {
+      page.slots.size == @slot_count
+        and offers_only(page, range)
+        and page.slots.all(slot => slot is not some(:category(_)))
+        and page.category is some(id)
+        and home_entries.any(entry => entry.button == :category(id))
+    }
+
+    invariant every entry in home_entries {
+      if entry.button is :category(id) {
+        category_pages.any(page => page.category == id)
+      } else {
+        is_sold(entry.button, range)
+      }
+    }
+
+    invariant every key, group in groups {
+      _rest.has(key) or every entry in group {
+        home_entries.has(entry) or category_pages.any(page => page.slots.has(entry.button))
+      }
+    }
+
     if section is some(category) and needs_a_page(entries) {
       category_pages.append(
         sections.arrange(section, @section(section), entries, @slot_count, edit next_page_id)
@@ -43,7 +85,26 @@ pub fn Menu.arranged(self, range: [Stocked]) -> Menu {
   Menu { slot_count: @slot_count, pages: home_pages + category_pages, pinned, next_page_id }
 }
 
+// The page has something besides "More", and no product from outside the range.
+pub spec fn offers_only(page: Page, range: [Stocked]) -> Bool {
+  page.slots.any(slot => slot is some(:product(_) | :category(_))) and every slot in page.slots {
+    if slot is some(:product(id)) { is_sold(:product(id), range) }
+  }
+}
+
+spec fn is_sold(button: Button, range: [Stocked]) -> Bool {
+  button is :product(id) and range.any(product => product.id == id)
+}
+
 fn Menu.entries_by_section(self, range: [Stocked]) -> Map<CategoryId?, List<Entry>> {
+  claim every product in range {
+    any _, group in result { group.any(entry => entry.button == :product(product.id)) }
+  }
+
+  claim every _, group in result {
+    every entry in group { is_sold(entry.button, range) }
+  }
+
   var entries = Map<CategoryId?, List<Entry>>()
   for product in range {
     entry = Entry {
