@@ -15,6 +15,12 @@ pub data Revision is Json, Row { revision: Int }
 
 // Call this once the store's listings and the catalog are as the change leaves them.
 pub fn update(edit tx: Tx, store: LockedStore, change: Change) -> Revision {
+  // Only a menu that has passed the checks is saved, and attendants are always told of it.
+  claim before save(_, _, _, menu) { last changes.apply returned checked and checked == menu }
+  claim if succeeds {
+    after save(_, _, _, _) returned _ { attendants.log_moves returned _ }
+  }
+
   before = load(edit tx, store.visible)
   range = load_range(edit tx, store.visible)
   after = changes.apply(before, change, range) catch refusal { fail explain(refusal) }

@@ -27,6 +27,13 @@ pub fn arrange(
   claim every page in result { page.category == category and page.slots.size == slot_count }
   claim every page in result { shows_some_of(page, entries) }
   claim every at, page in result { page.slots.has(Button.more) == (at < result.size - 1) }
+  claim every entry in entries {
+    every at, was in before {
+      if entry.is_held and is_only_on(before, at, entry.button) {
+        result.any(now => stays_put(entry.button, was, now))
+      }
+    }
+  }
 
   depths = depths_of(before)
   var waiting =
@@ -41,6 +48,18 @@ pub fn arrange(
     invariant every page in after { shows_some_of(page, entries) }
     invariant every at, page in after {
       page.slots.has(Button.more) == (at < after.size - 1 or not waiting.is_empty())
+    }
+
+    invariant every entry in entries {
+      every at, was in before {
+        if entry.is_held and is_only_on(before, at, entry.button) {
+          if at < depth {
+            after.any(now => stays_put(entry.button, was, now))
+          } else {
+            waiting.any(each => each.entry == entry and each.depth == at)
+          }
+        }
+      }
     }
 
     (here, deeper) = divide(waiting, depth, slot_count)
@@ -73,7 +92,25 @@ pub spec fn shows_some_of(page: Page, entries: [Entry]) -> Bool {
   }
 }
 
+pub spec fn is_only_on(section: [Page], depth: Int, button: Button) -> Bool {
+  every at, page in section { page.slots.has(button) == (at == depth) }
+}
+
+pub spec fn stays_put(button: Button, was: Page, now: Page) -> Bool {
+  now.id == was.id and now.slots.size == was.slots.size and every at, slot in was.slots {
+    if slot == button { now.slots[at] == slot }
+  }
+}
+
 fn depths_of(section: [Page]) -> Map<Button, Int> {
+  claim every page in section {
+    every slot in page.slots {
+      if slot is some(button) { result.has(button) }
+    }
+  }
+
+  claim every button, at in result { 0 <= at < section.size and section[at].slots.has(button) }
+
   var depths = Map<Button, Int>()
   for depth, page in section {
     for slot in page.slots {
