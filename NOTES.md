@@ -13,3 +13,21 @@
 5. When a page overflows, the slowest-selling unpinned buttons are the ones that move.
 6. Familiar buttons stay where they are: nothing is shuffled within a page, and sales alone move nothing.
 7. Attendants are told of every button that moved, and the taps that they're told are the taps that it takes.
+
+## Other rules
+- Categories don't nest, and a store's number of slots is set when it's added.
+- A store with an empty range has no pages.
+- A product can be pinned on a home page, or on a page of its own category. One that's pinned at home isn't also shown in its category, and goes back there when it's unpinned.
+- A pin can't take the slot of "More", of another pin, or of a category button that leads to a pin. Any other button in its way changes places with it if they're on one page, and is otherwise placed again as a newcomer is.
+- A pin is refused if it would leave a page with every slot held, since "More" may need one.
+- "More" takes the last free slot, and then stays in it. So it isn't always in the page's last slot.
+- At home, a category's button sells as much as all the products behind it.
+- Among equal sellers, a button that's already on the page stays, a gap is filled from the last page, and newcomers go in the order of their products' ids.
+- A pinned product that changes category stays where it is until it's unpinned. A category can't be removed while it has a product, or such a pin.
+- A pin ends when its product leaves the range.
+- In a merge, the survivor gets the other's sales, including any reported later. It takes over the other's button and pin if only the other was pinned. Otherwise it keeps its own button, or if it has none, takes over the other's where its category allows.
+- Sales may be reported for a product outside the range, so a new store can load its history before its first menu. Lines for products that don't exist are named in the reply, and the rest are counted.
+- Adding a product that's already in the range, removing one that isn't, and unpinning one that isn't pinned all succeed and change nothing.
+- A store's revision goes up when its buttons or pins change, but not for a new name, code or picture.
+- A button is `rerouted` if it's on the same page and in the same slot, but its taps or its page's number changed. Moves are kept for good, with the names of their time.
+- A change to the catalog reaches every store or none. Stores' own changes and sales reports wait while it runs.

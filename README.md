@@ -1,3 +1,85 @@
 # Stable Produce Buttons
 
-An HTTP service on Postgres that lays out the picture menu of loose produce on each store's self-checkouts.
+An HTTP service on Postgres that lays out the picture menu of loose produce on each store's self-checkouts. Head office keeps the products and categories, and each store chooses its range and pins its favorites. As products arrive, leave or are merged, the service fills gaps, divides full pages and folds away nearly empty ones, and tells attendants what moved.
+
+## Running it
+It needs Postgres 14 or later. `stet build` writes the program to tmp/main.
+
+    export DATABASE_URL=postgres://localhost/produce ADMIN_TOKEN=$(openssl rand -hex 16)
+    tmp/main
+
+It creates its tables, and listens on `HOST` and `PORT`, which default to 127.0.0.1 and 8080. Set `HOSTS` to the names that it's called by. Several copies can share a database.
+
+On an empty database, this fills a page, pins the figs, and then adds one fruit too many:
+
+```sh
+api() { curl -s -w '\n' -X "$1" "127.0.0.1:8080$2" -H "Authorization: Bearer $ADMIN_TOKEN" ${3:+--json} ${3:+"$3"}; }
+
+api POST /stores '{"name":"High Street","slots_per_page":4}'
+api POST /categories '{"name":"Fruit"}'
+api POST /products '{"name":"Bananas","code":"4011","category_id":1}'
+api POST /products '{"name":"Figs","code":"4266","category_id":1}'
+api POST /products '{"name":"Lemons","code":"4053","category_id":1}'
+api POST /products '{"name":"Limes","code":"4048","category_id":1}'
+api PATCH /stores/1/range '{"add":[1,2,3,4]}'
+api POST /stores/1/sales '{"sales":[{"product_id":1,"count":90},{"product_id":3,"count":30},{"product_id":4,"count":8}]}'
+api POST /stores/1/pins '{"product_id":2}'
+api POST /products '{"name":"Cherries","code":"4045","category_id":1,"store_ids":[1]}'
+api GET '/stores/1/moves?since=2'   # The limes have moved to a second page, with the cherries.
+api GET /stores/1/menu
+```
+
+## How a menu changes
+The home page has a button for each category, and any page that's too full has a "More" button that leads to the next.
+- **A page that overflows** sends its slowest-selling unpinned buttons to the next page. A newcomer only displaces a button that it outsells.
+- **A gap** goes to a newcomer, or else to the best seller behind "More". If there's neither it stays open, so that nothing shifts.
+- **A page is folded away** once its buttons fit on the pages before it. A category with one product gives its button to that product.
+- **A pinned button** keeps its page and slot, and so does the category button that leads to it.
+
+NOTES.md has the finer rules.
+
+## API
+Send a token as `Authorization: Bearer …`. `ADMIN_TOKEN` is head office's. The roles are `attendant`, `checkout`, `manager` and `head_office`, and each may do all that those before it may. Only head office reaches more than one store.
+
+| Route | Least role | What it takes or gives |
+|-|-|-|
+| `GET /stores/:id` | attendant | The store |
+| `GET /stores/:id/menu` | attendant | Every page and its buttons. Shoppers start at the first, and `opens_page` is where a button leads |
+| `GET /stores/:id/taps` | attendant | Each product by name, with its sales, its place and the taps that it takes |
+| `GET /stores/:id/moves?since=REVISION` | attendant | Buttons that were `added`, `removed`, `moved` or `rerouted`, newest first, with `was_at` and `now_at` |
+| `GET /stores/:id/range` | attendant | The products that the store sells |
+| `GET /categories`, `GET /products?category_id=ID`, `GET /products/:id` | attendant | The catalog |
+| `POST /stores/:id/sales` | checkout | `{sales: [{product_id, count}]}`, added to the store's totals. A count is 0 to 1,000,000 |
+| `PATCH /stores/:id/range` | manager | `{add?, remove?}`, as lists of product ids |
+| `POST /stores/:id/pins` | manager | `{product_id, at?: {page_id, slot}}`. Without `at`, it's pinned where it is |
+| `DELETE /stores/:id/pins/:product_id` | manager | Unpins it |
+| `POST /products` | head office | `{name, code, category_id, picture?, store_ids?}`. Those stores start selling it |
+| `PATCH /products/:id` | head office | Any of `{name, code, category_id, picture}` |
+| `POST /products/:id/merge` | head office | `{into}`. Every store that sold it sells that one instead |
+| `DELETE /products/:id` | head office | Removes it from every store, for good |
+| `POST /categories`, `PUT /categories/:id`, `DELETE /categories/:id` | head office | `{name}` |
+| `GET /stores`, `POST /stores` | head office | `{name, slots_per_page}`, with 3 to 200 slots |
+| `GET /accounts`, `POST /accounts`, `DELETE /accounts/:id` | head office | `{name, role, store_id?}`. A new account's `token` is shown once |
+
+- Slots count from 0. Taps include the one on the product itself.
+- A list of `items` comes 200 at a time. Pass its `next` as `?after=` for more.
+- A failure is `{error, code?}`: 400 for a malformed request, 404 for an unknown id in the path, 422 for an unknown product, category or store in the body, and 409 for a conflict or a refused pin.
+- A write that's sent again with the same `Idempotency-Key` header within a day is done once. Checkouts should send one with their sales.
+- A store may sell 2,000 products, and a body may be 256 KiB.
+- A change to a product takes 4 to 8 ms for each store that sells it. Other writes wait for it, and if they use up the database connections (`SQL_POOL`, 16 by default), so do reads.
+
+## What's proved, checked and tested
+**Proved** of every menu that's laid out:
+- Every product in the range has a button, and no other product does.
+- Every page has exactly the store's number of slots, and something on it besides "More".
+- Every category button has a page to open, and every category with pages has a button on a home page.
+
+**Proved** of the step that lays out the home pages, or one category's:
+- Every page but the last has "More", and the last doesn't.
+- When a page is refilled, the buttons that stay on it keep their slots.
+- When a page is divided, nothing that's pushed back outsells a button that stays, unless that one is held.
+- A held button keeps its page and slot. A button is held if it's pinned or leads to a pin. Finding those, and each button's sales, is only tested.
+
+**Checked on every change,** by separate code, before a menu can be saved: each product has exactly one button that can be reached, no button leads nowhere, and no pinned product has moved. If that fails, the request fails and nothing is saved. Postgres also refuses to commit a product in a range without its button, or the reverse.
+
+**Only tested:** that a layout is always found, gap filling and folding, merges, taps and moves, the SQL and JSON, roles, races and crashes. The tests take stores through long runs of random changes, and test/real_size.py runs the built server at its limits.

@@ -81,8 +81,8 @@ fn any_store(id: Int) -> VisibleStore {
 }
 
 // ## Locks
-// A table can only be written through one of these values, and making one takes its locks. So one
-// store's changes take turns, and a change to the catalog has every store to itself.
+// The catalog and a store's own rows are written through these values, and making one takes its
+// locks. So one store's changes take turns, and a change to the catalog has every store to itself.
 
 const catalog_lock = 1
 
