@@ -1,7 +1,7 @@
 // Checks a finished menu. It calls nothing of the code that lays one out, so that one slip can't be
 // in both.
 import ./menus { Menu, Stocked }
-import ./pages { Button, CategoryId, Page, PageId, ProductId }
+import ./pages { Button, CategoryId, Page, ProductId }
 
 // Rules 1 to 3 of NOTES.md.
 pub fn is_sound(menu: Menu, range: [Stocked]) -> Bool {
@@ -46,19 +46,34 @@ fn has_one_button_for_each(all: [Page], range: [Stocked]) -> Bool {
   missing.is_empty()
 }
 
-// Each pinned product that's still in the range is still pinned, on the same page and in the same
-// slot, unless it's the one that was released.
+// Rule 4 of NOTES.md, for each pinned product that's still in the range, unless it was released.
 pub fn keeps_pins(before: Menu, after: Menu, range: [Stocked], released: ProductId?) -> Bool {
   range.all(product => {
     if not before.pinned.has(product.id) or released == product.id { return true }
-    after.pinned.has(product.id) and spot_of(after, product.id) == spot_of(before, product.id)
+    after.pinned.has(product.id) and keeps_the_way_to(product.id, before.pages, after.pages)
   })
 }
 
-fn spot_of(menu: Menu, id: ProductId) -> (PageId, Int)? {
-  for page in menu.pages {
-    if page.slots.find(:product(id)) is some(slot) { return (page.id, slot) }
+fn keeps_the_way_to(id: ProductId, before: [Page], after: [Page]) -> Bool {
+  page = before.first_where(each => each.slots.has(Button.product(id))) else return false
+  if not keeps_place(:product(id), before, after) { return false }
+  if page.category is some(category) {
+    keeps_place(:category(category), before, after)
+  } else {
+    true
   }
+}
 
-  none
+// The button is on the same page and in the same slot, and behind no more taps on "More".
+fn keeps_place(button: Button, before: [Page], after: [Page]) -> Bool {
+  was = before.find_where(page => page.slots.has(button)) else return false
+  now = after.find_where(page => page.slots.has(button)) else return false
+  after[now].id == before[was].id
+    and after[now].category == before[was].category
+    and after[now].slots.find(button) == before[was].slots.find(button)
+    and pages_in_front(after, now) <= pages_in_front(before, was)
+}
+
+fn pages_in_front(all: [Page], at: Int) -> Int {
+  all[..at].count(page => page.category == all[at].category)
 }

@@ -37,3 +37,22 @@ test "a pin that has moved or been lost is noticed" {
   expect not keeps_pins(before, menu_of(["> 201 . . | 101 . . ."], pinned: [101]), range, none)
   expect not keeps_pins(before, menu_of(["101 201 . ."]), range, none)
 }
+
+// Product 101 is pinned in both menus.
+fn keeps_101(before: Menu, after: Menu) -> Bool { keeps_pins(before, after, range_of([101]), none) }
+
+test "a category button that has moved, and leads to a pin, is noticed" {
+  before = menu_of(["c1 . . .", "101 . . ."], pinned: [101])
+  expect keeps_101(before, before)
+  expect not keeps_101(before, menu_of([". c1 . .", "101 . . ."], pinned: [101]))
+  expect not keeps_101(before, menu_of(["201 . . > | c1 . . .", "101 . . ."], pinned: [101]))
+}
+
+test "a page that's put in front of a pin is noticed, and one that's dropped is allowed" {
+  nearer = menu_of(["c1 . . .", "101 . . ."], pinned: [101])
+  at = each(0, 1)
+  var further = copy nearer
+  further.pages.insert(at, Page { id: 99, category: nearer.pages[at].category, slots: [:more] })
+  expect not keeps_101(nearer, further)
+  expect keeps_101(further, nearer)
+}
