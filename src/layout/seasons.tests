@@ -1,37 +1,11 @@
 // Takes a store through a long run of random changes, and looks at each menu as a shopper would.
 import random
+import ./causes
 import ./changes { Change, Spot }
 import ./menus { Menu, Stocked }
 import ./pages { Button, CategoryId, PageId, ProductId, SlotCount }
 import ./places
-
-data Sighting { page_id: PageId, slot: Int, section: CategoryId?, depth: Int, taps: Int }
-type Tour = Map<Button, Sighting>
-
-// Presses every button, starting at the first home page.
-fn tour(menu: Menu) -> Tour {
-  var seen = Tour()
-  if not menu.pages.is_empty() { visit(menu, none, 0, 1, edit seen) }
-  seen
-}
-
-fn visit(menu: Menu, section: CategoryId?, depth: Int, taps: Int, edit seen: Tour) {
-  page = menu.pages.filter(each => each.category == section)[depth]
-  expect page.slots.size == menu.slot_count
-  expect page.slots.any(slot => slot is some(button) and button != :more)
-
-  for slot, shown in page.slots {
-    button = shown else continue
-    if button is :more {
-      visit(menu, section, depth + 1, taps + 1, edit seen)
-      continue
-    }
-
-    expect not seen.has(button)
-    seen[button] = Sighting { page_id: page.id, slot, section, depth, taps }
-    if button is :category(id) { visit(menu, id, 0, taps + 1, edit seen) }
-  }
-}
+import ./tours { Sighting, Tour, tour }
 
 type Shop { menu: Menu, range: List<Stocked>, rng: random.Rng, category_count: Int }
 
@@ -160,11 +134,14 @@ test "every rule holds through the seasons" (
   for _ in 0..100 {
     change = shop.next_change()
     old_menu = copy shop.menu
-    shop.menu = changes.apply(old_menu, change, shop.range) catch _ {
-      expect change is :pin(_, _)
+    due_refusal = causes.refusal_of(old_menu, change, shop.range)
+    shop.menu = changes.apply(old_menu, change, shop.range) catch refusal {
+      expect due_refusal == refusal
       continue
     }
 
+    expect due_refusal is none
+    causes.expect_only_needed_moves(old_menu, change, shop.range, shop.menu)
     (before, after) = (tour(old_menu), tour(shop.menu))
     shop.expect_whole_range(after)
     expect_stability(old_menu, change, before, after)
