@@ -1,0 +1,243 @@
+// Takes a small chain of stores through a long run of random requests. After each, what every
+// store's checkouts and attendants are shown has to agree with a model that has no database.
+// The model's menus come from src/layout, which seasons.tests holds to the rules.
+import json
+import keys
+import random
+import server/scenarios { Reply }
+import ./layout/changes { Change, Spot }
+import ./layout/menus { Menu, Stocked }
+import ./layout/pages { CategoryId, ProductId }
+import ./layout/tours { Tour, tour }
+import ./scene { new_category, new_store, office, with_server }
+import ./views
+
+with scenarios
+with Keys, keys.KeyChecks = scene.test_keys()
+
+type Store {
+  id: Int,
+  range: Set<ProductId> = Set(),
+  menu: Menu = Menu { slot_count: 4 },
+  revision: Int = 0,
+}
+
+data Sale { store: Int, product: ProductId, count: Int }
+
+type Chain {
+  rng: random.Rng,
+  stores: List<Store>,
+  catalog: Map<ProductId, CategoryId> = Map(),
+  last_id: Int = 0,
+  merged_into: Map<ProductId, ProductId> = Map(),
+  sales: List<Sale> = [],
+}
+
+const category_count = 4
+
+fn Chain.any_category(edit self) -> CategoryId {
+  CategoryId(1 + min(@rng.below(category_count), @rng.below(category_count)))
+}
+
+// Now and then it's one that has been merged or removed, or was never added.
+fn Chain.any_product(edit self) -> ProductId {
+  if @rng.below(8) > 0 and @rng.choice(@catalog.keys()) is some(id) { return id }
+  ProductId(1 + @rng.below(@last_id + 1))
+}
+
+fn Chain.some_products(edit self, most: Int) -> List<ProductId> {
+  var ids = List<ProductId>()
+  for _ in 0..@rng.below(most + 1) { ids.push(@any_product()) }
+  ids
+}
+
+// The product that a sale of this one counts for today.
+fn Chain.heir_of(self, id: ProductId) -> ProductId? {
+  if @catalog.has(id) { id } else { @heir_of(try @merged_into.get(id)) }
+}
+
+fn Chain.range_of(self, store: Store) -> List<Stocked> {
+  store.range.keys().sorted_by(id => Int(id)).map(id => Stocked {
+    id,
+    category: @catalog[id],
+    sales: @sales.sum(sale => if sale.store == store.id and @heir_of(sale.product) == id {
+      sale.count
+    } else {
+      0
+    }),
+  })
+}
+
+// Returns the code of the refusal, if there's one.
+fn Chain.lay_out(edit self, at: Int, change: Change) -> Text? {
+  before = copy @stores[at].menu
+  after = changes.apply(before, change, @range_of(@stores[at])) catch refusal { return "{refusal}" }
+  if tour(after) != tour(before) or after.pinned != before.pinned { @stores[at].revision += 1 }
+  @stores[at].menu = after
+  none
+}
+
+fn Chain.expect_outcome(self, at: Int, reply: Reply, refusal: Text?) {
+  if refusal is some(code) {
+    expect reply.text_at("code") == code
+  } else {
+    expect reply.int_at("revision") == @stores[at].revision
+  }
+}
+
+fn Chain.add_product(edit self) {
+  @last_id += 1
+  (id, category) = (ProductId(@last_id), @any_category())
+  var store_ids = List<Int>()
+  @catalog[id] = category
+  for at in 0..@stores.size {
+    if @rng.below(3) == 0 { continue }
+    store_ids.push(@stores[at].id)
+    @stores[at].range.add(id)
+    expect @lay_out(at, :restock) is none
+  }
+
+  body = json.object().put("name", "p{id}").put("code", "{id}").put("category_id", category)
+  expect office().post("/products", body.put("store_ids", store_ids).finish()).int_at("id")
+    == @last_id
+}
+
+fn Chain.change_category(edit self) {
+  (id, category) = (@any_product(), @any_category())
+  reply = office().patch("/products/{id}", json.object().put("category_id", category).finish())
+  expect reply.status() == if @catalog.has(id) { 200 } else { 404 }
+  if not @catalog.has(id) { return }
+
+  @catalog[id] = category
+  for at in 0..@stores.size { expect @lay_out(at, :restock) is none }
+}
+
+fn Chain.remove_product(edit self) {
+  id = @any_product()
+  expect office().delete("/products/{id}").status() == if @catalog.has(id) { 204 } else { 404 }
+  _ = @catalog.swap_remove(id)
+  for at in 0..@stores.size {
+    if @stores[at].range.swap_remove(id) { expect @lay_out(at, :restock) is none }
+  }
+}
+
+fn Chain.merge(edit self) {
+  (id, into) = (@any_product(), @any_product())
+  due = if not @catalog.has(id) {
+    404
+  } else if id == into {
+    400
+  } else if not @catalog.has(into) {
+    422
+  } else {
+    200
+  }
+
+  expect office().post("/products/{id}/merge", json.object().put("into", into).finish()).status()
+    == due
+  if due != 200 { return }
+
+  _ = @catalog.swap_remove(id)
+  @merged_into[id] = into
+  for at in 0..@stores.size {
+    if not @stores[at].range.swap_remove(id) { continue }
+    @stores[at].range.add(into)
+    expect @lay_out(at, :merge(id, into)) is none
+  }
+}
+
+fn Chain.change_range(edit self, at: Int) {
+  add = @some_products(4)
+  remove = @some_products(3).filter(id => not add.has(id))
+  body = json.object().put("add", add).put("remove", remove).finish()
+  reply = office().patch("/stores/{@stores[at].id}/range", body)
+  if add.any(id => not @catalog.has(id)) { return @expect_outcome(at, reply, "unknown_product") }
+
+  @stores[at].range.retain(id => not remove.has(id))
+  @stores[at].range.extend(add)
+  refusal = @lay_out(at, :restock)
+  @expect_outcome(at, reply, refusal)
+}
+
+data Line is json.Json { product_id: ProductId, count: Int }
+
+fn Chain.report_sales(edit self, at: Int) {
+  store = @stores[at].id
+  var lines = List<Line>(), unknown = List<ProductId>()
+  for _ in 0..6 {
+    (product, count) = (ProductId(1 + @rng.below(@last_id + 1)), @rng.below(4))
+    lines.push(Line { product_id: product, count })
+    if @heir_of(product) is none {
+      unknown.push_unique(product)
+    } else {
+      @sales.push(Sale { store, product, count })
+    }
+  }
+
+  reply = office().post("/stores/{store}/sales", json.object().put("sales", lines).finish())
+  expect reply.json_at("unknown_products") == json.encode(unknown)
+}
+
+fn Chain.pin(edit self, at: Int) {
+  id = @any_product()
+  var body = json.object().put("product_id", id), spot: Spot? = none
+  if @rng.below(2) == 0 and @rng.choice(@stores[at].menu.pages) is some(page) {
+    slot = @rng.below(5)
+    spot = Spot { page_id: page.id, slot }
+    body = body.object("at", json.object().put("page_id", page.id).put("slot", slot))
+  }
+
+  refusal = @lay_out(at, :pin(id, spot))
+  @expect_outcome(at, office().post("/stores/{@stores[at].id}/pins", body.finish()), refusal)
+}
+
+fn Chain.unpin(edit self, at: Int) {
+  id = @rng.choice(@stores[at].menu.pinned.keys()) else @any_product()
+  refusal = @lay_out(at, :unpin(id))
+  @expect_outcome(at, office().delete("/stores/{@stores[at].id}/pins/{id}"), refusal)
+}
+
+fn Chain.take_step(edit self) {
+  at = @rng.below(@stores.size)
+  match @rng.below(20) {
+    0..=3 => @add_product()
+    4 => @change_category()
+    5 => @remove_product()
+    6..=8 => @merge()
+    9..=11 => @change_range(at)
+    12..=14 => @report_sales(at)
+    15..=18 => @pin(at)
+    else => @unpin(at)
+  }
+}
+
+fn Chain.expect_shown(self, was: Store, now: Store) {
+  seen = tour(now.menu)
+  menu = views.read_menu(office().get("/stores/{now.id}/menu"))
+  expect menu.revision == now.revision and menu.pinned == now.menu.pinned and menu.seen == seen
+
+  taps = views.read_taps(office().get("/stores/{now.id}/taps"))
+  expect taps.revision == now.revision and taps.pinned == now.menu.pinned
+  expect taps.directions == views.directions_to_products(seen)
+  expect taps.sales == Map.of(@range_of(now), product => (product.id, product.sales))
+
+  moves = views.read_moves(office().get("/stores/{now.id}/moves?since={was.revision}"))
+  expect moves == views.moves_between(tour(was.menu), seen)
+}
+
+// A run takes two seconds, which is too long for the 200 that a generated seed would get.
+test "the menus, pins, taps, moves and sales of a chain agree with a model" {
+  set_time_limit(5m)
+  seed = u64(each(0..12))
+  with_server(() => {
+    for number in 1..=category_count { _ = new_category("c{number}") }
+    stores = ["North", "South"].map(name => Store { id: new_store(name) })
+    var chain = Chain { rng: random.new(seed), stores }
+    for _ in 0..16 { chain.add_product() }
+    for _ in 0..100 {
+      before = copy chain.stores
+      chain.take_step()
+      for at, store in chain.stores { chain.expect_shown(before[at], store) }
+    }
+  })
+}

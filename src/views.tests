@@ -1,0 +1,132 @@
+// Reads the replies that checkouts and attendants get, for tests.
+import json { Json }
+import server/scenarios { Reply }
+import ./layout/pages { Button, CategoryId, PageId, ProductId }
+import ./layout/tours { Sighting, Tour }
+
+data MenuReply is Json { revision: Int, pages: List<PageReply> }
+data PageReply { id: PageId, buttons: List<ButtonReply> }
+
+data ButtonReply {
+  slot: Int,
+  opens_page: PageId?,
+  product_id: ProductId?,
+  category_id: CategoryId?,
+  is_pinned: Bool = false,
+}
+
+pub data ShownMenu { revision: Int, pinned: Set<ProductId> = Set(), seen: Tour = Tour() }
+
+// Follows every link from the first page.
+pub fn read_menu(reply: Reply) -> ShownMenu {
+  menu = json.decode<MenuReply>(reply.body)
+  var shown = ShownMenu { revision: menu.revision }
+  if menu.pages.first() is some(home) {
+    shown.visit(menu, Sighting { page_id: home.id, slot: 0, section: none, depth: 0, taps: 1 })
+  }
+
+  shown
+}
+
+fn ShownMenu.visit(edit self, menu: MenuReply, start: Sighting) {
+  page = menu.pages.first_where(each => each.id == start.page_id) else panic("a dead link")
+  for button in page.buttons {
+    if button_of(button.product_id, button.category_id) is some(found) {
+      expect not @seen.has(found)
+      @seen[found] = Sighting { ..start, slot: button.slot }
+      if button.is_pinned and found is :product(id) { @pinned.add(id) }
+    }
+
+    page_id = button.opens_page else continue
+    next = Sighting { ..start, page_id, taps: start.taps + 1 }
+    @visit(
+      menu,
+      if button.category_id is some(id) {
+        Sighting { ..next, section: id, depth: 0 }
+      } else {
+        Sighting { ..next, depth: start.depth + 1 }
+      },
+    )
+  }
+}
+
+fn button_of(product: ProductId?, category: CategoryId?) -> Button? {
+  if product is some(id) { :product(id) } else { :category(try category) }
+}
+
+pub data Directions { page_number: Int, page_id: PageId, slot: Int, taps: Int }
+
+fn directions_to(at: Sighting) -> Directions {
+  Directions { page_number: at.depth + 1, page_id: at.page_id, slot: at.slot, taps: at.taps }
+}
+
+pub fn directions_to_products(seen: Tour) -> Map<ProductId, Directions> {
+  var found = Map<ProductId, Directions>()
+  for button, at in seen {
+    if button is :product(id) { found[id] = directions_to(at) }
+  }
+
+  found
+}
+
+data TapsReply is Json { revision: Int, products: List<TapReply> }
+data TapReply { product_id: ProductId, sales: Int, is_pinned: Bool, at: Directions }
+
+pub data ShownTaps {
+  revision: Int,
+  pinned: Set<ProductId>,
+  directions: Map<ProductId, Directions>,
+  sales: Map<ProductId, Int>,
+}
+
+pub fn read_taps(reply: Reply) -> ShownTaps {
+  taps = json.decode<TapsReply>(reply.body)
+  expect Set.of(taps.products.map(line => line.product_id)).size == taps.products.size
+  ShownTaps {
+    revision: taps.revision,
+    pinned: Set.of(taps.products.filter(line => line.is_pinned).map(line => line.product_id)),
+    directions: Map.of(taps.products, line => (line.product_id, line.at)),
+    sales: Map.of(taps.products, line => (line.product_id, line.sales)),
+  }
+}
+
+data MovesReply is Json { items: List<ShownMove> }
+
+pub data ShownMove {
+  kind: Text,
+  product_id: ProductId?,
+  category_id: CategoryId?,
+  was_at: Directions?,
+  now_at: Directions?,
+}
+
+pub fn read_moves(reply: Reply) -> Set<ShownMove> {
+  items = json.decode<MovesReply>(reply.body).items
+  expect Set.of(items).size == items.size
+  Set.of(items)
+}
+
+// What attendants should be told, if shoppers saw the first menu and now see the second.
+pub fn moves_between(before: Tour, after: Tour) -> Set<ShownMove> {
+  var moves = Set<ShownMove>()
+  for button in before.keys() + after.keys() {
+    was_at = before.get(button).map(at => directions_to(at))
+    now_at = after.get(button).map(at => directions_to(at))
+    if was_at == now_at { continue }
+    moves.add(ShownMove {
+      kind: kind_of(was_at, now_at),
+      product_id: if button is :product(id) { id } else { none },
+      category_id: if button is :category(id) { id } else { none },
+      was_at,
+      now_at,
+    })
+  }
+
+  moves
+}
+
+fn kind_of(was_at: Directions?, now_at: Directions?) -> Text {
+  was = was_at else return "added"
+  now = now_at else return "removed"
+  if was.page_id == now.page_id and was.slot == now.slot { "rerouted" } else { "moved" }
+}
