@@ -4,6 +4,7 @@ import json
 import os
 import random
 import subprocess
+import threading
 import time
 import urllib.error
 import urllib.request
@@ -68,9 +69,8 @@ def new_store(slots, products):
     return store
 
 
-def reachable_products(store):
-    """Presses every button, and checks the taps that attendants are told."""
-    menu = call("GET", f"/stores/{store}/menu")
+def taps_by_pressing(menu):
+    """Presses every button, and returns the taps that each product took."""
     unvisited = {page["id"]: page["buttons"] for page in menu["pages"]}
     to_visit = [(page["id"], 1) for page in menu["pages"][:1]]
     found = {}
@@ -87,9 +87,29 @@ def reachable_products(store):
             else:
                 to_visit.append((button["opens_page"], taps + 1))
 
-    told = call("GET", f"/stores/{store}/taps")["products"]
-    assert not unvisited and found == {line["product_id"]: line["at"]["taps"] for line in told}
+    assert not unvisited
+    return found
+
+
+def taps_told(reply):
+    return {line["product_id"]: line["at"]["taps"] for line in reply["products"]}
+
+
+def reachable_products(store):
+    found = taps_by_pressing(call("GET", f"/stores/{store}/menu"))
+    assert found == taps_told(call("GET", f"/stores/{store}/taps"))
     return set(found)
+
+
+def watch(store, is_over):
+    """Reads a store while it's being changed. Each revision has to mean just one set of taps."""
+    by_revision = {}
+    while not is_over.is_set():
+        for path, taps_in in [("menu", taps_by_pressing), ("taps", taps_told)]:
+            reply = call("GET", f"/stores/{store}/{path}")
+            taps = taps_in(reply)
+            assert by_revision.setdefault(reply["revision"], taps) == taps, reply
+    assert len(by_revision) > 1
 
 
 def largest_menus(what, products):
@@ -134,8 +154,14 @@ def race(products):
         status, reply = send(method, path, body, rng.choice(PORTS))
         assert status in allowed, (method, path, status, reply)
 
-    with timed("600 changes through both copies at once"), ThreadPoolExecutor(12) as pool:
-        list(pool.map(act, range(600)))
+    is_over = threading.Event()
+    with timed("600 changes through both copies at once"), ThreadPoolExecutor(13) as pool:
+        watcher = pool.submit(watch, store, is_over)
+        try:
+            list(pool.map(act, range(600)))
+        finally:
+            is_over.set()
+        watcher.result()
     sold = call("GET", f"/stores/{store}/range")["items"]
     assert reachable_products(store) == {product["id"] for product in sold}
 

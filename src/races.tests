@@ -1,0 +1,92 @@
+// Callers who act at the same time, in the many orders that a simulation tries.
+import json
+import keys
+import tasks
+import server/scenarios
+import ./scene {
+  menu_of, new_category, new_products, new_store, office, pin_in_place, restock, sell, with_server,
+}
+
+with scenarios
+with Keys, keys.KeyChecks = scene.test_keys()
+
+// Stores 1 and 2 sell five of the six fruits, on two pages, and store 1 has pinned the first.
+fn set_up() {
+  new_products(6, new_category("Fruit"))
+  for name in ["North", "South"] { restock(new_store(name), add: [1, 2, 3, 4, 5]) }
+  pin_in_place(1, 1)
+  sell(1, 1, 7)
+}
+
+fn merge_1_into(survivor: Int) {
+  expect office().post("/products/1/merge", json.object().put("into", survivor).finish()).status()
+    == 200
+}
+
+fn read(path: Str) -> Text {
+  reply = office().get(path)
+  expect reply.status() == 200
+  reply.body
+}
+
+// Makes `change` while another caller reads `path` again and again, and returns what that one read.
+fn read_during(path: Str, change: concurrent fn()) -> List<Text> {
+  simulate(only: [], () => tasks.map_index(2, caller => {
+    var bodies = List<Text>()
+    if caller == 0 {
+      change()
+    } else {
+      for _ in 0..6 { bodies.push(read(path)) }
+    }
+
+    bodies
+  }))[1]
+}
+
+test "a menu, its taps or its moves are read as they were before a change, or after it" {
+  set_time_limit(5m)
+  path = each("/stores/1/menu", "/stores/1/taps", "/stores/1/moves")
+  is_merge = each(false, true)
+  with_server(() => {
+    set_up()
+    before = read(path)
+    bodies =
+      read_during(path, () => if is_merge { merge_1_into(4) } else { restock(1, [6], [1, 2]) })
+    after = read(path)
+    expect after != before
+
+    // Once the new one has been seen, the old one isn't seen again.
+    old_count = bodies.count(body => body == before)
+    expect bodies[old_count..].all(body => body == after)
+  })
+}
+
+test "sales that are reported during a merge all reach the survivor" {
+  set_time_limit(5m)
+  with_server(() => {
+    set_up()
+    _ = simulate(only: [], () => tasks.map_index(3, caller => match caller {
+      0 => merge_1_into(2)
+      1 => for _ in 0..3 { sell(1, 1, 100) }
+      else => for _ in 0..3 { sell(1, 2, 10) }
+    }))
+
+    expect office().get("/stores/1/taps").int_at("products.0.sales") == 337
+  })
+}
+
+test "a pin that's set during a merge is inherited or refused, and never lost" {
+  set_time_limit(5m)
+  with_server(() => {
+    set_up()
+    statuses = simulate(only: [], () => tasks.map_index(2, caller => if caller == 0 {
+      office().post("/stores/2/pins", `{"product_id":1}`).status()
+    } else {
+      office().post("/products/1/merge", `{"into":6}`).status()
+    }))
+
+    expect statuses == [200, 200] or statuses == [409, 200]
+    survivor = if statuses[0] == 200 { "6*" } else { "6" }
+    expect menu_of(2) == "Fruit[{survivor} 2 3 More[4 5 . .]] . . ."
+  })
+}
