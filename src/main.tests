@@ -5,6 +5,7 @@ import tasks
 import server/access_test { Customer }
 import server/scenarios
 import server/test_db
+import server/two_worlds
 import ./scene {
   menu_of, new_account, new_category, new_products, new_store, office, pin_in_place, restock, sell,
   with_server,
@@ -141,4 +142,28 @@ test "each route keeps stores and roles apart" {
     :shared_input("POST /stores/:store_id/pins", "page_id"),
     :shared_input("POST /stores/:store_id/pins", "slot"),
   ])
+}
+
+// Store 1's manager does one thing or the other, and nothing that store 2 is sent may show which.
+test "a store can't tell what another sells, pins or has sold" {
+  set_time_limit(5m)
+  (method, path, first, second) = each(
+    ("PATCH", "/stores/1/range", `{"add":[4,5]}`, `{"remove":[1]}`),
+    ("POST", "/stores/1/pins", `{"product_id":1}`, `{"product_id":2}`),
+    ("POST", "/stores/1/sales", `{"sales":[{"product_id":1,"count":7}]}`, `{"sales":[]}`),
+  )
+
+  two_worlds.run(with_server, worlds => {
+    set_up()
+    (north, south) = (new_account("ann", "manager", 1), new_account("bo", "manager", 2))
+    _ = worlds.secretly_either(
+      owner: north,
+      outsiders: [south, scenarios.anonymous()],
+      () => north.call(method, path, first),
+      () => north.call(method, path, second),
+    )
+
+    // New pages' ids, and who is pushed back, mustn't depend on it either.
+    expect south.patch("/stores/2/range", `{"add":[4,5,6]}`).status() == 200
+  })
 }
