@@ -30,6 +30,14 @@ pub fn Page.blank(id: PageId, category: CategoryId?, slot_count: SlotCount) -> P
 // Leaves just these buttons on the page. Those that are already there keep their slots.
 pub fn Page.show_only(edit self, buttons: [Button]) {
   require buttons.size <= @slots.size
+  proved require has_no_repeats(self)
+
+  claim never panics
+  claim has_no_repeats(self)
+  claim if buttons.size == @slots.size and buttons.all_distinct(button => button) {
+    not @slots.has(none)
+  }
+
   claim @id == old @id and @category == old @category and @slots.size == (old @slots).size
   claim every button in buttons { @slots.has(button) }
   claim every slot in @slots {
@@ -45,8 +53,13 @@ pub fn Page.show_only(edit self, buttons: [Button]) {
   }
 
   for button in buttons {
+    invariant has_no_repeats(self)
+
+    proof has_room(self, buttons, button)
     if not @slots.has(button) { @slots[@gap_for(button)] = button }
   }
+
+  proof is_filled(self, buttons)
 }
 
 // Shoppers look for "More" at the end of a page.
@@ -58,4 +71,56 @@ fn Page.gap_for(self, button: Button) -> Int {
   }
 
   gap else panic("a page that isn't full has a gap")
+}
+
+pub spec fn has_no_repeats(page: Page) -> Bool {
+  every at, slot in page.slots {
+    every other_at, other in page.slots {
+      if slot is not none and slot == other { at == other_at }
+    }
+  }
+}
+
+// No two of these pages share an id or a button, and a section's are in the order of their ids.
+pub spec fn is_tidy(all: [Page]) -> Bool {
+  all.all(page => has_no_repeats(page)) and every later in 0..all.size {
+    every earlier in 0..later { can_precede(all[earlier], all[later]) }
+  }
+}
+
+pub spec fn can_precede(earlier: Page, later: Page) -> Bool {
+  earlier.id != later.id
+    and (earlier.category != later.category or earlier.id < later.id)
+    and every slot in earlier.slots { slot is none | some(:more) or not later.slots.has(slot) }
+}
+
+// Each button that's on the page both before and after a change is in the same slot.
+pub spec fn keeps_slots(was: Page, now: Page) -> Bool {
+  now.slots.size == was.slots.size and every at, slot in was.slots {
+    if slot is not none and now.slots.has(slot) { now.slots[at] == slot }
+  }
+}
+
+proof fn has_room(page: Page, buttons: [Button], button: Button) {
+  require has_no_repeats(page), buttons.size <= page.slots.size, buttons.has(button)
+  require every slot in page.slots {
+    if slot is some(shown) { buttons.has(shown) }
+  }
+
+  claim page.slots.has(button) or page.slots.has(none)
+
+  if not page.slots.has(none) {
+    pigeonhole(page.slots, slot => slot, buttons.map(each => some(each)))
+  }
+}
+
+proof fn is_filled(page: Page, buttons: [Button]) {
+  require every button in buttons { page.slots.has(button) }
+  claim if buttons.size == page.slots.size and buttons.all_distinct(button => button) {
+    not page.slots.has(none)
+  }
+
+  if buttons.all_distinct(button => button) {
+    pigeonhole(buttons, button => some(button), page.slots)
+  }
 }

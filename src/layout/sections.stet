@@ -1,6 +1,10 @@
 // A section is a run of pages joined by "More" buttons: the home pages, or one category's. This
 // module decides which of its pages each button goes on.
-import ./pages { Button, CategoryId, Page, PageId, SlotCount }
+import ./pages {
+  Button, CategoryId, Page, PageId, SlotCount, can_precede, has_no_repeats, is_tidy, keeps_slots,
+}
+
+part proofs/sections
 
 // A button that a section has to show. One that's held can't leave the slot that it's in.
 pub data Entry { button: Button, sales: Int, is_held: Bool }
@@ -22,67 +26,126 @@ pub fn arrange(
 ) -> List<Page> {
   require before.all(page => page.category == category and page.slots.size == slot_count)
   require entries.all(entry => entry.button is not :more)
+  proved require can_arrange(before, entries, next_page_id)
+
+  claim never panics except [new_page]
+  claim terminates
 
   claim every entry in entries { result.any(page => page.slots.has(entry.button)) }
   claim every page in result { page.category == category and page.slots.size == slot_count }
   claim every page in result { shows_some_of(page, entries) }
   claim every at, page in result { page.slots.has(Button.more) == (at < result.size - 1) }
   claim every entry in entries {
-    every at, was in before {
-      if entry.is_held and is_only_on(before, at, entry.button) {
+    every was in before {
+      if entry.is_held and was.slots.has(entry.button) {
         result.any(now => stays_put(entry.button, was, now))
       }
     }
+  }
+
+  claim is_tidy(result) and next_page_id >= old next_page_id
+  claim every page in result { page.id < next_page_id and has_spare_slot(page, entries) }
+
+  // A page is new, or nothing on it has been shuffled.
+  claim every page in result { is_old_or_new(page, before, old next_page_id) }
+
+  // The slowest sellers are pushed back, and the best come forward.
+  claim every page in result {
+    every later in result {
+      if page.id < later.id { is_ranked(page, later, before, entries) }
+    }
+  }
+
+  // A page is only dropped if everything behind it is held.
+  claim every page in result {
+    if shows_movable(page, entries) { keeps_pages_up_to(page.id, before, result) }
   }
 
   depths = depths_of(before)
   var waiting =
     entries.map(entry => Candidate { entry, depth: depths.get(entry.button) else newcomer_depth })
   var after = List<Page>(), depth = 0
+  proof queue_starts(waiting, depths, before, entries, next_page_id)
   while not waiting.is_empty() {
-    invariant every each in waiting { entries.has(each.entry) }
-    invariant every entry in entries {
-      waiting.any(each => each.entry == entry) or after.any(page => page.slots.has(entry.button))
-    }
-
-    invariant every page in after { shows_some_of(page, entries) }
+    decreases waiting.size + max(before.size - depth, 0)
+    invariant 0 <= depth <= before.size + entries.size - waiting.size
+    invariant next_page_id >= old next_page_id
+    invariant is_queue(waiting, depth, before, entries)
+    invariant accounts_for(entries, waiting, after)
+    invariant every page in after { page.category == category and page.slots.size == slot_count }
+    invariant every page in after { page.id < id_at(before, depth, next_page_id) }
+    invariant every page in after { is_finished(page, before, entries, old next_page_id) }
+    invariant every page in after { passes_over(page, waiting, before, entries) }
+    invariant is_in_order(after, before, entries)
+    invariant drops_no_page_too_soon(after, waiting, depth, before, entries)
     invariant every at, page in after {
       page.slots.has(Button.more) == (at < after.size - 1 or not waiting.is_empty())
     }
 
-    invariant every entry in entries {
-      every at, was in before {
-        if entry.is_held and is_only_on(before, at, entry.button) {
-          if at < depth {
-            after.any(now => stays_put(entry.button, was, now))
-          } else {
-            waiting.any(each => each.entry == entry and each.depth == at)
-          }
-        }
-      }
-    }
-
+    proof held_leave_room(waiting, depth, before, entries, slot_count)
     (here, deeper) = divide(waiting, depth, slot_count)
+    proof queue_moves_on(waiting, here, deeper, depth, slot_count, before, entries)
 
     // If all that's left is held further on, this page would only say "More", so it's dropped.
     if not here.is_empty() {
+      spec id = id_at(before, depth, next_page_id)
       var page = if depth < before.size {
         copy before[depth]
       } else {
         new_page(edit next_page_id, category, slot_count)
       }
 
-      var buttons = here.map(candidate => candidate.entry.button)
-      if not deeper.is_empty() { buttons.push(:more) }
-      page.show_only(buttons)
+      prove page.id == id and page.category == category and page.slots.size == slot_count
+      prove has_no_repeats(page)
+      fill(edit page, here, not deeper.is_empty())
+      prove stands_at(page, depth, before, old next_page_id)
+      proof page_is_added(
+        page,
+        after,
+        waiting,
+        here,
+        deeper,
+        depth,
+        slot_count,
+        before,
+        entries,
+        old next_page_id,
+      )
       after.push(page)
+    } else {
+      proof page_is_dropped(after, waiting, here, deeper, depth, slot_count, before, entries)
     }
 
     waiting = deeper
     depth += 1
   }
 
+  proof section_is_done(after, waiting, depth, before, entries, old next_page_id)
   after
+}
+
+fn fill(edit page: Page, here: [Candidate], has_more: Bool) {
+  proved require has_no_repeats(page) and here.size + Int(has_more) <= page.slots.size
+  proved require here.all_distinct(each => each.entry.button)
+  proved require every each in here { each.entry.button is not :more }
+
+  claim never panics
+  claim page.id == old page.id and page.category == old page.category
+  claim has_no_repeats(page) and keeps_slots(old page, page) and shows_just(page, here, has_more)
+
+  var buttons = here.map(candidate => candidate.entry.button)
+  if has_more { buttons.push(:more) }
+  page.show_only(buttons)
+}
+
+spec fn shows_just(page: Page, here: [Candidate], has_more: Bool) -> Bool {
+  opaque
+  here.all(each => page.slots.has(each.entry.button))
+    and page.slots.has(Button.more) == has_more
+    and (here.size + Int(has_more) < page.slots.size or not page.slots.has(none))
+    and every slot in page.slots {
+      slot is none | some(:more) or here.any(each => slot == each.entry.button)
+    }
 }
 
 // The page has at least one of these entries, and nothing else but "More".
@@ -92,13 +155,74 @@ pub spec fn shows_some_of(page: Page, entries: [Entry]) -> Bool {
   }
 }
 
-pub spec fn is_only_on(section: [Page], depth: Int, button: Button) -> Bool {
-  every at, page in section { page.slots.has(button) == (at == depth) }
-}
-
 pub spec fn stays_put(button: Button, was: Page, now: Page) -> Bool {
   now.id == was.id and now.slots.size == was.slots.size and every at, slot in was.slots {
     if slot == button { now.slots[at] == slot }
+  }
+}
+
+pub spec fn can_arrange(before: [Page], entries: [Entry], next_page_id: PageId) -> Bool {
+  is_tidy(before)
+    and before.all(page => page.id < next_page_id and has_spare_slot(page, entries))
+    and before.all(page => page.category == before[0].category)
+    and entries.all_distinct(entry => entry.button)
+    and every entry in entries {
+      if entry.is_held { before.any(page => page.slots.has(entry.button)) }
+    }
+}
+
+// Any page may have to be divided one day, and that takes a slot for "More".
+pub spec fn has_spare_slot(page: Page, entries: [Entry]) -> Bool {
+  opaque
+  page.slots.any(slot => not entries.any(entry => entry.is_held and slot == entry.button))
+}
+
+pub spec fn is_old_or_new(page: Page, before: [Page], first_new_id: PageId) -> Bool {
+  opaque
+  page.id >= first_new_id or before.any(was => was.id == page.id and keeps_slots(was, page))
+}
+
+pub spec fn is_ranked(page: Page, later: Page, before: [Page], entries: [Entry]) -> Bool {
+  opaque
+  every left in entries {
+    if later.slots.has(left.button) { gives_way(left, page, before, entries) }
+  }
+}
+
+// Unless it's held, an entry only goes behind a page that's full of buttons with a better right.
+pub spec fn gives_way(left: Entry, page: Page, before: [Page], entries: [Entry]) -> Bool {
+  opaque
+  left.is_held
+    or (not page.slots.has(none) and every kept in entries {
+      if page.slots.has(kept.button) and not kept.is_held {
+        has_better_right(kept, was_behind(kept, page, before), left, was_behind(left, page, before))
+      }
+    })
+}
+
+// Sales decide, except that a button from a later page only gets a slot that nothing else wants.
+pub spec fn has_better_right(
+  kept: Entry,
+  kept_was_behind: Bool,
+  left: Entry,
+  left_was_behind: Bool,
+) -> Bool {
+  if kept_was_behind == left_was_behind { kept.sales >= left.sales } else { left_was_behind }
+}
+
+pub spec fn was_behind(entry: Entry, page: Page, before: [Page]) -> Bool {
+  opaque
+  before.any(was => was.id > page.id and was.slots.has(entry.button))
+}
+
+pub spec fn shows_movable(page: Page, entries: [Entry]) -> Bool {
+  opaque
+  entries.any(entry => not entry.is_held and page.slots.has(entry.button))
+}
+
+pub spec fn keeps_pages_up_to(id: PageId, before: [Page], after: [Page]) -> Bool {
+  every was in before {
+    if was.id < id { after.any(now => now.id == was.id) }
   }
 }
 
@@ -133,6 +257,10 @@ fn divide(
   depth: Int,
   slot_count: SlotCount,
 ) -> (List<Candidate>, List<Candidate>) {
+  proved require waiting.count(each => each.entry.is_held and each.depth <= depth) < slot_count
+  claim never panics
+  claim is_division(waiting, result.0, result.1, depth, slot_count)
+
   // Nothing is lost or made up.
   claim result.0.size + result.1.size == waiting.size
   claim every each in waiting { result.0.has(each) or result.1.has(each) }
@@ -171,6 +299,28 @@ fn divide(
   room = if is_last { slot_count } else { slot_count - 1 }
   admitted = min(room - held_here.size, movable.size)
   (held_here + movable[..admitted], held_deeper + movable[admitted..])
+}
+
+spec fn is_division(
+  waiting: [Candidate],
+  here: [Candidate],
+  deeper: [Candidate],
+  depth: Int,
+  slot_count: Int,
+) -> Bool {
+  opaque
+  is_permutation(here + deeper, waiting)
+    and here.size + Int(not deeper.is_empty()) <= slot_count
+    and here.all(kept => not kept.entry.is_held or kept.depth <= depth)
+    and deeper.all(left => not left.entry.is_held or left.depth > depth)
+    and (deeper.all(left => left.entry.is_held) or here.size == slot_count - 1)
+    and every left in deeper {
+      every kept in here {
+        if not left.entry.is_held and not kept.entry.is_held {
+          has_better_right(kept.entry, kept.depth > depth, left.entry, left.depth > depth)
+        }
+      }
+    }
 }
 
 // Whether `a` has a better right than `b` to a slot on the page at `depth`.
