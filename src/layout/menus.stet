@@ -1,6 +1,12 @@
 // A store's whole menu: the home section, and a section for each category that has a button there.
-import ./pages { Button, CategoryId, Page, PageId, ProductId, SlotCount }
+import ./pages {
+  Button, CategoryId, Page, PageId, ProductId, SlotCount, can_precede, has_no_repeats, is_tidy,
+  keeps_slots,
+}
+import ./promises { can_lay_out, is_workable, shows, has_pin_on, holds, offers_only, is_sold }
 import ./sections { Entry }
+
+part proofs/menus
 
 // A product in a store's range, with how many that store has sold.
 pub data Stocked { id: ProductId, category: CategoryId, sales: Int }
@@ -23,104 +29,86 @@ pub fn Menu.page_with(self, button: Button) -> read Page? {
 
 // Returns the menu once it shows just this range, moving only the buttons that the rules call for.
 pub fn Menu.arranged(self, range: [Stocked]) -> Menu {
+  proved require can_lay_out(self, range)
+
+  claim never panics except [sections.new_page, total_sales]
+  claim terminates
+
+  claim result.slot_count == @slot_count and is_workable(result)
+  claim promises.is_sound(result, range)
+  claim every id: ProductId {
+    result.pinned.has(id) == (@pinned.has(id) and range.any(product => product.id == id))
+  }
+
   claim every product in range {
-    result.pages.any(page => page.slots.has(Button.product(product.id)))
+    if @pinned.has(product.id) { promises.keeps_the_way_to(product.id, self, result) }
   }
 
-  claim every page in result.pages { page.slots.size == @slot_count and offers_only(page, range) }
-
-  // A category has pages just if it has a button, and that's on a home page.
-  claim every page in result.pages {
-    if page.category is some(id) {
-      result.pages.any(other => other.category is none and other.slots.has(Button.category(id)))
-    }
+  claim promises.adds_pages_at_the_back(self, result)
+  claim every button: Button { promises.keeps_its_slot(button, self, result) }
+  claim every button: Button {
+    button is :more or promises.goes_back_only_if_slowest(button, self, result, range)
   }
 
-  claim every page in result.pages {
-    every slot in page.slots {
-      if slot is some(:category(id)) { result.pages.any(other => other.category == id) }
-    }
-  }
-
-  var home = @section(none), home_entries = List<Entry>()
-  var category_pages = List<Page>(), next_page_id = @next_page_id
   groups = @entries_by_section(range)
-  for section, entries in groups {
-    invariant every page in category_pages {
-      page.slots.size == @slot_count
-        and offers_only(page, range)
-        and page.slots.all(slot => slot is not some(:category(_)))
-        and page.category is some(id)
-        and home_entries.any(entry => entry.button == :category(id))
-    }
+  proof groups_are_apart(groups, self, range)
+  var next_page_id = @next_page_id
+  category_pages = @arrange_categories(groups, range, edit next_page_id)
+  home_entries = entries_at_home(groups)
+  proof home_is_planned(self, range, groups, home_entries)
+  home = @home_once_folded(groups, home_entries)
+  spec first_home_id = next_page_id
+  home_pages = @arrange_section(none, home, home_entries, edit next_page_id)
+  proof ids_stay_apart(category_pages, home_pages, self, first_home_id, next_page_id)
 
-    invariant every entry in home_entries {
-      if entry.button is :category(id) {
-        category_pages.any(page => page.category == id)
-      } else {
-        is_sold(entry.button, range)
-      }
-    }
-
-    invariant every key, group in groups {
-      _rest.has(key) or every entry in group {
-        home_entries.has(entry) or category_pages.any(page => page.slots.has(entry.button))
-      }
-    }
-
-    if section is some(category) and needs_a_page(entries) {
-      category_pages.append(
-        sections.arrange(section, @section(section), entries, @slot_count, edit next_page_id)
-      )
-      home_entries.push(category_entry(category, entries))
-      for entry in entries { hand_over(edit home, entry.button, :category(category)) }
-    } else {
-      home_entries.extend(entries)
-      if section is some(category) { hand_over(edit home, :category(category), entries[0].button) }
-    }
-  }
-
-  home_pages = sections.arrange(none, home, home_entries, @slot_count, edit next_page_id)
   pinned = Set.of(range.map(product => product.id).filter(id => @pinned.has(id)))
-  Menu { slot_count: @slot_count, pages: home_pages + category_pages, pinned, next_page_id }
-}
-
-// The page has something besides "More", and no product from outside the range.
-pub spec fn offers_only(page: Page, range: [Stocked]) -> Bool {
-  page.slots.any(slot => slot is some(:product(_) | :category(_))) and every slot in page.slots {
-    if slot is some(:product(id)) { is_sold(:product(id), range) }
-  }
-}
-
-spec fn is_sold(button: Button, range: [Stocked]) -> Bool {
-  button is :product(id) and range.any(product => product.id == id)
-}
-
-fn Menu.entries_by_section(self, range: [Stocked]) -> Map<CategoryId?, List<Entry>> {
-  claim every product in range {
-    any _, group in result { group.any(entry => entry.button == :product(product.id)) }
+  spec (front, back) = (home_pages, category_pages)
+  after = Menu { slot_count: @slot_count, pages: home_pages + category_pages, pinned, next_page_id }
+  proof {
+    plan = Plan { before: self, range, groups, home: home_entries }
+    prove plan.has_pins_of(after)
+    plan_is_carried_out(plan, after, front, back)
+    menu_is_sound(plan, after)
+    menu_stays_familiar(plan, after)
   }
 
-  claim every _, group in result {
-    every entry in group { is_sold(entry.button, range) }
-  }
+  after
+}
 
-  var entries = Map<CategoryId?, List<Entry>>()
-  for product in range {
+// The entries for a store's products, by the section that each belongs in.
+type Groups = Map<CategoryId?, List<Entry>>
+
+fn Menu.entries_by_section(self, range: [Stocked]) -> Groups {
+  proved require can_lay_out(self, range)
+  claim never panics
+  claim is_grouping(result, self, range)
+
+  var groups = Groups()
+  proof grouping_starts(groups, self)
+  for at, product in range {
+    invariant is_grouping(groups, self, range[..at])
+
     entry = Entry {
       button: :product(product.id),
       sales: product.sales,
       is_held: @pinned.has(product.id),
     }
 
-    entries.get_or_insert(@section_for(product), []).push(entry)
+    section = @section_for(product)
+    spec so_far = groups
+    groups.get_or_insert(section, []).push(entry)
+    proof grouping_grows(so_far, groups, self, range, at)
   }
 
-  entries
+  groups
 }
 
 // A pinned product belongs where it's pinned, and any other with its category.
 fn Menu.section_for(self, product: Stocked) -> CategoryId? {
+  proved require not @pinned.has(product.id) or shows(self, :product(product.id))
+  claim never panics
+  claim result == section_of(self, product)
+
   if not @pinned.has(product.id) { return product.category }
   (@page_with(:product(product.id)) else panic("a pinned product has a button")).category
 }
@@ -130,22 +118,176 @@ fn needs_a_page(entries: [Entry]) -> Bool {
   entries.size > 1 or entries.any(entry => entry.is_held)
 }
 
+fn Menu.arrange_categories(
+  self,
+  groups: Groups,
+  range: [Stocked],
+  edit next_page_id: PageId,
+) -> List<Page> {
+  proved require can_lay_out(self, range) and is_grouping(groups, self, range)
+  proved require next_page_id >= @next_page_id
+  claim never panics except [sections.new_page]
+  claim next_page_id >= old next_page_id and has_own_ids(result, self, @next_page_id, next_page_id)
+  claim every page in result { has_pages(groups, page.category) }
+  claim every section, entries in groups {
+    if has_pages(groups, section) {
+      is_section(pages_of(result, section), self, section, entries)
+    }
+  }
+
+  var all = List<Page>()
+  proof ids_start(self, next_page_id)
+  for section, entries in groups {
+    invariant next_page_id >= old next_page_id
+      and has_own_ids(all, self, @next_page_id, next_page_id)
+    invariant every page in all {
+      has_pages(groups, page.category) and not _rest.has(page.category)
+    }
+
+    invariant every key, group in groups {
+      if has_pages(groups, key) and not _rest.has(key) {
+        is_section(pages_of(all, key), self, key, group)
+      }
+    }
+
+    if section is not none and needs_a_page(entries) {
+      proof group_fits(self, range, groups, section)
+      proof section_is_its_own_start(self, section, entries)
+      spec first_new_id = next_page_id
+      added = @arrange_section(section, @section(section), entries, edit next_page_id)
+      proof ids_stay_apart(all, added, self, first_new_id, next_page_id)
+      proof sections_stay_apart(all, added, section)
+      all.append(added)
+    }
+  }
+
+  all
+}
+
+// `start` is the section's pages, once any of their slots have been handed over.
+fn Menu.arrange_section(
+  self,
+  section: CategoryId?,
+  start: [Page],
+  entries: [Entry],
+  edit next_page_id: PageId,
+) -> List<Page> {
+  proved require is_workable(self) and next_page_id >= @next_page_id
+  proved require entries_fit(self, section, entries)
+    and is_start(start, pages_of(@pages, section), entries)
+  claim never panics except [sections.new_page]
+  claim next_page_id >= old next_page_id
+    and has_own_ids(result, self, old next_page_id, next_page_id)
+  claim every page in result { page.category == section }
+  claim is_section(result, self, section, entries)
+
+  proof start_can_be_arranged(self, section, start, entries, next_page_id)
+  after = sections.arrange(section, start, entries, @slot_count, edit next_page_id)
+  proof {
+    section_is_complete(after, self, section, entries)
+    section_keeps_slots(after, self, section, start, entries, old next_page_id, next_page_id)
+    section_keeps_held(after, self, section, start, entries)
+    section_keeps_fastest(after, self, section, start, entries)
+  }
+
+  after
+}
+
+fn entries_at_home(groups: Groups) -> List<Entry> {
+  proved require are_apart(groups)
+  claim never panics except [total_sales]
+  claim is_home_of(result, groups)
+
+  var home = List<Entry>()
+  for section, entries in groups {
+    invariant home.all_distinct(entry => entry.button)
+    invariant every entry in home {
+      any key, group in groups { not _rest.has(key) and sends_home(key, group, entry) }
+    }
+
+    invariant every key, group in groups { _rest.has(key) or has_sent_home(key, group, home) }
+
+    spec so_far = home
+    if section is some(category) and needs_a_page(entries) {
+      home.push(category_entry(category, entries))
+    } else {
+      home.extend(entries)
+    }
+  }
+
+  home
+}
+
 // The way to a pinned product has to stay put too, so its category's button is held.
 fn category_entry(category: CategoryId, entries: [Entry]) -> Entry {
   Entry {
     button: :category(category),
-    sales: entries.sum(entry => entry.sales),
+    sales: total_sales(entries),
     is_held: entries.any(entry => entry.is_held),
   }
 }
 
-// Gives a button's slot to its successor, unless that already has one on these pages.
-fn hand_over(edit section: List<Page>, button: Button, successor: Button) {
-  if section.any(page => page.slots.has(successor)) { return }
-  for edit page in section {
-    if page.slots.find(button) is some(slot) {
-      page.slots[slot] = successor
-      return
+// This is a function of its own so that claims can allow for its overflow, past 2^63 sales.
+fn total_sales(entries: [Entry]) -> Int {
+  claim result == entries.sum(entry => entry.sales)
+
+  var total = 0
+  for entry in entries { total += entry.sales }
+  total
+}
+
+// A lone product takes the slot of its category's button, and gives it back when it has company.
+fn Menu.home_once_folded(self, groups: Groups, home_entries: [Entry]) -> List<Page> {
+  proved require is_workable(self) and are_apart(groups) and is_home_of(home_entries, groups)
+  claim never panics
+  claim is_start(result, pages_of(@pages, none), home_entries)
+
+  var home = @section(none)
+  proof section_is_its_own_start(self, none, home_entries)
+  for section, entries in groups {
+    invariant is_start(home, pages_of(@pages, none), home_entries)
+
+    category = section else continue
+    proof leavers_are_not_at_home(groups, home_entries, category)
+    if needs_a_page(entries) {
+      for entry in entries {
+        invariant is_start(home, pages_of(@pages, none), home_entries)
+
+        spec so_far = home
+        hand_over(edit home, entry.button, :category(category))
+        proof start_survives(
+          so_far,
+          home,
+          pages_of(@pages, none),
+          home_entries,
+          entry.button,
+          :category(category),
+        )
+      }
+    } else {
+      spec so_far = home
+      hand_over(edit home, :category(category), entries[0].button)
+      proof start_survives(
+        so_far,
+        home,
+        pages_of(@pages, none),
+        home_entries,
+        :category(category),
+        entries[0].button,
+      )
     }
   }
+
+  home
+}
+
+// Gives a button's slot to its successor, unless that already has one on these pages.
+fn hand_over(edit section: List<Page>, button: Button, successor: Button) {
+  claim never panics
+  claim is_handed_over(old section, section, button, successor)
+
+  if section.any(page => page.slots.has(successor)) { return }
+  at = section.find_where(page => page.slots.has(button)) else return
+  slot = section[at].slots.find(button) else panic("it's on that page")
+  section[at].slots[slot] = successor
 }

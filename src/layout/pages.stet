@@ -124,3 +124,34 @@ proof fn is_filled(page: Page, buttons: [Button]) {
     pigeonhole(buttons, button => some(button), page.slots)
   }
 }
+
+pub proof fn tidy_pages_differ(all: [Page]) {
+  require is_tidy(all)
+  claim every page in all {
+    every other in all {
+      if page.id == other.id { page == other } else { shares_no_button(page, other) }
+    }
+  }
+}
+
+pub spec fn shares_no_button(page: Page, other: Page) -> Bool {
+  every slot in page.slots { slot is none | some(:more) or not other.slots.has(slot) }
+}
+
+// `now` is `was` with something else in one slot of the page at `at`.
+pub spec fn differs_only_at(was: [Page], now: [Page], at: Int, slot: Int, shown: Button?) -> Bool {
+  now.size == was.size and every i, page in was {
+    now[i].id == page.id
+      and now[i].category == page.category
+      and now[i].slots.size == page.slots.size
+      and every j, each in page.slots {
+        now[i].slots[j] == if i == at and j == slot { shown } else { each }
+      }
+  }
+}
+
+pub proof fn stays_tidy(was: [Page], now: [Page], at: Int, slot: Int, shown: Button?) {
+  require is_tidy(was), differs_only_at(was, now, at, slot, shown)
+  require shown is none or not was.any(page => page.slots.has(shown))
+  claim is_tidy(now)
+}

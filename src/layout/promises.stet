@@ -1,0 +1,193 @@
+// The words that the claims about a whole menu are written in. None of this runs, and it calls
+// nothing of the code that it describes.
+import ./menus { Menu, Stocked }
+import ./pages { Button, Page, ProductId, is_tidy }
+
+pub spec fn shows(menu: Menu, button: Button) -> Bool {
+  menu.pages.any(page => page.slots.has(button))
+}
+
+pub spec fn is_sold(button: Button, range: [Stocked]) -> Bool {
+  button is :product(id) and range.any(product => product.id == id)
+}
+
+pub spec fn has_pin_on(menu: Menu, page: Page) -> Bool {
+  page.slots.any(slot => slot is some(:product(id)) and menu.pinned.has(id))
+}
+
+// A button is held if it's pinned, or leads to a pin.
+pub spec fn holds(menu: Menu, slot: Button?) -> Bool {
+  opaque
+  match slot {
+    some(:product(id)) => menu.pinned.has(id)
+    some(:category(id)) => menu.pages.any(page => page.category == id and has_pin_on(menu, page))
+    some(:more) | none => false
+  }
+}
+
+// ## What a layout starts from
+
+// Every change needs this of a menu, and leaves it true.
+pub spec fn is_workable(menu: Menu) -> Bool {
+  is_tidy(menu.pages)
+    and menu.pages.all(page => is_in_shape(page, menu) and has_slot_for_more(page, menu))
+}
+
+pub spec fn is_in_shape(page: Page, menu: Menu) -> Bool {
+  page.slots.size == menu.slot_count
+    and page.id < menu.next_page_id
+    and if page.category is some(id) {
+      page.slots.all(slot => slot is not some(:category(_)))
+        and (not has_pin_on(menu, page) or shows(menu, :category(id)))
+    } else {
+      true
+    }
+}
+
+// Any page may have to be divided one day.
+pub spec fn has_slot_for_more(page: Page, menu: Menu) -> Bool {
+  page.slots.any(slot => not holds(menu, slot))
+}
+
+pub spec fn can_lay_out(menu: Menu, range: [Stocked]) -> Bool {
+  is_workable(menu) and range.all_distinct(product => product.id) and every product in range {
+    if menu.pinned.has(product.id) { shows(menu, :product(product.id)) }
+  }
+}
+
+// ## Rules 1 to 3 of NOTES.md
+
+// With `is_workable`, which says that no button is shown twice.
+pub spec fn is_sound(menu: Menu, range: [Stocked]) -> Bool {
+  range.all(product => shows(menu, :product(product.id)))
+    and menu.pages.all(page => page.slots.size == menu.slot_count and offers_only(page, range))
+    and menu.pages.all(page => can_be_opened(page, menu) and has_no_dead_link(page, menu))
+    and starts_at_home(menu)
+}
+
+// The page has something besides "More", and no product from outside the range.
+pub spec fn offers_only(page: Page, range: [Stocked]) -> Bool {
+  page.slots.any(slot => slot is some(:product(_) | :category(_))) and every slot in page.slots {
+    if slot is some(:product(id)) { is_sold(:product(id), range) }
+  }
+}
+
+pub spec fn can_be_opened(page: Page, menu: Menu) -> Bool {
+  id = page.category else return true
+  menu.pages.any(home => home.category is none and home.slots.has(Button.category(id)))
+}
+
+// It has "More" just if its section goes on, and each category that it shows has a page.
+pub spec fn has_no_dead_link(page: Page, menu: Menu) -> Bool {
+  page.slots.has(Button.more) == menu.pages.any(later => is_behind(later, page))
+    and every slot in page.slots {
+      if slot is some(:category(id)) { menu.pages.any(other => other.category == id) }
+    }
+}
+
+pub spec fn is_behind(later: Page, page: Page) -> Bool {
+  later.category == page.category and later.id > page.id
+}
+
+pub spec fn starts_at_home(menu: Menu) -> Bool {
+  every later in 0..menu.pages.size {
+    every earlier in 0..later {
+      if menu.pages[later].category is none { menu.pages[earlier].category is none }
+    }
+  }
+}
+
+// ## Rule 4
+
+// The product has the same page and slot in both menus, and so has the category that leads to it.
+pub spec fn keeps_the_way_to(id: ProductId, before: Menu, after: Menu) -> Bool {
+  stays_put(:product(id), before, after) and every page in before.pages {
+    if page.slots.has(Button.product(id)) and page.category is some(category) {
+      stays_put(:category(category), before, after)
+    }
+  }
+}
+
+pub spec fn stays_put(button: Button, before: Menu, after: Menu) -> Bool {
+  every was in before.pages {
+    every at, slot in was.slots {
+      if slot == button {
+        after.pages.any(now => is_same_page(was, now) and now.slots.get(at) == some(slot))
+      }
+    }
+  }
+}
+
+pub spec fn is_same_page(was: Page, now: Page) -> Bool {
+  now.id == was.id and now.category == was.category
+}
+
+// ## Rule 5
+
+// The button only goes further back if its page is still there, and full, and nothing that could
+// have gone in its place sells less.
+pub spec fn goes_back_only_if_slowest(
+  button: Button,
+  before: Menu,
+  after: Menu,
+  range: [Stocked],
+) -> Bool {
+  opaque
+  every was in before.pages {
+    every later in after.pages {
+      if was.slots.has(button) and later.slots.has(button) and is_behind(later, was) {
+        after.pages.any(
+          now => is_same_page(was, now) and has_no_room_for(button, now, after, range)
+        )
+      }
+    }
+  }
+}
+
+pub spec fn has_no_room_for(button: Button, page: Page, menu: Menu, range: [Stocked]) -> Bool {
+  opaque
+  every slot in page.slots {
+    slot is some(kept)
+      and (kept is :more
+        or holds(menu, slot)
+        or sales_of(kept, menu, range) >= sales_of(button, menu, range))
+  }
+}
+
+// A category's button sells as much as all the products behind it.
+pub spec fn sales_of(button: Button, menu: Menu, range: [Stocked]) -> Int {
+  opaque
+  range.sum(product => if leads_to(button, product.id, menu) { product.sales } else { 0 })
+}
+
+pub spec fn leads_to(button: Button, id: ProductId, menu: Menu) -> Bool {
+  opaque
+  match button {
+    :category(category) =>
+      menu.pages.any(page => page.category == category and page.slots.has(Button.product(id)))
+    else => button == :product(id)
+  }
+}
+
+// ## Rule 6
+
+// If the button stays on its page, it stays in its slot.
+pub spec fn keeps_its_slot(button: Button, before: Menu, after: Menu) -> Bool {
+  opaque
+  every was in before.pages {
+    every now in after.pages {
+      every at, slot in was.slots {
+        if slot == button and is_same_page(was, now) and now.slots.has(button) {
+          now.slots.get(at) == some(slot)
+        }
+      }
+    }
+  }
+}
+
+// Each page was there before, or has an id that was never used, which puts it behind the old ones.
+pub spec fn adds_pages_at_the_back(before: Menu, after: Menu) -> Bool {
+  after.next_page_id >= before.next_page_id and every now in after.pages {
+    now.id >= before.next_page_id or before.pages.any(was => is_same_page(was, now))
+  }
+}
