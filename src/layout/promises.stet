@@ -28,6 +28,17 @@ pub spec fn holds(menu: Menu, slot: Button?) -> Bool {
 // ## What a layout starts from
 
 // Every change needs this of a menu, and leaves it true.
+pub spec fn is_intact(menu: Menu) -> Bool {
+  is_workable(menu)
+    and menu.pages.all(page => if page.category is some(id) {
+      shows(menu, :category(id))
+    } else {
+      true
+    })
+    and every id in menu.pinned { shows(menu, :product(id)) }
+}
+
+// This much is also true halfway through a change.
 pub spec fn is_workable(menu: Menu) -> Bool {
   is_tidy(menu.pages)
     and menu.pages.all(page => is_in_shape(page, menu) and has_slot_for_more(page, menu))
