@@ -86,6 +86,20 @@ test "the database refuses a product with no button, and a button with no produc
   })
 }
 
+test "a menu that was damaged from outside isn't built on, and the log names its store" {
+  with_server(() => {
+    set_up()
+    with db.Pool = db.new_pool(), Db = test_db.of_scene() {
+      _ = db.execute("delete from button where store_id = 2 and category_id = 1")
+    }
+
+    since = scenarios.checkpoint()
+    expect office().delete("/products/1").status() == 500
+    expect since.was_logged("Store 2 has a damaged menu.")
+    expect add_to_range(4) == 200 and menu_of(1) == "Fruit[1 2 3 4] . . ."
+  })
+}
+
 fn with_catalog(steps: fn()) {
   with_server(() => {
     new_products(6, new_category("Fruit"))

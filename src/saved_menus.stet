@@ -23,6 +23,10 @@ pub fn update(edit tx: Tx, store: LockedStore, change: Change) -> Revision {
 
   before = load(edit tx, store.visible)
   range = load_range(edit tx, store.visible)
+  if not changes.can_apply(before, change, range) {
+    fail error.new(500, "Store {store.visible.id} has a damaged menu.")
+  }
+
   after = changes.apply(before, change, range) catch refusal { fail explain(refusal) }
   if button_rows(after) == button_rows(before) { return revision_of(edit tx, store.visible) }
 

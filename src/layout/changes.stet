@@ -1,7 +1,11 @@
 // Everything that can happen to a menu.
+import ./damage
 import ./menus { Menu, Stocked }
-import ./pages { Button, PageId, ProductId }
+import ./pages { Button, Page, PageId, ProductId }
+import ./promises { holds, is_intact, is_sold, shows }
 import ./rules
+
+part proofs/changes
 
 pub data Spot { page_id: PageId, slot: Int }
 
@@ -15,10 +19,146 @@ pub type PinRefusal = not_in_range | no_such_slot | wrong_category | slot_is_fix
 
 // Returns the menu after a change. `range` is what the store sells afterward.
 pub fn apply(before: Menu, change: Change, range: [Stocked]) -> Menu {
+  proved require is_ready(before, change, range)
+
+  claim terminates
+  claim if fails { change is :pin(_, _) }
   claim if succeeds { rules.is_sound(result, range) }
   claim if succeeds {
     rules.keeps_pins(before, result, range, change.released_pin())
   }
+
+  claim if succeeds { is_intact(result) and promises.is_sound(result, range) }
+  claim if succeeds {
+    result.slot_count == before.slot_count and promises.adds_pages_at_the_back(before, result)
+  }
+
+  // A pin only begins or ends when the change says so, or when its product leaves the range.
+  claim if succeeds {
+    every id: ProductId {
+      result.pinned.has(id)
+        == (is_sold(:product(id), range) and is_pinned_after(change, id, before))
+    }
+  }
+
+  // Unless the store is moving it, it stays put, and so does the category button that leads to it.
+  claim if succeeds {
+    every id in result.pinned {
+      if stays_pinned(change, id, before) { promises.keeps_the_way_to(id, before, result) }
+    }
+  }
+
+  claim if succeeds and change is :pin(id, some(spot)) { is_at(spot, :product(id), result) }
+
+  // A survivor that inherits a pin has the very slot that was pinned.
+  claim if succeeds and change is :merge(merged, survivor) {
+    every spot: Spot {
+      if result.pinned.has(survivor)
+          and not before.pinned.has(survivor)
+          and is_at(spot, :product(merged), before) {
+        is_at(spot, :product(survivor), result)
+      }
+    }
+  }
+
+  // Apart from those that the change itself moves, no button is shuffled, and the slowest go back.
+  claim if succeeds {
+    every button: Button {
+      if not is_moved_by(change, button, before) {
+        promises.keeps_its_slot(button, before, result)
+          and (button is :more or promises.goes_back_only_if_slowest(button, before, result, range))
+      }
+    }
+  }
+
+  draft = drafted(before, change, range)
+  after = draft.arranged(range)
+  proof {
+    arranged_is_intact(after, range)
+    pins_stay_put(before, change, range, draft, after)
+    new_pin_is_placed(before, change, range, draft, after)
+    others_stay_familiar(before, change, range, draft, after)
+  }
+
+  if not rules.is_sound(after, range) { panic("the new menu isn't sound") }
+  if not rules.keeps_pins(before, after, range, change.released_pin()) { panic("a pin has moved") }
+  after
+}
+
+// False only if the database has been damaged from outside, or its caller has a bug.
+pub fn can_apply(menu: Menu, change: Change, range: [Stocked]) -> Bool {
+  claim never panics
+  claim result == is_ready(menu, change, range)
+
+  sold = Set.of(range.map(product => product.id))
+  damage.is_intact(menu) and sold.size == range.size and match change {
+    :pin(id, _) => not sold.has(id) or menu.page_with(:product(id)) is not none
+    :merge(merged, _) => not sold.has(merged)
+    :restock | :unpin(_) => true
+  }
+}
+
+pub spec fn is_ready(menu: Menu, change: Change, range: [Stocked]) -> Bool {
+  is_intact(menu) and range.all_distinct(product => product.id) and match change {
+    :pin(id, _) => not is_sold(:product(id), range) or shows(menu, :product(id))
+    :merge(merged, _) => not is_sold(:product(merged), range)
+    :restock | :unpin(_) => true
+  }
+}
+
+spec fn is_pinned_after(change: Change, id: ProductId, before: Menu) -> Bool {
+  match change {
+    :restock => before.pinned.has(id)
+    :pin(named, _) => before.pinned.has(id) or id == named
+    :unpin(named) => before.pinned.has(id) and id != named
+    :merge(merged, survivor) =>
+      before.pinned.has(id) or (id == survivor and before.pinned.has(merged))
+  }
+}
+
+// It's pinned where it was, whether it already had a pin there or gets one now.
+spec fn stays_pinned(change: Change, id: ProductId, before: Menu) -> Bool {
+  match change {
+    :pin(named, spot) => if id == named { spot is none } else { before.pinned.has(id) }
+    :unpin(named) => before.pinned.has(id) and id != named
+    :restock | :merge(_, _) => before.pinned.has(id)
+  }
+}
+
+spec fn is_moved_by(change: Change, button: Button, before: Menu) -> Bool {
+  match change {
+    :pin(id, some(spot)) => button == :product(id) or is_at(spot, button, before)
+    :merge(merged, survivor) => button == :product(merged)
+      or (button == :product(survivor)
+        and (inherits_pin(before, merged, survivor) or not shows(before, button)))
+    :pin(_, none) | :restock | :unpin(_) => false
+  }
+}
+
+spec fn inherits_pin(before: Menu, merged: ProductId, survivor: ProductId) -> Bool {
+  before.pinned.has(merged) and not before.pinned.has(survivor)
+}
+
+spec fn is_at(spot: Spot, button: Button, menu: Menu) -> Bool {
+  menu.pages.any(
+    page => page.id == spot.page_id and page.slots.get(spot.slot) == some(some(button))
+  )
+}
+
+// The product that may move even if it was pinned, since the store has asked for that.
+pub fn Change.released_pin(self) -> ProductId? {
+  match self {
+    :pin(id, some(_)) | :unpin(id) => id
+    :pin(_, none) | :restock | :merge(_, _) => none
+  }
+}
+
+// Returns the menu once the change itself is made, and before any page is divided or folded.
+fn drafted(before: Menu, change: Change, range: [Stocked]) -> Menu {
+  proved require is_ready(before, change, range)
+  claim never panics
+  claim if fails { change is :pin(_, _) }
+  claim if succeeds { is_draft(result, before, change, range) }
 
   var draft = copy before
   match change {
@@ -31,21 +171,27 @@ pub fn apply(before: Menu, change: Change, range: [Stocked]) -> Menu {
     :merge(merged, survivor) => merge(edit draft, merged, survivor)
   }
 
-  after = draft.arranged(range)
-  if not rules.is_sound(after, range) { panic("the new menu isn't sound") }
-  if not rules.keeps_pins(before, after, range, change.released_pin()) { panic("a pin has moved") }
-  after
-}
-
-// The product that may move even if it was pinned, since the store has asked for that.
-pub fn Change.released_pin(self) -> ProductId? {
-  match self {
-    :pin(id, some(_)) | :unpin(id) => id
-    :pin(_, none) | :restock | :merge(_, _) => none
+  proof if change is :pin(id, some(spot)) {
+    moved_pin_is_drafted(before, id, spot, range, draft)
+  } else if change is :merge(merged, survivor) {
+    merge_is_drafted(before, merged, survivor, range, draft)
+  } else {
+    pins_alone_change(before, change, range, draft)
   }
+
+  draft
 }
 
 fn pin(edit menu: Menu, product: Stocked, spot: Spot?) {
+  proved require pages.is_tidy(menu.pages)
+  claim never panics
+  claim if succeeds {
+    has_pins_after(:pin(product.id, spot), old menu, menu) and has_slots_for_more(menu)
+  }
+
+  claim if succeeds and spot is none { menu.pages == old menu.pages }
+  claim if succeeds and spot is some(target) { has_moved(old menu, menu.pages, product.id, target) }
+
   if spot is some(target) {
     _ = menu.pinned.swap_remove(product.id)  // so that its own pin isn't in its way
     move_to(edit menu, product, target)
@@ -63,6 +209,11 @@ fn pin(edit menu: Menu, product: Stocked, spot: Spot?) {
 // On one page, the two buttons change places. Otherwise the one that's in the way is taken off, and
 // arranging the menu finds it a slot as it would for a newcomer.
 fn move_to(edit menu: Menu, product: Stocked, spot: Spot) {
+  proved require pages.is_tidy(menu.pages)
+  claim never panics
+  claim identical(menu, Menu { ..old menu, pages: menu.pages })
+  claim if succeeds { has_moved(old menu, menu.pages, product.id, spot) }
+
   at = menu.pages.find_where(page => page.id == spot.page_id) else fail PinRefusal.no_such_slot
   page = menu.pages[at]
   occupant = page.slots.get(spot.slot) else fail PinRefusal.no_such_slot
@@ -78,13 +229,33 @@ fn move_to(edit menu: Menu, product: Stocked, spot: Spot) {
 
   replace_button(edit menu, button, if is_same_page { occupant } else { none })
   menu.pages[at].slots[spot.slot] = button
+  prove is_move((old menu).pages, menu.pages, button, at, spot.slot)
+  prove is_free(occupant, old menu, product.id)
 }
 
 // The pinned products, and the categories whose buttons lead to one.
 fn held_buttons(menu: Menu) -> Set<Button> {
+  claim never panics
+  claim every button: Button {
+    result.has(button) == (holds(menu, button) and (button is :category(_) or shows(menu, button)))
+  }
+
   var held = Set<Button>()
-  for page in menu.pages {
-    for slot in page.slots {
+  for at, page in menu.pages {
+    invariant every button: Button {
+      held.has(button) == menu.pages[..at].any(
+        each => each.slots.any(slot => is_held_for(button, slot, each, menu))
+      )
+    }
+
+    for slot_at, slot in page.slots {
+      invariant every button: Button {
+        held.has(button)
+          == (menu.pages[..at].any(
+            each => each.slots.any(shown => is_held_for(button, shown, each, menu))
+          ) or page.slots[..slot_at].any(shown => is_held_for(button, shown, page, menu)))
+      }
+
       if slot is some(:product(id)) and menu.pinned.has(id) {
         held.add(:product(id))
         if page.category is some(category) { held.add(:category(category)) }
@@ -97,9 +268,19 @@ fn held_buttons(menu: Menu) -> Set<Button> {
 
 // The survivor takes over the merged product's button if it has none, or if only that was pinned.
 fn merge(edit menu: Menu, merged: ProductId, survivor: ProductId) {
+  proved require pages.is_tidy(menu.pages)
+  claim never panics
+  claim has_pins_after(:merge(merged, survivor), old menu, menu)
+  claim if inherits_pin(old menu, merged, survivor) or not shows(old menu, :product(survivor)) {
+    is_takeover((old menu).pages, menu.pages, :product(merged), :product(survivor))
+  } else {
+    menu.pages == old menu.pages
+  }
+
   if menu.pinned.has(merged) and not menu.pinned.has(survivor) {
     replace_button(edit menu, :product(survivor), none)
     menu.pinned.add(survivor)
+    prove not shows(menu, :product(survivor))
   }
 
   if menu.page_with(:product(survivor)) is none {
@@ -108,6 +289,12 @@ fn merge(edit menu: Menu, merged: ProductId, survivor: ProductId) {
 }
 
 fn replace_button(edit menu: Menu, button: Button, replacement: Button?) {
+  proved require every page in menu.pages { pages.has_no_repeats(page) }
+  claim never panics
+  claim identical(menu, Menu { ..old menu, pages: menu.pages })
+  claim menu.pages.size == (old menu).pages.size
+    and every at, was in (old menu).pages { is_replaced(was, menu.pages[at], button, replacement) }
+
   for edit page in menu.pages {
     if page.slots.find(button) is some(slot) { page.slots[slot] = replacement }
   }

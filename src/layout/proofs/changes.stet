@@ -1,0 +1,468 @@
+// Why `apply` keeps its claims: what each change does to the draft, and that arranging the draft
+// doesn't undo it.
+part of changes
+
+// ## What the edits do
+
+spec fn has_pins_after(change: Change, before: Menu, draft: Menu) -> Bool {
+  draft.slot_count == before.slot_count
+    and draft.next_page_id == before.next_page_id
+    and every id: ProductId { draft.pinned.has(id) == is_pinned_after(change, id, before) }
+}
+
+spec fn has_slots_for_more(menu: Menu) -> Bool {
+  menu.pages.all(page => promises.has_slot_for_more(page, menu))
+}
+
+spec fn is_held_for(button: Button, slot: Button?, page: Page, menu: Menu) -> Bool {
+  slot is some(:product(id))
+    and menu.pinned.has(id)
+    and (slot == button or (button is :category(category) and page.category == category))
+}
+
+spec fn is_like(was: Page, now: Page) -> Bool {
+  promises.is_same_page(was, now) and now.slots.size == was.slots.size
+}
+
+spec fn has_same_pages(was: [Page], now: [Page]) -> Bool {
+  now.size == was.size and every at, page in was { is_like(page, now[at]) }
+}
+
+spec fn is_replaced(was: Page, now: Page, button: Button, replacement: Button?) -> Bool {
+  is_like(was, now) and every at, slot in was.slots {
+    now.slots[at] == if slot == button { replacement } else { slot }
+  }
+}
+
+// `button` has gone to this slot of the page at `at`. What was there has its old slot if that's on
+// the same page, and is otherwise gone.
+spec fn is_move(was: [Page], now: [Page], button: Button, at: Int, slot: Int) -> Bool {
+  0 <= at < was.size
+    and 0 <= slot < was[at].slots.size
+    and has_same_pages(was, now)
+    and every i, page in was {
+      every j, shown in page.slots {
+        now[i].slots[j]
+          == if i == at and j == slot {
+            some(button)
+          } else if shown != button {
+            shown
+          } else if i == at {
+            was[at].slots[slot]
+          } else {
+            none
+          }
+      }
+    }
+}
+
+// The slot isn't "More", and no pin needs it, other than that of the product `id`.
+spec fn is_free(slot: Button?, menu: Menu, id: ProductId) -> Bool {
+  slot is not some(:more) and every page in menu.pages {
+    every shown in page.slots {
+      if slot is some(button) and is_held_for(button, shown, page, menu) {
+        shown == Button.product(id)
+      }
+    }
+  }
+}
+
+spec fn has_moved(before: Menu, now: [Page], id: ProductId, spot: Spot) -> Bool {
+  any at, page in before.pages {
+    page.id == spot.page_id
+      and is_move(before.pages, now, :product(id), at, spot.slot)
+      and is_free(page.slots[spot.slot], before, id)
+  }
+}
+
+spec fn is_takeover(was: [Page], now: [Page], merged: Button, survivor: Button) -> Bool {
+  has_same_pages(was, now) and every i, page in was {
+    every j, shown in page.slots {
+      now[i].slots[j]
+        == if shown == survivor { none } else if shown == merged { some(survivor) } else { shown }
+    }
+  }
+}
+
+// ## What's true of every draft
+
+spec fn is_draft(draft: Menu, before: Menu, change: Change, range: [Stocked]) -> Bool {
+  has_pins_after(change, before, draft)
+    and has_same_pages(before.pages, draft.pages)
+    and promises.can_lay_out(draft, range)
+    and leaves_others_alone(change, before, draft)
+    and leaves_pins_alone(change, before, range)
+    and places_new_pin(change, before, range, draft)
+}
+
+spec fn is_untouched(button: Button, before: Menu, draft: Menu) -> Bool {
+  has_same_pages(before.pages, draft.pages) and every i, page in before.pages {
+    every j, shown in page.slots {
+      if shown == button { draft.pages[i].slots[j] == shown }
+    }
+  }
+}
+
+spec fn leaves_others_alone(change: Change, before: Menu, draft: Menu) -> Bool {
+  opaque
+  every button: Button {
+    is_moved_by(change, button, before) or is_untouched(button, before, draft)
+  }
+}
+
+spec fn leaves_pins_alone(change: Change, before: Menu, range: [Stocked]) -> Bool {
+  opaque
+  every product in range {
+    if stays_pinned(change, product.id, before) {
+      not is_moved_by(change, :product(product.id), before) and every page in before.pages {
+        if page.slots.has(Button.product(product.id)) and page.category is some(id) {
+          not is_moved_by(change, :category(id), before)
+        }
+      }
+    }
+  }
+}
+
+spec fn places_new_pin(change: Change, before: Menu, range: [Stocked], draft: Menu) -> Bool {
+  opaque
+  match change {
+    :pin(id, some(spot)) => is_sold(:product(id), range) and is_at(spot, :product(id), draft)
+    :merge(merged, survivor) => every spot: Spot {
+      if inherits_pin(before, merged, survivor) and is_at(spot, :product(merged), before) {
+        is_at(spot, :product(survivor), draft)
+      }
+    }
+    :pin(_, none) | :restock | :unpin(_) => true
+  }
+}
+
+proof fn pins_alone_change(before: Menu, change: Change, range: [Stocked], draft: Menu) {
+  require is_ready(before, change, range), change is :restock | :unpin(_) | :pin(_, none)
+  require draft.pages == before.pages, has_pins_after(change, before, draft)
+  require change is not :pin(_, _) or has_slots_for_more(draft)
+  claim is_draft(draft, before, change, range)
+
+  if change is not :pin(_, _) {
+    prove every slot: Button? {
+      if holds(draft, slot) { holds(before, slot) }
+    }
+  }
+
+  prove has_slots_for_more(draft)
+  prove every page in draft.pages { promises.is_in_shape(page, draft) }
+  prove promises.can_lay_out(draft, range)
+}
+
+proof fn move_is_tidy(was: [Page], now: [Page], button: Button, at: Int, slot: Int) {
+  require pages.is_tidy(was), is_move(was, now, button, at, slot), button is not :more
+  require was[at].slots[slot] is not some(:more)
+  claim pages.is_tidy(now)
+
+  prove every i, page in now { pages.has_no_repeats(was[i]) and pages.has_no_repeats(page) }
+  prove every i, page in now {
+    every shown in page.slots {
+      shown is none or if shown == button { i == at } else { was[i].slots.has(shown) }
+    }
+  }
+
+  prove every later in 0..now.size {
+    every earlier in 0..later {
+      pages.can_precede(was[earlier], was[later]) and pages.can_precede(now[earlier], now[later])
+    }
+  }
+}
+
+proof fn moved_pin_is_drafted(
+  before: Menu,
+  id: ProductId,
+  spot: Spot,
+  range: [Stocked],
+  draft: Menu,
+) {
+  require is_intact(before), range.all_distinct(product => product.id), is_sold(:product(id), range)
+  require has_pins_after(:pin(id, spot), before, draft), has_slots_for_more(draft)
+  require has_moved(before, draft.pages, id, spot)
+  claim is_draft(draft, before, :pin(id, spot), range)
+
+  prove every at, page in before.pages {
+    if page.id == spot.page_id
+        and is_move(before.pages, draft.pages, :product(id), at, spot.slot)
+        and is_free(page.slots[spot.slot], before, id) {
+      is_draft(draft, before, :pin(id, spot), range)
+    }
+  } by {
+    move_is_drafted(before, id, spot, at, range, draft)
+  }
+}
+
+proof fn move_is_drafted(
+  before: Menu,
+  id: ProductId,
+  spot: Spot,
+  at: Int,
+  range: [Stocked],
+  draft: Menu,
+) {
+  require is_intact(before), range.all_distinct(product => product.id), is_sold(:product(id), range)
+  require has_pins_after(:pin(id, spot), before, draft), has_slots_for_more(draft)
+  require is_move(before.pages, draft.pages, :product(id), at, spot.slot)
+  require before.pages[at].id == spot.page_id,
+    is_free(before.pages[at].slots[spot.slot], before, id)
+  claim is_draft(draft, before, :pin(id, spot), range)
+
+  occupant = before.pages[at].slots[spot.slot]
+  move_is_tidy(before.pages, draft.pages, :product(id), at, spot.slot)
+  pages.tidy_pages_differ(before.pages)
+  prove every button: Button { is_at(spot, button, before) == (occupant == button) }
+  prove leaves_others_alone(:pin(id, spot), before, draft)
+  prove leaves_pins_alone(:pin(id, spot), before, range)
+  prove draft.pages[at].slots[spot.slot] == Button.product(id)
+  prove places_new_pin(:pin(id, spot), before, range, draft)
+  prove every button: Button {
+    if shows(before, button) and occupant != button and button != :product(id) {
+      shows(draft, button)
+    }
+  }
+
+  prove every i, page in draft.pages { promises.is_in_shape(page, draft) } by {
+    moved_page_is_in_shape(before, id, at, spot.slot, draft, i)
+  }
+
+  prove every product in range {
+    if draft.pinned.has(product.id) { shows(draft, :product(product.id)) }
+  }
+}
+
+proof fn moved_page_is_in_shape(
+  before: Menu,
+  id: ProductId,
+  at: Int,
+  slot: Int,
+  draft: Menu,
+  i: Int,
+) {
+  require is_intact(before), 0 <= i < draft.pages.size
+  require draft.slot_count == before.slot_count, draft.next_page_id == before.next_page_id
+  require every other in draft.pinned { other == id or before.pinned.has(other) }
+  require is_move(before.pages, draft.pages, :product(id), at, slot),
+    is_free(before.pages[at].slots[slot], before, id)
+  require every button: Button {
+    if shows(before, button) and before.pages[at].slots[slot] != button and button != :product(id) {
+      shows(draft, button)
+    }
+  }
+
+  claim promises.is_in_shape(draft.pages[i], draft)
+
+  (was, now) = (before.pages[i], draft.pages[i])
+  prove promises.is_in_shape(was, before) and promises.is_in_shape(before.pages[at], before)
+  if was.category is some(category) {
+    prove now.slots.all(shown => shown is not some(:category(_)))
+    prove shows(before, :category(category))
+    if before.pages[at].slots[slot] == Button.category(category) {
+      prove i != at
+      prove not promises.has_pin_on(draft, now)
+    }
+  }
+}
+
+proof fn takeover_is_tidy(was: [Page], now: [Page], merged: Button, survivor: Button) {
+  require pages.is_tidy(was), is_takeover(was, now, merged, survivor), merged is not :more
+  claim pages.is_tidy(now)
+
+  prove every i, page in now { pages.has_no_repeats(was[i]) and pages.has_no_repeats(page) }
+  prove every i, page in now {
+    every shown in page.slots {
+      shown is none or was[i].slots.has(if shown == survivor { some(merged) } else { shown })
+    }
+  }
+
+  prove every later in 0..now.size {
+    every earlier in 0..later {
+      pages.can_precede(was[earlier], was[later]) and pages.can_precede(now[earlier], now[later])
+    }
+  }
+}
+
+proof fn merge_is_drafted(
+  before: Menu,
+  merged: ProductId,
+  survivor: ProductId,
+  range: [Stocked],
+  draft: Menu,
+) {
+  require is_ready(before, :merge(merged, survivor), range),
+    has_pins_after(:merge(merged, survivor), before, draft)
+  require if inherits_pin(before, merged, survivor) or not shows(before, :product(survivor)) {
+    is_takeover(before.pages, draft.pages, :product(merged), :product(survivor))
+  } else {
+    draft.pages == before.pages
+  }
+
+  claim is_draft(draft, before, :merge(merged, survivor), range)
+
+  if inherits_pin(before, merged, survivor) or not shows(before, :product(survivor)) {
+    prove not before.pinned.has(survivor)
+    takeover_is_workable(before, merged, survivor, draft)
+    prove leaves_others_alone(:merge(merged, survivor), before, draft)
+    prove places_new_pin(:merge(merged, survivor), before, range, draft)
+    prove leaves_pins_alone(:merge(merged, survivor), before, range)
+  } else {
+    pins_alone_change(before, :restock, range, draft)
+  }
+}
+
+proof fn takeover_is_workable(before: Menu, merged: ProductId, survivor: ProductId, draft: Menu) {
+  require is_intact(before),
+    has_pins_after(:merge(merged, survivor), before, draft),
+    not before.pinned.has(survivor)
+  require is_takeover(before.pages, draft.pages, :product(merged), :product(survivor))
+  claim promises.is_workable(draft)
+  claim every id in draft.pinned { id == merged or shows(draft, :product(id)) }
+
+  takeover_is_tidy(before.pages, draft.pages, :product(merged), :product(survivor))
+  prove every button: Button {
+    if shows(before, button) and button != :product(merged) and button != :product(survivor) {
+      shows(draft, button)
+    }
+  }
+
+  prove if before.pinned.has(merged) { shows(draft, :product(survivor)) }
+  prove every i, page in draft.pages {
+    if promises.has_pin_on(draft, page) { promises.has_pin_on(before, before.pages[i]) }
+  }
+
+  prove every i, page in draft.pages {
+    every j, shown in page.slots {
+      if holds(draft, shown) { holds(before, before.pages[i].slots[j]) }
+    }
+  }
+
+  prove every i, page in draft.pages {
+    promises.has_slot_for_more(before.pages[i], before) and promises.has_slot_for_more(page, draft)
+  }
+
+  prove every i, page in draft.pages {
+    promises.is_in_shape(before.pages[i], before) and promises.is_in_shape(page, draft)
+  }
+}
+
+// ## From the draft to the finished menu
+
+proof fn arranged_is_intact(after: Menu, range: [Stocked]) {
+  require promises.is_workable(after), promises.is_sound(after, range)
+  require every id in after.pinned { is_sold(:product(id), range) }
+  claim is_intact(after)
+}
+
+spec fn keeps_pins_of(draft: Menu, after: Menu, range: [Stocked]) -> Bool {
+  every product in range {
+    if draft.pinned.has(product.id) { promises.keeps_the_way_to(product.id, draft, after) }
+  }
+}
+
+proof fn untouched_stays_put(button: Button, before: Menu, draft: Menu, after: Menu) {
+  require is_untouched(button, before, draft), promises.stays_put(button, draft, after)
+  claim promises.stays_put(button, before, after)
+
+  prove every i, was in before.pages { is_like(was, draft.pages[i]) }
+}
+
+proof fn pins_stay_put(before: Menu, change: Change, range: [Stocked], draft: Menu, after: Menu) {
+  require has_pins_after(change, before, draft), keeps_pins_of(draft, after, range)
+  require leaves_others_alone(change, before, draft), leaves_pins_alone(change, before, range)
+  claim every product in range {
+    if stays_pinned(change, product.id, before) {
+      promises.keeps_the_way_to(product.id, before, after)
+    }
+  } by {
+    button = Button.product(product.id)
+    prove is_untouched(button, before, draft)
+      and promises.keeps_the_way_to(product.id, draft, after)
+    untouched_stays_put(button, before, draft, after)
+    prove every i, page in before.pages {
+      if page.slots.has(button) and page.category is some(id) {
+        promises.stays_put(:category(id), before, after)
+      }
+    } by {
+      if page.category is some(id) {
+        prove draft.pages[i].slots.has(button) and draft.pages[i].category == id
+        untouched_stays_put(:category(id), before, draft, after)
+      }
+    }
+  }
+}
+
+proof fn new_pin_is_placed(
+  before: Menu,
+  change: Change,
+  range: [Stocked],
+  draft: Menu,
+  after: Menu,
+) {
+  require has_pins_after(change, before, draft), keeps_pins_of(draft, after, range)
+  require places_new_pin(change, before, range, draft)
+  claim if change is :pin(id, some(spot)) { is_at(spot, :product(id), after) }
+  claim if change is :merge(merged, survivor)
+      and is_sold(:product(survivor), range)
+      and inherits_pin(before, merged, survivor) {
+    every spot: Spot {
+      if is_at(spot, :product(merged), before) { is_at(spot, :product(survivor), after) }
+    }
+  }
+
+  if change is :pin(id, some(_)) { prove promises.stays_put(:product(id), draft, after) }
+  if change is :merge(merged, survivor)
+      and is_sold(:product(survivor), range)
+      and inherits_pin(before, merged, survivor) {
+    prove promises.stays_put(:product(survivor), draft, after)
+  }
+}
+
+proof fn others_stay_familiar(
+  before: Menu,
+  change: Change,
+  range: [Stocked],
+  draft: Menu,
+  after: Menu,
+) {
+  require leaves_others_alone(change, before, draft), has_same_pages(before.pages, draft.pages)
+  require draft.next_page_id == before.next_page_id, promises.adds_pages_at_the_back(draft, after)
+  require every button: Button { promises.keeps_its_slot(button, draft, after) }
+  require every button: Button {
+    button is :more or promises.goes_back_only_if_slowest(button, draft, after, range)
+  }
+
+  claim promises.adds_pages_at_the_back(before, after)
+  claim every button: Button {
+    if not is_moved_by(change, button, before) {
+      promises.keeps_its_slot(button, before, after)
+        and (button is :more or promises.goes_back_only_if_slowest(button, before, after, range))
+    }
+  } by {
+    untouched_stays_familiar(button, before, range, draft, after)
+  }
+
+  prove every i, page in draft.pages { is_like(before.pages[i], page) }
+}
+
+proof fn untouched_stays_familiar(
+  button: Button,
+  before: Menu,
+  range: [Stocked],
+  draft: Menu,
+  after: Menu,
+) {
+  require is_untouched(button, before, draft)
+  claim if promises.keeps_its_slot(button, draft, after) {
+    promises.keeps_its_slot(button, before, after)
+  }
+
+  claim if promises.goes_back_only_if_slowest(button, draft, after, range) {
+    promises.goes_back_only_if_slowest(button, before, after, range)
+  }
+
+  prove every i, was in before.pages {
+    is_like(was, draft.pages[i]) and (not was.slots.has(button) or draft.pages[i].slots.has(button))
+  }
+}
