@@ -4,6 +4,7 @@ import ./menus { Menu, Stocked }
 import ./pages { Button, Page, PageId, ProductId }
 import ./promises { holds, is_intact, is_sold, shows }
 import ./rules
+import ./sections
 
 part proofs/changes
 
@@ -21,6 +22,9 @@ pub type PinRefusal = not_in_range | no_such_slot | wrong_category | slot_is_fix
 pub fn apply(before: Menu, change: Change, range: [Stocked]) -> Menu {
   proved require is_ready(before, change, range)
 
+  // So a layout is always found, and the two checks at the end never fire. The exceptions are for a
+  // page id, or a category's sales, that would pass 2^63.
+  claim never panics except [sections.new_page, menus.total_sales]
   claim terminates
   claim if fails { change is :pin(_, _) }
   claim if succeeds { rules.is_sound(result, range) }
@@ -41,10 +45,14 @@ pub fn apply(before: Menu, change: Change, range: [Stocked]) -> Menu {
     }
   }
 
-  // Unless the store is moving it, it stays put, and so does the category button that leads to it.
+  // Unless the store is moving it, it stays put, as does the category button that leads to it, and
+  // it takes no more taps.
   claim if succeeds {
     every id in result.pinned {
-      if stays_pinned(change, id, before) { promises.keeps_the_way_to(id, before, result) }
+      if stays_pinned(change, id, before) {
+        promises.keeps_the_way_to(id, before, result)
+          and promises.taps_to(:product(id), result) <= promises.taps_to(:product(id), before)
+      }
     }
   }
 
@@ -78,6 +86,7 @@ pub fn apply(before: Menu, change: Change, range: [Stocked]) -> Menu {
     pins_stay_put(before, change, range, draft, after)
     new_pin_is_placed(before, change, range, draft, after)
     others_stay_familiar(before, change, range, draft, after)
+    pins_come_no_further(before, change, range, after)
   }
 
   if not rules.is_sound(after, range) { panic("the new menu isn't sound") }

@@ -129,6 +129,19 @@ pub spec fn stays_put(button: Button, before: Menu, after: Menu) -> Bool {
   }
 }
 
+// A shopper taps "More" until the button's page comes up, and then the button. If it's in a
+// category, they first do the same for that category's button.
+pub spec fn taps_to(button: Button, menu: Menu) -> Int {
+  page = menu.pages.first_where(each => each.slots.has(button)) else return 0
+  page_number_of(button, menu)
+    + if page.category is some(id) { page_number_of(:category(id), menu) } else { 0 }
+}
+
+pub spec fn page_number_of(button: Button, menu: Menu) -> Int {
+  at = menu.pages.find_where(page => page.slots.has(button)) else return 0
+  1 + menu.pages[..at].count(page => page.category == menu.pages[at].category)
+}
+
 pub spec fn is_same_page(was: Page, now: Page) -> Bool {
   now.id == was.id and now.category == was.category
 }

@@ -1,10 +1,21 @@
 // Checks a finished menu. It calls nothing of the code that lays one out, so that one slip can't be
-// in both.
+// in both. Its claims say that it accepts every menu that keeps the promises.
 import ./menus { Menu, Stocked }
 import ./pages { Button, CategoryId, Page, ProductId }
+import ./promises
+
+part proofs/rules
 
 // Rules 1 to 3 of NOTES.md.
 pub fn is_sound(menu: Menu, range: [Stocked]) -> Bool {
+  claim never panics
+  claim if promises.is_workable(menu) and promises.is_sound(menu, range) { result }
+
+  proof if promises.is_workable(menu) and promises.is_sound(menu, range) {
+    more_buttons_are_in_place(menu, range)
+    buttons_are_in_place(menu, range)
+  }
+
   menu.pages.all(page => page.slots.size == menu.slot_count and offers_something(page))
     and more_buttons_join_up(menu.pages)
     and has_one_button_for_each(menu.pages, range)
@@ -16,8 +27,15 @@ fn offers_something(page: Page) -> Bool {
 
 // A page has a "More" button just if a later one is in the same section.
 fn more_buttons_join_up(all: [Page]) -> Bool {
+  claim never panics
+  claim if joins_up(all) { result }
+
   var continued = Set<CategoryId?>()
-  for page in reverse all {
+  for at, page in reverse all {
+    invariant every section: CategoryId? {
+      continued.has(section) == all[at..].any(each => each.category == section)
+    }
+
     needed = if continued.has(page.category) { 1 } else { 0 }
     if page.slots.count(slot => slot is some(:more)) != needed { return false }
     continued.add(page.category)
@@ -29,13 +47,30 @@ fn more_buttons_join_up(all: [Page]) -> Bool {
 // Each product in the range has one button, each category with pages has one in the home section,
 // and nothing else has any.
 fn has_one_button_for_each(all: [Page], range: [Stocked]) -> Bool {
+  claim never panics
+  claim if has_each_due_button_once(all, range) { result }
+
   var missing = Set.of(range.map(product => Button.product(product.id)))
-  for page in all {
+  for at, page in all {
+    invariant every button: Button { missing.has(button) == is_due(button, all[..at], range) }
+
     if page.category is some(id) { missing.add(:category(id)) }
   }
 
-  for page in all {
-    for slot in page.slots {
+  for at, page in all {
+    invariant every button: Button {
+      missing.has(button)
+        == (is_due(button, all, range) and not all[..at].any(each => each.slots.has(button)))
+    }
+
+    for slot_at, slot in page.slots {
+      invariant every button: Button {
+        missing.has(button)
+          == (is_due(button, all, range)
+            and not all[..at].any(each => each.slots.has(button))
+            and not page.slots[..slot_at].has(button))
+      }
+
       button = slot else continue
       if button is :more { continue }
       if button is :category(_) and page.category is not none { return false }
@@ -48,20 +83,49 @@ fn has_one_button_for_each(all: [Page], range: [Stocked]) -> Bool {
 
 // Rule 4 of NOTES.md, for each pinned product that's still in the range, unless it was released.
 pub fn keeps_pins(before: Menu, after: Menu, range: [Stocked], released: ProductId?) -> Bool {
+  claim never panics
+  claim if range.all(
+    product => not before.pinned.has(product.id)
+      or released == product.id
+      or is_pin_kept(product.id, before, after)
+  ) {
+    result
+  }
+
   range.all(product => {
     if not before.pinned.has(product.id) or released == product.id { return true }
-    after.pinned.has(product.id) and keeps_the_way_to(product.id, before.pages, after.pages)
+    after.pinned.has(product.id) and keeps_the_way_to(product.id, before, after)
   })
 }
 
-fn keeps_the_way_to(id: ProductId, before: [Page], after: [Page]) -> Bool {
-  page = before.first_where(each => each.slots.has(Button.product(id))) else return false
-  if not keeps_place(:product(id), before, after) { return false }
-  if page.category is some(category) {
-    keeps_place(:category(category), before, after)
-  } else {
-    true
-  }
+pub spec fn is_pin_kept(id: ProductId, before: Menu, after: Menu) -> Bool {
+  opaque
+  page = before.pages.first_where(each => each.slots.has(Button.product(id))) else return false
+  after.pinned.has(id)
+    and has_same_place(:product(id), before, after)
+    and if page.category is some(category) {
+      has_same_place(:category(category), before, after)
+    } else {
+      true
+    }
+}
+
+pub spec fn has_same_place(button: Button, before: Menu, after: Menu) -> Bool {
+  was = before.pages.first_where(page => page.slots.has(button)) else return false
+  now = after.pages.first_where(page => page.slots.has(button)) else return false
+  promises.is_same_page(was, now)
+    and now.slots.find(button) == was.slots.find(button)
+    and promises.page_number_of(button, after) <= promises.page_number_of(button, before)
+}
+
+fn keeps_the_way_to(id: ProductId, before: Menu, after: Menu) -> Bool {
+  claim never panics
+  claim if is_pin_kept(id, before, after) { result }
+
+  page = before.pages.first_where(each => each.slots.has(Button.product(id))) else return false
+  if not keeps_place(:product(id), before.pages, after.pages) { return false }
+  category = page.category else return true
+  keeps_place(:category(category), before.pages, after.pages)
 }
 
 // The button is on the same page and in the same slot, and behind no more taps on "More".

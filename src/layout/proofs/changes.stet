@@ -466,3 +466,86 @@ proof fn untouched_stays_familiar(
     is_like(was, draft.pages[i]) and (not was.slots.has(button) or draft.pages[i].slots.has(button))
   }
 }
+
+// ## Taps
+
+proof fn pins_come_no_further(before: Menu, change: Change, range: [Stocked], after: Menu) {
+  require is_ready(before, change, range),
+    pages.is_tidy(after.pages),
+    promises.adds_pages_at_the_back(before, after)
+  require every product in range {
+    if stays_pinned(change, product.id, before) {
+      after.pinned.has(product.id) and promises.keeps_the_way_to(product.id, before, after)
+    }
+  }
+
+  claim every product in range {
+    if stays_pinned(change, product.id, before) {
+      rules.is_pin_kept(product.id, before, after)
+        and promises.taps_to(:product(product.id), after)
+          <= promises.taps_to(:product(product.id), before)
+    }
+  } by {
+    pin_comes_no_further(product.id, before, after)
+  }
+}
+
+proof fn pin_comes_no_further(id: ProductId, before: Menu, after: Menu) {
+  require is_intact(before),
+    pages.is_tidy(after.pages),
+    promises.adds_pages_at_the_back(before, after)
+  require shows(before, :product(id)),
+    promises.keeps_the_way_to(id, before, after),
+    after.pinned.has(id)
+  claim rules.is_pin_kept(id, before, after)
+  claim promises.taps_to(:product(id), after) <= promises.taps_to(:product(id), before)
+
+  button_comes_no_further(:product(id), before, after)
+  if before.pages.first_where(each => each.slots.has(Button.product(id))) is some(page)
+      and page.category is some(category) {
+    button_comes_no_further(:category(category), before, after)
+  }
+}
+
+proof fn button_comes_no_further(button: Button, before: Menu, after: Menu) {
+  require promises.is_workable(before),
+    pages.is_tidy(after.pages),
+    promises.adds_pages_at_the_back(before, after)
+  require button is not :more, shows(before, button), promises.stays_put(button, before, after)
+  claim rules.has_same_place(button, before, after)
+
+  pages.tidy_pages_differ(after.pages)
+  prove shows(after, button)
+  if before.pages.find_where(page => page.slots.has(button)) is some(was)
+      and after.pages.find_where(page => page.slots.has(button)) is some(now) {
+    prove promises.is_same_page(before.pages[was], after.pages[now])
+    prove pages.has_no_repeats(after.pages[now])
+    prove after.pages[now].slots.find(button) == before.pages[was].slots.find(button)
+    no_page_comes_in_front(before, was, after, now)
+  }
+}
+
+// New pages have higher ids, so each page that's in front of this one was already in front of it.
+proof fn no_page_comes_in_front(before: Menu, was: Int, after: Menu, now: Int) {
+  require pages.is_tidy(before.pages),
+    pages.is_tidy(after.pages),
+    promises.adds_pages_at_the_back(before, after)
+  require 0 <= was < before.pages.size, 0 <= now < after.pages.size
+  require promises.is_same_page(before.pages[was], after.pages[now]),
+    before.pages[was].id < before.next_page_id
+  claim after.pages[..now].count(page => page.category == after.pages[now].category)
+    <= before.pages[..was].count(page => page.category == before.pages[was].category)
+
+  section = before.pages[was].category
+  old_front = before.pages[..was].filter(page => page.category == section)
+  new_front = after.pages[..now].filter(page => page.category == section)
+  prove after.pages[..now].all_distinct(page => page.id)
+  prove every page in new_front { after.pages.has(page) and page.id < before.pages[was].id }
+  prove every at, page in before.pages {
+    if page.category == section and page.id < before.pages[was].id {
+      at < was and old_front.has(page)
+    }
+  }
+
+  pigeonhole(new_front, page => page.id, old_front.map(page => page.id))
+}
