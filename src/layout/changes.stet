@@ -34,6 +34,10 @@ pub fn apply(before: Menu, change: Change, range: [Stocked]) -> Menu {
 
   claim if succeeds { is_intact(result) and promises.is_sound(result, range) }
   claim if succeeds {
+    range.all(product => promises.is_easy_to_find(product, result))
+  }
+
+  claim if succeeds {
     result.slot_count == before.slot_count and promises.adds_pages_at_the_back(before, result)
   }
 

@@ -36,6 +36,7 @@ pub fn Menu.arranged(self, range: [Stocked]) -> Menu {
 
   claim result.slot_count == @slot_count and is_workable(result)
   claim promises.is_sound(result, range)
+  claim every product in range { promises.is_easy_to_find(product, result) }
   claim every id: ProductId {
     result.pinned.has(id) == (@pinned.has(id) and range.any(product => product.id == id))
   }

@@ -108,6 +108,15 @@ pub spec fn starts_at_home(menu: Menu) -> Bool {
   }
 }
 
+// Only a pin can put a product where a shopper wouldn't look for it.
+pub spec fn is_easy_to_find(product: Stocked, menu: Menu) -> Bool {
+  menu.pinned.has(product.id)
+    or menu.pages.any(
+      page => page.slots.has(Button.product(product.id))
+        and (page.category is none or page.category == product.category)
+    )
+}
+
 // ## Rule 4
 
 // The product has the same page and slot in both menus, and so has the category that leads to it.

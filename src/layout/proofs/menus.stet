@@ -1064,6 +1064,9 @@ proof fn menu_is_sound(plan: Plan, after: Menu) {
   require plan.leads_to(after), promises.starts_at_home(after), has_ids_in_order(after.pages)
   require every page in after.pages { page.id < after.next_page_id }
   claim is_workable(after) and promises.is_sound(after, plan.range)
+  claim every product in plan.range { promises.is_easy_to_find(product, after) } by {
+    button_is_shown(plan, after, plan.section_showing(product), :product(product.id))
+  }
 
   prove every page in after.pages {
     has_no_repeats(page)
