@@ -22,7 +22,7 @@ pub type PinRefusal = not_in_range | no_such_slot | wrong_category | slot_is_fix
 pub fn apply(before: Menu, change: Change, range: [Stocked]) -> Menu {
   proved require is_ready(before, change, range)
 
-  // So a layout is always found, and the two checks at the end never fire. The exceptions are for a
+  // A layout is always found, and the two checks at the end never fire. The exceptions are for a
   // page id, or a category's sales, that would pass 2^63.
   claim never panics except [sections.new_page, menus.total_sales]
   claim terminates
@@ -86,7 +86,6 @@ pub fn apply(before: Menu, change: Change, range: [Stocked]) -> Menu {
   draft = drafted(before, change, range)
   after = draft.arranged(range)
   proof {
-    arranged_is_intact(after, range)
     pins_stay_put(before, change, range, draft, after)
     new_pin_is_placed(before, change, range, draft, after)
     others_stay_familiar(before, change, range, draft, after)
@@ -109,53 +108,6 @@ pub fn can_apply(menu: Menu, change: Change, range: [Stocked]) -> Bool {
     :merge(merged, _) => not sold.has(merged)
     :restock | :unpin(_) => true
   }
-}
-
-pub spec fn is_ready(menu: Menu, change: Change, range: [Stocked]) -> Bool {
-  is_intact(menu) and range.all_distinct(product => product.id) and match change {
-    :pin(id, _) => not is_sold(:product(id), range) or shows(menu, :product(id))
-    :merge(merged, _) => not is_sold(:product(merged), range)
-    :restock | :unpin(_) => true
-  }
-}
-
-spec fn is_pinned_after(change: Change, id: ProductId, before: Menu) -> Bool {
-  match change {
-    :restock => before.pinned.has(id)
-    :pin(named, _) => before.pinned.has(id) or id == named
-    :unpin(named) => before.pinned.has(id) and id != named
-    :merge(merged, survivor) =>
-      before.pinned.has(id) or (id == survivor and before.pinned.has(merged))
-  }
-}
-
-// It's pinned where it was, whether it already had a pin there or gets one now.
-spec fn stays_pinned(change: Change, id: ProductId, before: Menu) -> Bool {
-  match change {
-    :pin(named, spot) => if id == named { spot is none } else { before.pinned.has(id) }
-    :unpin(named) => before.pinned.has(id) and id != named
-    :restock | :merge(_, _) => before.pinned.has(id)
-  }
-}
-
-spec fn is_moved_by(change: Change, button: Button, before: Menu) -> Bool {
-  match change {
-    :pin(id, some(spot)) => button == :product(id) or is_at(spot, button, before)
-    :merge(merged, survivor) => button == :product(merged)
-      or (button == :product(survivor)
-        and (inherits_pin(before, merged, survivor) or not shows(before, button)))
-    :pin(_, none) | :restock | :unpin(_) => false
-  }
-}
-
-spec fn inherits_pin(before: Menu, merged: ProductId, survivor: ProductId) -> Bool {
-  before.pinned.has(merged) and not before.pinned.has(survivor)
-}
-
-spec fn is_at(spot: Spot, button: Button, menu: Menu) -> Bool {
-  menu.pages.any(
-    page => page.id == spot.page_id and page.slots.get(spot.slot) == some(some(button))
-  )
 }
 
 // The product that may move even if it was pinned, since the store has asked for that.
@@ -255,12 +207,6 @@ fn held_buttons(menu: Menu) -> Set<Button> {
 
   var held = Set<Button>()
   for at, page in menu.pages {
-    invariant every button: Button {
-      held.has(button) == menu.pages[..at].any(
-        each => each.slots.any(slot => is_held_for(button, slot, each, menu))
-      )
-    }
-
     for slot_at, slot in page.slots {
       invariant every button: Button {
         held.has(button)
@@ -293,7 +239,6 @@ fn merge(edit menu: Menu, merged: ProductId, survivor: ProductId) {
   if menu.pinned.has(merged) and not menu.pinned.has(survivor) {
     replace_button(edit menu, :product(survivor), none)
     menu.pinned.add(survivor)
-    prove not shows(menu, :product(survivor))
   }
 
   if menu.page_with(:product(survivor)) is none {
@@ -311,4 +256,54 @@ fn replace_button(edit menu: Menu, button: Button, replacement: Button?) {
   for edit page in menu.pages {
     if page.slots.find(button) is some(slot) { page.slots[slot] = replacement }
   }
+}
+
+// ## The words that `apply`'s claims use, beside those in promises.stet
+
+pub spec fn is_ready(menu: Menu, change: Change, range: [Stocked]) -> Bool {
+  is_intact(menu) and range.all_distinct(product => product.id) and match change {
+    :pin(id, _) => not is_sold(:product(id), range) or shows(menu, :product(id))
+    :merge(merged, _) => not is_sold(:product(merged), range)
+    :restock | :unpin(_) => true
+  }
+}
+
+spec fn is_pinned_after(change: Change, id: ProductId, before: Menu) -> Bool {
+  match change {
+    :restock => before.pinned.has(id)
+    :pin(named, _) => before.pinned.has(id) or id == named
+    :unpin(named) => before.pinned.has(id) and id != named
+    :merge(merged, survivor) =>
+      before.pinned.has(id) or (id == survivor and before.pinned.has(merged))
+  }
+}
+
+// It's pinned where it was, whether it already had a pin there or gets one now.
+spec fn stays_pinned(change: Change, id: ProductId, before: Menu) -> Bool {
+  match change {
+    :pin(named, spot) => if id == named { spot is none } else { before.pinned.has(id) }
+    :unpin(named) => before.pinned.has(id) and id != named
+    :restock | :merge(_, _) => before.pinned.has(id)
+  }
+}
+
+// A pin moves its product and what's in its way, and a survivor may take over the other's slot.
+spec fn is_moved_by(change: Change, button: Button, before: Menu) -> Bool {
+  match change {
+    :pin(id, some(spot)) => button == :product(id) or is_at(spot, button, before)
+    :merge(merged, survivor) => button == :product(merged)
+      or (button == :product(survivor)
+        and (inherits_pin(before, merged, survivor) or not shows(before, button)))
+    :pin(_, none) | :restock | :unpin(_) => false
+  }
+}
+
+spec fn inherits_pin(before: Menu, merged: ProductId, survivor: ProductId) -> Bool {
+  before.pinned.has(merged) and not before.pinned.has(survivor)
+}
+
+spec fn is_at(spot: Spot, button: Button, menu: Menu) -> Bool {
+  menu.pages.any(
+    page => page.id == spot.page_id and page.slots.get(spot.slot) == some(some(button))
+  )
 }

@@ -3,7 +3,7 @@ import ./pages {
   Button, CategoryId, Page, PageId, ProductId, SlotCount, can_precede, has_no_repeats, is_tidy,
   keeps_slots,
 }
-import ./promises { can_lay_out, is_workable, shows, has_pin_on, holds, offers_only, is_sold }
+import ./promises { can_lay_out, has_pin_on, holds, is_workable, offers_only, shows }
 import ./sections { Entry }
 
 part proofs/menus
@@ -119,6 +119,7 @@ fn needs_a_page(entries: [Entry]) -> Bool {
   entries.size > 1 or entries.any(entry => entry.is_held)
 }
 
+// Returns the pages of every category that needs some.
 fn Menu.arrange_categories(
   self,
   groups: Groups,
@@ -137,10 +138,7 @@ fn Menu.arrange_categories(
   }
 
   var all = List<Page>()
-  proof ids_start(self, next_page_id)
   for section, entries in groups {
-    invariant next_page_id >= old next_page_id
-      and has_own_ids(all, self, @next_page_id, next_page_id)
     invariant every page in all {
       has_pages(groups, page.category) and not _rest.has(page.category)
     }
@@ -208,7 +206,6 @@ fn entries_at_home(groups: Groups) -> List<Entry> {
 
     invariant every key, group in groups { _rest.has(key) or has_sent_home(key, group, home) }
 
-    spec so_far = home
     if section is some(category) and needs_a_page(entries) {
       home.push(category_entry(category, entries))
     } else {
@@ -244,38 +241,21 @@ fn Menu.home_once_folded(self, groups: Groups, home_entries: [Entry]) -> List<Pa
   claim is_start(result, pages_of(@pages, none), home_entries)
 
   var home = @section(none)
+  spec was = home
   proof section_is_its_own_start(self, none, home_entries)
   for section, entries in groups {
-    invariant is_start(home, pages_of(@pages, none), home_entries)
-
     category = section else continue
     proof leavers_are_not_at_home(groups, home_entries, category)
     if needs_a_page(entries) {
       for entry in entries {
-        invariant is_start(home, pages_of(@pages, none), home_entries)
-
         spec so_far = home
         hand_over(edit home, entry.button, :category(category))
-        proof start_survives(
-          so_far,
-          home,
-          pages_of(@pages, none),
-          home_entries,
-          entry.button,
-          :category(category),
-        )
+        proof start_survives(so_far, home, was, home_entries, entry.button, :category(category))
       }
     } else {
       spec so_far = home
       hand_over(edit home, :category(category), entries[0].button)
-      proof start_survives(
-        so_far,
-        home,
-        pages_of(@pages, none),
-        home_entries,
-        :category(category),
-        entries[0].button,
-      )
+      proof start_survives(so_far, home, was, home_entries, :category(category), entries[0].button)
     }
   }
 

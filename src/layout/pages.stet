@@ -53,8 +53,6 @@ pub fn Page.show_only(edit self, buttons: [Button]) {
   }
 
   for button in buttons {
-    invariant has_no_repeats(self)
-
     proof has_room(self, buttons, button)
     if not @slots.has(button) { @slots[@gap_for(button)] = button }
   }
@@ -136,22 +134,4 @@ pub proof fn tidy_pages_differ(all: [Page]) {
 
 pub spec fn shares_no_button(page: Page, other: Page) -> Bool {
   every slot in page.slots { slot is none | some(:more) or not other.slots.has(slot) }
-}
-
-// `now` is `was` with something else in one slot of the page at `at`.
-pub spec fn differs_only_at(was: [Page], now: [Page], at: Int, slot: Int, shown: Button?) -> Bool {
-  now.size == was.size and every i, page in was {
-    now[i].id == page.id
-      and now[i].category == page.category
-      and now[i].slots.size == page.slots.size
-      and every j, each in page.slots {
-        now[i].slots[j] == if i == at and j == slot { shown } else { each }
-      }
-  }
-}
-
-pub proof fn stays_tidy(was: [Page], now: [Page], at: Int, slot: Int, shown: Button?) {
-  require is_tidy(was), differs_only_at(was, now, at, slot, shown)
-  require shown is none or not was.any(page => page.slots.has(shown))
-  claim is_tidy(now)
 }

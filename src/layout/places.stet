@@ -82,10 +82,6 @@ pub fn moves_between(before: Map<Button, Place>, after: Map<Button, Place>) -> L
 
   var moves = List<Move>()
   for button, was in before {
-    invariant every each, _ in before {
-      _rest.has(each) or after.has(each) or moves.any(move => move.button == each)
-    }
-
     if not after.has(button) { moves.push(Move { button, kind: :removed, was, now: none }) }
   }
 

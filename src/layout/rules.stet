@@ -11,11 +11,6 @@ pub fn is_sound(menu: Menu, range: [Stocked]) -> Bool {
   claim never panics
   claim if promises.is_workable(menu) and promises.is_sound(menu, range) { result }
 
-  proof if promises.is_workable(menu) and promises.is_sound(menu, range) {
-    more_buttons_are_in_place(menu, range)
-    buttons_are_in_place(menu, range)
-  }
-
   menu.pages.all(page => page.slots.size == menu.slot_count and offers_something(page))
     and more_buttons_join_up(menu.pages)
     and has_one_button_for_each(menu.pages, range)
@@ -96,26 +91,6 @@ pub fn keeps_pins(before: Menu, after: Menu, range: [Stocked], released: Product
     if not before.pinned.has(product.id) or released == product.id { return true }
     after.pinned.has(product.id) and keeps_the_way_to(product.id, before, after)
   })
-}
-
-pub spec fn is_pin_kept(id: ProductId, before: Menu, after: Menu) -> Bool {
-  opaque
-  page = before.pages.first_where(each => each.slots.has(Button.product(id))) else return false
-  after.pinned.has(id)
-    and has_same_place(:product(id), before, after)
-    and if page.category is some(category) {
-      has_same_place(:category(category), before, after)
-    } else {
-      true
-    }
-}
-
-pub spec fn has_same_place(button: Button, before: Menu, after: Menu) -> Bool {
-  was = before.pages.first_where(page => page.slots.has(button)) else return false
-  now = after.pages.first_where(page => page.slots.has(button)) else return false
-  promises.is_same_page(was, now)
-    and now.slots.find(button) == was.slots.find(button)
-    and promises.page_number_of(button, after) <= promises.page_number_of(button, before)
 }
 
 fn keeps_the_way_to(id: ProductId, before: Menu, after: Menu) -> Bool {

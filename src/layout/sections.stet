@@ -70,14 +70,17 @@ pub fn arrange(
     decreases waiting.size + max(before.size - depth, 0)
     invariant 0 <= depth <= before.size + entries.size - waiting.size
     invariant next_page_id >= old next_page_id
-    invariant is_queue(waiting, depth, before, entries)
-    invariant accounts_for(entries, waiting, after)
-    invariant every page in after { page.category == category and page.slots.size == slot_count }
     invariant every page in after { page.id < id_at(before, depth, next_page_id) }
+
+    // Each entry is either waiting, with its true depth, or on a finished page.
+    invariant is_queue(waiting, depth, before, entries) and accounts_for(entries, waiting, after)
+
+    // What's on a finished page has a better right to it than what's behind it, or still waiting.
     invariant every page in after { is_finished(page, before, entries, old next_page_id) }
     invariant every page in after { passes_over(page, waiting, before, entries) }
     invariant is_in_order(after, before, entries)
-    invariant drops_no_page_too_soon(after, waiting, depth, before, entries)
+
+    // The last finished page has "More" only while something is waiting.
     invariant every at, page in after {
       page.slots.has(Button.more) == (at < after.size - 1 or not waiting.is_empty())
     }
@@ -96,9 +99,7 @@ pub fn arrange(
       }
 
       prove page.id == id and page.category == category and page.slots.size == slot_count
-      prove has_no_repeats(page)
       fill(edit page, here, not deeper.is_empty())
-      prove stands_at(page, depth, before, old next_page_id)
       proof page_is_added(
         page,
         after,
@@ -124,6 +125,7 @@ pub fn arrange(
   after
 }
 
+// Leaves just these candidates on the page, and "More" if it's wanted.
 fn fill(edit page: Page, here: [Candidate], has_more: Bool) {
   proved require has_no_repeats(page) and here.size + Int(has_more) <= page.slots.size
   proved require here.all_distinct(each => each.entry.button)
@@ -161,6 +163,7 @@ pub spec fn stays_put(button: Button, was: Page, now: Page) -> Bool {
   }
 }
 
+// The pages are tidy, and the entries differ. Each that's held is already on one of the pages.
 pub spec fn can_arrange(before: [Page], entries: [Entry], next_page_id: PageId) -> Bool {
   is_tidy(before)
     and before.all(page => page.id < next_page_id and has_spare_slot(page, entries))
@@ -182,6 +185,7 @@ pub spec fn is_old_or_new(page: Page, before: [Page], first_new_id: PageId) -> B
   page.id >= first_new_id or before.any(was => was.id == page.id and keeps_slots(was, page))
 }
 
+// Whatever is on the later page has given way to what's on this one.
 pub spec fn is_ranked(page: Page, later: Page, before: [Page], entries: [Entry]) -> Bool {
   opaque
   every left in entries {

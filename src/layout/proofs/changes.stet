@@ -141,35 +141,12 @@ proof fn pins_alone_change(before: Menu, change: Change, range: [Stocked], draft
   require draft.pages == before.pages, has_pins_after(change, before, draft)
   require change is not :pin(_, _) or has_slots_for_more(draft)
   claim is_draft(draft, before, change, range)
-
-  if change is not :pin(_, _) {
-    prove every slot: Button? {
-      if holds(draft, slot) { holds(before, slot) }
-    }
-  }
-
-  prove has_slots_for_more(draft)
-  prove every page in draft.pages { promises.is_in_shape(page, draft) }
-  prove promises.can_lay_out(draft, range)
 }
 
 proof fn move_is_tidy(was: [Page], now: [Page], button: Button, at: Int, slot: Int) {
   require pages.is_tidy(was), is_move(was, now, button, at, slot), button is not :more
   require was[at].slots[slot] is not some(:more)
   claim pages.is_tidy(now)
-
-  prove every i, page in now { pages.has_no_repeats(was[i]) and pages.has_no_repeats(page) }
-  prove every i, page in now {
-    every shown in page.slots {
-      shown is none or if shown == button { i == at } else { was[i].slots.has(shown) }
-    }
-  }
-
-  prove every later in 0..now.size {
-    every earlier in 0..later {
-      pages.can_precede(was[earlier], was[later]) and pages.can_precede(now[earlier], now[later])
-    }
-  }
 }
 
 proof fn moved_pin_is_drafted(
@@ -213,11 +190,6 @@ proof fn move_is_drafted(
   occupant = before.pages[at].slots[spot.slot]
   move_is_tidy(before.pages, draft.pages, :product(id), at, spot.slot)
   pages.tidy_pages_differ(before.pages)
-  prove every button: Button { is_at(spot, button, before) == (occupant == button) }
-  prove leaves_others_alone(:pin(id, spot), before, draft)
-  prove leaves_pins_alone(:pin(id, spot), before, range)
-  prove draft.pages[at].slots[spot.slot] == Button.product(id)
-  prove places_new_pin(:pin(id, spot), before, range, draft)
   prove every button: Button {
     if shows(before, button) and occupant != button and button != :product(id) {
       shows(draft, button)
@@ -226,10 +198,6 @@ proof fn move_is_drafted(
 
   prove every i, page in draft.pages { promises.is_in_shape(page, draft) } by {
     moved_page_is_in_shape(before, id, at, spot.slot, draft, i)
-  }
-
-  prove every product in range {
-    if draft.pinned.has(product.id) { shows(draft, :product(product.id)) }
   }
 }
 
@@ -253,35 +221,11 @@ proof fn moved_page_is_in_shape(
   }
 
   claim promises.is_in_shape(draft.pages[i], draft)
-
-  (was, now) = (before.pages[i], draft.pages[i])
-  prove promises.is_in_shape(was, before) and promises.is_in_shape(before.pages[at], before)
-  if was.category is some(category) {
-    prove now.slots.all(shown => shown is not some(:category(_)))
-    prove shows(before, :category(category))
-    if before.pages[at].slots[slot] == Button.category(category) {
-      prove i != at
-      prove not promises.has_pin_on(draft, now)
-    }
-  }
 }
 
 proof fn takeover_is_tidy(was: [Page], now: [Page], merged: Button, survivor: Button) {
   require pages.is_tidy(was), is_takeover(was, now, merged, survivor), merged is not :more
   claim pages.is_tidy(now)
-
-  prove every i, page in now { pages.has_no_repeats(was[i]) and pages.has_no_repeats(page) }
-  prove every i, page in now {
-    every shown in page.slots {
-      shown is none or was[i].slots.has(if shown == survivor { some(merged) } else { shown })
-    }
-  }
-
-  prove every later in 0..now.size {
-    every earlier in 0..later {
-      pages.can_precede(was[earlier], was[later]) and pages.can_precede(now[earlier], now[later])
-    }
-  }
 }
 
 proof fn merge_is_drafted(
@@ -302,11 +246,7 @@ proof fn merge_is_drafted(
   claim is_draft(draft, before, :merge(merged, survivor), range)
 
   if inherits_pin(before, merged, survivor) or not shows(before, :product(survivor)) {
-    prove not before.pinned.has(survivor)
     takeover_is_workable(before, merged, survivor, draft)
-    prove leaves_others_alone(:merge(merged, survivor), before, draft)
-    prove places_new_pin(:merge(merged, survivor), before, range, draft)
-    prove leaves_pins_alone(:merge(merged, survivor), before, range)
   } else {
     pins_alone_change(before, :restock, range, draft)
   }
@@ -327,45 +267,19 @@ proof fn takeover_is_workable(before: Menu, merged: ProductId, survivor: Product
     }
   }
 
-  prove if before.pinned.has(merged) { shows(draft, :product(survivor)) }
-  prove every i, page in draft.pages {
-    if promises.has_pin_on(draft, page) { promises.has_pin_on(before, before.pages[i]) }
-  }
-
   prove every i, page in draft.pages {
     every j, shown in page.slots {
       if holds(draft, shown) { holds(before, before.pages[i].slots[j]) }
     }
   }
-
-  prove every i, page in draft.pages {
-    promises.has_slot_for_more(before.pages[i], before) and promises.has_slot_for_more(page, draft)
-  }
-
-  prove every i, page in draft.pages {
-    promises.is_in_shape(before.pages[i], before) and promises.is_in_shape(page, draft)
-  }
 }
 
 // ## From the draft to the finished menu
-
-proof fn arranged_is_intact(after: Menu, range: [Stocked]) {
-  require promises.is_workable(after), promises.is_sound(after, range)
-  require every id in after.pinned { is_sold(:product(id), range) }
-  claim is_intact(after)
-}
 
 spec fn keeps_pins_of(draft: Menu, after: Menu, range: [Stocked]) -> Bool {
   every product in range {
     if draft.pinned.has(product.id) { promises.keeps_the_way_to(product.id, draft, after) }
   }
-}
-
-proof fn untouched_stays_put(button: Button, before: Menu, draft: Menu, after: Menu) {
-  require is_untouched(button, before, draft), promises.stays_put(button, draft, after)
-  claim promises.stays_put(button, before, after)
-
-  prove every i, was in before.pages { is_like(was, draft.pages[i]) }
 }
 
 proof fn pins_stay_put(before: Menu, change: Change, range: [Stocked], draft: Menu, after: Menu) {
@@ -374,21 +288,6 @@ proof fn pins_stay_put(before: Menu, change: Change, range: [Stocked], draft: Me
   claim every product in range {
     if stays_pinned(change, product.id, before) {
       promises.keeps_the_way_to(product.id, before, after)
-    }
-  } by {
-    button = Button.product(product.id)
-    prove is_untouched(button, before, draft)
-      and promises.keeps_the_way_to(product.id, draft, after)
-    untouched_stays_put(button, before, draft, after)
-    prove every i, page in before.pages {
-      if page.slots.has(button) and page.category is some(id) {
-        promises.stays_put(:category(id), before, after)
-      }
-    } by {
-      if page.category is some(id) {
-        prove draft.pages[i].slots.has(button) and draft.pages[i].category == id
-        untouched_stays_put(:category(id), before, draft, after)
-      }
     }
   }
 }
@@ -409,13 +308,6 @@ proof fn new_pin_is_placed(
     every spot: Spot {
       if is_at(spot, :product(merged), before) { is_at(spot, :product(survivor), after) }
     }
-  }
-
-  if change is :pin(id, some(_)) { prove promises.stays_put(:product(id), draft, after) }
-  if change is :merge(merged, survivor)
-      and is_sold(:product(survivor), range)
-      and inherits_pin(before, merged, survivor) {
-    prove promises.stays_put(:product(survivor), draft, after)
   }
 }
 
@@ -439,31 +331,6 @@ proof fn others_stay_familiar(
       promises.keeps_its_slot(button, before, after)
         and (button is :more or promises.goes_back_only_if_slowest(button, before, after, range))
     }
-  } by {
-    untouched_stays_familiar(button, before, range, draft, after)
-  }
-
-  prove every i, page in draft.pages { is_like(before.pages[i], page) }
-}
-
-proof fn untouched_stays_familiar(
-  button: Button,
-  before: Menu,
-  range: [Stocked],
-  draft: Menu,
-  after: Menu,
-) {
-  require is_untouched(button, before, draft)
-  claim if promises.keeps_its_slot(button, draft, after) {
-    promises.keeps_its_slot(button, before, after)
-  }
-
-  claim if promises.goes_back_only_if_slowest(button, draft, after, range) {
-    promises.goes_back_only_if_slowest(button, before, after, range)
-  }
-
-  prove every i, was in before.pages {
-    is_like(was, draft.pages[i]) and (not was.slots.has(button) or draft.pages[i].slots.has(button))
   }
 }
 
@@ -501,10 +368,6 @@ proof fn pin_comes_no_further(id: ProductId, before: Menu, after: Menu) {
   claim promises.taps_to(:product(id), after) <= promises.taps_to(:product(id), before)
 
   button_comes_no_further(:product(id), before, after)
-  if before.pages.first_where(each => each.slots.has(Button.product(id))) is some(page)
-      and page.category is some(category) {
-    button_comes_no_further(:category(category), before, after)
-  }
 }
 
 proof fn button_comes_no_further(button: Button, before: Menu, after: Menu) {
@@ -515,12 +378,8 @@ proof fn button_comes_no_further(button: Button, before: Menu, after: Menu) {
   claim rules.has_same_place(button, before, after)
 
   pages.tidy_pages_differ(after.pages)
-  prove shows(after, button)
   if before.pages.find_where(page => page.slots.has(button)) is some(was)
       and after.pages.find_where(page => page.slots.has(button)) is some(now) {
-    prove promises.is_same_page(before.pages[was], after.pages[now])
-    prove pages.has_no_repeats(after.pages[now])
-    prove after.pages[now].slots.find(button) == before.pages[was].slots.find(button)
     no_page_comes_in_front(before, was, after, now)
   }
 }
@@ -540,7 +399,6 @@ proof fn no_page_comes_in_front(before: Menu, was: Int, after: Menu, now: Int) {
   old_front = before.pages[..was].filter(page => page.category == section)
   new_front = after.pages[..now].filter(page => page.category == section)
   prove after.pages[..now].all_distinct(page => page.id)
-  prove every page in new_front { after.pages.has(page) and page.id < before.pages[was].id }
   prove every at, page in before.pages {
     if page.category == section and page.id < before.pages[was].id {
       at < was and old_front.has(page)

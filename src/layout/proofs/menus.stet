@@ -53,13 +53,6 @@ proof fn grouping_grows(was: Groups, now: Groups, menu: Menu, range: [Stocked], 
   }
 
   claim is_grouping(now, menu, range[..at + 1])
-
-  prove range[..at + 1] == range[..at] + [range[at]]
-  prove every section: CategoryId? {
-    entries_in(menu, range[..at + 1], section)
-      == entries_in(menu, range[..at], section)
-        + if section == section_of(menu, range[at]) { [entry_for(menu, range[at])] } else { [] }
-  }
 }
 
 // Each group has some products' buttons, and no button is there twice.
@@ -92,11 +85,6 @@ proof fn group_has_its_products(
       group_of(groups, section).has(entry_for(menu, product))
     }
   }
-
-  prove group_of(groups, section) == entries_in(menu, range, section)
-  prove range
-    .filter(product => section_of(menu, product) == section)
-    .all_distinct(product => product.id)
 }
 
 proof fn groups_are_apart(groups: Groups, menu: Menu, range: [Stocked]) {
@@ -166,23 +154,12 @@ proof fn group_fits(menu: Menu, range: [Stocked], groups: Groups, section: Categ
   claim entries_fit(menu, section, group_of(groups, section))
 
   group_has_its_products(groups, menu, range, section)
-  prove every product in range {
-    if menu.pinned.has(product.id) {
-      is_held_in(menu, section_of(menu, product), :product(product.id))
-    }
-  }
 }
 
 proof fn sent_entry_fits(menu: Menu, section: CategoryId?, group: [Entry], entry: Entry) {
   require is_workable(menu), entries_fit(menu, section, group), sends_home(section, group, entry)
   require every each in group { each.button is :product(_) }
   claim entry.button is not :more and (not entry.is_held or is_held_in(menu, none, entry.button))
-
-  if section is some(id) and group.first_where(each => each.is_held) is some(pin) {
-    prove is_held_in(menu, section, pin.button)
-    prove menu.pages.any(page => page.category == id and has_pin_on(menu, page))
-    prove shows(menu, :category(id))
-  }
 }
 
 proof fn home_is_planned(menu: Menu, range: [Stocked], groups: Groups, home: [Entry]) {
@@ -240,31 +217,28 @@ spec fn is_start(start: [Page], section: [Page], entries: [Entry]) -> Bool {
     and every at, page in start { stands_for(page, section[at], entries) }
 }
 
-proof fn tidy_section(all: [Page], section: CategoryId?) {
-  require is_tidy(all)
-  claim is_tidy(pages_of(all, section))
-
-  if all.last() is some(last) {
-    front = all[..all.size - 1]
-    tidy_section(front, section)
-    prove all == front + [last]
-    filter_join(front, [last], page => page.category == section)
-    prove every page in pages_of(front, section) { can_precede(page, last) }
-  }
-}
-
 proof fn section_is_its_own_start(menu: Menu, section: CategoryId?, entries: [Entry]) {
   require is_tidy(menu.pages)
   claim is_start(pages_of(menu.pages, section), pages_of(menu.pages, section), entries)
+}
 
-  tidy_section(menu.pages, section)
+// `now` is `was` with something else in one slot of the page at `at`.
+spec fn differs_only_at(was: [Page], now: [Page], at: Int, slot: Int, shown: Button?) -> Bool {
+  now.size == was.size and every i, page in was {
+    now[i].id == page.id
+      and now[i].category == page.category
+      and now[i].slots.size == page.slots.size
+      and every j, each in page.slots {
+        now[i].slots[j] == if i == at and j == slot { shown } else { each }
+      }
+  }
 }
 
 spec fn is_handed_over(was: [Page], now: [Page], button: Button, successor: Button) -> Bool {
   now == was
     or (not was.any(page => page.slots.has(successor)) and any at, page in was {
       any slot, shown in page.slots {
-        shown == button and pages.differs_only_at(was, now, at, slot, successor)
+        shown == button and differs_only_at(was, now, at, slot, successor)
       }
     })
 }
@@ -280,19 +254,6 @@ proof fn start_survives(
   require is_start(was, section, entries), is_handed_over(was, now, button, successor)
   require button is not :more, not is_entered(button, entries)
   claim is_start(now, section, entries)
-
-  prove every at, page in was {
-    every slot, _ in page.slots {
-      if not was.any(each => each.slots.has(successor))
-          and pages.differs_only_at(was, now, at, slot, successor) {
-        is_tidy(now)
-      }
-    }
-  } by {
-    pages.stays_tidy(was, now, at, slot, successor)
-  }
-
-  prove is_tidy(now)
 }
 
 // Each of the section's pages is stood for by one of `start`, and the reverse.
@@ -306,13 +267,6 @@ proof fn start_matches(menu: Menu, section: CategoryId?, start: [Page], entries:
   claim every was in menu.pages {
     if was.category == section { start.any(page => stands_for(page, was, entries)) }
   }
-
-  own = pages_of(menu.pages, section)
-  prove every at, page in start {
-    menu.pages.has(own[at]) and stands_for(page, own[at], entries)
-  }
-
-  prove every at, was in own { stands_for(start[at], was, entries) }
 }
 
 proof fn start_can_be_arranged(
@@ -332,7 +286,6 @@ proof fn start_can_be_arranged(
   claim every entry in entries { entry.button is not :more }
 
   start_matches(menu, section, start, entries)
-  pages.tidy_pages_differ(start)
   prove every entry in entries {
     if entry.is_held { start.any(page => page.slots.has(entry.button)) }
   }
@@ -448,10 +401,6 @@ proof fn section_is_complete(after: [Page], menu: Menu, section: CategoryId?, en
   prove every at, page in after {
     (at < after.size - 1) == (after[after.size - 1].id > page.id)
   }
-
-  prove every at, page in after {
-    (at < after.size - 1) == after.any(later => later.id > page.id)
-  }
 }
 
 proof fn section_keeps_slots(
@@ -479,19 +428,12 @@ proof fn section_keeps_slots(
         if stands_for(page, was, entries) and keeps_slots(page, now) { keeps_slots(was, now) }
       }
     }
-  } by {
-    slots_are_kept_through(was, page, now, entries)
   }
 
   prove every now in after {
     now.id >= first_new_id
       or menu.pages.any(was => promises.is_same_page(was, now) and keeps_slots(was, now))
   }
-}
-
-proof fn slots_are_kept_through(was: Page, page: Page, now: Page, entries: [Entry]) {
-  require sections.shows_some_of(now, entries)
-  claim if stands_for(page, was, entries) and keeps_slots(page, now) { keeps_slots(was, now) }
 }
 
 proof fn section_keeps_held(
@@ -537,8 +479,6 @@ proof fn section_keeps_fastest(
 
   claim keeps_fastest(after, menu, section, entries)
 
-  start_matches(menu, section, start, entries)
-  pages.tidy_pages_differ(after)
   prove every left in entries {
     every was in menu.pages {
       if was.category == section
@@ -551,10 +491,7 @@ proof fn section_keeps_fastest(
     if start.first_where(each => stands_for(each, was, entries)) is some(page)
         and after.first_where(each => each.id > was.id and each.slots.has(left.button))
           is some(later) {
-      prove page.slots.has(left.button)
       prove not left.is_held
-      prove sections.shows_movable(later, entries)
-      prove after.any(now => now.id == was.id)
       if after.first_where(each => each.id == was.id) is some(now) {
         pushed_back_by_better(left, page, now, later, start, entries)
       }
@@ -574,10 +511,6 @@ proof fn pushed_back_by_better(
   require entries.has(left), not left.is_held, left.button is not :more
   require later.slots.has(left.button), sections.is_ranked(now, later, start, entries)
   claim is_full_of_better(now, left, entries)
-
-  pages.tidy_pages_differ(start)
-  prove not sections.was_behind(left, now, start)
-  prove sections.gives_way(left, now, start, entries)
 }
 
 // ## Page ids
@@ -600,10 +533,6 @@ spec fn has_ids_in_order(all: [Page]) -> Bool {
   }
 }
 
-proof fn ids_start(menu: Menu, next_page_id: PageId) {
-  claim has_own_ids([], menu, menu.next_page_id, next_page_id)
-}
-
 proof fn ids_stay_apart(
   earlier: [Page],
   added: [Page],
@@ -621,24 +550,6 @@ proof fn ids_stay_apart(
   claim has_own_ids(earlier + added, menu, menu.next_page_id, next_page_id)
   claim has_ids_in_order(added + earlier)
     and every page in added + earlier { page.id < next_page_id }
-
-  pages.tidy_pages_differ(menu.pages)
-  prove every was in menu.pages { was.id < menu.next_page_id }
-  prove every page in earlier {
-    every other in added { page.id != other.id }
-  }
-
-  ids_join(earlier, added)
-  ids_join(added, earlier)
-}
-
-proof fn ids_join(a: [Page], b: [Page]) {
-  require has_ids_in_order(a), has_ids_in_order(b)
-  require every page in a {
-    every other in b { page.category != other.category and page.id != other.id }
-  }
-
-  claim has_ids_in_order(a + b)
 }
 
 proof fn sections_stay_apart(earlier: [Page], added: [Page], section: CategoryId?) {
@@ -722,7 +633,6 @@ proof fn product_is_entered(plan: Plan, product: Stocked) {
 
   section = section_of(plan.before, product)
   group_has_its_products(plan.groups, plan.before, plan.range, section)
-  prove has_sent_home(section, group_of(plan.groups, section), plan.home)
 }
 
 proof fn category_is_entered(plan: Plan, id: CategoryId) {
@@ -730,8 +640,6 @@ proof fn category_is_entered(plan: Plan, id: CategoryId) {
   claim plan.entries(none).any(
     entry => entry.button == :category(id) and sends_home(id, group_of(plan.groups, id), entry)
   )
-
-  prove has_sent_home(id, group_of(plan.groups, id), plan.home)
 }
 
 // `after` has the planned pins, and each of its sections has been arranged for the planned entries.
@@ -780,7 +688,6 @@ proof fn page_is_planned(plan: Plan, after: Menu, page: Page) {
   }
 
   section_is_arranged(plan, after, page.category)
-  prove sections.shows_some_of(page, plan.entries(page.category))
   prove every entry in plan.entries(page.category) {
     plan.puts_in(page.category, entry.button)
   } by {
@@ -793,7 +700,6 @@ proof fn button_is_shown(plan: Plan, after: Menu, section: CategoryId?, button: 
   claim after.pages.any(page => page.category == section and page.slots.has(button))
 
   section_is_arranged(plan, after, section)
-  if button is :category(id) { category_is_entered(plan, id) }
   if plan.range.first_where(
     each => button == :product(each.id) and plan.section_showing(each) == section
   ) is some(product) {
@@ -816,7 +722,6 @@ proof fn category_leads_to_its_own(plan: Plan, after: Menu, id: CategoryId, prod
     each => each.category == id and each.slots.has(Button.product(product.id))
   ) is some(page) {
     page_is_planned(plan, after, page)
-    prove plan.puts_in(id, :product(product.id))
   }
 }
 
@@ -849,7 +754,6 @@ proof fn category_is_held_by_its_pins(plan: Plan, after: Menu, id: CategoryId) {
   has_pin = plan.range.any(
     product => plan.before.pinned.has(product.id) and section_of(plan.before, product) == id
   )
-  prove group_of(plan.groups, id).any(each => each.is_held) == has_pin
   prove if has_pin { holds(after, Button.category(id)) }
   prove if holds(after, Button.category(id)) { has_pin }
 }
@@ -865,8 +769,6 @@ proof fn category_sells_its_products(plan: Plan, after: Menu, id: CategoryId) {
     category_leads_to_its_own(plan, after, id, product)
   }
 
-  prove group_of(plan.groups, id) == entries_in(plan.before, plan.range, id)
-
   sales_add_up(plan.before, plan.range, id, after)
 }
 
@@ -878,7 +780,6 @@ proof fn sales_add_up(before: Menu, range: [Stocked], id: CategoryId, after: Men
   claim entries_in(before, range, id).sum(each => each.sales)
     == promises.sales_of(:category(id), after, range)
 
-  filter_sum(range, product => section_of(before, product) == id, product => product.sales)
   sum_same(
     range,
     product => if section_of(before, product) == id { product.sales } else { 0 },
@@ -889,22 +790,6 @@ proof fn sales_add_up(before: Menu, range: [Stocked], id: CategoryId, after: Men
 proof fn product_sells_its_own(range: [Stocked], product: Stocked, menu: Menu) {
   require range.all_distinct(each => each.id), range.has(product)
   claim promises.sales_of(:product(product.id), menu, range) == product.sales
-
-  only_one_counts(range, product)
-  sum_same(
-    range,
-    each => if each.id == product.id { each.sales } else { 0 },
-    each => if promises.leads_to(:product(product.id), each.id, menu) { each.sales } else { 0 },
-  )
-}
-
-proof fn only_one_counts(range: [Stocked], product: Stocked) {
-  require range.all_distinct(each => each.id),
-    every each in range { each.id != product.id or each == product }
-  claim range.sum(each => if each.id == product.id { each.sales } else { 0 })
-    == if range.has(product) { product.sales } else { 0 }
-
-  if range.size > 0 { only_one_counts(range[..range.size - 1], product) }
 }
 
 proof fn pages_share_nothing(plan: Plan, after: Menu, page: Page, other: Page) {
@@ -912,7 +797,6 @@ proof fn pages_share_nothing(plan: Plan, after: Menu, page: Page, other: Page) {
   claim pages.shares_no_button(page, other)
 
   if page.category == other.category {
-    section_is_arranged(plan, after, page.category)
     pages.tidy_pages_differ(pages_of(after.pages, page.category))
   } else {
     page_is_planned(plan, after, page)
@@ -938,10 +822,6 @@ proof fn page_is_sound(plan: Plan, after: Menu, page: Page) {
   prove every entry in entries { entry.is_held == holds(after, entry.button) } by {
     entry_tells_the_truth(plan, after, page.category, entry)
   }
-
-  prove every slot in page.slots {
-    if holds(after, slot) { entries.any(entry => entry.is_held and slot == entry.button) }
-  }
 }
 
 proof fn category_has_a_page(plan: Plan, after: Menu, id: CategoryId) {
@@ -960,12 +840,6 @@ proof fn held_entry_stays(plan: Plan, after: Menu, section: CategoryId?, entry: 
 
   section_is_arranged(plan, after, section)
   pages.tidy_pages_differ(plan.before.pages)
-  prove every was in plan.before.pages {
-    if was.slots.has(entry.button) {
-      was.category == section
-        and pages_of(after.pages, section).any(now => sections.stays_put(entry.button, was, now))
-    }
-  }
 }
 
 proof fn pin_stays(plan: Plan, after: Menu, product: Stocked) {
@@ -974,12 +848,8 @@ proof fn pin_stays(plan: Plan, after: Menu, product: Stocked) {
 
   section = section_of(plan.before, product)
   product_is_entered(plan, product)
-  prove is_held_in(plan.before, section, :product(product.id))
   held_entry_stays(plan, after, section, entry_for(plan.before, product))
   pages.tidy_pages_differ(plan.before.pages)
-  prove every page in plan.before.pages {
-    if page.slots.has(Button.product(product.id)) { page.category == section }
-  }
 
   if section is some(id) { way_to_pin_stays(plan, after, id, product) }
 }
@@ -990,7 +860,6 @@ proof fn way_to_pin_stays(plan: Plan, after: Menu, id: CategoryId, product: Stoc
   claim promises.stays_put(:category(id), plan.before, after)
 
   group_has_its_products(plan.groups, plan.before, plan.range, id)
-  prove group_of(plan.groups, id).any(each => each.is_held)
   category_is_entered(plan, id)
   home_is_planned(plan.before, plan.range, plan.groups, plan.home)
   if plan.entries(none).first_where(each => each.button == :category(id) and each.is_held)
@@ -1012,9 +881,7 @@ proof fn button_was_slowest(plan: Plan, after: Menu, was: Page, later: Page, but
 
   (section, entries) = (pages_of(after.pages, was.category), plan.entries(was.category))
   section_is_arranged(plan, after, was.category)
-  prove section.has(later) and sections.shows_some_of(later, entries)
   if entries.first_where(each => each.button == button) is some(left) {
-    prove section.any(now => now.id == was.id and is_full_of_better(now, left, entries))
     if section.first_where(each => each.id == was.id and is_full_of_better(each, left, entries))
         is some(now) {
       page_has_no_room(plan, after, now, left)
@@ -1050,14 +917,6 @@ proof fn plan_is_carried_out(plan: Plan, after: Menu, home_pages: [Page], catego
   claim plan.has_sections_of(after) and promises.starts_at_home(after)
 
   sections_stay_apart(category_pages, home_pages, none)
-  prove every section: CategoryId? {
-    is_section(pages_of(after.pages, section), plan.before, section, plan.entries(section))
-  } by {
-    if section is not none and not has_pages(plan.groups, section) {
-      filter_none(category_pages, page => page.category == section)
-      prove is_section([], plan.before, section, [])
-    }
-  }
 }
 
 proof fn menu_is_sound(plan: Plan, after: Menu) {
@@ -1087,7 +946,6 @@ proof fn menu_is_sound(plan: Plan, after: Menu) {
     pages_share_nothing(plan, after, page, other)
   }
 
-  prove is_tidy(after.pages)
   prove every product in plan.range { shows(after, :product(product.id)) } by {
     button_is_shown(plan, after, plan.section_showing(product), :product(product.id))
   }
@@ -1111,12 +969,9 @@ proof fn menu_stays_familiar(plan: Plan, after: Menu) {
     only_the_slowest_go_back(plan, after, button)
   }
 
-  pages.tidy_pages_differ(plan.before.pages)
   prove every now in after.pages {
     now.id >= plan.before.next_page_id
       or plan.before.pages.any(was => promises.is_same_page(was, now) and keeps_slots(was, now))
-  } by {
-    section_is_arranged(plan, after, now.category)
   }
 }
 

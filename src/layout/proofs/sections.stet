@@ -109,9 +109,6 @@ proof fn queue_starts(
 
   claim is_queue(waiting, 0, before, entries) and accounts_for(entries, waiting, [])
   claim is_in_order([], before, entries) and drops_no_page_too_soon([], waiting, 0, before, entries)
-
-  prove every each in waiting { knows_depth(each, before) }
-  prove every at, entry in entries { waiting[at].entry == entry }
 }
 
 // The held buttons that belong on this page were all on it, and it had a slot to spare.
@@ -132,8 +129,6 @@ proof fn held_leave_room(
   held = waiting.filter(each => each.entry.is_held and each.depth <= depth)
   if depth < before.size {
     pigeonhole(held, each => some(each.entry.button), before[depth].slots)
-  } else {
-    filter_none(waiting, each => each.entry.is_held and each.depth <= depth)
   }
 }
 
@@ -151,11 +146,6 @@ proof fn division_shares_out(waiting: [Candidate], here: [Candidate], deeper: [C
   claim every kept in here {
     every left in deeper { kept.entry.button != left.entry.button }
   }
-
-  both = here + deeper
-  permutation_distinct(both, waiting, each => each.entry.button)
-  prove every at, kept in here { both[at] == kept }
-  prove every at, left in deeper { both[here.size + at] == left }
 }
 
 proof fn queue_moves_on(
@@ -174,9 +164,6 @@ proof fn queue_moves_on(
   claim here.all_distinct(each => each.entry.button)
   claim every each in here { each.entry.button is not :more }
   claim if here.is_empty() and not waiting.is_empty() { depth < before.size }
-
-  division_shares_out(waiting, here, deeper)
-  if here.is_empty() and not waiting.is_empty() { prove deeper[0].depth > depth }
 }
 
 proof fn page_is_dropped(
@@ -197,9 +184,6 @@ proof fn page_is_dropped(
   claim accounts_for(entries, deeper, after)
   claim every page in after { passes_over(page, deeper, before, entries) }
   claim drops_no_page_too_soon(after, deeper, depth + 1, before, entries)
-
-  prove is_permutation(deeper, waiting)
-  prove shares_out(waiting, here, deeper)
 }
 
 proof fn page_is_added(
@@ -237,10 +221,6 @@ proof fn page_is_added(
   claim page.slots.has(Button.more) == not deeper.is_empty()
 
   division_shares_out(waiting, here, deeper)
-  ids_rise(before, entries, first_new_id)
-  prove is_drawn_from(page, here, entries) by {
-    shows_its_entries(page, here, not deeper.is_empty(), entries)
-  }
 
   page_is_finished(page, here, depth, before, entries, first_new_id, not deeper.is_empty())
   prove every each in waiting { was_behind(each.entry, page, before) == (each.depth > depth) } by {
@@ -248,14 +228,10 @@ proof fn page_is_added(
   }
 
   page_passes_over(page, here, deeper, waiting, depth, slot_count, before, entries)
-  prove every earlier in after { passes_over(earlier, deeper, before, entries) }
   prove every earlier in after { goes_in_front(earlier, page, before, entries) } by {
     stays_in_front(earlier, page, here, waiting, before, entries, not deeper.is_empty())
   }
 
-  order_grows(after, page, before, entries)
-  account_grows(page, after, waiting, here, deeper, entries)
-  prove if shows_movable(page, entries) { waiting.any(each => not each.entry.is_held) }
   no_page_is_dropped(page, after, waiting, deeper, depth, before, entries, first_new_id)
 }
 
@@ -265,22 +241,10 @@ spec fn has_rising_ids(before: [Page], first_new_id: PageId) -> Bool {
   }
 }
 
-proof fn ids_rise(before: [Page], entries: [Entry], first_new_id: PageId) {
-  require can_arrange(before, entries, first_new_id)
-  claim has_rising_ids(before, first_new_id)
-}
-
 spec fn is_drawn_from(page: Page, here: [Candidate], entries: [Entry]) -> Bool {
   every entry in entries {
     if page.slots.has(entry.button) { here.any(each => each.entry == entry) }
   }
-}
-
-proof fn shows_its_entries(page: Page, here: [Candidate], has_more: Bool, entries: [Entry]) {
-  require shows_just(page, here, has_more), entries.all_distinct(entry => entry.button)
-  require every entry in entries { entry.button is not :more }
-  require every each in here { entries.has(each.entry) }
-  claim is_drawn_from(page, here, entries)
 }
 
 proof fn page_is_finished(
@@ -303,22 +267,7 @@ proof fn page_is_finished(
 
   claim is_finished(page, before, entries, first_new_id)
 
-  prove page.slots.has(here[0].entry.button)
-  prove shows_some_of(page, entries)
-  prove every entry in entries {
-    if entry.is_held and page.slots.has(entry.button) {
-      depth < before.size and before[depth].slots.has(entry.button)
-    }
-  }
-
-  if depth < before.size {
-    spare_slot_is_kept(before[depth], page, entries)
-  } else {
-    prove not entries.any(entry => entry.is_held and page.slots[0] == entry.button)
-  }
-
-  prove has_spare_slot(page, entries)
-  prove is_old_or_new(page, before, first_new_id)
+  if depth < before.size { spare_slot_is_kept(before[depth], page, entries) }
 }
 
 proof fn spare_slot_is_kept(was: Page, now: Page, entries: [Entry]) {
@@ -328,15 +277,6 @@ proof fn spare_slot_is_kept(was: Page, now: Page, entries: [Entry]) {
   }
 
   claim has_spare_slot(now, entries)
-
-  prove every at, slot in now.slots {
-    if entries.any(entry => entry.is_held and slot == entry.button) { was.slots[at] == slot }
-  }
-
-  if was.slots.find_where(slot => not entries.any(entry => entry.is_held and slot == entry.button))
-      is some(at) {
-    prove not entries.any(entry => entry.is_held and now.slots[at] == entry.button)
-  }
 }
 
 proof fn depth_tells_side(
@@ -349,8 +289,6 @@ proof fn depth_tells_side(
   require has_rising_ids(before, first_new_id), knows_depth(each, before), depth >= 0
   require stands_at(page, depth, before, first_new_id)
   claim was_behind(each.entry, page, before) == (each.depth > depth)
-
-  if each.depth > depth { prove before[each.depth].id > page.id }
 }
 
 proof fn page_passes_over(
@@ -373,8 +311,6 @@ proof fn page_passes_over(
   }
 
   claim passes_over(page, deeper, before, entries)
-
-  prove every left in deeper { gives_way(left.entry, page, before, entries) }
 }
 
 proof fn stays_in_front(
@@ -390,28 +326,6 @@ proof fn stays_in_front(
   require shows_just(page, here, has_more), is_drawn_from(page, here, entries)
   require every each in here { waiting.has(each) }
   claim goes_in_front(earlier, page, before, entries)
-
-  prove can_precede(earlier, page)
-  prove is_ranked(earlier, page, before, entries)
-}
-
-proof fn order_grows(after: [Page], page: Page, before: [Page], entries: [Entry]) {
-  require is_in_order(after, before, entries)
-  require every earlier in after { goes_in_front(earlier, page, before, entries) }
-  claim is_in_order(after + [page], before, entries)
-}
-
-proof fn account_grows(
-  page: Page,
-  after: [Page],
-  waiting: [Candidate],
-  here: [Candidate],
-  deeper: [Candidate],
-  entries: [Entry],
-) {
-  require accounts_for(entries, waiting, after), shares_out(waiting, here, deeper)
-  require every each in here { page.slots.has(each.entry.button) }
-  claim accounts_for(entries, deeper, after + [page])
 }
 
 proof fn no_page_is_dropped(
@@ -429,19 +343,6 @@ proof fn no_page_is_dropped(
   require every each in deeper { waiting.has(each) }
   require if shows_movable(page, entries) { waiting.any(each => not each.entry.is_held) }
   claim drops_no_page_too_soon(after + [page], deeper, depth + 1, before, entries)
-
-  grown = after + [page]
-  prove every was in before {
-    if after.any(now => now.id == was.id) or page.id == was.id {
-      grown.any(now => now.id == was.id)
-    }
-  }
-
-  prove every at, was in before {
-    if was.id < page.id { at < depth }
-  }
-
-  prove if shows_movable(page, entries) { keeps_pages_up_to(page.id, before, grown) }
 }
 
 // ## Once nothing is waiting
