@@ -9,7 +9,7 @@
 1. A shopper can reach every product that the store sells, and it has exactly one button.
 2. No button leads to an empty page, or to a product that was removed, merged away or dropped from the range.
 3. A page never has more buttons than slots.
-4. A pinned button stays on its page and in its slot, and never takes more taps, until the store itself moves or unpins it.
+4. A pinned button stays on its page and in its slot, and never takes more taps, until the store itself moves or unpins it. So does the category button that leads to it.
 5. When a page overflows, the slowest-selling unpinned buttons are the ones that move.
 6. Familiar buttons stay where they are: nothing is shuffled within a page, and sales alone move nothing.
 7. Attendants are told of every button that moved, and the taps that they're told are the taps that it takes.
@@ -31,3 +31,4 @@
 - A store's revision goes up when its buttons or pins change, but not for a new name, code or picture.
 - A button is `rerouted` if it's on the same page and in the same slot, but its taps or its page's number changed. Moves are kept for good, with the names of their time.
 - A change to the catalog reaches every store or none. Stores' own changes and sales reports wait while it runs.
+- If a store's saved menu is no longer intact (README.md), as after an edit by hand in SQL, every change that reaches that store fails, including head office's, until it's repaired. The log names the store.

@@ -69,17 +69,31 @@ Send a token as `Authorization: Bearer …`. `ADMIN_TOKEN` is head office's. The
 - A change to a product takes 4 to 8 ms for each store that sells it. Other writes wait for it, and if they use up the database connections (`SQL_POOL`, 16 by default), so do reads.
 
 ## What's proved, checked and tested
-**Proved** of every menu that's laid out:
-- Every product in the range has a button, and no other product does.
-- Every page has exactly the store's number of slots, and something on it besides "More".
-- Every category button has a page to open, and every category with pages has a button on a home page.
+The proofs cover src/layout, which works out a store's next menu from its last menu, its range and a change. The main claims are on `changes.apply`, in the words of src/layout/promises.stet.
+
+**Proved** of every change to a menu that's intact (see below):
+- A layout is always found, and it's intact in its turn. Only a request to pin can be refused. The one exception is a page id, or a category's sales, that would pass 2^63.
+- Every product in the range has exactly one button, and no other product has any. Unless it's pinned, that's at home or in its own category.
+- Every page has exactly the store's number of slots, and something on it besides "More". It has "More" just if another page follows it. Every category button has a page to open, and every category with pages has one button, on a home page.
+- Until the store moves or unpins it, or its product leaves the range, a pinned button keeps its page and slot and takes no more taps. The category button that leads to it keeps its page and slot too.
+- A new pin is where the store asked for it. If only the merged product was pinned, the survivor gets that pin and its slot. No other pin appears.
+- A button is only pushed to a later page if its own is left full, and every button there sells at least as much, apart from "More", pins and the categories that lead to them.
+- A button that stays on its page stays in its slot. This and the last leave out what the change itself moves: a product that's pinned to a given slot, the button in its way, and a survivor that takes over a slot.
 
 **Proved** of the step that lays out the home pages, or one category's:
-- Every page but the last has "More", and the last doesn't.
-- When a page is refilled, the buttons that stay on it keep their slots.
-- When a page is divided, nothing that's pushed back outsells a button that stays, unless that one is held.
-- A held button keeps its page and slot. A button is held if it's pinned or leads to a pin. Finding those, and each button's sales, is only tested.
+- No button that could move is left behind a gap.
+- A button only comes forward to a slot that no newcomer or pushed-back button wants, and only if nothing that could have come instead sells more.
 
-**Checked on every change,** by separate code, before a menu can be saved: each product has exactly one button that can be reached, no button leads nowhere, and no pinned product has moved. If that fails, the request fails and nothing is saved. Postgres also refuses to commit a product in a range without its button, or the reverse.
+**Proved** of what attendants are told, before it's saved or sent:
+- Each button's page, slot and taps are those of the menu, counting each "More" and the category.
+- A change's list of moves has every product and category whose place or taps changed, with where it was and is, and no others.
 
-**Only tested:** that a layout is always found, gap filling and folding, merges, taps and moves, the SQL and JSON, roles, races and crashes. The tests take stores through long runs of random changes, and test/real_size.py runs the built server at its limits.
+**Checked on every change:**
+- The menu that's read from the database has to be intact: no button is there twice, pages are in order and have a slot that "More" could take, and every pin and category has its button. If not, the request fails with 500 and the log names the store.
+- Separate code looks at the new menu's buttons, pins and the way to each pin before it can be saved. It's proved that this never refuses one.
+- Postgres refuses to commit a product in a range without its button, or the reverse.
+
+**Only tested:**
+- In the layout: just when a pin is refused, who wins a tie, when a page or a category is folded, which slot a newcomer or an unpinned survivor gets, and that sales alone move nothing. src/layout/seasons.tests holds long runs of random changes to the rules.
+- All that's around the layout: reading and saving menus, ranges and sales, that a change to the catalog reaches each store, the JSON with its `opens_page` links, and each move's kind. src/chain.tests compares these with a model over long runs of random requests.
+- Roles, that one store can't learn of another's range, pins or sales, reads during a change, races and crashes. test/real_size.py runs the built server at its limits.
