@@ -72,7 +72,7 @@ Send a token as `Authorization: Bearer …`. `ADMIN_TOKEN` is head office's. The
 The proofs cover src/layout, which works out a store's next menu from its last menu, its range and a change. The main claims are on `changes.apply`, in the words of src/layout/promises.stet.
 
 **Proved** of every change to a menu that's intact (see below):
-- A layout is always found, and it's intact in its turn. Only a request to pin can be refused. The one exception is a page id, or a category's sales, that would pass 2^63.
+- Unless it refuses a request to pin, the layout always gives a menu, and that's intact in its turn. It can only panic if a page id, or a category's sales, would pass 2^63.
 - Every product in the range has exactly one button, and no other product has any. Unless it's pinned, that's at home or in its own category.
 - Every page has exactly the store's number of slots, and something on it besides "More". It has "More" just if another page follows it. Every category button has a page to open, and every category with pages has one button, on a home page.
 - Until the store moves or unpins it, or its product leaves the range, a pinned button keeps its page and slot and takes no more taps. The category button that leads to it keeps its page and slot too.
@@ -84,9 +84,9 @@ The proofs cover src/layout, which works out a store's next menu from its last m
 - No button that could move is left behind a gap.
 - A button only comes forward to a slot that no newcomer or pushed-back button wants, and only if nothing that could have come instead sells more.
 
-**Proved** of what attendants are told, before it's saved or sent:
-- Each button's page, slot and taps are those of the menu, counting each "More" and the category.
-- A change's list of moves has every product and category whose place or taps changed, with where it was and is, and no others.
+**Proved** of the two steps that work out what attendants are told:
+- In an intact menu, each button is given its true page, slot and taps, counting each "More" and the category.
+- Comparing two menus' places lists every product and category whose place or taps differ, with where it was and is, and no others. Saving that list for each change, and sending it, is only tested.
 
 **Checked on every change:**
 - The menu that's read from the database has to be intact: no button is there twice, pages are in order and have a slot that "More" could take, and every pin and category has its button. If not, the request fails with 500 and the log names the store.
