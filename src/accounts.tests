@@ -1,4 +1,5 @@
 import keys
+import tasks
 import server/scenarios
 import ./scene { new_account, new_store, office, with_server }
 
@@ -18,6 +19,21 @@ test "an account reaches its own store, until it's removed" {
     expect office().delete("/accounts/{office().get("/accounts").int_at("items.0.id")}").status()
       == 204
     expect ann.get("/stores/{north}").status() == 401
+  })
+}
+
+test "someone who is removed from head office can't let themselves back in" {
+  with_server(() => {
+    hal = new_account("hal", "head_office", none)
+    statuses = tasks.map_index(2, caller => if caller == 0 {
+      hal.with_slow_body(2s).post("/accounts", `{"name":"hal","role":"head_office"}`).status()
+    } else {
+      scenarios.wait(1s)
+      office().delete("/accounts/1").status()
+    })
+
+    expect statuses == [401, 204]
+    expect office().get("/accounts").int_at("items.size") == 0
   })
 }
 
