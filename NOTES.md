@@ -13,6 +13,7 @@
 5. When a page overflows, the slowest-selling unpinned buttons are the ones that move.
 6. Familiar buttons stay where they are: nothing is shuffled within a page, and sales alone move nothing.
 7. Attendants are told of every button that moved, and the taps that they're told are the taps that it takes.
+8. No change starts once its account has been removed, even if its request came first. One that has already started is finished.
 
 ## Other rules
 - Categories don't nest, and a store's number of slots is set when it's added.

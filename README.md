@@ -96,4 +96,4 @@ The proofs cover src/layout, which works out a store's next menu from its last m
 **Only tested:**
 - In the layout: just when a pin is refused, who wins a tie, when a page or a category is folded, which slot a newcomer or an unpinned survivor gets, and that sales alone move nothing. src/layout/seasons.tests holds long runs of random changes to the rules.
 - All that's around the layout: reading and saving menus, ranges and sales, that a change to the catalog reaches each store, the JSON with its `opens_page` links, and each move's kind. src/chain.tests compares these with a model over long runs of random requests.
-- Roles, that one store can't learn of another's range, pins or sales, reads during a change, races and crashes. test/real_size.py runs the built server at its limits.
+- Roles, removed accounts, that one store can't learn of another's range, pins or sales, reads during a change, races and crashes. test/real_size.py runs the built server at its limits.

@@ -44,8 +44,34 @@ pub fn sign_in(request: http.SignInRequest, admin_token: keys.Key) -> auth.SignI
 pub type Accounts {}
 Accounts is tables.Shared { name = "account" }
 
-pub fn all_accounts(staff: Staff<Text>) -> sql.Writable<Accounts, sql.Everyone> {
-  Accounts.whole().for_staff(staff)
+pub fn all_accounts(staff: Staff<Text>) -> sql.Rows<Accounts> {
+  Accounts.whole().for_staff(staff).read_only()
+}
+
+// Returns the caller's store, or none at head office, and fails if their account has been removed.
+// They signed in before the request's body arrived, and before any wait for a lock. So each type
+// that lets a handler write calls this, once it has its locks.
+fn confirm_account(edit tx: Tx, caller_id: Str) -> Int? {
+  if caller_id == admin_id { return none }
+  id = caller_id.to_int() else panic("only the admin has no account")
+  tx.one<Int?>("select store_id from {Accounts.rows()} where id = {id}")
+    else fail error.new(401, "That account has been removed.")
+}
+
+// Someone at head office, for a change that takes no lock.
+pub check HeadOffice { staff: Staff<Text> }
+
+pub HeadOffice is verbs.Caller<Text> {
+  checks = ["head office"]
+
+  fn admit(take by: Staff<Text>, _given: (), edit tx: Tx) -> HeadOffice {
+    _ = confirm_account(edit tx, by.id)
+    HeadOffice { staff: by }
+  }
+}
+
+pub fn HeadOffice.accounts(self) -> sql.Writable<Accounts, sql.Everyone> {
+  Accounts.whole().for_staff(@staff)
 }
 
 // The store in the path, for a caller who works there or at head office.
@@ -62,18 +88,12 @@ pub VisibleStore is verbs.Caller<Text> {
 }
 
 fn open_store(edit tx: Tx, caller: SignedIn<Text>, id: Int) -> VisibleStore {
-  if caller.role < Int(Role.head_office) and workplace_of(edit tx, caller) != id {
-    fail error.not_found()
-  }
+  workplace = confirm_account(edit tx, caller.id)
+  if caller.role < Int(Role.head_office) and workplace != id { fail error.not_found() }
 
   store = any_store(id)
   _ = error.found(tx.one<Int>("select id from {store.details()}"))
   store
-}
-
-fn workplace_of(edit tx: Tx, caller: SignedIn<Text>) -> Int? {
-  id = caller.id.to_int() else panic("only the admin has no account")
-  try tx.one<Int?>("select store_id from {Accounts.rows()} where id = {id}")
 }
 
 fn any_store(id: Int) -> VisibleStore {
@@ -93,6 +113,7 @@ fn lock_store(edit tx: Tx, caller: SignedIn<Text>, id: Int) -> LockedStore {
   visible = open_store(edit tx, caller, id)
   _ = tx.one<Text>("select pg_advisory_xact_lock_shared({catalog_lock})::text")
   _ = tx.one<Int>("select id from {Stores.writable(visible.tenant)} for no key update")
+  _ = confirm_account(edit tx, caller.id)
   LockedStore { visible }
 }
 
@@ -128,6 +149,7 @@ pub CatalogEditor is verbs.Caller<Text> {
 
   fn admit(take by: Staff<Text>, _given: (), edit tx: Tx) -> CatalogEditor {
     _ = tx.one<Text>("select pg_advisory_xact_lock({catalog_lock})::text")
+    _ = confirm_account(edit tx, by.id)
     CatalogEditor { staff: by }
   }
 }
@@ -228,8 +250,12 @@ pub Stores is row_ids.Table {
   fn column() -> row_ids.Column { Stores.whole().ids_in("id") }
 }
 
-pub fn all_stores(staff: Staff<Text>) -> sql.Writable<Stores, sql.Everyone> {
-  Stores.whole().for_staff(staff)
+pub fn all_stores(staff: Staff<Text>) -> sql.Rows<Stores> {
+  Stores.whole().for_staff(staff).read_only()
+}
+
+pub fn HeadOffice.stores(self) -> sql.Writable<Stores, sql.Everyone> {
+  Stores.whole().for_staff(@staff)
 }
 
 pub fn VisibleStore.details(self) -> sql.Rows<Stores> { Stores.readable(@tenant) }

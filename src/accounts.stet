@@ -7,7 +7,7 @@ import server/db { Page, Tx }
 import server/http { Staff }
 import server/row
 import server/verbs { Verbs }
-import ./access { Role }
+import ./access { HeadOffice, Role }
 import ./inputs { Name, Paging }
 
 pub fn add_routes(edit router: http.Router<Text>) {
@@ -25,25 +25,25 @@ fn list_accounts(staff: Staff<Text>, paging: Paging) -> Page<Account> {
 data NewAccount is Json { name: Name, role: Role, store_id: Int? }
 
 // The token is shown this once, since only its hash is stored.
-fn add_account(staff: Staff<Text>, edit tx: Tx, new: NewAccount) -> http.Response {
+fn add_account(office: HeadOffice, edit tx: Tx, new: NewAccount) -> http.Response {
   error.check(
     (new.role is :head_office) == (new.store_id is none),
     "Head office has no store_id, and every other role needs one.",
   )
 
   if new.store_id is some(id)
-      and tx.one<Int>("select id from {access.all_stores(staff)} where id = {id}") is none {
+      and tx.one<Int>("select id from {office.stores()} where id = {id}") is none {
     fail error.new(422, "There's no store {id}.", code: "unknown_store")
   }
 
   token = auth.new_token()
   added = row.required(tx.execute_one<Account>("""
-    insert into {access.all_accounts(staff)} (name, role, store_id, token_hash)
+    insert into {office.accounts()} (name, role, store_id, token_hash)
     values ({new.name}, {new.role}, {new.store_id}, {token.hash}) returning *
     """))
   http.json(201, json.encode(added)).with_token("token", token)
 }
 
-fn remove_account(staff: Staff<Text>, edit tx: Tx, id: Int) {
-  tx.must_change("delete from {access.all_accounts(staff)} where id = {id}")
+fn remove_account(office: HeadOffice, edit tx: Tx, id: Int) {
+  tx.must_change("delete from {office.accounts()} where id = {id}")
 }

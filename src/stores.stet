@@ -7,7 +7,7 @@ import server/http { Created, Staff }
 import server/row
 import server/row_ids { Id }
 import server/verbs { Verbs }
-import ./access { Stores, VisibleStore }
+import ./access { HeadOffice, Stores, VisibleStore }
 import ./inputs { Name, Paging }
 import ./layout/pages { SlotCount }
 
@@ -25,9 +25,9 @@ fn list_stores(staff: Staff<Text>, paging: Paging) -> Page<Store> {
 
 data NewStore is Json { name: Name, slots_per_page: SlotCount }
 
-fn add_store(staff: Staff<Text>, edit tx: Tx, new: NewStore) -> Created<Store> {
+fn add_store(office: HeadOffice, edit tx: Tx, new: NewStore) -> Created<Store> {
   Created(row.required(tx.execute_one<Store>("""
-    insert into {access.all_stores(staff)} (name, slots_per_page)
+    insert into {office.stores()} (name, slots_per_page)
     values ({new.name}, {new.slots_per_page}) returning *
     """)))
 }
