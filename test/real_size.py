@@ -125,6 +125,21 @@ def largest_menus(what, products):
         assert reachable_products(store) == set(products) - set(products[::3])
 
 
+def many_pins(products):
+    """The products are two to a category. The pins go in first, while the menu is small."""
+    pinned, others = products[850:1000] + products[1850:], products[:850] + products[1000:1850]
+    store = new_store(200, pinned)
+    for product in pinned:
+        call("POST", f"/stores/{store}/pins", {"product_id": product})
+    with timed("add 1,700 products to 300 pinned ones, 200 to a page"):
+        call("PATCH", f"/stores/{store}/range", {"add": others})
+    with timed("  remove one from the catalog"):
+        call("DELETE", f"/products/{others.pop()}")
+    with timed("  unpin one"):
+        call("DELETE", f"/stores/{store}/pins/{pinned[0]}")
+    assert reachable_products(store) == {*pinned, *others}
+
+
 def large_chain(products, category):
     with timed("open 200 stores of 200 products"), ThreadPoolExecutor(4) as pool:
         stores = list(pool.map(lambda _: new_store(12, products), range(200)))
@@ -175,10 +190,9 @@ def main():
         "2,000 products in one category",
         [new_product(f"a{i}", categories[0], **longest) for i in numbers],
     )
-    largest_menus(
-        "2,000 products in 1,000 categories",
-        [new_product(f"b{i}", categories[i % len(categories)]) for i in numbers],
-    )
+    paired = [new_product(f"b{i}", categories[i % len(categories)]) for i in numbers]
+    largest_menus("2,000 products in 1,000 categories", paired[:])
+    many_pins(paired[:MAX_RANGE])
     large_chain([new_product(f"c{i}", categories[i % 10]) for i in range(200)], categories[0])
     race([new_product(f"d{i}", categories[i % 6]) for i in range(60)])
 
