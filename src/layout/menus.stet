@@ -84,6 +84,7 @@ fn Menu.entries_by_section(self, range: [Stocked]) -> Groups {
   claim never panics
   claim is_grouping(result, self, range)
 
+  positions = sections.depths_of(@pages)
   var groups = Groups()
   proof grouping_starts(groups, self)
   for at, product in range {
@@ -95,7 +96,7 @@ fn Menu.entries_by_section(self, range: [Stocked]) -> Groups {
       is_held: @pinned.has(product.id),
     }
 
-    section = @section_for(product)
+    section = @section_for(product, positions)
     spec so_far = groups
     groups.get_or_insert(section, []).push(entry)
     proof grouping_grows(so_far, groups, self, range, at)
@@ -105,13 +106,18 @@ fn Menu.entries_by_section(self, range: [Stocked]) -> Groups {
 }
 
 // A pinned product belongs where it's pinned, and any other with its category.
-fn Menu.section_for(self, product: Stocked) -> CategoryId? {
-  proved require not @pinned.has(product.id) or shows(self, :product(product.id))
+fn Menu.section_for(self, product: Stocked, positions: Map<Button, Int>) -> CategoryId? {
+  proved require is_tidy(@pages)
+  proved require not @pinned.has(product.id) or positions.has(:product(product.id))
+  proved require every button, at in positions {
+    0 <= at < @pages.size and @pages[at].slots.has(button)
+  }
+
   claim never panics
   claim result == section_of(self, product)
 
   if not @pinned.has(product.id) { return product.category }
-  (@page_with(:product(product.id)) else panic("a pinned product has a button")).category
+  @pages[positions.get(:product(product.id)) else panic("a pinned product has a button")].category
 }
 
 // A category with one product is folded away, and the product goes in the home section.

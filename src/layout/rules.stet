@@ -87,30 +87,62 @@ pub fn keeps_pins(before: Menu, after: Menu, range: [Stocked], released: Product
     result
   }
 
+  (was, now) = (Indexed(before), Indexed(after))
   range.all(product => {
     if not before.pinned.has(product.id) or released == product.id { return true }
-    after.pinned.has(product.id) and keeps_the_way_to(product.id, before, after)
+    after.pinned.has(product.id) and keeps_the_way_to(product.id, was, now)
   })
 }
 
-fn keeps_the_way_to(id: ProductId, before: Menu, after: Menu) -> Bool {
-  claim never panics
-  claim if is_pin_kept(id, before, after) { result }
+// A menu, with the position of the first page that has each button. It may have 400,000 slots,
+// which is too many to search for each pin.
+type Indexed { menu: read Menu, positions: Map<Button, Int> }
+  claim is_index_of(@positions, @menu.pages)
 
-  page = before.pages.first_where(each => each.slots.has(Button.product(id))) else return false
-  if not keeps_place(:product(id), before.pages, after.pages) { return false }
-  category = page.category else return true
-  keeps_place(:category(category), before.pages, after.pages)
+fn Indexed.new(menu: Menu) -> Indexed {
+  claim never panics
+  claim identical(result.menu, menu)
+
+  var positions = Map<Button, Int>()
+  for at, page in menu.pages {
+    invariant is_index_of(positions, menu.pages[..at])
+
+    for slot_at, slot in page.slots {
+      invariant every button: Button {
+        positions.get(button)
+          == (menu.pages[..at].find_where(each => each.slots.has(button))
+            else if page.slots[..slot_at].has(button) { some(at) } else { none })
+      }
+
+      if slot is some(button) and not positions.has(button) { positions[button] = at }
+    }
+  }
+
+  Indexed { menu, positions }
+}
+
+fn keeps_the_way_to(id: ProductId, before: Indexed, after: Indexed) -> Bool {
+  claim never panics
+  claim if is_pin_kept(id, before.menu, after.menu) { result }
+
+  at = before.positions.get(:product(id)) else return false
+  if not keeps_place(:product(id), before, after) { return false }
+  category = before.menu.pages[at].category else return true
+  keeps_place(:category(category), before, after)
 }
 
 // The button is on the same page and in the same slot, and behind no more taps on "More".
-fn keeps_place(button: Button, before: [Page], after: [Page]) -> Bool {
-  was = before.find_where(page => page.slots.has(button)) else return false
-  now = after.find_where(page => page.slots.has(button)) else return false
-  after[now].id == before[was].id
-    and after[now].category == before[was].category
-    and after[now].slots.find(button) == before[was].slots.find(button)
-    and pages_in_front(after, now) <= pages_in_front(before, was)
+fn keeps_place(button: Button, before: Indexed, after: Indexed) -> Bool {
+  claim never panics
+  claim result == has_same_place(button, before.menu, after.menu)
+
+  was_at = before.positions.get(button) else return false
+  now_at = after.positions.get(button) else return false
+  (was, now) = (before.menu.pages[was_at], after.menu.pages[now_at])
+  now.id == was.id
+    and now.category == was.category
+    and now.slots.find(button) == was.slots.find(button)
+    and pages_in_front(after.menu.pages, now_at) <= pages_in_front(before.menu.pages, was_at)
 }
 
 fn pages_in_front(all: [Page], at: Int) -> Int {

@@ -230,7 +230,8 @@ pub spec fn keeps_pages_up_to(id: PageId, before: [Page], after: [Page]) -> Bool
   }
 }
 
-fn depths_of(section: [Page]) -> Map<Button, Int> {
+// Returns the position of the page that each button is on.
+pub fn depths_of(section: [Page]) -> Map<Button, Int> {
   claim every page in section {
     every slot in page.slots {
       if slot is some(button) { result.has(button) }

@@ -26,6 +26,12 @@ spec fn has_each_due_button_once(all: [Page], range: [Stocked]) -> Bool {
     }
 }
 
+spec fn is_index_of(positions: Map<Button, Int>, all: [Page]) -> Bool {
+  every button: Button {
+    positions.get(button) == all.find_where(page => page.slots.has(button))
+  }
+}
+
 pub spec fn is_pin_kept(id: ProductId, before: Menu, after: Menu) -> Bool {
   opaque
   page = before.pages.first_where(each => each.slots.has(Button.product(id))) else return false
