@@ -1,9 +1,11 @@
 // Menus that have been edited by hand in SQL.
+import error
 import keys
 import server/db { Db }
 import server/scenarios
 import server/test_db
 import ./scene { menu_of, new_category, new_products, new_store, office, restock, with_server }
+import ./views
 
 with scenarios
 with Keys, keys.KeyChecks = scene.test_keys()
@@ -24,5 +26,55 @@ test "the log names a store whose pages were made too small for their buttons" {
     since = scenarios.checkpoint()
     expect office().delete("/products/1").status() == 500
     expect since.was_logged("Store 1 has a damaged menu.")
+  })
+}
+
+type Column =
+  | slots_per_page
+  | next_page_id
+  | category_of_page
+  | slot_of_product
+  | page_of_product
+  | slot_of_more
+  | page_of_more
+  | slot_of_category
+  | page_of_category
+
+fn Column.set_to(self, n: Int) {
+  _ = match self {
+    :slots_per_page => db.execute("update store set slots_per_page = {n}")
+    :next_page_id => db.execute("update store set next_page_id = {n}")
+    :category_of_page => db.execute("update page set category_id = 1 where id = {n}")
+    :slot_of_product => db.execute("update button set slot = {n} where product_id = 6")
+    :page_of_product => db.execute("update button set page_id = {n} where product_id = 6")
+    :slot_of_more => db.execute("update button set slot = {n} where page_id = 1 and slot = 3")
+    :page_of_more => db.execute("update button set page_id = {n} where page_id = 1 and slot = 3")
+    :slot_of_category => db.execute("update button set slot = {n} where category_id = 1")
+    :page_of_category =>
+      db.execute("update button set page_id = {n}, slot = 3 where category_id = 1")
+  }
+}
+
+test "whatever is edited, the next change leaves a whole menu, or the log names the store" {
+  set_time_limit(5m)
+  (column, value) = (each(Column.all), each(0, 2, 3, 4, 201))
+  with_server(() => {
+    set_up()
+    with db.Pool = db.new_pool(), Db = test_db.of_scene() {
+      // Postgres refuses some edits itself.
+      column.set_to(value) catch error.Error { cause: :foreign_key(_) | :duplicate(_), .. } {
+        return
+      }
+    }
+
+    since = scenarios.checkpoint()
+    status = office().delete("/products/1").status()
+    if since.was_logged("Store 1 has a damaged menu.") {
+      expect status == 500 and office().get("/products/1").status() == 200
+    } else {
+      expect status == 204
+      shown = views.read_menu(office().get("/stores/1/menu")).seen
+      expect Set.of(views.directions_to_products(shown).keys()) == Set.of([2, 3, 4, 5, 6])
+    }
   })
 }
