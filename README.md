@@ -89,7 +89,7 @@ The proofs cover src/layout, which works out a store's next menu from its last m
 - Comparing two menus' places lists every product and category whose place or taps differ, with where it was and is, and no others. Saving that list for each change, and sending it, is only tested.
 
 **Checked on every change:**
-- The menu that's read from the database has to be intact: no button is there twice, pages are in order and have a slot that "More" could take, and every pin and category has its button. If not, the request fails with 500 and the log names the store.
+- The menu that's read from the database has to be intact: no button is there twice or outside its page's slots, pages are in order and have a slot that "More" could take, and every pin and category has its button. If not, the request fails with 500 and the log names the store.
 - Separate code looks at the new menu's buttons, pins and the way to each pin before it can be saved. It's proved that this never refuses one.
 - Postgres refuses to commit a product in a range without its button, or the reverse.
 

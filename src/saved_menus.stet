@@ -23,9 +23,7 @@ pub fn update(edit tx: Tx, store: LockedStore, change: Change) -> Revision {
 
   before = load(edit tx, store.visible)
   range = load_range(edit tx, store.visible)
-  if not changes.can_apply(before, change, range) {
-    fail error.new(500, "Store {store.visible.id} has a damaged menu.")
-  }
+  if not changes.can_apply(before, change, range) { fail damaged(store.visible) }
 
   after = changes.apply(before, change, range) catch refusal { fail explain(refusal) }
   if button_rows(after) == button_rows(before) { return revision_of(edit tx, store.visible) }
@@ -34,6 +32,10 @@ pub fn update(edit tx: Tx, store: LockedStore, change: Change) -> Revision {
   saved = revision_of(edit tx, store.visible)
   attendants.log_moves(edit tx, store, saved.revision, before, after)
   saved
+}
+
+fn damaged(store: VisibleStore) -> error.Error {
+  error.new(500, "Store {store.id} has a damaged menu.")
 }
 
 fn explain(refusal: PinRefusal) -> error.Error {
@@ -64,7 +66,7 @@ pub fn load_range(edit tx: Tx, store: VisibleStore) -> List<Stocked> {
   rows.map(each => Stocked { id: each.id, category: each.category_id, sales: each.sales })
 }
 
-data StoreRow is Row { slots_per_page: SlotCount, next_page_id: PageId }
+data StoreRow is Row { slots_per_page: Int, next_page_id: PageId }
 
 // Pages are only added at the end of a section, so a section's are in the order of their ids.
 data PageRow is Row { id: PageId, category_id: CategoryId? }
@@ -86,7 +88,7 @@ fn ButtonRow.button(self) -> Button {
 pub fn load(edit tx: Tx, store: VisibleStore) -> Menu {
   details =
     row.required(tx.one<StoreRow>("select slots_per_page, next_page_id from {store.details()}"))
-  slot_count = details.slots_per_page
+  slot_count = SlotCount.of(details.slots_per_page) else fail damaged(store)
 
   var by_id = Map<PageId, Page>(), pinned = Set<ProductId>()
   for page in tx.all<PageRow>(
@@ -97,6 +99,7 @@ pub fn load(edit tx: Tx, store: VisibleStore) -> Menu {
 
   for saved in tx.all<ButtonRow>("select * from {store.buttons()}") {
     edit page = by_id.get(saved.page_id) else panic("a foreign key keeps each button's page")
+    if saved.slot >= slot_count { fail damaged(store) }
     page.slots[saved.slot] = saved.button()
     if saved.is_pinned and saved.product_id is some(id) { pinned.add(id) }
   }
