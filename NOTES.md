@@ -1,9 +1,16 @@
 # Notes
 
 ## Open questions
-- **Over what time are sales counted?** SPEC.md doesn't say. Each store has a running total for each product, which outlasts the product's season. So last year's best seller comes back near the front.
+- **Over what time are sales counted?** SPEC.md doesn't say. Each store has a running total for each product, which outlasts the product's season. So last year's best seller comes back near the front, and a count that was reported by mistake can't be taken back.
 - **What if keeping a pin would break another rule?** A removed product loses its button, pinned or not. And if a page in front of a pinned button has nothing left but "More", that page goes: the button keeps its own page and slot, and is one tap nearer.
 - **When is a page nearly empty?** When all that's on it fits in place of the button that leads to it, and in any gaps on the earlier pages of its category.
+- **May checkouts wait while the catalog changes?** A change reaches every store or none, so sales reports wait for it, and 14 of those hold up reads of menus too. That's 3 to 10 s for 1,000 stores of 300 products. After 30 s a report gets 503, and has to be sent again. Changing one store at a time would avoid this, but stores would differ for a while.
+- **Should one store's damaged menu stop head office?** It does, for each product that the store sells, and only SQL can repair it. That store could be laid out afresh instead, which would move its buttons.
+- **Should a new code, name or picture raise a store's revision?** It doesn't, so a checkout that only redraws for a new revision would go on ringing up the old code.
+- **Should a store be able to pin something in every category?** Not if its categories just fill the home page, since the last pin would leave no slot for "More". Allowing it would mean moving a pin's category button, or refusing a product, when one more arrives.
+- **Which slot should a category get when two products at home come together in it?** It gets that of the one with the lower id. So pinning one of a pair at home, and unpinning it, can leave the category where the pin was. It could take the slot of the product that stood for it instead.
+- **When are two names the same?** Only when they're spelled exactly alike, so "Fruit", "fruit" and "Fruit " can be three categories, and a name of invisible characters isn't counted as blank. The list of taps ignores case, but puts "Äpfel" after "Zucchini". Doing better would take each store's language.
+- **How long should moves be kept?** They're kept for good, at about 250 bytes each. A manager who keeps swapping a whole range can add 3 MB a second.
 
 ## Rules that must always hold
 1. A shopper can reach every product that the store sells, and it has exactly one button.

@@ -77,7 +77,7 @@ The proofs cover src/layout, which works out a store's next menu from its last m
 - Every page has exactly the store's number of slots, and something on it besides "More". It has "More" just if another page follows it. Every category button has a page to open, and every category with pages has one button, on a home page.
 - Until the store moves or unpins it, or its product leaves the range, a pinned button keeps its page and slot and takes no more taps. The category button that leads to it keeps its page and slot too.
 - A new pin is where the store asked for it. If only the merged product was pinned, the survivor gets that pin and its slot. No other pin appears.
-- A button is only pushed to a later page if its own is left full, and every button there sells at least as much, apart from "More", pins and the categories that lead to them.
+- A button is only pushed to a later page of the home pages, or of its category, if its own is left full, and every button there sells at least as much, apart from "More", pins and the categories that lead to them.
 - A button that stays on its page stays in its slot. This and the last leave out what the change itself moves: a product that's pinned to a given slot, the button in its way, and a survivor that takes over a slot.
 
 **Proved** of the step that lays out the home pages, or one category's:
@@ -94,7 +94,7 @@ The proofs cover src/layout, which works out a store's next menu from its last m
 - Postgres refuses to commit a product in a range without its button, or the reverse.
 
 **Only tested:**
-- In the layout: just when a pin is refused, who wins a tie, when a page or a category is folded, which slot a newcomer or an unpinned survivor gets, and that sales alone move nothing. src/layout/seasons.tests holds long runs of random changes to the rules.
+- In the layout: just when a pin is refused, who wins a tie, when a page is folded, whether an unpinned product is at home or in its category, which slot a newcomer or an unpinned survivor gets, that the category button stays put when a survivor inherits a pin, and that sales alone move nothing. src/layout/seasons.tests holds long runs of random changes to the rules.
 - That the largest menus, with any number of pins, are laid out in the time that a request is given.
 - All that's around the layout: reading and saving menus, ranges and sales, that a change to the catalog reaches each store, the JSON with its `opens_page` links, and each move's kind. src/chain.tests compares these with a model over long runs of random requests.
 - Roles, removed accounts, that one store can't learn of another's range, pins or sales, reads during a change, races and crashes. test/real_size.py runs the built server at its limits.
