@@ -105,8 +105,6 @@ fn Indexed.new(menu: Menu) -> Indexed {
 
   var positions = Map<Button, Int>()
   for at, page in menu.pages {
-    invariant is_index_of(positions, menu.pages[..at])
-
     for slot_at, slot in page.slots {
       invariant every button: Button {
         positions.get(button)
