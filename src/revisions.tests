@@ -1,0 +1,66 @@
+// A checkout only redraws its menu when the revision is new.
+import json
+import keys
+import server/scenarios
+import ./scene { menu_of, new_category, new_store, office, restock, with_server }
+
+with scenarios
+with Keys, keys.KeyChecks = scene.test_keys()
+
+// Store 1 sells all four products, and store 2 only sells the leeks.
+fn set_up() {
+  (fruit, veg) = (new_category("Fruit"), new_category("Veg"))
+  for (name, code, category) in [
+    ("Figs", "4266", fruit),
+    ("Limes", "4048", fruit),
+    ("Leeks", "4629", veg),
+    ("Kale", "4627", veg),
+  ] {
+    body = json.object().put("name", name).put("code", code).put("category_id", category)
+    expect office().post("/products", body.finish()).status() == 201
+  }
+
+  restock(new_store("A"), add: [1, 2, 3, 4])
+  restock(new_store("B"), add: [3])
+  expect menu_of(1) == "Fruit[1 2 . .] Veg[3 4 . .] . ." and revisions() == [1, 1]
+}
+
+fn revisions() -> List<Int> {
+  [1, 2].map(store => office().get("/stores/{store}/menu").int_at("revision"))
+}
+
+fn edit_product(id: Int, body: Str) {
+  expect office().patch("/products/{id}", body).status() == 200
+}
+
+fn change_a_code() {
+  for _ in 0..2 {
+    edit_product(1, `{"code":"94266"}`)
+    expect office().get("/stores/1/menu").text_at("pages.1.buttons.0.code") == "94266"
+    expect menu_of(1) == "Fruit[1 2 . .] Veg[3 4 . .] . ." and revisions() == [2, 1]
+    expect office().get("/stores/1/moves?since=1").int_at("items.size") == 0
+  }
+}
+
+fn rename_a_category() {
+  for _ in 0..2 {
+    expect office().put("/categories/2", `{"name":"Vegetables"}`).status() == 200
+    expect revisions() == [3, 1]
+  }
+}
+
+fn rename_and_move_a_product() {
+  edit_product(4, `{"name":"Curly kale","category_id":1}`)
+  expect menu_of(1) == "Fruit[1 2 4 .] 3 . ." and revisions() == [4, 1]
+  edit_product(3, `{"picture":"leeks.png"}`)
+  expect revisions() == [5, 2]
+}
+
+test "a new code, name or picture raises the revision of just the stores that show it, by one" {
+  with_server(() => {
+    set_up()
+    change_a_code()
+    rename_a_category()
+    rename_and_move_a_product()
+  })
+}
