@@ -22,12 +22,15 @@ type Store {
   revision: Int = 0,
 }
 
+data Label { name: Text, code: Text, picture: Text? = none }
 data Sale { store: Int, product: ProductId, count: Int }
 
 type Chain {
   rng: random.Rng,
   stores: List<Store>,
+  category_names: Map<CategoryId, Text>,
   catalog: Map<ProductId, CategoryId> = Map(),
+  labels: Map<ProductId, Label> = Map(),
   last_id: Int = 0,
   merged_into: Map<ProductId, ProductId> = Map(),
   sales: List<Sale> = [],
@@ -90,6 +93,7 @@ fn Chain.add_product(edit self) {
   (id, category) = (ProductId(@last_id), @any_category())
   var store_ids = List<Int>()
   @catalog[id] = category
+  @labels[id] = Label { name: "p{id}", code: "{id}" }
   for at in 0..@stores.size {
     if @rng.below(3) == 0 { continue }
     store_ids.push(@stores[at].id)
@@ -110,6 +114,51 @@ fn Chain.change_category(edit self) {
 
   @catalog[id] = category
   for at in 0..@stores.size { expect @lay_out(at, :restock) is none }
+}
+
+// It sends any of the fields, and often with the value that they already have.
+fn Chain.edit_product(edit self) {
+  id = @rng.choice(@catalog.keys()) else return
+  var label = copy @labels[id], body = json.object()
+  if @rng.below(2) == 0 {
+    label.name = if @rng.below(2) == 0 { "p{id}" } else { "P{id}" }
+    body = body.put("name", label.name)
+  }
+
+  if @rng.below(2) == 0 {
+    label.code = if @rng.below(2) == 0 { "{id}" } else { "x{id}" }
+    body = body.put("code", label.code)
+  }
+
+  if @rng.below(2) == 0 {
+    label.picture = if @rng.below(2) == 0 { none } else { "{id}.png" }
+    body = body.put("picture", label.picture)
+  }
+
+  if @rng.below(2) == 0 {
+    @catalog[id] = @any_category()
+    body = body.put("category_id", @catalog[id])
+  }
+
+  expect office().patch("/products/{id}", body.finish()).status() == 200
+  for at in 0..@stores.size {
+    raised = @stores[at].revision + 1
+    expect @lay_out(at, :restock) is none
+    if label != @labels[id] and @stores[at].range.has(id) { @stores[at].revision = raised }
+  }
+
+  @labels[id] = label
+}
+
+fn Chain.rename_category(edit self) {
+  id = CategoryId(1 + @rng.below(category_count))
+  name = if @rng.below(2) == 0 { "c{id}" } else { "C{id}" }
+  expect office().put("/categories/{id}", json.object().put("name", name).finish()).status() == 200
+  for edit store in @stores {
+    if name != @category_names[id] and tour(store.menu).has(:category(id)) { store.revision += 1 }
+  }
+
+  @category_names[id] = name
 }
 
 fn Chain.remove_product(edit self) {
@@ -199,7 +248,7 @@ fn Chain.unpin(edit self, at: Int) {
 
 fn Chain.take_step(edit self) {
   at = @rng.below(@stores.size)
-  match @rng.below(20) {
+  match @rng.below(25) {
     0..=3 => @add_product()
     4 => @change_category()
     5 => @remove_product()
@@ -207,13 +256,15 @@ fn Chain.take_step(edit self) {
     9..=11 => @change_range(at)
     12..=14 => @report_sales(at)
     15..=18 => @pin(at)
-    else => @unpin(at)
+    19 => @unpin(at)
+    20..=22 => @edit_product()
+    else => @rename_category()
   }
 }
 
-fn Chain.expect_shown(self, was: Store, now: Store) {
+fn Chain.expect_shown(self, was: Store, now: Store, sent_menu: Reply) {
   seen = tour(now.menu)
-  menu = views.read_menu(office().get("/stores/{now.id}/menu"))
+  menu = views.read_menu(sent_menu)
   expect menu.revision == now.revision and menu.pinned == now.menu.pinned and menu.seen == seen
 
   taps = views.read_taps(office().get("/stores/{now.id}/taps"))
@@ -225,19 +276,39 @@ fn Chain.expect_shown(self, was: Store, now: Store) {
   expect moves == views.moves_between(tour(was.menu), seen)
 }
 
+fn Chain.menus_as_sent(self) -> List<Reply> {
+  @stores.map(store => office().get("/stores/{store.id}/menu"))
+}
+
+// This needs no model, so it also covers any part of a menu that's added later.
+fn expect_new_revision_just_if_changed(was: Reply, now: Reply) {
+  (old_revision, revision) = (was.int_at("revision"), now.int_at("revision"))
+  but_for_revision = was.body.replace("\"revision\":{old_revision}", "\"revision\":{revision}")
+  expect revision == old_revision + if now.body == but_for_revision { 0 } else { 1 }
+}
+
 // A run takes two seconds, which is too long for the 200 that a generated seed would get.
 test "the menus, pins, taps, moves and sales of a chain agree with a model" {
   set_time_limit(5m)
   seed = u64(each(0..12))
   with_server(() => {
-    for number in 1..=category_count { _ = new_category("c{number}") }
+    var category_names = Map<CategoryId, Text>()
+    for number in 1..=category_count {
+      category_names[CategoryId(new_category("c{number}"))] = "c{number}"
+    }
+
     stores = ["North", "South"].map(name => Store { id: new_store(name) })
-    var chain = Chain { rng: random.new(seed), stores }
+    var chain = Chain { rng: random.new(seed), stores, category_names }
     for _ in 0..16 { chain.add_product() }
-    for _ in 0..100 {
+    var sent = chain.menus_as_sent()
+    for _ in 0..125 {
       before = copy chain.stores
       chain.take_step()
-      for at, store in chain.stores { chain.expect_shown(before[at], store) }
+      sent_before = replace(edit sent, chain.menus_as_sent())
+      for at, store in chain.stores {
+        expect_new_revision_just_if_changed(sent_before[at], sent[at])
+        chain.expect_shown(before[at], store, sent[at])
+      }
     }
   })
 }
