@@ -44,7 +44,7 @@ Send a token as `Authorization: Bearer …`. `ADMIN_TOKEN` is head office's. The
 | Route | Least role | What it takes or gives |
 |-|-|-|
 | `GET /stores/:id` | attendant | The store |
-| `GET /stores/:id/menu` | attendant | Every page and its buttons. Shoppers start at the first, and `opens_page` is where a button leads |
+| `GET /stores/:id/menu` | attendant | Every page and its buttons. Shoppers start at the first, and `opens_page` is where a button leads. Its `revision` goes up whenever any part of it changes |
 | `GET /stores/:id/taps` | attendant | Each product by name, with its sales, its place and the taps that it takes |
 | `GET /stores/:id/moves?since=REVISION` | attendant | Buttons that were `added`, `removed`, `moved` or `rerouted`, newest first, with `was_at` and `now_at` |
 | `GET /stores/:id/range` | attendant | The products that the store sells |
@@ -96,5 +96,5 @@ The proofs cover src/layout, which works out a store's next menu from its last m
 **Only tested:**
 - In the layout: just when a pin is refused, who wins a tie, when a page is folded, whether an unpinned product is at home or in its category, which slot a newcomer or an unpinned survivor gets, that the category button stays put when a survivor inherits a pin, and that sales alone move nothing. src/layout/seasons.tests holds long runs of random changes to the rules.
 - That the largest menus, with any number of pins, are laid out in the time that a request is given.
-- All that's around the layout: reading and saving menus, ranges and sales, that a change to the catalog reaches each store, the JSON with its `opens_page` links, and each move's kind. src/chain.tests compares these with a model over long runs of random requests.
+- All that's around the layout: reading and saving menus, ranges and sales, that a change to the catalog reaches each store, when a revision goes up, the JSON with its `opens_page` links, and each move's kind. src/chain.tests compares these with a model over long runs of random requests.
 - Roles, removed accounts, that one store can't learn of another's range, pins or sales, reads during a change, races and crashes. test/real_size.py runs the built server at its limits.

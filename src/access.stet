@@ -258,6 +258,10 @@ pub fn HeadOffice.stores(self) -> sql.Writable<Stores, sql.Everyone> {
   Stores.whole().for_staff(@staff)
 }
 
+pub fn CatalogEditor.stores(self) -> sql.Writable<Stores, sql.Everyone> {
+  Stores.whole().for_staff(@staff)
+}
+
 pub fn VisibleStore.details(self) -> sql.Rows<Stores> { Stores.readable(@tenant) }
 pub fn LockedStore.details(self) -> sql.Writable<Stores> { Stores.writable(@visible.tenant) }
 

@@ -6,6 +6,7 @@ import server/http { Created, SignedIn, Staff }
 import server/verbs { Verbs }
 import ./access { CatalogEditor, Category }
 import ./inputs { Name, Paging }
+import ./saved_menus
 
 pub fn add_routes(edit router: http.Router<Text>) {
   router.read("GET /categories", list_categories)
@@ -35,6 +36,12 @@ fn name_taken() -> error.Error {
 fn rename_category(editor: CatalogEditor, edit tx: Tx, id: Int, new: Details) -> Category {
   holder = tx.one<Int>("select id from {access.categories()} where name = {new.name}")
   if holder is some(other) and other != id { fail name_taken() }
+
+  // If nothing holds the name, it's new. A menu shows it just if it has a page for the category.
+  if holder is none {
+    showing = tx.all<Int>("select distinct store_id from {editor.pages()} where category_id = {id}")
+    saved_menus.mark_relabeled(editor, edit tx, showing)
+  }
 
   error.found(
     tx.execute_one<Category>(

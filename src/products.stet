@@ -84,13 +84,26 @@ fn edit_product(
   if holder is some(other) and other != id { fail code_taken() }
 
   tx.save(editor.products(), before, Editable { id, details })
-  if details.category_id != before.details.category_id {
-    for store in editor.stores_selling(edit tx, id) {
-      _ = saved_menus.update(edit tx, store, :restock)
+  var unchanged_stores = List<Int>()
+  for store in editor.stores_selling(edit tx, id) {
+    if details.category_id != before.details.category_id {
+      revision = saved_menus.revision_of(edit tx, store.visible)
+      if saved_menus.update(edit tx, store, :restock) != revision { continue }
     }
+
+    unchanged_stores.push(store.visible.id)
+  }
+
+  if not details.looks_like(before.details) {
+    saved_menus.mark_relabeled(editor, edit tx, unchanged_stores)
   }
 
   error.found(find(edit tx, id))
+}
+
+// A product's button shows all of its details but its category.
+fn Details.looks_like(self, other: Details) -> Bool {
+  Details { ..copy self, category_id: other.category_id } == other
 }
 
 fn remove_product(editor: CatalogEditor, edit tx: Tx, id: ProductId) {

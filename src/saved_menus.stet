@@ -1,16 +1,16 @@
-// Keeps each store's menu in the database. Every change to one goes through `update`.
+// Keeps each store's menu in the database. Every change to its layout goes through `update`.
 import error
 import json { Json }
 import sql { Row }
 import server/db { Tx }
 import server/row
-import ./access { LockedStore, VisibleStore }
+import ./access { CatalogEditor, LockedStore, VisibleStore }
 import ./attendants
 import ./layout/changes { Change, PinRefusal }
 import ./layout/menus { Menu, Stocked }
 import ./layout/pages { Button, CategoryId, Page, PageId, ProductId, SlotCount }
 
-// It goes up by one each time that a store's buttons or pins change.
+// It goes up by one for each request that changes any part of a store's menu.
 pub data Revision is Json, Row { revision: Int }
 
 // Call this once the store's listings and the catalog are as the change leaves them.
@@ -32,6 +32,12 @@ pub fn update(edit tx: Tx, store: LockedStore, change: Change) -> Revision {
   saved = revision_of(edit tx, store.visible)
   attendants.log_moves(edit tx, store, saved.revision, before, after)
   saved
+}
+
+// Call this for the stores whose menus show a name, code or picture that has changed, apart from
+// any whose revision `update` has raised in the same request.
+pub fn mark_relabeled(editor: CatalogEditor, edit tx: Tx, store_ids: [Int]) {
+  tx.execute("update {editor.stores()} set revision = revision + 1 where id = any({store_ids})")
 }
 
 fn damaged(store: VisibleStore) -> error.Error {
