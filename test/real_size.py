@@ -153,6 +153,34 @@ def large_chain(products, category):
         assert reachable_products(store) == {added, *products}
 
 
+def reads_during_a_merge(products):
+    def open_store(_):
+        store = call("POST", "/stores", {"name": "Store", "slots_per_page": 12})["id"]
+        call("PATCH", f"/stores/{store}/range", {"add": products})
+        return store
+
+    with timed("open 1,000 stores of 300 products"), ThreadPoolExecutor(4) as pool:
+        stores = list(pool.map(open_store, range(1000)))
+
+    merged, survivor = products[:2]
+    report = {"sales": [{"product_id": each, "count": 1} for each in (merged, survivor)]}
+    paths = [f"/stores/{stores[0]}/{part}" for part in ["menu", "taps", "moves"]]
+    before = [call("GET", path) for path in paths]
+    with timed("  merge one, while 40 of them report sales"), ThreadPoolExecutor(41) as pool:
+        writes = [pool.submit(send, "POST", f"/products/{merged}/merge", {"into": survivor})]
+        time.sleep(0.3)
+        writes += [pool.submit(send, "POST", f"/stores/{s}/sales", report) for s in stores[:40]]
+        time.sleep(0.3)
+        with timed("    meanwhile, read a menu, its taps and its moves"):
+            during = [call("GET", path) for path in paths]
+        assert not writes[0].done() and during == before, "the reads waited for the merge"
+        assert [write.result()[0] for write in writes] == [200] * 41
+
+    for store in stores[:40]:
+        lines = call("GET", f"/stores/{store}/taps")["products"]
+        assert {line["product_id"]: line["sales"] for line in lines if line["sales"]} == {survivor: 2}
+
+
 def race(products):
     store = new_store(4, products[:20])
 
@@ -194,6 +222,7 @@ def main():
     largest_menus("2,000 products in 1,000 categories", paired[:])
     many_pins(paired[:MAX_RANGE])
     large_chain([new_product(f"c{i}", categories[i % 10]) for i in range(200)], categories[0])
+    reads_during_a_merge([new_product(f"e{i}", categories[i % 10]) for i in range(300)])
     race([new_product(f"d{i}", categories[i % 6]) for i in range(60)])
 
 
