@@ -1,0 +1,72 @@
+// Many writes are waiting for a long change, which may be on another copy of the server.
+import keys
+import tasks
+import server/scenarios
+import ./scene { office, with_server, with_settings }
+import ./writes { Lock, Write, hold, set_up }
+
+with scenarios
+with Keys, keys.KeyChecks = scene.test_keys()
+
+// Runs `meanwhile` while `count` copies of the write wait for the lock, and returns their statuses.
+fn crowd(write: Write, count: Int, lock: Lock, meanwhile: concurrent fn()) -> List<Int> {
+  released_at = Clock.now() + 2s
+  (_, statuses, _) = tasks.all(
+    () => hold(lock, 2s),
+    () => {
+      scenarios.wait(200ms)
+      tasks.map_index(count, _ => write.send(office()))
+    },
+    () => {
+      scenarios.wait(1s)
+      meanwhile()
+      expect Clock.now() < released_at
+    },
+  )
+
+  statuses
+}
+
+fn read_store(reader: scenarios.TestClient) -> List<Text> {
+  ["menu", "taps", "moves"].map(part => {
+    reply = reader.get("/stores/1/{part}")
+    expect reply.status() == 200
+    reply.body
+  })
+}
+
+test "a store is read at once, whichever writes are waiting" {
+  set_time_limit(5m)
+  write = each(Write.all.filter(write => write.takes_turns()))
+  lock: Lock = if write.is_in_a_store() { each(Lock.all) } else { :catalog }
+  with_server(() => {
+    checkout = set_up("checkout")
+    before = read_store(checkout)
+    statuses = crowd(write, 20, lock, () => expect read_store(checkout) == before)
+
+    // Some of these can only be done once.
+    expect statuses.any(status => status is 200..=204)
+    expect statuses.all(status => status is 200..=204 | 404 | 409)
+  })
+}
+
+// The server runs 512 short requests at once, and a few more for callers who have few.
+test "a store is read at once, however many writes wait and however few connections there are" {
+  set_time_limit(5m)
+  (count, pool_size) = each((700, 16), (20, 1), (20, 4), (20, 5))
+  with_settings(["SQL_POOL={pool_size}"], () => {
+    _ = set_up("checkout")
+    before = read_store(office())
+    statuses = crowd(:report_sales, count, :catalog, () => expect read_store(office()) == before)
+    expect statuses.all(status => status == 200)
+    expect office().get("/stores/1/taps").int_at("products.0.sales") == count
+  })
+}
+
+test "an account can be removed while writes are waiting" {
+  set_time_limit(5m)
+  with_server(() => {
+    _ = set_up("checkout")
+    _ = crowd(:report_sales, 20, :catalog, () => expect Write.remove_account.send(office()) == 204)
+  })
+}
