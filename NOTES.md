@@ -4,7 +4,6 @@
 - **Over what time are sales counted?** SPEC.md doesn't say. Each store has a running total for each product, which outlasts the product's season. So last year's best seller comes back near the front, and a count that was reported by mistake can't be taken back.
 - **What if keeping a pin would break another rule?** A removed product loses its button, pinned or not. And if a page in front of a pinned button has nothing left but "More", that page goes: the button keeps its own page and slot, and is one tap nearer.
 - **When is a page nearly empty?** When all that's on it fits in place of the button that leads to it, and in any gaps on the earlier pages of its category.
-- **May checkouts wait while the catalog changes?** A change reaches every store or none, so sales reports wait for it, and 14 of those hold up reads of menus too. That's 3 to 10 s for 1,000 stores of 300 products. After 30 s a report gets 503, and has to be sent again. Changing one store at a time would avoid this, but stores would differ for a while.
 - **Should one store's damaged menu stop head office?** It does, for each product that the store sells, and only SQL can repair it. That store could be laid out afresh instead, which would move its buttons.
 - **Should a store be able to pin something in every category?** Not if its categories just fill the home page, since the last pin would leave no slot for "More". Allowing it would mean moving a pin's category button, or refusing a product, when one more arrives.
 - **Which slot should a category get when two products at home come together in it?** It gets that of the one with the lower id. So pinning one of a pair at home, and unpinning it, can leave the category where the pin was. It could take the slot of the product that stood for it instead.
@@ -21,6 +20,8 @@
 7. Attendants are told of every button that moved, and the taps that they're told are the taps that it takes.
 8. No change starts once its account has been removed, even if its request came first. One that has already started is finished.
 9. Two reads of a store's menu that have the same revision are the same in every part.
+10. A store's menu, taps and moves can be read while head office changes the catalog, however many writes are waiting. A read shows the store wholly as it was before a change, or wholly as it is after.
+11. Every sale in a report that got 200 is counted exactly once, even during a merge.
 
 ## Other rules
 - Categories don't nest, and a store's number of slots is set when it's added.
@@ -38,5 +39,5 @@
 - Adding a product that's already in the range, removing one that isn't, and unpinning one that isn't pinned all succeed and change nothing.
 - A request raises a store's revision by one if it changes any part of that store's menu, and otherwise not at all. That includes a new name, code or picture for a product that it sells, and a new name for a category that it has a button for. Those move no button, and add nothing to the list of moves.
 - A button is `rerouted` if it's on the same page and in the same slot, but its taps or its page's number changed. Moves are kept for good, with the names of their time.
-- A change to the catalog reaches every store or none. Stores' own changes and sales reports wait while it runs.
+- A change to the catalog reaches every store or none. Stores' own changes and sales reports wait while it runs, and get 503 after 30 s. Adding a store, and adding or removing an account, don't wait.
 - If a store's saved menu is no longer intact (README.md), as after an edit by hand in SQL, every change that reaches that store fails, including head office's, until it's repaired. The log names the store.

@@ -8,7 +8,7 @@ It needs Postgres 14 or later. `stet build` writes the program to tmp/main.
     export DATABASE_URL=postgres://localhost/produce ADMIN_TOKEN=$(openssl rand -hex 16)
     tmp/main
 
-It creates its tables, and listens on `HOST` and `PORT`, which default to 127.0.0.1 and 8080. Set `HOSTS` to the names that it's called by. Several copies can share a database.
+It creates its tables, and listens on `HOST` and `PORT`, which default to 127.0.0.1 and 8080. Set `HOSTS` to the names that it's called by. Several copies can share a database. Each has `SQL_POOL` connections, which is 16 by default, and counts as 4 if it's lower. Writes that may have to wait use fewer than half of them, so reads always have some.
 
 On an empty database, this fills a page, pins the figs, and then adds one fruit too many:
 
@@ -66,7 +66,7 @@ Send a token as `Authorization: Bearer …`. `ADMIN_TOKEN` is head office's. The
 - A failure is `{error, code?}`: 400 for a malformed request, 404 for an unknown id in the path, 422 for an unknown product, category or store in the body, and 409 for a conflict or a refused pin.
 - A write that's sent again with the same `Idempotency-Key` header within a day is done once. Checkouts should send one with their sales.
 - A store may sell 2,000 products, and a body may be 256 KiB.
-- A change to a product takes 3 to 10 ms for each store that sells it, or about 40 ms if that store sells 2,000 products. Other writes wait for it, and if they use up the database connections (`SQL_POOL`, 16 by default), so do reads.
+- A change to a product takes 3 to 10 ms for each store that sells it, or about 40 ms if that store sells 2,000 products. A new name, code or picture takes a few ms in all. Other writes wait for such a change, but reads don't.
 
 ## What's proved, checked and tested
 The proofs cover src/layout, which works out a store's next menu from its last menu, its range and a change. The main claims are on `changes.apply`, in the words of src/layout/promises.stet.
@@ -97,4 +97,4 @@ The proofs cover src/layout, which works out a store's next menu from its last m
 - In the layout: just when a pin is refused, who wins a tie, when a page is folded, whether an unpinned product is at home or in its category, which slot a newcomer or an unpinned survivor gets, that the category button stays put when a survivor inherits a pin, and that sales alone move nothing. src/layout/seasons.tests holds long runs of random changes to the rules.
 - That the largest menus, with any number of pins, are laid out in the time that a request is given.
 - All that's around the layout: reading and saving menus, ranges and sales, that a change to the catalog reaches each store, when a revision goes up, the JSON with its `opens_page` links, and each move's kind. src/chain.tests compares these with a model over long runs of random requests.
-- Roles, removed accounts, that one store can't learn of another's range, pins or sales, reads during a change, races and crashes. test/real_size.py runs the built server at its limits.
+- Roles, removed accounts, that one store can't learn of another's range, pins or sales, reads during a change and behind a crowd of writes, races and crashes. test/real_size.py runs the built server at its limits.

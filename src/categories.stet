@@ -7,12 +7,15 @@ import server/verbs { Verbs }
 import ./access { CatalogEditor, Category }
 import ./inputs { Name, Paging }
 import ./saved_menus
+import ./turns
 
 pub fn add_routes(edit router: http.Router<Text>) {
   router.read("GET /categories", list_categories)
-  router.change("POST /categories", add_category)
-  router.change("PUT /categories/:id", rename_category)
-  router.change("DELETE /categories/:id", remove_category)
+  router.with(turns.may_wait, group => {
+    group.change("POST /categories", add_category)
+    group.change("PUT /categories/:id", rename_category)
+    group.change("DELETE /categories/:id", remove_category)
+  })
 }
 
 fn list_categories(_: SignedIn<Text>, paging: Paging) -> Page<Category> {

@@ -50,7 +50,7 @@ test "a store is read at once, whichever writes are waiting" {
   })
 }
 
-// The server runs 512 short requests at once, and a few more for callers who have few.
+// A simulated server always has time to spare, so test/real_size.py tries a busy one.
 test "a store is read at once, however many writes wait and however few connections there are" {
   set_time_limit(5m)
   (count, pool_size) = each((700, 16), (20, 1), (20, 4), (20, 5))
@@ -68,5 +68,19 @@ test "an account can be removed while writes are waiting" {
   with_server(() => {
     _ = set_up("checkout")
     _ = crowd(:report_sales, 20, :catalog, () => expect Write.remove_account.send(office()) == 204)
+  })
+}
+
+test "writes whose bodies are slow to arrive don't keep others waiting" {
+  with_server(() => {
+    _ = set_up("checkout")
+    sent_at = Clock.now() + 5s
+    _ = tasks.all(
+      () => tasks.map_index(20, _ => Write.report_sales.send(office().with_slow_body(5s))),
+      () => {
+        scenarios.wait(1s)
+        expect Write.pin.send(office()) == 200 and Clock.now() < sent_at
+      },
+    )
   })
 }

@@ -1,6 +1,5 @@
-// What several routes read from a request, and their limits.
+// What several routes read from a request.
 import unicode
-import server/http
 import server/owned
 
 pub type Name = Text where is_name(it), "must be 1 to 100 printable characters, and not blank"
@@ -13,6 +12,3 @@ fn is_name(text: Str) -> Bool {
 
 // A list's `after` and `limit`, from the query string.
 pub type Paging = owned.Wanted<200>
-
-// For a route that may lay out every store's menu.
-pub const across_stores = http.Options { time_limit: 5m }

@@ -8,6 +8,7 @@ import system
 import server/config
 import server/db { Db, Tx }
 import server/http
+import server/slots { SlotTable, Slots }
 import ./access { Role }
 import ./accounts
 import ./attendants
@@ -20,6 +21,7 @@ import ./ranges
 import ./sales
 import ./screens
 import ./stores
+import ./turns
 
 fn add_routes(edit router: http.Router<Text>) {
   categories.add_routes(edit router)
@@ -53,20 +55,27 @@ pub fn main() {
   // Writes take turns by the locks in access.stet. At the serializable level, a change to every
   // store's menu would keep being started again as the checkouts reported their sales.
   var opened = db.open_from_settings(db.all_read_committed())
+
+  // WritesInTurn shares these out, so that reads always have some.
+  connections = max(settings.int("SQL_POOL", min: 1) else 16, turns.min_connections)
+  opened.set_max_connections(connections)
   opened.migrate<database.Migrations>()
 
-  // Up to four cores serve requests. They share what's created above, and the database's
-  // connections. Each has its own copy of anything that's created inside this call.
-  cores.each(config.core_count(port), _ => {
-    with Db = opened {
-      http.serve(
-        host,
-        port,
-        http_config,
-        request => access.sign_in(request, admin_token),
-        http.json_errors,
-        add_routes,
-      )
-    }
-  })
+  // Up to four cores serve requests. They share what's created above, the database's connections
+  // and the writes' turns. Each has its own copy of anything that's created inside this call.
+  with Slots = SlotTable.new() {
+    cores.each(config.core_count(port), _ => {
+      with Db = opened {
+        http.serve(
+          host,
+          port,
+          http_config,
+          request => access.sign_in(request, admin_token),
+          http.json_errors,
+          add_routes,
+          order: turns.WritesInTurn { connections, max_body: http_config.max_body },
+        )
+      }
+    })
+  }
 }

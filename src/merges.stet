@@ -5,15 +5,15 @@ import server/db { Tx }
 import server/http
 import server/verbs { Verbs }
 import ./access { CatalogEditor, Product }
-import ./inputs
 import ./layout/pages { ProductId }
 import ./products
 import ./ranges
 import ./sales
 import ./saved_menus
+import ./turns
 
 pub fn add_routes(edit router: http.Router<Text>) {
-  router.with(inputs.across_stores, group => group.change("POST /products/:id/merge", merge))
+  router.with(turns.across_stores, group => group.change("POST /products/:id/merge", merge))
 }
 
 data Merge is Json { into: ProductId }

@@ -7,10 +7,13 @@ import ./access { Manager }
 import ./layout/changes { Spot }
 import ./layout/pages { ProductId }
 import ./saved_menus { Revision }
+import ./turns
 
 pub fn add_routes(edit router: http.Router<Text>) {
-  router.change("POST /stores/:store_id/pins", pin)
-  router.change("DELETE /stores/:store_id/pins/:product_id", unpin)
+  router.with(turns.may_wait, group => {
+    group.change("POST /stores/:store_id/pins", pin)
+    group.change("DELETE /stores/:store_id/pins/:product_id", unpin)
+  })
 }
 
 // Without `at`, the button is pinned where it is.

@@ -11,11 +11,12 @@ import ./inputs { Name, Paging }
 import ./layout/pages { CategoryId, ProductId }
 import ./ranges
 import ./saved_menus
+import ./turns
 
 pub fn add_routes(edit router: http.Router<Text>) {
   router.read("GET /products", list_products)
   router.query("GET /products/:id", show_product)
-  router.with(inputs.across_stores, group => {
+  router.with(turns.across_stores, group => {
     group.change("POST /products", add_product)
     group.change("PATCH /products/:id", edit_product)
     group.change("DELETE /products/:id", remove_product)

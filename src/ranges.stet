@@ -10,13 +10,14 @@ import ./access { LockedStore, Manager, Product, VisibleStore }
 import ./inputs { Paging }
 import ./layout/pages { ProductId }
 import ./saved_menus { Revision }
+import ./turns
 
 // A menu is read and laid out whole, so a range has a quota.
 const max_products = 2_000
 
 pub fn add_routes(edit router: http.Router<Text>) {
   router.query("GET /stores/:store_id/range", list_range)
-  router.change("PATCH /stores/:store_id/range", change_range)
+  router.with(turns.may_wait, group => group.change("PATCH /stores/:store_id/range", change_range))
 }
 
 fn list_range(store: VisibleStore, edit tx: Tx, paging: Paging) -> Page<Product> {

@@ -7,9 +7,10 @@ import server/http
 import server/verbs { Verbs }
 import ./access { CatalogEditor, Checkout, LockedStore, MergedProduct }
 import ./layout/pages { ProductId }
+import ./turns
 
 pub fn add_routes(edit router: http.Router<Text>) {
-  router.change("POST /stores/:store_id/sales", report_sales)
+  router.with(turns.may_wait, group => group.change("POST /stores/:store_id/sales", report_sales))
 }
 
 type Count = Int where 0 <= it <= 1_000_000

@@ -2,12 +2,10 @@
 import server/db { Db }
 import server/scenarios { TestClient }
 import server/test_db
-import ./scene {
-  new_account, new_category, new_products, new_store, office, pin_in_place, restock,
-}
+import ./scene { new_account, new_category, new_products, new_store, office, pin_in_place, restock }
 
 // Each of these works after `set_up`, and changes something.
-pub table Write       | method: Str | path: Str           | body: Str {
+pub table Write   | method: Str | path: Str           | body: Str {
   report_sales    | "POST"      | "/stores/1/sales"   | `{"sales":[{"product_id":1,"count":1}]}`
   change_range    | "PATCH"     | "/stores/1/range"   | `{"remove":[2]}`
   pin             | "POST"      | "/stores/1/pins"    | `{"product_id":2}`
@@ -62,4 +60,3 @@ pub fn hold(lock: Lock, time: Duration) {
     )
   }
 }
-

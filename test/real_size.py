@@ -30,8 +30,8 @@ def send(method, path, body=None, port=PORTS[0]):
         return refusal.code, refusal.read()
 
 
-def call(method, path, body=None):
-    status, reply = send(method, path, body)
+def call(method, path, body=None, port=PORTS[0]):
+    status, reply = send(method, path, body, port)
     assert status < 300, (method, path, status, reply)
     return reply
 
@@ -154,6 +154,9 @@ def large_chain(products, category):
 
 
 def reads_during_a_merge(products):
+    """On the copy that has one core, since an idle core would make room for the reads anyway."""
+    port = PORTS[1]
+
     def open_store(_):
         store = call("POST", "/stores", {"name": "Store", "slots_per_page": 12})["id"]
         call("PATCH", f"/stores/{store}/range", {"add": products})
@@ -166,19 +169,21 @@ def reads_during_a_merge(products):
     report = {"sales": [{"product_id": each, "count": 1} for each in (merged, survivor)]}
     paths = [f"/stores/{stores[0]}/{part}" for part in ["menu", "taps", "moves"]]
     before = [call("GET", path) for path in paths]
-    with timed("  merge one, while 40 of them report sales"), ThreadPoolExecutor(41) as pool:
-        writes = [pool.submit(send, "POST", f"/products/{merged}/merge", {"into": survivor})]
+    reporting = stores[:900]  # Well over the server's 512 slots for short requests.
+    with timed("  merge one, while 900 of them report sales"), ThreadPoolExecutor(901) as pool:
+        writes = [pool.submit(send, "POST", f"/products/{merged}/merge", {"into": survivor}, port)]
         time.sleep(0.3)
-        writes += [pool.submit(send, "POST", f"/stores/{s}/sales", report) for s in stores[:40]]
+        writes += [pool.submit(send, "POST", f"/stores/{s}/sales", report, port) for s in reporting]
         time.sleep(0.3)
         with timed("    meanwhile, read a menu, its taps and its moves"):
-            during = [call("GET", path) for path in paths]
+            during = [call("GET", path, port=port) for path in paths]
         assert not writes[0].done() and during == before, "the reads waited for the merge"
-        assert [write.result()[0] for write in writes] == [200] * 41
+        assert {write.result()[0] for write in writes} == {200}
 
-    for store in stores[:40]:
+    for store in reporting:
         lines = call("GET", f"/stores/{store}/taps")["products"]
-        assert {line["product_id"]: line["sales"] for line in lines if line["sales"]} == {survivor: 2}
+        sold = {line["product_id"]: line["sales"] for line in lines if line["sales"]}
+        assert sold == {survivor: 2}
 
 
 def race(products):
@@ -229,10 +234,10 @@ def main():
 servers = [
     subprocess.Popen(
         [os.environ["PROGRAM"]],
-        env={**os.environ, "PORT": str(port), "ADMIN_TOKEN": TOKEN},
+        env={**os.environ, "PORT": str(port), "ADMIN_TOKEN": TOKEN, **settings},
         stderr=open(f"server-{port}.log", "w"),
     )
-    for port in PORTS
+    for port, settings in zip(PORTS, [{}, {"STET_CORES": "1"}])
 ]
 try:
     for port in PORTS:
