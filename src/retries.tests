@@ -1,0 +1,42 @@
+// A caller who gets 503 sends the write again, so the first must have saved nothing.
+import keys
+import tasks
+import server/scenarios
+import ./scene { office, with_server }
+import ./writes { Write, hold, set_up }
+
+with scenarios
+with Keys, keys.KeyChecks = scene.test_keys()
+
+fn sales_counted() -> Int { office().get("/stores/1/taps").int_at("products.0.sales") }
+
+test "whatever fails, a report that gets 200 is counted once, and one that gets 503 isn't" {
+  set_time_limit(5m)
+  report = Write.report_sales
+  with_server(() => {
+    _ = set_up("checkout")
+    reply = simulate(() => office().post(report.path, report.body))
+    expect sales_counted() is 0 | 1
+    if reply.end is :status(200) { expect sales_counted() == 1 }
+    if reply.end is :status(503) { expect sales_counted() == 0 }
+  })
+}
+
+// Some of them are waiting for the lock when their time runs out, and the rest for their turn.
+test "reports that wait too long get 503, and can be sent again" {
+  set_time_limit(5m)
+  with_server(() => {
+    checkout = set_up("checkout")
+    (_, statuses) = tasks.all(
+      () => hold(:catalog, 40s),
+      () => {
+        scenarios.wait(200ms)
+        tasks.map_index(20, _ => Write.report_sales.send(checkout))
+      },
+    )
+
+    expect statuses.all(status => status == 503) and sales_counted() == 0
+    expect tasks.map_index(20, _ => Write.report_sales.send(checkout)).all(status => status == 200)
+    expect sales_counted() == 20
+  })
+}
