@@ -22,6 +22,7 @@
 9. Two reads of a store's menu that have the same revision are the same in every part.
 10. A store's menu, taps and moves can be read while head office changes the catalog, however many writes are waiting. A read shows the store wholly as it was before a change, or wholly as it is after.
 11. Every sale in a report that got 200 is counted exactly once, even during a merge.
+12. A write that gets 503 has saved nothing, and can be sent again.
 
 ## Other rules
 - Categories don't nest, and a store's number of slots is set when it's added.

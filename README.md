@@ -64,6 +64,7 @@ Send a token as `Authorization: Bearer …`. `ADMIN_TOKEN` is head office's. The
 - Slots count from 0. Taps include the one on the product itself.
 - A list of `items` comes 200 at a time. Pass its `next` as `?after=` for more.
 - A failure is `{error, code?}`: 400 for a malformed request, 404 for an unknown id in the path, 422 for an unknown product, category or store in the body, and 409 for a conflict or a refused pin.
+- A write that gets 503 has saved nothing, and can be sent again. After any other 5xx, or no reply, it may have been saved.
 - A write that's sent again with the same `Idempotency-Key` header within a day is done once. Checkouts should send one with their sales.
 - A store may sell 2,000 products, and a body may be 256 KiB.
 - A change to a product takes 3 to 10 ms for each store that sells it, or about 40 ms if that store sells 2,000 products. A new name, code or picture takes a few ms in all. Other writes wait for such a change, but reads don't.

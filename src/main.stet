@@ -2,6 +2,7 @@
 // number of copies can share the database. NOTES.md lists the rules that must always hold.
 
 import cores
+import error
 import keys
 import settings
 import system
@@ -35,6 +36,18 @@ fn add_routes(edit router: http.Router<Text>) {
   attendants.add_routes(edit router)
   merges.add_routes(edit router)
   router.health("/healthz", () => true)
+}
+
+// The library also uses 503 when the reply to a commit is lost, but our callers take it to mean
+// that nothing was saved.
+fn respond_to_failure(request: http.Request, failure: error.Error) -> http.Response {
+  claim if result.status == 503 { failure.effect is :not_applied }
+
+  if failure.status != 503 or failure.effect is :not_applied {
+    return http.json_errors(request, failure)
+  }
+
+  http.json_errors(request, error.new(504, "It's not known whether the write was saved."))
 }
 
 // HOSTS lists the names that the server answers to, and DATABASE_URL names the database.
@@ -71,7 +84,7 @@ pub fn main() {
           port,
           http_config,
           request => access.sign_in(request, admin_token),
-          http.json_errors,
+          respond_to_failure,
           add_routes,
           order: turns.WritesInTurn { connections, max_body: http_config.max_body },
         )

@@ -22,6 +22,15 @@ test "whatever fails, a report that gets 200 is counted once, and one that gets 
   })
 }
 
+// The number in `replay` picks out the commit, so it changes if a report sends more statements.
+test "a report whose commit goes unanswered gets 504" {
+  with_server(() => {
+    _ = set_up("checkout")
+    status = simulate(replay: "lost_reply(sql_reply, 9)", () => Write.report_sales.send(office()))
+    expect status == 504 and sales_counted() == 1
+  })
+}
+
 // Some of them are waiting for the lock when their time runs out, and the rest for their turn.
 test "reports that wait too long get 503, and can be sent again" {
   set_time_limit(5m)
