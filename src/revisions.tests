@@ -49,18 +49,31 @@ fn rename_a_category() {
   }
 }
 
-fn rename_and_move_a_product() {
-  edit_product(4, `{"name":"Curly kale","category_id":1}`)
-  expect menu_of(1) == "Fruit[1 2 4 .] 3 . ." and revisions() == [4, 1]
-  edit_product(3, `{"picture":"leeks.png"}`)
-  expect revisions() == [5, 2]
+fn pin_at_home_and_unpin(id: Int) {
+  at = json.object().put("page_id", 3).put("slot", 3)
+  body = json.object().put("product_id", id).object("at", at).finish()
+  expect office().post("/stores/1/pins", body).status() == 200
+  expect menu_of(1) == "{3 - id} Vegetables[3 4 . .] . {id}*"
+  expect office().delete("/stores/1/pins/{id}").status() == 200
+  expect menu_of(1) == "Fruit[1 2 . .] Vegetables[3 4 . .] . ."
 }
 
-test "a new code, name or picture raises the revision of just the stores that show it, by one" {
+fn rename_and_move_a_product() {
+  edit_product(4, `{"name":"Curly kale","category_id":1}`)
+  expect menu_of(1) == "Fruit[1 2 4 .] 3 . ." and revisions() == [8, 1]
+  edit_product(3, `{"picture":"leeks.png"}`)
+  expect revisions() == [9, 2]
+}
+
+test "each change raises the revision of just the stores that show it, and buttons stay familiar" {
   with_server(() => {
     set_up()
     change_a_code()
     rename_a_category()
+    pin_at_home_and_unpin(1)
+    expect revisions() == [5, 1]
+    pin_at_home_and_unpin(2)
+    expect revisions() == [7, 1]
     rename_and_move_a_product()
   })
 }
