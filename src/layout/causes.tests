@@ -90,8 +90,9 @@ fn Start.section_for(self, product: Stocked, range: [Stocked]) -> CategoryId? {
 }
 
 // A lone product takes the slot of its category's button, and gives it back when it has company.
-fn Start.fold_and_unfold(edit self, range: [Stocked], end: Tour) {
-  for product in range {
+// If that company was at home too, the slot is still that of the one that stood for the category.
+fn Start.fold_and_unfold(edit self, range: [Stocked], stand_ins: Set<ProductId>, end: Tour) {
+  for product in range.sorted_by(each => not stand_ins.has(each.id)) {
     (button, category) = (Button.product(product.id), Button.category(product.category))
     was_at_home = @seen.get(button) is some(was) and was.section is none
     is_at_home = end[button].section is none
@@ -126,8 +127,26 @@ fn leads_to(button: Button, id: ProductId, seen: Tour) -> Bool {
 
 fn Trip.was_behind(self, page: Page) -> Bool { @was is some(was) and was.page_id > page.id }
 
+// The products that stood for their categories at home, and are still in those categories.
+pub fn stand_ins_of(before: Menu, old_range: [Stocked], range: [Stocked]) -> Set<ProductId> {
+  seen = tour(before)
+  stand_ins = old_range.filter(
+    was => seen[:product(was.id)].section is none
+      and not before.pinned.has(was.id)
+      and range.any(now => now.id == was.id and now.category == was.category)
+  )
+
+  Set.of(stand_ins.map(product => product.id))
+}
+
 // Fails unless each pin and button of `after` is where the change and the rules put it.
-pub fn expect_only_needed_moves(before: Menu, change: Change, range: [Stocked], after: Menu) {
+pub fn expect_only_needed_moves(
+  before: Menu,
+  change: Change,
+  range: [Stocked],
+  stand_ins: Set<ProductId>,
+  after: Menu,
+) {
   var start = start_of(before, change, range)
   end = tour(after)
   expect after.pinned == start.pinned
@@ -135,7 +154,7 @@ pub fn expect_only_needed_moves(before: Menu, change: Change, range: [Stocked], 
     expect end[:product(product.id)].section == start.section_for(product, range)
   }
 
-  start.fold_and_unfold(range, end)
+  start.fold_and_unfold(range, stand_ins, end)
   trips = trips_of(start, end, range)
   for trip in trips { expect_no_drift(trip, after) }
 

@@ -41,6 +41,26 @@ test "each page keeps a slot that More could have" {
   expect changed(pin_at(150, 1, 3), pinned: [105, 210, 301]) fails :too_many_pins
 }
 
+test "a category takes the slot of the product that stood for it, and not of one that's unpinned" {
+  (stand_in, joiner) = each((101, 102), (102, 101))
+  before = menu_of(["{stand_in} . . {joiner}"], pinned: [joiner])
+  expect draw_menu(apply(before, :unpin(ProductId(joiner)), range_of([101, 102])))
+    == "c1 . . .; c1: 102 101 . ."
+}
+
+test "the slot that a pin leaves goes to the best seller behind More" {
+  before = menu_of(["102 101 201 > | 301 405 503 ."], pinned: [101])
+  expect draw_menu(apply(before, :unpin(101), range_of([101, 102, 201, 301, 405, 503])))
+    == "c1 405 201 > | 301 . 503 .; c1: 102 101 . ."
+}
+
+test "nor does it take the slot of one that arrives by a merge, or from another category" {
+  (stand_in, joiner) = each((101, 102), (102, 101))
+  (other, change): (Int, Change) = each((201, :merge(201, ProductId(joiner))), (joiner, :restock))
+  expect draw_menu(apply(menu_of(["{stand_in} . . {other}"]), change, range_of([101, 102])))
+    == "c1 . . .; c1: 102 101 . ."
+}
+
 fn merged_into(merged: Int, survivor: Int, pinned: [Int] = []) -> Text {
   var range = products.filter(id => id != merged)
   range.push_unique(survivor)

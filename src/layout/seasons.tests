@@ -20,7 +20,7 @@ fn Shop.any_product(edit self) -> Stocked {
 // Alters the range, if the change that it picks calls for that.
 fn Shop.next_change(edit self) -> Change {
   (product, other) = (@any_product(), @any_product())
-  match @rng.below(10) {
+  match @rng.below(12) {
     0 => return :pin(product.id, none)
     1 | 2 => if @rng.choice(@menu.pages) is some(page) {
       return :pin(product.id, Spot { page_id: page.id, slot: @rng.below(@menu.slot_count) })
@@ -35,6 +35,10 @@ fn Shop.next_change(edit self) -> Change {
       leaving = @any_product()
       @range.retain(each => each.id != leaving.id)
     }
+    7 => if @rng.choice(@menu.pinned.keys()) is some(id) { return :unpin(id) }
+    8 => if @range.find_where(each => each.id == product.id) is some(at) {
+      @range[at].category = product.category
+    }
     // One that's already sold gets new sales and a new category.
     else => for _ in 0..@rng.below(10) {
       arriving = @any_product()
@@ -47,6 +51,10 @@ fn Shop.next_change(edit self) -> Change {
 }
 
 fn Shop.sells(self, id: ProductId) -> Bool { @range.any(product => product.id == id) }
+
+fn Shop.recategorized_since(self, old_range: [Stocked]) -> List<Stocked> {
+  @range.filter(now => old_range.any(was => was.id == now.id and was.category != now.category))
+}
 
 fn Shop.products_behind(self, button: Button, seen: Tour) -> List<Stocked> {
   @range.filter(product => match button {
@@ -132,6 +140,7 @@ test "every rule holds through the seasons" (
   set_time_limit(120s)
   var shop = Shop { menu: Menu { slot_count }, range: [], rng: random.new(seed), category_count }
   for _ in 0..100 {
+    old_range = copy shop.range
     change = shop.next_change()
     old_menu = copy shop.menu
     due_refusal = causes.refusal_of(old_menu, change, shop.range)
@@ -141,7 +150,12 @@ test "every rule holds through the seasons" (
     }
 
     expect due_refusal is none
-    causes.expect_only_needed_moves(old_menu, change, shop.range, shop.menu)
+
+    // No request changes several products' categories, so then no slot is promised to a category,
+    // and it gets the first in the range.
+    var stand_ins = causes.stand_ins_of(old_menu, old_range, shop.range)
+    if shop.recategorized_since(old_range).size > 1 { stand_ins.clear() }
+    causes.expect_only_needed_moves(old_menu, change, shop.range, stand_ins, shop.menu)
     (before, after) = (tour(old_menu), tour(shop.menu))
     shop.expect_whole_range(after)
     expect_stability(old_menu, change, before, after)
