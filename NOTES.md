@@ -6,7 +6,7 @@
 - **When is a page nearly empty?** When all that's on it fits in place of the button that leads to it, and in any gaps on the earlier pages of its category.
 - **Should one store's damaged menu stop head office?** It does, for each product that the store sells, and only SQL can repair it. That store could be laid out afresh instead, which would move its buttons.
 - **Should a store be able to pin something in every category?** Not if its categories just fill the home page, since the last pin would leave no slot for "More". Allowing it would mean moving a pin's category button, or refusing a product, when one more arrives.
-- **Which slot should a category get when two products at home come together in it?** It gets that of the one with the lower id. So pinning one of a pair at home, and unpinning it, can leave the category where the pin was. It could take the slot of the product that stood for it instead.
+- **Should a category also keep its slot when a product joins it by a new category or a merge?** The owner only ruled on unpinning. The other two moved the category's button in the same way, by the lower id, so they follow the same rule.
 - **When are two names the same?** Only when they're spelled exactly alike, so "Fruit", "fruit" and "Fruit " can be three categories, and a name of invisible characters isn't counted as blank. The list of taps ignores case, but puts "Äpfel" after "Zucchini". Doing better would take each store's language.
 - **How long should moves be kept?** They're kept for good, at about 250 bytes each. A manager who keeps swapping a whole range can add 3 MB a second.
 
@@ -28,6 +28,7 @@
 - Categories don't nest, and a store's number of slots is set when it's added.
 - A store with an empty range has no pages.
 - A product can be pinned on a home page, or on a page of its own category. One that's pinned at home isn't also shown in its category, and goes back there when it's unpinned.
+- When a product joins or rejoins a category that another stands for at home, the category's button takes that other's slot. Any slot at home that the first leaves is a gap like any other.
 - A pin can't take the slot of "More", of another pin, or of a category button that leads to a pin. Any other button in its way changes places with it if they're on one page, and is otherwise placed again as a newcomer is.
 - A pin is refused if it would leave a page with every slot held, since "More" may need one.
 - "More" takes the last free slot, and then stays in it. So it isn't always in the page's last slot.

@@ -33,7 +33,7 @@ api GET /stores/1/menu
 The home page has a button for each category, and any page that's too full has a "More" button that leads to the next.
 - **A page that overflows** sends its slowest-selling unpinned buttons to the next page. A newcomer only displaces a button that it outsells.
 - **A gap** goes to a newcomer, or else to the best seller behind "More". If there's neither it stays open, so that nothing shifts.
-- **A page is folded away** once its buttons fit on the pages before it. A category with one product gives its button to that product.
+- **A page is folded away** once its buttons fit on the pages before it. A category with one product gives its button to that product, and gets that slot back when it has two.
 - **A pinned button** keeps its page and slot, and so does the category button that leads to it.
 
 NOTES.md has the finer rules.
@@ -95,7 +95,7 @@ The proofs cover src/layout, which works out a store's next menu from its last m
 - Postgres refuses to commit a product in a range without its button, or the reverse.
 
 **Only tested:**
-- In the layout: just when a pin is refused, who wins a tie, when a page is folded, whether an unpinned product is at home or in its category, which slot a newcomer or an unpinned survivor gets, that the category button stays put when a survivor inherits a pin, and that sales alone move nothing. src/layout/seasons.tests holds long runs of random changes to the rules.
+- In the layout: just when a pin is refused, who wins a tie, when a page is folded, whether an unpinned product is at home or in its category, which slot a newcomer, an unpinned survivor or a returning category gets, that the category button stays put when a survivor inherits a pin, and that sales alone move nothing. src/layout/seasons.tests holds long runs of random changes to the rules.
 - That the largest menus, with any number of pins, are laid out in the time that a request is given.
 - All that's around the layout: reading and saving menus, ranges and sales, that a change to the catalog reaches each store, when a revision goes up, the JSON with its `opens_page` links, and each move's kind. src/chain.tests compares these with a model over long runs of random requests.
 - Roles, removed accounts, that one store can't learn of another's range, pins or sales, reads during a change and behind a crowd of writes, races and crashes. test/real_size.py runs the built server at its limits.

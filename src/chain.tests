@@ -113,7 +113,7 @@ fn Chain.change_category(edit self) {
   if not @catalog.has(id) { return }
 
   @catalog[id] = category
-  for at in 0..@stores.size { expect @lay_out(at, :restock) is none }
+  for at in 0..@stores.size { expect @lay_out(at, :recategorize(id)) is none }
 }
 
 // It sends any of the fields, and often with the value that they already have.
@@ -143,7 +143,7 @@ fn Chain.edit_product(edit self) {
   expect office().patch("/products/{id}", body.finish()).status() == 200
   for at in 0..@stores.size {
     raised = @stores[at].revision + 1
-    expect @lay_out(at, :restock) is none
+    expect @lay_out(at, :recategorize(id)) is none
     if label != @labels[id] and @stores[at].range.has(id) { @stores[at].revision = raised }
   }
 

@@ -89,7 +89,7 @@ fn edit_product(
   for store in editor.stores_selling(edit tx, id) {
     if details.category_id != before.details.category_id {
       revision = saved_menus.revision_of(edit tx, store.visible)
-      if saved_menus.update(edit tx, store, :restock) != revision { continue }
+      if saved_menus.update(edit tx, store, :recategorize(id)) != revision { continue }
     }
 
     unchanged_stores.push(store.visible.id)

@@ -75,6 +75,18 @@ test "a product follows its new category, except where it's pinned" {
   })
 }
 
+test "a category that gains a second product gets the slot of its first" {
+  (first, second) = each((1, 2), (2, 1))
+  with_server(() => {
+    for name in ["c1", "c2"] { new_products(1, new_category(name)) }
+    restock(new_store("North"), add: [1, 2])
+    expect menu_of(1) == "1 2 . ."
+    body = json.object().put("category_id", first).finish()
+    expect office().patch("/products/{second}", body).status() == 200
+    expect menu_of(1) == if first == 1 { "c1[1 2 . .] . . ." } else { ". c2[1 2 . .] . ." }
+  })
+}
+
 test "an edit to a product shows on its buttons, and is checked as a new product is" {
   with_server(() => {
     set_up()

@@ -11,7 +11,7 @@ type Start { pinned: Set<ProductId>, seen: Tour }
 fn start_of(menu: Menu, change: Change, range: [Stocked]) -> Start {
   var start = Start { pinned: menu.pinned, seen: tour(menu) }
   match change {
-    :restock => {}
+    :restock | :recategorize(_) => {}
     :unpin(id) => _ = start.pinned.swap_remove(id)
     :pin(id, spot) => {
       start.pinned.add(id)

@@ -11,7 +11,8 @@ part proofs/changes
 pub data Spot { page_id: PageId, slot: Int }
 
 pub type Change =
-  | restock                // The range, or a product's category, is different.
+  | restock  // The range is different.
+  | recategorize(ProductId)
   | pin(ProductId, Spot?)  // With no spot, it's pinned where it is.
   | unpin(ProductId)
   | merge(merged: ProductId, survivor: ProductId)
@@ -84,7 +85,7 @@ pub fn apply(before: Menu, change: Change, range: [Stocked]) -> Menu {
   }
 
   draft = drafted(before, change, range)
-  after = draft.arranged(range)
+  after = draft.arranged(range, change.joiner())
   proof {
     pins_stay_put(before, change, range, draft, after)
     new_pin_is_placed(before, change, range, draft, after)
@@ -106,7 +107,7 @@ pub fn can_apply(menu: Menu, change: Change, range: [Stocked]) -> Bool {
   damage.is_intact(menu) and sold.size == range.size and match change {
     :pin(id, _) => not sold.has(id) or menu.page_with(:product(id)) is not none
     :merge(merged, _) => not sold.has(merged)
-    :restock | :unpin(_) => true
+    :restock | :recategorize(_) | :unpin(_) => true
   }
 }
 
@@ -114,7 +115,16 @@ pub fn can_apply(menu: Menu, change: Change, range: [Stocked]) -> Bool {
 pub fn Change.released_pin(self) -> ProductId? {
   match self {
     :pin(id, some(_)) | :unpin(id) => id
-    :pin(_, none) | :restock | :merge(_, _) => none
+    :pin(_, none) | :restock | :recategorize(_) | :merge(_, _) => none
+  }
+}
+
+// The product that may be at home only because it was pinned there, was in another category, or has
+// taken over a merged product's button. So it isn't the one that stood for its category.
+fn Change.joiner(self) -> Button? {
+  match self {
+    :unpin(id) | :recategorize(id) | :merge(_, id) => :product(id)
+    :restock | :pin(_, _) => none
   }
 }
 
@@ -127,7 +137,7 @@ fn drafted(before: Menu, change: Change, range: [Stocked]) -> Menu {
 
   var draft = copy before
   match change {
-    :restock => {}
+    :restock | :recategorize(_) => {}
     :pin(id, spot) => {
       product = range.first_where(each => each.id == id) else fail PinRefusal.not_in_range
       pin(edit draft, product, spot)
@@ -264,13 +274,13 @@ pub spec fn is_ready(menu: Menu, change: Change, range: [Stocked]) -> Bool {
   is_intact(menu) and range.all_distinct(product => product.id) and match change {
     :pin(id, _) => not is_sold(:product(id), range) or shows(menu, :product(id))
     :merge(merged, _) => not is_sold(:product(merged), range)
-    :restock | :unpin(_) => true
+    :restock | :recategorize(_) | :unpin(_) => true
   }
 }
 
 spec fn is_pinned_after(change: Change, id: ProductId, before: Menu) -> Bool {
   match change {
-    :restock => before.pinned.has(id)
+    :restock | :recategorize(_) => before.pinned.has(id)
     :pin(named, _) => before.pinned.has(id) or id == named
     :unpin(named) => before.pinned.has(id) and id != named
     :merge(merged, survivor) =>
@@ -283,7 +293,7 @@ spec fn stays_pinned(change: Change, id: ProductId, before: Menu) -> Bool {
   match change {
     :pin(named, spot) => if id == named { spot is none } else { before.pinned.has(id) }
     :unpin(named) => before.pinned.has(id) and id != named
-    :restock | :merge(_, _) => before.pinned.has(id)
+    :restock | :recategorize(_) | :merge(_, _) => before.pinned.has(id)
   }
 }
 
@@ -294,7 +304,7 @@ spec fn is_moved_by(change: Change, button: Button, before: Menu) -> Bool {
     :merge(merged, survivor) => button == :product(merged)
       or (button == :product(survivor)
         and (inherits_pin(before, merged, survivor) or not shows(before, button)))
-    :pin(_, none) | :restock | :unpin(_) => false
+    :pin(_, none) | :restock | :recategorize(_) | :unpin(_) => false
   }
 }
 

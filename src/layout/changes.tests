@@ -56,7 +56,8 @@ test "the slot that a pin leaves goes to the best seller behind More" {
 
 test "nor does it take the slot of one that arrives by a merge, or from another category" {
   (stand_in, joiner) = each((101, 102), (102, 101))
-  (other, change): (Int, Change) = each((201, :merge(201, ProductId(joiner))), (joiner, :restock))
+  (other, change): (Int, Change) =
+    each((201, :merge(201, ProductId(joiner))), (joiner, :recategorize(ProductId(joiner))))
   expect draw_menu(apply(menu_of(["{stand_in} . . {other}"]), change, range_of([101, 102])))
     == "c1 . . .; c1: 102 101 . ."
 }

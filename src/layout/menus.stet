@@ -28,7 +28,8 @@ pub fn Menu.page_with(self, button: Button) -> read Page? {
 }
 
 // Returns the menu once it shows just this range, moving only the buttons that the rules call for.
-pub fn Menu.arranged(self, range: [Stocked]) -> Menu {
+// `joiner` is a product that has only now come to belong with its category.
+pub fn Menu.arranged(self, range: [Stocked], joiner: Button?) -> Menu {
   proved require can_lay_out(self, range)
 
   claim never panics except [sections.new_page, total_sales]
@@ -57,7 +58,7 @@ pub fn Menu.arranged(self, range: [Stocked]) -> Menu {
   category_pages = @arrange_categories(groups, range, edit next_page_id)
   home_entries = entries_at_home(groups)
   proof home_is_planned(self, range, groups, home_entries)
-  home = @home_once_folded(groups, home_entries)
+  home = @home_once_folded(groups, home_entries, joiner)
   spec first_home_id = next_page_id
   home_pages = @arrange_section(none, home, home_entries, edit next_page_id)
   proof ids_stay_apart(category_pages, home_pages, self, first_home_id, next_page_id)
@@ -241,7 +242,13 @@ fn total_sales(entries: [Entry]) -> Int {
 }
 
 // A lone product takes the slot of its category's button, and gives it back when it has company.
-fn Menu.home_once_folded(self, groups: Groups, home_entries: [Entry]) -> List<Page> {
+// The joiner may be at home too, but its slot isn't where shoppers look, so it's tried last.
+fn Menu.home_once_folded(
+  self,
+  groups: Groups,
+  home_entries: [Entry],
+  joiner: Button?,
+) -> List<Page> {
   proved require is_workable(self) and are_apart(groups) and is_home_of(home_entries, groups)
   claim never panics
   claim is_start(result, pages_of(@pages, none), home_entries)
@@ -253,7 +260,7 @@ fn Menu.home_once_folded(self, groups: Groups, home_entries: [Entry]) -> List<Pa
     category = section else continue
     proof leavers_are_not_at_home(groups, home_entries, category)
     if needs_a_page(entries) {
-      for entry in entries {
+      for entry in entries.sorted_by(each => each.button == joiner) {
         spec so_far = home
         hand_over(edit home, entry.button, :category(category))
         proof start_survives(so_far, home, was, home_entries, entry.button, :category(category))

@@ -20,6 +20,7 @@ fn Shop.any_product(edit self) -> Stocked {
 // Alters the range, if the change that it picks calls for that.
 fn Shop.next_change(edit self) -> Change {
   (product, other) = (@any_product(), @any_product())
+  old_range = copy @range
   match @rng.below(12) {
     0 => return :pin(product.id, none)
     1 | 2 => if @rng.choice(@menu.pages) is some(page) {
@@ -47,7 +48,7 @@ fn Shop.next_change(edit self) -> Change {
     }
   }
 
-  :restock
+  if @recategorized_since(old_range) is [moved] { :recategorize(moved.id) } else { :restock }
 }
 
 fn Shop.sells(self, id: ProductId) -> Bool { @range.any(product => product.id == id) }
@@ -104,7 +105,9 @@ fn Shop.expect_slowest_moved(self, old_menu: Menu, change: Change, before: Tour,
 fn expect_stability(menu: Menu, change: Change, before: Tour, after: Tour) {
   for button, was in before {
     now = after.get(button) else continue
-    if now.page_id == was.page_id and change is :restock | :unpin(_) { expect now.slot == was.slot }
+    if now.page_id == was.page_id and change is :restock | :recategorize(_) | :unpin(_) {
+      expect now.slot == was.slot
+    }
 
     :product(id) = button else continue
     if change is :pin(named, some(_)) | :unpin(named) and named == id { continue }

@@ -132,12 +132,13 @@ spec fn places_new_pin(change: Change, before: Menu, range: [Stocked], draft: Me
         is_at(spot, :product(survivor), draft)
       }
     }
-    :pin(_, none) | :restock | :unpin(_) => true
+    :pin(_, none) | :restock | :recategorize(_) | :unpin(_) => true
   }
 }
 
 proof fn pins_alone_change(before: Menu, change: Change, range: [Stocked], draft: Menu) {
-  require is_ready(before, change, range), change is :restock | :unpin(_) | :pin(_, none)
+  require is_ready(before, change, range),
+    change is :restock | :recategorize(_) | :unpin(_) | :pin(_, none)
   require draft.pages == before.pages, has_pins_after(change, before, draft)
   require change is not :pin(_, _) or has_slots_for_more(draft)
   claim is_draft(draft, before, change, range)
