@@ -1,14 +1,7 @@
 # Notes
 
 ## Open questions
-- **Over what time are sales counted?** SPEC.md doesn't say. Each store has a running total for each product, which outlasts the product's season. So last year's best seller comes back near the front, and a count that was reported by mistake can't be taken back.
-- **What if keeping a pin would break another rule?** A removed product loses its button, pinned or not. And if a page in front of a pinned button has nothing left but "More", that page goes: the button keeps its own page and slot, and is one tap nearer.
-- **When is a page nearly empty?** When all that's on it fits in place of the button that leads to it, and in any gaps on the earlier pages of its category.
-- **Should one store's damaged menu stop head office?** It does, for each product that the store sells, and only SQL can repair it. That store could be laid out afresh instead, which would move its buttons.
-- **Should a store be able to pin something in every category?** Not if its categories just fill the home page, since the last pin would leave no slot for "More". Allowing it would mean moving a pin's category button, or refusing a product, when one more arrives.
 - **Should a category also keep its slot when a product joins it by a new category or a merge?** The owner only ruled on unpinning. The other two moved the category's button in the same way, by the lower id, so they follow the same rule.
-- **When are two names the same?** Only when they're spelled exactly alike, so "Fruit", "fruit" and "Fruit " can be three categories, and a name of invisible characters isn't counted as blank. The list of taps ignores case, but puts "Äpfel" after "Zucchini". Doing better would take each store's language.
-- **How long should moves be kept?** They're kept for good, at about 250 bytes each. A manager who keeps swapping a whole range can add 3 MB a second.
 
 ## Rules that must always hold
 1. A shopper can reach every product that the store sells, and it has exactly one button.
@@ -28,18 +21,21 @@
 - Categories don't nest, and a store's number of slots is set when it's added.
 - A store with an empty range has no pages.
 - A product can be pinned on a home page, or on a page of its own category. One that's pinned at home isn't also shown in its category, and goes back there when it's unpinned.
-- When a product joins or rejoins a category that another stands for at home, the category's button takes that other's slot. Any slot at home that the first leaves is a gap like any other.
+- When a product joins or rejoins a category that another stands for at home, the category's button takes that other's slot. Any slot at home that the first leaves is a gap like any other, so if the category is behind "More" and the best seller there, it then comes forward.
 - A pin can't take the slot of "More", of another pin, or of a category button that leads to a pin. Any other button in its way changes places with it if they're on one page, and is otherwise placed again as a newcomer is.
-- A pin is refused if it would leave a page with every slot held, since "More" may need one.
+- A pin is refused if it would leave a page with every slot held, since "More" may need one. So a store whose categories just fill its home page can't pin something in each.
 - "More" takes the last free slot, and then stays in it. So it isn't always in the page's last slot.
+- A page is nearly empty, and is folded away, when all that's on it fits in place of the button that leads to it, and in any gaps on the earlier pages of its category.
 - At home, a category's button sells as much as all the products behind it.
 - Among equal sellers, a button that's already on the page stays, a gap is filled from the last page, and newcomers go in the order of their products' ids.
 - A pinned product that changes category stays where it is until it's unpinned. A category can't be removed while it has a product, or such a pin.
-- A pin ends when its product leaves the range.
+- Removal beats a pin, which ends when its product leaves the range. If a page in front of a pinned button has nothing left but "More", that page goes: the button keeps its own page and slot, and is one tap nearer.
 - In a merge, the survivor gets the other's sales, including any reported later. It takes over the other's button and pin if only the other was pinned. Otherwise it keeps its own button, or if it has none, takes over the other's where its category allows.
+- Sales are a running total for each store and product, which outlasts the product's season. A count that was reported by mistake can't be taken back.
 - Sales may be reported for a product outside the range, so a new store can load its history before its first menu. Lines for products that don't exist are named in the reply, and the rest are counted.
 - Adding a product that's already in the range, removing one that isn't, and unpinning one that isn't pinned all succeed and change nothing.
 - A request raises a store's revision by one if it changes any part of that store's menu, and otherwise not at all. That includes a new name, code or picture for a product that it sells, and a new name for a category that it has a button for. Those move no button, and add nothing to the list of moves.
-- A button is `rerouted` if it's on the same page and in the same slot, but its taps or its page's number changed. Moves are kept for good, with the names of their time.
+- A button is `rerouted` if it's on the same page and in the same slot, but its taps or its page's number changed. Moves are kept for good, with the names of their time, at about 250 bytes each.
+- Two names are only the same if they're spelled exactly alike, so "Fruit", "fruit" and "Fruit " can be three categories, and a name of invisible characters isn't counted as blank. The list of taps ignores case, but puts "Äpfel" after "Zucchini".
 - A change to the catalog reaches every store or none. Stores' own changes and sales reports wait while it runs, and get 503 after 30 s. Adding a store, and adding or removing an account, don't wait.
-- If a store's saved menu is no longer intact (README.md), as after an edit by hand in SQL, every change that reaches that store fails, including head office's, until it's repaired. The log names the store.
+- If a store's saved menu is no longer intact (README.md), as after an edit by hand in SQL, every change that reaches that store fails, including head office's, until it's repaired in SQL. The log names the store. A new name, code or picture lays out no menu, so it isn't stopped.

@@ -70,7 +70,7 @@ Send a token as `Authorization: Bearer …`. `ADMIN_TOKEN` is head office's. The
 - A change to a product takes 3 to 10 ms for each store that sells it, or about 40 ms if that store sells 2,000 products. A new name, code or picture takes a few ms in all. Other writes wait for such a change, but reads don't.
 
 ## What's proved, checked and tested
-The proofs cover src/layout, which works out a store's next menu from its last menu, its range and a change. The main claims are on `changes.apply`, in the words of src/layout/promises.stet.
+Nearly all of the proofs are of src/layout, which works out a store's next menu from its last menu, its range and a change. The main claims are on `changes.apply`, in the words of src/layout/promises.stet.
 
 **Proved** of every change to a menu that's intact (see below):
 - Unless it refuses a request to pin, the layout always gives a menu, and that's intact in its turn. It can only panic if a page id, or a category's sales, would pass 2^63.
@@ -98,4 +98,5 @@ The proofs cover src/layout, which works out a store's next menu from its last m
 - In the layout: just when a pin is refused, who wins a tie, when a page is folded, whether an unpinned product is at home or in its category, which slot a newcomer, an unpinned survivor or a returning category gets, that the category button stays put when a survivor inherits a pin, and that sales alone move nothing. src/layout/seasons.tests holds long runs of random changes to the rules.
 - That the largest menus, with any number of pins, are laid out in the time that a request is given.
 - All that's around the layout: reading and saving menus, ranges and sales, that a change to the catalog reaches each store, when a revision goes up, the JSON with its `opens_page` links, and each move's kind. src/chain.tests compares these with a model over long runs of random requests.
+- That a write which gets 503 has saved nothing. It's proved that a failure is only answered with 503 if the library says that it had no effect.
 - Roles, removed accounts, that one store can't learn of another's range, pins or sales, reads during a change and behind a crowd of writes, races and crashes. test/real_size.py runs the built server at its limits.

@@ -29,6 +29,19 @@ test "the log names a store whose pages were made too small for their buttons" {
   })
 }
 
+test "a damaged menu doesn't stop a new name, and still gets a new revision for it" {
+  with_server(() => {
+    set_up()
+    with db.Pool = db.new_pool(), Db = test_db.of_scene() {
+      _ = db.execute("update store set next_page_id = 0")
+    }
+
+    expect office().delete("/products/1").status() == 500
+    expect office().patch("/products/1", `{"name":"Figs"}`).status() == 200
+    expect office().get("/stores/1/menu").int_at("revision") == 2
+  })
+}
+
 type Column =
   | slots_per_page
   | next_page_id
