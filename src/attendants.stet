@@ -53,7 +53,7 @@ fn list_taps(store: VisibleStore, edit tx: Tx) -> TapList {
       product_id: stocked.id,
       name: product.name,
       code: product.code,
-      sales: stocked.sales,
+      sales: stocked.pace,
       is_pinned: menu.pinned.has(stocked.id),
       at: directions_to(place, names),
     }

@@ -63,7 +63,7 @@ fn Chain.range_of(self, store: Store) -> List<Stocked> {
   store.range.keys().sorted_by(id => Int(id)).map(id => Stocked {
     id,
     category: @catalog[id],
-    sales: @sales.sum(sale => if sale.store == store.id and @heir_of(sale.product) == id {
+    pace: @sales.sum(sale => if sale.store == store.id and @heir_of(sale.product) == id {
       sale.count
     } else {
       0
@@ -270,7 +270,7 @@ fn Chain.expect_shown(self, was: Store, now: Store, sent_menu: Reply) {
   taps = views.read_taps(office().get("/stores/{now.id}/taps"))
   expect taps.revision == now.revision and taps.pinned == now.menu.pinned
   expect taps.directions == views.directions_to_products(seen)
-  expect taps.sales == Map.of(@range_of(now), product => (product.id, product.sales))
+  expect taps.sales == Map.of(@range_of(now), product => (product.id, product.pace))
 
   moves = views.read_moves(office().get("/stores/{now.id}/moves?since={was.revision}"))
   expect moves == views.moves_between(tour(was.menu), seen)

@@ -69,7 +69,7 @@ pub fn load_range(edit tx: Tx, store: VisibleStore) -> List<Stocked> {
     left join {store.sales()} on sales_total.product_id = product.id
     order by product.id
     """)
-  rows.map(each => Stocked { id: each.id, category: each.category_id, sales: each.sales })
+  rows.map(each => Stocked { id: each.id, category: each.category_id, pace: each.sales })
 }
 
 data StoreRow is Row { slots_per_page: Int, next_page_id: PageId }

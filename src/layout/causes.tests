@@ -104,7 +104,7 @@ fn Start.fold_and_unfold(edit self, range: [Stocked], stand_ins: Set<ProductId>,
 }
 
 // A button of the new menu. One that's new to its section has no `was`.
-data Trip { was: Sighting?, now: Sighting, sales: Int, is_held: Bool, position_in_range: Int? }
+data Trip { was: Sighting?, now: Sighting, pace: Int, is_held: Bool, position_in_range: Int? }
 
 fn trips_of(start: Start, end: Tour, range: [Stocked]) -> List<Trip> {
   end.map((button, now) => Trip {
@@ -114,7 +114,7 @@ fn trips_of(start: Start, end: Tour, range: [Stocked]) -> List<Trip> {
       none
     },
     now,
-    sales: range.sum(product => if leads_to(button, product.id, end) { product.sales } else { 0 }),
+    pace: range.sum(product => if leads_to(button, product.id, end) { product.pace } else { 0 }),
     is_held: start.is_held(button),
     position_in_range: range.find_where(product => button == :product(product.id)),
   })
@@ -203,8 +203,8 @@ fn expect_right_to_page(page: Page, kept: Trip, left: Trip) {
   // A button that's settled on a later page only comes forward to a gap that nothing else wants.
   if left.was_behind(page) and not kept.was_behind(page) { return }
   expect kept.was_behind(page) == left.was_behind(page)
-  expect kept.sales >= left.sales
-  if kept.sales > left.sales { return }
+  expect kept.pace >= left.pace
+  if kept.pace > left.pace { return }
 
   // Among equal sellers, one that's already here stays, and a gap is filled from the last page.
   if left.was is some(was) {

@@ -24,8 +24,8 @@ pub fn apply(before: Menu, change: Change, range: [Stocked]) -> Menu {
   proved require is_ready(before, change, range)
 
   // A layout is always found, and the two checks at the end never fire. The exceptions are for a
-  // page id, or a category's sales, that would pass 2^63.
-  claim never panics except [sections.new_page, menus.total_sales]
+  // page id, or a category's pace, that would pass 2^63.
+  claim never panics except [sections.new_page, menus.total_pace]
   claim terminates
   claim if fails { change is :pin(_, _) }
   claim if succeeds { rules.is_sound(result, range) }

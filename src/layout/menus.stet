@@ -8,8 +8,9 @@ import ./sections { Entry }
 
 part proofs/menus
 
-// A product in a store's range, with how many that store has sold.
-pub data Stocked { id: ProductId, category: CategoryId, sales: Int }
+// A product in a store's range. Its pace is how well it sells there, and the layout knows no other
+// measure of that.
+pub data Stocked { id: ProductId, category: CategoryId, pace: Int }
 
 // The home pages come first, and each section's pages are in the order that "More" visits them.
 pub data Menu {
@@ -32,7 +33,7 @@ pub fn Menu.page_with(self, button: Button) -> read Page? {
 pub fn Menu.arranged(self, range: [Stocked], joiner: Button?) -> Menu {
   proved require can_lay_out(self, range)
 
-  claim never panics except [sections.new_page, total_sales]
+  claim never panics except [sections.new_page, total_pace]
   claim terminates
 
   claim result.slot_count == @slot_count and is_workable(result)
@@ -93,7 +94,7 @@ fn Menu.entries_by_section(self, range: [Stocked]) -> Groups {
 
     entry = Entry {
       button: :product(product.id),
-      sales: product.sales,
+      pace: product.pace,
       is_held: @pinned.has(product.id),
     }
 
@@ -201,7 +202,7 @@ fn Menu.arrange_section(
 
 fn entries_at_home(groups: Groups) -> List<Entry> {
   proved require are_apart(groups)
-  claim never panics except [total_sales]
+  claim never panics except [total_pace]
   claim is_home_of(result, groups)
 
   var home = List<Entry>()
@@ -227,17 +228,17 @@ fn entries_at_home(groups: Groups) -> List<Entry> {
 fn category_entry(category: CategoryId, entries: [Entry]) -> Entry {
   Entry {
     button: :category(category),
-    sales: total_sales(entries),
+    pace: total_pace(entries),
     is_held: entries.any(entry => entry.is_held),
   }
 }
 
-// This is a function of its own so that claims can allow for its overflow, past 2^63 sales.
-fn total_sales(entries: [Entry]) -> Int {
-  claim result == entries.sum(entry => entry.sales)
+// This is a function of its own so that claims can allow for its overflow, past 2^63.
+fn total_pace(entries: [Entry]) -> Int {
+  claim result == entries.sum(entry => entry.pace)
 
   var total = 0
-  for entry in entries { total += entry.sales }
+  for entry in entries { total += entry.pace }
   total
 }
 

@@ -61,7 +61,7 @@ pub fn draw_menu(menu: Menu) -> Text {
   text
 }
 
-// A product's hundreds are its category, and the rest is its sales.
+// A product's hundreds are its category, and the rest is its pace.
 pub fn range_of(products: [Int]) -> List<Stocked> {
-  products.map(id => Stocked { id: ProductId(id), category: CategoryId(id / 100), sales: id % 100 })
+  products.map(id => Stocked { id: ProductId(id), category: CategoryId(id / 100), pace: id % 100 })
 }

@@ -183,14 +183,14 @@ pub spec fn has_no_room_for(button: Button, page: Page, menu: Menu, range: [Stoc
     slot is some(kept)
       and (kept is :more
         or holds(menu, slot)
-        or sales_of(kept, menu, range) >= sales_of(button, menu, range))
+        or pace_of(kept, menu, range) >= pace_of(button, menu, range))
   }
 }
 
-// A category's button sells as much as all the products behind it.
-pub spec fn sales_of(button: Button, menu: Menu, range: [Stocked]) -> Int {
+// A category's button has the summed pace of the products behind it.
+pub spec fn pace_of(button: Button, menu: Menu, range: [Stocked]) -> Int {
   opaque
-  range.sum(product => if leads_to(button, product.id, menu) { product.sales } else { 0 })
+  range.sum(product => if leads_to(button, product.id, menu) { product.pace } else { 0 })
 }
 
 pub spec fn leads_to(button: Button, id: ProductId, menu: Menu) -> Bool {

@@ -13,7 +13,7 @@ fn Shop.any_product(edit self) -> Stocked {
   Stocked {
     id: ProductId(@rng.below(40)),
     category: CategoryId(@rng.below(@category_count)),
-    sales: @rng.below(8),
+    pace: @rng.below(8),
   }
 }
 
@@ -40,7 +40,7 @@ fn Shop.next_change(edit self) -> Change {
     8 => if @range.find_where(each => each.id == product.id) is some(at) {
       @range[at].category = product.category
     }
-    // One that's already sold gets new sales and a new category.
+    // One that's already sold gets a new pace and a new category.
     else => for _ in 0..@rng.below(10) {
       arriving = @any_product()
       @range.retain(each => each.id != arriving.id)
@@ -64,8 +64,8 @@ fn Shop.products_behind(self, button: Button, seen: Tour) -> List<Stocked> {
   })
 }
 
-fn Shop.sales_behind(self, button: Button, seen: Tour) -> Int {
-  @products_behind(button, seen).sum(product => product.sales)
+fn Shop.pace_behind(self, button: Button, seen: Tour) -> Int {
+  @products_behind(button, seen).sum(product => product.pace)
 }
 
 fn Shop.expect_whole_range(self, seen: Tour) {
@@ -97,7 +97,7 @@ fn Shop.expect_slowest_moved(self, old_menu: Menu, change: Change, before: Tour,
     for rival, there in after {
       if there.page_id != was.page_id { continue }
       expect @products_behind(rival, after).any(product => @menu.pinned.has(product.id))
-        or @sales_behind(rival, after) >= @sales_behind(button, after)
+        or @pace_behind(rival, after) >= @pace_behind(button, after)
     }
   }
 }
@@ -165,7 +165,7 @@ test "every rule holds through the seasons" (
     expect_moves_told(old_menu, shop.menu, before, after)
     shop.expect_slowest_moved(old_menu, change, before, after)
 
-    other_sales = shop.range.map(product => Stocked { ..product, sales: 8 - product.sales })
-    expect changes.apply(shop.menu, :restock, other_sales) == shop.menu
+    other_paces = shop.range.map(product => Stocked { ..product, pace: 8 - product.pace })
+    expect changes.apply(shop.menu, :restock, other_paces) == shop.menu
   }
 }

@@ -7,7 +7,7 @@ import ./pages {
 part proofs/sections
 
 // A button that a section has to show. One that's held can't leave the slot that it's in.
-pub data Entry { button: Button, sales: Int, is_held: Bool }
+pub data Entry { button: Button, pace: Int, is_held: Bool }
 
 // An entry that has yet to be given a page. `depth` is the position of the page that it was on.
 data Candidate { entry: Entry, depth: Int }
@@ -204,14 +204,14 @@ pub spec fn gives_way(left: Entry, page: Page, before: [Page], entries: [Entry])
     })
 }
 
-// Sales decide, except that a button from a later page only gets a slot that nothing else wants.
+// Pace decides, except that a button from a later page only gets a slot that nothing else wants.
 pub spec fn has_better_right(
   kept: Entry,
   kept_was_behind: Bool,
   left: Entry,
   left_was_behind: Bool,
 ) -> Bool {
-  if kept_was_behind == left_was_behind { kept.sales >= left.sales } else { left_was_behind }
+  if kept_was_behind == left_was_behind { kept.pace >= left.pace } else { left_was_behind }
 }
 
 pub spec fn was_behind(entry: Entry, page: Page, before: [Page]) -> Bool {
@@ -286,7 +286,7 @@ fn divide(
   // Whatever is pushed back sells no more than anything that could have gone in its place.
   claim every left in result.1 {
     every kept in result.0 {
-      if left.depth <= depth and not kept.entry.is_held { left.entry.sales <= kept.entry.sales }
+      if left.depth <= depth and not kept.entry.is_held { left.entry.pace <= kept.entry.pace }
     }
   }
 
@@ -332,7 +332,7 @@ spec fn is_division(
 fn outranks(a: Candidate, b: Candidate, depth: Int) -> Bool {
   // A button that's settled on a later page only comes forward to a slot that nothing else wants.
   if (a.depth > depth) != (b.depth > depth) { return b.depth > depth }
-  if a.entry.sales != b.entry.sales { return a.entry.sales > b.entry.sales }
+  if a.entry.pace != b.entry.pace { return a.entry.pace > b.entry.pace }
 
   // This moves the fewest buttons. One that's already here stays, and a gap is filled from the very
   // back, which leaves no other gap to fill.

@@ -1,11 +1,11 @@
 import ./pages { ProductId }
 import ./pictures { draw, section_of }
 
-// Pages have four slots. A product's sales are its tens, so 51 and 52 tie, and 60 outsells both.
+// Pages have four slots. A product's pace is its tens, so 51 and 52 tie, and 60 outsells both.
 fn arranged(before: Str, products: [Int], held: [Int] = []) -> Text {
   entries = products.map(id => Entry {
     button: :product(ProductId(id)),
-    sales: id / 10,
+    pace: id / 10,
     is_held: held.has(id),
   })
 

@@ -13,7 +13,7 @@ fn products_in(category_count: Int) -> List<Stocked> {
   List.filled_by(max(range_size, 2 * category_count), at => Stocked {
     id: ProductId(at),
     category: CategoryId(at % category_count),
-    sales: at * 7_919 % 1_000,
+    pace: at * 7_919 % 1_000,
   })
 }
 

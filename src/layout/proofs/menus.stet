@@ -15,7 +15,7 @@ spec fn section_of(menu: Menu, product: Stocked) -> CategoryId? {
 }
 
 spec fn entry_for(menu: Menu, product: Stocked) -> Entry {
-  Entry { button: :product(product.id), sales: product.sales, is_held: menu.pinned.has(product.id) }
+  Entry { button: :product(product.id), pace: product.pace, is_held: menu.pinned.has(product.id) }
 }
 
 spec fn group_of(groups: Groups, section: CategoryId?) -> [Entry] {
@@ -114,7 +114,7 @@ spec fn has_pages(groups: Groups, section: CategoryId?) -> Bool {
 spec fn sends_home(section: CategoryId?, group: [Entry], entry: Entry) -> Bool {
   if section is some(id) and is_paged(section, group) {
     entry.button == :category(id)
-      and entry.sales == group.sum(each => each.sales)
+      and entry.pace == group.sum(each => each.pace)
       and entry.is_held == group.any(each => each.is_held)
   } else {
     group.has(entry)
@@ -381,7 +381,7 @@ spec fn keeps_fastest(after: [Page], menu: Menu, section: CategoryId?, entries: 
 spec fn is_full_of_better(page: Page, left: Entry, entries: [Entry]) -> Bool {
   opaque
   not page.slots.has(none) and every kept in entries {
-    if page.slots.has(kept.button) { kept.is_held or kept.sales >= left.sales }
+    if page.slots.has(kept.button) { kept.is_held or kept.pace >= left.pace }
   }
 }
 
@@ -725,11 +725,11 @@ proof fn category_leads_to_its_own(plan: Plan, after: Menu, id: CategoryId, prod
   }
 }
 
-// An entry's sales, and whether it's held, are what a shopper would find from the finished menu.
+// An entry's pace, and whether it's held, are what a shopper would find from the finished menu.
 proof fn entry_tells_the_truth(plan: Plan, after: Menu, section: CategoryId?, entry: Entry) {
   require plan.leads_to(after), plan.entries(section).has(entry)
   claim entry.is_held == holds(after, entry.button)
-  claim entry.sales == promises.sales_of(entry.button, after, plan.range)
+  claim entry.pace == promises.pace_of(entry.button, after, plan.range)
 
   entry_is_planned(plan, section, entry)
   if entry.button is :category(id) {
@@ -760,8 +760,8 @@ proof fn category_is_held_by_its_pins(plan: Plan, after: Menu, id: CategoryId) {
 
 proof fn category_sells_its_products(plan: Plan, after: Menu, id: CategoryId) {
   require plan.leads_to(after), has_pages(plan.groups, id)
-  claim group_of(plan.groups, id).sum(each => each.sales)
-    == promises.sales_of(:category(id), after, plan.range)
+  claim group_of(plan.groups, id).sum(each => each.pace)
+    == promises.pace_of(:category(id), after, plan.range)
 
   prove every product in plan.range {
     promises.leads_to(:category(id), product.id, after) == (section_of(plan.before, product) == id)
@@ -769,27 +769,27 @@ proof fn category_sells_its_products(plan: Plan, after: Menu, id: CategoryId) {
     category_leads_to_its_own(plan, after, id, product)
   }
 
-  sales_add_up(plan.before, plan.range, id, after)
+  paces_add_up(plan.before, plan.range, id, after)
 }
 
-proof fn sales_add_up(before: Menu, range: [Stocked], id: CategoryId, after: Menu) {
+proof fn paces_add_up(before: Menu, range: [Stocked], id: CategoryId, after: Menu) {
   require every product in range {
     promises.leads_to(:category(id), product.id, after) == (section_of(before, product) == id)
   }
 
-  claim entries_in(before, range, id).sum(each => each.sales)
-    == promises.sales_of(:category(id), after, range)
+  claim entries_in(before, range, id).sum(each => each.pace)
+    == promises.pace_of(:category(id), after, range)
 
   sum_same(
     range,
-    product => if section_of(before, product) == id { product.sales } else { 0 },
-    product => if promises.leads_to(:category(id), product.id, after) { product.sales } else { 0 },
+    product => if section_of(before, product) == id { product.pace } else { 0 },
+    product => if promises.leads_to(:category(id), product.id, after) { product.pace } else { 0 },
   )
 }
 
 proof fn product_sells_its_own(range: [Stocked], product: Stocked, menu: Menu) {
   require range.all_distinct(each => each.id), range.has(product)
-  claim promises.sales_of(:product(product.id), menu, range) == product.sales
+  claim promises.pace_of(:product(product.id), menu, range) == product.pace
 }
 
 proof fn pages_share_nothing(plan: Plan, after: Menu, page: Page, other: Page) {
@@ -897,7 +897,7 @@ proof fn page_has_no_room(plan: Plan, after: Menu, page: Page, left: Entry) {
   page_is_planned(plan, after, page)
   prove every entry in plan.entries(page.category) {
     entry.is_held == holds(after, entry.button)
-      and entry.sales == promises.sales_of(entry.button, after, plan.range)
+      and entry.pace == promises.pace_of(entry.button, after, plan.range)
   } by {
     entry_tells_the_truth(plan, after, page.category, entry)
   }
