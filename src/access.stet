@@ -319,6 +319,24 @@ pub fn CatalogEditor.sales(self) -> sql.Writable<SalesTotals, sql.Everyone> {
   SalesTotals.whole().for_staff(@staff)
 }
 
+pub type SalesPeriods {}
+
+SalesPeriods is tables.OfTenant {
+  Tenant = StoreTenant
+  name = "sales_period"
+  tenant_column = "store_id"
+}
+
+pub fn VisibleStore.sales_periods(self) -> sql.Rows<SalesPeriods> { SalesPeriods.readable(@tenant) }
+
+pub fn LockedStore.sales_periods(self) -> sql.Writable<SalesPeriods> {
+  SalesPeriods.writable(@visible.tenant)
+}
+
+pub fn CatalogEditor.sales_periods(self) -> sql.Writable<SalesPeriods, sql.Everyone> {
+  SalesPeriods.whole().for_staff(@staff)
+}
+
 pub type Moves {}
 
 Moves is tables.OfTenant {

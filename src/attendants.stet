@@ -11,6 +11,7 @@ import ./labels { Labels }
 import ./layout/menus { Menu }
 import ./layout/pages { CategoryId, PageId, ProductId }
 import ./layout/places { MoveKind, Place }
+import ./sales
 import ./saved_menus
 
 pub fn add_routes(edit router: http.Router<Text>) {
@@ -39,6 +40,7 @@ data TapLine {
   name: Text,
   code: Text,
   sales: Int,
+  pace: Int,
   is_pinned: Bool,
   at: Directions,
 }
@@ -46,6 +48,7 @@ data TapLine {
 fn list_taps(store: VisibleStore, edit tx: Tx) -> TapList {
   menu = saved_menus.load(edit tx, store)
   (found, names) = (places.locate(menu), labels.load(edit tx, menu.pages))
+  totals = sales.load_totals(edit tx, store)
   var products = saved_menus.load_range(edit tx, store).map(stocked => {
     product = names.product(stocked.id)
     place = found.get(:product(stocked.id)) else panic("a saved menu is sound")
@@ -53,7 +56,8 @@ fn list_taps(store: VisibleStore, edit tx: Tx) -> TapList {
       product_id: stocked.id,
       name: product.name,
       code: product.code,
-      sales: stocked.pace,
+      sales: totals.get(stocked.id) else 0,
+      pace: stocked.pace,
       is_pinned: menu.pinned.has(stocked.id),
       at: directions_to(place, names),
     }

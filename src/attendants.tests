@@ -30,7 +30,7 @@ test "an attendant gets the taps to each product, by name" {
     pin_in_place(1, 2)
     taps = al.get("/stores/1/taps")
     expect taps.json_at("products.0")
-      == `{"product_id":2,"name":"apple","code":"apple","sales":7,"is_pinned":true,`
+      == `{"product_id":2,"name":"apple","code":"apple","sales":7,"pace":7,"is_pinned":true,`
         + `"at":{"title":"Fruit","page_number":1,"page_id":1,"slot":1,"taps":2}}`
     expect List.filled_by(
       5,

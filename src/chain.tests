@@ -9,7 +9,7 @@ import ./layout/changes { Change, Spot }
 import ./layout/menus { Menu, Stocked }
 import ./layout/pages { CategoryId, ProductId }
 import ./layout/tours { Tour, tour }
-import ./scene { new_category, new_store, office, with_server }
+import ./scene { days_ago, new_category, new_store, office, with_server }
 import ./views
 
 with scenarios
@@ -23,7 +23,7 @@ type Store {
 }
 
 data Label { name: Text, code: Text, picture: Text? = none }
-data Sale { store: Int, product: ProductId, count: Int }
+data Sale { store: Int, product: ProductId, count: Int, days_ago: Int }
 
 type Chain {
   rng: random.Rng,
@@ -59,15 +59,22 @@ fn Chain.heir_of(self, id: ProductId) -> ProductId? {
   if @catalog.has(id) { id } else { @heir_of(try @merged_into.get(id)) }
 }
 
+fn Chain.sold(self, store: Store, id: ProductId, counts: fn(Sale) -> Bool) -> Int {
+  @sales.sum(sale => if sale.store == store.id and @heir_of(sale.product) == id and counts(sale) {
+    sale.count
+  } else {
+    0
+  })
+}
+
 fn Chain.range_of(self, store: Store) -> List<Stocked> {
   store.range.keys().sorted_by(id => Int(id)).map(id => Stocked {
     id,
     category: @catalog[id],
-    pace: @sales.sum(sale => if sale.store == store.id and @heir_of(sale.product) == id {
-      sale.count
-    } else {
-      0
-    }),
+    pace: max(
+      @sold(store, id, sale => sale.days_ago <= 27),
+      @sold(store, id, sale => 337 <= sale.days_ago <= 364),
+    ),
   })
 }
 
@@ -212,6 +219,7 @@ data Line is json.Json { product_id: ProductId, count: Int }
 
 fn Chain.report_sales(edit self, at: Int) {
   store = @stores[at].id
+  age = [0, @rng.below(30), 320 + @rng.below(50)][@rng.below(3)]
   var lines = List<Line>(), unknown = List<ProductId>()
   for _ in 0..6 {
     (product, count) = (ProductId(1 + @rng.below(@last_id + 1)), @rng.below(4))
@@ -219,12 +227,20 @@ fn Chain.report_sales(edit self, at: Int) {
     if @heir_of(product) is none {
       unknown.push_unique(product)
     } else {
-      @sales.push(Sale { store, product, count })
+      @sales.push(Sale { store, product, count, days_ago: age })
     }
   }
 
-  reply = office().post("/stores/{store}/sales", json.object().put("sales", lines).finish())
+  var body = json.object().put("sales", lines)
+  if age > 0 { body = body.put("day", days_ago(age)) }
+  reply = office().post("/stores/{store}/sales", body.finish())
   expect reply.json_at("unknown_products") == json.encode(unknown)
+}
+
+fn Chain.let_days_pass(edit self) {
+  days = if @rng.below(6) == 0 { 337 } else { @rng.below(15) }
+  scenarios.move_clock(24h * days)
+  for edit sale in @sales { sale.days_ago += days }
 }
 
 fn Chain.pin(edit self, at: Int) {
@@ -248,7 +264,7 @@ fn Chain.unpin(edit self, at: Int) {
 
 fn Chain.take_step(edit self) {
   at = @rng.below(@stores.size)
-  match @rng.below(25) {
+  match @rng.below(26) {
     0..=3 => @add_product()
     4 => @change_category()
     5 => @remove_product()
@@ -258,6 +274,7 @@ fn Chain.take_step(edit self) {
     15..=18 => @pin(at)
     19 => @unpin(at)
     20..=22 => @edit_product()
+    23 => @let_days_pass()
     else => @rename_category()
   }
 }
@@ -270,7 +287,8 @@ fn Chain.expect_shown(self, was: Store, now: Store, sent_menu: Reply) {
   taps = views.read_taps(office().get("/stores/{now.id}/taps"))
   expect taps.revision == now.revision and taps.pinned == now.menu.pinned
   expect taps.directions == views.directions_to_products(seen)
-  expect taps.sales == Map.of(@range_of(now), product => (product.id, product.pace))
+  expect taps.sales == Map.of(now.range.keys(), id => (id, @sold(now, id, _ => true)))
+  expect taps.paces == Map.of(@range_of(now), product => (product.id, product.pace))
 
   moves = views.read_moves(office().get("/stores/{now.id}/moves?since={was.revision}"))
   expect moves == views.moves_between(tour(was.menu), seen)

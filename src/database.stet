@@ -126,5 +126,29 @@ pub Migrations is db.Schema {
         create index merged_product_by_survivor on merged_product (survivor_id)
         """,
     ),
+    // paces.stet explains these rows.
+    db.step(
+      "create_sales_period",
+      """
+        create table sales_period (
+          store_id bigint not null references store,
+          first_day integer not null check (first_day % 28 = 0),
+          product_id bigint not null references product on delete cascade,
+          is_dated boolean not null,
+          sold_so_far bigint[] not null check (cardinality(sold_so_far) = 28),
+          primary key (store_id, first_day, product_id, is_dated));
+        create index sales_period_by_product on sales_period (product_id)
+        """,
+    ),
+    db.step(
+      "count_old_totals_as_sold_today",
+      """
+        insert into sales_period (store_id, first_day, product_id, is_dated, sold_so_far)
+        select store_id, today - today % 28, product_id, false,
+          array_fill(0::bigint, array[today % 28]) || array_fill(sold, array[28 - today % 28])
+        from sales_total, (select (now() at time zone 'UTC')::date - date '1970-01-01' as today) clock
+        where sold > 0
+        """,
+    ),
   ]
 }

@@ -1,12 +1,15 @@
 // Checkouts report what they've sold. That moves no button, but decides which move at the next
 // change.
+import error
 import json { Json }
 import sql { Row }
+import time { Date }
 import server/db { Tx }
 import server/http
 import server/verbs { Verbs }
-import ./access { CatalogEditor, Checkout, LockedStore, MergedProduct }
+import ./access { CatalogEditor, Checkout, LockedStore, MergedProduct, VisibleStore }
 import ./layout/pages { ProductId }
+import ./paces
 import ./turns
 
 pub fn add_routes(edit router: http.Router<Text>) {
@@ -16,12 +19,16 @@ pub fn add_routes(edit router: http.Router<Text>) {
 type Count = Int where 0 <= it <= 1_000_000
 
 data Line { product_id: ProductId, count: Count }
-data Report is Json { sales: List<Line> }
+data Report is Json { day: Date?, sales: List<Line> }
 data Receipt is Json { unknown_products: List<ProductId> }
 
 // A product may be removed between its sale and the report. That mustn't lose the other lines, so
 // the reply names it, and the rest are counted.
 fn report_sales(checkout: Checkout, edit tx: Tx, report: Report) -> Receipt {
+  today = paces.today()
+  day = report.day else today
+  error.check(day <= today, "Sales can't be reported for a day that's still to come.")
+
   current = current_ids(edit tx, report.sales.map(line => line.product_id))
   var counts = Map<ProductId, Int>(), unknown = Set<ProductId>()
   for line in report.sales {
@@ -37,6 +44,7 @@ fn report_sales(checkout: Checkout, edit tx: Tx, report: Report) -> Receipt {
     sold,
   }))
 
+  paces.record(edit tx, checkout.store, day, counts)
   Receipt { unknown_products: unknown.keys() }
 }
 
@@ -53,6 +61,12 @@ fn current_ids(edit tx: Tx, ids: [ProductId]) -> Map<ProductId, ProductId> {
 }
 
 data Total is Row { product_id: ProductId, sold: Int }
+
+// Leaves out the products that have never been reported.
+pub fn load_totals(edit tx: Tx, store: VisibleStore) -> Map<ProductId, Int> {
+  totals = tx.all<Total>("select product_id, sold from {store.sales()}")
+  Map.of(totals, total => (total.product_id, total.sold))
+}
 
 fn add_to_totals(edit tx: Tx, store: LockedStore, totals: [Total]) {
   _ = tx.insert_all(
@@ -72,6 +86,8 @@ pub fn hand_over(editor: CatalogEditor, edit tx: Tx, merged: ProductId, survivor
     totals.map(total => StoreTotal { ..total, product_id: survivor }),
     on_conflict: "(store_id, product_id) do update set sold = sales_total.sold + excluded.sold",
   )
+
+  paces.hand_over(editor, edit tx, merged, survivor)
 
   aliases = editor.merged_products()
   tx.execute("update {aliases} set survivor_id = {survivor} where survivor_id = {merged}")

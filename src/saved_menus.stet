@@ -9,6 +9,7 @@ import ./attendants
 import ./layout/changes { Change, PinRefusal }
 import ./layout/menus { Menu, Stocked }
 import ./layout/pages { Button, CategoryId, Page, PageId, ProductId, SlotCount }
+import ./paces
 
 // It goes up by one for each request that changes any part of a store's menu.
 pub data Revision is Json, Row { revision: Int }
@@ -60,16 +61,20 @@ pub fn revision_of(edit tx: Tx, store: VisibleStore) -> Revision {
   row.required(tx.one<Revision>("select revision from {store.details()}"))
 }
 
-data RangeRow is Row { id: ProductId, category_id: CategoryId, sales: Int }
+data RangeRow is Row { id: ProductId, category_id: CategoryId }
 
 pub fn load_range(edit tx: Tx, store: VisibleStore) -> List<Stocked> {
   rows = tx.all<RangeRow>("""
-    select product.id, product.category_id, coalesce(sales_total.sold, 0) as sales
+    select product.id, product.category_id
     from {store.listings()} join {access.products()} product on product.id = listing.product_id
-    left join {store.sales()} on sales_total.product_id = product.id
     order by product.id
     """)
-  rows.map(each => Stocked { id: each.id, category: each.category_id, pace: each.sales })
+  known = paces.load(edit tx, store)
+  rows.map(each => Stocked {
+    id: each.id,
+    category: each.category_id,
+    pace: known.get(each.id) else 0,
+  })
 }
 
 data StoreRow is Row { slots_per_page: Int, next_page_id: PageId }

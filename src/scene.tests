@@ -1,6 +1,8 @@
 // Helpers for tests that run the real server beside an empty database.
 import json
 import keys { FakeKeys }
+import sql
+import time { Date }
 import server/db { Schema }
 import server/scenarios { TestClient, as_user }
 import server/test_db
@@ -15,6 +17,11 @@ pub fn test_keys() -> FakeKeys {
 }
 
 pub fn with_server(scene: fn()) { with_settings([], scene) }
+
+// The database starts as an older build left it, after this many steps and with these rows.
+pub fn with_upgrade(step_count: Int, inserts: [Sql], scene: fn()) {
+  test_db.run(main.main, database.Migrations.steps[..step_count], inserts: inserts, scene)
+}
 
 pub fn with_settings(settings: [Str], scene: fn()) {
   test_db.run(main.main, database.Migrations.steps, settings: settings, scene)
@@ -57,9 +64,12 @@ pub fn restock(store: Int, add: List<Int> = [], remove: List<Int> = []) {
   expect office().patch("/stores/{store}/range", body).status() == 200
 }
 
-pub fn sell(store: Int, product: Int, count: Int) {
+pub fn days_ago(days: Int) -> Date { time.date(Clock.now() - 24h * days) }
+
+pub fn sell(store: Int, product: Int, count: Int, day: Date? = none) {
   line = json.object().put("product_id", product).put("count", count).finish()
-  receipt = office().post("/stores/{store}/sales", "\{\"sales\":[{line}]}")
+  dated = if day is some(given) { "\"day\":\"{given}\"," } else { "" }
+  receipt = office().post("/stores/{store}/sales", "\{{dated}\"sales\":[{line}]}")
   expect receipt.int_at("unknown_products.size") == 0
 }
 

@@ -70,13 +70,14 @@ pub fn directions_to_products(seen: Tour) -> Map<ProductId, Directions> {
 }
 
 data TapsReply is Json { revision: Int, products: List<TapReply> }
-data TapReply { product_id: ProductId, sales: Int, is_pinned: Bool, at: Directions }
+data TapReply { product_id: ProductId, sales: Int, pace: Int, is_pinned: Bool, at: Directions }
 
 pub data ShownTaps {
   revision: Int,
   pinned: Set<ProductId>,
   directions: Map<ProductId, Directions>,
   sales: Map<ProductId, Int>,
+  paces: Map<ProductId, Int>,
 }
 
 pub fn read_taps(reply: Reply) -> ShownTaps {
@@ -87,6 +88,7 @@ pub fn read_taps(reply: Reply) -> ShownTaps {
     pinned: Set.of(taps.products.filter(line => line.is_pinned).map(line => line.product_id)),
     directions: Map.of(taps.products, line => (line.product_id, line.at)),
     sales: Map.of(taps.products, line => (line.product_id, line.sales)),
+    paces: Map.of(taps.products, line => (line.product_id, line.pace)),
   }
 }
 
