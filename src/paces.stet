@@ -28,7 +28,7 @@ const period_days = 28
 
 data Sold is Row { product_id: ProductId, sold: Int }
 
-// An array counts from 1 in SQL, and has null in front of that.
+// An array counts from 1 in SQL, and is null in front of that.
 fn sold_during(
   edit tx: Tx,
   periods: sql.Rows<SalesPeriods>,
@@ -36,13 +36,16 @@ fn sold_during(
   last: Int,
 ) -> Map<ProductId, Int> {
   rows = tx.all<Sold>("""
-    select product_id, coalesce(sum(
-      sold_so_far[least({last + 1}::int - first_day, {period_days}::int)]
-        - coalesce(sold_so_far[{first}::int - first_day], 0)), 0)::bigint as sold
+    select product_id,
+      coalesce(sold_so_far[least({last + 1}::int - first_day, {period_days}::int)], 0)
+        - coalesce(sold_so_far[{first}::int - first_day], 0) as sold
     from {periods} where first_day > {first - period_days} and first_day <= {last}
-    group by product_id
     """)
-  Map.of(rows, each => (each.product_id, each.sold))
+
+  // With a `group by`, Postgres may walk the index on products through every store's rows.
+  var sums = Map<ProductId, Int>()
+  for each in rows { sums.get_or_insert(each.product_id, 0) += each.sold }
+  sums
 }
 
 // Totals from before sales had days aren't dated. They're kept as of the day of that upgrade.

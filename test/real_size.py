@@ -10,6 +10,7 @@ import urllib.error
 import urllib.request
 from concurrent.futures import ThreadPoolExecutor
 from contextlib import contextmanager
+from datetime import datetime, timedelta, timezone
 
 TOKEN = "a-token-for-this-test-only"
 PORTS = [int(os.environ["PORT"]), int(os.environ["PORT"]) + 1]
@@ -41,6 +42,12 @@ def timed(what):
     start = time.monotonic()
     yield
     print(f"{time.monotonic() - start:6.2f} s  {what}", flush=True)
+
+
+def seconds_for(action):
+    start = time.monotonic()
+    action()
+    return time.monotonic() - start
 
 
 def wait_until_up(port):
@@ -153,6 +160,32 @@ def large_chain(products, category):
         assert reachable_products(store) == {added, *products}
 
 
+def year_of_sales(products, categories):
+    stores = [new_store(12, products) for _ in range(8)]
+    today = datetime.now(timezone.utc).date()
+
+    def report_a_year(store):
+        for age in reversed(range(365)):
+            sales = [{"product_id": each, "count": random.randrange(1, 99)} for each in products]
+            day = str(today - timedelta(days=age))
+            call("POST", f"/stores/{store}/sales", {"day": day, "sales": sales})
+
+    with timed("report a year of 300 products' sales in 8 stores"), ThreadPoolExecutor(4) as pool:
+        list(pool.map(report_a_year, stores))
+
+    changes = {
+        "add": lambda i: new_product(f"launch{i}", categories[0], store_ids=stores),
+        "move": lambda i: call("PATCH", f"/products/{products[i]}", {"category_id": categories[-1]}),
+        "merge": lambda i: call("POST", f"/products/{products.pop()}/merge", {"into": products[i]}),
+        "remove": lambda _: call("DELETE", f"/products/{products.pop()}"),
+    }
+    for name, change in changes.items():
+        # The best of several, since the machine may be busy with something else.
+        each_store = min(seconds_for(lambda: change(i)) for i in range(9)) / len(stores)
+        print(f"{1000 * each_store:6.2f} ms   {name} one, for each store", flush=True)
+        assert each_store < 0.015
+
+
 def reads_during_a_merge(products):
     """On the copy that has one core, since an idle core would make room for the reads anyway."""
     port = PORTS[1]
@@ -227,6 +260,7 @@ def main():
     largest_menus("2,000 products in 1,000 categories", paired[:])
     many_pins(paired[:MAX_RANGE])
     large_chain([new_product(f"c{i}", categories[i % 10]) for i in range(200)], categories[0])
+    year_of_sales([new_product(f"f{i}", categories[i % 10]) for i in range(300)], categories[:10])
     reads_during_a_merge([new_product(f"e{i}", categories[i % 10]) for i in range(300)])
     race([new_product(f"d{i}", categories[i % 6]) for i in range(60)])
 
