@@ -6,7 +6,7 @@ import server/db { Tx }
 import server/row
 import ./access { CatalogEditor, LockedStore, VisibleStore }
 import ./attendants
-import ./layout/changes { Change, PinRefusal }
+import ./layout/changes { Change, Refusal }
 import ./layout/menus { Menu, Stocked }
 import ./layout/pages { Button, CategoryId, Page, PageId, ProductId, SlotCount }
 import ./paces
@@ -45,13 +45,15 @@ fn damaged(store: VisibleStore) -> error.Error {
   error.new(500, "Store {store.id} has a damaged menu.")
 }
 
-fn explain(refusal: PinRefusal) -> error.Error {
+fn explain(refusal: Refusal) -> error.Error {
   reason: error.Sentence = match refusal {
     :not_in_range => "The store doesn't sell that product."
     :no_such_slot => "The menu has no such page or slot."
     :wrong_category => "A product can only be pinned at home, or on a page of its own category."
     :slot_is_fixed => "That slot holds More, a pinned product, or the category that leads to one."
     :too_many_pins => "A page would be left with no slot that More could have."
+    :bad_swap => "A swap names no button, one that can't move, or two that can't be exchanged."
+    :no_saving => "A swap would save no taps at the present pace."
   }
 
   error.conflict(reason, code: "{refusal}")

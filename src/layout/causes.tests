@@ -1,6 +1,6 @@
 // What README.md and NOTES.md say that a change may do to a menu, for tests. It calls nothing of
 // the code that lays one out.
-import ./changes { Change, PinRefusal, Spot }
+import ./changes { Change, Refusal, Spot }
 import ./menus { Menu, Stocked }
 import ./pages { Button, CategoryId, Page, PageId, ProductId }
 import ./tours { Sighting, Tour, tour }
@@ -11,7 +11,7 @@ type Start { pinned: Set<ProductId>, seen: Tour }
 fn start_of(menu: Menu, change: Change, range: [Stocked]) -> Start {
   var start = Start { pinned: menu.pinned, seen: tour(menu) }
   match change {
-    :restock | :recategorize(_) => {}
+    :restock | :recategorize(_) | :refresh(_) => {}
     :unpin(id) => _ = start.pinned.swap_remove(id)
     :pin(id, spot) => {
       start.pinned.add(id)
@@ -49,7 +49,7 @@ fn Start.is_held(self, button: Button) -> Bool {
 }
 
 // Returns why this change has to be refused, or none if it has to be accepted.
-pub fn refusal_of(menu: Menu, change: Change, range: [Stocked]) -> PinRefusal? {
+pub fn refusal_of(menu: Menu, change: Change, range: [Stocked]) -> Refusal? {
   :pin(id, spot) = change else return none
   product = range.first_where(each => each.id == id) else return :not_in_range
   if spot is some(target) {

@@ -5,6 +5,7 @@ import ./pages { Button, Page, PageId, ProductId }
 import ./promises { holds, is_intact, is_sold, shows }
 import ./rules
 import ./sections
+import ./swaps { Swap }
 
 part proofs/changes
 
@@ -16,8 +17,16 @@ pub type Change =
   | pin(ProductId, Spot?)  // With no spot, it's pinned where it is.
   | unpin(ProductId)
   | merge(merged: ProductId, survivor: ProductId)
+  | refresh(List<Swap>)
 
-pub type PinRefusal = not_in_range | no_such_slot | wrong_category | slot_is_fixed | too_many_pins
+pub type Refusal =
+  | not_in_range
+  | no_such_slot
+  | wrong_category
+  | slot_is_fixed
+  | too_many_pins
+  | bad_swap
+  | no_saving
 
 // Returns the menu after a change. `range` is what the store sells afterward.
 pub fn apply(before: Menu, change: Change, range: [Stocked]) -> Menu {
@@ -25,9 +34,9 @@ pub fn apply(before: Menu, change: Change, range: [Stocked]) -> Menu {
 
   // A layout is always found, and the two checks at the end never fire. The exceptions are for a
   // page id, or a category's pace, that would pass 2^63.
-  claim never panics except [sections.new_page, menus.total_pace]
+  claim never panics except [sections.new_page, menus.total_pace, swaps.add_pace]
   claim terminates
-  claim if fails { change is :pin(_, _) }
+  claim if fails { change is :pin(_, _) | :refresh(_) }
   claim if succeeds { rules.is_sound(result, range) }
   claim if succeeds {
     rules.keeps_pins(before, result, range, change.released_pin())
@@ -84,8 +93,9 @@ pub fn apply(before: Menu, change: Change, range: [Stocked]) -> Menu {
     }
   }
 
+  // Swaps leave no page to divide or fold, and a refresh mustn't move anything else.
   draft = drafted(before, change, range)
-  after = draft.arranged(range, change.joiner())
+  after = if change is :refresh(_) { copy draft } else { draft.arranged(range, change.joiner()) }
   proof {
     pins_stay_put(before, change, range, draft, after)
     new_pin_is_placed(before, change, range, draft, after)
@@ -107,6 +117,7 @@ pub fn can_apply(menu: Menu, change: Change, range: [Stocked]) -> Bool {
   damage.is_intact(menu) and sold.size == range.size and match change {
     :pin(id, _) => not sold.has(id) or menu.page_with(:product(id)) is not none
     :merge(merged, _) => not sold.has(merged)
+    :refresh(_) => damage.is_laid_out(menu, range)
     :restock | :recategorize(_) | :unpin(_) => true
   }
 }
@@ -115,7 +126,7 @@ pub fn can_apply(menu: Menu, change: Change, range: [Stocked]) -> Bool {
 pub fn Change.released_pin(self) -> ProductId? {
   match self {
     :pin(id, some(_)) | :unpin(id) => id
-    :pin(_, none) | :restock | :recategorize(_) | :merge(_, _) => none
+    :pin(_, none) | :restock | :recategorize(_) | :merge(_, _) | :refresh(_) => none
   }
 }
 
@@ -124,26 +135,27 @@ pub fn Change.released_pin(self) -> ProductId? {
 fn Change.joiner(self) -> Button? {
   match self {
     :unpin(id) | :recategorize(id) | :merge(_, id) => :product(id)
-    :restock | :pin(_, _) => none
+    :restock | :pin(_, _) | :refresh(_) => none
   }
 }
 
 // Returns the menu once the change itself is made, and before any page is divided or folded.
 fn drafted(before: Menu, change: Change, range: [Stocked]) -> Menu {
   proved require is_ready(before, change, range)
-  claim never panics
-  claim if fails { change is :pin(_, _) }
+  claim never panics except [swaps.add_pace]
+  claim if fails { change is :pin(_, _) | :refresh(_) }
   claim if succeeds { is_draft(result, before, change, range) }
 
   var draft = copy before
   match change {
     :restock | :recategorize(_) => {}
     :pin(id, spot) => {
-      product = range.first_where(each => each.id == id) else fail PinRefusal.not_in_range
+      product = range.first_where(each => each.id == id) else fail Refusal.not_in_range
       pin(edit draft, product, spot)
     }
     :unpin(id) => _ = draft.pinned.swap_remove(id)
     :merge(merged, survivor) => merge(edit draft, merged, survivor)
+    :refresh(chosen) => swaps.make(edit draft, chosen, range)
   }
 
   proof if change is :pin(id, some(spot)) {
@@ -177,7 +189,7 @@ fn pin(edit menu: Menu, product: Stocked, spot: Spot?) {
   // Any page may have to be divided one day, and that takes a slot for "More".
   held = held_buttons(menu)
   if menu.pages.any(page => page.slots.all(slot => slot is some(button) and held.has(button))) {
-    fail PinRefusal.too_many_pins
+    fail Refusal.too_many_pins
   }
 }
 
@@ -189,17 +201,17 @@ fn move_to(edit menu: Menu, product: Stocked, spot: Spot) {
   claim identical(menu, Menu { ..old menu, pages: menu.pages })
   claim if succeeds { has_moved(old menu, menu.pages, product.id, spot) }
 
-  at = menu.pages.find_where(page => page.id == spot.page_id) else fail PinRefusal.no_such_slot
+  at = menu.pages.find_where(page => page.id == spot.page_id) else fail Refusal.no_such_slot
   page = menu.pages[at]
-  occupant = page.slots.get(spot.slot) else fail PinRefusal.no_such_slot
+  occupant = page.slots.get(spot.slot) else fail Refusal.no_such_slot
   button = Button.product(product.id)
   is_same_page = page.slots.has(button)
   if page.category is some(category) and category != product.category and not is_same_page {
-    fail PinRefusal.wrong_category
+    fail Refusal.wrong_category
   }
 
   if occupant is some(other) and (other is :more or held_buttons(menu).has(other)) {
-    fail PinRefusal.slot_is_fixed
+    fail Refusal.slot_is_fixed
   }
 
   replace_button(edit menu, button, if is_same_page { occupant } else { none })
@@ -209,7 +221,7 @@ fn move_to(edit menu: Menu, product: Stocked, spot: Spot) {
 }
 
 // The pinned products, and the categories whose buttons lead to one.
-fn held_buttons(menu: Menu) -> Set<Button> {
+pub fn held_buttons(menu: Menu) -> Set<Button> {
   claim never panics
   claim every button: Button {
     result.has(button) == (holds(menu, button) and (button is :category(_) or shows(menu, button)))
@@ -274,13 +286,14 @@ pub spec fn is_ready(menu: Menu, change: Change, range: [Stocked]) -> Bool {
   is_intact(menu) and range.all_distinct(product => product.id) and match change {
     :pin(id, _) => not is_sold(:product(id), range) or shows(menu, :product(id))
     :merge(merged, _) => not is_sold(:product(merged), range)
+    :refresh(_) => promises.is_laid_out(menu, range)
     :restock | :recategorize(_) | :unpin(_) => true
   }
 }
 
 spec fn is_pinned_after(change: Change, id: ProductId, before: Menu) -> Bool {
   match change {
-    :restock | :recategorize(_) => before.pinned.has(id)
+    :restock | :recategorize(_) | :refresh(_) => before.pinned.has(id)
     :pin(named, _) => before.pinned.has(id) or id == named
     :unpin(named) => before.pinned.has(id) and id != named
     :merge(merged, survivor) =>
@@ -293,17 +306,20 @@ spec fn stays_pinned(change: Change, id: ProductId, before: Menu) -> Bool {
   match change {
     :pin(named, spot) => if id == named { spot is none } else { before.pinned.has(id) }
     :unpin(named) => before.pinned.has(id) and id != named
-    :restock | :recategorize(_) | :merge(_, _) => before.pinned.has(id)
+    :restock | :recategorize(_) | :merge(_, _) | :refresh(_) => before.pinned.has(id)
   }
 }
 
-// A pin moves its product and what's in its way, and a survivor may take over the other's slot.
+// A pin moves its product and what's in its way, a survivor may take over the other's slot, and a
+// refresh moves the buttons that it names.
 spec fn is_moved_by(change: Change, button: Button, before: Menu) -> Bool {
   match change {
     :pin(id, some(spot)) => button == :product(id) or is_at(spot, button, before)
     :merge(merged, survivor) => button == :product(merged)
       or (button == :product(survivor)
         and (inherits_pin(before, merged, survivor) or not shows(before, button)))
+    :refresh(chosen) =>
+      chosen.any(swap => is_at(swap.forward, button, before) or is_at(swap.back, button, before))
     :pin(_, none) | :restock | :recategorize(_) | :unpin(_) => false
   }
 }

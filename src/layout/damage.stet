@@ -1,8 +1,10 @@
 // Looks for damage in a menu that has been read from the database. The proofs start from one that
 // has none, and no change can cause any.
-import ./menus { Menu }
+import ./menus { Menu, Stocked }
 import ./pages { Button, CategoryId, Page, PageId }
 import ./promises
+import ./rules
+import ./sections
 
 pub fn is_intact(menu: Menu) -> Bool {
   claim never panics
@@ -15,6 +17,25 @@ pub fn is_intact(menu: Menu) -> Bool {
     and menu.pages.all(
       page => fits_in(page, menu, shown) and has_slot_for_more(page, menu, with_pins)
     )
+}
+
+// Any change but a refresh would mend a menu that's intact and fails this.
+pub fn is_laid_out(menu: Menu, range: [Stocked]) -> Bool {
+  rules.is_sound(menu, range) and starts_at_home(menu) and are_easy_to_find(menu, range)
+}
+
+fn starts_at_home(menu: Menu) -> Bool {
+  first_other = menu.pages.find_where(page => page.category is not none) else return true
+  menu.pages[first_other..].all(page => page.category is not none)
+}
+
+fn are_easy_to_find(menu: Menu, range: [Stocked]) -> Bool {
+  positions = sections.depths_of(menu.pages)
+  range.all(product => {
+    if menu.pinned.has(product.id) { return true }
+    at = positions.get(:product(product.id)) else return false
+    menu.pages[at].category is none or menu.pages[at].category == product.category
+  })
 }
 
 fn slots_in(all: [Page]) -> Set<Button?> {

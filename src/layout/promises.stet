@@ -117,6 +117,11 @@ pub spec fn is_easy_to_find(product: Stocked, menu: Menu) -> Bool {
     )
 }
 
+// Every change leaves this true. A refresh also needs it beforehand, since it mends nothing.
+pub spec fn is_laid_out(menu: Menu, range: [Stocked]) -> Bool {
+  is_sound(menu, range) and range.all(product => is_easy_to_find(product, menu))
+}
+
 // ## Rule 4
 
 // The product has the same page and slot in both menus, and so has the category that leads to it.

@@ -6,6 +6,7 @@ import ./menus { Menu, Stocked }
 import ./pages { Button, CategoryId, PageId, ProductId, SlotCount }
 import ./places
 import ./tours { Sighting, Tour, tour }
+import ./trades
 
 type Shop { menu: Menu, range: List<Stocked>, rng: random.Rng, category_count: Int }
 
@@ -132,6 +133,25 @@ fn directions(seen: Tour) -> Map<Button, (PageId, Int, Int)> {
   Map.of_pairs(seen.map((button, at) => (button, (at.page_id, at.slot, at.taps))))
 }
 
+fn Shop.try_a_refresh(edit self) {
+  chosen = trades.any_swaps(@menu, @range, edit @rng)
+  due_refusal = trades.refusal_of(@menu, chosen, @range)
+  expect changes.can_apply(@menu, :refresh(chosen), @range)
+  after = changes.apply(@menu, :refresh(chosen), @range) catch refusal {
+    expect due_refusal == refusal
+    return
+  }
+
+  expect due_refusal is none
+  trades.expect_just_these_swaps(@menu, chosen, @range, after)
+  expect_stability(@menu, :refresh(chosen), tour(@menu), tour(after))
+  expect_moves_told(@menu, after, tour(@menu), tour(after))
+
+  // The next change has no reason to undo it.
+  expect changes.apply(after, :restock, @range) == after
+  @menu = after
+}
+
 type FewSlots = SlotCount where it <= 6
 type FewCategories = Int where 1 <= it <= 12
 
@@ -143,6 +163,7 @@ test "every rule holds through the seasons" (
   set_time_limit(120s)
   var shop = Shop { menu: Menu { slot_count }, range: [], rng: random.new(seed), category_count }
   for _ in 0..100 {
+    if shop.rng.below(3) == 0 { shop.try_a_refresh() }
     old_range = copy shop.range
     change = shop.next_change()
     old_menu = copy shop.menu

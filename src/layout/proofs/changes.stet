@@ -132,7 +132,7 @@ spec fn places_new_pin(change: Change, before: Menu, range: [Stocked], draft: Me
         is_at(spot, :product(survivor), draft)
       }
     }
-    :pin(_, none) | :restock | :recategorize(_) | :unpin(_) => true
+    :pin(_, none) | :restock | :recategorize(_) | :unpin(_) | :refresh(_) => true
   }
 }
 
