@@ -19,6 +19,7 @@ import ./merges
 import ./pins
 import ./products
 import ./ranges
+import ./refreshes
 import ./sales
 import ./screens
 import ./stores
@@ -33,6 +34,7 @@ fn add_routes(edit router: http.Router<Text>) {
   screens.add_routes(edit router)
   sales.add_routes(edit router)
   pins.add_routes(edit router)
+  refreshes.add_routes(edit router)
   attendants.add_routes(edit router)
   merges.add_routes(edit router)
   router.health("/healthz", () => true)

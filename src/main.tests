@@ -102,7 +102,7 @@ test "a menu that was damaged from outside isn't built on, and the log names its
 
 fn with_catalog(steps: fn()) {
   with_server(() => {
-    new_products(6, new_category("Fruit"))
+    new_products(10, new_category("Fruit"))
     steps()
   })
 }
@@ -114,17 +114,22 @@ fn set_up_store(name: Str) -> Customer {
   attendant = new_account("{name}-attendant", "attendant", store)
 
   // Each store sells different products, so that it shows if their menus are mixed up.
-  first = 3 * store - 2
+  first = 5 * store - 4
   _ = manager.patch(
     "/stores/{store}/range",
-    json.object().put("add", [first, first + 1, first + 2]).finish(),
+    json.object().put("add", List.filled_by(5, n => first + n)).finish(),
   )
-  at = json.object().put("page_id", 1).put("slot", 3)
+  at = json.object().put("page_id", 1).put("slot", 2)
   _ = manager.post(
     "/stores/{store}/pins",
     json.object().put("product_id", first).object("at", at).finish(),
   )
-  sell(store, first, 1)
+  for product in [first, first + 3, first + 4] { sell(store, product, 1) }
+  _ = manager.post(
+    "/stores/{store}/refresh",
+    `{"revision":2,"swaps":[{"forward":{"page_id":2,"slot":0},"back":{"page_id":1,"slot":0}},`
+      + `{"forward":{"page_id":2,"slot":1},"back":{"page_id":1,"slot":1}}]}`,
+  )
   Customer {
     people: [manager, checkout, attendant],
     staff: [office(), new_account("{name}-buyer", "head_office", none)],
@@ -179,5 +184,8 @@ test "a store can't tell what another sells, pins or has sold" {
 
     // New pages' ids, and who is pushed back, mustn't depend on it either.
     expect south.patch("/stores/2/range", `{"add":[4,5,6]}`).status() == 200
+    sell(2, 6, 1)
+    swap = `{"forward":{"page_id":3,"slot":2},"back":{"page_id":1,"slot":0}}`
+    expect south.post("/stores/2/refresh", "\{\"revision\":2,\"swaps\":[{swap}]}").status() == 200
   })
 }

@@ -26,7 +26,7 @@ test "whatever fails, a report that gets 200 is counted once, and one that gets 
 test "a report whose commit goes unanswered gets 504" {
   with_server(() => {
     _ = set_up("checkout")
-    status = simulate(replay: "lost_reply(sql_reply, 11)", () => Write.report_sales.send(office()))
+    status = simulate(replay: "lost_reply(sql_reply, 8)", () => Write.report_sales.send(office()))
     expect status == 504 and sales_counted() == 1
   })
 }

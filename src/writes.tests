@@ -2,7 +2,12 @@
 import server/db { Db }
 import server/scenarios { TestClient }
 import server/test_db
-import ./scene { new_account, new_category, new_products, new_store, office, pin_in_place, restock }
+import ./scene {
+  new_account, new_category, new_products, new_store, office, pin_in_place, restock, sell,
+}
+
+const fifth_for_second: Str =
+  `{"revision":2,"swaps":[{"forward":{"page_id":2,"slot":1},"back":{"page_id":1,"slot":1}}]}`
 
 // Each of these works after `set_up`, and changes something.
 pub table Write   | method: Str | path: Str           | body: Str {
@@ -10,6 +15,7 @@ pub table Write   | method: Str | path: Str           | body: Str {
   change_range    | "PATCH"     | "/stores/1/range"   | `{"remove":[2]}`
   pin             | "POST"      | "/stores/1/pins"    | `{"product_id":2}`
   unpin           | "DELETE"    | "/stores/1/pins/1"  | "\{}"
+  refresh         | "POST"      | "/stores/1/refresh" | fifth_for_second
   add_product     | "POST"      | "/products"         | `{"name":"a","code":"a","category_id":1}`
   edit_product    | "PATCH"     | "/products/1"       | `{"name":"a"}`
   merge           | "POST"      | "/products/1/merge" | `{"into":2}`
@@ -28,9 +34,10 @@ pub fn Write.send(self, by: TestClient) -> Int { by.call(@method, @path, @body).
 
 // Returns account 1, which has this role.
 pub fn set_up(role: Str) -> TestClient {
-  new_products(2, new_category("Fruit"))
+  new_products(5, new_category("Fruit"))
   _ = new_category("Herbs")
-  restock(new_store("North"), add: [1, 2])
+  restock(new_store("North"), add: [1, 2, 3, 4, 5])
+  sell(1, 5, 1)
   pin_in_place(1, 1)
   leaver = new_account("lee", role, if role == "head_office" { none } else { 1 })
   _ = new_account("al", "attendant", 1)

@@ -1,0 +1,227 @@
+import json
+import keys
+import tasks
+import server/scenarios { Reply }
+import ./layout/changes { Spot }
+import ./layout/pages { PageId, ProductId }
+import ./views
+import ./scene {
+  days_ago, menu_of, new_account, new_category, new_product, office, pin_in_place, restock, sell,
+  with_server,
+}
+
+with scenarios
+with Keys, keys.KeyChecks = scene.test_keys()
+
+// Ids count up from 1 in this order.
+const catalog: List<(Str, Str)> = [
+  ("Fruit", "Apples Bananas Cherries Dates Figs Grapes Kiwis"),
+  ("Veg", "Kale Leeks"),
+  ("Herbs", "Basil Mint"),
+  ("Nuts", "Pecans Walnuts"),
+]
+
+fn id_of(name: Str) -> Int {
+  names = catalog.flat_map(((_, products)) => products.words().list())
+  1 + (names.find(name) else panic("it's in the catalog"))
+}
+
+fn set_up() {
+  for (name, products) in catalog {
+    category = new_category(name)
+    for product in products.words() { _ = new_product(product, category) }
+  }
+
+  expect office().post("/stores", `{"name":"North","slots_per_page":3}`).status() == 201
+  restock(1, add: List.filled_by(13, at => at + 1))
+  for (name, count) in [
+    ("Apples", 5),
+    ("Bananas", 50),
+    ("Cherries", 16),
+    ("Dates", 2),
+    ("Figs", 30),
+    ("Grapes", 1),
+    ("Kale", 3),
+    ("Leeks", 1),
+    ("Basil", 25),
+    ("Mint", 5),
+  ] {
+    sell(1, id_of(name), count)
+  }
+
+  for (name, count, age) in [
+    ("Cherries", 4, 27),
+    ("Apples", 900, 28),
+    ("Kiwis", 500, 336),
+    ("Bananas", 10, 337),
+    ("Kiwis", 40, 364),
+    ("Grapes", 70, 365),
+  ] {
+    sell(1, id_of(name), count, days_ago(age))
+  }
+}
+
+data MenuReply is json.Json { pages: List<PageReply> }
+data PageReply { id: Int, title: Text, buttons: List<ButtonReply> }
+data ButtonReply { slot: Int, label: Text }
+
+fn all_pages() -> List<PageReply> {
+  json.decode<MenuReply>(office().get("/stores/1/menu").body).pages
+}
+
+fn pages_of(title: Str) -> List<Text> {
+  all_pages()
+    .filter(page => page.title == title)
+    .map(page => page.buttons.map(button => button.label).join(", "))
+}
+
+// "More" is the first Fruit page's, and "gap" is the slot after Nuts.
+fn spot_of(label: Str) -> Spot {
+  if label == "More" { return Spot { ..spot_of("Bananas"), slot: 2 } }
+  if label == "gap" { return Spot { ..spot_of("Nuts"), slot: 2 } }
+  for page in all_pages() {
+    if page.buttons.first_where(button => button.label == label) is some(button) {
+      return Spot { page_id: PageId(page.id), slot: button.slot }
+    }
+  }
+
+  panic("it's on the menu")
+}
+
+// Each swap is like "Kiwis for Apples".
+fn request(revision: Int, chosen: [Str]) -> Text {
+  named = chosen.map(each => {
+    [forward, _, back] = each.words().list() else panic("a swap has three words")
+    Swap { forward: spot_of(forward), back: spot_of(back) }
+  })
+
+  json.encode(Refresh { revision, swaps: named })
+}
+
+fn send(body: Str) -> Reply { office().post("/stores/1/refresh", body) }
+
+fn expect_refusal(body: Str, code: Str) {
+  before = office().get("/stores/1/menu").body
+  reply = send(body)
+  expect reply.status() == 409 and reply.text_at("code") == code
+  expect office().get("/stores/1/menu").body == before
+}
+
+fn sales_and_pace(name: Str) -> (Int, Int) {
+  taps = views.read_taps(office().get("/stores/1/taps"))
+  id = ProductId(id_of(name))
+  (taps.sales[id], taps.paces[id])
+}
+
+fn moves_since(revision: Int) -> Set<Text> {
+  moves = office().get("/stores/1/moves?since={revision}")
+  Set.of(
+    List.filled_by(
+      moves.int_at("items.size"),
+      at => "{moves.text_at("items.{at}.label")} {moves.text_at("items.{at}.kind")}",
+    )
+  )
+}
+
+test "a store's best sellers are brought forward, and later changes go by pace" {
+  with_server(() => {
+    set_up()
+    expect pages_of("Home") == ["Fruit, Veg, More", "Herbs, Nuts"]
+    expect pages_of("Fruit")
+      == ["Apples, Bananas, More", "Cherries, Dates, More", "Figs, Grapes, Kiwis"]
+
+    for day in ["{days_ago(-1)}", "2026-02-30"] {
+      report = `{"day":"DAY","sales":[{"product_id":1,"count":1}]}`.replace("DAY", day)
+      expect office().post("/stores/1/sales", report).status() == 400
+    }
+
+    expect ["Apples", "Bananas", "Cherries", "Grapes", "Kiwis"].map(name => sales_and_pace(name))
+      == [(905, 5), (60, 50), (20, 20), (71, 1), (540, 40)]
+    expect office().get("/stores/1/menu").int_at("revision") == 1
+
+    // Pins are never swapped.
+    for name in ["Apples", "Kale"] { pin_in_place(1, id_of(name)) }
+    for swap in ["Kiwis for Apples", "Herbs for Veg"] {
+      expect_refusal(request(1, [swap]), "stale_revision")
+      expect_refusal(request(3, [swap]), "bad_swap")
+    }
+
+    expect office().delete("/stores/1/pins/{id_of("Apples")}").int_at("revision") == 4
+    expect office().delete("/stores/1/pins/{id_of("Kale")}").int_at("revision") == 5
+
+    for swap in [
+      "Bananas for Apples", "Figs for Kale", "Apples for Kiwis", "Kiwis for More", "gap for Veg",
+    ] {
+      expect_refusal(request(5, [swap]), "bad_swap")
+    }
+
+    expect_refusal(request(5, ["Kiwis for Apples", "Figs for Apples"]), "bad_swap")
+
+    // Two of the three swaps are made.
+    chosen = request(5, ["Kiwis for Apples", "Herbs for Veg"])
+    expect send(chosen).body == `{"revision":6}`
+    expect pages_of("Home") == ["Fruit, Herbs, More", "Veg, Nuts"]
+    expect pages_of("Fruit")
+      == ["Kiwis, Bananas, More", "Cherries, Dates, More", "Figs, Grapes, Apples"]
+    expect moves_since(5) == Set.of([
+      "Kiwis moved", "Apples moved", "Herbs moved", "Veg moved",
+      "Basil rerouted", "Mint rerouted", "Kale rerouted", "Leeks rerouted",
+    ])
+    expect_refusal(chosen, "stale_revision")
+    expect send(request(6, [])).body == `{"revision":6}`
+
+    // The third no longer saves anything.
+    sell(1, id_of("Dates"), 28)
+    expect_refusal(request(6, ["Figs for Dates"]), "no_saving")
+
+    mangoes = new_product("Mangoes", 1)
+    sell(1, mangoes, 45, days_ago(340))
+    kiwis_slot = spot_of("Kiwis")
+    restock(1, add: [mangoes])
+    expect spot_of("Mangoes") == kiwis_slot
+    expect pages_of("Fruit")
+      == ["Mangoes, Bananas, More", "Kiwis, Dates, More", "Figs, Cherries, More", "Apples, Grapes"]
+
+    merge = json.object().put("into", id_of("Cherries")).finish()
+    expect office().post("/products/{id_of("Kiwis")}/merge", merge).status() == 200
+    expect sales_and_pace("Cherries") == (560, 40)
+  })
+}
+
+test "a refresh has 50 swaps at most, and even an empty one needs the present revision" {
+  with_server(() => {
+    set_up()
+    fifty = request(1, List<Str>.filled(50, "Kiwis for Apples"))
+    expect_refusal(fifty, "bad_swap")
+    one_more = `"swaps":[{"forward":{"page_id":1,"slot":0},"back":{"page_id":1,"slot":0}},`
+    expect send(fifty.replace(`"swaps":[`, one_more)).status() == 400
+    expect_refusal(request(0, []), "stale_revision")
+  })
+}
+
+test "of two refreshes that are sent at once, one is made and the other is stale" {
+  set_time_limit(5m)
+  with_server(() => {
+    set_up()
+    bodies = [request(1, ["Kiwis for Apples"]), request(1, ["Figs for Apples"])]
+    replies = simulate(only: [], () => tasks.map_index(2, caller => send(bodies[caller])))
+    winner = replies.find_where(reply => reply.status() == 200) else panic("one is made")
+    expect replies[1 - winner].text_at("code") == "stale_revision"
+    expect moves_since(1) == Set.of(["Apples moved", ["Kiwis moved", "Figs moved"][winner]])
+  })
+}
+
+test "whatever fails, a refresh makes all of its swaps or none" {
+  set_time_limit(5m)
+  with_server(() => {
+    set_up()
+    (before, body) = (menu_of(1), request(1, ["Kiwis for Apples", "Herbs for Veg"]))
+    reply = simulate(() => send(body))
+    if menu_of(1) == before {
+      expect reply.end is not :status(200) and moves_since(1).is_empty()
+    } else {
+      expect reply.end is not :status(503) and moves_since(1).size == 8
+      expect pages_of("Home")[1] == "Veg, Nuts" and pages_of("Fruit")[0] == "Kiwis, Bananas, More"
+    }
+  })
+}
