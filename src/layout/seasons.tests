@@ -5,6 +5,7 @@ import ./changes { Change, Spot }
 import ./menus { Menu, Stocked }
 import ./pages { Button, CategoryId, PageId, ProductId, SlotCount }
 import ./places
+import ./previews
 import ./tours { Sighting, Tour, tour }
 import ./trades
 
@@ -133,6 +134,17 @@ fn directions(seen: Tour) -> Map<Button, (PageId, Int, Int)> {
   Map.of_pairs(seen.map((button, at) => (button, (at.page_id, at.slot, at.taps))))
 }
 
+fn Shop.try_a_preview(edit self) {
+  most = 1 + @rng.below(12)
+  preview = previews.propose(@menu, @range, most)
+  expect preview.proposals.map(each => (each.swap(), each.taps_saved()))
+    == trades.best_swaps(@menu, @range, most)
+  expect preview.taps_now == trades.total_taps(@menu, @range)
+
+  after = changes.apply(@menu, :refresh(preview.proposals.map(each => each.swap())), @range)
+  expect preview.taps_after == trades.total_taps(after, @range)
+}
+
 fn Shop.try_a_refresh(edit self) {
   chosen = trades.any_swaps(@menu, @range, edit @rng)
   due_refusal = trades.refusal_of(@menu, chosen, @range)
@@ -163,7 +175,11 @@ test "every rule holds through the seasons" (
   set_time_limit(120s)
   var shop = Shop { menu: Menu { slot_count }, range: [], rng: random.new(seed), category_count }
   for _ in 0..100 {
-    if shop.rng.below(3) == 0 { shop.try_a_refresh() }
+    if shop.rng.below(3) == 0 {
+      shop.try_a_preview()
+      shop.try_a_refresh()
+    }
+
     old_range = copy shop.range
     change = shop.next_change()
     old_menu = copy shop.menu

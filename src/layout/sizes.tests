@@ -5,6 +5,7 @@ import ./changes { Change }
 import ./menus { Menu, Stocked }
 import ./pages { CategoryId, ProductId, SlotCount }
 import ./places
+import ./previews
 
 const range_size = 2_000
 
@@ -44,4 +45,32 @@ test "no menu takes more time to change than a request is given" {
   })
 
   expect move_count > 0
+}
+
+// Each page has a fast seller, and the slowest so far, which leaves the most pairs worth trying.
+test "no menu takes more time to preview and refresh than a request is given" {
+  set_time_limit(5m)
+  products = products_in(each(1, 40, 1_000))
+  menu = changes.apply(Menu { slot_count: each(3, 24, 200) }, :restock, products)
+  found = places.locate(menu)
+  range = products.map(product => {
+    place = found[:product(product.id)]
+    Stocked { ..product, pace: if place.slot == 0 { 5_000 } else { 2_000 - place.page_number } }
+  })
+
+  preview = tasks.isolated(limits: tasks.Limits { cpu: :total(250ms) }, () => {
+    expect changes.can_apply(menu, :refresh([]), range)
+    previews.propose(menu, range, 50)
+  })
+
+  change = Change.refresh(preview.proposals.map(proposal => proposal.swap()))
+  move_count = tasks.isolated(limits: tasks.Limits { cpu: :total(250ms) }, () => {
+    expect changes.can_apply(menu, change, range)
+    places.moves_between(
+      places.locate(menu),
+      places.locate(changes.apply(menu, change, range)),
+    ).size
+  })
+
+  expect move_count >= 2 * preview.proposals.size
 }

@@ -71,6 +71,26 @@ pub fn expect_just_these_swaps(before: Menu, chosen: [Swap], range: [Stocked], a
     and total_taps(after, range) == total_taps(before, range) - saved.sum()
 }
 
+// Sorts every pair of buttons, and takes each in turn whose buttons are still unused.
+pub fn best_swaps(menu: Menu, range: [Stocked], most: Int) -> List<(Swap, Int)> {
+  seats = seats_of(menu, range)
+  pairs = seats.flat_map(
+    forward => seats.filter(back => can_trade(forward, back)).map(back => (forward, back))
+  )
+
+  var best = List<(Swap, Int)>(), used = Set<Button>()
+  for (forward, back) in pairs.sorted_by(
+    ((f, b)) => (-saving(f, b), f.at.page_id, f.at.slot, b.at.page_id, b.at.slot)
+  ) {
+    if used.has(forward.button) or used.has(back.button) { continue }
+    if saving(forward, back) <= 0 or best.size == most { break }
+    used.extend([forward.button, back.button])
+    best.push((Swap { forward: forward.spot(), back: back.spot() }, saving(forward, back)))
+  }
+
+  best
+}
+
 // Most of them are allowed, but the others name any slot at all.
 pub fn any_swaps(menu: Menu, range: [Stocked], edit rng: random.Rng) -> List<Swap> {
   seats = seats_of(menu, range)
