@@ -100,6 +100,18 @@ fn any_store(id: Int) -> VisibleStore {
   VisibleStore { id, tenant: owned.any_tenant<StoreTenant>("{id}") }
 }
 
+// The manager of the store in the path, or someone at head office, for a read that takes no lock.
+pub check ReadingManager { pub readonly store: VisibleStore }
+
+pub ReadingManager is verbs.Caller<Text> {
+  checks = ["own store"]
+  role = Int(Role.manager)
+
+  fn admit(take by: SignedIn<Text>, given: InStore, edit tx: Tx) -> ReadingManager {
+    ReadingManager { store: open_store(edit tx, by, given.store_id) }
+  }
+}
+
 // ## Locks
 // The catalog and a store's own rows are written through these values, and making one takes its
 // locks. So one store's changes take turns, and a change to the catalog has every store to itself.

@@ -20,10 +20,10 @@ pub fn add_routes(edit router: http.Router<Text>) {
 }
 
 // Where to find a button, such as "Fruit, page 2, slot 5, in three taps".
-data Directions { title: Text, page_number: Int, page_id: PageId, slot: Int, taps: Int }
+pub data Directions { title: Text, page_number: Int, page_id: PageId, slot: Int, taps: Int }
 Directions is Json { is_saved = true }
 
-fn directions_to(place: Place, names: Labels) -> Directions {
+pub fn directions_to(place: Place, names: Labels) -> Directions {
   Directions {
     title: names.title(place.category),
     page_number: place.page_number,

@@ -28,8 +28,8 @@ fn crowd(write: Write, count: Int, lock: Lock, meanwhile: concurrent fn()) -> Li
 }
 
 fn read_store(reader: scenarios.TestClient) -> List<Text> {
-  ["menu", "taps", "moves"].map(part => {
-    reply = reader.get("/stores/1/{part}")
+  ["menu", "taps", "moves", "refresh"].map(part => {
+    reply = (if part == "refresh" { office() } else { copy reader }).get("/stores/1/{part}")
     expect reply.status() == 200
     reply.body
   })

@@ -130,6 +130,7 @@ fn set_up_store(name: Str) -> Customer {
     `{"revision":2,"swaps":[{"forward":{"page_id":2,"slot":0},"back":{"page_id":1,"slot":0}},`
       + `{"forward":{"page_id":2,"slot":1},"back":{"page_id":1,"slot":1}}]}`,
   )
+  sell(store, first + 1, 5)  // so that a preview has something to propose
   Customer {
     people: [manager, checkout, attendant],
     staff: [office(), new_account("{name}-buyer", "head_office", none)],
@@ -140,6 +141,8 @@ fn set_up_store(name: Str) -> Customer {
       "POST PATCH DELETE /products/*",
     ],
     refused: [
+      (attendant, "GET /stores/:store_id/refresh"),
+      (checkout, "GET /stores/:store_id/refresh"),
       (attendant, "POST PATCH DELETE /stores/:store_id/*"),
       (checkout, "POST PATCH DELETE /stores/:store_id/* except /stores/:store_id/sales"),
     ],

@@ -43,9 +43,9 @@ fn read_during(path: Str, change: concurrent fn()) -> List<Text> {
   }))[1]
 }
 
-test "a menu, its taps or its moves are read as they were before a change, or after it" {
+test "a menu, its taps, its moves or its preview are read as they were before a change, or after it" {
   set_time_limit(5m)
-  path = each("/stores/1/menu", "/stores/1/taps", "/stores/1/moves")
+  path = each("/stores/1/menu", "/stores/1/taps", "/stores/1/moves", "/stores/1/refresh")
   is_merge = each(false, true)
   with_server(() => {
     set_up()

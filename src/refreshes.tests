@@ -100,6 +100,15 @@ fn request(revision: Int, chosen: [Str]) -> Text {
 
 fn send(body: Str) -> Reply { office().post("/stores/1/refresh", body) }
 
+// Returns its revision and its taps before and after, and then its swaps.
+fn previewed(query: Str = "") -> ((Int, Int, Int), List<Text>) {
+  view = json.decode<PreviewView>(office().get("/stores/1/refresh{query}").body)
+  (
+    (view.revision, view.taps_now, view.taps_after),
+    view.swaps.map(swap => "{swap.forward.label} for {swap.back.label} {swap.taps_saved}"),
+  )
+}
+
 fn expect_refusal(body: Str, code: Str) {
   before = office().get("/stores/1/menu").body
   reply = send(body)
@@ -139,8 +148,20 @@ test "a store's best sellers are brought forward, and later changes go by pace" 
       == [(905, 5), (60, 50), (20, 20), (71, 1), (540, 40)]
     expect office().get("/stores/1/menu").int_at("revision") == 1
 
+    expect previewed()
+      == ((1, 558, 434), ["Kiwis for Apples 70", "Figs for Dates 28", "Herbs for Veg 26"])
+    expect previewed("?swaps=1") == ((1, 558, 488), ["Kiwis for Apples 70"])
+    for count in ["0", "51", "", "few"] {
+      expect office().get("/stores/1/refresh?swaps={count}").status() == 400
+    }
+
+    till = new_account("till", "checkout", 1)
+    expect till.get("/stores/1/refresh").status() == 403
+    expect till.post("/stores/1/refresh", request(1, ["Kiwis for Apples"])).status() == 403
+
     // Pins are never swapped.
     for name in ["Apples", "Kale"] { pin_in_place(1, id_of(name)) }
+    expect previewed() == ((3, 558, 510), ["Kiwis for Dates 38", "Figs for Cherries 10"])
     for swap in ["Kiwis for Apples", "Herbs for Veg"] {
       expect_refusal(request(1, [swap]), "stale_revision")
       expect_refusal(request(3, [swap]), "bad_swap")
@@ -171,6 +192,7 @@ test "a store's best sellers are brought forward, and later changes go by pace" 
     expect send(request(6, [])).body == `{"revision":6}`
 
     // The third no longer saves anything.
+    expect previewed() == ((6, 462, 434), ["Figs for Dates 28"])
     sell(1, id_of("Dates"), 28)
     expect_refusal(request(6, ["Figs for Dates"]), "no_saving")
 
@@ -185,6 +207,28 @@ test "a store's best sellers are brought forward, and later changes go by pace" 
     merge = json.object().put("into", id_of("Cherries")).finish()
     expect office().post("/products/{id_of("Kiwis")}/merge", merge).status() == 200
     expect sales_and_pace("Cherries") == (560, 40)
+  })
+}
+
+test "a manager's preview gives each button's label, pace and place" {
+  with_server(() => {
+    set_up()
+    expect new_account("ann", "manager", 1).get("/stores/1/refresh").json_at("swaps.2")
+      == `{"forward":{"label":"Herbs","pace":30,`
+        + `"at":{"title":"Home","page_number":2,"page_id":8,"slot":0,"taps":2}},`
+        + `"back":{"label":"Veg","pace":4,`
+        + `"at":{"title":"Home","page_number":1,"page_id":7,"slot":1,"taps":1}},"taps_saved":26}`
+  })
+}
+
+test "a preview has five swaps unless it asks for more, and none for an empty range" {
+  with_server(() => {
+    scene.new_products(14, new_category("Fruit"))
+    store = scene.new_store("North")
+    expect previewed() == ((0, 0, 0), [])
+    restock(store, add: List.filled_by(14, at => at + 1))
+    for id in 1..=14 { sell(store, id, id) }
+    expect previewed().1.size == 5 and previewed("?swaps=50").1.size == 6
   })
 }
 

@@ -22,10 +22,7 @@ pub fn update(edit tx: Tx, store: LockedStore, change: Change) -> Revision {
     after save(_, _, _, _) returned _ { attendants.log_moves returned _ }
   }
 
-  before = load(edit tx, store.visible)
-  range = load_range(edit tx, store.visible)
-  if not changes.can_apply(before, change, range) { fail damaged(store.visible) }
-
+  (before, range) = load_for(edit tx, store.visible, change)
   after = changes.apply(before, change, range) catch refusal { fail explain(refusal) }
   if button_rows(after) == button_rows(before) { return revision_of(edit tx, store.visible) }
 
@@ -33,6 +30,15 @@ pub fn update(edit tx: Tx, store: LockedStore, change: Change) -> Revision {
   saved = revision_of(edit tx, store.visible)
   attendants.log_moves(edit tx, store, saved.revision, before, after)
   saved
+}
+
+// Returns the menu and the range, or fails if they're too damaged for this change.
+pub fn load_for(edit tx: Tx, store: VisibleStore, change: Change) -> (Menu, List<Stocked>) {
+  claim if succeeds { changes.is_ready(result.0, change, result.1) }
+
+  (menu, range) = (load(edit tx, store), load_range(edit tx, store))
+  if not changes.can_apply(menu, change, range) { fail damaged(store) }
+  (menu, range)
 }
 
 // Call this for the stores whose menus show a name, code or picture that has changed, apart from

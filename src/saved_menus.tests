@@ -91,3 +91,19 @@ test "whatever is edited, the next change leaves a whole menu, or the log names 
     }
   })
 }
+
+test "a menu that has lost its More button gets no preview or refresh, until a change mends it" {
+  with_server(() => {
+    set_up()
+    with db.Pool = db.new_pool(), Db = test_db.of_scene() {
+      _ = db.execute("delete from button where page_id = 1 and slot = 3")
+    }
+
+    since = scenarios.checkpoint()
+    expect office().get("/stores/1/refresh").status() == 500
+    expect office().post("/stores/1/refresh", `{"revision":1,"swaps":[]}`).status() == 500
+    expect since.was_logged("Store 1 has a damaged menu.")
+    restock(1)
+    expect office().get("/stores/1/refresh").status() == 200
+  })
+}
