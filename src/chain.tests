@@ -8,7 +8,9 @@ import server/scenarios { Reply }
 import ./layout/changes { Change, Spot }
 import ./layout/menus { Menu, Stocked }
 import ./layout/pages { CategoryId, ProductId }
+import ./layout/swaps { Swap }
 import ./layout/tours { Tour, tour }
+import ./layout/trades
 import ./scene { days_ago, new_category, new_store, office, with_server }
 import ./views
 
@@ -262,9 +264,33 @@ fn Chain.unpin(edit self, at: Int) {
   @expect_outcome(at, office().delete("/stores/{@stores[at].id}/pins/{id}"), refusal)
 }
 
+fn Chain.preview(self, store: Store) -> List<Swap> {
+  range = @range_of(store)
+  due = trades.best_swaps(store.menu, range, 5)
+  shown = views.read_preview(office().get("/stores/{store.id}/refresh"))
+  expect shown.revision == store.revision and shown.swaps == due
+  expect shown.taps_now == trades.total_taps(store.menu, range)
+  expect shown.taps_after == shown.taps_now - due.sum(each => each.1)
+  due.map(each => each.0)
+}
+
+data Refresh is json.Json { revision: Int, swaps: List<Swap> }
+
+fn Chain.refresh(edit self, at: Int) {
+  store = copy @stores[at]
+  var chosen = @preview(store)
+  if @rng.below(3) == 0 {
+    chosen = trades.any_swaps(store.menu, @range_of(store), edit @rng)
+  }
+
+  body = json.encode(Refresh { revision: store.revision, swaps: chosen })
+  refusal = @lay_out(at, :refresh(chosen))
+  @expect_outcome(at, office().post("/stores/{store.id}/refresh", body), refusal)
+}
+
 fn Chain.take_step(edit self) {
   at = @rng.below(@stores.size)
-  match @rng.below(26) {
+  match @rng.below(29) {
     0..=3 => @add_product()
     4 => @change_category()
     5 => @remove_product()
@@ -275,6 +301,7 @@ fn Chain.take_step(edit self) {
     19 => @unpin(at)
     20..=22 => @edit_product()
     23 => @let_days_pass()
+    24..=26 => @refresh(at)
     else => @rename_category()
   }
 }
@@ -306,7 +333,7 @@ fn expect_new_revision_just_if_changed(was: Reply, now: Reply) {
 }
 
 // A run takes two seconds, which is too long for the 200 that a generated seed would get.
-test "the menus, pins, taps, moves and sales of a chain agree with a model" {
+test "the menus, pins, taps, moves, sales and previews of a chain agree with a model" {
   set_time_limit(5m)
   seed = u64(each(0..12))
   with_server(() => {
@@ -319,7 +346,7 @@ test "the menus, pins, taps, moves and sales of a chain agree with a model" {
     var chain = Chain { rng: random.new(seed), stores, category_names }
     for _ in 0..16 { chain.add_product() }
     var sent = chain.menus_as_sent()
-    for _ in 0..125 {
+    for _ in 0..145 {
       before = copy chain.stores
       chain.take_step()
       sent_before = replace(edit sent, chain.menus_as_sent())

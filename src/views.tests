@@ -1,7 +1,9 @@
 // Reads the replies that checkouts and attendants get, for tests.
 import json { Json }
 import server/scenarios { Reply }
+import ./layout/changes { Spot }
 import ./layout/pages { Button, CategoryId, PageId, ProductId }
+import ./layout/swaps { Swap }
 import ./layout/tours { Sighting, Tour }
 
 data MenuReply is Json { revision: Int, pages: List<PageReply> }
@@ -89,6 +91,25 @@ pub fn read_taps(reply: Reply) -> ShownTaps {
     directions: Map.of(taps.products, line => (line.product_id, line.at)),
     sales: Map.of(taps.products, line => (line.product_id, line.sales)),
     paces: Map.of(taps.products, line => (line.product_id, line.pace)),
+  }
+}
+
+data PreviewReply is Json { revision: Int, taps_now: Int, taps_after: Int, swaps: List<SwapReply> }
+data SwapReply { forward: SideReply, back: SideReply, taps_saved: Int }
+data SideReply { at: Spot }
+
+// Each swap comes with what it saves.
+pub data ShownPreview { revision: Int, taps_now: Int, taps_after: Int, swaps: List<(Swap, Int)> }
+
+pub fn read_preview(reply: Reply) -> ShownPreview {
+  preview = json.decode<PreviewReply>(reply.body)
+  ShownPreview {
+    revision: preview.revision,
+    taps_now: preview.taps_now,
+    taps_after: preview.taps_after,
+    swaps: preview.swaps.map(
+      each => (Swap { forward: each.forward.at, back: each.back.at }, each.taps_saved)
+    ),
   }
 }
 

@@ -15,6 +15,7 @@ from datetime import datetime, timedelta, timezone
 TOKEN = "a-token-for-this-test-only"
 PORTS = [int(os.environ["PORT"]), int(os.environ["PORT"]) + 1]
 MAX_RANGE = 2000
+SIDES = ["forward", "back"]
 
 
 def send(method, path, body=None, port=PORTS[0]):
@@ -68,10 +69,14 @@ def new_product(code, category, **more):
     return call("POST", "/products", body)["id"]
 
 
-def new_store(slots, products):
-    store = call("POST", "/stores", {"name": "Store", "slots_per_page": slots})["id"]
+def sell_at_random(store, products):
     sales = [{"product_id": each, "count": random.randrange(1_000_001)} for each in products]
     call("POST", f"/stores/{store}/sales", {"sales": sales})
+
+
+def new_store(slots, products):
+    store = call("POST", "/stores", {"name": "Store", "slots_per_page": slots})["id"]
+    sell_at_random(store, products)
     call("PATCH", f"/stores/{store}/range", {"add": products})
     return store
 
@@ -119,6 +124,19 @@ def watch(store, is_over):
     assert len(by_revision) > 1
 
 
+def refresh(store):
+    """Sends the largest preview back, and returns how many swaps it had."""
+    preview = call("GET", f"/stores/{store}/refresh?swaps=50")
+    swaps = [
+        {side: {key: swap[side]["at"][key] for key in ["page_id", "slot"]} for side in SIDES}
+        for swap in preview["swaps"]
+    ]
+    call("POST", f"/stores/{store}/refresh", {"revision": preview["revision"], "swaps": swaps})
+    lines = call("GET", f"/stores/{store}/taps")["products"]
+    assert sum(line["pace"] * line["at"]["taps"] for line in lines) == preview["taps_after"]
+    return len(swaps)
+
+
 def largest_menus(what, products):
     spare = products.pop()
     for slots in [3, 200]:
@@ -127,6 +145,9 @@ def largest_menus(what, products):
         assert send("PATCH", f"/stores/{store}/range", {"add": [spare]})[0] == 409
         with timed("  read its menu and taps"):
             assert reachable_products(store) == set(products)
+        sell_at_random(store, products)
+        with timed("  preview and make 50 swaps"):
+            assert refresh(store) == 50
         with timed("  drop a third of them"):
             call("PATCH", f"/stores/{store}/range", {"remove": products[::3]})
         assert reachable_products(store) == set(products) - set(products[::3])
@@ -200,7 +221,7 @@ def reads_during_a_merge(products):
 
     merged, survivor = products[:2]
     report = {"sales": [{"product_id": each, "count": 1} for each in (merged, survivor)]}
-    paths = [f"/stores/{stores[0]}/{part}" for part in ["menu", "taps", "moves"]]
+    paths = [f"/stores/{stores[0]}/{part}" for part in ["menu", "taps", "moves", "refresh"]]
     before = [call("GET", path) for path in paths]
     reporting = stores[:900]  # Well over the server's 512 slots for short requests.
     with timed("  merge one, while 900 of them report sales"), ThreadPoolExecutor(901) as pool:
@@ -208,7 +229,7 @@ def reads_during_a_merge(products):
         time.sleep(0.3)
         writes += [pool.submit(send, "POST", f"/stores/{s}/sales", report, port) for s in reporting]
         time.sleep(0.3)
-        with timed("    meanwhile, read a menu, its taps and its moves"):
+        with timed("    meanwhile, read a menu, its taps, its moves and a preview"):
             during = [call("GET", path, port=port) for path in paths]
         assert not writes[0].done() and during == before, "the reads waited for the merge"
         assert {write.result()[0] for write in writes} == {200}
