@@ -93,10 +93,31 @@ pub fn apply(before: Menu, change: Change, range: [Stocked]) -> Menu {
     }
   }
 
+  // A refresh is refused just when the rules say. Otherwise it makes its swaps and nothing else,
+  // and that saves just the taps that they save.
+  claim if change is :refresh(chosen) {
+    (fails Refusal.bad_swap) == not swaps.are_allowed(chosen, before)
+      and (fails Refusal.no_saving)
+        == (swaps.are_allowed(chosen, before) and not swaps.all_save(chosen, before, range))
+      and succeeds == (swaps.are_allowed(chosen, before) and swaps.all_save(chosen, before, range))
+  }
+
+  claim if succeeds and change is :refresh(chosen) {
+    swaps.has_just_swapped(before, result, chosen)
+      and swaps.total_taps(result, range)
+        == swaps.total_taps(before, range) - swaps.total_saving(chosen, before, range)
+      and (chosen.is_empty() or swaps.total_taps(result, range) < swaps.total_taps(before, range))
+  }
+
   // Swaps leave no page to divide or fold, and a refresh mustn't move anything else.
   draft = drafted(before, change, range)
   after = if change is :refresh(_) { copy draft } else { draft.arranged(range, change.joiner()) }
   proof {
+    if change is :refresh(chosen) {
+      draft_can_be_kept(draft, range)
+      swaps.savings_add_up(chosen, before, range)
+    }
+
     pins_stay_put(before, change, range, draft, after)
     new_pin_is_placed(before, change, range, draft, after)
     others_stay_familiar(before, change, range, draft, after)
@@ -145,6 +166,16 @@ fn drafted(before: Menu, change: Change, range: [Stocked]) -> Menu {
   claim never panics except [swaps.add_pace]
   claim if fails { change is :pin(_, _) | :refresh(_) }
   claim if succeeds { is_draft(result, before, change, range) }
+  claim if change is :refresh(chosen) {
+    (fails Refusal.bad_swap) == not swaps.are_allowed(chosen, before)
+      and (fails Refusal.no_saving)
+        == (swaps.are_allowed(chosen, before) and not swaps.all_save(chosen, before, range))
+      and succeeds == (swaps.are_allowed(chosen, before) and swaps.all_save(chosen, before, range))
+  }
+
+  claim if succeeds and change is :refresh(chosen) {
+    swaps.is_refresh(before, result, chosen, range)
+  }
 
   var draft = copy before
   match change {
@@ -162,6 +193,8 @@ fn drafted(before: Menu, change: Change, range: [Stocked]) -> Menu {
     moved_pin_is_drafted(before, id, spot, range, draft)
   } else if change is :merge(merged, survivor) {
     merge_is_drafted(before, merged, survivor, range, draft)
+  } else if change is :refresh(chosen) {
+    refresh_is_drafted(before, chosen, range, draft)
   } else {
     pins_alone_change(before, change, range, draft)
   }
@@ -318,8 +351,7 @@ spec fn is_moved_by(change: Change, button: Button, before: Menu) -> Bool {
     :merge(merged, survivor) => button == :product(merged)
       or (button == :product(survivor)
         and (inherits_pin(before, merged, survivor) or not shows(before, button)))
-    :refresh(chosen) =>
-      chosen.any(swap => is_at(swap.forward, button, before) or is_at(swap.back, button, before))
+    :refresh(chosen) => chosen.any(swap => swaps.names(swap, button, before))
     :pin(_, none) | :restock | :recategorize(_) | :unpin(_) => false
   }
 }

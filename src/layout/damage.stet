@@ -21,15 +21,26 @@ pub fn is_intact(menu: Menu) -> Bool {
 
 // Any change but a refresh would mend a menu that's intact and fails this.
 pub fn is_laid_out(menu: Menu, range: [Stocked]) -> Bool {
+  claim never panics
+  claim if promises.is_intact(menu) { result == promises.is_laid_out(menu, range) }
+
   rules.is_sound(menu, range) and starts_at_home(menu) and are_easy_to_find(menu, range)
 }
 
 fn starts_at_home(menu: Menu) -> Bool {
+  claim never panics
+  claim result == promises.starts_at_home(menu)
+
   first_other = menu.pages.find_where(page => page.category is not none) else return true
   menu.pages[first_other..].all(page => page.category is not none)
 }
 
 fn are_easy_to_find(menu: Menu, range: [Stocked]) -> Bool {
+  claim never panics
+  claim if pages.is_tidy(menu.pages) {
+    result == range.all(product => promises.is_easy_to_find(product, menu))
+  }
+
   positions = sections.depths_of(menu.pages)
   range.all(product => {
     if menu.pinned.has(product.id) { return true }

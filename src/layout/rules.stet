@@ -1,5 +1,6 @@
 // Checks a finished menu. It calls nothing of the code that lays one out, so that one slip can't be
-// in both. Its claims say that it accepts every menu that keeps the promises.
+// in both. Its claims say that it accepts every menu that keeps the promises, and that an intact
+// menu which it accepts is sound.
 import ./menus { Menu, Stocked }
 import ./pages { Button, CategoryId, Page, ProductId }
 import ./promises
@@ -10,6 +11,11 @@ part proofs/rules
 pub fn is_sound(menu: Menu, range: [Stocked]) -> Bool {
   claim never panics
   claim if promises.is_workable(menu) and promises.is_sound(menu, range) { result }
+  claim if result and promises.is_intact(menu) and promises.starts_at_home(menu) {
+    promises.is_sound(menu, range)
+  } by {
+    checks_are_enough(menu, range)
+  }
 
   menu.pages.all(page => page.slots.size == menu.slot_count and offers_something(page))
     and more_buttons_join_up(menu.pages)
@@ -23,13 +29,15 @@ fn offers_something(page: Page) -> Bool {
 // A page has a "More" button just if a later one is in the same section.
 fn more_buttons_join_up(all: [Page]) -> Bool {
   claim never panics
-  claim if joins_up(all) { result }
+  claim result == joins_up(all)
 
   var continued = Set<CategoryId?>()
   for at, page in reverse all {
     invariant every section: CategoryId? {
       continued.has(section) == all[at..].any(each => each.category == section)
     }
+
+    invariant every later in at..all.size { joins_up_at(all, later) }
 
     needed = if continued.has(page.category) { 1 } else { 0 }
     if page.slots.count(slot => slot is some(:more)) != needed { return false }
@@ -44,6 +52,7 @@ fn more_buttons_join_up(all: [Page]) -> Bool {
 fn has_one_button_for_each(all: [Page], range: [Stocked]) -> Bool {
   claim never panics
   claim if has_each_due_button_once(all, range) { result }
+  claim if result { shows_just_what_is_due(all, range) }
 
   var missing = Set.of(range.map(product => Button.product(product.id)))
   for at, page in all {
@@ -58,7 +67,10 @@ fn has_one_button_for_each(all: [Page], range: [Stocked]) -> Bool {
         == (is_due(button, all, range) and not all[..at].any(each => each.slots.has(button)))
     }
 
+    invariant every each in all[..at] { are_due(each.slots, all, range) }
+
     for slot_at, slot in page.slots {
+      invariant are_due(page.slots[..slot_at], all, range)
       invariant every button: Button {
         missing.has(button)
           == (is_due(button, all, range)

@@ -1,31 +1,58 @@
 // A refresh: pairs of buttons that a manager has chosen exchange their pages and slots.
 import ./changes { Refusal, Spot }
 import ./menus { Menu, Stocked }
-import ./pages { Button, CategoryId }
+import ./pages { Button, CategoryId, Page, ProductId }
+import ./promises { holds, is_intact, pace_of, page_number_of, shows }
 import ./sections
+
+part proofs/swaps
 
 // `forward` is where the deeper button is.
 pub data Swap { forward: Spot, back: Spot }
 
 // Makes every swap, or none.
 pub fn make(edit menu: Menu, swaps: [Swap], range: [Stocked]) {
-  movable = movable_buttons(menu, range)
-  partners = partners_in(swaps, movable) else fail Refusal.bad_swap
-  if swaps.any(swap => movable[swap.forward].pace <= movable[swap.back].pace) {
-    fail Refusal.no_saving
-  }
+  proved require is_intact(menu) and promises.is_laid_out(menu, range)
 
+  claim never panics except [add_pace]
+  claim (fails Refusal.bad_swap) == not are_allowed(swaps, old menu)
+  claim (fails Refusal.no_saving)
+    == (are_allowed(swaps, old menu) and not all_save(swaps, old menu, range))
+  claim succeeds == (are_allowed(swaps, old menu) and all_save(swaps, old menu, range))
+  claim if succeeds { is_refresh(old menu, menu, swaps, range) }
+
+  partners = partners_in(swaps, menu, range)
+  spec before = menu
   exchange(edit menu, partners)
+  proof swaps_are_made(before, menu, partners, swaps, range)
 }
 
 // A button that a swap may name.
 pub data Movable { button: Button, section: CategoryId?, pace: Int }
 
 pub fn movable_buttons(menu: Menu, range: [Stocked]) -> Map<Spot, Movable> {
+  proved require pages.is_tidy(menu.pages)
+  claim never panics except [add_pace]
+  claim every spot: Spot { result.has(spot) == can_move(button_at(spot, menu), menu) }
+  claim every spot, each in result { is_true_of(each, spot, menu, range) }
+
   (held, paces) = (changes.held_buttons(menu), paces_of(menu, range))
   var movable = Map<Spot, Movable>()
-  for page in menu.pages {
+  for at, page in menu.pages {
     for slot, shown in page.slots {
+      invariant every spot, each in movable {
+        can_move(each.button, menu) and is_true_of(each, spot, menu, range)
+      }
+
+      invariant every i in 0..=at {
+        every j, seen in menu.pages[i].slots {
+          if (i < at or j < slot) and seen is some(button) and can_move(button, menu) {
+            movable.has(Spot { page_id: menu.pages[i].id, slot: j })
+          }
+        }
+      }
+
+      proof slot_has_its_button(menu, at, slot)
       if shown is some(button) and button is not :more and not held.has(button) {
         movable[Spot { page_id: page.id, slot }] = Movable {
           button,
@@ -40,9 +67,18 @@ pub fn movable_buttons(menu: Menu, range: [Stocked]) -> Map<Spot, Movable> {
 }
 
 fn paces_of(menu: Menu, range: [Stocked]) -> Map<Button, Int> {
+  proved require pages.is_tidy(menu.pages)
+  claim never panics except [add_pace]
+  claim every button: Button { (result.get(button) else 0) == pace_of(button, menu, range) }
+
   positions = sections.depths_of(menu.pages)
   var paces = Map<Button, Int>()
-  for product in range {
+  for done, product in range {
+    invariant every button: Button {
+      (paces.get(button) else 0) == pace_of(button, menu, range[..done])
+    }
+
+    proof pace_grows(menu, range, done)
     add_pace(edit paces, :product(product.id), product.pace)
     if positions.get(:product(product.id)) is some(at) and menu.pages[at].category is some(id) {
       add_pace(edit paces, :category(id), product.pace)
@@ -57,26 +93,141 @@ pub fn add_pace(edit paces: Map<Button, Int>, button: Button, pace: Int) {
   paces[button] = (paces.get(button) else 0) + pace
 }
 
-// Maps each button that's named to the one whose slot it gets. It's none if any swap is bad.
-fn partners_in(swaps: [Swap], movable: Map<Spot, Movable>) -> Map<Button, Button>? {
-  var partners = Map<Button, Button>()
-  for swap in swaps {
-    (forward, back) = (try movable.get(swap.forward), try movable.get(swap.back))
+// Maps each button that's named to the one whose slot it gets, or fails if the swaps are refused.
+fn partners_in(swaps: [Swap], menu: Menu, range: [Stocked]) -> Map<Button, Button> {
+  proved require is_intact(menu)
+  claim never panics except [add_pace]
+  claim (fails Refusal.bad_swap) == not are_allowed(swaps, menu)
+  claim (fails Refusal.no_saving) == (are_allowed(swaps, menu) and not all_save(swaps, menu, range))
+  claim succeeds == (are_allowed(swaps, menu) and all_save(swaps, menu, range))
+  claim if succeeds { is_pairing(result, swaps, menu) }
+
+  movable = movable_buttons(menu, range)
+  var partners = Map<Button, Button>(), each_saves = true
+  for at, swap in swaps {
+    invariant are_allowed(swaps[..at], menu) and is_pairing(partners, swaps[..at], menu)
+    invariant each_saves == all_save(swaps[..at], menu, range)
+
+    proof ids_give_the_depth(swap, menu)
+    forward = movable.get(swap.forward) else fail Refusal.bad_swap
+    back = movable.get(swap.back) else fail Refusal.bad_swap
 
     // A section's pages are in the order of their ids.
-    if forward.section != back.section or swap.forward.page_id <= swap.back.page_id { return none }
-    if partners.has(forward.button) or partners.has(back.button) { return none }
+    is_deeper = forward.section == back.section and swap.forward.page_id > swap.back.page_id
+    if not is_deeper or partners.has(forward.button) or partners.has(back.button) {
+      fail Refusal.bad_swap
+    }
+
+    proof faster_saves(swap, menu, range)
+    if forward.pace <= back.pace { each_saves = false }
     partners[forward.button] = back.button
     partners[back.button] = forward.button
   }
 
+  if not each_saves { fail Refusal.no_saving }
   partners
 }
 
 fn exchange(edit menu: Menu, partners: Map<Button, Button>) {
+  claim never panics
+  claim is_exchange(old menu, menu, partners)
+
   for edit page in menu.pages {
-    for edit slot in page.slots {
-      if slot is some(button) and partners.get(button) is some(partner) { slot = partner }
+    page.slots = page.slots.map(slot => slot.map(button => partners.get(button) else button))
+  }
+}
+
+// ## The words that the claims about swaps use, beside those in promises.stet
+
+// Where there's no button this gives "More", which a swap can't name either.
+pub spec fn button_at(spot: Spot, menu: Menu) -> Button {
+  opaque
+  page = menu.pages.first_where(each => each.id == spot.page_id) else return :more
+  if page.slots.get(spot.slot) is some(some(button)) { button } else { :more }
+}
+
+pub spec fn section_of(button: Button, menu: Menu) -> CategoryId? {
+  opaque
+  page = menu.pages.first_where(each => each.slots.has(button)) else return none
+  page.category
+}
+
+pub spec fn can_move(button: Button, menu: Menu) -> Bool {
+  button is not :more and not holds(menu, button)
+}
+
+pub spec fn is_allowed(swap: Swap, menu: Menu) -> Bool {
+  (forward, back) = (button_at(swap.forward, menu), button_at(swap.back, menu))
+  can_move(forward, menu)
+    and can_move(back, menu)
+    and section_of(forward, menu) == section_of(back, menu)
+    and page_number_of(forward, menu) > page_number_of(back, menu)
+}
+
+pub spec fn names(swap: Swap, button: Button, menu: Menu) -> Bool {
+  button == button_at(swap.forward, menu) or button == button_at(swap.back, menu)
+}
+
+// Each is allowed by itself, and no button is in two.
+pub spec fn are_allowed(swaps: [Swap], menu: Menu) -> Bool {
+  swaps.all(swap => is_allowed(swap, menu)) and every later in 0..swaps.size {
+    every earlier in 0..later {
+      not names(swaps[earlier], button_at(swaps[later].forward, menu), menu)
+        and not names(swaps[earlier], button_at(swaps[later].back, menu), menu)
     }
   }
+}
+
+pub spec fn saving(swap: Swap, menu: Menu, range: [Stocked]) -> Int {
+  opaque
+  (forward, back) = (button_at(swap.forward, menu), button_at(swap.back, menu))
+  (pace_of(forward, menu, range) - pace_of(back, menu, range))
+    * (page_number_of(forward, menu) - page_number_of(back, menu))
+}
+
+pub spec fn all_save(swaps: [Swap], menu: Menu, range: [Stocked]) -> Bool {
+  swaps.all(swap => saving(swap, menu, range) > 0)
+}
+
+pub spec fn total_saving(swaps: [Swap], menu: Menu, range: [Stocked]) -> Int {
+  opaque
+  swaps.sum(swap => saving(swap, menu, range))
+}
+
+pub spec fn total_taps(menu: Menu, range: [Stocked]) -> Int {
+  opaque
+  range.sum(product => product.pace * promises.taps_to(:product(product.id), menu))
+}
+
+pub spec fn is_refresh(before: Menu, after: Menu, swaps: [Swap], range: [Stocked]) -> Bool {
+  has_just_swapped(before, after, swaps)
+    and is_intact(after)
+    and promises.is_laid_out(after, range)
+    and total_taps(after, range) == total_taps(before, range) - total_saving(swaps, before, range)
+}
+
+// Each swap's buttons are in each other's slots, and all else is as it was.
+pub spec fn has_just_swapped(before: Menu, after: Menu, swaps: [Swap]) -> Bool {
+  opaque
+  differs_only_in_slots(before, after) and every at, page in before.pages {
+    every slot, was in page.slots { is_swapped(was, after.pages[at].slots[slot], swaps, before) }
+  }
+}
+
+pub spec fn is_swapped(was: Button?, now: Button?, swaps: [Swap], menu: Menu) -> Bool {
+  (now == was or (was is some(button) and swaps.any(swap => names(swap, button, menu))))
+    and every swap in swaps {
+      (forward, back) = (button_at(swap.forward, menu), button_at(swap.back, menu))
+      (was != forward or now == back) and (was != back or now == forward)
+    }
+}
+
+pub spec fn differs_only_in_slots(before: Menu, after: Menu) -> Bool {
+  after.slot_count == before.slot_count
+    and after.next_page_id == before.next_page_id
+    and identical(after.pinned, before.pinned)
+    and after.pages.size == before.pages.size
+    and every at, was in before.pages {
+      promises.is_same_page(was, after.pages[at]) and after.pages[at].slots.size == was.slots.size
+    }
 }

@@ -275,7 +275,34 @@ proof fn takeover_is_workable(before: Menu, merged: ProductId, survivor: Product
   }
 }
 
+proof fn refresh_is_drafted(before: Menu, chosen: List<Swap>, range: [Stocked], draft: Menu) {
+  require is_ready(before, :refresh(chosen), range), swaps.are_allowed(chosen, before)
+  require swaps.is_refresh(before, draft, chosen, range)
+  claim is_draft(draft, before, :refresh(chosen), range)
+
+  prove swaps.differs_only_in_slots(before, draft)
+  prove leaves_others_alone(:refresh(chosen), before, draft)
+  prove every button: Button {
+    if holds(before, button) { not is_moved_by(:refresh(chosen), button, before) }
+  }
+
+  prove leaves_pins_alone(:refresh(chosen), before, range)
+}
+
 // ## From the draft to the finished menu
+
+// A refresh's draft is the finished menu.
+proof fn draft_can_be_kept(draft: Menu, range: [Stocked]) {
+  require is_intact(draft), promises.is_laid_out(draft, range)
+  claim keeps_pins_of(draft, draft, range) and promises.adds_pages_at_the_back(draft, draft)
+  claim every id in draft.pinned { is_sold(:product(id), range) }
+  claim every button: Button { promises.keeps_its_slot(button, draft, draft) }
+  claim every button: Button {
+    button is :more or promises.goes_back_only_if_slowest(button, draft, draft, range)
+  }
+
+  pages.tidy_pages_differ(draft.pages)
+}
 
 spec fn keeps_pins_of(draft: Menu, after: Menu, range: [Stocked]) -> Bool {
   every product in range {

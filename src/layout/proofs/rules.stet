@@ -2,10 +2,13 @@
 part of rules
 
 spec fn joins_up(all: [Page]) -> Bool {
-  every at, page in all {
-    page.slots.count(slot => slot is some(:more))
-      == Int(all[at + 1..].any(later => later.category == page.category))
-  }
+  every at in 0..all.size { joins_up_at(all, at) }
+}
+
+spec fn joins_up_at(all: [Page], at: Int) -> Bool {
+  0 <= at < all.size
+    and all[at].slots.count(slot => slot is some(:more))
+      == Int(all[at + 1..].any(later => later.category == all[at].category))
 }
 
 spec fn is_due(button: Button, all: [Page], range: [Stocked]) -> Bool {
@@ -21,9 +24,32 @@ spec fn has_each_due_button_once(all: [Page], range: [Stocked]) -> Bool {
     and all.all(
       page => page.category is none or page.slots.all(slot => slot is not some(:category(_)))
     )
-    and every button: Button {
-      button is :more or is_due(button, all, range) == all.any(page => page.slots.has(button))
-    }
+    and shows_just_what_is_due(all, range)
+}
+
+spec fn shows_just_what_is_due(all: [Page], range: [Stocked]) -> Bool {
+  every button: Button {
+    button is :more or is_due(button, all, range) == all.any(page => page.slots.has(button))
+  }
+}
+
+spec fn are_due(slots: [Button?], all: [Page], range: [Stocked]) -> Bool {
+  every slot in slots {
+    if slot is some(button) { button is :more or is_due(button, all, range) }
+  }
+}
+
+proof fn checks_are_enough(menu: Menu, range: [Stocked]) {
+  require promises.is_intact(menu), promises.starts_at_home(menu)
+  require joins_up(menu.pages), shows_just_what_is_due(menu.pages, range)
+  require menu.pages.all(page => page.slots.any(slot => slot is some(:product(_) | :category(_))))
+  claim promises.is_sound(menu, range)
+
+  prove every at, page in menu.pages {
+    joins_up_at(menu.pages, at)
+      and menu.pages[at + 1..].any(later => later.category == page.category)
+        == menu.pages.any(later => promises.is_behind(later, page))
+  }
 }
 
 spec fn is_index_of(positions: Map<Button, Int>, all: [Page]) -> Bool {
