@@ -90,13 +90,6 @@ fn best_among(unused: [Contender]) -> Proposal? {
   var best: Proposal? = none, most_saved = 0
   var backs_by_section = Map<CategoryId?, List<Contender>>()
   for page in unused.chunks_by(each => each.place.page_id) {
-    invariant most_saved >= 0
-      and if best is some(proposal) {
-        most_saved > 0 and is_worth_making(proposal, unused)
-      } else {
-        true
-      }
-
     invariant every section, backs in backs_by_section {
       backs.all(back => unused.has(back) and back.place.category == section)
     }

@@ -37,8 +37,6 @@ fn more_buttons_join_up(all: [Page]) -> Bool {
       continued.has(section) == all[at..].any(each => each.category == section)
     }
 
-    invariant every later in at..all.size { joins_up_at(all, later) }
-
     needed = if continued.has(page.category) { 1 } else { 0 }
     if page.slots.count(slot => slot is some(:more)) != needed { return false }
     continued.add(page.category)

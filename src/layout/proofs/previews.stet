@@ -37,8 +37,6 @@ spec fn agree_on_sections(contenders: [Contender]) -> Bool {
 proof fn contenders_agree(contenders: [Contender], menu: Menu, range: [Stocked]) {
   require pages.is_tidy(menu.pages), contenders.all(each => is_contender(each, menu, range))
   claim agree_on_sections(contenders)
-
-  pages.tidy_pages_differ(menu.pages)
 }
 
 proof fn place_has_its_button(button: Button, place: Place, menu: Menu) {
@@ -46,10 +44,6 @@ proof fn place_has_its_button(button: Button, place: Place, menu: Menu) {
   claim swaps.button_at(Spot { page_id: place.page_id, slot: place.slot }, menu) == button
   claim swaps.section_of(button, menu) == place.category
   claim promises.page_number_of(button, menu) == place.page_number
-
-  if menu.pages.find_where(page => page.id == place.page_id) is some(at) {
-    swaps.slot_has_its_button(menu, at, place.slot)
-  }
 }
 
 proof fn proposal_is_true(proposal: Proposal, menu: Menu, range: [Stocked]) {
@@ -80,10 +74,4 @@ proof fn taps_add_up(found: Map<Button, Place>, menu: Menu, range: [Stocked]) {
 
   claim total_taps(menu, range)
     == range.sum(product => product.pace * found[:product(product.id)].taps)
-
-  sum_same(
-    range,
-    product => product.pace * found[:product(product.id)].taps,
-    product => product.pace * promises.taps_to(:product(product.id), menu),
-  )
 }

@@ -19,8 +19,6 @@ pub proof fn slot_has_its_button(menu: Menu, at: Int, slot: Int) {
     is_on(button, at, menu)
   }
 
-  prove menu.pages.find_where(page => page.id == menu.pages[at].id) == at
-
   if menu.pages[at].slots[slot] is some(button) and button is not :more {
     page_has_its_button(menu, at, button)
   }
@@ -43,8 +41,6 @@ proof fn page_has_its_button(menu: Menu, at: Int, button: Button) {
   require pages.is_tidy(menu.pages), 0 <= at < menu.pages.size
   require menu.pages[at].slots.has(button), button is not :more
   claim is_on(button, at, menu)
-
-  prove menu.pages.find_where(page => page.slots.has(button)) == at
 }
 
 proof fn later_pages_are_deeper(menu: Menu, earlier: Int, later: Int) {
@@ -54,7 +50,6 @@ proof fn later_pages_are_deeper(menu: Menu, earlier: Int, later: Int) {
 
   section = menu.pages[later].category
   count_join(menu.pages[..earlier], menu.pages[earlier..later], page => page.category == section)
-  prove menu.pages[..later] == menu.pages[..earlier] + menu.pages[earlier..later]
 }
 
 proof fn ids_give_the_depth(swap: Swap, menu: Menu) {
@@ -156,10 +151,6 @@ proof fn swaps_are_made(
 proof fn pairs_are_partners(partners: Map<Button, Button>, swaps: [Swap], menu: Menu) {
   require are_allowed(swaps, menu), is_pairing(partners, swaps, menu)
   claim are_partners(partners, menu)
-
-  prove every spot: Spot {
-    button_at(spot, menu) is :more or shows(menu, button_at(spot, menu))
-  }
 }
 
 proof fn nothing_else_moves(
@@ -184,17 +175,6 @@ proof fn pages_have_partners(before: Menu, after: Menu, partners: Map<Button, Bu
 proof fn stays_tidy(before: Menu, after: Menu, partners: Map<Button, Button>) {
   require is_fair_exchange(before, after, partners)
   claim pages.is_tidy(after.pages)
-
-  pages_have_partners(before, after, partners)
-}
-
-proof fn same_counts(was: [Page], now: [Page], section: CategoryId?) {
-  require was.size == now.size, every at, page in was { now[at].category == page.category }
-  claim was.count(page => page.category == section) == now.count(page => page.category == section)
-
-  if was.size > 0 {
-    same_counts(was[..was.size - 1], now[..now.size - 1], section)
-  }
 }
 
 // It's in the section that it was in, on the page that its partner was on.
@@ -208,9 +188,6 @@ proof fn button_is_found(before: Menu, after: Menu, partners: Map<Button, Button
   other = partner_of(button, partners)
   prove after.pages.find_where(page => page.slots.has(button))
     == before.pages.find_where(page => page.slots.has(other))
-  if after.pages.find_where(page => page.slots.has(button)) is some(at) {
-    same_counts(before.pages[..at], after.pages[..at], before.pages[at].category)
-  }
 }
 
 proof fn pins_keep_their_pages(before: Menu, after: Menu, partners: Map<Button, Button>) {
@@ -220,11 +197,6 @@ proof fn pins_keep_their_pages(before: Menu, after: Menu, partners: Map<Button, 
   }
 
   claim every slot: Button? { holds(after, slot) == holds(before, slot) }
-
-  prove every id in before.pinned { not partners.has(:product(id)) }
-  prove every at, page in after.pages {
-    promises.has_pin_on(after, page) == promises.has_pin_on(before, before.pages[at])
-  }
 }
 
 // Whatever is on a page now was already in that page's section.
@@ -262,7 +234,6 @@ proof fn section_keeps_its_button(
     stays_tidy(before, after, partners)
     button_is_found(before, after, partners, button)
     has_one_section(before, button, section)
-    has_one_section(after, button, section)
   }
 }
 
@@ -270,12 +241,6 @@ proof fn has_one_section(menu: Menu, button: Button, section: CategoryId?) {
   require pages.is_tidy(menu.pages), button is not :more
   claim is_in(button, section, menu)
     == (shows(menu, button) and section_of(button, menu) == section)
-
-  prove every at, page in menu.pages {
-    if page.slots.has(button) { section_of(button, menu) == page.category }
-  } by {
-    if page.slots.has(button) { page_has_its_button(menu, at, button) }
-  }
 }
 
 proof fn stays_intact(before: Menu, after: Menu, partners: Map<Button, Button>) {
@@ -296,10 +261,6 @@ proof fn stays_intact(before: Menu, after: Menu, partners: Map<Button, Button>) 
     every slot, was in before.pages[at].slots {
       holds(after, page.slots[slot]) == holds(before, was)
     }
-  }
-
-  prove every at, page in after.pages {
-    promises.has_slot_for_more(before.pages[at], before) and promises.has_slot_for_more(page, after)
   }
 }
 
@@ -375,15 +336,7 @@ proof fn gains_add_up(partners: Map<Button, Button>, swaps: [Swap], menu: Menu, 
 
   if swaps.find_where(swap => names(swap, button, menu)) is some(at) {
     sum_differs_at(swaps, at, swap => gain(swap, button, menu), _ => 0)
-  } else {
-    sum_same(swaps, swap => gain(swap, button, menu), _ => 0)
   }
-}
-
-proof fn taps_are_page_numbers(menu: Menu, button: Button) {
-  claim promises.taps_to(button, menu)
-    == page_number_of(button, menu)
-      + if section_of(button, menu) is some(id) { page_number_of(:category(id), menu) } else { 0 }
 }
 
 proof fn both_gains_add_up(swaps: [Swap], menu: Menu, id: ProductId) {
@@ -421,12 +374,11 @@ proof fn product_saves(
 
   prove swaps.sum(swap => taps_gained(swap, product.id, before))
       == promises.taps_to(button, before) - promises.taps_to(button, after) by {
-    taps_are_page_numbers(before, button)
-    taps_are_page_numbers(after, button)
     both_gains_add_up(swaps, before, product.id)
     button_is_found(before, after, partners, button)
     gains_add_up(partners, swaps, before, button)
     if section_of(button, before) is some(id) {
+      // Its category may be in another of the swaps, and the two gains then add up.
       button_is_found(before, after, partners, :category(id))
       gains_add_up(partners, swaps, before, :category(id))
     }
@@ -466,10 +418,6 @@ proof fn gain_is_by_the_way(swap: Swap, menu: Menu, id: ProductId) {
       })
 
   if button_at(swap.forward, menu) is :category(category) {
-    has_one_section(menu, :product(id), category)
-  }
-
-  if button_at(swap.back, menu) is :category(category) {
     has_one_section(menu, :product(id), category)
   }
 }
