@@ -46,3 +46,4 @@ None.
 - Two names are only the same if they're spelled exactly alike, so "Fruit", "fruit" and "Fruit " can be three categories, and a name of invisible characters isn't counted as blank. The list of taps ignores case, but puts "Äpfel" after "Zucchini".
 - A change to the catalog reaches every store or none. Stores' own changes and sales reports wait while it runs, and get 503 after 30 s. Adding a store, and adding or removing an account, don't wait.
 - If a store's saved menu is no longer intact (README.md), as after an edit by hand in SQL, every change that reaches that store fails, including head office's, until it's repaired in SQL. The log names the store. A new name, code or picture lays out no menu, so it isn't stopped.
+- If a menu is intact, but an edit by hand has left a dead end or a product out of place, a preview or a refresh fails in the same way, until any other change to its layout mends it.
