@@ -1,7 +1,8 @@
 # Notes
 
 ## Open questions
-None.
+- Should a promotion move a pin that the store already has on that product, in another place? The ticket pins it in each store that sells it, but rule 4 and SPEC.md say that a pin stays put. The rule is kept, so that store is skipped with `pinned_elsewhere`. This includes a pin from an earlier promotion.
+- Should a store with a damaged menu stop a promotion, as it does a change to the catalog? The ticket says that no store stops the others, so it's skipped with `damaged_menu`.
 
 ## Rules that must always hold
 1. A shopper can reach every product that the store sells, and it has exactly one button.
@@ -19,6 +20,9 @@ None.
 13. A refresh makes exactly the swaps that were sent, or none, and moves nothing else.
 14. A refresh that moves anything lowers the store's sum of pace times taps, by just what its swaps save.
 15. A preview that's sent back, with the menu and paces unchanged, is accepted and gives its `taps_after`.
+16. Every store that sells a promoted product is in just one of the reply's two lists.
+17. In each store under `pinned`, the product is pinned in that slot of the first home page, and takes one tap.
+18. A promotion leaves every other store's menu, revision and moves as they were.
 
 ## Other rules
 - Categories don't nest, and a store's number of slots is set when it's added.
@@ -27,6 +31,7 @@ None.
 - When a product joins a category that another stands for at home, even by unpinning, a new category or a merge, the category's button takes that other's slot. Any slot at home that the first leaves is a gap like any other, so if the category is behind "More" and the best seller there, it then comes forward.
 - A pin can't take the slot of "More", of another pin, or of a category button that leads to a pin. Any other button in its way changes places with it if they're on one page, and is otherwise placed again as a newcomer is.
 - A pin is refused if it would leave a page with every slot held, since "More" may need one. So a store whose categories just fill its home page can't pin something in each.
+- A promotion is refused in a store just where a manager's pin in that slot would be, and with that code. Failing that, it's refused with `pinned_elsewhere` if it would move the product's own pin.
 - "More" takes the last free slot, and then stays in it. So it isn't always in the page's last slot.
 - A page is nearly empty, and is folded away, when all that's on it fits in place of the button that leads to it, and in any gaps on the earlier pages of its category.
 - A product's pace in a store is the larger of its sales from 27 days ago through today, and from 364 through 337 days ago. Days are in UTC. Every rule that compares sellers goes by pace.
@@ -44,6 +49,6 @@ None.
 - A request raises a store's revision by one if it changes any part of that store's menu, and otherwise not at all. That includes a new name, code or picture for a product that it sells, and a new name for a category that it has a button for. Those move no button, and add nothing to the list of moves.
 - A button is `rerouted` if it's on the same page and in the same slot, but its taps or its page's number changed. Moves are kept for good, with the names of their time, at about 250 bytes each.
 - Two names are only the same if they're spelled exactly alike, so "Fruit", "fruit" and "Fruit " can be three categories, and a name of invisible characters isn't counted as blank. The list of taps ignores case, but puts "Äpfel" after "Zucchini".
-- A change to the catalog reaches every store or none. Stores' own changes and sales reports wait while it runs, and get 503 after 30 s. Adding a store, and adding or removing an account, don't wait.
-- If a store's saved menu is no longer intact (README.md), as after an edit by hand in SQL, every change that reaches that store fails, including head office's, until it's repaired in SQL. The log names the store. A new name, code or picture lays out no menu, so it isn't stopped.
+- A change to the catalog reaches every store or none, and a promotion is saved whole or not at all. Stores' own changes and sales reports wait while either runs, and get 503 after 30 s. Adding a store, and adding or removing an account, don't wait.
+- If a store's saved menu is no longer intact (README.md), as after an edit by hand in SQL, every change that reaches that store fails, including head office's, until it's repaired in SQL. The log names the store. A promotion only skips that store, and the log still names it. A new name, code or picture lays out no menu, so it isn't stopped.
 - If a menu is intact, but an edit by hand has left a dead end or a product out of place, a preview or a refresh fails in the same way, until any other change to its layout mends it.
