@@ -58,6 +58,7 @@ fn explain(refusal: Refusal) -> error.Error {
     :wrong_category => "A product can only be pinned at home, or on a page of its own category."
     :slot_is_fixed => "That slot holds More, a pinned product, or the category that leads to one."
     :too_many_pins => "A page would be left with no slot that More could have."
+    :pinned_elsewhere => "The store has pinned that product in another place."
     :bad_swap => "A swap names no button, one that can't move, or two that can't be exchanged."
     :no_saving => "A swap would save no taps at the present pace."
   }

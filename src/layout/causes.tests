@@ -17,6 +17,7 @@ fn start_of(menu: Menu, change: Change, range: [Stocked]) -> Start {
       start.pinned.add(id)
       if spot is some(target) { start.move(:product(id), target, menu) }
     }
+    :promote(id, slot) => return start_of(menu, as_pin(menu, id, slot), range)
     :merge(merged, survivor) => {
       inherits_pin = menu.pinned.has(merged) and not menu.pinned.has(survivor)
       if inherits_pin { start.pinned.add(survivor) }
@@ -28,6 +29,11 @@ fn start_of(menu: Menu, change: Change, range: [Stocked]) -> Start {
 
   start.pinned.retain(id => range.any(product => product.id == id))
   start
+}
+
+// The pin that a manager would send in place of a promotion, in a menu that has pages.
+pub fn as_pin(menu: Menu, id: ProductId, slot: Int) -> Change {
+  :pin(id, Spot { page_id: menu.pages[0].id, slot })
 }
 
 fn Start.move(edit self, button: Button, spot: Spot, menu: Menu) {
@@ -50,6 +56,7 @@ fn Start.is_held(self, button: Button) -> Bool {
 
 // Returns why this change has to be refused, or none if it has to be accepted.
 pub fn refusal_of(menu: Menu, change: Change, range: [Stocked]) -> Refusal? {
+  if change is :promote(id, slot) { return refusal_of_promotion(menu, id, slot, range) }
   :pin(id, spot) = change else return none
   product = range.first_where(each => each.id == id) else return :not_in_range
   if spot is some(target) {
@@ -71,6 +78,12 @@ pub fn refusal_of(menu: Menu, change: Change, range: [Stocked]) -> Refusal? {
   }
 
   none
+}
+
+fn refusal_of_promotion(menu: Menu, id: ProductId, slot: Int, range: [Stocked]) -> Refusal? {
+  was = tour(menu).get(:product(id)) else return :not_in_range
+  if refusal_of(menu, as_pin(menu, id, slot), range) is some(refusal) { return refusal }
+  if menu.pinned.has(id) and (was.taps, was.slot) != (1, slot) { :pinned_elsewhere } else { none }
 }
 
 // A pinned product is where it's pinned, and any other with its category, unless it'd be alone

@@ -14,7 +14,8 @@ pub data Spot { page_id: PageId, slot: Int }
 pub type Change =
   | restock  // The range is different.
   | recategorize(ProductId)
-  | pin(ProductId, Spot?)  // With no spot, it's pinned where it is.
+  | pin(ProductId, Spot?)          // With no spot, it's pinned where it is.
+  | promote(ProductId, slot: Int)  // Head office pins it on the first home page.
   | unpin(ProductId)
   | merge(merged: ProductId, survivor: ProductId)
   | refresh(List<Swap>)
@@ -25,6 +26,7 @@ pub type Refusal =
   | wrong_category
   | slot_is_fixed
   | too_many_pins
+  | pinned_elsewhere
   | bad_swap
   | no_saving
 
@@ -36,7 +38,7 @@ pub fn apply(before: Menu, change: Change, range: [Stocked]) -> Menu {
   // page id, or a category's pace, that would pass 2^63.
   claim never panics except [sections.new_page, menus.total_pace, swaps.add_pace]
   claim terminates
-  claim if fails { change is :pin(_, _) | :refresh(_) }
+  claim if fails { change is :pin(_, _) | :promote(_, _) | :refresh(_) }
   claim if succeeds { rules.is_sound(result, range) }
   claim if succeeds {
     rules.keeps_pins(before, result, range, change.released_pin())
@@ -136,7 +138,7 @@ pub fn can_apply(menu: Menu, change: Change, range: [Stocked]) -> Bool {
 
   sold = Set.of(range.map(product => product.id))
   damage.is_intact(menu) and sold.size == range.size and match change {
-    :pin(id, _) => not sold.has(id) or menu.page_with(:product(id)) is not none
+    :pin(id, _) | :promote(id, _) => not sold.has(id) or menu.page_with(:product(id)) is not none
     :merge(merged, _) => not sold.has(merged)
     :refresh(_) => damage.is_laid_out(menu, range)
     :restock | :recategorize(_) | :unpin(_) => true
@@ -147,7 +149,8 @@ pub fn can_apply(menu: Menu, change: Change, range: [Stocked]) -> Bool {
 pub fn Change.released_pin(self) -> ProductId? {
   match self {
     :pin(id, some(_)) | :unpin(id) => id
-    :pin(_, none) | :restock | :recategorize(_) | :merge(_, _) | :refresh(_) => none
+    :pin(_, none) | :promote(_, _) => none
+    :restock | :recategorize(_) | :merge(_, _) | :refresh(_) => none
   }
 }
 
@@ -156,7 +159,7 @@ pub fn Change.released_pin(self) -> ProductId? {
 fn Change.joiner(self) -> Button? {
   match self {
     :unpin(id) | :recategorize(id) | :merge(_, id) => :product(id)
-    :restock | :pin(_, _) | :refresh(_) => none
+    :restock | :pin(_, _) | :promote(_, _) | :refresh(_) => none
   }
 }
 
@@ -164,7 +167,7 @@ fn Change.joiner(self) -> Button? {
 fn drafted(before: Menu, change: Change, range: [Stocked]) -> Menu {
   proved require is_ready(before, change, range)
   claim never panics except [swaps.add_pace]
-  claim if fails { change is :pin(_, _) | :refresh(_) }
+  claim if fails { change is :pin(_, _) | :promote(_, _) | :refresh(_) }
   claim if succeeds { is_draft(result, before, change, range) }
   claim if change is :refresh(chosen) {
     (fails Refusal.bad_swap) == not swaps.are_allowed(chosen, before)
@@ -183,6 +186,10 @@ fn drafted(before: Menu, change: Change, range: [Stocked]) -> Menu {
     :pin(id, spot) => {
       product = range.first_where(each => each.id == id) else fail Refusal.not_in_range
       pin(edit draft, product, spot)
+    }
+    :promote(id, slot) => {
+      product = range.first_where(each => each.id == id) else fail Refusal.not_in_range
+      promote(edit draft, product, slot)
     }
     :unpin(id) => _ = draft.pinned.swap_remove(id)
     :merge(merged, survivor) => merge(edit draft, merged, survivor)
@@ -224,6 +231,14 @@ fn pin(edit menu: Menu, product: Stocked, spot: Spot?) {
   if menu.pages.any(page => page.slots.all(slot => slot is some(button) and held.has(button))) {
     fail Refusal.too_many_pins
   }
+}
+
+// It's like the store's own pin, except that only the store may move a pin that it already has.
+fn promote(edit menu: Menu, product: Stocked, slot: Int) {
+  home = menu.pages.first_where(page => page.category is none) else fail Refusal.no_such_slot
+  moves_a_pin = menu.pinned.has(product.id) and home.slots.find(:product(product.id)) != slot
+  pin(edit menu, product, Spot { page_id: home.id, slot })
+  if moves_a_pin { fail Refusal.pinned_elsewhere }
 }
 
 // On one page, the two buttons change places. Otherwise the one that's in the way is taken off, and
@@ -317,7 +332,7 @@ fn replace_button(edit menu: Menu, button: Button, replacement: Button?) {
 
 pub spec fn is_ready(menu: Menu, change: Change, range: [Stocked]) -> Bool {
   is_intact(menu) and range.all_distinct(product => product.id) and match change {
-    :pin(id, _) => not is_sold(:product(id), range) or shows(menu, :product(id))
+    :pin(id, _) | :promote(id, _) => not is_sold(:product(id), range) or shows(menu, :product(id))
     :merge(merged, _) => not is_sold(:product(merged), range)
     :refresh(_) => promises.is_laid_out(menu, range)
     :restock | :recategorize(_) | :unpin(_) => true
@@ -327,7 +342,7 @@ pub spec fn is_ready(menu: Menu, change: Change, range: [Stocked]) -> Bool {
 spec fn is_pinned_after(change: Change, id: ProductId, before: Menu) -> Bool {
   match change {
     :restock | :recategorize(_) | :refresh(_) => before.pinned.has(id)
-    :pin(named, _) => before.pinned.has(id) or id == named
+    :pin(named, _) | :promote(named, _) => before.pinned.has(id) or id == named
     :unpin(named) => before.pinned.has(id) and id != named
     :merge(merged, survivor) =>
       before.pinned.has(id) or (id == survivor and before.pinned.has(merged))
@@ -339,7 +354,8 @@ spec fn stays_pinned(change: Change, id: ProductId, before: Menu) -> Bool {
   match change {
     :pin(named, spot) => if id == named { spot is none } else { before.pinned.has(id) }
     :unpin(named) => before.pinned.has(id) and id != named
-    :restock | :recategorize(_) | :merge(_, _) | :refresh(_) => before.pinned.has(id)
+    :restock | :recategorize(_) | :promote(_, _) | :merge(_, _) | :refresh(_) =>
+      before.pinned.has(id)
   }
 }
 
@@ -348,6 +364,8 @@ spec fn stays_pinned(change: Change, id: ProductId, before: Menu) -> Bool {
 spec fn is_moved_by(change: Change, button: Button, before: Menu) -> Bool {
   match change {
     :pin(id, some(spot)) => button == :product(id) or is_at(spot, button, before)
+    :promote(id, slot) => not before.pinned.has(id)
+      and (button == :product(id) or is_on_first_page(slot, button, before))
     :merge(merged, survivor) => button == :product(merged)
       or (button == :product(survivor)
         and (inherits_pin(before, merged, survivor) or not shows(before, button)))
@@ -364,4 +382,9 @@ spec fn is_at(spot: Spot, button: Button, menu: Menu) -> Bool {
   menu.pages.any(
     page => page.id == spot.page_id and page.slots.get(spot.slot) == some(some(button))
   )
+}
+
+spec fn is_on_first_page(slot: Int, button: Button, menu: Menu) -> Bool {
+  menu.pages.first_where(page => page.category is none) is some(home)
+    and home.slots.get(slot) == some(some(button))
 }

@@ -41,6 +41,35 @@ test "each page keeps a slot that More could have" {
   expect changed(pin_at(150, 1, 3), pinned: [105, 210, 301]) fails :too_many_pins
 }
 
+test "a promotion is a pin on the first home page" {
+  (id, slot) = (ProductId(each(products)), each(0..4))
+  (before, range) = (menu_of(shop), range_of(products))
+  expect apply(before, :promote(id, slot), range) == apply(before, pin_at(id, 1, slot), range)
+}
+
+test "promoting a product that's pinned in that very place changes nothing" {
+  before = menu_of(shop, pinned: [301])
+  expect apply(before, :promote(301, 2), range_of(products)) == before
+}
+
+test "a promotion doesn't move the product's own pin, at home or in its category" {
+  expect changed(:promote(301, 3), pinned: [301]) fails :pinned_elsewhere
+  expect changed(:promote(150, each(0, 3)), pinned: [150]) fails :pinned_elsewhere
+
+  // The slot is the same, but the page isn't.
+  two_home_pages = menu_of(["101 201 301 > | 401 501 . ."], pinned: [401])
+  range = range_of([101, 201, 301, 401, 501])
+  expect apply(two_home_pages, :promote(401, 0), range) fails :pinned_elsewhere
+}
+
+test "a promotion that a pin's own rules refuse gets that refusal" {
+  expect changed(:promote(999, 3)) fails :not_in_range
+  expect changed(:promote(150, 4), pinned: [150]) fails :no_such_slot
+  expect changed(:promote(150, 2), pinned: [150, 301]) fails :slot_is_fixed
+  expect changed(:promote(150, 0), pinned: [140]) fails :slot_is_fixed
+  expect changed(:promote(150, 3), pinned: [105, 210, 301]) fails :too_many_pins
+}
+
 test "a category takes the slot of the product that stood for it, and not of one that's unpinned" {
   (stand_in, joiner) = each((101, 102), (102, 101))
   before = menu_of(["{stand_in} . . {joiner}"], pinned: [joiner])

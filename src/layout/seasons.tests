@@ -23,7 +23,7 @@ fn Shop.any_product(edit self) -> Stocked {
 fn Shop.next_change(edit self) -> Change {
   (product, other) = (@any_product(), @any_product())
   old_range = copy @range
-  match @rng.below(12) {
+  match @rng.below(13) {
     0 => return :pin(product.id, none)
     1 | 2 => if @rng.choice(@menu.pages) is some(page) {
       return :pin(product.id, Spot { page_id: page.id, slot: @rng.below(@menu.slot_count) })
@@ -41,6 +41,10 @@ fn Shop.next_change(edit self) -> Change {
     7 => if @rng.choice(@menu.pinned.keys()) is some(id) { return :unpin(id) }
     8 => if @range.find_where(each => each.id == product.id) is some(at) {
       @range[at].category = product.category
+    }
+    9 => {
+      pinned = if @rng.below(3) == 0 { @rng.choice(@menu.pinned.keys()) } else { none }
+      return :promote(pinned else product.id, @rng.below(@menu.slot_count + 1))
     }
     // One that's already sold gets a new pace and a new category.
     else => for _ in 0..@rng.below(10) {
@@ -85,6 +89,7 @@ fn is_moved_by_a_pin(old_menu: Menu, change: Change, button: Button, was: Sighti
   match change {
     :pin(id, some(spot)) => button == :product(id)
       or spot == Spot { page_id: was.page_id, slot: was.slot }
+    :promote(id, slot) => button == :product(id) or (was.taps, was.slot) == (1, slot)
     :merge(merged, survivor) => button == :product(survivor) and old_menu.pinned.has(merged)
     else => false
   }
@@ -134,6 +139,13 @@ fn directions(seen: Tour) -> Map<Button, (PageId, Int, Int)> {
   Map.of_pairs(seen.map((button, at) => (button, (at.page_id, at.slot, at.taps))))
 }
 
+fn Shop.expect_promoted(self, old_menu: Menu, id: ProductId, slot: Int) {
+  now = tour(@menu)[:product(id)]
+  expect @menu.pinned.has(id) and (now.taps, now.slot) == (1, slot)
+  expect @menu == changes.apply(old_menu, causes.as_pin(old_menu, id, slot), @range)
+  if old_menu.pinned.has(id) { expect @menu == old_menu }
+}
+
 fn Shop.try_a_preview(edit self) {
   most = 1 + @rng.below(12)
   preview = previews.propose(@menu, @range, most)
@@ -174,7 +186,7 @@ test "every rule holds through the seasons" (
 ) {
   set_time_limit(120s)
   var shop = Shop { menu: Menu { slot_count }, range: [], rng: random.new(seed), category_count }
-  for _ in 0..100 {
+  for _ in 0..110 {
     if shop.rng.below(3) == 0 {
       shop.try_a_preview()
       shop.try_a_refresh()
@@ -201,6 +213,7 @@ test "every rule holds through the seasons" (
     expect_stability(old_menu, change, before, after)
     expect_moves_told(old_menu, shop.menu, before, after)
     shop.expect_slowest_moved(old_menu, change, before, after)
+    if change is :promote(id, slot) { shop.expect_promoted(old_menu, id, slot) }
 
     other_paces = shop.range.map(product => Stocked { ..product, pace: 8 - product.pace })
     expect changes.apply(shop.menu, :restock, other_paces) == shop.menu

@@ -127,6 +127,8 @@ spec fn places_new_pin(change: Change, before: Menu, range: [Stocked], draft: Me
   opaque
   match change {
     :pin(id, some(spot)) => is_sold(:product(id), range) and is_at(spot, :product(id), draft)
+    :promote(id, slot) =>
+      is_sold(:product(id), range) and is_on_first_page(slot, :product(id), draft)
     :merge(merged, survivor) => every spot: Spot {
       if inherits_pin(before, merged, survivor) and is_at(spot, :product(merged), before) {
         is_at(spot, :product(survivor), draft)
