@@ -18,6 +18,7 @@ import ./database
 import ./merges
 import ./pins
 import ./products
+import ./promotions
 import ./ranges
 import ./refreshes
 import ./sales
@@ -37,6 +38,7 @@ fn add_routes(edit router: http.Router<Text>) {
   refreshes.add_routes(edit router)
   attendants.add_routes(edit router)
   merges.add_routes(edit router)
+  promotions.add_routes(edit router)
   router.health("/healthz", () => true)
 }
 

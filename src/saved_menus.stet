@@ -1,4 +1,5 @@
-// Keeps each store's menu in the database. Every change to its layout goes through `update`.
+// Keeps each store's menu in the database. Every change to its layout goes through
+// `update_unless_refused`.
 import error
 import json { Json }
 import sql { Row }
@@ -16,6 +17,11 @@ pub data Revision is Json, Row { revision: Int }
 
 // Call this once the store's listings and the catalog are as the change leaves them.
 pub fn update(edit tx: Tx, store: LockedStore, change: Change) -> Revision {
+  update_unless_refused(edit tx, store, change) catch Refusal(refusal) { fail explain(refusal) }
+}
+
+// If this fails with a Refusal, it has written nothing, so the transaction can go on.
+pub fn update_unless_refused(edit tx: Tx, store: LockedStore, change: Change) -> Revision {
   // Only a menu that has passed the checks is saved, and attendants are always told of it.
   claim before save(_, _, _, menu) { last changes.apply returned checked and checked == menu }
   claim if succeeds {
@@ -23,7 +29,7 @@ pub fn update(edit tx: Tx, store: LockedStore, change: Change) -> Revision {
   }
 
   (before, range) = load_for(edit tx, store.visible, change)
-  after = changes.apply(before, change, range) catch refusal { fail explain(refusal) }
+  after = changes.apply(before, change, range)
   if button_rows(after) == button_rows(before) { return revision_of(edit tx, store.visible) }
 
   save(edit tx, store, before, after)

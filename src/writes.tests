@@ -10,22 +10,23 @@ const fifth_for_second: Str =
   `{"revision":2,"swaps":[{"forward":{"page_id":2,"slot":1},"back":{"page_id":1,"slot":1}}]}`
 
 // Each of these works after `set_up`, and changes something.
-pub table Write   | method: Str | path: Str           | body: Str {
-  report_sales    | "POST"      | "/stores/1/sales"   | `{"sales":[{"product_id":1,"count":1}]}`
-  change_range    | "PATCH"     | "/stores/1/range"   | `{"remove":[2]}`
-  pin             | "POST"      | "/stores/1/pins"    | `{"product_id":2}`
-  unpin           | "DELETE"    | "/stores/1/pins/1"  | "\{}"
-  refresh         | "POST"      | "/stores/1/refresh" | fifth_for_second
-  add_product     | "POST"      | "/products"         | `{"name":"a","code":"a","category_id":1}`
-  edit_product    | "PATCH"     | "/products/1"       | `{"name":"a"}`
-  merge           | "POST"      | "/products/1/merge" | `{"into":2}`
-  remove_product  | "DELETE"    | "/products/1"       | "\{}"
-  add_category    | "POST"      | "/categories"       | `{"name":"a"}`
-  rename_category | "PUT"       | "/categories/1"     | `{"name":"a"}`
-  remove_category | "DELETE"    | "/categories/2"     | "\{}"
-  add_store       | "POST"      | "/stores"           | `{"name":"a","slots_per_page":4}`
-  add_account     | "POST"      | "/accounts"         | `{"name":"a","role":"head_office"}`
-  remove_account  | "DELETE"    | "/accounts/2"       | "\{}"
+pub table Write   | method: Str | path: Str             | body: Str {
+  report_sales    | "POST"      | "/stores/1/sales"     | `{"sales":[{"product_id":1,"count":1}]}`
+  change_range    | "PATCH"     | "/stores/1/range"     | `{"remove":[2]}`
+  pin             | "POST"      | "/stores/1/pins"      | `{"product_id":2}`
+  unpin           | "DELETE"    | "/stores/1/pins/1"    | "\{}"
+  refresh         | "POST"      | "/stores/1/refresh"   | fifth_for_second
+  add_product     | "POST"      | "/products"           | `{"name":"a","code":"a","category_id":1}`
+  edit_product    | "PATCH"     | "/products/1"         | `{"name":"a"}`
+  merge           | "POST"      | "/products/1/merge"   | `{"into":2}`
+  promote         | "POST"      | "/products/2/promote" | `{"slot":3}`
+  remove_product  | "DELETE"    | "/products/1"         | "\{}"
+  add_category    | "POST"      | "/categories"         | `{"name":"a"}`
+  rename_category | "PUT"       | "/categories/1"       | `{"name":"a"}`
+  remove_category | "DELETE"    | "/categories/2"       | "\{}"
+  add_store       | "POST"      | "/stores"             | `{"name":"a","slots_per_page":4}`
+  add_account     | "POST"      | "/accounts"           | `{"name":"a","role":"head_office"}`
+  remove_account  | "DELETE"    | "/accounts/2"         | "\{}"
 }
 
 pub fn Write.is_in_a_store(self) -> Bool { @path.starts_with("/stores/1/") }

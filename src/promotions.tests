@@ -1,0 +1,158 @@
+import json
+import keys
+import server/scenarios { Reply }
+import ./scene {
+  menu_of, new_account, new_category, new_product, office, pin_in_place, restock, sell, with_server,
+}
+
+with scenarios
+with Keys, keys.KeyChecks = scene.test_keys()
+
+// Ids count up from 1 in this order.
+const catalog: List<(Str, Str)> = [
+  ("Fruit", "Apples Bananas"),
+  ("Veg", "Kale Leeks Pumpkins"),
+  ("Herbs", "Basil Mint"),
+  ("Nuts", "Pecans Walnuts"),
+]
+
+const apples = 1
+const bananas = 2
+const kale = 3
+const pumpkins = 5
+const pecans = 8
+
+// Stores 1 and 2 sell everything, and store 3 only sells fruit.
+fn set_up() {
+  for (name, names) in catalog {
+    category = new_category(name)
+    for product in names.words() { _ = new_product(product, category) }
+  }
+
+  for (slots, range_size) in [(6, 9), (3, 9), (4, 2)] {
+    body = json.object().put("name", "Store").put("slots_per_page", slots).finish()
+    restock(office().post("/stores", body).int_at("id"), List.filled_by(range_size, at => at + 1))
+  }
+}
+
+fn send(product: Int, slot: Int) -> Reply {
+  office().post("/products/{product}/promote", json.object().put("slot", slot).finish())
+}
+
+data MenuReply is Json { pages: List<PageReply> }
+data PageReply { title: Text, buttons: List<ButtonReply> }
+data ButtonReply { label: Text }
+
+fn pages_of(store: Int, title: Str) -> List<Text> {
+  json.decode<MenuReply>(office().get("/stores/{store}/menu").body).pages
+    .filter(page => page.title == title)
+    .map(page => page.buttons.map(button => button.label).join(", "))
+}
+
+fn revisions() -> List<Int> {
+  [1, 2, 3].map(store => office().get("/stores/{store}/menu").int_at("revision"))
+}
+
+fn menus_and_moves(stores: [Int]) -> List<Text> {
+  stores.flat_map(id => ["menu", "moves"].map(part => office().get("/stores/{id}/{part}").body))
+}
+
+fn promote_pumpkins_twice() {
+  others = menus_and_moves([2, 3])
+  for _ in 0..2 {
+    reply = send(pumpkins, 4)
+    expect reply.status() == 200
+    expect reply.body == `{"pinned":[1],"skipped":[{"store_id":2,"code":"no_such_slot"}]}`
+    expect pages_of(1, "Home") == ["Fruit, Veg, Herbs, Nuts, Pumpkins"]
+    expect pages_of(1, "Veg") == ["Kale, Leeks"]
+
+    moves = office().get("/stores/1/moves?since=1")
+    expect moves.int_at("items.size") == 1
+    expect moves.text_at("items.0.label") == "Pumpkins" and moves.text_at("items.0.kind") == "moved"
+    expect revisions() == [2, 1, 1] and menus_and_moves([2, 3]) == others
+  }
+}
+
+fn promote_pecans() {
+  expect send(pecans, 2).body == `{"pinned":[1],"skipped":[{"store_id":2,"code":"slot_is_fixed"}]}`
+  expect pages_of(1, "Home") == ["Fruit, Veg, Pecans, Walnuts, Pumpkins, Herbs"]
+  expect revisions() == [3, 1, 1]
+}
+
+fn promote_apples() {
+  for (product, count) in [(apples, 5), (bananas, 40), (kale, 10)] { sell(2, product, count) }
+  expect send(apples, 0).body == `{"pinned":[1,2,3],"skipped":[]}`
+  expect pages_of(2, "Home") == ["Apples, Bananas, More", "Herbs, Nuts, Veg"]
+  expect pages_of(3, "Home") == ["Apples, Bananas"]
+  expect revisions() == [4, 2, 2]
+}
+
+fn promote_quinces_before_they_are_sold() {
+  quinces = new_product("Quinces", 1)
+  expect send(quinces, 1).body == `{"pinned":[],"skipped":[]}` and revisions() == [5, 2, 2]
+  restock(3, add: [quinces])
+  expect menu_of(3) == "1* Fruit[2 10 . .] . ."
+}
+
+test "a product is promoted in each store that can take it, and is then an ordinary pin" {
+  with_server(() => {
+    set_up()
+    expect revisions() == [1, 1, 1] and pages_of(1, "Home") == ["Fruit, Veg, Herbs, Nuts"]
+    expect pages_of(2, "Home") == ["Fruit, Veg, More", "Herbs, Nuts"]
+    promote_pumpkins_twice()
+    promote_pecans()
+    promote_apples()
+
+    manager = new_account("ann", "manager", 1)
+    expect manager.delete("/stores/1/pins/{pumpkins}").body == `{"revision":5}`
+    expect pages_of(1, "Veg") == ["Kale, Leeks, Pumpkins"]
+    promote_quinces_before_they_are_sold()
+
+    before = menus_and_moves([1, 2, 3])
+    expect office().post("/products/{kale}/promote", "\{}").status() == 400
+    expect send(kale, -1).status() == 400 and send(kale, 200).status() == 400
+    expect send(999, 3).status() == 404
+    expect manager.post("/products/{kale}/promote", `{"slot":3}`).status() == 403
+    expect menus_and_moves([1, 2, 3]) == before
+  })
+}
+
+test "a product that was removed or merged away can't be promoted" {
+  with_server(() => {
+    set_up()
+    expect office().delete("/products/{kale}").status() == 204
+    expect office().post("/products/{apples}/merge", `{"into":2}`).status() == 200
+    expect send(kale, 0).status() == 404 and send(apples, 0).status() == 404
+  })
+}
+
+test "a store's own pin isn't moved by a promotion, and doesn't stop the stores after it" {
+  with_server(() => {
+    set_up()
+    pin_in_place(1, apples)
+    before = menus_and_moves([1])
+    expect send(apples, 1).body
+      == `{"pinned":[2,3],"skipped":[{"store_id":1,"code":"pinned_elsewhere"}]}`
+    expect menus_and_moves([1]) == before and menu_of(3) == "2 1* . ."
+  })
+}
+
+test "the last slot of the largest page can be promoted to" {
+  with_server(() => {
+    _ = new_product("Figs", new_category("Fruit"))
+    restock(office().post("/stores", `{"name":"Store","slots_per_page":200}`).int_at("id"), [1])
+    expect send(1, 199).body == `{"pinned":[1],"skipped":[]}`
+    expect menu_of(1) == ". ".repeat(199) + "1*"
+  })
+}
+
+test "a promotion that's sent again with its key gets the first reply, and isn't done again" {
+  with_server(() => {
+    set_up()
+    retrying = office().with_header("idempotency-key", "k")
+    first = retrying.post("/products/{pumpkins}/promote", `{"slot":4}`).body
+    expect office().delete("/stores/1/pins/{pumpkins}").int_at("revision") == 3
+    expect retrying.post("/products/{pumpkins}/promote", `{"slot":4}`).body == first
+    expect revisions() == [3, 1, 1]
+  })
+}
