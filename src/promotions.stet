@@ -5,7 +5,7 @@ import server/db { Tx }
 import server/http
 import server/row_ids
 import server/verbs { Verbs }
-import ./access { CatalogEditor }
+import ./access { CatalogEditor, LockedStore }
 import ./layout/changes { Refusal }
 import ./layout/pages { ProductId }
 import ./products
@@ -27,18 +27,27 @@ fn promote(editor: CatalogEditor, edit tx: Tx, id: ProductId, body: Promotion) -
   _ = error.found(products.find(edit tx, id))
   var outcome = Outcome {}
   for store in editor.stores_selling(edit tx, id) {
-    store_id = store.visible.id
-    _ = saved_menus.update_unless_refused(
-      edit tx,
-      store,
-      :promote(id, body.slot),
-    ) catch Refusal(refusal) {
-      outcome.skipped.push(Skipped { store_id, code: "{refusal}" })
-      continue
+    match promote_in(edit tx, store, id, body.slot) {
+      none => outcome.pinned.push(store.visible.id)
+      some(code) => outcome.skipped.push(Skipped { store_id: store.visible.id, code })
     }
-
-    outcome.pinned.push(store_id)
   }
 
   outcome
+}
+
+// Returns a code if the store is skipped. Any other failure undoes the whole promotion.
+fn promote_in(edit tx: Tx, store: LockedStore, id: ProductId, slot: Slot) -> Text? {
+  _ = saved_menus.update_unless_refused(edit tx, store, :promote(id, slot)) catch failure {
+    match failure {
+      Refusal(refusal) => return "{refusal}"
+      error.Error(other) => {
+        if not saved_menus.is_damage(other) { fail other }
+        tx.log_after_commit(other.reason)
+        return "damaged_menu"
+      }
+    }
+  }
+
+  none
 }

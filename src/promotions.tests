@@ -1,6 +1,8 @@
 import json
 import keys
+import server/db { Db }
 import server/scenarios { Reply }
+import server/test_db
 import ./scene {
   menu_of, new_account, new_category, new_product, office, pin_in_place, restock, sell, with_server,
 }
@@ -134,6 +136,26 @@ test "a store's own pin isn't moved by a promotion, and doesn't stop the stores 
     expect send(apples, 1).body
       == `{"pinned":[2,3],"skipped":[{"store_id":1,"code":"pinned_elsewhere"}]}`
     expect menus_and_moves([1]) == before and menu_of(3) == "2 1* . ."
+  })
+}
+
+test "a store whose menu was damaged from outside is skipped, and the log names it" {
+  is_unreadable = each(false, true)
+  with_server(() => {
+    set_up()
+    with db.Pool = db.new_pool(), Db = test_db.of_scene() {
+      _ = if is_unreadable {
+        db.execute("update store set slots_per_page = 2 where id = 2")
+      } else {
+        db.execute("update store set next_page_id = 0 where id = 2")
+      }
+    }
+
+    since = scenarios.checkpoint()
+    expect send(apples, 0).body
+      == `{"pinned":[1,3],"skipped":[{"store_id":2,"code":"damaged_menu"}]}`
+    expect since.was_logged("Store 2 has a damaged menu.")
+    expect test_db.rows("select revision from store order by id") == [["2"], ["1"], ["2"]]
   })
 }
 

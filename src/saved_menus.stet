@@ -20,7 +20,7 @@ pub fn update(edit tx: Tx, store: LockedStore, change: Change) -> Revision {
   update_unless_refused(edit tx, store, change) catch Refusal(refusal) { fail explain(refusal) }
 }
 
-// If this fails with a Refusal, it has written nothing, so the transaction can go on.
+// If this fails with a Refusal or for damage, it has written nothing, so the caller can go on.
 pub fn update_unless_refused(edit tx: Tx, store: LockedStore, change: Change) -> Revision {
   // Only a menu that has passed the checks is saved, and attendants are always told of it.
   claim before save(_, _, _, menu) { last changes.apply returned checked and checked == menu }
@@ -54,7 +54,11 @@ pub fn mark_relabeled(editor: CatalogEditor, edit tx: Tx, store_ids: [Int]) {
 }
 
 fn damaged(store: VisibleStore) -> error.Error {
-  error.new(500, "Store {store.id} has a damaged menu.")
+  error.new_with_cause(500, "Store {store.id} has a damaged menu.", :damaged)
+}
+
+pub fn is_damage(failure: error.Error) -> Bool {
+  failure.cause is :damaged and failure.source is :app
 }
 
 fn explain(refusal: Refusal) -> error.Error {
