@@ -258,6 +258,26 @@ fn Chain.pin(edit self, at: Int) {
   @expect_outcome(at, office().post("/stores/{@stores[at].id}/pins", body.finish()), refusal)
 }
 
+data Skipped is json.Json { store_id: Int, code: Text }
+
+fn Chain.promote(edit self) {
+  (id, slot) = (@any_product(), @rng.below(5))
+  reply = office().post("/products/{id}/promote", json.object().put("slot", slot).finish())
+  expect reply.status() == if @catalog.has(id) { 200 } else { 404 }
+  if not @catalog.has(id) { return }
+
+  var pinned = List<Int>(), skipped = List<Skipped>()
+  for at in 0..@stores.size {
+    if not @stores[at].range.has(id) { continue }
+    match @lay_out(at, :promote(id, slot)) {
+      none => pinned.push(@stores[at].id)
+      some(code) => skipped.push(Skipped { store_id: @stores[at].id, code })
+    }
+  }
+
+  expect reply.body == json.object().put("pinned", pinned).put("skipped", skipped).finish()
+}
+
 fn Chain.unpin(edit self, at: Int) {
   id = @rng.choice(@stores[at].menu.pinned.keys()) else @any_product()
   refusal = @lay_out(at, :unpin(id))
@@ -290,7 +310,7 @@ fn Chain.refresh(edit self, at: Int) {
 
 fn Chain.take_step(edit self) {
   at = @rng.below(@stores.size)
-  match @rng.below(29) {
+  match @rng.below(31) {
     0..=3 => @add_product()
     4 => @change_category()
     5 => @remove_product()
@@ -302,6 +322,7 @@ fn Chain.take_step(edit self) {
     20..=22 => @edit_product()
     23 => @let_days_pass()
     24..=26 => @refresh(at)
+    27 | 28 => @promote()
     else => @rename_category()
   }
 }
@@ -346,7 +367,7 @@ test "the menus, pins, taps, moves, sales and previews of a chain agree with a m
     var chain = Chain { rng: random.new(seed), stores, category_names }
     for _ in 0..16 { chain.add_product() }
     var sent = chain.menus_as_sent()
-    for _ in 0..145 {
+    for _ in 0..155 {
       before = copy chain.stores
       chain.take_step()
       sent_before = replace(edit sent, chain.menus_as_sent())

@@ -64,6 +64,26 @@ test "whatever fails, a merge reaches every store or none, and counts its sales 
   })
 }
 
+test "whatever fails, a promotion is saved whole or not at all, and no store is skipped for it" {
+  set_time_limit(5m)
+  with_server(() => {
+    set_up()
+    retrying = office().with_header("idempotency-key", "k")
+    reply = simulate(() => retrying.post("/products/1/promote", `{"slot":3}`))
+    pin_count = test_db.rows("select 1 from button where is_pinned").size
+    expect pin_count is 0 | 2
+    if reply.end is :status(200) { expect pin_count == 2 }
+    if reply.end is :status(503) { expect pin_count == 0 }
+
+    expect retrying.post("/products/1/promote", `{"slot":3}`).body
+      == `{"pinned":[1,2],"skipped":[]}`
+    for store in [1, 2] {
+      expect menu_of(store) == "Fruit[. 2 3 .] . . 1*"
+      expect office().get("/stores/{store}/moves?since=1").int_at("items.size") == 1
+    }
+  })
+}
+
 test "the database refuses a product with no button, and a button with no product" {
   with_server(() => {
     set_up()

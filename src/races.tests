@@ -23,6 +23,20 @@ fn merge_1_into(survivor: Int) {
     == 200
 }
 
+fn promote(product: Int) -> Text {
+  office().post("/products/{product}/promote", `{"slot":3}`).body
+}
+
+type Change = restock | merge | promotion
+
+fn Change.make(self) {
+  match self {
+    :restock => restock(1, [6], [1, 2])
+    :merge => merge_1_into(4)
+    :promotion => expect promote(2) == `{"pinned":[1,2],"skipped":[]}`
+  }
+}
+
 fn read(path: Str) -> Text {
   reply = office().get(path)
   expect reply.status() == 200
@@ -46,12 +60,11 @@ fn read_during(path: Str, change: concurrent fn()) -> List<Text> {
 test "a menu, its taps, its moves or its preview are read as they were before a change, or after it" {
   set_time_limit(5m)
   path = each("/stores/1/menu", "/stores/1/taps", "/stores/1/moves", "/stores/1/refresh")
-  is_merge = each(false, true)
+  change = each(Change.all)
   with_server(() => {
     set_up()
     before = read(path)
-    bodies =
-      read_during(path, () => if is_merge { merge_1_into(4) } else { restock(1, [6], [1, 2]) })
+    bodies = read_during(path, () => change.make())
     after = read(path)
     expect after != before
 
@@ -88,5 +101,25 @@ test "a pin that's set during a merge is inherited or refused, and never lost" {
     expect statuses == [200, 200] or statuses == [409, 200]
     survivor = if statuses[0] == 200 { "6*" } else { "6" }
     expect menu_of(2) == "Fruit[{survivor} 2 3 More[4 5 . .]] . . ."
+  })
+}
+
+test "when a manager and a promotion want one slot at once, just one of them gets it" {
+  set_time_limit(5m)
+  with_server(() => {
+    set_up()
+    pin = `{"product_id":3,"at":{"page_id":3,"slot":3}}`
+    (reply, outcome) = simulate(
+      only: [],
+      () => tasks.all(() => office().post("/stores/2/pins", pin), () => promote(2)),
+    )
+
+    if reply.status() == 200 {
+      expect outcome == `{"pinned":[1],"skipped":[{"store_id":2,"code":"slot_is_fixed"}]}`
+      expect menu_of(2) == "Fruit[1 2 4 5] . . 3*"
+    } else {
+      expect outcome == `{"pinned":[1,2],"skipped":[]}` and reply.text_at("code") == "slot_is_fixed"
+      expect menu_of(2) == "Fruit[1 4 3 5] . . 2*"
+    }
   })
 }

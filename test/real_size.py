@@ -137,6 +137,14 @@ def refresh(store):
     return len(swaps)
 
 
+def promote(product, slot):
+    return call("POST", f"/products/{product}/promote", {"slot": slot})
+
+
+def promote_everywhere(product, slot, stores):
+    assert promote(product, slot) == {"pinned": sorted(stores), "skipped": []}
+
+
 def largest_menus(what, products):
     spare = products.pop()
     for slots in [3, 200]:
@@ -148,6 +156,8 @@ def largest_menus(what, products):
         sell_at_random(store, products)
         with timed("  preview and make 50 swaps"):
             assert refresh(store) == 50
+        with timed("  promote one"):
+            assert store in promote(products[slots], 0)["pinned"]
         with timed("  drop a third of them"):
             call("PATCH", f"/stores/{store}/range", {"remove": products[::3]})
         assert reachable_products(store) == set(products) - set(products[::3])
@@ -163,6 +173,8 @@ def many_pins(products):
         call("PATCH", f"/stores/{store}/range", {"add": others})
     with timed("  remove one from the catalog"):
         call("DELETE", f"/products/{others.pop()}")
+    with timed("  promote one"):
+        assert store in promote(others[1], 198)["pinned"]
     with timed("  unpin one"):
         call("DELETE", f"/stores/{store}/pins/{pinned[0]}")
     assert reachable_products(store) == {*pinned, *others}
@@ -173,6 +185,10 @@ def large_chain(products, category):
         stores = list(pool.map(lambda _: new_store(12, products), range(200)))
     with timed("  add a product to them all"):
         added = new_product("launch", category, store_ids=stores)
+    with timed("  promote it"):
+        promote_everywhere(added, 0, stores)
+    with timed("  promote it to another slot, which they all skip"):
+        assert [each["store_id"] for each in promote(added, 1)["skipped"]] == sorted(stores)
     with timed("  merge one"):
         call("POST", f"/products/{products.pop()}/merge", {"into": added})
     with timed("  remove one"):
@@ -197,6 +213,7 @@ def year_of_sales(products, categories):
     changes = {
         "add": lambda i: new_product(f"launch{i}", categories[0], store_ids=stores),
         "move": lambda i: call("PATCH", f"/products/{products[i]}", {"category_id": categories[-1]}),
+        "promote": lambda i: promote_everywhere(products[100 + i], i, stores),
         "merge": lambda i: call("POST", f"/products/{products.pop()}/merge", {"into": products[i]}),
         "remove": lambda _: call("DELETE", f"/products/{products.pop()}"),
     }
@@ -252,7 +269,8 @@ def race(products):
             ("POST", f"/stores/{store}/pins", {"product_id": one}, {200, 409}),
             ("POST", f"/products/{one}/merge", {"into": other}, {200, 404, 422}),
             ("DELETE", f"/products/{one}", None, {204, 404}),
-        ], weights=[20, 10, 10, 1, 1])
+            ("POST", f"/products/{one}/promote", {"slot": rng.randrange(4)}, {200, 404}),
+        ], weights=[20, 10, 10, 1, 1, 3])
         status, reply = send(method, path, body, rng.choice(PORTS))
         assert status in allowed, (method, path, status, reply)
 
