@@ -28,6 +28,8 @@ pub fn update_unless_refused(edit tx: Tx, store: LockedStore, change: Change) ->
     after save(_, _, _, _) returned _ { attendants.log_moves returned _ }
   }
 
+  claim if fails Refusal(_) { save never called and attendants.log_moves never called }
+
   (before, range) = load_for(edit tx, store.visible, change)
   after = changes.apply(before, change, range)
   if button_rows(after) == button_rows(before) { return revision_of(edit tx, store.visible) }

@@ -74,6 +74,12 @@ pub fn apply(before: Menu, change: Change, range: [Stocked]) -> Menu {
 
   claim if succeeds and change is :pin(id, some(spot)) { is_at(spot, :product(id), result) }
 
+  claim if succeeds and change is :promote(id, slot) {
+    result.pinned.has(id)
+      and is_on_first_page(slot, :product(id), result)
+      and promises.taps_to(:product(id), result) == 1
+  }
+
   // A survivor that inherits a pin has the very slot that was pinned.
   claim if succeeds and change is :merge(merged, survivor) {
     every spot: Spot {
@@ -122,6 +128,10 @@ pub fn apply(before: Menu, change: Change, range: [Stocked]) -> Menu {
 
     pins_stay_put(before, change, range, draft, after)
     new_pin_is_placed(before, change, range, draft, after)
+    if change is :promote(id, slot) {
+      promotion_takes_one_tap(before, id, slot, range, draft, after)
+    }
+
     others_stay_familiar(before, change, range, draft, after)
     pins_come_no_further(before, change, range, after)
   }
@@ -198,6 +208,8 @@ fn drafted(before: Menu, change: Change, range: [Stocked]) -> Menu {
 
   proof if change is :pin(id, some(spot)) {
     moved_pin_is_drafted(before, id, spot, range, draft)
+  } else if change is :promote(id, slot) {
+    promotion_is_drafted(before, id, slot, range, draft)
   } else if change is :merge(merged, survivor) {
     merge_is_drafted(before, merged, survivor, range, draft)
   } else if change is :refresh(chosen) {
@@ -235,6 +247,10 @@ fn pin(edit menu: Menu, product: Stocked, spot: Spot?) {
 
 // It's like the store's own pin, except that only the store may move a pin that it already has.
 fn promote(edit menu: Menu, product: Stocked, slot: Int) {
+  proved require pages.is_tidy(menu.pages)
+  claim never panics
+  claim if succeeds { has_promoted(old menu, menu, product.id, slot) }
+
   home = menu.pages.first_where(page => page.category is none) else fail Refusal.no_such_slot
   moves_a_pin = menu.pinned.has(product.id) and home.slots.find(:product(product.id)) != slot
   pin(edit menu, product, Spot { page_id: home.id, slot })

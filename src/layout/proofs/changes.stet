@@ -75,6 +75,14 @@ spec fn has_moved(before: Menu, now: [Page], id: ProductId, spot: Spot) -> Bool 
   }
 }
 
+spec fn has_promoted(before: Menu, draft: Menu, id: ProductId, slot: Int) -> Bool {
+  has_pins_after(:promote(id, slot), before, draft)
+    and has_slots_for_more(draft)
+    and before.pages.first_where(page => page.category is none) is some(home)
+    and has_moved(before, draft.pages, id, Spot { page_id: home.id, slot })
+    and (not before.pinned.has(id) or is_on_first_page(slot, :product(id), before))
+}
+
 spec fn is_takeover(was: [Page], now: [Page], merged: Button, survivor: Button) -> Bool {
   has_same_pages(was, now) and every i, page in was {
     every j, shown in page.slots {
@@ -226,6 +234,34 @@ proof fn moved_page_is_in_shape(
   claim promises.is_in_shape(draft.pages[i], draft)
 }
 
+proof fn promotion_is_drafted(
+  before: Menu,
+  id: ProductId,
+  slot: Int,
+  range: [Stocked],
+  draft: Menu,
+) {
+  require is_intact(before), range.all_distinct(product => product.id), is_sold(:product(id), range)
+  require has_promoted(before, draft, id, slot)
+  claim is_draft(draft, before, :promote(id, slot), range)
+
+  if before.pages.find_where(page => page.category is none) is some(at) {
+    spot = Spot { page_id: before.pages[at].id, slot }
+    pages.tidy_pages_differ(before.pages)
+    prove is_move(before.pages, draft.pages, :product(id), at, slot)
+    moved_pin_is_drafted(before, id, spot, range, draft)
+    prove every button: Button {
+      is_at(spot, button, before) == is_on_first_page(slot, button, before)
+    }
+
+    prove draft.pages.find_where(page => page.category is none) == at
+    prove places_new_pin(:promote(id, slot), before, range, draft)
+    prove if before.pinned.has(id) { is_untouched(:product(id), before, draft) }
+    prove leaves_others_alone(:promote(id, slot), before, draft)
+    prove leaves_pins_alone(:promote(id, slot), before, range)
+  }
+}
+
 proof fn takeover_is_tidy(was: [Page], now: [Page], merged: Button, survivor: Button) {
   require pages.is_tidy(was), is_takeover(was, now, merged, survivor), merged is not :more
   claim pages.is_tidy(now)
@@ -365,6 +401,44 @@ proof fn others_stay_familiar(
 }
 
 // ## Taps
+
+// The product stays on its page, and no page comes in front of that.
+proof fn promotion_takes_one_tap(
+  before: Menu,
+  id: ProductId,
+  slot: Int,
+  range: [Stocked],
+  draft: Menu,
+  after: Menu,
+) {
+  require is_draft(draft, before, :promote(id, slot), range), keeps_pins_of(draft, after, range)
+  require pages.is_tidy(after.pages), promises.adds_pages_at_the_back(draft, after)
+  claim is_sold(:product(id), range) and is_on_first_page(slot, :product(id), after)
+  claim promises.taps_to(:product(id), after) == 1
+
+  prove is_on_first_page(slot, :product(id), draft)
+  prove promises.stays_put(:product(id), draft, after)
+
+  first_page_stays_first(:product(id), slot, draft, after)
+  first_page_is_one_tap_away(:product(id), slot, after)
+}
+
+proof fn first_page_stays_first(button: Button, slot: Int, before: Menu, after: Menu) {
+  require promises.is_workable(before),
+    pages.is_tidy(after.pages),
+    promises.adds_pages_at_the_back(before, after)
+  require is_on_first_page(slot, button, before), promises.stays_put(button, before, after)
+  claim is_on_first_page(slot, button, after)
+}
+
+proof fn first_page_is_one_tap_away(button: Button, slot: Int, menu: Menu) {
+  require pages.is_tidy(menu.pages), button is not :more, is_on_first_page(slot, button, menu)
+  claim promises.taps_to(button, menu) == 1
+
+  if menu.pages.find_where(page => page.category is none) is some(at) {
+    prove menu.pages.find_where(page => page.slots.has(button)) == at
+  }
+}
 
 proof fn pins_come_no_further(before: Menu, change: Change, range: [Stocked], after: Menu) {
   require is_ready(before, change, range),
