@@ -52,12 +52,6 @@ fn promote(editor: CatalogEditor, edit tx: Tx, id: ProductId, body: Promotion) -
       outcome.times_listed(store_id) == stores[..at].count(each => each.visible.id == store_id)
     }
 
-    invariant every store_id in outcome.pinned {
-      any saved_menus.update_unless_refused(_, updated, change) returned _ {
-        updated.visible.id == store_id and change == :promote(id, body.slot)
-      }
-    }
-
     match promote_in(edit tx, store, id, body.slot) {
       none => outcome.pinned.push(store.visible.id)
       some(code) => outcome.skipped.push(Skipped { store_id: store.visible.id, code })

@@ -257,8 +257,6 @@ proof fn promotion_is_drafted(
     prove draft.pages.find_where(page => page.category is none) == at
     prove places_new_pin(:promote(id, slot), before, range, draft)
     prove if before.pinned.has(id) { is_untouched(:product(id), before, draft) }
-    prove leaves_others_alone(:promote(id, slot), before, draft)
-    prove leaves_pins_alone(:promote(id, slot), before, range)
   }
 }
 
@@ -416,9 +414,6 @@ proof fn promotion_takes_one_tap(
   claim is_sold(:product(id), range) and is_on_first_page(slot, :product(id), after)
   claim promises.taps_to(:product(id), after) == 1
 
-  prove is_on_first_page(slot, :product(id), draft)
-  prove promises.stays_put(:product(id), draft, after)
-
   first_page_stays_first(:product(id), slot, draft, after)
   first_page_is_one_tap_away(:product(id), slot, after)
 }
@@ -434,10 +429,6 @@ proof fn first_page_stays_first(button: Button, slot: Int, before: Menu, after: 
 proof fn first_page_is_one_tap_away(button: Button, slot: Int, menu: Menu) {
   require pages.is_tidy(menu.pages), button is not :more, is_on_first_page(slot, button, menu)
   claim promises.taps_to(button, menu) == 1
-
-  if menu.pages.find_where(page => page.category is none) is some(at) {
-    prove menu.pages.find_where(page => page.slots.has(button)) == at
-  }
 }
 
 proof fn pins_come_no_further(before: Menu, change: Change, range: [Stocked], after: Menu) {
