@@ -1,6 +1,6 @@
 # Stable Produce Buttons
 
-An HTTP service on Postgres that lays out the picture menu of loose produce on each store's self-checkouts. Head office keeps the products and categories, and each store chooses its range and pins its favorites. As products arrive, leave or are merged, the service fills gaps, divides full pages and folds away nearly empty ones, and tells attendants what moved. Managers can bring today's best sellers forward, a few buttons at a time.
+An HTTP service on Postgres that lays out the picture menu of loose produce on each store's self-checkouts. Head office keeps the products and categories, and each store chooses its range and pins its favorites. As products arrive, leave or are merged, the service fills gaps, divides full pages and folds away nearly empty ones, and tells attendants what moved. Managers can bring today's best sellers forward, a few buttons at a time, and head office can promote a product in every store.
 
 ## Running it
 It needs Postgres 14 or later. `stet build` writes the program to tmp/main.
@@ -39,6 +39,7 @@ The home page has a button for each category, and any page that's too full has a
 - **A gap** goes to a newcomer, or else to the best seller behind "More". If there's neither it stays open, so that nothing shifts.
 - **A page is folded away** once its buttons fit on the pages before it. A category with one product gives its button to that product, and gets that slot back when it has two.
 - **A pinned button** keeps its page and slot, and so does the category button that leads to it.
+- **A promotion** pins a product in one slot of the first home page, in each store that sells it, just as its manager would. It skips a store where that can't be done, or that has the product pinned in another place. Afterward it's an ordinary pin, and a store that starts selling the product later doesn't get it.
 - **A refresh** makes the swaps that a manager sends, and moves nothing else. In a swap, two buttons on different home pages, or different pages of one category, exchange places. Neither can be "More", a pin or a category that leads to one. It saves the pace of the deeper one, `forward`, less that of `back`, times the difference of their page numbers.
 
 NOTES.md has the finer rules.
@@ -63,6 +64,7 @@ Send a token as `Authorization: Bearer …`. `ADMIN_TOKEN` is head office's. The
 | `POST /products` | head office | `{name, code, category_id, picture?, store_ids?}`. Those stores start selling it |
 | `PATCH /products/:id` | head office | Any of `{name, code, category_id, picture}` |
 | `POST /products/:id/merge` | head office | `{into}`. Every store that sold it sells that one instead |
+| `POST /products/:id/promote` | head office | `{slot}`, from 0 to 199. It gives `{pinned: [store ids], skipped: [{store_id, code}]}`, in the order of the stores' ids. A store that already has it pinned there counts as `pinned`, and keeps its revision |
 | `DELETE /products/:id` | head office | Removes it from every store, for good |
 | `POST /categories`, `PUT /categories/:id`, `DELETE /categories/:id` | head office | `{name}` |
 | `GET /stores`, `POST /stores` | head office | `{name, slots_per_page}`, with 3 to 200 slots |
@@ -74,19 +76,36 @@ Send a token as `Authorization: Bearer …`. `ADMIN_TOKEN` is head office's. The
 - A write that gets 503 has saved nothing, and can be sent again. After any other 5xx, or no reply, it may have been saved.
 - A write that's sent again with the same `Idempotency-Key` header within a day is done once. Checkouts should send one with their sales.
 - A store may sell 2,000 products, and a body may be 256 KiB.
-- A change to a product takes 3 to 10 ms for each store that sells it, even with a year of daily sales for 300 products, or about 40 ms if that store sells 2,000 products. A new name, code or picture takes a few ms in all. Other writes wait for such a change, but reads don't.
+- A change to a product takes 3 to 10 ms for each store that sells it, even with a year of daily sales for 300 products, or about 40 ms if that store sells 2,000 products. A new name, code or picture takes a few ms in all. A promotion takes about as long as a change to the product. Other writes wait for either, but reads don't.
+
+A refused pin, or a store that a promotion skips, gets the first `code` that applies:
+
+| `code` | Why | Given for |
+|-|-|-|
+| `damaged_menu` | The store's saved menu isn't intact (see below). A pin gets 500 | A promotion |
+| `not_in_range` | The store doesn't sell the product | A pin |
+| `no_such_slot` | The menu has no such page or slot | Both |
+| `wrong_category` | The page is another category's | A pin |
+| `slot_is_fixed` | The slot has "More", another pin, or a category that leads to one | Both |
+| `too_many_pins` | A page would be left with no slot that "More" could have | Both |
+| `pinned_elsewhere` | The store has the product pinned in another place, even by an earlier promotion. Move or unpin it through that store's own routes | A promotion |
 
 ## What's proved, checked and tested
 Nearly all of the proofs are of src/layout, which works out a store's next menu from its last menu, its range and a change. The main claims are on `changes.apply`, in the words of src/layout/promises.stet and src/layout/swaps.stet. They take each product's pace as given.
 
 **Proved** of every change to a menu that's intact (see below):
-- Unless it refuses a pin or a refresh, the layout always gives a menu, and that's intact in its turn. It can only panic if a page id, or a category's pace, would pass 2^63.
+- Unless it refuses a pin, a promotion or a refresh, the layout always gives a menu, and that's intact in its turn. It can only panic if a page id, or a category's pace, would pass 2^63.
 - Every product in the range has exactly one button, and no other product has any. Unless it's pinned, that's at home or in its own category.
 - Every page has exactly the store's number of slots, and something on it besides "More". It has "More" just if another page follows it. Every category button has a page to open, and every category with pages has one button, on a home page.
 - Until the store moves or unpins it, or its product leaves the range, a pinned button keeps its page and slot and takes no more taps. The category button that leads to it keeps its page and slot too.
-- A new pin is where the store asked for it. If only the merged product was pinned, the survivor gets that pin and its slot. No other pin appears.
+- A new pin is where the store or the promotion asked for it. If only the merged product was pinned, the survivor gets that pin and its slot. No other pin appears.
 - A button is only pushed to a later page of the home pages, or of its category, if its own is left full, and every button there has at least its pace, apart from "More", pins and the categories that lead to them.
-- A button that stays on its page stays in its slot. This and the last leave out what the change itself moves: a product that's pinned to a given slot, the button in its way, a survivor that takes over a slot, and the buttons in a refresh's swaps.
+- A button that stays on its page stays in its slot. This and the last leave out what the change itself moves: a product that's pinned or promoted to a given slot, the button in its way, a survivor that takes over a slot, and the buttons in a refresh's swaps.
+
+**Proved** of a promotion:
+- Unless the layout refuses it, the product is pinned in that slot of the first home page, and takes one tap. No pin is moved, even the product's own.
+- Each store that's found to sell the product is in just one of the two lists, and no other store is in either. Finding them, and their order, is only tested.
+- A store is only under `pinned` if that promotion was made there. Where the layout refuses it, no menu is saved and no move is logged. That a damaged store, or one that doesn't sell the product, is left as it was is only tested.
 
 **Proved** of a refresh and its preview:
 - Swaps are refused as `bad_swap` just if one breaks the rules, and otherwise as `no_saving` just if one saves nothing. Any others are made.
@@ -103,13 +122,13 @@ Nearly all of the proofs are of src/layout, which works out a store's next menu 
 - Comparing two menus' places lists every product and category whose place or taps differ, with where it was and is, and no others. Saving that list for each change, and sending it, is only tested.
 
 **Checked on every change:**
-- The menu that's read from the database has to be intact: no button is there twice or outside its page's slots, pages are in order and have a slot that "More" could take, and every pin and category has its button. If not, the request fails with 500 and the log names the store. A refresh mends nothing, so it and a preview also need every product and page to be within reach, and each unpinned product at home or in its category. It's proved that every change leaves a menu so.
+- The menu that's read from the database has to be intact: no button is there twice or outside its page's slots, pages are in order and have a slot that "More" could take, and every pin and category has its button. If not, the request fails with 500, or a promotion skips that store, and the log names the store. A refresh mends nothing, so it and a preview also need every product and page to be within reach, and each unpinned product at home or in its category. It's proved that every change leaves a menu so.
 - Separate code looks at the new menu's buttons, pins and the way to each pin before it can be saved. It's proved that this never refuses one.
 - Postgres refuses to commit a product in a range without its button, or the reverse.
 
 **Only tested:**
-- In the layout: just when a pin is refused, who wins a tie, when a page is folded, whether an unpinned product is at home or in its category, which slot a newcomer, an unpinned survivor or a returning category gets, that the category button stays put when a survivor inherits a pin, and that sales alone move nothing. src/layout/seasons.tests holds long runs of random changes to the rules, and compares previews, with their ties, to a search of every pair of buttons.
+- In the layout: just when a pin or a promotion is refused, that a promotion gives the same menu as a manager's pin and changes nothing if the pin is already there, who wins a tie, when a page is folded, whether an unpinned product is at home or in its category, which slot a newcomer, an unpinned survivor or a returning category gets, that the category button stays put when a survivor inherits a pin, and that sales alone move nothing. src/layout/seasons.tests holds long runs of random changes to the rules, and compares previews, with their ties, to a search of every pair of buttons.
 - That the largest menus, with any number of pins, are laid out in the time that a request is given, and that the largest without pins are previewed and refreshed in it.
-- All that's around the layout: reading and saving menus, ranges and sales, working out paces, what old totals count as, `stale_revision`, that a change to the catalog reaches each store, when a revision goes up, the JSON with its `opens_page` links, and each move's kind. src/chain.tests compares these with a model over long runs of random requests.
+- All that's around the layout: reading and saving menus, ranges and sales, working out paces, what old totals count as, `stale_revision`, that a change to the catalog reaches each store, that a promotion is saved whole or not at all, when a revision goes up, the JSON with its `opens_page` links, and each move's kind. src/chain.tests compares these with a model over long runs of random requests.
 - That a write which gets 503 has saved nothing. It's proved that a failure is only answered with 503 if the library says that it had no effect.
-- Roles, removed accounts, that one store can't learn of another's range, pins or sales, reads during a change and behind a crowd of writes, races and crashes. test/real_size.py runs the built server at its limits, and holds a catalog change to 15 ms a store after a year of sales.
+- Roles, removed accounts, that one store can't learn of another's range, pins or sales, reads during a change and behind a crowd of writes, races and crashes. test/real_size.py runs the built server at its limits, and holds a catalog change or a promotion to 15 ms a store after a year of sales.
