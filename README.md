@@ -91,7 +91,7 @@ A refused pin, or a store that a promotion skips, gets the first `code` that app
 | `pinned_elsewhere` | The store has the product pinned in another place, even by an earlier promotion. Move or unpin it through that store's own routes | A promotion |
 
 ## What's proved, checked and tested
-Nearly all of the proofs are of src/layout, which works out a store's next menu from its last menu, its range and a change. The main claims are on `changes.apply`, in the words of src/layout/promises.stet and src/layout/swaps.stet. They take each product's pace as given.
+Nearly all of the proofs are of src/layout, which works out a store's next menu from its last menu, its range and a change. The main claims are on `changes.apply`, in the words of src/layout/promises.stet and src/layout/swaps.stet. They take each product's pace as given, and are about the menu that's worked out. That it's then saved, and is what checkouts are sent, is only tested.
 
 **Proved** of every change to a menu that's intact (see below):
 - Unless it refuses a pin, a promotion or a refresh, the layout always gives a menu, and that's intact in its turn. It can only panic if a page id, or a category's pace, would pass 2^63.
@@ -100,12 +100,14 @@ Nearly all of the proofs are of src/layout, which works out a store's next menu 
 - Until the store moves or unpins it, or its product leaves the range, a pinned button keeps its page and slot and takes no more taps. The category button that leads to it keeps its page and slot too.
 - A new pin is where the store or the promotion asked for it. If only the merged product was pinned, the survivor gets that pin and its slot. No other pin appears.
 - A button is only pushed to a later page of the home pages, or of its category, if its own is left full, and every button there has at least its pace, apart from "More", pins and the categories that lead to them.
-- A button that stays on its page stays in its slot. This and the last leave out what the change itself moves: a product that's pinned or promoted to a given slot, the button in its way, a survivor that takes over a slot, and the buttons in a refresh's swaps.
+- A button that stays on its page stays in its slot. This rule and the one before don't cover the buttons that the change itself moves: a product that's pinned or promoted to a given slot, the button in its way, a survivor that takes over a slot, and the buttons in a refresh's swaps.
 
 **Proved** of a promotion:
-- Unless the layout refuses it, the product is pinned in that slot of the first home page, and takes one tap. No pin is moved, even the product's own.
-- Each store that's found to sell the product is in just one of the two lists, and no other store is in either. Finding them, and their order, is only tested.
-- A store is only under `pinned` if that promotion was made there. Where the layout refuses it, no menu is saved and no move is logged. That a damaged store, or one that doesn't sell the product, is left as it was is only tested.
+- Unless the layout refuses it, the new menu has the product pinned in that slot of the first home page, where it takes one tap. No pin is moved, even the product's own.
+- Each store that's found to sell the product is in just one of the reply's two lists, and no other store is in either. Finding them, and their order, is only tested.
+- A store is only under `pinned` if the promotion was tried there and reported no failure. A try that reports a refusal has saved no menu and logged no move.
+
+That the lists match what was saved is only tested: each store under `pinned` has the pin, a store is only skipped for the reason given, and every store that isn't under `pinned` is left as it was.
 
 **Proved** of a refresh and its preview:
 - Swaps are refused as `bad_swap` just if one breaks the rules, and otherwise as `no_saving` just if one saves nothing. Any others are made.
@@ -122,8 +124,8 @@ Nearly all of the proofs are of src/layout, which works out a store's next menu 
 - Comparing two menus' places lists every product and category whose place or taps differ, with where it was and is, and no others. Saving that list for each change, and sending it, is only tested.
 
 **Checked on every change:**
-- The menu that's read from the database has to be intact: no button is there twice or outside its page's slots, pages are in order and have a slot that "More" could take, and every pin and category has its button. If not, the request fails with 500, or a promotion skips that store, and the log names the store. A refresh mends nothing, so it and a preview also need every product and page to be within reach, and each unpinned product at home or in its category. It's proved that every change leaves a menu so.
-- Separate code looks at the new menu's buttons, pins and the way to each pin before it can be saved. It's proved that this never refuses one.
+- The menu that's read from the database has to be intact: no button is there twice or outside its page's slots, pages are in order and have a slot that "More" could take, and every pin and category has its button. If not, the request fails with 500, or a promotion skips that store, and the log names the store. A refresh mends nothing, so it and a preview also need every product and page to be within reach, and each unpinned product at home or in its category. It's proved that every new menu meets all of these conditions.
+- Separate code looks at the new menu's buttons, pins and the way to each pin before it can be saved. It's proved that every menu from the layout passes.
 - Postgres refuses to commit a product in a range without its button, or the reverse.
 
 **Only tested:**
