@@ -1,7 +1,9 @@
 import keys
 import server/scenarios { Reply }
+import ./greengrocers
 import ./scene {
-  menu_of, new_category, new_products, new_store, office, pin_in_place, restock, sell, with_server,
+  menu_of, new_category, new_products, new_store, office, pin_in_place, restock, revision_of, sell,
+  with_server,
 }
 
 with scenarios
@@ -26,6 +28,20 @@ test "each store that sold the merged product sells the survivor, with one butto
     expect menu_of(3) == "Fruit[4* 2 3 .] . . ."
     expect menu_of(4) == "Fruit[2 3 . .] . . ."
     expect office().get("/products/1").status() == 404
+  })
+}
+
+test "a survivor that a store sells doesn't leave its category for a pin on another's page" {
+  with_server(() => {
+    greengrocers.merge_tomatoes()
+    expect menu_of(1) == "Fruit[1 2 . . . .] Veg[4 5 6 . . .] . . . ."
+    expect menu_of(2) == "Fruit[1 2 6* . . .] Veg[4 5 . . . .] . . . ."
+    expect menu_of(3) == "Fruit[1 2 . . . .] Veg[4 5 . . . .] . . 6* ."
+    for store in 1..=3 { expect revision_of(store) == 3 }
+
+    moves = office().get("/stores/1/moves?since=2")
+    expect moves.int_at("items.size") == 1 and moves.int_at("items.0.product_id") == 3
+    expect moves.text_at("items.0.kind") == "removed"
   })
 }
 

@@ -37,10 +37,9 @@ pub fn new_category(name: Str) -> Int {
   office().post("/categories", json.object().put("name", name).finish()).int_at("id")
 }
 
-// Its pages have four slots.
-pub fn new_store(name: Str) -> Int {
+pub fn new_store(name: Str, slots: Int = 4) -> Int {
   office()
-    .post("/stores", json.object().put("name", name).put("slots_per_page", 4).finish())
+    .post("/stores", json.object().put("name", name).put("slots_per_page", slots).finish())
     .int_at("id")
 }
 
@@ -77,6 +76,8 @@ pub fn pin_in_place(store: Int, product: Int) {
   body = json.object().put("product_id", product).finish()
   expect office().post("/stores/{store}/pins", body).status() == 200
 }
+
+pub fn revision_of(store: Int) -> Int { office().get("/stores/{store}/menu").int_at("revision") }
 
 data SeenMenu is json.Json { slots_per_page: Size, pages: List<SeenPage> }
 data SeenPage { id: Int, buttons: List<SeenButton> }
