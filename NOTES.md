@@ -23,6 +23,7 @@
 16. Every store that sells a promoted product is in just one of the reply's two lists.
 17. In each store under `pinned`, the product is pinned in that slot of the first home page, and takes one tap.
 18. A promotion leaves every other store's menu, revision and moves as they were.
+19. A merge never moves a product that a store already sells onto another category's page. Nor does any other change.
 
 ## Other rules
 - Categories don't nest, and a store's number of slots is set when it's added.

@@ -49,6 +49,13 @@ pub fn apply(before: Menu, change: Change, range: [Stocked]) -> Menu {
     range.all(product => promises.is_easy_to_find(product, result))
   }
 
+  // Pinned or not, nothing that the store already sells is moved to another category's page.
+  claim if succeeds {
+    every product in range {
+      if shows(before, :product(product.id)) { promises.is_not_led_astray(product, before, result) }
+    }
+  }
+
   claim if succeeds {
     result.slot_count == before.slot_count and promises.adds_pages_at_the_back(before, result)
   }

@@ -229,3 +229,18 @@ pub spec fn adds_pages_at_the_back(before: Menu, after: Menu) -> Bool {
     now.id >= before.next_page_id or before.pages.any(was => is_same_page(was, now))
   }
 }
+
+// ## Rule 19
+
+// The product is only on another category's page if it was on that very page already.
+pub spec fn is_not_led_astray(product: Stocked, before: Menu, after: Menu) -> Bool {
+  every now in after.pages {
+    if now.slots.has(Button.product(product.id)) and not is_home_or_own(now, product) {
+      before.pages.any(was => is_same_page(was, now) and was.slots.has(Button.product(product.id)))
+    }
+  }
+}
+
+pub spec fn is_home_or_own(page: Page, product: Stocked) -> Bool {
+  page.category is none or page.category == product.category
+}

@@ -84,6 +84,14 @@ fn Shop.expect_whole_range(self, seen: Tour) {
   }
 }
 
+fn Shop.expect_none_led_astray(self, before: Tour, after: Tour) {
+  for product in @range {
+    was = before.get(:product(product.id)) else continue
+    now = after[:product(product.id)]
+    expect now.section is none or now.section == product.category or now.page_id == was.page_id
+  }
+}
+
 // These moves aren't overflows: a pin takes the slot that it's given, and an heir goes to its pin.
 fn is_moved_by_a_pin(old_menu: Menu, change: Change, button: Button, was: Sighting) -> Bool {
   match change {
@@ -210,6 +218,7 @@ test "every rule holds through the seasons" (
     causes.expect_only_needed_moves(old_menu, change, shop.range, stand_ins, shop.menu)
     (before, after) = (tour(old_menu), tour(shop.menu))
     shop.expect_whole_range(after)
+    shop.expect_none_led_astray(before, after)
     expect_stability(old_menu, change, before, after)
     expect_moves_told(old_menu, shop.menu, before, after)
     shop.expect_slowest_moved(old_menu, change, before, after)
