@@ -28,7 +28,7 @@
 ## Other rules
 - Categories don't nest, and a store's number of slots is set when it's added.
 - A store with an empty range has no pages.
-- A product can be pinned on a home page, or on a page of its own category. One that's pinned at home isn't also shown in its category, and goes back there when it's unpinned.
+- A product can be pinned on a home page, or on a page of its own category. One that's pinned at home isn't also shown in its category, and goes back there when it's unpinned. A survivor that's new to a store inherits a pin on any page.
 - When a product joins a category that another stands for at home, even by unpinning, a new category or a merge, the category's button takes that other's slot. Any slot at home that the first leaves is a gap like any other, so if the category is behind "More" and the best seller there, it then comes forward.
 - A pin can't take the slot of "More", of another pin, or of a category button that leads to a pin. Any other button in its way changes places with it if they're on one page, and is otherwise placed again as a newcomer is.
 - A pin is refused if it would leave a page with every slot held, since "More" may need one. So a store whose categories just fill its home page can't pin something in each.
@@ -41,7 +41,7 @@
 - Among buttons of equal pace, a button that's already on the page stays, a gap is filled from the last page, and newcomers go in the order of their products' ids.
 - A pinned product that changes category stays where it is until it's unpinned. A category can't be removed while it has a product, or such a pin.
 - Removal beats a pin, which ends when its product leaves the range. If a page in front of a pinned button has nothing left but "More", that page goes: the button keeps its own page and slot, and is one tap nearer.
-- In a merge, the survivor gets the other's sales with their days, including any reported later. Its pace is worked out from the two together, so it may be less than the sum of their paces. It takes over the other's button and pin if only the other was pinned. Otherwise it keeps its own button, or if it has none, takes over the other's where its category allows.
+- In a merge, the survivor gets the other's sales with their days, including any reported later. Its pace is worked out from the two together, so it may be less than the sum of their paces. Unless it gets the other's pin (README.md), it keeps its own button, or if it has none, takes over the other's where its category allows.
 - Sales are a running total for each store and product, which outlasts the product's season. A count that was reported by mistake can't be taken back.
 - A report may be for any day up to today. One for over 364 days ago adds to the total, and to no pace.
 - Sales may be reported for a product outside the range, so a new store can load its history before its first menu. Lines for products that don't exist are named in the reply, and the rest are counted.

@@ -39,6 +39,7 @@ The home page has a button for each category, and any page that's too full has a
 - **A gap** goes to a newcomer, or else to the best seller behind "More". If there's neither it stays open, so that nothing shifts.
 - **A page is folded away** once its buttons fit on the pages before it. A category with one product gives its button to that product, and gets that slot back when it has two.
 - **A pinned button** keeps its page and slot, and so does the category button that leads to it.
+- **A merge** gives the survivor the merged product's pin, if it has none of its own. But if the store already sells the survivor, and that pin is on another category's page, the survivor keeps its own button and the pin ends.
 - **A promotion** pins a product in one slot of the first home page, in each store that sells it, just as its manager would. It skips a store where that can't be done, or that has the product pinned in another place. Afterward it's an ordinary pin, and a store that starts selling the product later doesn't get it.
 - **A refresh** makes the swaps that a manager sends, and moves nothing else. In a swap, two buttons on different home pages, or different pages of one category, exchange places. Neither can be "More", a pin or a category that leads to one. It saves the pace of the deeper one, `forward`, less that of `back`, times the difference of their page numbers.
 
@@ -98,7 +99,8 @@ Nearly all of the proofs are of src/layout, which works out a store's next menu 
 - Every product in the range has exactly one button, and no other product has any. Unless it's pinned, that's at home or in its own category.
 - Every page has exactly the store's number of slots, and something on it besides "More". It has "More" just if another page follows it. Every category button has a page to open, and every category with pages has one button, on a home page.
 - Until the store moves or unpins it, or its product leaves the range, a pinned button keeps its page and slot and takes no more taps. The category button that leads to it keeps its page and slot too.
-- A new pin is where the store or the promotion asked for it. If only the merged product was pinned, the survivor gets that pin and its slot. No other pin appears.
+- A new pin is where the store or the promotion asked for it. If only the merged product was pinned, the survivor gets that pin and its slot, unless it already has a button and the pin is on another category's page. No other pin appears.
+- A product that already has a button is never moved onto another category's page, whether or not it's pinned.
 - A button is only pushed to a later page of the home pages, or of its category, if its own is left full, and every button there has at least its pace, apart from "More", pins and the categories that lead to them.
 - A button that stays on its page stays in its slot. This rule and the one before don't cover the buttons that the change itself moves: a product that's pinned or promoted to a given slot, the button in its way, a survivor that takes over a slot, and the buttons in a refresh's swaps.
 

@@ -19,7 +19,11 @@ fn start_of(menu: Menu, change: Change, range: [Stocked]) -> Start {
     }
     :promote(id, slot) => return start_of(menu, as_pin(menu, id, slot), range)
     :merge(merged, survivor) => {
-      inherits_pin = menu.pinned.has(merged) and not menu.pinned.has(survivor)
+      pin_page = start.seen[:product(merged)].section
+      suits_it = range.any(product => product.id == survivor and product.category == pin_page)
+      inherits_pin = menu.pinned.has(merged)
+        and not menu.pinned.has(survivor)
+        and (pin_page is none or suits_it or not start.seen.has(:product(survivor)))
       if inherits_pin { start.pinned.add(survivor) }
       if inherits_pin or not start.seen.has(:product(survivor)) {
         start.seen[:product(survivor)] = start.seen[:product(merged)]

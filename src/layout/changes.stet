@@ -64,7 +64,7 @@ pub fn apply(before: Menu, change: Change, range: [Stocked]) -> Menu {
   claim if succeeds {
     every id: ProductId {
       result.pinned.has(id)
-        == (is_sold(:product(id), range) and is_pinned_after(change, id, before))
+        == (is_sold(:product(id), range) and is_pinned_after(change, id, before, range))
     }
   }
 
@@ -101,7 +101,7 @@ pub fn apply(before: Menu, change: Change, range: [Stocked]) -> Menu {
   // Apart from those that the change itself moves, no button is shuffled, and the slowest go back.
   claim if succeeds {
     every button: Button {
-      if not is_moved_by(change, button, before) {
+      if not is_moved_by(change, button, before, range) {
         promises.keeps_its_slot(button, before, result)
           and (button is :more or promises.goes_back_only_if_slowest(button, before, result, range))
       }
@@ -141,6 +141,7 @@ pub fn apply(before: Menu, change: Change, range: [Stocked]) -> Menu {
 
     others_stay_familiar(before, change, range, draft, after)
     pins_come_no_further(before, change, range, after)
+    none_is_led_astray(before, change, range, draft, after)
   }
 
   if not rules.is_sound(after, range) { panic("the new menu isn't sound") }
@@ -186,6 +187,7 @@ fn drafted(before: Menu, change: Change, range: [Stocked]) -> Menu {
   claim never panics except [swaps.add_pace]
   claim if fails { change is :pin(_, _) | :promote(_, _) | :refresh(_) }
   claim if succeeds { is_draft(result, before, change, range) }
+  claim if succeeds { pins_where_it_may(change, before, range) }
   claim if change is :refresh(chosen) {
     (fails Refusal.bad_swap) == not swaps.are_allowed(chosen, before)
       and (fails Refusal.no_saving)
@@ -209,7 +211,7 @@ fn drafted(before: Menu, change: Change, range: [Stocked]) -> Menu {
       promote(edit draft, product, slot)
     }
     :unpin(id) => _ = draft.pinned.swap_remove(id)
-    :merge(merged, survivor) => merge(edit draft, merged, survivor)
+    :merge(merged, survivor) => merge(edit draft, merged, survivor, range)
     :refresh(chosen) => swaps.make(edit draft, chosen, range)
   }
 
@@ -232,11 +234,13 @@ fn pin(edit menu: Menu, product: Stocked, spot: Spot?) {
   proved require pages.is_tidy(menu.pages)
   claim never panics
   claim if succeeds {
-    has_pins_after(:pin(product.id, spot), old menu, menu) and has_slots_for_more(menu)
+    has_new_pin(product.id, old menu, menu) and has_slots_for_more(menu)
   }
 
   claim if succeeds and spot is none { menu.pages == old menu.pages }
-  claim if succeeds and spot is some(target) { has_moved(old menu, menu.pages, product.id, target) }
+  claim if succeeds and spot is some(target) {
+    has_moved(old menu, menu.pages, product.id, target) and can_go_to(target, product, old menu)
+  }
 
   if spot is some(target) {
     _ = menu.pinned.swap_remove(product.id)  // so that its own pin isn't in its way
@@ -270,7 +274,9 @@ fn move_to(edit menu: Menu, product: Stocked, spot: Spot) {
   proved require pages.is_tidy(menu.pages)
   claim never panics
   claim identical(menu, Menu { ..old menu, pages: menu.pages })
-  claim if succeeds { has_moved(old menu, menu.pages, product.id, spot) }
+  claim if succeeds {
+    has_moved(old menu, menu.pages, product.id, spot) and can_go_to(spot, product, old menu)
+  }
 
   at = menu.pages.find_where(page => page.id == spot.page_id) else fail Refusal.no_such_slot
   page = menu.pages[at]
@@ -318,18 +324,23 @@ pub fn held_buttons(menu: Menu) -> Set<Button> {
   held
 }
 
-// The survivor takes over the merged product's button if it has none, or if only that was pinned.
-fn merge(edit menu: Menu, merged: ProductId, survivor: ProductId) {
+// The survivor takes over the merged product's button if it has none, or if only that was pinned,
+// on a page where shoppers would look for the survivor.
+fn merge(edit menu: Menu, merged: ProductId, survivor: ProductId, range: [Stocked]) {
   proved require pages.is_tidy(menu.pages)
   claim never panics
-  claim has_pins_after(:merge(merged, survivor), old menu, menu)
-  claim if inherits_pin(old menu, merged, survivor) or not shows(old menu, :product(survivor)) {
+  claim has_pins_after(:merge(merged, survivor), old menu, range, menu)
+  claim if inherits_pin(old menu, merged, survivor, range)
+      or not shows(old menu, :product(survivor)) {
     is_takeover((old menu).pages, menu.pages, :product(merged), :product(survivor))
   } else {
     menu.pages == old menu.pages
   }
 
-  if menu.pinned.has(merged) and not menu.pinned.has(survivor) {
+  would_be_hidden = menu.page_with(:product(survivor)) is not none
+    and menu.page_with(:product(merged))?.category is some(category)
+    and range.any(product => product.id == survivor and product.category != category)
+  if menu.pinned.has(merged) and not menu.pinned.has(survivor) and not would_be_hidden {
     replace_button(edit menu, :product(survivor), none)
     menu.pinned.add(survivor)
   }
@@ -362,13 +373,13 @@ pub spec fn is_ready(menu: Menu, change: Change, range: [Stocked]) -> Bool {
   }
 }
 
-spec fn is_pinned_after(change: Change, id: ProductId, before: Menu) -> Bool {
+spec fn is_pinned_after(change: Change, id: ProductId, before: Menu, range: [Stocked]) -> Bool {
   match change {
     :restock | :recategorize(_) | :refresh(_) => before.pinned.has(id)
     :pin(named, _) | :promote(named, _) => before.pinned.has(id) or id == named
     :unpin(named) => before.pinned.has(id) and id != named
     :merge(merged, survivor) =>
-      before.pinned.has(id) or (id == survivor and before.pinned.has(merged))
+      before.pinned.has(id) or (id == survivor and inherits_pin(before, merged, survivor, range))
   }
 }
 
@@ -384,21 +395,33 @@ spec fn stays_pinned(change: Change, id: ProductId, before: Menu) -> Bool {
 
 // A pin moves its product and what's in its way, a survivor may take over the other's slot, and a
 // refresh moves the buttons that it names.
-spec fn is_moved_by(change: Change, button: Button, before: Menu) -> Bool {
+spec fn is_moved_by(change: Change, button: Button, before: Menu, range: [Stocked]) -> Bool {
   match change {
     :pin(id, some(spot)) => button == :product(id) or is_at(spot, button, before)
     :promote(id, slot) => not before.pinned.has(id)
       and (button == :product(id) or is_on_first_page(slot, button, before))
     :merge(merged, survivor) => button == :product(merged)
       or (button == :product(survivor)
-        and (inherits_pin(before, merged, survivor) or not shows(before, button)))
+        and (inherits_pin(before, merged, survivor, range) or not shows(before, button)))
     :refresh(chosen) => chosen.any(swap => swaps.names(swap, button, before))
     :pin(_, none) | :restock | :recategorize(_) | :unpin(_) => false
   }
 }
 
-spec fn inherits_pin(before: Menu, merged: ProductId, survivor: ProductId) -> Bool {
-  before.pinned.has(merged) and not before.pinned.has(survivor)
+// A survivor that the store already sells only inherits a pin at home, or in its own category.
+spec fn inherits_pin(
+  before: Menu,
+  merged: ProductId,
+  survivor: ProductId,
+  range: [Stocked],
+) -> Bool {
+  before.pinned.has(merged) and not before.pinned.has(survivor) and every product in range {
+    if product.id == survivor and shows(before, :product(survivor)) {
+      every page in before.pages {
+        if page.slots.has(Button.product(merged)) { promises.is_home_or_own(page, product) }
+      }
+    }
+  }
 }
 
 spec fn is_at(spot: Spot, button: Button, menu: Menu) -> Bool {

@@ -111,3 +111,17 @@ test "a survivor keeps its own button, unless only the other was pinned" {
   expect merged_into(140, 105, pinned: [105, 140]).contains("c1: 150 120 130 > | . 110 105 .")
   expect merged_into(140, 105, pinned: [140]).contains("c1: 150 105 130 > | 120 110 . .")
 }
+
+test "a survivor that's on sale only leaves its button for a pin at home or in its own category" {
+  removed = changed(:restock, pinned: [105], range: products.filter(id => id != 105))
+  expect merged_into(105, each(210, 301), pinned: [105]) == removed
+  expect merged_into(301, 210, pinned: [301]).starts_with("c1 220 210 .;")
+}
+
+test "it's the pin's page that counts, and not the merged product's category" {
+  before = menu_of(["c1 c2 . .", "101 201 . .", "202 203 . ."], pinned: [201])
+  expect draw_menu(apply(before, :merge(201, 202), range_of([101, 202, 203])))
+    == "101 c2 . .; c2: 202 203 . ."
+  expect draw_menu(apply(before, :merge(201, 101), range_of([101, 202, 203])))
+    == "c1 c2 . .; c1: . 101 . .; c2: 202 203 . ."
+}

@@ -4,10 +4,20 @@ part of changes
 
 // ## What the edits do
 
-spec fn has_pins_after(change: Change, before: Menu, draft: Menu) -> Bool {
+spec fn has_pins_after(change: Change, before: Menu, range: [Stocked], draft: Menu) -> Bool {
   draft.slot_count == before.slot_count
     and draft.next_page_id == before.next_page_id
-    and every id: ProductId { draft.pinned.has(id) == is_pinned_after(change, id, before) }
+    and every id: ProductId {
+      draft.pinned.has(id) == is_pinned_after(change, id, before, range)
+    }
+}
+
+spec fn has_new_pin(id: ProductId, before: Menu, draft: Menu) -> Bool {
+  draft.slot_count == before.slot_count
+    and draft.next_page_id == before.next_page_id
+    and every other: ProductId {
+      draft.pinned.has(other) == (before.pinned.has(other) or other == id)
+    }
 }
 
 spec fn has_slots_for_more(menu: Menu) -> Bool {
@@ -75,8 +85,21 @@ spec fn has_moved(before: Menu, now: [Page], id: ProductId, spot: Spot) -> Bool 
   }
 }
 
+spec fn can_go_to(spot: Spot, product: Stocked, menu: Menu) -> Bool {
+  menu.pages.any(
+    page => page.id == spot.page_id
+      and (promises.is_home_or_own(page, product) or page.slots.has(Button.product(product.id)))
+  )
+}
+
+spec fn pins_where_it_may(change: Change, before: Menu, range: [Stocked]) -> Bool {
+  every product in range {
+    if change is :pin(id, some(spot)) and id == product.id { can_go_to(spot, product, before) }
+  }
+}
+
 spec fn has_promoted(before: Menu, draft: Menu, id: ProductId, slot: Int) -> Bool {
-  has_pins_after(:promote(id, slot), before, draft)
+  has_new_pin(id, before, draft)
     and has_slots_for_more(draft)
     and before.pages.first_where(page => page.category is none) is some(home)
     and has_moved(before, draft.pages, id, Spot { page_id: home.id, slot })
@@ -95,10 +118,10 @@ spec fn is_takeover(was: [Page], now: [Page], merged: Button, survivor: Button) 
 // ## What's true of every draft
 
 spec fn is_draft(draft: Menu, before: Menu, change: Change, range: [Stocked]) -> Bool {
-  has_pins_after(change, before, draft)
+  has_pins_after(change, before, range, draft)
     and has_same_pages(before.pages, draft.pages)
     and promises.can_lay_out(draft, range)
-    and leaves_others_alone(change, before, draft)
+    and leaves_others_alone(change, before, range, draft)
     and leaves_pins_alone(change, before, range)
     and places_new_pin(change, before, range, draft)
 }
@@ -111,10 +134,10 @@ spec fn is_untouched(button: Button, before: Menu, draft: Menu) -> Bool {
   }
 }
 
-spec fn leaves_others_alone(change: Change, before: Menu, draft: Menu) -> Bool {
+spec fn leaves_others_alone(change: Change, before: Menu, range: [Stocked], draft: Menu) -> Bool {
   opaque
   every button: Button {
-    is_moved_by(change, button, before) or is_untouched(button, before, draft)
+    is_moved_by(change, button, before, range) or is_untouched(button, before, draft)
   }
 }
 
@@ -122,9 +145,9 @@ spec fn leaves_pins_alone(change: Change, before: Menu, range: [Stocked]) -> Boo
   opaque
   every product in range {
     if stays_pinned(change, product.id, before) {
-      not is_moved_by(change, :product(product.id), before) and every page in before.pages {
+      not is_moved_by(change, :product(product.id), before, range) and every page in before.pages {
         if page.slots.has(Button.product(product.id)) and page.category is some(id) {
-          not is_moved_by(change, :category(id), before)
+          not is_moved_by(change, :category(id), before, range)
         }
       }
     }
@@ -138,7 +161,7 @@ spec fn places_new_pin(change: Change, before: Menu, range: [Stocked], draft: Me
     :promote(id, slot) =>
       is_sold(:product(id), range) and is_on_first_page(slot, :product(id), draft)
     :merge(merged, survivor) => every spot: Spot {
-      if inherits_pin(before, merged, survivor) and is_at(spot, :product(merged), before) {
+      if inherits_pin(before, merged, survivor, range) and is_at(spot, :product(merged), before) {
         is_at(spot, :product(survivor), draft)
       }
     }
@@ -149,7 +172,7 @@ spec fn places_new_pin(change: Change, before: Menu, range: [Stocked], draft: Me
 proof fn pins_alone_change(before: Menu, change: Change, range: [Stocked], draft: Menu) {
   require is_ready(before, change, range),
     change is :restock | :recategorize(_) | :unpin(_) | :pin(_, none)
-  require draft.pages == before.pages, has_pins_after(change, before, draft)
+  require draft.pages == before.pages, has_pins_after(change, before, range, draft)
   require change is not :pin(_, _) or has_slots_for_more(draft)
   claim is_draft(draft, before, change, range)
 }
@@ -168,7 +191,7 @@ proof fn moved_pin_is_drafted(
   draft: Menu,
 ) {
   require is_intact(before), range.all_distinct(product => product.id), is_sold(:product(id), range)
-  require has_pins_after(:pin(id, spot), before, draft), has_slots_for_more(draft)
+  require has_pins_after(:pin(id, spot), before, range, draft), has_slots_for_more(draft)
   require has_moved(before, draft.pages, id, spot)
   claim is_draft(draft, before, :pin(id, spot), range)
 
@@ -192,7 +215,7 @@ proof fn move_is_drafted(
   draft: Menu,
 ) {
   require is_intact(before), range.all_distinct(product => product.id), is_sold(:product(id), range)
-  require has_pins_after(:pin(id, spot), before, draft), has_slots_for_more(draft)
+  require has_pins_after(:pin(id, spot), before, range, draft), has_slots_for_more(draft)
   require is_move(before.pages, draft.pages, :product(id), at, spot.slot)
   require before.pages[at].id == spot.page_id,
     is_free(before.pages[at].slots[spot.slot], before, id)
@@ -273,8 +296,9 @@ proof fn merge_is_drafted(
   draft: Menu,
 ) {
   require is_ready(before, :merge(merged, survivor), range),
-    has_pins_after(:merge(merged, survivor), before, draft)
-  require if inherits_pin(before, merged, survivor) or not shows(before, :product(survivor)) {
+    has_pins_after(:merge(merged, survivor), before, range, draft)
+  require if inherits_pin(before, merged, survivor, range)
+      or not shows(before, :product(survivor)) {
     is_takeover(before.pages, draft.pages, :product(merged), :product(survivor))
   } else {
     draft.pages == before.pages
@@ -282,16 +306,22 @@ proof fn merge_is_drafted(
 
   claim is_draft(draft, before, :merge(merged, survivor), range)
 
-  if inherits_pin(before, merged, survivor) or not shows(before, :product(survivor)) {
-    takeover_is_workable(before, merged, survivor, draft)
+  if inherits_pin(before, merged, survivor, range) or not shows(before, :product(survivor)) {
+    takeover_is_workable(before, merged, survivor, range, draft)
   } else {
     pins_alone_change(before, :restock, range, draft)
   }
 }
 
-proof fn takeover_is_workable(before: Menu, merged: ProductId, survivor: ProductId, draft: Menu) {
+proof fn takeover_is_workable(
+  before: Menu,
+  merged: ProductId,
+  survivor: ProductId,
+  range: [Stocked],
+  draft: Menu,
+) {
   require is_intact(before),
-    has_pins_after(:merge(merged, survivor), before, draft),
+    has_pins_after(:merge(merged, survivor), before, range, draft),
     not before.pinned.has(survivor)
   require is_takeover(before.pages, draft.pages, :product(merged), :product(survivor))
   claim promises.is_workable(draft)
@@ -317,9 +347,9 @@ proof fn refresh_is_drafted(before: Menu, chosen: List<Swap>, range: [Stocked], 
   claim is_draft(draft, before, :refresh(chosen), range)
 
   prove swaps.differs_only_in_slots(before, draft)
-  prove leaves_others_alone(:refresh(chosen), before, draft)
+  prove leaves_others_alone(:refresh(chosen), before, range, draft)
   prove every button: Button {
-    if holds(before, button) { not is_moved_by(:refresh(chosen), button, before) }
+    if holds(before, button) { not is_moved_by(:refresh(chosen), button, before, range) }
   }
 
   prove leaves_pins_alone(:refresh(chosen), before, range)
@@ -347,8 +377,9 @@ spec fn keeps_pins_of(draft: Menu, after: Menu, range: [Stocked]) -> Bool {
 }
 
 proof fn pins_stay_put(before: Menu, change: Change, range: [Stocked], draft: Menu, after: Menu) {
-  require has_pins_after(change, before, draft), keeps_pins_of(draft, after, range)
-  require leaves_others_alone(change, before, draft), leaves_pins_alone(change, before, range)
+  require has_pins_after(change, before, range, draft), keeps_pins_of(draft, after, range)
+  require leaves_others_alone(change, before, range, draft),
+    leaves_pins_alone(change, before, range)
   claim every product in range {
     if stays_pinned(change, product.id, before) {
       promises.keeps_the_way_to(product.id, before, after)
@@ -363,12 +394,12 @@ proof fn new_pin_is_placed(
   draft: Menu,
   after: Menu,
 ) {
-  require has_pins_after(change, before, draft), keeps_pins_of(draft, after, range)
+  require has_pins_after(change, before, range, draft), keeps_pins_of(draft, after, range)
   require places_new_pin(change, before, range, draft)
   claim if change is :pin(id, some(spot)) { is_at(spot, :product(id), after) }
   claim if change is :merge(merged, survivor)
       and is_sold(:product(survivor), range)
-      and inherits_pin(before, merged, survivor) {
+      and inherits_pin(before, merged, survivor, range) {
     every spot: Spot {
       if is_at(spot, :product(merged), before) { is_at(spot, :product(survivor), after) }
     }
@@ -382,7 +413,8 @@ proof fn others_stay_familiar(
   draft: Menu,
   after: Menu,
 ) {
-  require leaves_others_alone(change, before, draft), has_same_pages(before.pages, draft.pages)
+  require leaves_others_alone(change, before, range, draft),
+    has_same_pages(before.pages, draft.pages)
   require draft.next_page_id == before.next_page_id, promises.adds_pages_at_the_back(draft, after)
   require every button: Button { promises.keeps_its_slot(button, draft, after) }
   require every button: Button {
@@ -391,11 +423,74 @@ proof fn others_stay_familiar(
 
   claim promises.adds_pages_at_the_back(before, after)
   claim every button: Button {
-    if not is_moved_by(change, button, before) {
+    if not is_moved_by(change, button, before, range) {
       promises.keeps_its_slot(button, before, after)
         and (button is :more or promises.goes_back_only_if_slowest(button, before, after, range))
     }
   }
+}
+
+proof fn none_is_led_astray(
+  before: Menu,
+  change: Change,
+  range: [Stocked],
+  draft: Menu,
+  after: Menu,
+) {
+  require is_ready(before, change, range), is_draft(draft, before, change, range)
+  require pins_where_it_may(change, before, range), keeps_pins_of(draft, after, range)
+  require pages.is_tidy(after.pages), range.all(product => promises.is_easy_to_find(product, after))
+  require every id in after.pinned { draft.pinned.has(id) }
+  claim every product in range {
+    if shows(before, :product(product.id)) { promises.is_not_led_astray(product, before, after) }
+  } by {
+    if after.pinned.has(product.id) {
+      pin_is_not_led_astray(product, before, change, range, draft)
+      staying_put_is_not_straying(product, before, draft, after)
+    } else {
+      pages.tidy_pages_differ(after.pages)
+    }
+  }
+}
+
+proof fn pin_is_not_led_astray(
+  product: Stocked,
+  before: Menu,
+  change: Change,
+  range: [Stocked],
+  draft: Menu,
+) {
+  require is_ready(before, change, range), is_draft(draft, before, change, range)
+  require pins_where_it_may(change, before, range), range.has(product)
+  require shows(before, :product(product.id)), draft.pinned.has(product.id)
+  claim promises.is_not_led_astray(product, before, draft)
+
+  button = Button.product(product.id)
+  pages.tidy_pages_differ(before.pages)
+  pages.tidy_pages_differ(draft.pages)
+  if stays_pinned(change, product.id, before) {
+    prove is_untouched(button, before, draft)
+  } else if change is :pin(_, some(spot)) {
+    prove is_at(spot, button, draft) and can_go_to(spot, product, before)
+  } else if change is :promote(_, slot) {
+    prove is_on_first_page(slot, button, draft)
+  } else if change is :merge(merged, survivor) {
+    prove survivor == product.id and inherits_pin(before, merged, survivor, range)
+    if before.pages.first_where(page => page.slots.has(Button.product(merged))) is some(page)
+        and page.slots.find(:product(merged)) is some(slot) {
+      spot = Spot { page_id: page.id, slot }
+      prove is_at(spot, :product(merged), before)
+      prove is_at(spot, button, draft)
+    }
+  }
+}
+
+proof fn staying_put_is_not_straying(product: Stocked, before: Menu, draft: Menu, after: Menu) {
+  require promises.is_not_led_astray(product, before, draft), pages.is_tidy(after.pages)
+  require shows(draft, :product(product.id)), promises.stays_put(:product(product.id), draft, after)
+  claim promises.is_not_led_astray(product, before, after)
+
+  pages.tidy_pages_differ(after.pages)
 }
 
 // ## Taps
