@@ -1,0 +1,66 @@
+// A manager takes back a count that was reported by mistake.
+import json
+import keys
+import server/scenarios { Reply, TestClient }
+import ./greengrocers
+import ./layout/pages { ProductId }
+import ./views
+import ./scene { days_ago, new_account, office, revision_of, with_server }
+
+with scenarios
+with Keys, keys.KeyChecks = scene.test_keys()
+
+const tomatoes = 3
+const kale = 4
+const leeks = 5
+const vine_tomatoes = 6
+
+data Line is json.Json { product_id: Int, count: Int }
+
+// Reports these products and counts in store 1, for this many days ago.
+fn report(by: TestClient, age: Int?, counts: [(Int, Int)]) -> Reply {
+  var body =
+    json.object().put("sales", counts.map(((product_id, count)) => Line { product_id, count }))
+  if age is some(days) { body = body.put("day", days_ago(days)) }
+  by.post("/stores/1/sales", body.finish())
+}
+
+fn is_below_zero(reply: Reply) -> Bool {
+  reply.status() == 409 and reply.text_at("code") == "below_zero"
+}
+
+fn sales_and_pace(product: Int) -> (Int, Int) {
+  taps = views.read_taps(office().get("/stores/1/taps"))
+  (taps.sales[ProductId(product)], taps.paces[ProductId(product)])
+}
+
+test "a manager takes back a mistaken count, but no more than was sold that day" {
+  with_server(() => {
+    greengrocers.merge_tomatoes()
+    (till, manager) = (new_account("till", "checkout", 1), new_account("ann", "manager", 1))
+    for count in [1_000_000, 7] { expect report(till, 1, [(kale, count)]).status() == 200 }
+    expect report(till, 1, [(kale, -1)]).status() == 403
+    expect report(manager, 1, [(kale, -1_000_000)]).status() == 200
+    expect sales_and_pace(kale) == (7, 7) and revision_of(1) == 3
+
+    expect is_below_zero(report(manager, 1, [(leeks, 4), (kale, -8)]))
+    expect sales_and_pace(leeks) == (0, 0)
+    expect is_below_zero(report(manager, none, [(kale, -1)]))
+    expect report(manager, 1, [(kale, -1_000_001)]).status() == 400
+    expect report(manager, 1, [(kale, -9), (kale, 3)]).status() == 200
+    expect sales_and_pace(kale) == (1, 1)
+  })
+}
+
+test "a correction under a merged id comes off the survivor, once" {
+  with_server(() => {
+    greengrocers.merge_tomatoes()
+    manager = new_account("ann", "manager", 1).with_header("idempotency-key", "k")
+    expect report(office(), 340, [(vine_tomatoes, 50)]).status() == 200
+    for _ in 0..2 {
+      expect report(manager, 340, [(tomatoes, -20)]).status() == 200
+    }
+
+    expect sales_and_pace(vine_tomatoes) == (30, 30)
+  })
+}
