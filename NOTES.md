@@ -24,6 +24,7 @@
 17. In each store under `pinned`, the product is pinned in that slot of the first home page, and takes one tap.
 18. A promotion leaves every other store's menu, revision and moves as they were.
 19. A merge never moves a product that a store already sells onto another category's page. Nor does any other change.
+20. A product's sales for a day are just the sum of its accepted counts, and never below zero.
 
 ## Other rules
 - Categories don't nest, and a store's number of slots is set when it's added.

@@ -220,23 +220,58 @@ fn Chain.change_range(edit self, at: Int) {
 data Line is json.Json { product_id: ProductId, count: Int }
 
 fn Chain.report_sales(edit self, at: Int) {
-  store = @stores[at].id
   age = [0, @rng.below(30), 320 + @rng.below(50)][@rng.below(3)]
-  var lines = List<Line>(), unknown = List<ProductId>()
+  var lines = List<Line>()
   for _ in 0..6 {
-    (product, count) = (ProductId(1 + @rng.below(@last_id + 1)), @rng.below(4))
-    lines.push(Line { product_id: product, count })
-    if @heir_of(product) is none {
-      unknown.push_unique(product)
+    lines.push(Line { product_id: ProductId(1 + @rng.below(@last_id + 1)), count: @rng.below(4) })
+  }
+
+  @send_report(@stores[at], age, lines)
+}
+
+// It takes back about as much as an earlier line counted, and usually on that line's day.
+fn Chain.correct_sales(edit self, at: Int) {
+  store = copy @stores[at]
+  earlier =
+    @rng.choice(@sales.filter(sale => sale.store == store.id and sale.count > 0)) else return
+  age = earlier.days_ago + if @rng.below(4) == 0 { 1 } else { 0 }
+  heir = @heir_of(earlier.product) else earlier.product
+  lines = [
+    Line { product_id: @any_product(), count: @rng.below(3) },
+    Line { product_id: earlier.product, count: -earlier.count - @rng.below(2) },
+    Line { product_id: heir, count: @rng.below(3) - 1 },
+  ]
+
+  @send_report(store, age, lines)
+}
+
+// A product's sales for a day are the sum of its accepted counts, and are never below zero.
+fn Chain.send_report(edit self, store: Store, age: Int, lines: [Line]) {
+  var body = json.object().put("sales", lines)
+  if age != 0 { body = body.put("day", days_ago(age)) }
+  reply = office().post("/stores/{store.id}/sales", body.finish())
+
+  accepted = @sales.size
+  var unknown = List<ProductId>()
+  for line in lines {
+    if @heir_of(line.product_id) is none {
+      unknown.push_unique(line.product_id)
     } else {
-      @sales.push(Sale { store, product, count, days_ago: age })
+      @sales.push(Sale {
+        store: store.id,
+        product: line.product_id,
+        count: line.count,
+        days_ago: age,
+      })
     }
   }
 
-  var body = json.object().put("sales", lines)
-  if age > 0 { body = body.put("day", days_ago(age)) }
-  reply = office().post("/stores/{store}/sales", body.finish())
-  expect reply.json_at("unknown_products") == json.encode(unknown)
+  if @catalog.any((id, _) => @sold(store, id, sale => sale.days_ago == age) < 0) {
+    @sales.truncate(accepted)
+    expect reply.status() == 409 and reply.text_at("code") == "below_zero"
+  } else {
+    expect reply.json_at("unknown_products") == json.encode(unknown)
+  }
 }
 
 fn Chain.let_days_pass(edit self) {
@@ -310,7 +345,7 @@ fn Chain.refresh(edit self, at: Int) {
 
 fn Chain.take_step(edit self) {
   at = @rng.below(@stores.size)
-  match @rng.below(31) {
+  match @rng.below(34) {
     0..=3 => @add_product()
     4 => @change_category()
     5 => @remove_product()
@@ -323,6 +358,7 @@ fn Chain.take_step(edit self) {
     23 => @let_days_pass()
     24..=26 => @refresh(at)
     27 | 28 => @promote()
+    29..=31 => @correct_sales(at)
     else => @rename_category()
   }
 }
@@ -367,7 +403,7 @@ test "the menus, pins, taps, moves, sales and previews of a chain agree with a m
     var chain = Chain { rng: random.new(seed), stores, category_names }
     for _ in 0..16 { chain.add_product() }
     var sent = chain.menus_as_sent()
-    for _ in 0..155 {
+    for _ in 0..170 {
       before = copy chain.stores
       chain.take_step()
       sent_before = replace(edit sent, chain.menus_as_sent())
