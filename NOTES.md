@@ -43,7 +43,8 @@
 - A pinned product that changes category stays where it is until it's unpinned. A category can't be removed while it has a product, or such a pin.
 - Removal beats a pin, which ends when its product leaves the range. If a page in front of a pinned button has nothing left but "More", that page goes: the button keeps its own page and slot, and is one tap nearer.
 - In a merge, the survivor gets the other's sales with their days, including any reported later. Its pace is worked out from the two together, so it may be less than the sum of their paces. Unless it gets the other's pin (README.md), it keeps its own button, or if it has none, takes over the other's where its category allows.
-- Sales are a running total for each store and product, which outlasts the product's season. A count that was reported by mistake can't be taken back.
+- Sales are a running total for each store and product, which outlasts the product's season.
+- A checkout gets 403 for any line below zero, even if that product's lines add up to more, or it doesn't exist.
 - A report may be for any day up to today. One for over 364 days ago adds to the total, and to no pace.
 - Sales may be reported for a product outside the range, so a new store can load its history before its first menu. Lines for products that don't exist are named in the reply, and the rest are counted.
 - Adding a product that's already in the range, removing one that isn't, and unpinning one that isn't pinned all succeed and change nothing.

@@ -141,15 +141,19 @@ pub Manager is verbs.Caller<Text> {
   }
 }
 
-// A checkout at the store in the path, or anyone who could be its Manager.
-pub check Checkout { pub readonly store: LockedStore }
+// A checkout at the store in the path, or anyone who could be its Manager. Only those others may
+// take a count back.
+pub check Checkout { pub readonly store: LockedStore, pub readonly may_correct: Bool }
 
 pub Checkout is verbs.Caller<Text> {
   checks = ["own store"]
   role = Int(Role.checkout)
 
   fn admit(take by: SignedIn<Text>, given: InStore, edit tx: Tx) -> Checkout {
-    Checkout { store: lock_store(edit tx, by, given.store_id) }
+    Checkout {
+      store: lock_store(edit tx, by, given.store_id),
+      may_correct: by.role >= Int(Role.manager),
+    }
   }
 }
 

@@ -1,11 +1,12 @@
 // A manager takes back a count that was reported by mistake.
 import json
 import keys
+import tasks
 import server/scenarios { Reply, TestClient }
 import ./greengrocers
 import ./layout/pages { ProductId }
 import ./views
-import ./scene { days_ago, new_account, office, revision_of, with_server }
+import ./scene { days_ago, new_account, office, revision_of, sell, with_server }
 
 with scenarios
 with Keys, keys.KeyChecks = scene.test_keys()
@@ -62,5 +63,43 @@ test "a correction under a merged id comes off the survivor, once" {
     }
 
     expect sales_and_pace(vine_tomatoes) == (30, 30)
+  })
+}
+
+test "a checkout can't take a count back, even behind a larger one or under an unknown id" {
+  with_server(() => {
+    greengrocers.merge_tomatoes()
+    till = new_account("till", "checkout", 1)
+    expect report(till, none, [(kale, 5), (each(kale, 999), -1)]).status() == 403
+    expect sales_and_pace(kale) == (0, 0)
+  })
+}
+
+test "a day can't be taken below zero with the sales of another day or store, wherever a period ends" {
+  set_time_limit(2m)
+  with_server(() => {
+    greengrocers.merge_tomatoes()
+    sell(2, kale, 5, days_ago(0))
+    for age in 0..=28 { expect report(office(), age, [(kale, 1)]).status() == 200 }
+    for age in 0..=28 {
+      expect is_below_zero(report(office(), age, [(kale, -2)]))
+      expect report(office(), age, [(kale, -1)]).status() == 200
+      expect sales_and_pace(kale) == (28 - age, max(27 - age, 0))
+    }
+  })
+}
+
+test "when managers take back the same count at once, just one of them does" {
+  set_time_limit(5m)
+  with_server(() => {
+    greengrocers.merge_tomatoes()
+    sell(1, kale, 5)
+    statuses = simulate(only: [], () => tasks.map_index(3, caller => if caller == 0 {
+      office().post("/products/{kale}/merge", `{"into":5}`).status()
+    } else {
+      report(office(), none, [(kale, -3)]).status()
+    }))
+
+    expect statuses.sorted() == [200, 200, 409] and sales_and_pace(leeks) == (2, 2)
   })
 }

@@ -3,6 +3,7 @@
 // A change to the catalog reads every pace in every store that it reaches, and a row for each day
 // would make that too slow. So a row has a period of days, with a running total for each, and a
 // pace takes two numbers from each of four rows at most.
+import error
 import sql { Row }
 import time { Date }
 import server/db { Tx }
@@ -51,6 +52,8 @@ fn sold_during(
 // Totals from before sales had days aren't dated. They're kept as of the day of that upgrade.
 data Period is Row { product_id: ProductId, first_day: Int, is_dated: Bool, sold_so_far: List<Int> }
 
+// Fails if that leaves a product's sales for the day below zero. Undated totals don't count for
+// that.
 pub fn record(edit tx: Tx, store: LockedStore, day: Date, counts: Map<ProductId, Int>) {
   days_in = day.day_number().floor_mod(period_days)
   periods = counts.map((product_id, sold) => Period {
@@ -65,6 +68,14 @@ pub fn record(edit tx: Tx, store: LockedStore, day: Date, counts: Map<ProductId,
     periods,
     on_conflict: "(first_day, product_id, is_dated) do update set {add_day_by_day}",
   )
+
+  if counts.all((_, sold) => sold >= 0) { return }
+  dated = store.visible.sales_periods().where("is_dated")
+  for id, sold in sold_during(edit tx, dated, day.day_number(), day.day_number()) {
+    if sold < 0 {
+      fail error.conflict("Product {id}'s sales for that day would be {sold}.", code: "below_zero")
+    }
+  }
 }
 
 const add_day_by_day: Sql = """

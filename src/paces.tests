@@ -120,3 +120,14 @@ test "old totals count as sold on the day of the upgrade, and never as last year
     }
   })
 }
+
+test "old totals can't be taken back, even on the day of the upgrade" {
+  with_upgrade(11, old_rows, () => {
+    restock(1, add: [1])
+    sell(1, 1, 2)
+    too_many = office().post("/stores/1/sales", `{"sales":[{"product_id":1,"count":-3}]}`)
+    expect too_many.text_at("code") == "below_zero"
+    sell(1, 1, -2)
+    expect sales_and_pace(0) == (500, 500)
+  })
+}

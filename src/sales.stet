@@ -1,5 +1,5 @@
-// Checkouts report what they've sold. That moves no button, but decides which move at the next
-// change.
+// Checkouts report what they've sold, and managers take back mistaken counts. That moves no button,
+// but decides which move at the next change.
 import error
 import json { Json }
 import sql { Row }
@@ -16,7 +16,7 @@ pub fn add_routes(edit router: http.Router<Text>) {
   router.with(turns.may_wait, group => group.change("POST /stores/:store_id/sales", report_sales))
 }
 
-type Count = Int where 0 <= it <= 1_000_000
+type Count = Int where -1_000_000 <= it <= 1_000_000
 
 data Line { product_id: ProductId, count: Count }
 data Report is Json { day: Date?, sales: List<Line> }
@@ -25,6 +25,10 @@ data Receipt is Json { unknown_products: List<ProductId> }
 // A product may be removed between its sale and the report. That mustn't lose the other lines, so
 // the reply names it, and the rest are counted.
 fn report_sales(checkout: Checkout, edit tx: Tx, report: Report) -> Receipt {
+  if not checkout.may_correct and report.sales.any(line => line.count < 0) {
+    fail error.forbidden("Only a manager or head office can take a count back.")
+  }
+
   today = paces.today()
   day = report.day else today
   error.check(day <= today, "Sales can't be reported for a day that's still to come.")
@@ -39,12 +43,9 @@ fn report_sales(checkout: Checkout, edit tx: Tx, report: Report) -> Receipt {
     }
   }
 
-  add_to_totals(edit tx, checkout.store, counts.map((product_id, sold) => Total {
-    product_id,
-    sold,
-  }))
-
+  // The day goes first. If it can spare what's taken back, so can the total.
   paces.record(edit tx, checkout.store, day, counts)
+  add_to_totals(edit tx, checkout.store, counts)
   Receipt { unknown_products: unknown.keys() }
 }
 
@@ -68,10 +69,22 @@ pub fn load_totals(edit tx: Tx, store: VisibleStore) -> Map<ProductId, Int> {
   Map.of(totals, total => (total.product_id, total.sold))
 }
 
-fn add_to_totals(edit tx: Tx, store: LockedStore, totals: [Total]) {
+fn add_to_totals(edit tx: Tx, store: LockedStore, counts: Map<ProductId, Int>) {
+  var added = List<Total>()
+  for product_id, sold in counts {
+    if sold >= 0 {
+      added.push(Total { product_id, sold })
+    } else {
+      // The table's check refuses a new row below zero, even one that only adds to an old row.
+      tx.must_change(
+        "update {store.sales()} set sold = sold + {sold} where product_id = {product_id}"
+      )
+    }
+  }
+
   _ = tx.insert_all(
     store.sales(),
-    totals,
+    added,
     on_conflict: "(product_id) do update set sold = sales_total.sold + excluded.sold",
   )
 }

@@ -32,7 +32,7 @@ test "a report's lines add up, and it's told of products that don't exist" {
     body =
       `{"sales":[{"product_id":1,"count":2},{"product_id":9,"count":1},{"product_id":1,"count":3}]}`
     expect till.post("/stores/1/sales", body).body == `{"unknown_products":[9]}`
-    expect till.post("/stores/1/sales", body.replace("3", "-3")).status() == 400
+    expect till.post("/stores/1/sales", body.replace("3", "-3")).status() == 403
     expect new_account("al", "attendant", 1).post("/stores/1/sales", body).status() == 403
     expect total_sold() == "5"
   })
