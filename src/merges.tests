@@ -45,6 +45,29 @@ test "a survivor that a store sells doesn't leave its category for a pin on anot
   })
 }
 
+fn names_survivor(reply: Reply, survivor: Int) -> Bool {
+  reply.status() == 409
+    and reply.text_at("code") == "merged_product"
+    and reply.text_at("error").contains("into product {survivor}.")
+}
+
+test "dropping or unpinning a merged id is refused while the store sells its survivor" {
+  with_server(() => {
+    greengrocers.merge_tomatoes()
+    menus = [1, 3].map(store => office().get("/stores/{store}/menu").body)
+    expect names_survivor(office().delete("/stores/3/pins/3"), 6)
+    expect names_survivor(office().patch("/stores/1/range", `{"remove":[4,3]}`), 6)
+    expect office().delete("/stores/3/pins/999").status() == 200
+    restock(1, remove: [999])
+    expect [1, 3].map(store => office().get("/stores/{store}/menu").body) == menus
+
+    restock(2, remove: [6])
+    expect revision_of(2) == 4
+    restock(2, remove: [3])
+    expect office().delete("/stores/2/pins/3").status() == 200 and revision_of(2) == 4
+  })
+}
+
 test "sales follow a product through two merges, even if they're reported late" {
   with_server(() => {
     new_products(3, new_category("Fruit"))
