@@ -204,11 +204,25 @@ fn Chain.merge(edit self) {
   }
 }
 
+// If the store sells one of these under a newer id, a 200 would leave its manager thinking that it
+// was dropped or unpinned. So the reply has to say what it's now called.
+fn Chain.expect_told_of_merges(self, at: Int, ids: [ProductId], reply: Reply) -> Bool {
+  survivors = ids
+    .filter(id => not @catalog.has(id))
+    .filter_map(id => @heir_of(id))
+    .filter(heir => @stores[at].range.has(heir))
+  if survivors.is_empty() { return false }
+  expect reply.status() == 409 and reply.text_at("code") == "merged_product"
+  expect survivors.any(id => reply.text_at("error").contains("into product {id}."))
+  true
+}
+
 fn Chain.change_range(edit self, at: Int) {
   add = @some_products(4)
   remove = @some_products(3).filter(id => not add.has(id))
   body = json.object().put("add", add).put("remove", remove).finish()
   reply = office().patch("/stores/{@stores[at].id}/range", body)
+  if @expect_told_of_merges(at, remove, reply) { return }
   if add.any(id => not @catalog.has(id)) { return @expect_outcome(at, reply, "unknown_product") }
 
   @stores[at].range.retain(id => not remove.has(id))
@@ -315,8 +329,14 @@ fn Chain.promote(edit self) {
 
 fn Chain.unpin(edit self, at: Int) {
   id = @rng.choice(@stores[at].menu.pinned.keys()) else @any_product()
+  @unpin_by_id(at, id)
+}
+
+fn Chain.unpin_by_id(edit self, at: Int, id: ProductId) {
+  reply = office().delete("/stores/{@stores[at].id}/pins/{id}")
+  if @expect_told_of_merges(at, [id], reply) { return }
   refusal = @lay_out(at, :unpin(id))
-  @expect_outcome(at, office().delete("/stores/{@stores[at].id}/pins/{id}"), refusal)
+  @expect_outcome(at, reply, refusal)
 }
 
 fn Chain.preview(self, store: Store) -> List<Swap> {
@@ -345,7 +365,7 @@ fn Chain.refresh(edit self, at: Int) {
 
 fn Chain.take_step(edit self) {
   at = @rng.below(@stores.size)
-  match @rng.below(34) {
+  match @rng.below(35) {
     0..=3 => @add_product()
     4 => @change_category()
     5 => @remove_product()
@@ -359,6 +379,7 @@ fn Chain.take_step(edit self) {
     24..=26 => @refresh(at)
     27 | 28 => @promote()
     29..=31 => @correct_sales(at)
+    32 => if @rng.choice(@merged_into.keys()) is some(id) { @unpin_by_id(at, id) }
     else => @rename_category()
   }
 }
@@ -403,7 +424,7 @@ test "the menus, pins, taps, moves, sales and previews of a chain agree with a m
     var chain = Chain { rng: random.new(seed), stores, category_names }
     for _ in 0..16 { chain.add_product() }
     var sent = chain.menus_as_sent()
-    for _ in 0..170 {
+    for _ in 0..175 {
       before = copy chain.stores
       chain.take_step()
       sent_before = replace(edit sent, chain.menus_as_sent())
