@@ -47,7 +47,7 @@
 - A checkout gets 403 for any line below zero, even if that product's lines add up to more, or it doesn't exist.
 - A report may be for any day up to today. One for over 364 days ago adds to the total, and to no pace.
 - Sales may be reported for a product outside the range, so a new store can load its history before its first menu. Lines for products that don't exist are named in the reply, and the rest are counted.
-- Adding a product that's already in the range, removing one that isn't, and unpinning one that isn't pinned all succeed and change nothing.
+- Adding a product that's already in the range, removing one that isn't, and unpinning one that isn't pinned all succeed and change nothing, unless the id is refused with `merged_product`. That goes by the range as it was before the request, and comes ahead of a 422. If several ids have been merged, the error names the lowest.
 - A refresh is refused with `bad_swap` if any of its swaps is bad, even if an earlier one saves nothing. An empty list at an old revision gets `stale_revision`.
 - A request raises a store's revision by one if it changes any part of that store's menu, and otherwise not at all. That includes a new name, code or picture for a product that it sells, and a new name for a category that it has a button for. Those move no button, and add nothing to the list of moves.
 - A button is `rerouted` if it's on the same page and in the same slot, but its taps or its page's number changed. Moves are kept for good, with the names of their time, at about 250 bytes each.

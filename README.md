@@ -74,6 +74,7 @@ Send a token as `Authorization: Bearer …`. `ADMIN_TOKEN` is head office's. The
 - Slots count from 0. Taps include the one on the product itself.
 - A list of `items` comes 200 at a time. Pass its `next` as `?after=` for more.
 - A failure is `{error, code?}`: 400 for a malformed request, 404 for an unknown id in the path, 422 for an unknown product, category or store in the body, and 409 for a conflict or a refused pin or refresh. A refresh's `code` is the first that applies of `stale_revision`, `bad_swap` and `no_saving`.
+- Dropping or unpinning a product by its id from before a merge gets 409 with `merged_product` if the store sells the survivor, and the request changes nothing. The `error` gives the present survivor's id.
 - A correction comes off that product's sales for the report's day, and so off its total and any pace that includes that day. It moves no button. A product's lines are summed first, including those under merged ids. If any product's sales for the day would go below zero, the report gets 409 with `below_zero`, and none of it counts. Totals from before sales had days can't be taken back.
 - A write that gets 503 has saved nothing, and can be sent again. After any other 5xx, or no reply, it may have been saved.
 - A write that's sent again with the same `Idempotency-Key` header within a day is done once. Checkouts should send one with their sales.
@@ -134,6 +135,6 @@ That the lists match what was saved is only tested: each store under `pinned` ha
 **Only tested:**
 - In the layout: just when a pin or a promotion is refused, that a promotion gives the same menu as a manager's pin and changes nothing if the pin is already there, who wins a tie, when a page is folded, whether an unpinned product is at home or in its category, which slot a newcomer, an unpinned survivor or a returning category gets, that the category button stays put when a survivor inherits a pin, and that sales alone move nothing. src/layout/seasons.tests holds long runs of random changes to the rules, and compares previews, with their ties, to a search of every pair of buttons.
 - That the largest menus, with any number of pins, are laid out in the time that a request is given, and that the largest without pins are previewed and refreshed in it.
-- All that's around the layout: reading and saving menus, ranges and sales, corrections and that they take no day below zero, working out paces, what old totals count as, `stale_revision`, that a change to the catalog reaches each store, that a promotion is saved whole or not at all, when a revision goes up, the JSON with its `opens_page` links, and each move's kind. src/chain.tests compares these with a model over long runs of random requests.
+- All that's around the layout: reading and saving menus, ranges and sales, corrections and that they take no day below zero, working out paces, what old totals count as, `stale_revision`, `merged_product`, that a change to the catalog reaches each store, that a promotion is saved whole or not at all, when a revision goes up, the JSON with its `opens_page` links, and each move's kind. src/chain.tests compares these with a model over long runs of random requests.
 - That a write which gets 503 has saved nothing. It's proved that a failure is only answered with 503 if the library says that it had no effect.
 - Roles, removed accounts, that one store can't learn of another's range, pins or sales, reads during a change and behind a crowd of writes, races and crashes. test/real_size.py runs the built server at its limits, and holds a catalog change or a promotion to 15 ms a store after a year of sales.

@@ -68,6 +68,17 @@ test "dropping or unpinning a merged id is refused while the store sells its sur
   })
 }
 
+test "a merged id is judged by its present survivor, and by the range before the request" {
+  with_server(() => {
+    greengrocers.merge_tomatoes()
+    expect merge_into(6, 5).status() == 200
+    expect names_survivor(office().patch("/stores/1/range", `{"remove":[5,3]}`), 5)
+    restock(1, remove: [5])
+    restock(1, add: [5], remove: [3])
+    expect names_survivor(office().delete("/stores/1/pins/3"), 5)
+  })
+}
+
 test "sales follow a product through two merges, even if they're reported late" {
   with_server(() => {
     new_products(3, new_category("Fruit"))

@@ -6,6 +6,7 @@ import server/verbs { Verbs }
 import ./access { Manager }
 import ./layout/changes { Spot }
 import ./layout/pages { ProductId }
+import ./ranges
 import ./saved_menus { Revision }
 import ./turns
 
@@ -24,5 +25,6 @@ fn pin(manager: Manager, edit tx: Tx, new: NewPin) -> Revision {
 }
 
 fn unpin(manager: Manager, edit tx: Tx, product_id: ProductId) -> Revision {
+  ranges.refuse_merged_ids(edit tx, manager.store, [product_id])
   saved_menus.update(edit tx, manager.store, :unpin(product_id))
 }

@@ -6,7 +6,7 @@ import server/db { Page, Tx }
 import server/http
 import server/row
 import server/verbs { Verbs }
-import ./access { LockedStore, Manager, Product, VisibleStore }
+import ./access { LockedStore, Manager, MergedProduct, Product, VisibleStore }
 import ./inputs { Paging }
 import ./layout/pages { ProductId }
 import ./saved_menus { Revision }
@@ -35,9 +35,25 @@ fn change_range(manager: Manager, edit tx: Tx, change: RangeChange) -> Revision 
   )
 
   store = manager.store
+  refuse_merged_ids(edit tx, store, change.remove)
   remove_products(edit tx, store, change.remove)
   add_products(edit tx, store, added.keys())
   saved_menus.update(edit tx, store, :restock)
+}
+
+// Fails if the store sells one of these under its survivor's id. Dropping or unpinning it by the
+// old one would do nothing, and its manager wouldn't know.
+pub fn refuse_merged_ids(edit tx: Tx, store: LockedStore, ids: [ProductId]) {
+  merged = tx.one<MergedProduct>("""
+    select * from {access.merged_products()}
+    where former_id = any({ids}) and survivor_id in (select listing.product_id from {store.listings()})
+    order by former_id limit 1
+    """)
+    else return
+  fail error.conflict(
+    "Product {merged.former_id} was merged into product {merged.survivor_id}.",
+    code: "merged_product",
+  )
 }
 
 // Skips any that the store doesn't sell.
