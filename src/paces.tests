@@ -1,8 +1,8 @@
 import keys
 import server/scenarios { move_clock }
 import ./scene {
-  days_ago, menu_of, new_category, new_products, new_store, office, restock, sell, with_server,
-  with_upgrade,
+  days_ago, menu_of, new_account, new_category, new_products, new_store, office, restock, sell,
+  with_server, with_upgrade,
 }
 
 with scenarios
@@ -56,6 +56,21 @@ test "a day ends at midnight in UTC" {
     expect office().post("/stores/1/sales", report).status() == 400 and sales_and_pace(0) == (7, 7)
     move_clock(1s)
     expect office().post("/stores/1/sales", report).status() == 200 and sales_and_pace(0) == (7, 0)
+  })
+}
+
+test "a report for tomorrow counts in the total at once, and in the pace once that day begins" {
+  with_server(() => {
+    set_up()
+    till = new_account("till", "checkout", 1)
+    report = `{"day":"DAY","sales":[{"product_id":1,"count":5}]}`
+    tomorrow = days_ago(-1)
+    expect till.post("/stores/1/sales", report.replace("DAY", "{tomorrow}")).status() == 200
+    expect till.post("/stores/1/sales", report.replace("DAY", "{days_ago(-2)}")).status() == 400
+    move_clock(tomorrow.start_of_day() - Clock.now() - 1s)
+    expect sales_and_pace(0) == (5, 0)
+    move_clock(1s)
+    expect sales_and_pace(0) == (5, 5)
   })
 }
 
