@@ -74,7 +74,7 @@ fn Chain.range_of(self, store: Store) -> List<Stocked> {
     id,
     category: @catalog[id],
     pace: max(
-      @sold(store, id, sale => sale.days_ago <= 27),
+      @sold(store, id, sale => 0 <= sale.days_ago <= 27),
       @sold(store, id, sale => 337 <= sale.days_ago <= 364),
     ),
   })
@@ -234,7 +234,7 @@ fn Chain.change_range(edit self, at: Int) {
 data Line is json.Json { product_id: ProductId, count: Int }
 
 fn Chain.report_sales(edit self, at: Int) {
-  age = [0, @rng.below(30), 320 + @rng.below(50)][@rng.below(3)]
+  age = [0, @rng.below(30), 320 + @rng.below(50), -1][@rng.below(4)]
   var lines = List<Line>()
   for _ in 0..6 {
     lines.push(Line { product_id: ProductId(1 + @rng.below(@last_id + 1)), count: @rng.below(4) })

@@ -1,4 +1,5 @@
 import keys
+import time
 import server/scenarios { move_clock }
 import ./scene {
   days_ago, menu_of, new_account, new_category, new_products, new_store, office, restock, sell,
@@ -25,7 +26,7 @@ test "a pace has just the days that it should, wherever in a period today falls"
     set_up()
     for _ in 0..28 {
       move_clock(24h * (28 * 14 + 1))
-      for digit, age in [0, 1, 26, 27, 28, 55] { sell(1, 1, 10.pow(digit), days_ago(age)) }
+      for digit, age in [0, 1, 26, 27, 28, 55, -1] { sell(1, 1, 10.pow(digit), days_ago(age)) }
       for digit, age in [337, 338, 363, 364, 336, 365] { sell(1, 2, 10.pow(digit), days_ago(age)) }
       expect sales_and_pace(0).1 == 1_111 and sales_and_pace(1).1 == 1_111
     }
@@ -71,6 +72,21 @@ test "a report for tomorrow counts in the total at once, and in the pace once th
     expect sales_and_pace(0) == (5, 0)
     move_clock(1s)
     expect sales_and_pace(0) == (5, 5)
+  })
+}
+
+// The world's clocks are from 12 hours behind UTC to 14 ahead.
+test "a store can report under its own date, in any time zone and at any hour" {
+  set_time_limit(2m)
+  with_server(() => {
+    set_up()
+    for _ in 0..24 {
+      move_clock(1h)
+      for offset in -12..=14 { sell(1, 1, 1, time.date(Clock.now() + 1h * offset)) }
+    }
+
+    move_clock(24h)
+    expect sales_and_pace(0) == (24 * 27, 24 * 27)
   })
 }
 
