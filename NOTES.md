@@ -45,7 +45,7 @@
 - In a merge, the survivor gets the other's sales with their days, including any reported later. Its pace is worked out from the two together, so it may be less than the sum of their paces. Unless it gets the other's pin (README.md), it keeps its own button, or if it has none, takes over the other's where its category allows.
 - Sales are a running total for each store and product, which outlasts the product's season.
 - A checkout gets 403 for any line below zero, even if that product's lines add up to more, or it doesn't exist.
-- A report may be for any day up to today. One for over 364 days ago adds to the total, and to no pace.
+- A report for over 364 days ago adds to the total, and to no pace.
 - Sales may be reported for a product outside the range, so a new store can load its history before its first menu. Lines for products that don't exist are named in the reply, and the rest are counted.
 - Adding a product that's already in the range, removing one that isn't, and unpinning one that isn't pinned all succeed and change nothing, unless the id is refused with `merged_product`. That goes by the range as it was before the request, and comes ahead of a 422. If several ids have been merged, the error names the lowest.
 - A refresh is refused with `bad_swap` if any of its swaps is bad, even if an earlier one saves nothing. An empty list at an old revision gets `stale_revision`.

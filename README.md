@@ -56,7 +56,7 @@ Send a token as `Authorization: Bearer …`. `ADMIN_TOKEN` is head office's. The
 | `GET /stores/:id/moves?since=REVISION` | attendant | Buttons that were `added`, `removed`, `moved` or `rerouted`, newest first, with `was_at` and `now_at` |
 | `GET /stores/:id/range` | attendant | The products that the store sells |
 | `GET /categories`, `GET /products?category_id=ID`, `GET /products/:id` | attendant | The catalog |
-| `POST /stores/:id/sales` | checkout | `{day?, sales: [{product_id, count}]}`. A count is -1,000,000 to 1,000,000, and one below zero is a correction, which needs a manager. `day` is like "2027-01-09", in UTC, and is today or earlier. The default is today |
+| `POST /stores/:id/sales` | checkout | `{day?, sales: [{product_id, count}]}`. A count is -1,000,000 to 1,000,000, and one below zero is a correction, which needs a manager. `day` is like "2027-01-09", and is no later than tomorrow in UTC, so that any store can send its own date. The default is today in UTC |
 | `PATCH /stores/:id/range` | manager | `{add?, remove?}`, as lists of product ids |
 | `POST /stores/:id/pins` | manager | `{product_id, at?: {page_id, slot}}`. Without `at`, it's pinned where it is |
 | `DELETE /stores/:id/pins/:product_id` | manager | Unpins it |
@@ -75,6 +75,7 @@ Send a token as `Authorization: Bearer …`. `ADMIN_TOKEN` is head office's. The
 - A list of `items` comes 200 at a time. Pass its `next` as `?after=` for more.
 - A failure is `{error, code?}`: 400 for a malformed request, 404 for an unknown id in the path, 422 for an unknown product, category or store in the body, and 409 for a conflict or a refused pin or refresh. A refresh's `code` is the first that applies of `stale_revision`, `bad_swap` and `no_saving`.
 - Dropping or unpinning a product by its id from before a merge gets 409 with `merged_product` if the store sells the survivor, and the request changes nothing. The `error` gives the present survivor's id.
+- A report for tomorrow counts in the total at once, and in the pace once that day begins in UTC.
 - A correction comes off that product's sales for the report's day, and so off its total and any pace that includes that day. It moves no button. A product's lines are summed first, including those under merged ids. If any product's sales for the day would go below zero, the report gets 409 with `below_zero`, and none of it counts. Totals from before sales had days can't be taken back.
 - A write that gets 503 has saved nothing, and can be sent again. After any other 5xx, or no reply, it may have been saved.
 - A write that's sent again with the same `Idempotency-Key` header within a day is done once. Checkouts should send one with their sales.

@@ -52,7 +52,7 @@ test "a day ends at midnight in UTC" {
     set_up()
     tomorrow = days_ago(-1)
     sell(1, 1, 7, days_ago(27))
-    report = "\{\"day\":\"{tomorrow}\",\"sales\":[]}"
+    report = "\{\"day\":\"{days_ago(-2)}\",\"sales\":[]}"
     move_clock(tomorrow.start_of_day() - Clock.now() - 1s)
     expect office().post("/stores/1/sales", report).status() == 400 and sales_and_pace(0) == (7, 7)
     move_clock(1s)

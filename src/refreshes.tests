@@ -139,7 +139,7 @@ test "a store's best sellers are brought forward, and later changes go by pace" 
     expect pages_of("Fruit")
       == ["Apples, Bananas, More", "Cherries, Dates, More", "Figs, Grapes, Kiwis"]
 
-    for day in ["{days_ago(-1)}", "2026-02-30"] {
+    for day in ["{days_ago(-2)}", "2026-02-30"] {
       report = `{"day":"DAY","sales":[{"product_id":1,"count":1}]}`.replace("DAY", day)
       expect office().post("/stores/1/sales", report).status() == 400
     }

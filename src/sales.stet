@@ -31,7 +31,12 @@ fn report_sales(checkout: Checkout, edit tx: Tx, report: Report) -> Receipt {
 
   today = paces.today()
   day = report.day else today
-  error.check(day <= today, "Sales can't be reported for a day that's still to come.")
+
+  // It may already be tomorrow in a store that's east of UTC.
+  error.check(
+    day.day_number() <= today.day_number() + 1,
+    "Sales can't be reported for a day that's later than tomorrow in UTC.",
+  )
 
   current = current_ids(edit tx, report.sales.map(line => line.product_id))
   var counts = Map<ProductId, Int>(), unknown = Set<ProductId>()
