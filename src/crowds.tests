@@ -71,6 +71,23 @@ test "an account can be removed while writes are waiting" {
   })
 }
 
+test "a store and an account are added at once behind 300 reports, though their bodies come late" {
+  set_time_limit(5m)
+  with_server(() => {
+    _ = set_up("checkout")
+    statuses = crowd(:report_sales, 300, :catalog, () => {
+      _ = read_store(office())
+      expect Write.remove_account.send(office()) == 204
+      for write in [Write.add_store, Write.add_account] {
+        expect write.send(office().with_slow_body(20ms)) == 201
+      }
+    })
+
+    expect statuses.all(status => status == 200)
+    expect office().get("/stores/1/taps").int_at("products.0.sales") == 300
+  })
+}
+
 test "writes whose bodies are slow to arrive don't keep others waiting" {
   with_server(() => {
     _ = set_up("checkout")

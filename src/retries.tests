@@ -49,3 +49,23 @@ test "reports that wait too long get 503, and can be sent again" {
     expect sales_counted() == 20
   })
 }
+
+test "1,200 reports that wait too long all get their 503 after 30 s" {
+  set_time_limit(5m)
+  with_server(() => {
+    checkout = set_up("checkout").with_slow_body(20ms)
+    _ = tasks.all(
+      () => hold(:catalog, 32s),
+      () => {
+        scenarios.wait(200ms)
+        due = Clock.now() + 30s
+        tasks.each_index(
+          1_200,
+          _ => expect Write.report_sales.send(checkout) == 503 and Clock.now() >= due,
+        )
+      },
+    )
+
+    expect sales_counted() == 0
+  })
+}
