@@ -88,6 +88,24 @@ test "a store and an account are added at once behind 300 reports, though their 
   })
 }
 
+test "no write that takes no lock waits, whichever writes its own account has waiting" {
+  set_time_limit(5m)
+  waiting = each(Write.all.filter(write => write.takes_turns()))
+  with_server(() => {
+    _ = set_up("checkout")
+    _ = crowd(
+      waiting,
+      300,
+      :catalog,
+      () => for write in Write.all {
+        if not write.takes_turns() {
+          expect write.send(office().with_slow_body(20ms)) is 201 | 204
+        }
+      },
+    )
+  })
+}
+
 test "writes whose bodies are slow to arrive don't keep others waiting" {
   with_server(() => {
     _ = set_up("checkout")

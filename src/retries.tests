@@ -69,3 +69,21 @@ test "1,200 reports that wait too long all get their 503 after 30 s" {
     expect sales_counted() == 0
   })
 }
+
+// The later ones get their turn when the first give up, and that mustn't start their time again.
+test "a store's write gets its 503 just 30 s after it was sent, wherever it was in the line" {
+  set_time_limit(5m)
+  write = each(Write.all.filter(write => write.is_in_a_store()))
+  with_server(() => {
+    _ = set_up("checkout")
+    _ = tasks.all(
+      () => hold(:catalog, 36s),
+      () => tasks.each_index(20, position => {
+        scenarios.wait(200ms * (position + 1))
+        sent_at = Clock.now()
+        expect write.send(office()) == 503
+        expect 30s <= Clock.now() - sent_at < 31s
+      }),
+    )
+  })
+}

@@ -1,5 +1,6 @@
 #!/usr/bin/env python3
 """Runs two copies of the built server on one database: the largest menus, a large chain, a race."""
+import http.client
 import json
 import os
 import random
@@ -36,6 +37,17 @@ def call(method, path, body=None, port=PORTS[0]):
     status, reply = send(method, path, body, port)
     assert status < 300, (method, path, status, reply)
     return reply
+
+
+def send_with_late_body(method, path, body, port):
+    connection = http.client.HTTPConnection("127.0.0.1", port, timeout=300)
+    encoded = json.dumps(body).encode()
+    headers = {"Authorization": f"Bearer {TOKEN}", "Content-Length": len(encoded)}
+    connection.request(method, path, headers=headers)
+    time.sleep(0.02)
+    connection.send(encoded)
+    with connection.getresponse() as reply:
+        return reply.status
 
 
 @contextmanager
@@ -240,6 +252,12 @@ def reads_during_a_merge(products):
     report = {"sales": [{"product_id": each, "count": 1} for each in (merged, survivor)]}
     paths = [f"/stores/{stores[0]}/{part}" for part in ["menu", "taps", "moves", "refresh"]]
     before = [call("GET", path) for path in paths]
+    account = {"name": "Buyer", "role": "head_office"}
+    lock_free = [
+        ("POST", "/stores", {"name": "Store", "slots_per_page": 12}),
+        ("POST", "/accounts", account),
+        ("DELETE", f"/accounts/{call('POST', '/accounts', account)['id']}", {}),
+    ]
     reporting = stores[:900]  # Well over the server's 512 slots for short requests.
     with timed("  merge one, while 900 of them report sales"), ThreadPoolExecutor(901) as pool:
         writes = [pool.submit(send, "POST", f"/products/{merged}/merge", {"into": survivor}, port)]
@@ -249,6 +267,9 @@ def reads_during_a_merge(products):
         with timed("    meanwhile, read a menu, its taps, its moves and a preview"):
             during = [call("GET", path, port=port) for path in paths]
         assert not writes[0].done() and during == before, "the reads waited for the merge"
+        with timed("    and add a store, add an account and remove one, each with a late body"):
+            assert [send_with_late_body(*each, port) for each in lock_free] == [201, 201, 204]
+        assert not writes[0].done(), "the writes that take no lock waited for the merge"
         assert {write.result()[0] for write in writes} == {200}
 
     for store in reporting:
