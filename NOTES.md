@@ -52,6 +52,6 @@
 - A request raises a store's revision by one if it changes any part of that store's menu, and otherwise not at all. That includes a new name, code or picture for a product that it sells, and a new name for a category that it has a button for. Those move no button, and add nothing to the list of moves.
 - A button is `rerouted` if it's on the same page and in the same slot, but its taps or its page's number changed. Moves are kept for good, with the names of their time, at about 250 bytes each.
 - Two names are only the same if they're spelled exactly alike, so "Fruit", "fruit" and "Fruit " can be three categories, and a name of invisible characters isn't counted as blank. The list of taps ignores case, but puts "Äpfel" after "Zucchini".
-- A change to the catalog reaches every store or none, and a promotion is saved whole or not at all. Stores' own changes and sales reports wait while either runs, and get 503 after 30 s. Adding a store, and adding or removing an account, don't wait.
+- A change to the catalog reaches every store or none, and a promotion is saved whole or not at all. Stores' own changes, sales reports and changes to categories wait while either runs, and get 503 after 30 s. Head office's other changes to the catalog have 5 minutes, including their wait. Adding a store, and adding or removing an account, don't wait.
 - If a store's saved menu is no longer intact (README.md), as after an edit by hand in SQL, every change that reaches that store fails, including head office's, until it's repaired in SQL. The log names the store. A promotion only skips that store, and the log still names it. A new name, code or picture lays out no menu, so it isn't stopped.
 - If a menu is intact, but an edit by hand has left a dead end or a product out of place, a preview or a refresh fails in the same way, until any other change to its layout mends it.

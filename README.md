@@ -80,7 +80,8 @@ Send a token as `Authorization: Bearer …`. `ADMIN_TOKEN` is head office's. The
 - A write that gets 503 has saved nothing, and can be sent again. After any other 5xx, or no reply, it may have been saved.
 - A write that's sent again with the same `Idempotency-Key` header within a day is done once. Checkouts should send one with their sales.
 - A store may sell 2,000 products, and a body may be 256 KiB.
-- A change to a product takes 3 to 10 ms for each store that sells it, even with a year of daily sales for 300 products, or about 40 ms if that store sells 2,000 products. A new name, code or picture takes a few ms in all. A promotion takes about as long as a change to the product. Other writes wait for either, but reads don't.
+- A change to a product takes 3 to 10 ms for each store that sells it, even with a year of daily sales for 300 products, or about 40 ms if that store sells 2,000 products. A new name, code or picture takes a few ms in all. A promotion takes about as long as a change to the product. Other writes wait for either, but reads don't, and nor does adding a store, or adding or removing an account. A store's write that's still waiting 30 s after it arrived gets 503.
+- Each copy has places for a limited number of waiting writes: 3 for each MiB of its memory (`STET_MEMORY`), or 28% of its `ulimit -Hn` if that's fewer. That's 5,625 if it may open 20,000 files, but only 288 if it may open 1,024. Bodies of over 64 KiB also share a quarter of its memory. Past either limit, a write first waits up to 30 s for a place, so its 503 can take 60 s, and it gets 503 at once if the copy is running out of connections.
 
 A refused pin, or a store that a promotion skips, gets the first `code` that applies:
 
@@ -138,4 +139,4 @@ That the lists match what was saved is only tested: each store under `pinned` ha
 - That the largest menus, with any number of pins, are laid out in the time that a request is given, and that the largest without pins are previewed and refreshed in it.
 - All that's around the layout: reading and saving menus, ranges and sales, corrections and that they take no day below zero, working out paces, what old totals count as, `stale_revision`, `merged_product`, that a change to the catalog reaches each store, that a promotion is saved whole or not at all, when a revision goes up, the JSON with its `opens_page` links, and each move's kind. src/chain.tests compares these with a model over long runs of random requests.
 - That a write which gets 503 has saved nothing. It's proved that a failure is only answered with 503 if the library says that it had no effect.
-- Roles, removed accounts, that one store can't learn of another's range, pins or sales, reads during a change and behind a crowd of writes, races and crashes. test/real_size.py runs the built server at its limits, and holds a catalog change or a promotion to 15 ms a store after a year of sales.
+- Roles, removed accounts, that one store can't learn of another's range, pins or sales, reads and writes that take no lock during a change and behind a crowd of writes, the 30 s, races and crashes. test/real_size.py runs the built server at its limits, and holds a catalog change or a promotion to 15 ms a store after a year of sales.

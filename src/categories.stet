@@ -11,11 +11,9 @@ import ./turns
 
 pub fn add_routes(edit router: http.Router<Text>) {
   router.read("GET /categories", list_categories)
-  router.with(turns.may_wait, group => {
-    group.change("POST /categories", add_category)
-    group.change("PUT /categories/:id", rename_category)
-    group.change("DELETE /categories/:id", remove_category)
-  })
+  turns.change(edit router, turns.may_wait, "POST /categories", add_category)
+  turns.change(edit router, turns.may_wait, "PUT /categories/:id", rename_category)
+  turns.change(edit router, turns.may_wait, "DELETE /categories/:id", remove_category)
 }
 
 fn list_categories(_: SignedIn<Text>, paging: Paging) -> Page<Category> {

@@ -73,14 +73,14 @@ pub fn main() {
   // store's menu would keep being started again as the checkouts reported their sales.
   var opened = db.open_from_settings(db.all_read_committed())
 
-  // WritesInTurn shares these out, so that reads always have some.
+  // turns.stet shares these out, so that reads always have some.
   connections = max(settings.int("SQL_POOL", min: 1) else 16, turns.min_connections)
   opened.set_max_connections(connections)
   opened.migrate<database.Migrations>()
 
   // Up to four cores serve requests. They share what's created above, the database's connections
   // and the writes' turns. Each has its own copy of anything that's created inside this call.
-  with Slots = SlotTable.new() {
+  with Slots = SlotTable.new(), settings.Given = settings.give(turns.Pool { connections }) {
     cores.each(config.core_count(port), _ => {
       with Db = opened {
         http.serve(
@@ -90,7 +90,6 @@ pub fn main() {
           request => access.sign_in(request, admin_token),
           respond_to_failure,
           add_routes,
-          order: turns.WritesInTurn { connections, max_body: http_config.max_body },
         )
       }
     })

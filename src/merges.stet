@@ -3,7 +3,6 @@ import error
 import json { Json }
 import server/db { Tx }
 import server/http
-import server/verbs { Verbs }
 import ./access { CatalogEditor, Product }
 import ./layout/pages { ProductId }
 import ./products
@@ -13,7 +12,7 @@ import ./saved_menus
 import ./turns
 
 pub fn add_routes(edit router: http.Router<Text>) {
-  router.with(turns.across_stores, group => group.change("POST /products/:id/merge", merge))
+  turns.change(edit router, turns.across_stores, "POST /products/:id/merge", merge)
 }
 
 data Merge is Json { into: ProductId }

@@ -2,7 +2,6 @@
 import json { Json }
 import server/db { Tx }
 import server/http
-import server/verbs { Verbs }
 import ./access { Manager }
 import ./layout/changes { Spot }
 import ./layout/pages { ProductId }
@@ -11,10 +10,8 @@ import ./saved_menus { Revision }
 import ./turns
 
 pub fn add_routes(edit router: http.Router<Text>) {
-  router.with(turns.may_wait, group => {
-    group.change("POST /stores/:store_id/pins", pin)
-    group.change("DELETE /stores/:store_id/pins/:product_id", unpin)
-  })
+  turns.change(edit router, turns.may_wait, "POST /stores/:store_id/pins", pin)
+  turns.change(edit router, turns.may_wait, "DELETE /stores/:store_id/pins/:product_id", unpin)
 }
 
 // Without `at`, the button is pinned where it is.

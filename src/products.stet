@@ -16,11 +16,9 @@ import ./turns
 pub fn add_routes(edit router: http.Router<Text>) {
   router.read("GET /products", list_products)
   router.query("GET /products/:id", show_product)
-  router.with(turns.across_stores, group => {
-    group.change("POST /products", add_product)
-    group.change("PATCH /products/:id", edit_product)
-    group.change("DELETE /products/:id", remove_product)
-  })
+  turns.change(edit router, turns.across_stores, "POST /products", add_product)
+  turns.change(edit router, turns.across_stores, "PATCH /products/:id", edit_product)
+  turns.change(edit router, turns.across_stores, "DELETE /products/:id", remove_product)
 }
 
 data Filter is http.Query { category_id: Int? = none }

@@ -4,7 +4,6 @@ import json { Json }
 import server/db { Tx }
 import server/http
 import server/row_ids
-import server/verbs { Verbs }
 import ./access { CatalogEditor, LockedStore }
 import ./layout/changes { Refusal }
 import ./layout/pages { ProductId }
@@ -13,7 +12,7 @@ import ./saved_menus
 import ./turns
 
 pub fn add_routes(edit router: http.Router<Text>) {
-  router.with(turns.across_stores, group => group.change("POST /products/:id/promote", promote))
+  turns.change(edit router, turns.across_stores, "POST /products/:id/promote", promote)
 }
 
 type Slot = Int where 0 <= it <= 199

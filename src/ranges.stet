@@ -17,7 +17,7 @@ const max_products = 2_000
 
 pub fn add_routes(edit router: http.Router<Text>) {
   router.query("GET /stores/:store_id/range", list_range)
-  router.with(turns.may_wait, group => group.change("PATCH /stores/:store_id/range", change_range))
+  turns.change(edit router, turns.may_wait, "PATCH /stores/:store_id/range", change_range)
 }
 
 fn list_range(store: VisibleStore, edit tx: Tx, paging: Paging) -> Page<Product> {

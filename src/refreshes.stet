@@ -14,7 +14,7 @@ import ./turns
 
 pub fn add_routes(edit router: http.Router<Text>) {
   router.query("GET /stores/:store_id/refresh", preview)
-  router.with(turns.may_wait, group => group.change("POST /stores/:store_id/refresh", refresh))
+  turns.change(edit router, turns.may_wait, "POST /stores/:store_id/refresh", refresh)
 }
 
 const max_swaps = 50

@@ -6,14 +6,13 @@ import sql { Row }
 import time { Date }
 import server/db { Tx }
 import server/http
-import server/verbs { Verbs }
 import ./access { CatalogEditor, Checkout, LockedStore, MergedProduct, VisibleStore }
 import ./layout/pages { ProductId }
 import ./paces
 import ./turns
 
 pub fn add_routes(edit router: http.Router<Text>) {
-  router.with(turns.may_wait, group => group.change("POST /stores/:store_id/sales", report_sales))
+  turns.change(edit router, turns.may_wait, "POST /stores/:store_id/sales", report_sales)
 }
 
 type Count = Int where -1_000_000 <= it <= 1_000_000

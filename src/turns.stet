@@ -1,12 +1,20 @@
 // A write that waits for a lock holds a database connection, and a catalog change can keep it
 // waiting for a long time. So only a few writes get that far, and the rest wait their turn here,
-// where they hold nothing that a read needs.
+// where they hold nothing that another request needs.
 import error
-import server/http
+import json
+import settings
+import type_parts
+import server/db { Tx }
+import server/http { Input }
+import server/marks
+import server/repeats
+import server/row_ids
 import server/slots
+import server/verbs { Caller, Outcome }
 
-// Add each route that takes a lock under one of these. 30 s is the default too, but a route that
-// sets its own limit doesn't use the server's slots for short requests, which reads need.
+// 30 s is the default too, but a route that sets its own limit doesn't use the server's slots for
+// short requests, which reads need.
 pub const may_wait = http.Options { time_limit: 30s }
 pub const across_stores = http.Options { time_limit: 5m }
 
@@ -17,27 +25,50 @@ const reserved_connections = 2
 pub const min_connections = reserved_connections + 2
 
 // Writes may have half of the connections that transactions can use.
-pub data WritesInTurn { connections: Int, max_body: Size }
+pub data Pool { connections: Int }
 
-pub WritesInTurn is http.Order<Text> {
-  fn answer(self, edit arrived: http.Arrived<Text>, steps: http.OrderSteps<Text>) -> http.Response {
-    arrived.require_path()
-    route = arrived.require_route()
-    if not route.writes or takes_no_lock(arrived.pattern(route)) {
-      return arrived.run(steps, route)
-    }
+// Like `router.change`, for a route whose caller takes a lock. `options` is one of those above.
+//
+// The wait has to be inside the route, where its body has arrived and its time limit has begun. In
+// an `http.Order`, it would count among the few requests that an account may have on their way in.
+pub fn change<W: Caller<Text>, A: record of Input, O: row_ids.Searchable + Outcome of db.Recorded>(
+  edit router: http.Router<Text>,
+  options: http.Options,
+  route: Route<W, A>,
+  handler: pure fn(W, edit Tx, ..A) -> O fails error.Error | json.Error allowing marks.InTx,
+) {
+  from handler
 
-    // Neither a stranger nor a slow body gets to hold a turn. If the body is too large, `run` says
-    // so, unless it has a better reason to refuse.
-    arrived.require_caller()
-    arrived.read_body(steps, @max_body) catch _ { return arrived.run(steps, route) }
+  router.with(options, group => group.writes(route.planned, call => {
+    W.enter(call.verified(), call.request)
+    key = repeats.key_sent(call)
+    at_once = (settings.Given<Pool>.get().connections - reserved_connections) / 2
 
     // The route's time limit ends the wait.
-    at_once = (@connections - reserved_connections) / 2
-    slots.run_when_free("writes", () => at_once, forever, () => arrived.run(steps, route))
-      else fail error.unavailable("A write ran out of time while it waited for its turn.")
-  }
+    slots.run_when_free("writes", () => at_once, forever, () => {
+      verbs.change_once<http.Router<Text>, W, A, O>(call, key, :optional, (caller, edit tx) => {
+        handler(caller, edit tx, ..call.inputs<A>())
+      })
+    }) else fail error.unavailable("A write ran out of time while it waited for its turn.")
+  }))
 }
 
-// These needn't wait for the catalog, and removing an account mustn't.
-fn takes_no_lock(pattern: Str) -> Bool { pattern is "/stores" | "/accounts" | "/accounts/:id" }
+// A method and a path, which are checked against what the caller and the handler read.
+pub type Route<W: Caller<Text>, A> { planned: read http.Planned<http.Writes, W.By> }
+
+pub Route<W: Caller<Text>, A: record of Input> is FromLiteral<()> {
+  fn plan(pieces: [Str], _known: [type_parts.Nothing?]) -> http.Planned<http.Writes, W.By>
+      fails type_parts.Refused {
+    http.plan<http.Writes, Text, W.By>(
+      pieces[0],
+      W.checks,
+      http.taken_by<A>,
+      http.taken_by<W.Given>,
+      W.role,
+    )
+  }
+
+  fn fill(planned: http.Planned<http.Writes, W.By>, .._holes: ()) -> Route<W, A> {
+    Route { planned }
+  }
+}
