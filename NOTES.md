@@ -1,9 +1,5 @@
 # Notes
 
-## Open questions
-- Should a promotion move a pin that the store already has on that product, in another place? The ticket pins it in each store that sells it, but rule 4 and SPEC.md say that a pin stays put. The rule is kept, so that store is skipped with `pinned_elsewhere`. This includes a pin from an earlier promotion.
-- Should a store with a damaged menu stop a promotion, as it does a change to the catalog? The ticket says that no store stops the others, so it's skipped with `damaged_menu`.
-
 ## Rules that must always hold
 1. A shopper can reach every product that the store sells, and it has exactly one button.
 2. No button leads to an empty page, or to a product that was removed, merged away or dropped from the range.
@@ -53,5 +49,4 @@
 - A button is `rerouted` if it's on the same page and in the same slot, but its taps or its page's number changed. Moves are kept for good, with the names of their time, at about 250 bytes each.
 - Two names are only the same if they're spelled exactly alike, so "Fruit", "fruit" and "Fruit " can be three categories, and a name of invisible characters isn't counted as blank. The list of taps ignores case, but puts "Äpfel" after "Zucchini".
 - A change to the catalog reaches every store or none, and a promotion is saved whole or not at all. Stores' own changes, sales reports and changes to categories wait while either runs, and get 503 after 30 s. Head office's other changes to the catalog have 5 minutes, including their wait. Adding a store, and adding or removing an account, don't wait.
-- If a store's saved menu is no longer intact (README.md), as after an edit by hand in SQL, every change that reaches that store fails, including head office's, until it's repaired in SQL. The log names the store. A promotion only skips that store, and the log still names it. A new name, code or picture lays out no menu, so it isn't stopped.
-- If a menu is intact, but an edit by hand has left a dead end or a product out of place, a preview or a refresh fails in the same way, until any other change to its layout mends it.
+- If a menu is intact (README.md), but an edit by hand has left a dead end or a product out of place, a preview or a refresh fails with 500, until any other change to its layout mends it.

@@ -40,7 +40,7 @@ The home page has a button for each category, and any page that's too full has a
 - **A page is folded away** once its buttons fit on the pages before it. A category with one product gives its button to that product, and gets that slot back when it has two.
 - **A pinned button** keeps its page and slot, and so does the category button that leads to it.
 - **A merge** gives the survivor the merged product's pin, if it has none of its own. But if the store already sells the survivor, and that pin is on another category's page, the survivor keeps its own button and the pin ends.
-- **A promotion** pins a product in one slot of the first home page, in each store that sells it, just as its manager would. It skips a store where that can't be done, or that has the product pinned in another place. Afterward it's an ordinary pin, and a store that starts selling the product later doesn't get it.
+- **A promotion** pins a product in one slot of the first home page, in each store that sells it, just as its manager would. It skips a store where that can't be done, that has the product pinned in another place, or that has a damaged menu. Afterward it's an ordinary pin, so it's ended store by store, by unpinning. A store that starts selling the product later doesn't get it.
 - **A refresh** makes the swaps that a manager sends, and moves nothing else. In a swap, two buttons on different home pages, or different pages of one category, exchange places. Neither can be "More", a pin or a category that leads to one. It saves the pace of the deeper one, `forward`, less that of `back`, times the difference of their page numbers.
 
 NOTES.md has the finer rules.
@@ -78,9 +78,11 @@ Send a token as `Authorization: Bearer …`. `ADMIN_TOKEN` is head office's. The
 - A report for tomorrow counts in the total at once, and in the pace once that day begins in UTC.
 - A correction comes off that product's sales for the report's day, and so off its total and any pace that includes that day. It moves no button. A product's lines are summed first, including those under merged ids. If any product's sales for the day would go below zero, the report gets 409 with `below_zero`, and none of it counts. Totals from before sales had days can't be taken back.
 - A write that gets 503 has saved nothing, and can be sent again. After any other 5xx, or no reply, it may have been saved.
-- A write that's sent again with the same `Idempotency-Key` header within a day is done once. Checkouts should send one with their sales.
+- A write that's sent again with the same `Idempotency-Key` header within a day is done once. A key belongs to its account, so another account's repeat counts again. Checkouts should send one with their sales.
 - A store may sell 2,000 products, and a body may be 256 KiB.
-- A change to a product takes 3 to 10 ms for each store that sells it, even with a year of daily sales for 300 products, or about 40 ms if that store sells 2,000 products. A new name, code or picture takes a few ms in all. A promotion takes about as long as a change to the product. Other writes wait for either, but reads don't, and nor does adding a store, or adding or removing an account. A store's write that's still waiting 30 s after it arrived gets 503.
+- A damaged menu, as after an edit by hand in SQL, stops every change that reaches that store with 500 until it's repaired in SQL. That includes head office's changes to the catalog, which then reach no store. The log names the store. A promotion only skips it, and a new name, code or picture lays out no menu, so it isn't stopped.
+- A change to a product, or a promotion, takes under 15 ms for each store that sells it, with about 300 products on 12 slots, even after a year of daily sales. Deeper menus take longer: moving a best seller can take about 18 ms with those products on 3 slots, 35 ms with 2,000 on 12, and 100 ms with 2,000 on 3. A new name, code or picture takes a few ms in all.
+- Other writes wait for a change to the catalog or a promotion, but reads don't, and nor does adding a store, or adding or removing an account. A store's write that's still waiting 30 s after it arrived gets 503.
 - Each copy has places for a limited number of waiting writes: 3 for each MiB of its memory (`STET_MEMORY`), or 28% of its `ulimit -Hn` if that's fewer. That's 5,625 if it may open 20,000 files, but only 288 if it may open 1,024. Bodies of over 64 KiB also share a quarter of its memory. Past either limit, a write first waits up to 30 s for a place, so its 503 can take 60 s, and it gets 503 at once if the copy is running out of connections.
 
 A refused pin, or a store that a promotion skips, gets the first `code` that applies:
@@ -139,4 +141,4 @@ That the lists match what was saved is only tested: each store under `pinned` ha
 - That the largest menus, with any number of pins, are laid out in the time that a request is given, and that the largest without pins are previewed and refreshed in it.
 - All that's around the layout: reading and saving menus, ranges and sales, corrections and that they take no day below zero, working out paces, what old totals count as, `stale_revision`, `merged_product`, that a change to the catalog reaches each store, that a promotion is saved whole or not at all, when a revision goes up, the JSON with its `opens_page` links, and each move's kind. src/chain.tests compares these with a model over long runs of random requests.
 - That a write which gets 503 has saved nothing. It's proved that a failure is only answered with 503 if the library says that it had no effect.
-- Roles, removed accounts, that one store can't learn of another's range, pins or sales, reads and writes that take no lock during a change and behind a crowd of writes, the 30 s, races and crashes. test/real_size.py runs the built server at its limits, and holds a catalog change or a promotion to 15 ms a store after a year of sales.
+- Roles, removed accounts, that one store can't learn of another's range, pins or sales, reads and writes that take no lock during a change and behind a crowd of writes, the 30 s, races and crashes. test/real_size.py runs the built server at its limits, and holds a catalog change or a promotion to 15 ms a store, with 300 products on 12 slots, after a year of sales.

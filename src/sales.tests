@@ -59,3 +59,18 @@ test "a report that's sent again after a lost reply is counted once" {
     expect total_sold() == "1"
   })
 }
+
+test "an idempotency key belongs to its account, so another account's repeat counts again" {
+  with_server(() => {
+    new_products(1, new_category("Fruit"))
+    store = new_store("North")
+    for name in ["till", "new till"] {
+      till = new_account(name, "checkout", store).with_header("idempotency-key", "k")
+      for _ in 0..2 {
+        expect till.post("/stores/1/sales", one_sale).status() == 200
+      }
+    }
+
+    expect total_sold() == "2"
+  })
+}
