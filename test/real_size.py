@@ -192,6 +192,25 @@ def many_pins(products):
     assert reachable_products(store) == {*pinned, *others}
 
 
+def largest_corrections(products):
+    """Each body is nearly as large as it may be."""
+    store, day = new_store(12, []), str(datetime.now(timezone.utc).date())
+
+    def report(count):
+        sales = [{"product_id": each, "count": count} for each in products]
+        return send("POST", f"/stores/{store}/sales", {"day": day, "sales": sales})[0]
+
+    assert report(1_000_000) == 200
+    with timed(f"take back the counts of {len(products):,} products"):
+        assert report(-999_999) == 200
+    with timed("  and refuse to take back more"):
+        assert report(-2) == 409
+    with timed("  drop 35,000 ids that it doesn't sell"):
+        change = {"add": products[:MAX_RANGE], "remove": list(range(20_000, 55_000))}
+        call("PATCH", f"/stores/{store}/range", change)
+    assert {line["sales"] for line in call("GET", f"/stores/{store}/taps")["products"]} == {1}
+
+
 def large_chain(products, category):
     with timed("open 200 stores of 200 products"), ThreadPoolExecutor(4) as pool:
         stores = list(pool.map(lambda _: new_store(12, products), range(200)))
@@ -285,7 +304,8 @@ def race(products):
         rng = random.Random(seed)
         one, other = rng.sample(products, 2)
         [(method, path, body, allowed)] = rng.choices([
-            ("PATCH", f"/stores/{store}/range", {"add": [one], "remove": [other]}, {200, 422}),
+            ("PATCH", f"/stores/{store}/range", {"add": [one], "remove": [other]},
+             {200, 422, "merged_product"}),
             ("POST", f"/stores/{store}/sales", {"sales": [{"product_id": one, "count": 9}]}, {200}),
             ("POST", f"/stores/{store}/pins", {"product_id": one}, {200, 409}),
             ("POST", f"/products/{one}/merge", {"into": other}, {200, 404, 422}),
@@ -293,6 +313,8 @@ def race(products):
             ("POST", f"/products/{one}/promote", {"slot": rng.randrange(4)}, {200, 404}),
         ], weights=[20, 10, 10, 1, 1, 3])
         status, reply = send(method, path, body, rng.choice(PORTS))
+        if method == "PATCH" and status == 409:
+            status = json.loads(reply)["code"]
         assert status in allowed, (method, path, status, reply)
 
     is_over = threading.Event()
@@ -319,6 +341,7 @@ def main():
     paired = [new_product(f"b{i}", categories[i % len(categories)]) for i in numbers]
     largest_menus("2,000 products in 1,000 categories", paired[:])
     many_pins(paired[:MAX_RANGE])
+    largest_corrections([new_product(f"g{i}", categories[0]) for i in range(6000)])
     large_chain([new_product(f"c{i}", categories[i % 10]) for i in range(200)], categories[0])
     year_of_sales([new_product(f"f{i}", categories[i % 10]) for i in range(300)], categories[:10])
     reads_during_a_merge([new_product(f"e{i}", categories[i % 10]) for i in range(300)])
