@@ -229,32 +229,6 @@ proof fn move_is_drafted(
       shows(draft, button)
     }
   }
-
-  prove every i, page in draft.pages { promises.is_in_shape(page, draft) } by {
-    moved_page_is_in_shape(before, id, at, spot.slot, draft, i)
-  }
-}
-
-proof fn moved_page_is_in_shape(
-  before: Menu,
-  id: ProductId,
-  at: Int,
-  slot: Int,
-  draft: Menu,
-  i: Int,
-) {
-  require is_intact(before), 0 <= i < draft.pages.size
-  require draft.slot_count == before.slot_count, draft.next_page_id == before.next_page_id
-  require every other in draft.pinned { other == id or before.pinned.has(other) }
-  require is_move(before.pages, draft.pages, :product(id), at, slot),
-    is_free(before.pages[at].slots[slot], before, id)
-  require every button: Button {
-    if shows(before, button) and before.pages[at].slots[slot] != button and button != :product(id) {
-      shows(draft, button)
-    }
-  }
-
-  claim promises.is_in_shape(draft.pages[i], draft)
 }
 
 proof fn promotion_is_drafted(
@@ -447,8 +421,6 @@ proof fn none_is_led_astray(
     if after.pinned.has(product.id) {
       pin_is_not_led_astray(product, before, change, range, draft)
       staying_put_is_not_straying(product, before, draft, after)
-    } else {
-      pages.tidy_pages_differ(after.pages)
     }
   }
 }
@@ -466,7 +438,6 @@ proof fn pin_is_not_led_astray(
   claim promises.is_not_led_astray(product, before, draft)
 
   button = Button.product(product.id)
-  pages.tidy_pages_differ(before.pages)
   pages.tidy_pages_differ(draft.pages)
   if stays_pinned(change, product.id, before) {
     prove is_untouched(button, before, draft)
@@ -479,7 +450,6 @@ proof fn pin_is_not_led_astray(
     if before.pages.first_where(page => page.slots.has(Button.product(merged))) is some(page)
         and page.slots.find(:product(merged)) is some(slot) {
       spot = Spot { page_id: page.id, slot }
-      prove is_at(spot, :product(merged), before)
       prove is_at(spot, button, draft)
     }
   }
@@ -489,8 +459,6 @@ proof fn staying_put_is_not_straying(product: Stocked, before: Menu, draft: Menu
   require promises.is_not_led_astray(product, before, draft), pages.is_tidy(after.pages)
   require shows(draft, :product(product.id)), promises.stays_put(:product(product.id), draft, after)
   claim promises.is_not_led_astray(product, before, after)
-
-  pages.tidy_pages_differ(after.pages)
 }
 
 // ## Taps
@@ -589,11 +557,6 @@ proof fn no_page_comes_in_front(before: Menu, was: Int, after: Menu, now: Int) {
   old_front = before.pages[..was].filter(page => page.category == section)
   new_front = after.pages[..now].filter(page => page.category == section)
   prove after.pages[..now].all_distinct(page => page.id)
-  prove every at, page in before.pages {
-    if page.category == section and page.id < before.pages[was].id {
-      at < was and old_front.has(page)
-    }
-  }
 
   pigeonhole(new_front, page => page.id, old_front.map(page => page.id))
 }
