@@ -1,8 +1,9 @@
 import keys
-import server/scenarios { Reply }
+import server/scenarios
 import ./scene {
   new_account, new_category, new_product, new_store, pin_in_place, restock, sell, with_server,
 }
+import ./views { summarize_moves }
 
 with scenarios
 with Keys, keys.KeyChecks = scene.test_keys()
@@ -14,13 +15,6 @@ fn set_up() -> scenarios.TestClient {
   restock(new_store("North"), add: [1, 2, 3, 4])
   restock(1, add: [5])
   new_account("al", "attendant", 1)
-}
-
-fn summary(moves: Reply) -> List<Text> {
-  List.filled_by(
-    moves.int_at("items.size"),
-    i => "{moves.text_at("items.{i}.label")} {moves.text_at("items.{i}.kind")}",
-  )
 }
 
 test "an attendant gets the taps to each product, by name" {
@@ -42,7 +36,7 @@ test "an attendant gets the taps to each product, by name" {
 test "an attendant gets the moves since a revision, with where each button was and is" {
   with_server(() => {
     moves = set_up().get("/stores/1/moves?since=1")
-    expect summary(moves) == ["Lime added", "Kiwi moved"]
+    expect summarize_moves(moves) == ["Lime added", "Kiwi moved"]
     expect moves.json_at("items.1.was_at")
       == `{"title":"Fruit","page_number":1,"page_id":1,"slot":3,"taps":2}`
     expect moves.json_at("items.1.now_at")
@@ -55,9 +49,9 @@ test "moves come newest first, a page at a time, and include a category's button
     al = set_up()
     restock(1, remove: [1, 2, 3, 4])
     first = al.get("/stores/1/moves?limit=5")
-    expect summary(first)
+    expect summarize_moves(first)
       == ["Lime moved", "Kiwi removed", "Fig removed", "apple removed", "Pear removed"]
-    expect summary(al.get("/stores/1/moves?limit=2&after={first.text_at("next")}"))
+    expect summarize_moves(al.get("/stores/1/moves?limit=2&after={first.text_at("next")}"))
       == ["Fruit removed", "Lime added"]
   })
 }

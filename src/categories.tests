@@ -1,8 +1,7 @@
 import keys
 import server/scenarios { anonymous }
-import ./scene {
-  menu_of, new_category, new_products, new_store, office, pin_in_place, restock, with_server,
-}
+import ./scene { new_category, new_products, new_store, office, pin_in_place, restock, with_server }
+import ./views { drawing_of }
 
 with scenarios
 with Keys, keys.KeyChecks = scene.test_keys()
@@ -31,7 +30,7 @@ test "a category's button stays where it is when it's renamed" {
     new_products(2, new_category("Fruit"))
     restock(new_store("North"), add: [1, 2])
     expect office().put("/categories/1", `{"name":"Apples"}`).status() == 200
-    expect menu_of(1) == "Apples[1 2 . .] . . ."
+    expect drawing_of(1) == "Apples[1 2 . .] . . ."
     expect office().put("/categories/{new_category("Herbs")}", `{"name":"Apples"}`).status() == 409
     expect office().put("/categories/9", `{"name":"Nuts"}`).status() == 404
   })

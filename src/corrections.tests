@@ -4,9 +4,8 @@ import keys
 import tasks
 import server/scenarios { Reply, TestClient }
 import ./greengrocers
-import ./layout/pages { ProductId }
-import ./views
-import ./scene { days_ago, new_account, office, revision_of, sell, with_server }
+import ./scene { days_ago, new_account, office, sell, with_server }
+import ./views { revision_of, sales_and_pace }
 
 with scenarios
 with Keys, keys.KeyChecks = scene.test_keys()
@@ -30,11 +29,6 @@ fn is_below_zero(reply: Reply) -> Bool {
   reply.status() == 409 and reply.text_at("code") == "below_zero"
 }
 
-fn sales_and_pace(product: Int) -> (Int, Int) {
-  taps = views.read_taps(office().get("/stores/1/taps"))
-  (taps.sales[ProductId(product)], taps.paces[ProductId(product)])
-}
-
 test "a manager takes back a mistaken count, but no more than was sold that day" {
   with_server(() => {
     greengrocers.merge_tomatoes()
@@ -42,14 +36,14 @@ test "a manager takes back a mistaken count, but no more than was sold that day"
     for count in [1_000_000, 7] { expect report(till, 1, [(kale, count)]).status() == 200 }
     expect report(till, 1, [(kale, -1)]).status() == 403
     expect report(manager, 1, [(kale, -1_000_000)]).status() == 200
-    expect sales_and_pace(kale) == (7, 7) and revision_of(1) == 3
+    expect sales_and_pace(1, kale) == (7, 7) and revision_of(1) == 3
 
     expect is_below_zero(report(manager, 1, [(leeks, 4), (kale, -8)]))
-    expect sales_and_pace(leeks) == (0, 0)
+    expect sales_and_pace(1, leeks) == (0, 0)
     expect is_below_zero(report(manager, none, [(kale, -1)]))
     expect report(manager, 1, [(kale, -1_000_001)]).status() == 400
     expect report(manager, 1, [(kale, -9), (kale, 3)]).status() == 200
-    expect sales_and_pace(kale) == (1, 1)
+    expect sales_and_pace(1, kale) == (1, 1)
   })
 }
 
@@ -62,7 +56,7 @@ test "a correction under a merged id comes off the survivor, once" {
       expect report(manager, 340, [(tomatoes, -20)]).status() == 200
     }
 
-    expect sales_and_pace(vine_tomatoes) == (30, 30)
+    expect sales_and_pace(1, vine_tomatoes) == (30, 30)
   })
 }
 
@@ -71,7 +65,7 @@ test "a checkout can't take a count back, even behind a larger one or under an u
     greengrocers.merge_tomatoes()
     till = new_account("till", "checkout", 1)
     expect report(till, none, [(kale, 5), (each(kale, 999), -1)]).status() == 403
-    expect sales_and_pace(kale) == (0, 0)
+    expect sales_and_pace(1, kale) == (0, 0)
   })
 }
 
@@ -84,7 +78,7 @@ test "a day can't be taken below zero with the sales of another day or store, wh
     for age in 0..=28 {
       expect is_below_zero(report(office(), age, [(kale, -2)]))
       expect report(office(), age, [(kale, -1)]).status() == 200
-      expect sales_and_pace(kale) == (28 - age, max(27 - age, 0))
+      expect sales_and_pace(1, kale) == (28 - age, max(27 - age, 0))
     }
   })
 }
@@ -100,6 +94,6 @@ test "when managers take back the same count at once, just one of them does" {
       report(office(), none, [(kale, -3)]).status()
     }))
 
-    expect statuses.sorted() == [200, 200, 409] and sales_and_pace(leeks) == (2, 2)
+    expect statuses.sorted() == [200, 200, 409] and sales_and_pace(1, leeks) == (2, 2)
   })
 }

@@ -3,6 +3,7 @@ import keys
 import tasks
 import server/scenarios
 import ./scene { office, with_server, with_settings }
+import ./views { sales_and_pace }
 import ./writes { Lock, Write, hold, set_up }
 
 with scenarios
@@ -59,7 +60,7 @@ test "a store is read at once, however many writes wait and however few connecti
     before = read_store(office())
     statuses = crowd(:report_sales, count, :catalog, () => expect read_store(office()) == before)
     expect statuses.all(status => status == 200)
-    expect office().get("/stores/1/taps").int_at("products.0.sales") == count
+    expect sales_and_pace(1, 1).0 == count
   })
 }
 
@@ -84,7 +85,7 @@ test "a store and an account are added at once behind 300 reports, though their 
     })
 
     expect statuses.all(status => status == 200)
-    expect office().get("/stores/1/taps").int_at("products.0.sales") == 300
+    expect sales_and_pace(1, 1).0 == 300
   })
 }
 

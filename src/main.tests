@@ -7,9 +7,9 @@ import server/scenarios
 import server/test_db
 import server/two_worlds
 import ./scene {
-  menu_of, new_account, new_category, new_products, new_store, office, pin_in_place, restock, sell,
-  with_server,
+  new_account, new_category, new_products, new_store, office, restock, sell, with_server,
 }
+import ./views { drawing_of, moves_since, sales_and_pace }
 
 with scenarios
 with Keys, keys.KeyChecks = scene.test_keys()
@@ -44,7 +44,7 @@ test "a product that's removed just as a store adds it leaves no button" {
     })
 
     expect statuses[remover] == 204 and statuses[1 - remover] is 200 | 422
-    expect menu_of(1) == "Fruit[1 2 3 .] . . ."
+    expect drawing_of(1) == "Fruit[1 2 3 .] . . ."
   })
 }
 
@@ -58,9 +58,9 @@ test "whatever fails, a merge reaches every store or none, and counts its sales 
     expect test_db.rows("select 1 from button where product_id = 1").size is 0 | 2
 
     expect retrying.post("/products/1/merge", `{"into":4}`).status() == 200
-    for store in [1, 2] { expect menu_of(store) == "Fruit[4 2 3 .] . . ." }
-    expect office().get("/stores/2/taps").int_at("products.2.sales") == 5
-    expect office().get("/stores/2/moves?since=1").int_at("items.size") == 2
+    for store in [1, 2] { expect drawing_of(store) == "Fruit[4 2 3 .] . . ." }
+    expect sales_and_pace(2, 4).0 == 5
+    expect moves_since(2, 1).size == 2
   })
 }
 
@@ -78,8 +78,8 @@ test "whatever fails, a promotion is saved whole or not at all, and no store is 
     expect retrying.post("/products/1/promote", `{"slot":3}`).body
       == `{"pinned":[1,2],"skipped":[]}`
     for store in [1, 2] {
-      expect menu_of(store) == "Fruit[. 2 3 .] . . 1*"
-      expect office().get("/stores/{store}/moves?since=1").int_at("items.size") == 1
+      expect drawing_of(store) == "Fruit[. 2 3 .] . . 1*"
+      expect moves_since(store, 1).size == 1
     }
   })
 }
@@ -116,7 +116,7 @@ test "a menu that was damaged from outside isn't built on, and the log names its
     since = scenarios.checkpoint()
     expect office().delete("/products/1").status() == 500
     expect since.was_logged("Store 2 has a damaged menu.")
-    expect add_to_range(4) == 200 and menu_of(1) == "Fruit[1 2 3 4] . . ."
+    expect add_to_range(4) == 200 and drawing_of(1) == "Fruit[1 2 3 4] . . ."
   })
 }
 

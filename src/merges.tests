@@ -2,9 +2,9 @@ import keys
 import server/scenarios { Reply }
 import ./greengrocers
 import ./scene {
-  menu_of, new_category, new_products, new_store, office, pin_in_place, restock, revision_of, sell,
-  with_server,
+  new_category, new_products, new_store, office, pin_in_place, restock, sell, with_server,
 }
+import ./views { drawing_of, revision_of, sales_and_pace }
 
 with scenarios
 with Keys, keys.KeyChecks = scene.test_keys()
@@ -23,10 +23,10 @@ test "each store that sold the merged product sells the survivor, with one butto
     pin_in_place(3, 1)
 
     expect merge_into(1, 4).int_at("id") == 4
-    expect menu_of(1) == "Fruit[4 2 3 .] . . ."
-    expect menu_of(2) == "Fruit[. 2 3 4] . . ."
-    expect menu_of(3) == "Fruit[4* 2 3 .] . . ."
-    expect menu_of(4) == "Fruit[2 3 . .] . . ."
+    expect drawing_of(1) == "Fruit[4 2 3 .] . . ."
+    expect drawing_of(2) == "Fruit[. 2 3 4] . . ."
+    expect drawing_of(3) == "Fruit[4* 2 3 .] . . ."
+    expect drawing_of(4) == "Fruit[2 3 . .] . . ."
     expect office().get("/products/1").status() == 404
   })
 }
@@ -34,9 +34,9 @@ test "each store that sold the merged product sells the survivor, with one butto
 test "a survivor that a store sells doesn't leave its category for a pin on another's page" {
   with_server(() => {
     greengrocers.merge_tomatoes()
-    expect menu_of(1) == "Fruit[1 2 . . . .] Veg[4 5 6 . . .] . . . ."
-    expect menu_of(2) == "Fruit[1 2 6* . . .] Veg[4 5 . . . .] . . . ."
-    expect menu_of(3) == "Fruit[1 2 . . . .] Veg[4 5 . . . .] . . 6* ."
+    expect drawing_of(1) == "Fruit[1 2 . . . .] Veg[4 5 6 . . .] . . . ."
+    expect drawing_of(2) == "Fruit[1 2 6* . . .] Veg[4 5 . . . .] . . . ."
+    expect drawing_of(3) == "Fruit[1 2 . . . .] Veg[4 5 . . . .] . . 6* ."
     for store in 1..=3 { expect revision_of(store) == 3 }
 
     moves = office().get("/stores/1/moves?since=2")
@@ -88,7 +88,7 @@ test "sales follow a product through two merges, even if they're reported late" 
     expect merge_into(1, 2).status() == 200 and merge_into(2, 3).status() == 200
     sell(1, 1, 300)
     sell(1, 2, 4_000)
-    expect office().get("/stores/1/taps").int_at("products.0.sales") == 4_321
+    expect sales_and_pace(1, 3).0 == 4_321
     expect office().delete("/products/3").status() == 204
   })
 }

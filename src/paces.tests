@@ -2,9 +2,10 @@ import keys
 import time
 import server/scenarios { move_clock }
 import ./scene {
-  days_ago, menu_of, new_account, new_category, new_products, new_store, office, restock, sell,
-  with_server, with_upgrade,
+  days_ago, new_account, new_category, new_products, new_store, office, restock, sell, with_server,
+  with_upgrade,
 }
+import ./views { drawing_of, sales_and_pace }
 
 with scenarios
 with Keys, keys.KeyChecks = scene.test_keys()
@@ -12,11 +13,6 @@ with Keys, keys.KeyChecks = scene.test_keys()
 fn set_up() {
   new_products(5, new_category("Fruit"))
   restock(new_store("North"), add: [1, 2, 3, 4])
-}
-
-fn sales_and_pace(line: Int) -> (Int, Int) {
-  taps = office().get("/stores/1/taps")
-  (taps.int_at("products.{line}.sales"), taps.int_at("products.{line}.pace"))
 }
 
 // Each count is a different digit of the sum.
@@ -28,7 +24,7 @@ test "a pace has just the days that it should, wherever in a period today falls"
       move_clock(24h * (28 * 14 + 1))
       for digit, age in [0, 1, 26, 27, 28, 55, -1] { sell(1, 1, 10.pow(digit), days_ago(age)) }
       for digit, age in [337, 338, 363, 364, 336, 365] { sell(1, 2, 10.pow(digit), days_ago(age)) }
-      expect sales_and_pace(0).1 == 1_111 and sales_and_pace(1).1 == 1_111
+      expect sales_and_pace(1, 1).1 == 1_111 and sales_and_pace(1, 2).1 == 1_111
     }
   })
 }
@@ -42,7 +38,7 @@ test "a sale counts for four weeks, and again a year later, and passing days mov
     for (days, pace) in [(27, 7), (1, 0), (308, 0), (1, 7), (27, 7), (1, 0)] {
       move_clock(24h * days)
       restock(1)
-      expect sales_and_pace(4) == (7, pace) and office().get("/stores/1/menu").body == menu
+      expect sales_and_pace(1, 5) == (7, pace) and office().get("/stores/1/menu").body == menu
     }
   })
 }
@@ -54,9 +50,11 @@ test "a day ends at midnight in UTC" {
     sell(1, 1, 7, days_ago(27))
     report = "\{\"day\":\"{days_ago(-2)}\",\"sales\":[]}"
     move_clock(tomorrow.start_of_day() - Clock.now() - 1s)
-    expect office().post("/stores/1/sales", report).status() == 400 and sales_and_pace(0) == (7, 7)
+    expect office().post("/stores/1/sales", report).status() == 400
+      and sales_and_pace(1, 1) == (7, 7)
     move_clock(1s)
-    expect office().post("/stores/1/sales", report).status() == 200 and sales_and_pace(0) == (7, 0)
+    expect office().post("/stores/1/sales", report).status() == 200
+      and sales_and_pace(1, 1) == (7, 0)
   })
 }
 
@@ -69,9 +67,9 @@ test "a report for tomorrow counts in the total at once, and in the pace once th
     expect till.post("/stores/1/sales", report.replace("DAY", "{tomorrow}")).status() == 200
     expect till.post("/stores/1/sales", report.replace("DAY", "{days_ago(-2)}")).status() == 400
     move_clock(tomorrow.start_of_day() - Clock.now() - 1s)
-    expect sales_and_pace(0) == (5, 0)
+    expect sales_and_pace(1, 1) == (5, 0)
     move_clock(1s)
-    expect sales_and_pace(0) == (5, 5)
+    expect sales_and_pace(1, 1) == (5, 5)
   })
 }
 
@@ -86,7 +84,7 @@ test "a store can report under its own date, in any time zone and at any hour" {
     }
 
     move_clock(24h)
-    expect sales_and_pace(0) == (24 * 27, 24 * 27)
+    expect sales_and_pace(1, 1) == (24 * 27, 24 * 27)
   })
 }
 
@@ -102,7 +100,7 @@ test "a report for a malformed day counts nothing, and one for long ago only add
       expect office().post("/stores/1/sales", report.replace("DAY", day)).status() == 200
     }
 
-    expect sales_and_pace(0) == (3, 0)
+    expect sales_and_pace(1, 1) == (3, 0)
   })
 }
 
@@ -113,7 +111,7 @@ test "pace, and not the total, decides what moves when a page overflows" {
     for product in [3, 4] { sell(1, product, 10) }
     sell(1, 5, 10, days_ago(350))
     restock(1, add: [5])
-    expect menu_of(1) == "Fruit[5 More[1 2 . .] 3 4] . . ."
+    expect drawing_of(1) == "Fruit[5 More[1 2 . .] 3 4] . . ."
   })
 }
 
@@ -125,9 +123,9 @@ test "a merge hands sales over with their days, and so does a late report" {
     sell(1, 2, 20, days_ago(340))
     expect office().post("/products/2/merge", `{"into":1}`).status() == 200
     sell(1, 2, 1, days_ago(341))
-    expect sales_and_pace(0) == (55, 34)
+    expect sales_and_pace(1, 1) == (55, 34)
     move_clock(24h)
-    expect sales_and_pace(0) == (55, 21)
+    expect sales_and_pace(1, 1) == (55, 21)
   })
 }
 
@@ -141,13 +139,13 @@ const old_rows: List<Sql> = [
 test "old totals count as sold on the day of the upgrade, and never as last year's" {
   with_upgrade(11, old_rows, () => {
     restock(1, add: [1, 2])
-    expect sales_and_pace(0) == (500, 500) and sales_and_pace(1) == (70, 70)
+    expect sales_and_pace(1, 1) == (500, 500) and sales_and_pace(1, 2) == (70, 70)
     sell(1, 1, 1)
     sell(1, 2, 2)
     expect office().post("/products/2/merge", `{"into":1}`).status() == 200
     for (days, pace) in [(0, 573), (27, 573), (1, 0), (309, 3), (27, 3), (1, 0)] {
       move_clock(24h * days)
-      expect sales_and_pace(0) == (573, pace)
+      expect sales_and_pace(1, 1) == (573, pace)
     }
   })
 }
@@ -159,6 +157,6 @@ test "old totals can't be taken back, even on the day of the upgrade" {
     too_many = office().post("/stores/1/sales", `{"sales":[{"product_id":1,"count":-3}]}`)
     expect too_many.text_at("code") == "below_zero"
     sell(1, 1, -2)
-    expect sales_and_pace(0) == (500, 500)
+    expect sales_and_pace(1, 1) == (500, 500)
   })
 }

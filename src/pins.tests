@@ -1,9 +1,8 @@
 import keys
 import tasks
 import server/scenarios
-import ./scene {
-  menu_of, new_category, new_products, new_store, office, pin_in_place, restock, with_server,
-}
+import ./scene { new_category, new_products, new_store, office, pin_in_place, restock, with_server }
+import ./views { drawing_of }
 
 with scenarios
 with Keys, keys.KeyChecks = scene.test_keys()
@@ -25,7 +24,7 @@ test "a pinned button stays put when its page is divided" {
     set_up()
     pin_in_place(1, 4)
     restock(1, add: [5])
-    expect menu_of(1) == "Fruit[1 2 More[3 5 . .] 4*] . . ."
+    expect drawing_of(1) == "Fruit[1 2 More[3 5 . .] 4*] . . ."
   })
 }
 
@@ -33,15 +32,15 @@ test "a favorite stays at home until it's unpinned or leaves the range" {
   with_server(() => {
     set_up()
     expect pin_at_home(2).int_at("revision") == 2
-    expect menu_of(1) == "Fruit[1 . 3 4] . . 2*"
+    expect drawing_of(1) == "Fruit[1 . 3 4] . . 2*"
     expect office().delete("/stores/1/pins/2").int_at("revision") == 3
-    expect menu_of(1) == "Fruit[1 2 3 4] . . ."
+    expect drawing_of(1) == "Fruit[1 2 3 4] . . ."
 
     _ = pin_at_home(2)
     restock(1, remove: [2])
     expect pin_at_home(2).text_at("code") == "not_in_range"
     restock(1, add: [2])
-    expect menu_of(1) == "Fruit[1 2 3 4] . . ."
+    expect drawing_of(1) == "Fruit[1 2 3 4] . . ."
   })
 }
 
@@ -50,7 +49,7 @@ test "when two products are pinned to one slot at once, only one gets it" {
     set_up()
     statuses = tasks.map_index(2, i => pin_at_home(i + 1).status())
     expect statuses.sorted() == [200, 409]
-    expect menu_of(1)
+    expect drawing_of(1)
       == if statuses[0] == 200 { "Fruit[. 2 3 4] . . 1*" } else { "Fruit[1 . 3 4] . . 2*" }
   })
 }

@@ -1,9 +1,10 @@
 import keys
 import server/scenarios
 import ./scene {
-  menu_of, new_account, new_category, new_product, new_products, new_store, office, pin_in_place,
-  restock, with_server,
+  new_account, new_category, new_product, new_products, new_store, office, pin_in_place, restock,
+  with_server,
 }
+import ./views { drawing_of }
 
 with scenarios
 with Keys, keys.KeyChecks = scene.test_keys()
@@ -43,11 +44,11 @@ test "a new product goes on sale in all of the stores that it names, or in none"
     set_up()
     body = `{"name":"Fig","code":"4266","category_id":1,"store_ids":[2,3,3,9]}`
     expect office().post("/products", body).text_at("code") == "unknown_store"
-    expect menu_of(3) == ""
+    expect drawing_of(3) == ""
 
     id = office().post("/products", body.replace(",9", "")).int_at("id")
-    expect menu_of(1) == "Fruit[1 2 3 More[4 5 . .]] . . ."
-    expect menu_of(2) == "Fruit[1 2 {id} .] . . ." and menu_of(3) == "{id} . . ."
+    expect drawing_of(1) == "Fruit[1 2 3 More[4 5 . .]] . . ."
+    expect drawing_of(2) == "Fruit[1 2 {id} .] . . ." and drawing_of(3) == "{id} . . ."
   })
 }
 
@@ -56,7 +57,7 @@ test "a removed product leaves every menu, even where it's pinned, and attendant
     set_up()
     pin_in_place(2, 2)
     expect office().delete("/products/2").status() == 204
-    expect menu_of(1) == "Fruit[1 4 3 5] . . ." and menu_of(2) == "1 . . ."
+    expect drawing_of(1) == "Fruit[1 4 3 5] . . ." and drawing_of(2) == "1 . . ."
     expect office().get("/stores/2/moves").body.contains(`"kind":"removed","label":"c1p2"`)
     expect office().delete("/products/2").status() == 404
     expect office().patch("/stores/3/range", `{"add":[2]}`).status() == 422
@@ -70,8 +71,8 @@ test "a product follows its new category, except where it's pinned" {
     restock(1, add: [6])
     pin_in_place(2, 2)
     expect office().patch("/products/2", `{"category_id":2}`).text_at("name") == "c1p2"
-    expect menu_of(1) == "Fruit[1 4 3 5] Herbs[2 6 . .] . ."
-    expect menu_of(2) == "Fruit[1 2* . .] . . ."
+    expect drawing_of(1) == "Fruit[1 4 3 5] Herbs[2 6 . .] . ."
+    expect drawing_of(2) == "Fruit[1 2* . .] . . ."
   })
 }
 
@@ -80,10 +81,10 @@ test "a category that gains a second product gets the slot of its first" {
   with_server(() => {
     for name in ["c1", "c2"] { new_products(1, new_category(name)) }
     restock(new_store("North"), add: [1, 2])
-    expect menu_of(1) == "1 2 . ."
+    expect drawing_of(1) == "1 2 . ."
     body = json.object().put("category_id", first).finish()
     expect office().patch("/products/{second}", body).status() == 200
-    expect menu_of(1) == if first == 1 { "c1[1 2 . .] . . ." } else { ". c2[1 2 . .] . ." }
+    expect drawing_of(1) == if first == 1 { "c1[1 2 . .] . . ." } else { ". c2[1 2 . .] . ." }
   })
 }
 

@@ -4,8 +4,9 @@ import server/db { Db }
 import server/scenarios { Reply }
 import server/test_db
 import ./scene {
-  menu_of, new_account, new_category, new_product, office, pin_in_place, restock, sell, with_server,
+  new_account, new_category, new_product, office, pin_in_place, restock, sell, with_server,
 }
+import ./views { drawing_of, labels_on, moves_since, revisions }
 
 with scenarios
 with Keys, keys.KeyChecks = scene.test_keys()
@@ -41,20 +42,6 @@ fn send(product: Int, slot: Int) -> Reply {
   office().post("/products/{product}/promote", json.object().put("slot", slot).finish())
 }
 
-data MenuReply is Json { pages: List<PageReply> }
-data PageReply { title: Text, buttons: List<ButtonReply> }
-data ButtonReply { label: Text }
-
-fn pages_of(store: Int, title: Str) -> List<Text> {
-  json.decode<MenuReply>(office().get("/stores/{store}/menu").body).pages
-    .filter(page => page.title == title)
-    .map(page => page.buttons.map(button => button.label).join(", "))
-}
-
-fn revisions() -> List<Int> {
-  [1, 2, 3].map(store => office().get("/stores/{store}/menu").int_at("revision"))
-}
-
 fn menus_and_moves(stores: [Int]) -> List<Text> {
   stores.flat_map(id => ["menu", "moves"].map(part => office().get("/stores/{id}/{part}").body))
 }
@@ -65,27 +52,25 @@ fn promote_pumpkins_twice() {
     reply = send(pumpkins, 4)
     expect reply.status() == 200
     expect reply.body == `{"pinned":[1],"skipped":[{"store_id":2,"code":"no_such_slot"}]}`
-    expect pages_of(1, "Home") == ["Fruit, Veg, Herbs, Nuts, Pumpkins"]
-    expect pages_of(1, "Veg") == ["Kale, Leeks"]
+    expect labels_on(1, "Home") == ["Fruit, Veg, Herbs, Nuts, Pumpkins"]
+    expect labels_on(1, "Veg") == ["Kale, Leeks"]
 
-    moves = office().get("/stores/1/moves?since=1")
-    expect moves.int_at("items.size") == 1
-    expect moves.text_at("items.0.label") == "Pumpkins" and moves.text_at("items.0.kind") == "moved"
+    expect moves_since(1, 1) == ["Pumpkins moved"]
     expect revisions() == [2, 1, 1] and menus_and_moves([2, 3]) == others
   }
 }
 
 fn promote_pecans() {
   expect send(pecans, 2).body == `{"pinned":[1],"skipped":[{"store_id":2,"code":"slot_is_fixed"}]}`
-  expect pages_of(1, "Home") == ["Fruit, Veg, Pecans, Walnuts, Pumpkins, Herbs"]
+  expect labels_on(1, "Home") == ["Fruit, Veg, Pecans, Walnuts, Pumpkins, Herbs"]
   expect revisions() == [3, 1, 1]
 }
 
 fn promote_apples() {
   for (product, count) in [(apples, 5), (bananas, 40), (kale, 10)] { sell(2, product, count) }
   expect send(apples, 0).body == `{"pinned":[1,2,3],"skipped":[]}`
-  expect pages_of(2, "Home") == ["Apples, Bananas, More", "Herbs, Nuts, Veg"]
-  expect pages_of(3, "Home") == ["Apples, Bananas"]
+  expect labels_on(2, "Home") == ["Apples, Bananas, More", "Herbs, Nuts, Veg"]
+  expect labels_on(3, "Home") == ["Apples, Bananas"]
   expect revisions() == [4, 2, 2]
 }
 
@@ -93,21 +78,21 @@ fn promote_quinces_before_they_are_sold() {
   quinces = new_product("Quinces", 1)
   expect send(quinces, 1).body == `{"pinned":[],"skipped":[]}` and revisions() == [5, 2, 2]
   restock(3, add: [quinces])
-  expect menu_of(3) == "1* Fruit[2 10 . .] . ."
+  expect drawing_of(3) == "1* Fruit[2 10 . .] . ."
 }
 
 test "a product is promoted in each store that can take it, and is then an ordinary pin" {
   with_server(() => {
     set_up()
-    expect revisions() == [1, 1, 1] and pages_of(1, "Home") == ["Fruit, Veg, Herbs, Nuts"]
-    expect pages_of(2, "Home") == ["Fruit, Veg, More", "Herbs, Nuts"]
+    expect revisions() == [1, 1, 1] and labels_on(1, "Home") == ["Fruit, Veg, Herbs, Nuts"]
+    expect labels_on(2, "Home") == ["Fruit, Veg, More", "Herbs, Nuts"]
     promote_pumpkins_twice()
     promote_pecans()
     promote_apples()
 
     manager = new_account("ann", "manager", 1)
     expect manager.delete("/stores/1/pins/{pumpkins}").body == `{"revision":5}`
-    expect pages_of(1, "Veg") == ["Kale, Leeks, Pumpkins"]
+    expect labels_on(1, "Veg") == ["Kale, Leeks, Pumpkins"]
     promote_quinces_before_they_are_sold()
 
     before = menus_and_moves([1, 2, 3])
@@ -135,7 +120,7 @@ test "a store's own pin isn't moved by a promotion, and doesn't stop the stores 
     before = menus_and_moves([1])
     expect send(apples, 1).body
       == `{"pinned":[2,3],"skipped":[{"store_id":1,"code":"pinned_elsewhere"}]}`
-    expect menus_and_moves([1]) == before and menu_of(3) == "2 1* . ."
+    expect menus_and_moves([1]) == before and drawing_of(3) == "2 1* . ."
   })
 }
 
@@ -164,7 +149,7 @@ test "the last slot of the largest page can be promoted to" {
     _ = new_product("Figs", new_category("Fruit"))
     restock(office().post("/stores", `{"name":"Store","slots_per_page":200}`).int_at("id"), [1])
     expect send(1, 199).body == `{"pinned":[1],"skipped":[]}`
-    expect menu_of(1) == ". ".repeat(199) + "1*"
+    expect drawing_of(1) == ". ".repeat(199) + "1*"
   })
 }
 

@@ -4,8 +4,9 @@ import keys
 import tasks
 import server/scenarios
 import ./scene {
-  menu_of, new_category, new_products, new_store, office, pin_in_place, restock, sell, with_server,
+  new_category, new_products, new_store, office, pin_in_place, restock, sell, with_server,
 }
+import ./views { drawing_of, sales_and_pace }
 
 with scenarios
 with Keys, keys.KeyChecks = scene.test_keys()
@@ -84,7 +85,7 @@ test "sales that are reported during a merge all reach the survivor" {
       else => for _ in 0..3 { sell(1, 2, 10) }
     }))
 
-    expect office().get("/stores/1/taps").int_at("products.0.sales") == 337
+    expect sales_and_pace(1, 2).0 == 337
   })
 }
 
@@ -100,7 +101,7 @@ test "a pin that's set during a merge is inherited or refused, and never lost" {
 
     expect statuses == [200, 200] or statuses == [409, 200]
     survivor = if statuses[0] == 200 { "6*" } else { "6" }
-    expect menu_of(2) == "Fruit[{survivor} 2 3 More[4 5 . .]] . . ."
+    expect drawing_of(2) == "Fruit[{survivor} 2 3 More[4 5 . .]] . . ."
   })
 }
 
@@ -116,10 +117,10 @@ test "when a manager and a promotion want one slot at once, just one of them get
 
     if reply.status() == 200 {
       expect outcome == `{"pinned":[1],"skipped":[{"store_id":2,"code":"slot_is_fixed"}]}`
-      expect menu_of(2) == "Fruit[1 2 4 5] . . 3*"
+      expect drawing_of(2) == "Fruit[1 2 4 5] . . 3*"
     } else {
       expect outcome == `{"pinned":[1,2],"skipped":[]}` and reply.text_at("code") == "slot_is_fixed"
-      expect menu_of(2) == "Fruit[1 4 3 5] . . 2*"
+      expect drawing_of(2) == "Fruit[1 4 3 5] . . 2*"
     }
   })
 }

@@ -3,11 +3,12 @@ import keys
 import tasks
 import server/scenarios { Reply }
 import ./layout/changes { Spot }
-import ./layout/pages { PageId, ProductId }
-import ./views
 import ./scene {
-  days_ago, menu_of, new_account, new_category, new_product, office, pin_in_place, restock, sell,
+  days_ago, new_account, new_category, new_product, office, pin_in_place, restock, sell,
   with_server,
+}
+import ./views {
+  drawing_of, labels_on, moves_since, revision_of, sales_and_pace, spot_of, summarize_preview,
 }
 
 with scenarios
@@ -61,38 +62,18 @@ fn set_up() {
   }
 }
 
-data MenuReply is json.Json { pages: List<PageReply> }
-data PageReply { id: Int, title: Text, buttons: List<ButtonReply> }
-data ButtonReply { slot: Int, label: Text }
-
-fn all_pages() -> List<PageReply> {
-  json.decode<MenuReply>(office().get("/stores/1/menu").body).pages
-}
-
-fn pages_of(title: Str) -> List<Text> {
-  all_pages()
-    .filter(page => page.title == title)
-    .map(page => page.buttons.map(button => button.label).join(", "))
-}
-
 // "More" is the first Fruit page's, and "gap" is the slot after Nuts.
-fn spot_of(label: Str) -> Spot {
-  if label == "More" { return Spot { ..spot_of("Bananas"), slot: 2 } }
-  if label == "gap" { return Spot { ..spot_of("Nuts"), slot: 2 } }
-  for page in all_pages() {
-    if page.buttons.first_where(button => button.label == label) is some(button) {
-      return Spot { page_id: PageId(page.id), slot: button.slot }
-    }
-  }
-
-  panic("it's on the menu")
+fn spot_named(name: Str) -> Spot {
+  if name == "More" { return Spot { ..spot_of(1, "Bananas"), slot: 2 } }
+  if name == "gap" { return Spot { ..spot_of(1, "Nuts"), slot: 2 } }
+  spot_of(1, name)
 }
 
 // Each swap is like "Kiwis for Apples".
 fn request(revision: Int, chosen: [Str]) -> Text {
   named = chosen.map(each => {
     [forward, _, back] = each.words().list() else panic("a swap has three words")
-    Swap { forward: spot_of(forward), back: spot_of(back) }
+    Swap { forward: spot_named(forward), back: spot_named(back) }
   })
 
   json.encode(Refresh { revision, swaps: named })
@@ -100,13 +81,8 @@ fn request(revision: Int, chosen: [Str]) -> Text {
 
 fn send(body: Str) -> Reply { office().post("/stores/1/refresh", body) }
 
-// Returns its revision and its taps before and after, and then its swaps.
 fn previewed(query: Str = "") -> ((Int, Int, Int), List<Text>) {
-  view = json.decode<PreviewView>(office().get("/stores/1/refresh{query}").body)
-  (
-    (view.revision, view.taps_now, view.taps_after),
-    view.swaps.map(swap => "{swap.forward.label} for {swap.back.label} {swap.taps_saved}"),
-  )
+  summarize_preview(office().get("/stores/1/refresh{query}"))
 }
 
 fn expect_refusal(body: Str, code: Str) {
@@ -116,27 +92,11 @@ fn expect_refusal(body: Str, code: Str) {
   expect office().get("/stores/1/menu").body == before
 }
 
-fn sales_and_pace(name: Str) -> (Int, Int) {
-  taps = views.read_taps(office().get("/stores/1/taps"))
-  id = ProductId(id_of(name))
-  (taps.sales[id], taps.paces[id])
-}
-
-fn moves_since(revision: Int) -> Set<Text> {
-  moves = office().get("/stores/1/moves?since={revision}")
-  Set.of(
-    List.filled_by(
-      moves.int_at("items.size"),
-      at => "{moves.text_at("items.{at}.label")} {moves.text_at("items.{at}.kind")}",
-    )
-  )
-}
-
 test "a store's best sellers are brought forward, and later changes go by pace" {
   with_server(() => {
     set_up()
-    expect pages_of("Home") == ["Fruit, Veg, More", "Herbs, Nuts"]
-    expect pages_of("Fruit")
+    expect labels_on(1, "Home") == ["Fruit, Veg, More", "Herbs, Nuts"]
+    expect labels_on(1, "Fruit")
       == ["Apples, Bananas, More", "Cherries, Dates, More", "Figs, Grapes, Kiwis"]
 
     for day in ["{days_ago(-2)}", "2026-02-30"] {
@@ -144,9 +104,10 @@ test "a store's best sellers are brought forward, and later changes go by pace" 
       expect office().post("/stores/1/sales", report).status() == 400
     }
 
-    expect ["Apples", "Bananas", "Cherries", "Grapes", "Kiwis"].map(name => sales_and_pace(name))
-      == [(905, 5), (60, 50), (20, 20), (71, 1), (540, 40)]
-    expect office().get("/stores/1/menu").int_at("revision") == 1
+    expect ["Apples", "Bananas", "Cherries", "Grapes", "Kiwis"].map(
+      name => sales_and_pace(1, id_of(name))
+    ) == [(905, 5), (60, 50), (20, 20), (71, 1), (540, 40)]
+    expect revision_of(1) == 1
 
     expect previewed()
       == ((1, 558, 434), ["Kiwis for Apples 70", "Figs for Dates 28", "Herbs for Veg 26"])
@@ -181,10 +142,10 @@ test "a store's best sellers are brought forward, and later changes go by pace" 
     // Two of the three swaps are made.
     chosen = request(5, ["Kiwis for Apples", "Herbs for Veg"])
     expect send(chosen).body == `{"revision":6}`
-    expect pages_of("Home") == ["Fruit, Herbs, More", "Veg, Nuts"]
-    expect pages_of("Fruit")
+    expect labels_on(1, "Home") == ["Fruit, Herbs, More", "Veg, Nuts"]
+    expect labels_on(1, "Fruit")
       == ["Kiwis, Bananas, More", "Cherries, Dates, More", "Figs, Grapes, Apples"]
-    expect moves_since(5) == Set.of([
+    expect Set.of(moves_since(1, 5)) == Set.of([
       "Kiwis moved", "Apples moved", "Herbs moved", "Veg moved",
       "Basil rerouted", "Mint rerouted", "Kale rerouted", "Leeks rerouted",
     ])
@@ -198,15 +159,15 @@ test "a store's best sellers are brought forward, and later changes go by pace" 
 
     mangoes = new_product("Mangoes", 1)
     sell(1, mangoes, 45, days_ago(340))
-    kiwis_slot = spot_of("Kiwis")
+    kiwis_slot = spot_of(1, "Kiwis")
     restock(1, add: [mangoes])
-    expect spot_of("Mangoes") == kiwis_slot
-    expect pages_of("Fruit")
+    expect spot_of(1, "Mangoes") == kiwis_slot
+    expect labels_on(1, "Fruit")
       == ["Mangoes, Bananas, More", "Kiwis, Dates, More", "Figs, Cherries, More", "Apples, Grapes"]
 
     merge = json.object().put("into", id_of("Cherries")).finish()
     expect office().post("/products/{id_of("Kiwis")}/merge", merge).status() == 200
-    expect sales_and_pace("Cherries") == (560, 40)
+    expect sales_and_pace(1, id_of("Cherries")) == (560, 40)
   })
 }
 
@@ -251,7 +212,8 @@ test "of two refreshes that are sent at once, one is made and the other is stale
     replies = simulate(only: [], () => tasks.map_index(2, caller => send(bodies[caller])))
     winner = replies.find_where(reply => reply.status() == 200) else panic("one is made")
     expect replies[1 - winner].text_at("code") == "stale_revision"
-    expect moves_since(1) == Set.of(["Apples moved", ["Kiwis moved", "Figs moved"][winner]])
+    expect Set.of(moves_since(1, 1))
+      == Set.of(["Apples moved", ["Kiwis moved", "Figs moved"][winner]])
   })
 }
 
@@ -259,13 +221,14 @@ test "whatever fails, a refresh makes all of its swaps or none" {
   set_time_limit(5m)
   with_server(() => {
     set_up()
-    (before, body) = (menu_of(1), request(1, ["Kiwis for Apples", "Herbs for Veg"]))
+    (before, body) = (drawing_of(1), request(1, ["Kiwis for Apples", "Herbs for Veg"]))
     reply = simulate(() => send(body))
-    if menu_of(1) == before {
-      expect reply.end is not :status(200) and moves_since(1).is_empty()
+    if drawing_of(1) == before {
+      expect reply.end is not :status(200) and moves_since(1, 1).is_empty()
     } else {
-      expect reply.end is not :status(503) and moves_since(1).size == 8
-      expect pages_of("Home")[1] == "Veg, Nuts" and pages_of("Fruit")[0] == "Kiwis, Bananas, More"
+      expect reply.end is not :status(503) and moves_since(1, 1).size == 8
+      expect labels_on(1, "Home")[1] == "Veg, Nuts"
+        and labels_on(1, "Fruit")[0] == "Kiwis, Bananas, More"
     }
   })
 }

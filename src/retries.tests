@@ -3,12 +3,13 @@ import keys
 import tasks
 import server/scenarios
 import ./scene { office, with_server }
+import ./views { sales_and_pace }
 import ./writes { Write, hold, set_up }
 
 with scenarios
 with Keys, keys.KeyChecks = scene.test_keys()
 
-fn sales_counted() -> Int { office().get("/stores/1/taps").int_at("products.0.sales") }
+fn sales_counted() -> Int { sales_and_pace(1, 1).0 }
 
 test "whatever fails, a report that gets 200 is counted once, and one that gets 503 isn't" {
   set_time_limit(5m)

@@ -2,7 +2,8 @@
 import json
 import keys
 import server/scenarios
-import ./scene { menu_of, new_category, new_store, office, restock, with_server }
+import ./scene { new_category, new_store, office, restock, with_server }
+import ./views { drawing_of, moves_since, revisions }
 
 with scenarios
 with Keys, keys.KeyChecks = scene.test_keys()
@@ -22,11 +23,7 @@ fn set_up() {
 
   restock(new_store("A"), add: [1, 2, 3, 4])
   restock(new_store("B"), add: [3])
-  expect menu_of(1) == "Fruit[1 2 . .] Veg[3 4 . .] . ." and revisions() == [1, 1]
-}
-
-fn revisions() -> List<Int> {
-  [1, 2].map(store => office().get("/stores/{store}/menu").int_at("revision"))
+  expect drawing_of(1) == "Fruit[1 2 . .] Veg[3 4 . .] . ." and revisions() == [1, 1]
 }
 
 fn edit_product(id: Int, body: Str) {
@@ -37,8 +34,8 @@ fn change_a_code() {
   for _ in 0..2 {
     edit_product(1, `{"code":"94266"}`)
     expect office().get("/stores/1/menu").text_at("pages.1.buttons.0.code") == "94266"
-    expect menu_of(1) == "Fruit[1 2 . .] Veg[3 4 . .] . ." and revisions() == [2, 1]
-    expect office().get("/stores/1/moves?since=1").int_at("items.size") == 0
+    expect drawing_of(1) == "Fruit[1 2 . .] Veg[3 4 . .] . ." and revisions() == [2, 1]
+    expect moves_since(1, 1).is_empty()
   }
 }
 
@@ -53,14 +50,14 @@ fn pin_at_home_and_unpin(id: Int) {
   at = json.object().put("page_id", 3).put("slot", 3)
   body = json.object().put("product_id", id).object("at", at).finish()
   expect office().post("/stores/1/pins", body).status() == 200
-  expect menu_of(1) == "{3 - id} Vegetables[3 4 . .] . {id}*"
+  expect drawing_of(1) == "{3 - id} Vegetables[3 4 . .] . {id}*"
   expect office().delete("/stores/1/pins/{id}").status() == 200
-  expect menu_of(1) == "Fruit[1 2 . .] Vegetables[3 4 . .] . ."
+  expect drawing_of(1) == "Fruit[1 2 . .] Vegetables[3 4 . .] . ."
 }
 
 fn rename_and_move_a_product() {
   edit_product(4, `{"name":"Curly kale","category_id":1}`)
-  expect menu_of(1) == "Fruit[1 2 4 .] 3 . ." and revisions() == [8, 1]
+  expect drawing_of(1) == "Fruit[1 2 4 .] 3 . ." and revisions() == [8, 1]
   edit_product(3, `{"picture":"leeks.png"}`)
   expect revisions() == [9, 2]
 }

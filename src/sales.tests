@@ -2,9 +2,8 @@ import keys
 import tasks
 import server/scenarios
 import server/test_db
-import ./scene {
-  menu_of, new_account, new_category, new_products, new_store, office, restock, sell, with_server,
-}
+import ./scene { new_account, new_category, new_products, new_store, restock, sell, with_server }
+import ./views { drawing_of }
 
 with scenarios
 with Keys, keys.KeyChecks = scene.test_keys()
@@ -17,11 +16,11 @@ test "a store's own sales decide what moves when its page overflows, and not bef
     (north, south) = (new_store("North"), new_store("South"))
     for store in [north, south] { restock(store, add: [1, 2, 3, 4]) }
     for product in [3, 4, 5] { sell(north, product, 10) }
-    expect menu_of(north) == "Fruit[1 2 3 4] . . ."
+    expect drawing_of(north) == "Fruit[1 2 3 4] . . ."
 
     for store in [north, south] { restock(store, add: [5]) }
-    expect menu_of(north) == "Fruit[5 More[1 2 . .] 3 4] . . ."
-    expect menu_of(south) == "Fruit[1 2 3 More[4 5 . .]] . . ."
+    expect drawing_of(north) == "Fruit[5 More[1 2 . .] 3 4] . . ."
+    expect drawing_of(south) == "Fruit[1 2 3 More[4 5 . .]] . . ."
   })
 }
 

@@ -4,8 +4,8 @@ import keys
 import server/db { Db }
 import server/scenarios
 import server/test_db
-import ./scene { menu_of, new_category, new_products, new_store, office, restock, with_server }
-import ./views
+import ./scene { new_category, new_products, new_store, office, restock, with_server }
+import ./views { drawing_of }
 
 with scenarios
 with Keys, keys.KeyChecks = scene.test_keys()
@@ -13,7 +13,7 @@ with Keys, keys.KeyChecks = scene.test_keys()
 fn set_up() {
   new_products(6, new_category("Fruit"))
   restock(new_store("North"), add: [1, 2, 3, 4, 5, 6])
-  expect menu_of(1) == "Fruit[1 2 3 More[4 5 6 .]] . . ."
+  expect drawing_of(1) == "Fruit[1 2 3 More[4 5 6 .]] . . ."
 }
 
 test "the log names a store whose pages were made too small for their buttons" {
@@ -38,7 +38,7 @@ test "a damaged menu doesn't stop a new name, and still gets a new revision for 
 
     expect office().delete("/products/1").status() == 500
     expect office().patch("/products/1", `{"name":"Figs"}`).status() == 200
-    expect office().get("/stores/1/menu").int_at("revision") == 2
+    expect views.revision_of(1) == 2
   })
 }
 

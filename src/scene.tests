@@ -76,39 +76,3 @@ pub fn pin_in_place(store: Int, product: Int) {
   body = json.object().put("product_id", product).finish()
   expect office().post("/stores/{store}/pins", body).status() == 200
 }
-
-pub fn revision_of(store: Int) -> Int { office().get("/stores/{store}/menu").int_at("revision") }
-
-data SeenMenu is json.Json { slots_per_page: Size, pages: List<SeenPage> }
-data SeenPage { id: Int, buttons: List<SeenButton> }
-
-data SeenButton {
-  slot: Int,
-  label: Text,
-  opens_page: Int?,
-  product_id: Int?,
-  is_pinned: Bool = false,
-}
-
-// Follows the menu's links from its first page. In "Fruit[1 2* . .] 3 . ." a number is a product, a
-// star is a pin, a dot is a gap, and brackets hold the page that a button opens.
-pub fn menu_of(store: Int) -> Text {
-  menu = json.decode<SeenMenu>(office().get("/stores/{store}/menu").body)
-  draw(menu, menu.pages.first() else return "")
-}
-
-fn draw(menu: SeenMenu, page: SeenPage) -> Text {
-  var slots = List<Text>.filled(menu.slots_per_page, ".")
-  for button in page.buttons {
-    expect slots[button.slot] == "."
-    slots[button.slot] = if button.product_id is some(id) {
-      if button.is_pinned { "{id}*" } else { "{id}" }
-    } else {
-      opened =
-        menu.pages.first_where(each => each.id == button.opens_page) else panic("a dead link")
-      "{button.label}[{draw(menu, opened)}]"
-    }
-  }
-
-  slots.join(" ")
-}

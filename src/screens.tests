@@ -1,6 +1,7 @@
 import keys
 import server/scenarios { kill, start }
-import ./scene { menu_of, new_category, new_products, new_store, office, restock, with_server }
+import ./scene { new_category, new_products, new_store, office, restock, with_server }
+import ./views { drawing_of }
 
 with scenarios
 with Keys, keys.KeyChecks = scene.test_keys()
@@ -30,20 +31,20 @@ test "pages are divided and folded as the range changes, and outlast a restart" 
     new_products(6, new_category("Fruit"))
     store = new_store("North")
     restock(store, add: [1, 2, 3, 4])
-    expect menu_of(store) == "Fruit[1 2 3 4] . . ."
+    expect drawing_of(store) == "Fruit[1 2 3 4] . . ."
     restock(store, add: [5, 6])
-    expect menu_of(store) == "Fruit[1 2 3 More[4 5 6 .]] . . ."
+    expect drawing_of(store) == "Fruit[1 2 3 More[4 5 6 .]] . . ."
 
     kill()
     start([])
     restock(store, remove: [2])
-    expect menu_of(store) == "Fruit[1 4 3 More[. 5 6 .]] . . ."
+    expect drawing_of(store) == "Fruit[1 4 3 More[. 5 6 .]] . . ."
     restock(store, remove: [5])
-    expect menu_of(store) == "Fruit[1 4 3 6] . . ."
+    expect drawing_of(store) == "Fruit[1 4 3 6] . . ."
     restock(store, remove: [1, 3, 4])
-    expect menu_of(store) == "6 . . ."
+    expect drawing_of(store) == "6 . . ."
     restock(store, remove: [6])
-    expect menu_of(store) == ""
+    expect drawing_of(store) == ""
   })
 }
 

@@ -1,27 +1,88 @@
-// Reads the replies that checkouts and attendants get, for tests.
+// Reads what checkouts and attendants are sent, for tests. Each reply is only decoded here.
 import json { Json }
 import server/scenarios { Reply }
 import ./layout/changes { Spot }
 import ./layout/pages { Button, CategoryId, PageId, ProductId }
 import ./layout/swaps { Swap }
 import ./layout/tours { Sighting, Tour }
+import ./scene { office }
 
-data MenuReply is Json { revision: Int, pages: List<PageReply> }
-data PageReply { id: PageId, buttons: List<ButtonReply> }
+// ## Menus
+
+data MenuReply is Json { revision: Int, slots_per_page: Size, pages: List<PageReply> }
+data PageReply { id: PageId, title: Text, buttons: List<ButtonReply> }
 
 data ButtonReply {
   slot: Int,
+  label: Text,
   opens_page: PageId?,
   product_id: ProductId?,
   category_id: CategoryId?,
   is_pinned: Bool = false,
 }
 
+fn decode_menu(reply: Reply) -> MenuReply { json.decode<MenuReply>(reply.body) }
+fn get_menu(store: Int) -> MenuReply { decode_menu(office().get("/stores/{store}/menu")) }
+
+fn MenuReply.page(self, id: PageId?) -> read PageReply {
+  @pages.first_where(page => page.id == id) else panic("a dead link")
+}
+
+pub fn revision_of(store: Int) -> Int { get_menu(store).revision }
+
+// Every store's, starting with store 1.
+pub fn revisions() -> List<Int> {
+  List.filled_by(office().get("/stores").int_at("items.size"), at => revision_of(at + 1))
+}
+
+// Follows the menu's links from its first page. In "Fruit[1 2* . .] 3 . ." a number is a product, a
+// star is a pin, a dot is a gap, and brackets hold the page that a button opens.
+pub fn drawing_of(store: Int) -> Text {
+  menu = get_menu(store)
+  menu.draw(menu.pages.first() else return "")
+}
+
+fn MenuReply.draw(self, page: PageReply) -> Text {
+  var slots = List<Text>.filled(@slots_per_page, ".")
+  for button in page.buttons {
+    expect slots[button.slot] == "."
+    slots[button.slot] = if button.product_id is some(id) {
+      if button.is_pinned { "{id}*" } else { "{id}" }
+    } else {
+      "{button.label}[{@draw(@page(button.opens_page))}]"
+    }
+  }
+
+  slots.join(" ")
+}
+
+// Gives each page that has this title as a line like "Apples, Bananas, More".
+pub fn labels_on(store: Int, title: Str) -> List<Text> {
+  get_menu(store).pages
+    .filter(page => page.title == title)
+    .map(page => page.buttons.map(button => button.label).join(", "))
+}
+
+pub fn spot_of(store: Int, label: Str) -> Spot {
+  for page in get_menu(store).pages {
+    if page.buttons.first_where(button => button.label == label) is some(button) {
+      return Spot { page_id: page.id, slot: button.slot }
+    }
+  }
+
+  panic("it's on the menu")
+}
+
+// This slot of the first home page.
+pub fn spot_at_home(store: Int, slot: Int) -> Spot {
+  Spot { page_id: get_menu(store).pages[0].id, slot }
+}
+
 pub data ShownMenu { revision: Int, pinned: Set<ProductId> = Set(), seen: Tour = Tour() }
 
 // Follows every link from the first page.
 pub fn read_menu(reply: Reply) -> ShownMenu {
-  menu = json.decode<MenuReply>(reply.body)
+  menu = decode_menu(reply)
   var shown = ShownMenu { revision: menu.revision }
   if menu.pages.first() is some(home) {
     shown.visit(menu, Sighting { page_id: home.id, slot: 0, section: none, depth: 0, taps: 1 })
@@ -31,8 +92,7 @@ pub fn read_menu(reply: Reply) -> ShownMenu {
 }
 
 fn ShownMenu.visit(edit self, menu: MenuReply, start: Sighting) {
-  page = menu.pages.first_where(each => each.id == start.page_id) else panic("a dead link")
-  for button in page.buttons {
+  for button in menu.page(start.page_id).buttons {
     if button_of(button.product_id, button.category_id) is some(found) {
       expect not @seen.has(found)
       @seen[found] = Sighting { ..start, slot: button.slot }
@@ -55,6 +115,8 @@ fn ShownMenu.visit(edit self, menu: MenuReply, start: Sighting) {
 fn button_of(product: ProductId?, category: CategoryId?) -> Button? {
   if product is some(id) { :product(id) } else { :category(try category) }
 }
+
+// ## Taps
 
 pub data Directions { page_number: Int, page_id: PageId, slot: Int, taps: Int }
 
@@ -94,9 +156,16 @@ pub fn read_taps(reply: Reply) -> ShownTaps {
   }
 }
 
+pub fn sales_and_pace(store: Int, product: Int) -> (Int, Int) {
+  taps = read_taps(office().get("/stores/{store}/taps"))
+  (taps.sales[ProductId(product)], taps.paces[ProductId(product)])
+}
+
+// ## Previews
+
 data PreviewReply is Json { revision: Int, taps_now: Int, taps_after: Int, swaps: List<SwapReply> }
 data SwapReply { forward: SideReply, back: SideReply, taps_saved: Int }
-data SideReply { at: Spot }
+data SideReply { label: Text, at: Spot }
 
 // Each swap comes with what it saves.
 pub data ShownPreview { revision: Int, taps_now: Int, taps_after: Int, swaps: List<(Swap, Int)> }
@@ -111,6 +180,29 @@ pub fn read_preview(reply: Reply) -> ShownPreview {
       each => (Swap { forward: each.forward.at, back: each.back.at }, each.taps_saved)
     ),
   }
+}
+
+// Gives its revision and its taps before and after, and then swaps like "Figs for Dates 28".
+pub fn summarize_preview(reply: Reply) -> ((Int, Int, Int), List<Text>) {
+  preview = json.decode<PreviewReply>(reply.body)
+  (
+    (preview.revision, preview.taps_now, preview.taps_after),
+    preview.swaps.map(swap => "{swap.forward.label} for {swap.back.label} {swap.taps_saved}"),
+  )
+}
+
+// ## Moves
+
+// Gives each move as a line like "Figs added", newest first.
+pub fn summarize_moves(reply: Reply) -> List<Text> {
+  List.filled_by(
+    reply.int_at("items.size"),
+    at => "{reply.text_at("items.{at}.label")} {reply.text_at("items.{at}.kind")}",
+  )
+}
+
+pub fn moves_since(store: Int, revision: Int) -> List<Text> {
+  summarize_moves(office().get("/stores/{store}/moves?since={revision}"))
 }
 
 data MovesReply is Json { items: List<ShownMove> }
