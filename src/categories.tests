@@ -1,6 +1,8 @@
 import keys
 import server/scenarios { anonymous }
-import ./scene { new_category, new_products, new_store, office, pin_in_place, restock, with_server }
+import ./scene {
+  new_category, new_products, new_store, office, pin_in_place, restock, send_unpin, with_server,
+}
 import ./views { drawing_of }
 
 with scenarios
@@ -48,7 +50,7 @@ test "a category can't be removed while a product or a pin is in it" {
     expect office().delete("/categories/1").text_at("error")
       == "Store 1 has a pin in that category."
 
-    _ = office().delete("/stores/1/pins/1")
+    _ = send_unpin(1, 1)
     expect office().delete("/categories/1").status() == 204
     expect office().delete("/categories/1").status() == 404
   })

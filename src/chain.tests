@@ -11,7 +11,10 @@ import ./layout/pages { CategoryId, ProductId }
 import ./layout/swaps { Swap }
 import ./layout/tours { Tour, tour }
 import ./layout/trades
-import ./scene { days_ago, new_category, new_store, office, with_server }
+import ./scene {
+  days_ago, new_category, new_store, office, send_merge, send_pin, send_promotion, send_range,
+  send_refresh, send_report, send_unpin, with_server,
+}
 import ./views
 
 with scenarios
@@ -191,8 +194,7 @@ fn Chain.merge(edit self) {
     200
   }
 
-  expect office().post("/products/{id}/merge", json.object().put("into", into).finish()).status()
-    == due
+  expect send_merge(Int(id), Int(into)).status() == due
   if due != 200 { return }
 
   _ = @catalog.swap_remove(id)
@@ -220,8 +222,7 @@ fn Chain.expect_told_of_merges(self, at: Int, ids: [ProductId], reply: Reply) ->
 fn Chain.change_range(edit self, at: Int) {
   add = @some_products(4)
   remove = @some_products(3).filter(id => not add.has(id))
-  body = json.object().put("add", add).put("remove", remove).finish()
-  reply = office().patch("/stores/{@stores[at].id}/range", body)
+  reply = send_range(@stores[at].id, add.map(id => Int(id)), remove.map(id => Int(id)))
   if @expect_told_of_merges(at, remove, reply) { return }
   if add.any(id => not @catalog.has(id)) { return @expect_outcome(at, reply, "unknown_product") }
 
@@ -231,7 +232,7 @@ fn Chain.change_range(edit self, at: Int) {
   @expect_outcome(at, reply, refusal)
 }
 
-data Line is json.Json { product_id: ProductId, count: Int }
+data Line { product_id: ProductId, count: Int }
 
 fn Chain.report_sales(edit self, at: Int) {
   age = [0, @rng.below(30), 320 + @rng.below(50), -1][@rng.below(4)]
@@ -240,7 +241,7 @@ fn Chain.report_sales(edit self, at: Int) {
     lines.push(Line { product_id: ProductId(1 + @rng.below(@last_id + 1)), count: @rng.below(4) })
   }
 
-  @send_report(@stores[at], age, lines)
+  @expect_report(@stores[at], age, lines)
 }
 
 // It takes back about as much as an earlier line counted, and usually on that line's day.
@@ -256,14 +257,13 @@ fn Chain.correct_sales(edit self, at: Int) {
     Line { product_id: heir, count: @rng.below(3) - 1 },
   ]
 
-  @send_report(store, age, lines)
+  @expect_report(store, age, lines)
 }
 
 // A product's sales for a day are the sum of its accepted counts, and are never below zero.
-fn Chain.send_report(edit self, store: Store, age: Int, lines: [Line]) {
-  var body = json.object().put("sales", lines)
-  if age != 0 { body = body.put("day", days_ago(age)) }
-  reply = office().post("/stores/{store.id}/sales", body.finish())
+fn Chain.expect_report(edit self, store: Store, age: Int, lines: [Line]) {
+  day = if age == 0 { none } else { some(days_ago(age)) }
+  reply = send_report(store.id, lines.map(line => (Int(line.product_id), line.count)), day)
 
   accepted = @sales.size
   var unknown = List<ProductId>()
@@ -296,22 +296,20 @@ fn Chain.let_days_pass(edit self) {
 
 fn Chain.pin(edit self, at: Int) {
   id = @any_product()
-  var body = json.object().put("product_id", id), spot: Spot? = none
+  var spot: Spot? = none
   if @rng.below(2) == 0 and @rng.choice(@stores[at].menu.pages) is some(page) {
-    slot = @rng.below(5)
-    spot = Spot { page_id: page.id, slot }
-    body = body.object("at", json.object().put("page_id", page.id).put("slot", slot))
+    spot = Spot { page_id: page.id, slot: @rng.below(5) }
   }
 
   refusal = @lay_out(at, :pin(id, spot))
-  @expect_outcome(at, office().post("/stores/{@stores[at].id}/pins", body.finish()), refusal)
+  @expect_outcome(at, send_pin(@stores[at].id, Int(id), spot), refusal)
 }
 
 data Skipped is json.Json { store_id: Int, code: Text }
 
 fn Chain.promote(edit self) {
   (id, slot) = (@any_product(), @rng.below(5))
-  reply = office().post("/products/{id}/promote", json.object().put("slot", slot).finish())
+  reply = send_promotion(Int(id), slot)
   expect reply.status() == if @catalog.has(id) { 200 } else { 404 }
   if not @catalog.has(id) { return }
 
@@ -333,7 +331,7 @@ fn Chain.unpin(edit self, at: Int) {
 }
 
 fn Chain.unpin_by_id(edit self, at: Int, id: ProductId) {
-  reply = office().delete("/stores/{@stores[at].id}/pins/{id}")
+  reply = send_unpin(@stores[at].id, Int(id))
   if @expect_told_of_merges(at, [id], reply) { return }
   refusal = @lay_out(at, :unpin(id))
   @expect_outcome(at, reply, refusal)
@@ -349,8 +347,6 @@ fn Chain.preview(self, store: Store) -> List<Swap> {
   due.map(each => each.0)
 }
 
-data Refresh is json.Json { revision: Int, swaps: List<Swap> }
-
 fn Chain.refresh(edit self, at: Int) {
   store = copy @stores[at]
   var chosen = @preview(store)
@@ -358,9 +354,8 @@ fn Chain.refresh(edit self, at: Int) {
     chosen = trades.any_swaps(store.menu, @range_of(store), edit @rng)
   }
 
-  body = json.encode(Refresh { revision: store.revision, swaps: chosen })
   refusal = @lay_out(at, :refresh(chosen))
-  @expect_outcome(at, office().post("/stores/{store.id}/refresh", body), refusal)
+  @expect_outcome(at, send_refresh(store.id, store.revision, chosen), refusal)
 }
 
 fn Chain.take_step(edit self) {

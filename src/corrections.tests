@@ -1,10 +1,9 @@
 // A manager takes back a count that was reported by mistake.
-import json
 import keys
 import tasks
-import server/scenarios { Reply, TestClient }
+import server/scenarios { Reply }
 import ./greengrocers
-import ./scene { days_ago, new_account, office, sell, with_server }
+import ./scene { days_ago, new_account, sell, send_merge, send_report, with_server }
 import ./views { revision_of, sales_and_pace }
 
 with scenarios
@@ -15,16 +14,6 @@ const kale = 4
 const leeks = 5
 const vine_tomatoes = 6
 
-data Line is json.Json { product_id: Int, count: Int }
-
-// Reports these products and counts in store 1, for this many days ago.
-fn report(by: TestClient, age: Int?, counts: [(Int, Int)]) -> Reply {
-  var body =
-    json.object().put("sales", counts.map(((product_id, count)) => Line { product_id, count }))
-  if age is some(days) { body = body.put("day", days_ago(days)) }
-  by.post("/stores/1/sales", body.finish())
-}
-
 fn is_below_zero(reply: Reply) -> Bool {
   reply.status() == 409 and reply.text_at("code") == "below_zero"
 }
@@ -33,16 +22,19 @@ test "a manager takes back a mistaken count, but no more than was sold that day"
   with_server(() => {
     greengrocers.merge_tomatoes()
     (till, manager) = (new_account("till", "checkout", 1), new_account("ann", "manager", 1))
-    for count in [1_000_000, 7] { expect report(till, 1, [(kale, count)]).status() == 200 }
-    expect report(till, 1, [(kale, -1)]).status() == 403
-    expect report(manager, 1, [(kale, -1_000_000)]).status() == 200
+    for count in [1_000_000, 7] {
+      expect send_report(1, [(kale, count)], days_ago(1), by: till).status() == 200
+    }
+
+    expect send_report(1, [(kale, -1)], days_ago(1), by: till).status() == 403
+    expect send_report(1, [(kale, -1_000_000)], days_ago(1), by: manager).status() == 200
     expect sales_and_pace(1, kale) == (7, 7) and revision_of(1) == 3
 
-    expect is_below_zero(report(manager, 1, [(leeks, 4), (kale, -8)]))
+    expect is_below_zero(send_report(1, [(leeks, 4), (kale, -8)], days_ago(1), by: manager))
     expect sales_and_pace(1, leeks) == (0, 0)
-    expect is_below_zero(report(manager, none, [(kale, -1)]))
-    expect report(manager, 1, [(kale, -1_000_001)]).status() == 400
-    expect report(manager, 1, [(kale, -9), (kale, 3)]).status() == 200
+    expect is_below_zero(send_report(1, [(kale, -1)], by: manager))
+    expect send_report(1, [(kale, -1_000_001)], days_ago(1), by: manager).status() == 400
+    expect send_report(1, [(kale, -9), (kale, 3)], days_ago(1), by: manager).status() == 200
     expect sales_and_pace(1, kale) == (1, 1)
   })
 }
@@ -51,9 +43,9 @@ test "a correction under a merged id comes off the survivor, once" {
   with_server(() => {
     greengrocers.merge_tomatoes()
     manager = new_account("ann", "manager", 1).with_header("idempotency-key", "k")
-    expect report(office(), 340, [(vine_tomatoes, 50)]).status() == 200
+    expect send_report(1, [(vine_tomatoes, 50)], days_ago(340)).status() == 200
     for _ in 0..2 {
-      expect report(manager, 340, [(tomatoes, -20)]).status() == 200
+      expect send_report(1, [(tomatoes, -20)], days_ago(340), by: manager).status() == 200
     }
 
     expect sales_and_pace(1, vine_tomatoes) == (30, 30)
@@ -64,7 +56,7 @@ test "a checkout can't take a count back, even behind a larger one or under an u
   with_server(() => {
     greengrocers.merge_tomatoes()
     till = new_account("till", "checkout", 1)
-    expect report(till, none, [(kale, 5), (each(kale, 999), -1)]).status() == 403
+    expect send_report(1, [(kale, 5), (each(kale, 999), -1)], by: till).status() == 403
     expect sales_and_pace(1, kale) == (0, 0)
   })
 }
@@ -74,10 +66,13 @@ test "a day can't be taken below zero with the sales of another day or store, wh
   with_server(() => {
     greengrocers.merge_tomatoes()
     sell(2, kale, 5, days_ago(0))
-    for age in 0..=28 { expect report(office(), age, [(kale, 1)]).status() == 200 }
     for age in 0..=28 {
-      expect is_below_zero(report(office(), age, [(kale, -2)]))
-      expect report(office(), age, [(kale, -1)]).status() == 200
+      expect send_report(1, [(kale, 1)], days_ago(age)).status() == 200
+    }
+
+    for age in 0..=28 {
+      expect is_below_zero(send_report(1, [(kale, -2)], days_ago(age)))
+      expect send_report(1, [(kale, -1)], days_ago(age)).status() == 200
       expect sales_and_pace(1, kale) == (28 - age, max(27 - age, 0))
     }
   })
@@ -89,9 +84,9 @@ test "when managers take back the same count at once, just one of them does" {
     greengrocers.merge_tomatoes()
     sell(1, kale, 5)
     statuses = simulate(only: [], () => tasks.map_index(3, caller => if caller == 0 {
-      office().post("/products/{kale}/merge", `{"into":5}`).status()
+      send_merge(kale, into: leeks).status()
     } else {
-      report(office(), none, [(kale, -3)]).status()
+      send_report(1, [(kale, -3)]).status()
     }))
 
     expect statuses.sorted() == [200, 200, 409] and sales_and_pace(1, leeks) == (2, 2)

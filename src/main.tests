@@ -1,13 +1,16 @@
 // Tests that span the routes: races, failures and who may do what.
 import error
-import json
+import sql
 import tasks
 import server/access_test { Customer }
 import server/scenarios
 import server/test_db
 import server/two_worlds
+import ./layout/changes { Spot }
+import ./layout/swaps { Swap }
 import ./scene {
-  new_account, new_category, new_products, new_store, office, restock, sell, with_server,
+  edit_in_sql, new_account, new_category, new_products, new_store, office, restock, sell,
+  send_merge, send_pin, send_promotion, send_range, send_refresh, with_server,
 }
 import ./views { drawing_of, moves_since, sales_and_pace }
 
@@ -20,14 +23,10 @@ fn set_up() {
   for name in ["North", "South"] { restock(new_store(name), add: [1, 2, 3]) }
 }
 
-fn add_to_range(product: Int) -> Int {
-  office().patch("/stores/1/range", json.object().put("add", [product]).finish()).status()
-}
-
 test "changes to one store that arrive at once are all kept" {
   with_server(() => {
     set_up()
-    expect tasks.map_index(3, i => add_to_range(4 + i)) == [200, 200, 200]
+    expect tasks.map_index(3, i => send_range(1, add: [4 + i]).status()) == [200, 200, 200]
     taps = office().get("/stores/1/taps")
     expect taps.int_at("revision") == 4 and taps.int_at("products.size") == 6
   })
@@ -40,7 +39,7 @@ test "a product that's removed just as a store adds it leaves no button" {
     statuses = tasks.map_index(2, i => if i == remover {
       office().delete("/products/4").status()
     } else {
-      add_to_range(4)
+      send_range(1, add: [4]).status()
     })
 
     expect statuses[remover] == 204 and statuses[1 - remover] is 200 | 422
@@ -54,10 +53,10 @@ test "whatever fails, a merge reaches every store or none, and counts its sales 
     set_up()
     sell(2, 1, 5)
     retrying = office().with_header("idempotency-key", "k")
-    _ = simulate(() => retrying.post("/products/1/merge", `{"into":4}`))
+    _ = simulate(() => send_merge(1, into: 4, by: retrying))
     expect test_db.rows("select 1 from button where product_id = 1").size is 0 | 2
 
-    expect retrying.post("/products/1/merge", `{"into":4}`).status() == 200
+    expect send_merge(1, into: 4, by: retrying).status() == 200
     for store in [1, 2] { expect drawing_of(store) == "Fruit[4 2 3 .] . . ." }
     expect sales_and_pace(2, 4).0 == 5
     expect moves_since(2, 1).size == 2
@@ -69,14 +68,13 @@ test "whatever fails, a promotion is saved whole or not at all, and no store is 
   with_server(() => {
     set_up()
     retrying = office().with_header("idempotency-key", "k")
-    reply = simulate(() => retrying.post("/products/1/promote", `{"slot":3}`))
+    reply = simulate(() => send_promotion(1, slot: 3, by: retrying))
     pin_count = test_db.rows("select 1 from button where is_pinned").size
     expect pin_count is 0 | 2
     if reply.end is :status(200) { expect pin_count == 2 }
     if reply.end is :status(503) { expect pin_count == 0 }
 
-    expect retrying.post("/products/1/promote", `{"slot":3}`).body
-      == `{"pinned":[1,2],"skipped":[]}`
+    expect send_promotion(1, slot: 3, by: retrying).body == `{"pinned":[1,2],"skipped":[]}`
     for store in [1, 2] {
       expect drawing_of(store) == "Fruit[. 2 3 .] . . 1*"
       expect moves_since(store, 1).size == 1
@@ -87,36 +85,24 @@ test "whatever fails, a promotion is saved whole or not at all, and no store is 
 test "the database refuses a product with no button, and a button with no product" {
   with_server(() => {
     set_up()
-    with db.Pool = db.new_pool(), Db = test_db.of_scene() {
-      expect db.execute("delete from button where product_id = 1") fails error.Error {
-        cause: :foreign_key(_),
-        ..,
-      }
+    statement: sql.Statement = each(
+      "delete from button where product_id = 1",
+      "delete from listing where product_id = 1",
+      "delete from product where id = 1",
+    )
 
-      expect db.execute("delete from listing where product_id = 1") fails error.Error {
-        cause: :foreign_key(_),
-        ..,
-      }
-
-      expect db.execute("delete from product where id = 1") fails error.Error {
-        cause: :foreign_key(_),
-        ..,
-      }
-    }
+    expect edit_in_sql(statement) fails error.Error { cause: :foreign_key(_), .. }
   })
 }
 
 test "a menu that was damaged from outside isn't built on, and the log names its store" {
   with_server(() => {
     set_up()
-    with db.Pool = db.new_pool(), Db = test_db.of_scene() {
-      _ = db.execute("delete from button where store_id = 2 and category_id = 1")
-    }
-
+    edit_in_sql("delete from button where store_id = 2 and category_id = 1")
     since = scenarios.checkpoint()
     expect office().delete("/products/1").status() == 500
     expect since.was_logged("Store 2 has a damaged menu.")
-    expect add_to_range(4) == 200 and drawing_of(1) == "Fruit[1 2 3 4] . . ."
+    expect send_range(1, add: [4]).status() == 200 and drawing_of(1) == "Fruit[1 2 3 4] . . ."
   })
 }
 
@@ -135,21 +121,13 @@ fn set_up_store(name: Str) -> Customer {
 
   // Each store sells different products, so that it shows if their menus are mixed up.
   first = 5 * store - 4
-  _ = manager.patch(
-    "/stores/{store}/range",
-    json.object().put("add", List.filled_by(5, n => first + n)).finish(),
-  )
-  at = json.object().put("page_id", 1).put("slot", 2)
-  _ = manager.post(
-    "/stores/{store}/pins",
-    json.object().put("product_id", first).object("at", at).finish(),
-  )
+  _ = send_range(store, add: List.filled_by(5, n => first + n), by: manager)
+  _ = send_pin(store, first, Spot { page_id: 1, slot: 2 }, by: manager)
   for product in [first, first + 3, first + 4] { sell(store, product, 1) }
-  _ = manager.post(
-    "/stores/{store}/refresh",
-    `{"revision":2,"swaps":[{"forward":{"page_id":2,"slot":0},"back":{"page_id":1,"slot":0}},`
-      + `{"forward":{"page_id":2,"slot":1},"back":{"page_id":1,"slot":1}}]}`,
-  )
+  swaps =
+    [0, 1].map(slot => Swap { forward: Spot { page_id: 2, slot }, back: Spot { page_id: 1, slot } })
+
+  _ = send_refresh(store, 2, swaps, by: manager)
   sell(store, first + 1, 5)  // so that a preview has something to propose
   Customer {
     people: [manager, checkout, attendant],
@@ -206,9 +184,9 @@ test "a store can't tell what another sells, pins or has sold" {
     )
 
     // New pages' ids, and who is pushed back, mustn't depend on it either.
-    expect south.patch("/stores/2/range", `{"add":[4,5,6]}`).status() == 200
+    expect send_range(2, add: [4, 5, 6], by: south).status() == 200
     sell(2, 6, 1)
-    swap = `{"forward":{"page_id":3,"slot":2},"back":{"page_id":1,"slot":0}}`
-    expect south.post("/stores/2/refresh", "\{\"revision\":2,\"swaps\":[{swap}]}").status() == 200
+    swap = Swap { forward: Spot { page_id: 3, slot: 2 }, back: Spot { page_id: 1, slot: 0 } }
+    expect send_refresh(2, 2, [swap], by: south).status() == 200
   })
 }

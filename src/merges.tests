@@ -2,16 +2,13 @@ import keys
 import server/scenarios { Reply }
 import ./greengrocers
 import ./scene {
-  new_category, new_products, new_store, office, pin_in_place, restock, sell, with_server,
+  new_category, new_products, new_store, office, pin_in_place, restock, sell, send_merge,
+  send_range, send_unpin, with_server,
 }
 import ./views { drawing_of, revision_of, sales_and_pace }
 
 with scenarios
 with Keys, keys.KeyChecks = scene.test_keys()
-
-fn merge_into(merged: Int, survivor: Int) -> Reply {
-  office().post("/products/{merged}/merge", json.object().put("into", survivor).finish())
-}
 
 test "each store that sold the merged product sells the survivor, with one button" {
   with_server(() => {
@@ -22,7 +19,7 @@ test "each store that sold the merged product sells the survivor, with one butto
     restock(new_store("Sold neither"), add: [2, 3])
     pin_in_place(3, 1)
 
-    expect merge_into(1, 4).int_at("id") == 4
+    expect send_merge(1, into: 4).int_at("id") == 4
     expect drawing_of(1) == "Fruit[4 2 3 .] . . ."
     expect drawing_of(2) == "Fruit[. 2 3 4] . . ."
     expect drawing_of(3) == "Fruit[4* 2 3 .] . . ."
@@ -55,27 +52,27 @@ test "dropping or unpinning a merged id is refused while the store sells its sur
   with_server(() => {
     greengrocers.merge_tomatoes()
     menus = [1, 3].map(store => office().get("/stores/{store}/menu").body)
-    expect names_survivor(office().delete("/stores/3/pins/3"), 6)
-    expect names_survivor(office().patch("/stores/1/range", `{"remove":[4,3]}`), 6)
-    expect office().delete("/stores/3/pins/999").status() == 200
+    expect names_survivor(send_unpin(3, 3), 6)
+    expect names_survivor(send_range(1, remove: [4, 3]), 6)
+    expect send_unpin(3, 999).status() == 200
     restock(1, remove: [999])
     expect [1, 3].map(store => office().get("/stores/{store}/menu").body) == menus
 
     restock(2, remove: [6])
     expect revision_of(2) == 4
     restock(2, remove: [3])
-    expect office().delete("/stores/2/pins/3").status() == 200 and revision_of(2) == 4
+    expect send_unpin(2, 3).status() == 200 and revision_of(2) == 4
   })
 }
 
 test "a merged id is judged by its present survivor, and by the range before the request" {
   with_server(() => {
     greengrocers.merge_tomatoes()
-    expect merge_into(6, 5).status() == 200
-    expect names_survivor(office().patch("/stores/1/range", `{"remove":[5,3]}`), 5)
+    expect send_merge(6, into: 5).status() == 200
+    expect names_survivor(send_range(1, remove: [5, 3]), 5)
     restock(1, remove: [5])
     restock(1, add: [5], remove: [3])
-    expect names_survivor(office().delete("/stores/1/pins/3"), 5)
+    expect names_survivor(send_unpin(1, 3), 5)
   })
 }
 
@@ -85,7 +82,7 @@ test "sales follow a product through two merges, even if they're reported late" 
     restock(new_store("North"), add: [3])
     sell(1, 1, 1)
     sell(1, 3, 20)
-    expect merge_into(1, 2).status() == 200 and merge_into(2, 3).status() == 200
+    expect send_merge(1, into: 2).status() == 200 and send_merge(2, into: 3).status() == 200
     sell(1, 1, 300)
     sell(1, 2, 4_000)
     expect sales_and_pace(1, 3).0 == 4_321
@@ -96,9 +93,9 @@ test "sales follow a product through two merges, even if they're reported late" 
 test "a merge needs two products that both still exist" {
   with_server(() => {
     new_products(2, new_category("Fruit"))
-    expect merge_into(1, 1).status() == 400
-    expect merge_into(1, 2).status() == 200
-    expect merge_into(1, 2).status() == 404
-    expect merge_into(2, 1).text_at("code") == "unknown_product"
+    expect send_merge(1, into: 1).status() == 400
+    expect send_merge(1, into: 2).status() == 200
+    expect send_merge(1, into: 2).status() == 404
+    expect send_merge(2, into: 1).text_at("code") == "unknown_product"
   })
 }

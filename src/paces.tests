@@ -2,8 +2,8 @@ import keys
 import time
 import server/scenarios { move_clock }
 import ./scene {
-  days_ago, new_account, new_category, new_products, new_store, office, restock, sell, with_server,
-  with_upgrade,
+  days_ago, new_account, new_category, new_products, new_store, office, restock, sell, send_merge,
+  send_report, with_server, with_upgrade,
 }
 import ./views { drawing_of, sales_and_pace }
 
@@ -48,13 +48,11 @@ test "a day ends at midnight in UTC" {
     set_up()
     tomorrow = days_ago(-1)
     sell(1, 1, 7, days_ago(27))
-    report = "\{\"day\":\"{days_ago(-2)}\",\"sales\":[]}"
+    day_after = days_ago(-2)
     move_clock(tomorrow.start_of_day() - Clock.now() - 1s)
-    expect office().post("/stores/1/sales", report).status() == 400
-      and sales_and_pace(1, 1) == (7, 7)
+    expect send_report(1, [], day_after).status() == 400 and sales_and_pace(1, 1) == (7, 7)
     move_clock(1s)
-    expect office().post("/stores/1/sales", report).status() == 200
-      and sales_and_pace(1, 1) == (7, 0)
+    expect send_report(1, [], day_after).status() == 200 and sales_and_pace(1, 1) == (7, 0)
   })
 }
 
@@ -62,10 +60,9 @@ test "a report for tomorrow counts in the total at once, and in the pace once th
   with_server(() => {
     set_up()
     till = new_account("till", "checkout", 1)
-    report = `{"day":"DAY","sales":[{"product_id":1,"count":5}]}`
     tomorrow = days_ago(-1)
-    expect till.post("/stores/1/sales", report.replace("DAY", "{tomorrow}")).status() == 200
-    expect till.post("/stores/1/sales", report.replace("DAY", "{days_ago(-2)}")).status() == 400
+    expect send_report(1, [(1, 5)], tomorrow, by: till).status() == 200
+    expect send_report(1, [(1, 5)], days_ago(-2), by: till).status() == 400
     move_clock(tomorrow.start_of_day() - Clock.now() - 1s)
     expect sales_and_pace(1, 1) == (5, 0)
     move_clock(1s)
@@ -121,7 +118,7 @@ test "a merge hands sales over with their days, and so does a late report" {
     sell(1, 1, 30, days_ago(27))
     sell(1, 2, 4, days_ago(26))
     sell(1, 2, 20, days_ago(340))
-    expect office().post("/products/2/merge", `{"into":1}`).status() == 200
+    expect send_merge(2, into: 1).status() == 200
     sell(1, 2, 1, days_ago(341))
     expect sales_and_pace(1, 1) == (55, 34)
     move_clock(24h)
@@ -142,7 +139,7 @@ test "old totals count as sold on the day of the upgrade, and never as last year
     expect sales_and_pace(1, 1) == (500, 500) and sales_and_pace(1, 2) == (70, 70)
     sell(1, 1, 1)
     sell(1, 2, 2)
-    expect office().post("/products/2/merge", `{"into":1}`).status() == 200
+    expect send_merge(2, into: 1).status() == 200
     for (days, pace) in [(0, 573), (27, 573), (1, 0), (309, 3), (27, 3), (1, 0)] {
       move_clock(24h * days)
       expect sales_and_pace(1, 1) == (573, pace)
@@ -154,8 +151,7 @@ test "old totals can't be taken back, even on the day of the upgrade" {
   with_upgrade(11, old_rows, () => {
     restock(1, add: [1])
     sell(1, 1, 2)
-    too_many = office().post("/stores/1/sales", `{"sales":[{"product_id":1,"count":-3}]}`)
-    expect too_many.text_at("code") == "below_zero"
+    expect send_report(1, [(1, -3)]).text_at("code") == "below_zero"
     sell(1, 1, -2)
     expect sales_and_pace(1, 1) == (500, 500)
   })

@@ -1,7 +1,9 @@
 import keys
 import tasks
 import server/scenarios
-import ./scene { new_category, new_products, new_store, office, pin_in_place, restock, with_server }
+import ./scene {
+  new_category, new_products, new_store, pin_in_place, restock, send_pin, send_unpin, with_server,
+}
 import ./views { drawing_of }
 
 with scenarios
@@ -13,11 +15,7 @@ fn set_up() {
   restock(new_store("North"), add: [1, 2, 3, 4])
 }
 
-fn pin_at_home(product: Int) -> scenarios.Reply {
-  at = json.object().put("page_id", 2).put("slot", 3)
-  office()
-    .post("/stores/1/pins", json.object().put("product_id", product).object("at", at).finish())
-}
+const last_slot_at_home = Spot { page_id: 2, slot: 3 }
 
 test "a pinned button stays put when its page is divided" {
   with_server(() => {
@@ -31,14 +29,14 @@ test "a pinned button stays put when its page is divided" {
 test "a favorite stays at home until it's unpinned or leaves the range" {
   with_server(() => {
     set_up()
-    expect pin_at_home(2).int_at("revision") == 2
+    expect send_pin(1, 2, last_slot_at_home).int_at("revision") == 2
     expect drawing_of(1) == "Fruit[1 . 3 4] . . 2*"
-    expect office().delete("/stores/1/pins/2").int_at("revision") == 3
+    expect send_unpin(1, 2).int_at("revision") == 3
     expect drawing_of(1) == "Fruit[1 2 3 4] . . ."
 
-    _ = pin_at_home(2)
+    _ = send_pin(1, 2, last_slot_at_home)
     restock(1, remove: [2])
-    expect pin_at_home(2).text_at("code") == "not_in_range"
+    expect send_pin(1, 2, last_slot_at_home).text_at("code") == "not_in_range"
     restock(1, add: [2])
     expect drawing_of(1) == "Fruit[1 2 3 4] . . ."
   })
@@ -47,7 +45,7 @@ test "a favorite stays at home until it's unpinned or leaves the range" {
 test "when two products are pinned to one slot at once, only one gets it" {
   with_server(() => {
     set_up()
-    statuses = tasks.map_index(2, i => pin_at_home(i + 1).status())
+    statuses = tasks.map_index(2, i => send_pin(1, i + 1, last_slot_at_home).status())
     expect statuses.sorted() == [200, 409]
     expect drawing_of(1)
       == if statuses[0] == 200 { "Fruit[. 2 3 4] . . 1*" } else { "Fruit[1 . 3 4] . . 2*" }

@@ -2,7 +2,7 @@ import keys
 import server/scenarios
 import ./scene {
   new_account, new_category, new_product, new_products, new_store, office, pin_in_place, restock,
-  with_server,
+  send_range, with_server,
 }
 import ./views { drawing_of }
 
@@ -60,7 +60,7 @@ test "a removed product leaves every menu, even where it's pinned, and attendant
     expect drawing_of(1) == "Fruit[1 4 3 5] . . ." and drawing_of(2) == "1 . . ."
     expect office().get("/stores/2/moves").body.contains(`"kind":"removed","label":"c1p2"`)
     expect office().delete("/products/2").status() == 404
-    expect office().patch("/stores/3/range", `{"add":[2]}`).status() == 422
+    expect send_range(3, add: [2]).status() == 422
   })
 }
 

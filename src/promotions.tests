@@ -1,23 +1,14 @@
-import json
 import keys
-import server/db { Db }
-import server/scenarios { Reply }
+import server/scenarios
 import server/test_db
 import ./scene {
-  new_account, new_category, new_product, office, pin_in_place, restock, sell, with_server,
+  edit_in_sql, new_account, new_catalog, new_category, new_product, new_store, office, pin_in_place,
+  restock, sell, send_merge, send_promotion, send_unpin, with_server,
 }
 import ./views { drawing_of, labels_on, moves_since, revisions }
 
 with scenarios
 with Keys, keys.KeyChecks = scene.test_keys()
-
-// Ids count up from 1 in this order.
-const catalog: List<(Str, Str)> = [
-  ("Fruit", "Apples Bananas"),
-  ("Veg", "Kale Leeks Pumpkins"),
-  ("Herbs", "Basil Mint"),
-  ("Nuts", "Pecans Walnuts"),
-]
 
 const apples = 1
 const bananas = 2
@@ -27,19 +18,16 @@ const pecans = 8
 
 // Stores 1 and 2 sell everything, and store 3 only sells fruit.
 fn set_up() {
-  for (name, names) in catalog {
-    category = new_category(name)
-    for product in names.words() { _ = new_product(product, category) }
-  }
+  new_catalog([
+    ("Fruit", "Apples Bananas"),
+    ("Veg", "Kale Leeks Pumpkins"),
+    ("Herbs", "Basil Mint"),
+    ("Nuts", "Pecans Walnuts"),
+  ])
 
   for (slots, range_size) in [(6, 9), (3, 9), (4, 2)] {
-    body = json.object().put("name", "Store").put("slots_per_page", slots).finish()
-    restock(office().post("/stores", body).int_at("id"), List.filled_by(range_size, at => at + 1))
+    restock(new_store("Store", slots), add: List.filled_by(range_size, at => at + 1))
   }
-}
-
-fn send(product: Int, slot: Int) -> Reply {
-  office().post("/products/{product}/promote", json.object().put("slot", slot).finish())
 }
 
 fn menus_and_moves(stores: [Int]) -> List<Text> {
@@ -49,7 +37,7 @@ fn menus_and_moves(stores: [Int]) -> List<Text> {
 fn promote_pumpkins_twice() {
   others = menus_and_moves([2, 3])
   for _ in 0..2 {
-    reply = send(pumpkins, 4)
+    reply = send_promotion(pumpkins, slot: 4)
     expect reply.status() == 200
     expect reply.body == `{"pinned":[1],"skipped":[{"store_id":2,"code":"no_such_slot"}]}`
     expect labels_on(1, "Home") == ["Fruit, Veg, Herbs, Nuts, Pumpkins"]
@@ -61,14 +49,15 @@ fn promote_pumpkins_twice() {
 }
 
 fn promote_pecans() {
-  expect send(pecans, 2).body == `{"pinned":[1],"skipped":[{"store_id":2,"code":"slot_is_fixed"}]}`
+  expect send_promotion(pecans, slot: 2).body
+    == `{"pinned":[1],"skipped":[{"store_id":2,"code":"slot_is_fixed"}]}`
   expect labels_on(1, "Home") == ["Fruit, Veg, Pecans, Walnuts, Pumpkins, Herbs"]
   expect revisions() == [3, 1, 1]
 }
 
 fn promote_apples() {
   for (product, count) in [(apples, 5), (bananas, 40), (kale, 10)] { sell(2, product, count) }
-  expect send(apples, 0).body == `{"pinned":[1,2,3],"skipped":[]}`
+  expect send_promotion(apples, slot: 0).body == `{"pinned":[1,2,3],"skipped":[]}`
   expect labels_on(2, "Home") == ["Apples, Bananas, More", "Herbs, Nuts, Veg"]
   expect labels_on(3, "Home") == ["Apples, Bananas"]
   expect revisions() == [4, 2, 2]
@@ -76,7 +65,8 @@ fn promote_apples() {
 
 fn promote_quinces_before_they_are_sold() {
   quinces = new_product("Quinces", 1)
-  expect send(quinces, 1).body == `{"pinned":[],"skipped":[]}` and revisions() == [5, 2, 2]
+  expect send_promotion(quinces, slot: 1).body == `{"pinned":[],"skipped":[]}`
+    and revisions() == [5, 2, 2]
   restock(3, add: [quinces])
   expect drawing_of(3) == "1* Fruit[2 10 . .] . ."
 }
@@ -91,15 +81,16 @@ test "a product is promoted in each store that can take it, and is then an ordin
     promote_apples()
 
     manager = new_account("ann", "manager", 1)
-    expect manager.delete("/stores/1/pins/{pumpkins}").body == `{"revision":5}`
+    expect send_unpin(1, pumpkins, by: manager).body == `{"revision":5}`
     expect labels_on(1, "Veg") == ["Kale, Leeks, Pumpkins"]
     promote_quinces_before_they_are_sold()
 
     before = menus_and_moves([1, 2, 3])
     expect office().post("/products/{kale}/promote", "\{}").status() == 400
-    expect send(kale, -1).status() == 400 and send(kale, 200).status() == 400
-    expect send(999, 3).status() == 404
-    expect manager.post("/products/{kale}/promote", `{"slot":3}`).status() == 403
+    expect send_promotion(kale, slot: -1).status() == 400
+      and send_promotion(kale, slot: 200).status() == 400
+    expect send_promotion(999, slot: 3).status() == 404
+    expect send_promotion(kale, slot: 3, by: manager).status() == 403
     expect menus_and_moves([1, 2, 3]) == before
   })
 }
@@ -108,8 +99,9 @@ test "a product that was removed or merged away can't be promoted" {
   with_server(() => {
     set_up()
     expect office().delete("/products/{kale}").status() == 204
-    expect office().post("/products/{apples}/merge", `{"into":2}`).status() == 200
-    expect send(kale, 0).status() == 404 and send(apples, 0).status() == 404
+    expect send_merge(apples, into: bananas).status() == 200
+    expect send_promotion(kale, slot: 0).status() == 404
+      and send_promotion(apples, slot: 0).status() == 404
   })
 }
 
@@ -118,7 +110,7 @@ test "a store's own pin isn't moved by a promotion, and doesn't stop the stores 
     set_up()
     pin_in_place(1, apples)
     before = menus_and_moves([1])
-    expect send(apples, 1).body
+    expect send_promotion(apples, slot: 1).body
       == `{"pinned":[2,3],"skipped":[{"store_id":1,"code":"pinned_elsewhere"}]}`
     expect menus_and_moves([1]) == before and drawing_of(3) == "2 1* . ."
   })
@@ -128,16 +120,14 @@ test "a store whose menu was damaged from outside is skipped, and the log names 
   is_unreadable = each(false, true)
   with_server(() => {
     set_up()
-    with db.Pool = db.new_pool(), Db = test_db.of_scene() {
-      _ = if is_unreadable {
-        db.execute("update store set slots_per_page = 2 where id = 2")
-      } else {
-        db.execute("update store set next_page_id = 0 where id = 2")
-      }
+    if is_unreadable {
+      edit_in_sql("update store set slots_per_page = 2 where id = 2")
+    } else {
+      edit_in_sql("update store set next_page_id = 0 where id = 2")
     }
 
     since = scenarios.checkpoint()
-    expect send(apples, 0).body
+    expect send_promotion(apples, slot: 0).body
       == `{"pinned":[1,3],"skipped":[{"store_id":2,"code":"damaged_menu"}]}`
     expect since.was_logged("Store 2 has a damaged menu.")
     expect test_db.rows("select revision from store order by id") == [["2"], ["1"], ["2"]]
@@ -147,8 +137,8 @@ test "a store whose menu was damaged from outside is skipped, and the log names 
 test "the last slot of the largest page can be promoted to" {
   with_server(() => {
     _ = new_product("Figs", new_category("Fruit"))
-    restock(office().post("/stores", `{"name":"Store","slots_per_page":200}`).int_at("id"), [1])
-    expect send(1, 199).body == `{"pinned":[1],"skipped":[]}`
+    restock(new_store("Store", slots: 200), add: [1])
+    expect send_promotion(1, slot: 199).body == `{"pinned":[1],"skipped":[]}`
     expect drawing_of(1) == ". ".repeat(199) + "1*"
   })
 }
@@ -157,9 +147,9 @@ test "a promotion that's sent again with its key gets the first reply, and isn't
   with_server(() => {
     set_up()
     retrying = office().with_header("idempotency-key", "k")
-    first = retrying.post("/products/{pumpkins}/promote", `{"slot":4}`).body
-    expect office().delete("/stores/1/pins/{pumpkins}").int_at("revision") == 3
-    expect retrying.post("/products/{pumpkins}/promote", `{"slot":4}`).body == first
+    first = send_promotion(pumpkins, slot: 4, by: retrying).body
+    expect send_unpin(1, pumpkins).int_at("revision") == 3
+    expect send_promotion(pumpkins, slot: 4, by: retrying).body == first
     expect revisions() == [3, 1, 1]
   })
 }

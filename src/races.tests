@@ -1,12 +1,12 @@
 // Callers who act at the same time, in the many orders that a simulation tries.
-import json
 import keys
 import tasks
 import server/scenarios
 import ./scene {
-  new_category, new_products, new_store, office, pin_in_place, restock, sell, with_server,
+  new_category, new_products, new_store, office, pin_in_place, restock, sell, send_merge, send_pin,
+  send_promotion, with_server,
 }
-import ./views { drawing_of, sales_and_pace }
+import ./views { drawing_of, sales_and_pace, spot_at_home }
 
 with scenarios
 with Keys, keys.KeyChecks = scene.test_keys()
@@ -19,22 +19,13 @@ fn set_up() {
   sell(1, 1, 7)
 }
 
-fn merge_1_into(survivor: Int) {
-  expect office().post("/products/1/merge", json.object().put("into", survivor).finish()).status()
-    == 200
-}
-
-fn promote(product: Int) -> Text {
-  office().post("/products/{product}/promote", `{"slot":3}`).body
-}
-
 type Change = restock | merge | promotion
 
 fn Change.make(self) {
   match self {
     :restock => restock(1, [6], [1, 2])
-    :merge => merge_1_into(4)
-    :promotion => expect promote(2) == `{"pinned":[1,2],"skipped":[]}`
+    :merge => expect send_merge(1, into: 4).status() == 200
+    :promotion => expect send_promotion(2, slot: 3).body == `{"pinned":[1,2],"skipped":[]}`
   }
 }
 
@@ -80,7 +71,7 @@ test "sales that are reported during a merge all reach the survivor" {
   with_server(() => {
     set_up()
     _ = simulate(only: [], () => tasks.map_index(3, caller => match caller {
-      0 => merge_1_into(2)
+      0 => expect send_merge(1, into: 2).status() == 200
       1 => for _ in 0..3 { sell(1, 1, 100) }
       else => for _ in 0..3 { sell(1, 2, 10) }
     }))
@@ -94,9 +85,9 @@ test "a pin that's set during a merge is inherited or refused, and never lost" {
   with_server(() => {
     set_up()
     statuses = simulate(only: [], () => tasks.map_index(2, caller => if caller == 0 {
-      office().post("/stores/2/pins", `{"product_id":1}`).status()
+      send_pin(2, 1).status()
     } else {
-      office().post("/products/1/merge", `{"into":6}`).status()
+      send_merge(1, into: 6).status()
     }))
 
     expect statuses == [200, 200] or statuses == [409, 200]
@@ -109,10 +100,10 @@ test "when a manager and a promotion want one slot at once, just one of them get
   set_time_limit(5m)
   with_server(() => {
     set_up()
-    pin = `{"product_id":3,"at":{"page_id":3,"slot":3}}`
+    spot = spot_at_home(2, slot: 3)
     (reply, outcome) = simulate(
       only: [],
-      () => tasks.all(() => office().post("/stores/2/pins", pin), () => promote(2)),
+      () => tasks.all(() => send_pin(2, 3, spot), () => send_promotion(2, slot: 3).body),
     )
 
     if reply.status() == 200 {

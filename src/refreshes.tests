@@ -1,11 +1,10 @@
-import json
 import keys
 import tasks
-import server/scenarios { Reply }
+import server/scenarios
 import ./layout/changes { Spot }
 import ./scene {
-  days_ago, new_account, new_category, new_product, office, pin_in_place, restock, sell,
-  with_server,
+  days_ago, new_account, new_catalog, new_category, new_product, new_products, new_store, office,
+  pin_in_place, restock, sell, send_merge, send_refresh, send_unpin, with_server,
 }
 import ./views {
   drawing_of, labels_on, moves_since, revision_of, sales_and_pace, spot_of, summarize_preview,
@@ -14,51 +13,45 @@ import ./views {
 with scenarios
 with Keys, keys.KeyChecks = scene.test_keys()
 
-// Ids count up from 1 in this order.
-const catalog: List<(Str, Str)> = [
-  ("Fruit", "Apples Bananas Cherries Dates Figs Grapes Kiwis"),
-  ("Veg", "Kale Leeks"),
-  ("Herbs", "Basil Mint"),
-  ("Nuts", "Pecans Walnuts"),
-]
+const apples = 1
+const bananas = 2
+const cherries = 3
+const dates = 4
+const figs = 5
+const grapes = 6
+const kiwis = 7
+const kale = 8
+const leeks = 9
+const basil = 10
+const mint = 11
 
-fn id_of(name: Str) -> Int {
-  names = catalog.flat_map(((_, products)) => products.words().list())
-  1 + (names.find(name) else panic("it's in the catalog"))
-}
-
+// Store 1 sells everything, three to a page, and was laid out before it had any sales.
 fn set_up() {
-  for (name, products) in catalog {
-    category = new_category(name)
-    for product in products.words() { _ = new_product(product, category) }
+  new_catalog([
+    ("Fruit", "Apples Bananas Cherries Dates Figs Grapes Kiwis"),
+    ("Veg", "Kale Leeks"),
+    ("Herbs", "Basil Mint"),
+    ("Nuts", "Pecans Walnuts"),
+  ])
+
+  restock(new_store("North", slots: 3), add: List.filled_by(13, at => at + 1))
+  for (product, count) in [(apples, 5), (bananas, 50), (cherries, 16), (dates, 2), (figs, 30)] {
+    sell(1, product, count)
   }
 
-  expect office().post("/stores", `{"name":"North","slots_per_page":3}`).status() == 201
-  restock(1, add: List.filled_by(13, at => at + 1))
-  for (name, count) in [
-    ("Apples", 5),
-    ("Bananas", 50),
-    ("Cherries", 16),
-    ("Dates", 2),
-    ("Figs", 30),
-    ("Grapes", 1),
-    ("Kale", 3),
-    ("Leeks", 1),
-    ("Basil", 25),
-    ("Mint", 5),
-  ] {
-    sell(1, id_of(name), count)
+  for (product, count) in [(grapes, 1), (kale, 3), (leeks, 1), (basil, 25), (mint, 5)] {
+    sell(1, product, count)
   }
 
-  for (name, count, age) in [
-    ("Cherries", 4, 27),
-    ("Apples", 900, 28),
-    ("Kiwis", 500, 336),
-    ("Bananas", 10, 337),
-    ("Kiwis", 40, 364),
-    ("Grapes", 70, 365),
+  for (product, count, age) in [
+    (cherries, 4, 27),
+    (apples, 900, 28),
+    (kiwis, 500, 336),
+    (bananas, 10, 337),
+    (kiwis, 40, 364),
+    (grapes, 70, 365),
   ] {
-    sell(1, id_of(name), count, days_ago(age))
+    sell(1, product, count, days_ago(age))
   }
 }
 
@@ -70,24 +63,20 @@ fn spot_named(name: Str) -> Spot {
 }
 
 // Each swap is like "Kiwis for Apples".
-fn request(revision: Int, chosen: [Str]) -> Text {
-  named = chosen.map(each => {
+fn swaps_named(names: [Str]) -> List<Swap> {
+  names.map(each => {
     [forward, _, back] = each.words().list() else panic("a swap has three words")
     Swap { forward: spot_named(forward), back: spot_named(back) }
   })
-
-  json.encode(Refresh { revision, swaps: named })
 }
-
-fn send(body: Str) -> Reply { office().post("/stores/1/refresh", body) }
 
 fn previewed(query: Str = "") -> ((Int, Int, Int), List<Text>) {
   summarize_preview(office().get("/stores/1/refresh{query}"))
 }
 
-fn expect_refusal(body: Str, code: Str) {
+fn expect_refusal(revision: Int, chosen: [Swap], code: Str) {
   before = office().get("/stores/1/menu").body
-  reply = send(body)
+  reply = send_refresh(1, revision, chosen)
   expect reply.status() == 409 and reply.text_at("code") == code
   expect office().get("/stores/1/menu").body == before
 }
@@ -104,9 +93,8 @@ test "a store's best sellers are brought forward, and later changes go by pace" 
       expect office().post("/stores/1/sales", report).status() == 400
     }
 
-    expect ["Apples", "Bananas", "Cherries", "Grapes", "Kiwis"].map(
-      name => sales_and_pace(1, id_of(name))
-    ) == [(905, 5), (60, 50), (20, 20), (71, 1), (540, 40)]
+    expect [apples, bananas, cherries, grapes, kiwis].map(id => sales_and_pace(1, id))
+      == [(905, 5), (60, 50), (20, 20), (71, 1), (540, 40)]
     expect revision_of(1) == 1
 
     expect previewed()
@@ -118,30 +106,30 @@ test "a store's best sellers are brought forward, and later changes go by pace" 
 
     till = new_account("till", "checkout", 1)
     expect till.get("/stores/1/refresh").status() == 403
-    expect till.post("/stores/1/refresh", request(1, ["Kiwis for Apples"])).status() == 403
+    expect send_refresh(1, 1, swaps_named(["Kiwis for Apples"]), by: till).status() == 403
 
     // Pins are never swapped.
-    for name in ["Apples", "Kale"] { pin_in_place(1, id_of(name)) }
+    for product in [apples, kale] { pin_in_place(1, product) }
     expect previewed() == ((3, 558, 510), ["Kiwis for Dates 38", "Figs for Cherries 10"])
     for swap in ["Kiwis for Apples", "Herbs for Veg"] {
-      expect_refusal(request(1, [swap]), "stale_revision")
-      expect_refusal(request(3, [swap]), "bad_swap")
+      expect_refusal(1, swaps_named([swap]), "stale_revision")
+      expect_refusal(3, swaps_named([swap]), "bad_swap")
     }
 
-    expect office().delete("/stores/1/pins/{id_of("Apples")}").int_at("revision") == 4
-    expect office().delete("/stores/1/pins/{id_of("Kale")}").int_at("revision") == 5
+    expect send_unpin(1, apples).int_at("revision") == 4
+    expect send_unpin(1, kale).int_at("revision") == 5
 
     for swap in [
       "Bananas for Apples", "Figs for Kale", "Apples for Kiwis", "Kiwis for More", "gap for Veg",
     ] {
-      expect_refusal(request(5, [swap]), "bad_swap")
+      expect_refusal(5, swaps_named([swap]), "bad_swap")
     }
 
-    expect_refusal(request(5, ["Kiwis for Apples", "Figs for Apples"]), "bad_swap")
+    expect_refusal(5, swaps_named(["Kiwis for Apples", "Figs for Apples"]), "bad_swap")
 
     // Two of the three swaps are made.
-    chosen = request(5, ["Kiwis for Apples", "Herbs for Veg"])
-    expect send(chosen).body == `{"revision":6}`
+    chosen = swaps_named(["Kiwis for Apples", "Herbs for Veg"])
+    expect send_refresh(1, 5, chosen).body == `{"revision":6}`
     expect labels_on(1, "Home") == ["Fruit, Herbs, More", "Veg, Nuts"]
     expect labels_on(1, "Fruit")
       == ["Kiwis, Bananas, More", "Cherries, Dates, More", "Figs, Grapes, Apples"]
@@ -149,13 +137,13 @@ test "a store's best sellers are brought forward, and later changes go by pace" 
       "Kiwis moved", "Apples moved", "Herbs moved", "Veg moved",
       "Basil rerouted", "Mint rerouted", "Kale rerouted", "Leeks rerouted",
     ])
-    expect_refusal(chosen, "stale_revision")
-    expect send(request(6, [])).body == `{"revision":6}`
+    expect_refusal(5, chosen, "stale_revision")
+    expect send_refresh(1, 6, []).body == `{"revision":6}`
 
     // The third no longer saves anything.
     expect previewed() == ((6, 462, 434), ["Figs for Dates 28"])
-    sell(1, id_of("Dates"), 28)
-    expect_refusal(request(6, ["Figs for Dates"]), "no_saving")
+    sell(1, dates, 28)
+    expect_refusal(6, swaps_named(["Figs for Dates"]), "no_saving")
 
     mangoes = new_product("Mangoes", 1)
     sell(1, mangoes, 45, days_ago(340))
@@ -165,9 +153,8 @@ test "a store's best sellers are brought forward, and later changes go by pace" 
     expect labels_on(1, "Fruit")
       == ["Mangoes, Bananas, More", "Kiwis, Dates, More", "Figs, Cherries, More", "Apples, Grapes"]
 
-    merge = json.object().put("into", id_of("Cherries")).finish()
-    expect office().post("/products/{id_of("Kiwis")}/merge", merge).status() == 200
-    expect sales_and_pace(1, id_of("Cherries")) == (560, 40)
+    expect send_merge(kiwis, into: cherries).status() == 200
+    expect sales_and_pace(1, cherries) == (560, 40)
   })
 }
 
@@ -184,8 +171,8 @@ test "a manager's preview gives each button's label, pace and place" {
 
 test "a preview has five swaps unless it asks for more, and none for an empty range" {
   with_server(() => {
-    scene.new_products(14, new_category("Fruit"))
-    store = scene.new_store("North")
+    new_products(14, new_category("Fruit"))
+    store = new_store("North")
     expect previewed() == ((0, 0, 0), [])
     restock(store, add: List.filled_by(14, at => at + 1))
     for id in 1..=14 { sell(store, id, id) }
@@ -196,11 +183,10 @@ test "a preview has five swaps unless it asks for more, and none for an empty ra
 test "a refresh has 50 swaps at most, and even an empty one needs the present revision" {
   with_server(() => {
     set_up()
-    fifty = request(1, List<Str>.filled(50, "Kiwis for Apples"))
-    expect_refusal(fifty, "bad_swap")
-    one_more = `"swaps":[{"forward":{"page_id":1,"slot":0},"back":{"page_id":1,"slot":0}},`
-    expect send(fifty.replace(`"swaps":[`, one_more)).status() == 400
-    expect_refusal(request(0, []), "stale_revision")
+    swap = swaps_named(["Kiwis for Apples"])[0]
+    expect_refusal(1, List.filled(50, swap), "bad_swap")
+    expect send_refresh(1, 1, List.filled(51, swap)).status() == 400
+    expect_refusal(0, [], "stale_revision")
   })
 }
 
@@ -208,8 +194,9 @@ test "of two refreshes that are sent at once, one is made and the other is stale
   set_time_limit(5m)
   with_server(() => {
     set_up()
-    bodies = [request(1, ["Kiwis for Apples"]), request(1, ["Figs for Apples"])]
-    replies = simulate(only: [], () => tasks.map_index(2, caller => send(bodies[caller])))
+    chosen = swaps_named(["Kiwis for Apples", "Figs for Apples"])
+    replies =
+      simulate(only: [], () => tasks.map_index(2, caller => send_refresh(1, 1, [chosen[caller]])))
     winner = replies.find_where(reply => reply.status() == 200) else panic("one is made")
     expect replies[1 - winner].text_at("code") == "stale_revision"
     expect Set.of(moves_since(1, 1))
@@ -221,8 +208,8 @@ test "whatever fails, a refresh makes all of its swaps or none" {
   set_time_limit(5m)
   with_server(() => {
     set_up()
-    (before, body) = (drawing_of(1), request(1, ["Kiwis for Apples", "Herbs for Veg"]))
-    reply = simulate(() => send(body))
+    (before, chosen) = (drawing_of(1), swaps_named(["Kiwis for Apples", "Herbs for Veg"]))
+    reply = simulate(() => send_refresh(1, 1, chosen))
     if drawing_of(1) == before {
       expect reply.end is not :status(200) and moves_since(1, 1).is_empty()
     } else {

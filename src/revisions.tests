@@ -1,26 +1,15 @@
 // A checkout only redraws its menu when the revision is new.
-import json
 import keys
 import server/scenarios
-import ./scene { new_category, new_store, office, restock, with_server }
-import ./views { drawing_of, moves_since, revisions }
+import ./scene { new_catalog, new_store, office, restock, send_pin, send_unpin, with_server }
+import ./views { drawing_of, moves_since, revisions, spot_at_home }
 
 with scenarios
 with Keys, keys.KeyChecks = scene.test_keys()
 
 // Store 1 sells all four products, and store 2 only sells the leeks.
 fn set_up() {
-  (fruit, veg) = (new_category("Fruit"), new_category("Veg"))
-  for (name, code, category) in [
-    ("Figs", "4266", fruit),
-    ("Limes", "4048", fruit),
-    ("Leeks", "4629", veg),
-    ("Kale", "4627", veg),
-  ] {
-    body = json.object().put("name", name).put("code", code).put("category_id", category)
-    expect office().post("/products", body.finish()).status() == 201
-  }
-
+  new_catalog([("Fruit", "Figs Limes"), ("Veg", "Leeks Kale")])
   restock(new_store("A"), add: [1, 2, 3, 4])
   restock(new_store("B"), add: [3])
   expect drawing_of(1) == "Fruit[1 2 . .] Veg[3 4 . .] . ." and revisions() == [1, 1]
@@ -47,11 +36,9 @@ fn rename_a_category() {
 }
 
 fn pin_at_home_and_unpin(id: Int) {
-  at = json.object().put("page_id", 3).put("slot", 3)
-  body = json.object().put("product_id", id).object("at", at).finish()
-  expect office().post("/stores/1/pins", body).status() == 200
+  expect send_pin(1, id, spot_at_home(1, slot: 3)).status() == 200
   expect drawing_of(1) == "{3 - id} Vegetables[3 4 . .] . {id}*"
-  expect office().delete("/stores/1/pins/{id}").status() == 200
+  expect send_unpin(1, id).status() == 200
   expect drawing_of(1) == "Fruit[1 2 . .] Vegetables[3 4 . .] . ."
 }
 

@@ -2,7 +2,9 @@ import keys
 import tasks
 import server/scenarios
 import server/test_db
-import ./scene { new_account, new_category, new_products, new_store, restock, sell, with_server }
+import ./scene {
+  new_account, new_category, new_products, new_store, restock, sell, send_report, with_server,
+}
 import ./views { drawing_of }
 
 with scenarios
@@ -28,22 +30,19 @@ test "a report's lines add up, and it's told of products that don't exist" {
   with_server(() => {
     new_products(1, new_category("Fruit"))
     till = new_account("till", "checkout", new_store("North"))
-    body =
-      `{"sales":[{"product_id":1,"count":2},{"product_id":9,"count":1},{"product_id":1,"count":3}]}`
-    expect till.post("/stores/1/sales", body).body == `{"unknown_products":[9]}`
-    expect till.post("/stores/1/sales", body.replace("3", "-3")).status() == 403
-    expect new_account("al", "attendant", 1).post("/stores/1/sales", body).status() == 403
+    lines = [(1, 2), (9, 1), (1, 3)]
+    expect send_report(1, lines, by: till).body == `{"unknown_products":[9]}`
+    expect send_report(1, [(1, 2), (9, 1), (1, -3)], by: till).status() == 403
+    expect send_report(1, lines, by: new_account("al", "attendant", 1)).status() == 403
     expect total_sold() == "5"
   })
 }
-
-const one_sale: Str = `{"sales":[{"product_id":1,"count":1}]}`
 
 test "reports that arrive at once are all counted" {
   with_server(() => {
     new_products(1, new_category("Fruit"))
     till = new_account("till", "checkout", new_store("North"))
-    _ = tasks.map_index(8, _ => till.post("/stores/1/sales", one_sale).status())
+    _ = tasks.map_index(8, _ => send_report(1, [(1, 1)], by: till).status())
     expect total_sold() == "8"
   })
 }
@@ -53,8 +52,8 @@ test "a report that's sent again after a lost reply is counted once" {
   with_server(() => {
     new_products(1, new_category("Fruit"))
     till = new_account("till", "checkout", new_store("North")).with_header("idempotency-key", "k")
-    _ = simulate(only: [:lost_reply], () => till.post("/stores/1/sales", one_sale))
-    expect till.post("/stores/1/sales", one_sale).status() == 200
+    _ = simulate(only: [:lost_reply], () => send_report(1, [(1, 1)], by: till))
+    expect send_report(1, [(1, 1)], by: till).status() == 200
     expect total_sold() == "1"
   })
 }
@@ -65,9 +64,7 @@ test "an idempotency key belongs to its account, so another account's repeat cou
     store = new_store("North")
     for name in ["till", "new till"] {
       till = new_account(name, "checkout", store).with_header("idempotency-key", "k")
-      for _ in 0..2 {
-        expect till.post("/stores/1/sales", one_sale).status() == 200
-      }
+      for _ in 0..2 { expect send_report(1, [(1, 1)], by: till).status() == 200 }
     }
 
     expect total_sold() == "2"

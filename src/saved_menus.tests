@@ -1,10 +1,10 @@
 // Menus that have been edited by hand in SQL.
 import error
 import keys
-import server/db { Db }
 import server/scenarios
-import server/test_db
-import ./scene { new_category, new_products, new_store, office, restock, with_server }
+import ./scene {
+  edit_in_sql, new_category, new_products, new_store, office, restock, send_refresh, with_server,
+}
 import ./views { drawing_of }
 
 with scenarios
@@ -19,10 +19,7 @@ fn set_up() {
 test "the log names a store whose pages were made too small for their buttons" {
   with_server(() => {
     set_up()
-    with db.Pool = db.new_pool(), Db = test_db.of_scene() {
-      _ = db.execute("update store set slots_per_page = 3")
-    }
-
+    edit_in_sql("update store set slots_per_page = 3")
     since = scenarios.checkpoint()
     expect office().delete("/products/1").status() == 500
     expect since.was_logged("Store 1 has a damaged menu.")
@@ -32,10 +29,7 @@ test "the log names a store whose pages were made too small for their buttons" {
 test "a damaged menu doesn't stop a new name, and still gets a new revision for it" {
   with_server(() => {
     set_up()
-    with db.Pool = db.new_pool(), Db = test_db.of_scene() {
-      _ = db.execute("update store set next_page_id = 0")
-    }
-
+    edit_in_sql("update store set next_page_id = 0")
     expect office().delete("/products/1").status() == 500
     expect office().patch("/products/1", `{"name":"Figs"}`).status() == 200
     expect views.revision_of(1) == 2
@@ -54,17 +48,17 @@ type Column =
   | page_of_category
 
 fn Column.set_to(self, n: Int) {
-  _ = match self {
-    :slots_per_page => db.execute("update store set slots_per_page = {n}")
-    :next_page_id => db.execute("update store set next_page_id = {n}")
-    :category_of_page => db.execute("update page set category_id = 1 where id = {n}")
-    :slot_of_product => db.execute("update button set slot = {n} where product_id = 6")
-    :page_of_product => db.execute("update button set page_id = {n} where product_id = 6")
-    :slot_of_more => db.execute("update button set slot = {n} where page_id = 1 and slot = 3")
-    :page_of_more => db.execute("update button set page_id = {n} where page_id = 1 and slot = 3")
-    :slot_of_category => db.execute("update button set slot = {n} where category_id = 1")
+  match self {
+    :slots_per_page => edit_in_sql("update store set slots_per_page = {n}")
+    :next_page_id => edit_in_sql("update store set next_page_id = {n}")
+    :category_of_page => edit_in_sql("update page set category_id = 1 where id = {n}")
+    :slot_of_product => edit_in_sql("update button set slot = {n} where product_id = 6")
+    :page_of_product => edit_in_sql("update button set page_id = {n} where product_id = 6")
+    :slot_of_more => edit_in_sql("update button set slot = {n} where page_id = 1 and slot = 3")
+    :page_of_more => edit_in_sql("update button set page_id = {n} where page_id = 1 and slot = 3")
+    :slot_of_category => edit_in_sql("update button set slot = {n} where category_id = 1")
     :page_of_category =>
-      db.execute("update button set page_id = {n}, slot = 3 where category_id = 1")
+      edit_in_sql("update button set page_id = {n}, slot = 3 where category_id = 1")
   }
 }
 
@@ -73,12 +67,9 @@ test "whatever is edited, the next change leaves a whole menu, or the log names 
   (column, value) = (each(Column.all), each(0, 2, 3, 4, 201))
   with_server(() => {
     set_up()
-    with db.Pool = db.new_pool(), Db = test_db.of_scene() {
-      // Postgres refuses some edits itself.
-      column.set_to(value) catch error.Error { cause: :foreign_key(_) | :duplicate(_), .. } {
-        return
-      }
-    }
+
+    // Postgres refuses some edits itself.
+    column.set_to(value) catch error.Error { cause: :foreign_key(_) | :duplicate(_), .. } { return }
 
     since = scenarios.checkpoint()
     status = office().delete("/products/1").status()
@@ -95,13 +86,10 @@ test "whatever is edited, the next change leaves a whole menu, or the log names 
 test "a menu that has lost its More button gets no preview or refresh, until a change mends it" {
   with_server(() => {
     set_up()
-    with db.Pool = db.new_pool(), Db = test_db.of_scene() {
-      _ = db.execute("delete from button where page_id = 1 and slot = 3")
-    }
-
+    edit_in_sql("delete from button where page_id = 1 and slot = 3")
     since = scenarios.checkpoint()
     expect office().get("/stores/1/refresh").status() == 500
-    expect office().post("/stores/1/refresh", `{"revision":1,"swaps":[]}`).status() == 500
+    expect send_refresh(1, 1, []).status() == 500
     expect since.was_logged("Store 1 has a damaged menu.")
     restock(1)
     expect office().get("/stores/1/refresh").status() == 200
