@@ -5,7 +5,7 @@ import ./scene {
   days_ago, new_account, new_category, new_products, new_store, office, restock, sell, send_merge,
   send_report, with_server, with_upgrade,
 }
-import ./views { drawing_of, sales_and_pace }
+import ./views { drawing_of, revision_of, sales_and_pace }
 
 with scenarios
 with Keys, keys.KeyChecks = scene.test_keys()
@@ -26,6 +26,28 @@ test "a pace has just the days that it should, wherever in a period today falls"
       for digit, age in [337, 338, 363, 364, 336, 365] { sell(1, 2, 10.pow(digit), days_ago(age)) }
       expect sales_and_pace(1, 1).1 == 1_111 and sales_and_pace(1, 2).1 == 1_111
     }
+  })
+}
+
+test "a pace is the larger of this year's sales and last year's, and the total has them all" {
+  with_server(() => {
+    set_up()
+    restock(1, add: [5])
+    for (product, count) in [(1, 5), (2, 50), (3, 16), (4, 1)] { sell(1, product, count) }
+    for (product, count, age) in [
+      (3, 4, 27),
+      (1, 900, 28),
+      (5, 500, 336),
+      (2, 10, 337),
+      (5, 40, 364),
+      (4, 70, 365),
+    ] {
+      sell(1, product, count, days_ago(age))
+    }
+
+    expect [1, 2, 3, 4, 5].map(product => sales_and_pace(1, product))
+      == [(905, 5), (60, 50), (20, 20), (71, 1), (540, 40)]
+    expect revision_of(1) == 2
   })
 }
 
@@ -89,7 +111,14 @@ test "a report for a malformed day counts nothing, and one for long ago only add
   with_server(() => {
     set_up()
     report = `{"day":DAY,"sales":[{"product_id":1,"count":1}]}`
-    for day in [`""`, `"2027-1-9"`, `"2026-02-29"`, `"2027-01-09T00:00:00Z"`, `20270109`] {
+    for day in [
+      `""`,
+      `"2027-1-9"`,
+      `"2026-02-29"`,
+      `"2026-02-30"`,
+      `"2027-01-09T00:00:00Z"`,
+      `20270109`,
+    ] {
       expect office().post("/stores/1/sales", report.replace("DAY", day)).status() == 400
     }
 
@@ -123,6 +152,18 @@ test "a merge hands sales over with their days, and so does a late report" {
     expect sales_and_pace(1, 1) == (55, 34)
     move_clock(24h)
     expect sales_and_pace(1, 1) == (55, 21)
+  })
+}
+
+test "a survivor's pace is worked out from both products' sales, and isn't the sum of their paces" {
+  with_server(() => {
+    set_up()
+    for (product, count, age) in [(1, 16, 0), (1, 4, 27), (2, 500, 336), (2, 40, 364)] {
+      sell(1, product, count, days_ago(age))
+    }
+
+    expect send_merge(2, into: 1).status() == 200
+    expect sales_and_pace(1, 1) == (560, 40)
   })
 }
 

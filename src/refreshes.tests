@@ -4,11 +4,9 @@ import server/scenarios
 import ./layout/changes { Spot }
 import ./scene {
   days_ago, new_account, new_catalog, new_category, new_product, new_products, new_store, office,
-  pin_in_place, restock, sell, send_merge, send_refresh, send_unpin, with_server,
+  pin_in_place, restock, sell, send_refresh, send_unpin, with_server,
 }
-import ./views {
-  drawing_of, labels_on, moves_since, revision_of, sales_and_pace, spot_of, summarize_preview,
-}
+import ./views { drawing_of, labels_on, moves_since, spot_of, summarize_preview }
 
 with scenarios
 with Keys, keys.KeyChecks = scene.test_keys()
@@ -81,80 +79,34 @@ fn expect_refusal(revision: Int, chosen: [Swap], code: Str) {
   expect office().get("/stores/1/menu").body == before
 }
 
-test "a store's best sellers are brought forward, and later changes go by pace" {
+// ## Previews
+
+test "a preview has the swaps that save the most taps, and moves nothing" {
   with_server(() => {
     set_up()
+    expect previewed()
+      == ((1, 558, 434), ["Kiwis for Apples 70", "Figs for Dates 28", "Herbs for Veg 26"])
     expect labels_on(1, "Home") == ["Fruit, Veg, More", "Herbs, Nuts"]
     expect labels_on(1, "Fruit")
       == ["Apples, Bananas, More", "Cherries, Dates, More", "Figs, Grapes, Kiwis"]
+  })
+}
 
-    for day in ["{days_ago(-2)}", "2026-02-30"] {
-      report = `{"day":"DAY","sales":[{"product_id":1,"count":1}]}`.replace("DAY", day)
-      expect office().post("/stores/1/sales", report).status() == 400
-    }
-
-    expect [apples, bananas, cherries, grapes, kiwis].map(id => sales_and_pace(1, id))
-      == [(905, 5), (60, 50), (20, 20), (71, 1), (540, 40)]
-    expect revision_of(1) == 1
-
-    expect previewed()
-      == ((1, 558, 434), ["Kiwis for Apples 70", "Figs for Dates 28", "Herbs for Veg 26"])
+test "a preview can be asked for 1 to 50 swaps" {
+  with_server(() => {
+    set_up()
     expect previewed("?swaps=1") == ((1, 558, 488), ["Kiwis for Apples 70"])
     for count in ["0", "51", "", "few"] {
       expect office().get("/stores/1/refresh?swaps={count}").status() == 400
     }
+  })
+}
 
-    till = new_account("till", "checkout", 1)
-    expect till.get("/stores/1/refresh").status() == 403
-    expect send_refresh(1, 1, swaps_named(["Kiwis for Apples"]), by: till).status() == 403
-
-    // Pins are never swapped.
+test "a preview leaves out pins, and the categories that lead to them" {
+  with_server(() => {
+    set_up()
     for product in [apples, kale] { pin_in_place(1, product) }
     expect previewed() == ((3, 558, 510), ["Kiwis for Dates 38", "Figs for Cherries 10"])
-    for swap in ["Kiwis for Apples", "Herbs for Veg"] {
-      expect_refusal(1, swaps_named([swap]), "stale_revision")
-      expect_refusal(3, swaps_named([swap]), "bad_swap")
-    }
-
-    expect send_unpin(1, apples).int_at("revision") == 4
-    expect send_unpin(1, kale).int_at("revision") == 5
-
-    for swap in [
-      "Bananas for Apples", "Figs for Kale", "Apples for Kiwis", "Kiwis for More", "gap for Veg",
-    ] {
-      expect_refusal(5, swaps_named([swap]), "bad_swap")
-    }
-
-    expect_refusal(5, swaps_named(["Kiwis for Apples", "Figs for Apples"]), "bad_swap")
-
-    // Two of the three swaps are made.
-    chosen = swaps_named(["Kiwis for Apples", "Herbs for Veg"])
-    expect send_refresh(1, 5, chosen).body == `{"revision":6}`
-    expect labels_on(1, "Home") == ["Fruit, Herbs, More", "Veg, Nuts"]
-    expect labels_on(1, "Fruit")
-      == ["Kiwis, Bananas, More", "Cherries, Dates, More", "Figs, Grapes, Apples"]
-    expect Set.of(moves_since(1, 5)) == Set.of([
-      "Kiwis moved", "Apples moved", "Herbs moved", "Veg moved",
-      "Basil rerouted", "Mint rerouted", "Kale rerouted", "Leeks rerouted",
-    ])
-    expect_refusal(5, chosen, "stale_revision")
-    expect send_refresh(1, 6, []).body == `{"revision":6}`
-
-    // The third no longer saves anything.
-    expect previewed() == ((6, 462, 434), ["Figs for Dates 28"])
-    sell(1, dates, 28)
-    expect_refusal(6, swaps_named(["Figs for Dates"]), "no_saving")
-
-    mangoes = new_product("Mangoes", 1)
-    sell(1, mangoes, 45, days_ago(340))
-    kiwis_slot = spot_of(1, "Kiwis")
-    restock(1, add: [mangoes])
-    expect spot_of(1, "Mangoes") == kiwis_slot
-    expect labels_on(1, "Fruit")
-      == ["Mangoes, Bananas, More", "Kiwis, Dates, More", "Figs, Cherries, More", "Apples, Grapes"]
-
-    expect send_merge(kiwis, into: cherries).status() == 200
-    expect sales_and_pace(1, cherries) == (560, 40)
   })
 }
 
@@ -180,15 +132,133 @@ test "a preview has five swaps unless it asks for more, and none for an empty ra
   })
 }
 
-test "a refresh has 50 swaps at most, and even an empty one needs the present revision" {
+// ## Refreshes that are made
+
+// These are two of the three that a preview has.
+fn two_swaps() -> List<Swap> { swaps_named(["Kiwis for Apples", "Herbs for Veg"]) }
+
+test "a refresh makes just the swaps that are sent, and saves the taps that its preview gave them" {
+  with_server(() => {
+    set_up()
+    expect send_refresh(1, 1, two_swaps()).body == `{"revision":2}`
+    expect labels_on(1, "Home") == ["Fruit, Herbs, More", "Veg, Nuts"]
+    expect labels_on(1, "Fruit")
+      == ["Kiwis, Bananas, More", "Cherries, Dates, More", "Figs, Grapes, Apples"]
+    expect previewed() == ((2, 558 - 70 - 26, 434), ["Figs for Dates 28"])
+  })
+}
+
+test "attendants are told of each swapped button, and of the products behind one" {
+  with_server(() => {
+    set_up()
+    expect send_refresh(1, 1, two_swaps()).status() == 200
+    expect Set.of(moves_since(1, 1)) == Set.of([
+      "Kiwis moved", "Apples moved", "Herbs moved", "Veg moved",
+      "Basil rerouted", "Mint rerouted", "Kale rerouted", "Leeks rerouted",
+    ])
+  })
+}
+
+test "a refresh with no swaps keeps the revision" {
+  with_server(() => {
+    set_up()
+    expect send_refresh(1, 1, []).body == `{"revision":1}`
+  })
+}
+
+test "buttons can be swapped once they're unpinned" {
+  with_server(() => {
+    set_up()
+    for product in [apples, kale] { pin_in_place(1, product) }
+    expect [apples, kale].map(product => send_unpin(1, product).int_at("revision")) == [4, 5]
+    expect send_refresh(1, 5, two_swaps()).body == `{"revision":6}`
+  })
+}
+
+test "a button that was brought forward is still pushed back by a newcomer with a higher pace" {
+  with_server(() => {
+    set_up()
+    expect send_refresh(1, 1, two_swaps()).status() == 200
+    sell(1, dates, 28)
+    mangoes = new_product("Mangoes", 1)
+    sell(1, mangoes, 45, days_ago(340))
+    kiwis_spot = spot_of(1, "Kiwis")
+    restock(1, add: [mangoes])
+    expect spot_of(1, "Mangoes") == kiwis_spot
+    expect labels_on(1, "Fruit")
+      == ["Mangoes, Bananas, More", "Kiwis, Dates, More", "Figs, Cherries, More", "Apples, Grapes"]
+  })
+}
+
+// ## Refreshes that are refused
+
+test "a checkout can neither preview a refresh nor make one" {
+  with_server(() => {
+    set_up()
+    till = new_account("till", "checkout", 1)
+    expect till.get("/stores/1/refresh").status() == 403
+    expect send_refresh(1, 1, swaps_named(["Kiwis for Apples"]), by: till).status() == 403
+  })
+}
+
+test "a refresh needs the present revision, even if it's empty or has just been made" {
+  with_server(() => {
+    set_up()
+    expect_refusal(0, [], "stale_revision")
+    chosen = two_swaps()
+    expect send_refresh(1, 1, chosen).status() == 200
+    expect_refusal(1, chosen, "stale_revision")
+  })
+}
+
+test "a swap can't move a pin or the way to one, though an old revision is the first reason" {
+  with_server(() => {
+    set_up()
+    for product in [apples, kale] { pin_in_place(1, product) }
+    for swap in two_swaps() {
+      expect_refusal(3, [swap], "bad_swap")
+      expect_refusal(1, [swap], "stale_revision")
+    }
+  })
+}
+
+test "a swap needs a deeper button and a nearer one of its section, and neither can be More" {
+  with_server(() => {
+    set_up()
+    for swap in swaps_named([
+      "Bananas for Apples", "Figs for Kale", "Apples for Kiwis", "Kiwis for More", "gap for Veg",
+    ]) {
+      expect_refusal(1, [swap], "bad_swap")
+    }
+  })
+}
+
+test "a button can't be in two swaps" {
+  with_server(() => {
+    set_up()
+    expect_refusal(1, swaps_named(["Kiwis for Apples", "Figs for Apples"]), "bad_swap")
+  })
+}
+
+test "a swap is refused if sales since its preview leave it nothing to save" {
+  with_server(() => {
+    set_up()
+    expect previewed().1.has("Figs for Dates 28")
+    sell(1, dates, 28)
+    expect_refusal(1, swaps_named(["Figs for Dates"]), "no_saving")
+  })
+}
+
+test "a refresh has 50 swaps at most" {
   with_server(() => {
     set_up()
     swap = swaps_named(["Kiwis for Apples"])[0]
     expect_refusal(1, List.filled(50, swap), "bad_swap")
     expect send_refresh(1, 1, List.filled(51, swap)).status() == 400
-    expect_refusal(0, [], "stale_revision")
   })
 }
+
+// ## Races and failures
 
 test "of two refreshes that are sent at once, one is made and the other is stale" {
   set_time_limit(5m)
@@ -208,7 +278,7 @@ test "whatever fails, a refresh makes all of its swaps or none" {
   set_time_limit(5m)
   with_server(() => {
     set_up()
-    (before, chosen) = (drawing_of(1), swaps_named(["Kiwis for Apples", "Herbs for Veg"]))
+    (before, chosen) = (drawing_of(1), two_swaps())
     reply = simulate(() => send_refresh(1, 1, chosen))
     if drawing_of(1) == before {
       expect reply.end is not :status(200) and moves_since(1, 1).is_empty()
