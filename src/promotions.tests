@@ -16,7 +16,7 @@ const kale = 3
 const pumpkins = 5
 const pecans = 8
 
-// Stores 1 and 2 sell everything, and store 3 only sells fruit.
+// Stores 1 and 2 sell everything, on 6 slots and on 3, and store 3 only sells fruit.
 fn set_up() {
   new_catalog([
     ("Fruit", "Apples Bananas"),
@@ -28,69 +28,101 @@ fn set_up() {
   for (slots, range_size) in [(6, 9), (3, 9), (4, 2)] {
     restock(new_store("Store", slots), add: List.filled_by(range_size, at => at + 1))
   }
+
+  expect revisions() == [1, 1, 1] and labels_on(1, "Home") == ["Fruit, Veg, Herbs, Nuts"]
+  expect labels_on(2, "Home") == ["Fruit, Veg, More", "Herbs, Nuts"]
 }
 
 fn menus_and_moves(stores: [Int]) -> List<Text> {
   stores.flat_map(id => ["menu", "moves"].map(part => office().get("/stores/{id}/{part}").body))
 }
 
-fn promote_pumpkins_twice() {
-  others = menus_and_moves([2, 3])
-  for _ in 0..2 {
-    reply = send_promotion(pumpkins, slot: 4)
-    expect reply.status() == 200
-    expect reply.body == `{"pinned":[1],"skipped":[{"store_id":2,"code":"no_such_slot"}]}`
-    expect labels_on(1, "Home") == ["Fruit, Veg, Herbs, Nuts, Pumpkins"]
-    expect labels_on(1, "Veg") == ["Kale, Leeks"]
+const only_store_1_has_the_slot: Str =
+  `{"pinned":[1],"skipped":[{"store_id":2,"code":"no_such_slot"}]}`
 
-    expect moves_since(1, 1) == ["Pumpkins moved"]
-    expect revisions() == [2, 1, 1] and menus_and_moves([2, 3]) == others
-  }
-}
-
-fn promote_pecans() {
-  expect send_promotion(pecans, slot: 2).body
-    == `{"pinned":[1],"skipped":[{"store_id":2,"code":"slot_is_fixed"}]}`
-  expect labels_on(1, "Home") == ["Fruit, Veg, Pecans, Walnuts, Pumpkins, Herbs"]
-  expect revisions() == [3, 1, 1]
-}
-
-fn promote_apples() {
-  for (product, count) in [(apples, 5), (bananas, 40), (kale, 10)] { sell(2, product, count) }
-  expect send_promotion(apples, slot: 0).body == `{"pinned":[1,2,3],"skipped":[]}`
-  expect labels_on(2, "Home") == ["Apples, Bananas, More", "Herbs, Nuts, Veg"]
-  expect labels_on(3, "Home") == ["Apples, Bananas"]
-  expect revisions() == [4, 2, 2]
-}
-
-fn promote_quinces_before_they_are_sold() {
-  quinces = new_product("Quinces", 1)
-  expect send_promotion(quinces, slot: 1).body == `{"pinned":[],"skipped":[]}`
-    and revisions() == [5, 2, 2]
-  restock(3, add: [quinces])
-  expect drawing_of(3) == "1* Fruit[2 10 . .] . ."
-}
-
-test "a product is promoted in each store that can take it, and is then an ordinary pin" {
+test "a product is pinned at home where there's such a slot, and other stores are left alone" {
   with_server(() => {
     set_up()
-    expect revisions() == [1, 1, 1] and labels_on(1, "Home") == ["Fruit, Veg, Herbs, Nuts"]
-    expect labels_on(2, "Home") == ["Fruit, Veg, More", "Herbs, Nuts"]
-    promote_pumpkins_twice()
-    promote_pecans()
-    promote_apples()
+    others = menus_and_moves([2, 3])
+    reply = send_promotion(pumpkins, slot: 4)
+    expect reply.status() == 200 and reply.body == only_store_1_has_the_slot
+    expect labels_on(1, "Home") == ["Fruit, Veg, Herbs, Nuts, Pumpkins"]
+    expect labels_on(1, "Veg") == ["Kale, Leeks"] and moves_since(1, 1) == ["Pumpkins moved"]
+    expect revisions() == [2, 1, 1] and menus_and_moves([2, 3]) == others
+  })
+}
 
-    manager = new_account("ann", "manager", 1)
-    expect send_unpin(1, pumpkins, by: manager).body == `{"revision":5}`
+test "a store that already has the promoted pin counts as pinned, and nothing changes" {
+  with_server(() => {
+    set_up()
+    _ = send_promotion(pumpkins, slot: 4)
+    before = menus_and_moves([1, 2, 3])
+    reply = send_promotion(pumpkins, slot: 4)
+    expect reply.status() == 200 and reply.body == only_store_1_has_the_slot
+    expect menus_and_moves([1, 2, 3]) == before
+  })
+}
+
+test "a promotion takes the slot of a category's button, but not of More" {
+  with_server(() => {
+    set_up()
+    _ = send_promotion(pumpkins, slot: 4)
+    expect send_promotion(pecans, slot: 2).body
+      == `{"pinned":[1],"skipped":[{"store_id":2,"code":"slot_is_fixed"}]}`
+    expect labels_on(1, "Home") == ["Fruit, Veg, Pecans, Walnuts, Pumpkins, Herbs"]
+    expect revisions() == [3, 1, 1]
+  })
+}
+
+test "when a promotion overfills a home page, its slowest seller is pushed back" {
+  with_server(() => {
+    set_up()
+    for (product, count) in [(apples, 5), (bananas, 40), (kale, 10)] { sell(2, product, count) }
+    expect send_promotion(apples, slot: 0).body == `{"pinned":[1,2,3],"skipped":[]}`
+    expect labels_on(2, "Home") == ["Apples, Bananas, More", "Herbs, Nuts, Veg"]
+    expect labels_on(3, "Home") == ["Apples, Bananas"]
+    expect revisions() == [2, 2, 2]
+  })
+}
+
+test "a store's other promotions don't stop one in another slot" {
+  with_server(() => {
+    set_up()
+    for (product, slot) in [(pumpkins, 4), (pecans, 2)] { _ = send_promotion(product, slot) }
+    expect send_promotion(apples, slot: 0).body == `{"pinned":[1,2,3],"skipped":[]}`
+    expect revisions() == [4, 2, 2]
+  })
+}
+
+test "a promotion is then an ordinary pin, which the store's manager can end" {
+  with_server(() => {
+    set_up()
+    _ = send_promotion(pumpkins, slot: 4)
+    expect send_unpin(1, pumpkins, by: new_account("ann", "manager", 1)).body == `{"revision":3}`
     expect labels_on(1, "Veg") == ["Kale, Leeks, Pumpkins"]
-    promote_quinces_before_they_are_sold()
+  })
+}
 
+test "a store that starts selling a product later doesn't get its promotion" {
+  with_server(() => {
+    set_up()
+    _ = send_promotion(apples, slot: 0)
+    quinces = new_product("Quinces", 1)
+    expect send_promotion(quinces, slot: 1).body == `{"pinned":[],"skipped":[]}`
+    expect revisions() == [2, 2, 2]
+    restock(3, add: [quinces])
+    expect drawing_of(3) == "1* Fruit[2 10 . .] . ."
+  })
+}
+
+test "a promotion changes nothing without a slot from 0 to 199, a product and head office's role" {
+  with_server(() => {
+    set_up()
     before = menus_and_moves([1, 2, 3])
     expect office().post("/products/{kale}/promote", "\{}").status() == 400
-    expect send_promotion(kale, slot: -1).status() == 400
-      and send_promotion(kale, slot: 200).status() == 400
+    for slot in [-1, 200] { expect send_promotion(kale, slot).status() == 400 }
     expect send_promotion(999, slot: 3).status() == 404
-    expect send_promotion(kale, slot: 3, by: manager).status() == 403
+    expect send_promotion(kale, slot: 3, by: new_account("ann", "manager", 1)).status() == 403
     expect menus_and_moves([1, 2, 3]) == before
   })
 }
