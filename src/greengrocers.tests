@@ -1,7 +1,16 @@
-// Three stores that have pinned Tomatoes, which head office then merges away, for tests.
-import ./scene { new_catalog, new_store, pin_in_place, restock, send_merge, send_pin }
+// The stores that several files of tests start from.
+import ./scene {
+  new_catalog, new_category, new_products, new_store, pin_in_place, restock, send_merge, send_pin,
+}
 import ./views { spot_at_home }
 
+// Stores 1 and 2 sell the first three of six fruits.
+pub fn open_two_fruit_shops() {
+  new_products(6, new_category("Fruit"))
+  for name in ["North", "South"] { restock(new_store(name), add: [1, 2, 3]) }
+}
+
+// Three stores have pinned Tomatoes, which head office then merges into Vine tomatoes.
 // Fruit is products 1 to 3, and Veg is 4 to 6. Store 2 doesn't sell Vine tomatoes, and store 3's
 // pin is at home. The merge leaves them all at revision 3.
 pub fn merge_tomatoes() {

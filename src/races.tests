@@ -1,10 +1,11 @@
-// Callers who act at the same time, in the many orders that a simulation tries.
+// Callers who act at the same time. A simulation tries them in many orders.
 import keys
 import tasks
 import server/scenarios
+import ./greengrocers
 import ./scene {
   new_category, new_products, new_store, office, pin_in_place, restock, sell, send_merge, send_pin,
-  send_promotion, with_server,
+  send_promotion, send_range, with_server,
 }
 import ./views { drawing_of, sales_and_pace, spot_at_home }
 
@@ -113,5 +114,29 @@ test "when a manager and a promotion want one slot at once, just one of them get
       expect outcome == `{"pinned":[1,2],"skipped":[]}` and reply.text_at("code") == "slot_is_fixed"
       expect drawing_of(2) == "Fruit[1 4 3 5] . . 2*"
     }
+  })
+}
+
+test "changes to one store that arrive at once are all kept" {
+  with_server(() => {
+    greengrocers.open_two_fruit_shops()
+    expect tasks.map_index(3, i => send_range(1, add: [4 + i]).status()) == [200, 200, 200]
+    taps = office().get("/stores/1/taps")
+    expect taps.int_at("revision") == 4 and taps.int_at("products.size") == 6
+  })
+}
+
+test "a product that's removed just as a store adds it leaves no button" {
+  with_server(() => {
+    greengrocers.open_two_fruit_shops()
+    remover = each(0, 1)
+    statuses = tasks.map_index(2, i => if i == remover {
+      office().delete("/products/4").status()
+    } else {
+      send_range(1, add: [4]).status()
+    })
+
+    expect statuses[remover] == 204 and statuses[1 - remover] is 200 | 422
+    expect drawing_of(1) == "Fruit[1 2 3 .] . . ."
   })
 }

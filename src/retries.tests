@@ -1,9 +1,12 @@
-// A caller who gets 503 sends the write again, so the first must have saved nothing.
+// A write that fails is saved whole or not at all. A caller who gets 503 sends it again, so the
+// first must have saved nothing.
 import keys
 import tasks
 import server/scenarios
-import ./scene { office, with_server }
-import ./views { sales_and_pace }
+import server/test_db
+import ./greengrocers
+import ./scene { office, sell, send_merge, send_promotion, with_server }
+import ./views { drawing_of, moves_since, sales_and_pace }
 import ./writes { Write, hold, set_up }
 
 with scenarios
@@ -86,5 +89,40 @@ test "a store's write gets its 503 just 30 s after it was sent, wherever it was 
         expect 30s <= Clock.now() - sent_at < 31s
       }),
     )
+  })
+}
+
+test "whatever fails, a merge reaches every store or none, and counts its sales once" {
+  set_time_limit(5m)
+  with_server(() => {
+    greengrocers.open_two_fruit_shops()
+    sell(2, 1, 5)
+    retrying = office().with_header("idempotency-key", "k")
+    _ = simulate(() => send_merge(1, into: 4, by: retrying))
+    expect test_db.rows("select 1 from button where product_id = 1").size is 0 | 2
+
+    expect send_merge(1, into: 4, by: retrying).status() == 200
+    for store in [1, 2] { expect drawing_of(store) == "Fruit[4 2 3 .] . . ." }
+    expect sales_and_pace(2, 4).0 == 5
+    expect moves_since(2, 1).size == 2
+  })
+}
+
+test "whatever fails, a promotion is saved whole or not at all, and no store is skipped for it" {
+  set_time_limit(5m)
+  with_server(() => {
+    greengrocers.open_two_fruit_shops()
+    retrying = office().with_header("idempotency-key", "k")
+    reply = simulate(() => send_promotion(1, slot: 3, by: retrying))
+    pin_count = test_db.rows("select 1 from button where is_pinned").size
+    expect pin_count is 0 | 2
+    if reply.end is :status(200) { expect pin_count == 2 }
+    if reply.end is :status(503) { expect pin_count == 0 }
+
+    expect send_promotion(1, slot: 3, by: retrying).body == `{"pinned":[1,2],"skipped":[]}`
+    for store in [1, 2] {
+      expect drawing_of(store) == "Fruit[. 2 3 .] . . 1*"
+      expect moves_since(store, 1).size == 1
+    }
   })
 }

@@ -1,9 +1,12 @@
 // Menus that have been edited by hand in SQL.
 import error
 import keys
+import sql
 import server/scenarios
+import ./greengrocers
 import ./scene {
-  edit_in_sql, new_category, new_products, new_store, office, restock, send_refresh, with_server,
+  edit_in_sql, new_category, new_products, new_store, office, restock, send_range, send_refresh,
+  with_server,
 }
 import ./views { drawing_of }
 
@@ -14,6 +17,30 @@ fn set_up() {
   new_products(6, new_category("Fruit"))
   restock(new_store("North"), add: [1, 2, 3, 4, 5, 6])
   expect drawing_of(1) == "Fruit[1 2 3 More[4 5 6 .]] . . ."
+}
+
+test "the database refuses a product with no button, and a button with no product" {
+  with_server(() => {
+    greengrocers.open_two_fruit_shops()
+    statement: sql.Statement = each(
+      "delete from button where product_id = 1",
+      "delete from listing where product_id = 1",
+      "delete from product where id = 1",
+    )
+
+    expect edit_in_sql(statement) fails error.Error { cause: :foreign_key(_), .. }
+  })
+}
+
+test "a menu that was damaged from outside isn't built on, and the log names its store" {
+  with_server(() => {
+    greengrocers.open_two_fruit_shops()
+    edit_in_sql("delete from button where store_id = 2 and category_id = 1")
+    since = scenarios.checkpoint()
+    expect office().delete("/products/1").status() == 500
+    expect since.was_logged("Store 2 has a damaged menu.")
+    expect send_range(1, add: [4]).status() == 200 and drawing_of(1) == "Fruit[1 2 3 4] . . ."
+  })
 }
 
 test "the log names a store whose pages were made too small for their buttons" {
