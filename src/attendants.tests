@@ -1,9 +1,11 @@
 import keys
 import server/scenarios
+import ./greengrocers
 import ./scene {
-  new_account, new_category, new_product, new_store, pin_in_place, restock, sell, with_server,
+  new_account, new_category, new_product, new_store, office, pin_in_place, restock, sell,
+  with_server,
 }
-import ./views { summarize_moves }
+import ./views { moves_since, revisions, summarize_moves }
 
 with scenarios
 with Keys, keys.KeyChecks = scene.test_keys()
@@ -53,5 +55,35 @@ test "moves come newest first, a page at a time, and include a category's button
       == ["Lime moved", "Kiwi removed", "Fig removed", "apple removed", "Pear removed"]
     expect summarize_moves(al.get("/stores/1/moves?limit=2&after={first.text_at("next")}"))
       == ["Fruit removed", "Lime added"]
+  })
+}
+
+test "moves keep the names of their time" {
+  with_server(() => {
+    greengrocers.pin_cherries()
+    expect office().patch("/products/3", `{"name":"Radishes","category_id":2}`).status() == 200
+    expect office().put("/categories/2", `{"name":"Greens"}`).status() == 200
+    expect revisions() == [4, 3, 1]
+
+    moves = office().get("/stores/2/moves?since=1")
+    expect summarize_moves(moves) == ["Radishes moved"]
+    expect moves.text_at("items.0.was_at.title") == "Fruit"
+    expect moves.text_at("items.0.now_at.title") == "Veg"
+    expect moves_since(2, 0).has("Cherries added")
+  })
+}
+
+test "the list of taps ignores case, but puts an accented letter after z" {
+  with_server(() => {
+    greengrocers.pin_cherries()
+    added = [
+      new_product("Äpfel", 1, code: "1"),
+      new_product("Zucchini", 2),
+      new_product("beans", 2),
+    ]
+    restock(3, add: added + [5])
+    taps = office().get("/stores/3/taps")
+    expect List.filled_by(taps.int_at("products.size"), at => taps.text_at("products.{at}.name"))
+      == ["beans", "Kale", "Leeks", "Zucchini", "Äpfel"]
   })
 }

@@ -1,3 +1,4 @@
+import json
 import keys
 import server/scenarios { anonymous }
 import ./scene {
@@ -14,6 +15,15 @@ test "head office adds categories, each with a name of its own" {
     expect office().get("/categories").int_at("items.0.id") == id
     expect office().post("/categories", `{"name":"Fruit"}`).text_at("code") == "name_taken"
     expect anonymous().get("/categories").status() == 401
+  })
+}
+
+test "two names are only the same if they're spelled exactly alike" {
+  with_server(() => {
+    _ = new_category("Fruit")
+    expect ["fruit", "Fruit ", "Fruit"].map(
+      name => office().post("/categories", json.object().put("name", name).finish()).status()
+    ) == [201, 201, 409]
   })
 }
 

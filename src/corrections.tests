@@ -3,7 +3,7 @@ import keys
 import tasks
 import server/scenarios { Reply }
 import ./greengrocers
-import ./scene { days_ago, new_account, sell, send_merge, send_report, with_server }
+import ./scene { days_ago, new_account, restock, sell, send_merge, send_report, with_server }
 import ./views { revision_of, sales_and_pace }
 
 with scenarios
@@ -75,6 +75,18 @@ test "a day can't be taken below zero with the sales of another day or store, wh
       expect send_report(1, [(kale, -1)], days_ago(age)).status() == 200
       expect sales_and_pace(1, kale) == (28 - age, max(27 - age, 0))
     }
+  })
+}
+
+test "a count can be taken back for tomorrow or long ago, and for a product outside the range" {
+  with_server(() => {
+    greengrocers.pin_cherries()
+    sell(3, leeks, 9, days_ago(-1))
+    expect is_below_zero(send_report(3, [(leeks, -4)], days_ago(0)))
+    sell(3, leeks, -4, days_ago(-1))
+    for count in [3, -1] { sell(3, leeks, count, days_ago(400)) }
+    restock(3, add: [leeks])
+    expect sales_and_pace(3, leeks) == (7, 0)
   })
 }
 

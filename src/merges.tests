@@ -2,10 +2,10 @@ import keys
 import server/scenarios { Reply }
 import ./greengrocers
 import ./scene {
-  new_category, new_products, new_store, office, pin_in_place, restock, sell, send_merge,
+  new_category, new_products, new_store, office, pin_in_place, restock, sell, send_merge, send_pin,
   send_range, send_unpin, with_server,
 }
-import ./views { drawing_of, revision_of, sales_and_pace }
+import ./views { drawing_of, revision_of, revisions, sales_and_pace }
 
 with scenarios
 with Keys, keys.KeyChecks = scene.test_keys()
@@ -73,6 +73,33 @@ test "a merged id is judged by its present survivor, and by the range before the
     restock(1, remove: [5])
     restock(1, add: [5], remove: [3])
     expect names_survivor(send_unpin(1, 3), 5)
+  })
+}
+
+// Onions go into Kale, and then Bananas into Apples.
+fn merge_onions_and_bananas() {
+  greengrocers.pin_cherries()
+  expect send_merge(6, into: 4).status() == 200 and send_merge(2, into: 1).status() == 200
+  expect revisions() == [4, 3, 1]
+}
+
+test "the lowest merged id is the one that's named, and ahead of an unknown product" {
+  with_server(() => {
+    merge_onions_and_bananas()
+    reply = send_range(1, add: [999], remove: [6, 2])
+    expect reply.status() == 409 and reply.text_at("code") == "merged_product"
+    expect reply.text_at("error") == "Product 2 was merged into product 1."
+    expect revisions() == [4, 3, 1]
+  })
+}
+
+test "a merged id can't be added to a range, or pinned" {
+  with_server(() => {
+    merge_onions_and_bananas()
+    (added, pinned) = (send_range(1, add: [2]), send_pin(1, 2))
+    expect added.status() == 422 and added.text_at("code") == "unknown_product"
+    expect pinned.status() == 409 and pinned.text_at("code") == "not_in_range"
+    expect revisions() == [4, 3, 1]
   })
 }
 

@@ -1,8 +1,9 @@
 // A checkout only redraws its menu when the revision is new.
 import keys
 import server/scenarios
+import ./greengrocers
 import ./scene { new_catalog, new_store, office, restock, send_pin, send_unpin, with_server }
-import ./views { drawing_of, moves_since, revision_of, revisions, spot_at_home }
+import ./views { drawing_of, labels_on, moves_since, revision_of, revisions, spot_at_home }
 
 with scenarios
 with Keys, keys.KeyChecks = scene.test_keys()
@@ -67,5 +68,19 @@ test "a request that both renames a product and moves it raises the revision by 
     set_up()
     edit_product(4, `{"name":"Curly kale","category_id":1}`)
     expect drawing_of(1) == "Fruit[1 2 4 .] 3 . ." and revisions() == [2, 1]
+  })
+}
+
+test "a renamed product that a pin keeps from moving raises that store's revision by one too" {
+  with_server(() => {
+    greengrocers.pin_cherries()
+    for _ in 0..2 {
+      edit_product(3, `{"name":"Radishes","category_id":2}`)
+      expect revisions() == [3, 2, 1]
+      expect labels_on(1, "Fruit") == ["Apples, Bananas, Radishes"] and moves_since(1, 2).is_empty()
+      expect drawing_of(1).starts_with("Fruit[1 2 3* . . .]")
+      expect labels_on(2, "Veg") == ["Kale, Leeks, Onions, Radishes"]
+      expect moves_since(2, 1) == ["Radishes moved"]
+    }
   })
 }

@@ -2,10 +2,12 @@ import keys
 import tasks
 import server/scenarios
 import server/test_db
+import ./greengrocers
 import ./scene {
-  new_account, new_category, new_products, new_store, restock, sell, send_report, with_server,
+  new_account, new_category, new_products, new_store, office, restock, sell, send_report,
+  with_server,
 }
-import ./views { drawing_of }
+import ./views { drawing_of, sales_and_pace }
 
 with scenarios
 with Keys, keys.KeyChecks = scene.test_keys()
@@ -68,5 +70,15 @@ test "an idempotency key belongs to its account, so another account's repeat cou
     }
 
     expect total_sold() == "2"
+  })
+}
+
+test "a report may be 256 KiB, and no more" {
+  with_server(() => {
+    greengrocers.pin_cherries()
+    report = `{"sales":[{"product_id":4,"count":1}]}`
+    expect office().post("/stores/3/sales", report.pad_end(262_144)).status() == 200
+    expect office().post("/stores/3/sales", report.pad_end(262_145)).status() == 413
+    expect sales_and_pace(3, 4) == (1, 1)
   })
 }

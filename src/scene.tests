@@ -112,8 +112,9 @@ pub fn new_account(name: Str, role: Str, store: Int?) -> TestClient {
   with_token(name, office().post("/accounts", body).text_at("token"))
 }
 
-pub fn new_product(name: Str, category: Int) -> Int {
-  body = json.object().put("name", name).put("code", name).put("picture", "{name}.png")
+// Its code is its name, unless it's given one.
+pub fn new_product(name: Str, category: Int, code: Str? = none) -> Int {
+  body = json.object().put("name", name).put("code", code else name).put("picture", "{name}.png")
   office().post("/products", body.put("category_id", category).finish()).int_at("id")
 }
 
