@@ -12,12 +12,18 @@ import ./layout/pages { ProductId }
 
 pub fn today() -> Date { time.date(Clock.now()) }
 
-// Leaves out some products whose pace is 0.
+// A pace is the larger of the sales in two windows of this many days.
+const window_days = 28
+
+const year_days = 52 * 7
+
+// One window ends today, and the other began a year ago today. Leaves out some products whose pace
+// is 0.
 pub fn load(edit tx: Tx, store: VisibleStore) -> Map<ProductId, Int> {
   day = today().day_number()
-  var paces = sold_during(edit tx, store.sales_periods(), day - 27, day)
-  dated = store.sales_periods().where("is_dated")
-  for id, last_year in sold_during(edit tx, dated, day - 364, day - 337) {
+  var paces = sold_during(edit tx, store.sales_periods(), day - window_days + 1, day)
+  (dated, a_year_ago) = (store.sales_periods().where("is_dated"), day - year_days)
+  for id, last_year in sold_during(edit tx, dated, a_year_ago, a_year_ago + window_days - 1) {
     paces[id] = max(paces.get(id) else 0, last_year)
   }
 

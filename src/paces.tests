@@ -167,6 +167,9 @@ test "a survivor's pace is worked out from both products' sales, and isn't the s
   })
 }
 
+// These are the steps in database.stet that come before "create_sales_period".
+const steps_before_sales_had_days = 11
+
 const old_rows: List<Sql> = [
   "insert into category (name) values ('Fruit')",
   "insert into store (name, slots_per_page) values ('North', 4)",
@@ -175,7 +178,7 @@ const old_rows: List<Sql> = [
 ]
 
 test "old totals count as sold on the day of the upgrade, and never as last year's" {
-  with_upgrade(11, old_rows, () => {
+  with_upgrade(steps_before_sales_had_days, old_rows, () => {
     restock(1, add: [1, 2])
     expect sales_and_pace(1, 1) == (500, 500) and sales_and_pace(1, 2) == (70, 70)
     sell(1, 1, 1)
@@ -189,7 +192,7 @@ test "old totals count as sold on the day of the upgrade, and never as last year
 }
 
 test "old totals can't be taken back, even on the day of the upgrade" {
-  with_upgrade(11, old_rows, () => {
+  with_upgrade(steps_before_sales_had_days, old_rows, () => {
     restock(1, add: [1])
     sell(1, 1, 2)
     expect send_report(1, [(1, -3)]).text_at("code") == "below_zero"

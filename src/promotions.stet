@@ -6,7 +6,7 @@ import server/http
 import server/row_ids
 import ./access { CatalogEditor, LockedStore }
 import ./layout/changes { Refusal }
-import ./layout/pages { ProductId }
+import ./layout/pages { ProductId, Slot }
 import ./products
 import ./saved_menus
 import ./turns
@@ -15,7 +15,6 @@ pub fn add_routes(edit router: http.Router<Text>) {
   turns.change(edit router, turns.across_stores, "POST /products/:id/promote", promote)
 }
 
-type Slot = Int where 0 <= it <= 199
 data Promotion is Json { slot: Slot }
 
 data Outcome is Json { pinned: List<Int> = [], skipped: List<Skipped> = [] }

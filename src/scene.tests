@@ -21,7 +21,8 @@ pub fn test_keys() -> FakeKeys {
 
 pub fn with_server(scene: fn()) { with_settings([], scene) }
 
-// The database starts as an older build left it, after this many steps and with these rows.
+// The database starts as an older build left it, after this many migration steps and with these
+// rows.
 pub fn with_upgrade(step_count: Int, inserts: [Sql], scene: fn()) {
   test_db.run(main.main, database.Migrations.steps[..step_count], inserts: inserts, scene)
 }

@@ -1,24 +1,24 @@
-import ./pictures { draw_menu, menu_of, range_of }
+import ./pictures { draw_menu, parse_menu, range_of }
 
 // The pages' ids are 1; 11 and 12; and 21.
 const shop: List<Str> = ["c1 c2 301 .", "150 140 130 > | 120 110 105 .", "220 210 . ."]
 const products: List<Int> = [105, 110, 120, 130, 140, 150, 210, 220, 301]
 
 fn changed(change: Change, pinned: [Int] = [], range: [Int] = products) -> Text {
-  draw_menu(apply(menu_of(shop, pinned), change, range_of(range)))
+  draw_menu(apply(parse_menu(shop, pinned), change, range_of(range)))
 }
 
 fn pin_at(id: ProductId, page_id: PageId, slot: Int) -> Change { :pin(id, Spot { page_id, slot }) }
 
 test "pinning a button where it is moves nothing" {
-  expect changed(:pin(110, none)) == draw_menu(menu_of(shop))
-  expect changed(pin_at(110, 12, 1), pinned: [110]) == draw_menu(menu_of(shop))
+  expect changed(:pin(110, none)) == draw_menu(parse_menu(shop))
+  expect changed(pin_at(110, 12, 1), pinned: [110]) == draw_menu(parse_menu(shop))
 }
 
 test "a favorite is pinned at home, and goes back to its category when it's unpinned" {
-  pinned = apply(menu_of(shop), pin_at(150, 1, 3), range_of(products))
+  pinned = apply(parse_menu(shop), pin_at(150, 1, 3), range_of(products))
   expect draw_menu(pinned) == "c1 c2 301 150; c1: 120 140 130 > | . 110 105 .; c2: 220 210 . ."
-  expect draw_menu(apply(pinned, :unpin(150), range_of(products))) == draw_menu(menu_of(shop))
+  expect draw_menu(apply(pinned, :unpin(150), range_of(products))) == draw_menu(parse_menu(shop))
 }
 
 test "a button that's in a pin's way changes places with it, or pushes a slower one back" {
@@ -43,12 +43,12 @@ test "each page keeps a slot that More could have" {
 
 test "a promotion is a pin on the first home page" {
   (id, slot) = (ProductId(each(products)), each(0..4))
-  (before, range) = (menu_of(shop), range_of(products))
+  (before, range) = (parse_menu(shop), range_of(products))
   expect apply(before, :promote(id, slot), range) == apply(before, pin_at(id, 1, slot), range)
 }
 
 test "promoting a product that's pinned in that very place changes nothing" {
-  before = menu_of(shop, pinned: [301])
+  before = parse_menu(shop, pinned: [301])
   expect apply(before, :promote(301, 2), range_of(products)) == before
 }
 
@@ -57,7 +57,7 @@ test "a promotion doesn't move the product's own pin, at home or in its category
   expect changed(:promote(150, each(0, 3)), pinned: [150]) fails :pinned_elsewhere
 
   // The slot is the same, but the page isn't.
-  two_home_pages = menu_of(["101 201 301 > | 401 501 . ."], pinned: [401])
+  two_home_pages = parse_menu(["101 201 301 > | 401 501 . ."], pinned: [401])
   range = range_of([101, 201, 301, 401, 501])
   expect apply(two_home_pages, :promote(401, 0), range) fails :pinned_elsewhere
 }
@@ -72,13 +72,13 @@ test "a promotion that a pin's own rules refuse gets that refusal" {
 
 test "a category takes the slot of the product that stood for it, and not of one that's unpinned" {
   (stand_in, joiner) = each((101, 102), (102, 101))
-  before = menu_of(["{stand_in} . . {joiner}"], pinned: [joiner])
+  before = parse_menu(["{stand_in} . . {joiner}"], pinned: [joiner])
   expect draw_menu(apply(before, :unpin(ProductId(joiner)), range_of([101, 102])))
     == "c1 . . .; c1: 102 101 . ."
 }
 
 test "the slot that a pin leaves goes to the best seller behind More" {
-  before = menu_of(["102 101 201 > | 301 405 503 ."], pinned: [101])
+  before = parse_menu(["102 101 201 > | 301 405 503 ."], pinned: [101])
   expect draw_menu(apply(before, :unpin(101), range_of([101, 102, 201, 301, 405, 503])))
     == "c1 405 201 > | 301 . 503 .; c1: 102 101 . ."
 }
@@ -87,7 +87,7 @@ test "nor does it take the slot of one that arrives by a merge, or from another 
   (stand_in, joiner) = each((101, 102), (102, 101))
   (other, change): (Int, Change) =
     each((201, :merge(201, ProductId(joiner))), (joiner, :recategorize(ProductId(joiner))))
-  expect draw_menu(apply(menu_of(["{stand_in} . . {other}"]), change, range_of([101, 102])))
+  expect draw_menu(apply(parse_menu(["{stand_in} . . {other}"]), change, range_of([101, 102])))
     == "c1 . . .; c1: 102 101 . ."
 }
 
@@ -119,7 +119,7 @@ test "a survivor that's on sale only leaves its button for a pin at home or in i
 }
 
 test "it's the pin's page that counts, and not the merged product's category" {
-  before = menu_of(["c1 c2 . .", "101 201 . .", "202 203 . ."], pinned: [201])
+  before = parse_menu(["c1 c2 . .", "101 201 . .", "202 203 . ."], pinned: [201])
   expect draw_menu(apply(before, :merge(201, 202), range_of([101, 202, 203])))
     == "101 c2 . .; c2: 202 203 . ."
   expect draw_menu(apply(before, :merge(201, 101), range_of([101, 202, 203])))

@@ -4,7 +4,6 @@ import ./menus { Menu, Stocked }
 import ./pages { Button, CategoryId, Page, PageId }
 import ./promises
 import ./rules
-import ./sections
 
 pub fn is_intact(menu: Menu) -> Bool {
   claim never panics
@@ -41,7 +40,7 @@ fn are_easy_to_find(menu: Menu, range: [Stocked]) -> Bool {
     result == range.all(product => promises.is_easy_to_find(product, menu))
   }
 
-  positions = sections.depths_of(menu.pages)
+  positions = pages.page_positions(menu.pages)
   range.all(product => {
     if menu.pinned.has(product.id) { return true }
     at = positions.get(:product(product.id)) else return false

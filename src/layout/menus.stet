@@ -86,7 +86,7 @@ fn Menu.entries_by_section(self, range: [Stocked]) -> Groups {
   claim never panics
   claim is_grouping(result, self, range)
 
-  positions = sections.depths_of(@pages)
+  positions = pages.page_positions(@pages)
   var groups = Groups()
   proof grouping_starts(groups, self)
   for at, product in range {
@@ -116,7 +116,7 @@ fn Menu.section_for(self, product: Stocked, positions: Map<Button, Int>) -> Cate
   }
 
   claim never panics
-  claim result == section_of(self, product)
+  claim result == section_meant_for(self, product)
 
   if not @pinned.has(product.id) { return product.category }
   @pages[positions.get(:product(product.id)) else panic("a pinned product has a button")].category
@@ -201,7 +201,7 @@ fn Menu.arrange_section(
 }
 
 fn entries_at_home(groups: Groups) -> List<Entry> {
-  proved require are_apart(groups)
+  proved require are_distinct_groups(groups)
   claim never panics except [total_pace]
   claim is_home_of(result, groups)
 
@@ -250,7 +250,9 @@ fn Menu.home_once_folded(
   home_entries: [Entry],
   joiner: Button?,
 ) -> List<Page> {
-  proved require is_workable(self) and are_apart(groups) and is_home_of(home_entries, groups)
+  proved require is_workable(self)
+    and are_distinct_groups(groups)
+    and is_home_of(home_entries, groups)
   claim never panics
   claim is_start(result, pages_of(@pages, none), home_entries)
 

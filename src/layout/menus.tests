@@ -1,7 +1,7 @@
-import ./pictures { draw_menu, menu_of, range_of }
+import ./pictures { draw_menu, parse_menu, range_of }
 
 fn arranged(before: [Str], products: [Int], pinned: [Int] = []) -> Text {
-  draw_menu(menu_of(before, pinned).arranged(range_of(products), none))
+  draw_menu(parse_menu(before, pinned).arranged(range_of(products), none))
 }
 
 test "each category gets a button at home, and an empty range has no pages" {
@@ -35,6 +35,8 @@ test "the button that leads to a pinned product isn't pushed back" {
 }
 
 test "a pin ends when its product leaves the range" {
-  expect menu_of(["101 201 . ."], pinned: [101, 201]).arranged(range_of([201]), none).pinned.keys()
+  expect parse_menu(["101 201 . ."], pinned: [101, 201])
+      .arranged(range_of([201]), none).pinned
+      .keys()
     == [201]
 }

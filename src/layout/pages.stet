@@ -18,7 +18,12 @@ pub PageId is Row
 // `more` leads to the next page of the same section.
 pub type Button = product(ProductId) | category(CategoryId) | more
 
-pub type SlotCount = Int where 3 <= it <= 200
+const max_slots = 200
+
+pub type SlotCount = Int where 3 <= it <= max_slots
+
+// A slot that the largest page has. Slots count from 0.
+pub type Slot = Int where 0 <= it <= max_slots - 1
 
 // A home page has no category, and a slot that holds none is a gap.
 pub data Page { id: PageId, category: CategoryId?, slots: List<Button?> }
@@ -69,6 +74,26 @@ fn Page.gap_for(self, button: Button) -> Int {
   }
 
   gap else panic("a page that isn't full has a gap")
+}
+
+// Returns the position in `all` of the page that each button is on.
+pub fn page_positions(all: [Page]) -> Map<Button, Int> {
+  claim every page in all {
+    every slot in page.slots {
+      if slot is some(button) { result.has(button) }
+    }
+  }
+
+  claim every button, at in result { 0 <= at < all.size and all[at].slots.has(button) }
+
+  var positions = Map<Button, Int>()
+  for at, page in all {
+    for slot in page.slots {
+      if slot is some(button) { positions[button] = at }
+    }
+  }
+
+  positions
 }
 
 pub spec fn has_no_repeats(page: Page) -> Bool {

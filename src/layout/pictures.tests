@@ -17,7 +17,7 @@ fn draw_slot(slot: Button?) -> Text {
 }
 
 // The home pages' ids count up from 1, category 1's from 11, and so on.
-pub fn section_of(picture: Str, category: CategoryId? = none) -> List<Page> {
+pub fn parse_section(picture: Str, category: CategoryId? = none) -> List<Page> {
   first_id = 10 * Int(category else 0) + 1
   var section = List<Page>()
   for part in picture.split('|') {
@@ -37,10 +37,10 @@ fn slot_of(word: Str) -> Button? {
 }
 
 // Takes the home section, and then those of categories 1, 2 and so on. Pages have four slots.
-pub fn menu_of(pictures: [Str], pinned: [Int] = []) -> Menu {
+pub fn parse_menu(pictures: [Str], pinned: [Int] = []) -> Menu {
   var all = List<Page>()
   for at, picture in pictures {
-    all.append(section_of(picture, if at == 0 { none } else { CategoryId(at) }))
+    all.append(parse_section(picture, if at == 0 { none } else { CategoryId(at) }))
   }
 
   Menu {

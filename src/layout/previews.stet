@@ -54,7 +54,7 @@ pub fn propose(menu: Menu, range: [Stocked], most: Size) -> Preview {
     }
 
     invariant every each in proposals { is_true_proposal(each, menu, range) }
-    invariant are_apart(proposals)
+    invariant use_each_button_once(proposals)
 
     proof contenders_agree(unused, menu, range)
     best = best_among(unused) else break

@@ -38,7 +38,7 @@ pub fn arrange(
   claim every entry in entries {
     every was in before {
       if entry.is_held and was.slots.has(entry.button) {
-        result.any(now => stays_put(entry.button, was, now))
+        result.any(now => is_in_same_spot(entry.button, was, now))
       }
     }
   }
@@ -61,7 +61,7 @@ pub fn arrange(
     if shows_movable(page, entries) { keeps_pages_up_to(page.id, before, result) }
   }
 
-  depths = depths_of(before)
+  depths = pages.page_positions(before)
   var waiting =
     entries.map(entry => Candidate { entry, depth: depths.get(entry.button) else newcomer_depth })
   var after = List<Page>(), depth = 0
@@ -157,7 +157,7 @@ pub spec fn shows_some_of(page: Page, entries: [Entry]) -> Bool {
   }
 }
 
-pub spec fn stays_put(button: Button, was: Page, now: Page) -> Bool {
+pub spec fn is_in_same_spot(button: Button, was: Page, now: Page) -> Bool {
   now.id == was.id and now.slots.size == was.slots.size and every at, slot in was.slots {
     if slot == button { now.slots[at] == slot }
   }
@@ -228,26 +228,6 @@ pub spec fn keeps_pages_up_to(id: PageId, before: [Page], after: [Page]) -> Bool
   every was in before {
     if was.id < id { after.any(now => now.id == was.id) }
   }
-}
-
-// Returns the position of the page that each button is on.
-pub fn depths_of(section: [Page]) -> Map<Button, Int> {
-  claim every page in section {
-    every slot in page.slots {
-      if slot is some(button) { result.has(button) }
-    }
-  }
-
-  claim every button, at in result { 0 <= at < section.size and section[at].slots.has(button) }
-
-  var depths = Map<Button, Int>()
-  for depth, page in section {
-    for slot in page.slots {
-      if slot is some(button) { depths[button] = depth }
-    }
-  }
-
-  depths
 }
 
 fn new_page(edit next_page_id: PageId, category: CategoryId?, slot_count: SlotCount) -> Page {

@@ -1,5 +1,5 @@
 import ./pages { ProductId }
-import ./pictures { draw, section_of }
+import ./pictures { draw, parse_section }
 
 // Pages have four slots. A product's pace is its tens, so 51 and 52 tie, and 60 outsells both.
 fn arranged(before: Str, products: [Int], held: [Int] = []) -> Text {
@@ -10,7 +10,7 @@ fn arranged(before: Str, products: [Int], held: [Int] = []) -> Text {
   })
 
   var next_page_id = PageId(100)
-  draw(arrange(none, section_of(before), entries, 4, edit next_page_id))
+  draw(arrange(none, parse_section(before), entries, 4, edit next_page_id))
 }
 
 test "a new section has its best sellers at the front" {

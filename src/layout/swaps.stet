@@ -3,7 +3,6 @@ import ./changes { Refusal, Spot }
 import ./menus { Menu, Stocked }
 import ./pages { Button, CategoryId, Page, ProductId }
 import ./promises { holds, is_intact, pace_of, page_number_of, shows }
-import ./sections
 
 part proofs/swaps
 
@@ -71,7 +70,7 @@ fn paces_of(menu: Menu, range: [Stocked]) -> Map<Button, Int> {
   claim never panics except [add_pace]
   claim every button: Button { (result.get(button) else 0) == pace_of(button, menu, range) }
 
-  positions = sections.depths_of(menu.pages)
+  positions = pages.page_positions(menu.pages)
   var paces = Map<Button, Int>()
   for done, product in range {
     invariant every button: Button {

@@ -1,6 +1,6 @@
 import ./changes { Change, Refusal, Spot }
 import ./pages { PageId }
-import ./pictures { draw_menu, menu_of, range_of }
+import ./pictures { draw_menu, parse_menu, range_of }
 
 // 150 is pinned at home, so category 1 has a pace of 33. Category 2 leads to a pin.
 const start: List<Str> = [
@@ -18,7 +18,7 @@ fn refreshed(chosen: [(Int, Int, Int, Int)]) -> Text {
     back: Spot { page_id: PageId(each.2), slot: each.3 },
   }))
 
-  draw_menu(changes.apply(menu_of(start, pinned: [150, 201]), change, range_of(products)))
+  draw_menu(changes.apply(parse_menu(start, pinned: [150, 201]), change, range_of(products)))
 }
 
 test "buttons exchange pages and slots, at home and in a category, even one that has a pin" {
@@ -56,7 +56,7 @@ test "a refresh isn't made on a menu that any other change would mend" {
     ("c1 201 202 .", "101 102 . ."),
   )
 
-  (menu, range) = (menu_of([home, fruit]), range_of([101, 102, 201]))
+  (menu, range) = (parse_menu([home, fruit]), range_of([101, 102, 201]))
   expect changes.can_apply(menu, :restock, range)
   expect not changes.can_apply(menu, :refresh([]), range)
 }

@@ -4,7 +4,7 @@ part of menus
 
 // ## Sharing out the range
 
-spec fn section_of(menu: Menu, product: Stocked) -> CategoryId? {
+spec fn section_meant_for(menu: Menu, product: Stocked) -> CategoryId? {
   opaque
   if menu.pinned.has(product.id)
       and menu.pages.find_where(page => page.slots.has(Button.product(product.id))) is some(at) {
@@ -24,7 +24,7 @@ spec fn group_of(groups: Groups, section: CategoryId?) -> [Entry] {
 
 spec fn entries_in(menu: Menu, range: [Stocked], section: CategoryId?) -> [Entry] {
   range
-    .filter(product => section_of(menu, product) == section)
+    .filter(product => section_meant_for(menu, product) == section)
     .map(product => entry_for(menu, product))
 }
 
@@ -44,7 +44,7 @@ proof fn grouping_starts(groups: Groups, menu: Menu) {
 proof fn grouping_grows(was: Groups, now: Groups, menu: Menu, range: [Stocked], at: Int) {
   require 0 <= at < range.size, is_grouping(was, menu, range[..at])
   require every section: CategoryId? {
-    if section == section_of(menu, range[at]) {
+    if section == section_meant_for(menu, range[at]) {
       now.has(section)
         and group_of(now, section) == group_of(was, section) + [entry_for(menu, range[at])]
     } else {
@@ -56,7 +56,7 @@ proof fn grouping_grows(was: Groups, now: Groups, menu: Menu, range: [Stocked], 
 }
 
 // Each group has some products' buttons, and no button is there twice.
-spec fn are_apart(groups: Groups) -> Bool {
+spec fn are_distinct_groups(groups: Groups) -> Bool {
   opaque
   every section, group in groups {
     group.size > 0 and group.all_distinct(entry => entry.button) and every entry in group {
@@ -77,11 +77,13 @@ proof fn group_has_its_products(
   claim group_of(groups, section).all_distinct(entry => entry.button)
   claim groups.has(section) == (group_of(groups, section).size > 0)
   claim every entry in group_of(groups, section) {
-    range.any(product => section_of(menu, product) == section and entry == entry_for(menu, product))
+    range.any(
+      product => section_meant_for(menu, product) == section and entry == entry_for(menu, product)
+    )
   }
 
   claim every product in range {
-    if section_of(menu, product) == section {
+    if section_meant_for(menu, product) == section {
       group_of(groups, section).has(entry_for(menu, product))
     }
   }
@@ -89,12 +91,13 @@ proof fn group_has_its_products(
 
 proof fn groups_are_apart(groups: Groups, menu: Menu, range: [Stocked]) {
   require is_grouping(groups, menu, range), range.all_distinct(product => product.id)
-  claim are_apart(groups)
+  claim are_distinct_groups(groups)
 
   prove every section, group in groups {
     group.size > 0 and group.all_distinct(entry => entry.button) and every entry in group {
       range.any(
-        product => section_of(menu, product) == section and entry.button == :product(product.id)
+        product => section_meant_for(menu, product) == section
+          and entry.button == :product(product.id)
       )
     }
   } by {
@@ -180,7 +183,7 @@ proof fn home_is_planned(menu: Menu, range: [Stocked], groups: Groups, home: [En
 }
 
 proof fn leavers_are_not_at_home(groups: Groups, home: [Entry], id: CategoryId) {
-  require are_apart(groups), is_home_of(home, groups), groups.has(id)
+  require are_distinct_groups(groups), is_home_of(home, groups), groups.has(id)
   claim group_of(groups, id).size > 0
   claim every entry in group_of(groups, id) { entry.button is :product(_) }
   claim if has_pages(groups, id) {
@@ -359,7 +362,7 @@ spec fn keeps_held(after: [Page], menu: Menu, section: CategoryId?, entries: [En
   every entry in entries {
     every was in menu.pages {
       if entry.is_held and was.category == section and was.slots.has(entry.button) {
-        after.any(now => sections.stays_put(entry.button, was, now))
+        after.any(now => sections.is_in_same_spot(entry.button, was, now))
       }
     }
   }
@@ -447,7 +450,7 @@ proof fn section_keeps_held(
   require every entry in entries {
     every was in start {
       if entry.is_held and was.slots.has(entry.button) {
-        after.any(now => sections.stays_put(entry.button, was, now))
+        after.any(now => sections.is_in_same_spot(entry.button, was, now))
       }
     }
   }
@@ -587,7 +590,7 @@ spec fn Plan.entries(self, section: CategoryId?) -> [Entry] {
 }
 
 spec fn Plan.section_showing(self, product: Stocked) -> CategoryId? {
-  section = section_of(@before, product)
+  section = section_meant_for(@before, product)
   if has_pages(@groups, section) { section } else { none }
 }
 
@@ -628,10 +631,10 @@ proof fn product_is_entered(plan: Plan, product: Stocked) {
   require plan.is_valid(), plan.range.has(product)
   claim plan.entries(plan.section_showing(product)).has(entry_for(plan.before, product))
   claim if plan.before.pinned.has(product.id) {
-    plan.section_showing(product) == section_of(plan.before, product)
+    plan.section_showing(product) == section_meant_for(plan.before, product)
   }
 
-  section = section_of(plan.before, product)
+  section = section_meant_for(plan.before, product)
   group_has_its_products(plan.groups, plan.before, plan.range, section)
 }
 
@@ -712,9 +715,9 @@ proof fn button_is_shown(plan: Plan, after: Menu, section: CategoryId?, button: 
 proof fn category_leads_to_its_own(plan: Plan, after: Menu, id: CategoryId, product: Stocked) {
   require plan.leads_to(after), has_pages(plan.groups, id), plan.range.has(product)
   claim promises.leads_to(:category(id), product.id, after)
-    == (section_of(plan.before, product) == id)
+    == (section_meant_for(plan.before, product) == id)
 
-  if section_of(plan.before, product) == id {
+  if section_meant_for(plan.before, product) == id {
     button_is_shown(plan, after, id, :product(product.id))
   }
 
@@ -746,13 +749,14 @@ proof fn category_is_held_by_its_pins(plan: Plan, after: Menu, id: CategoryId) {
 
   group_has_its_products(plan.groups, plan.before, plan.range, id)
   prove every product in plan.range {
-    promises.leads_to(:category(id), product.id, after) == (section_of(plan.before, product) == id)
+    promises.leads_to(:category(id), product.id, after)
+      == (section_meant_for(plan.before, product) == id)
   } by {
     category_leads_to_its_own(plan, after, id, product)
   }
 
   has_pin = plan.range.any(
-    product => plan.before.pinned.has(product.id) and section_of(plan.before, product) == id
+    product => plan.before.pinned.has(product.id) and section_meant_for(plan.before, product) == id
   )
   prove if has_pin { holds(after, Button.category(id)) }
   prove if holds(after, Button.category(id)) { has_pin }
@@ -764,7 +768,8 @@ proof fn category_sells_its_products(plan: Plan, after: Menu, id: CategoryId) {
     == promises.pace_of(:category(id), after, plan.range)
 
   prove every product in plan.range {
-    promises.leads_to(:category(id), product.id, after) == (section_of(plan.before, product) == id)
+    promises.leads_to(:category(id), product.id, after)
+      == (section_meant_for(plan.before, product) == id)
   } by {
     category_leads_to_its_own(plan, after, id, product)
   }
@@ -774,7 +779,8 @@ proof fn category_sells_its_products(plan: Plan, after: Menu, id: CategoryId) {
 
 proof fn paces_add_up(before: Menu, range: [Stocked], id: CategoryId, after: Menu) {
   require every product in range {
-    promises.leads_to(:category(id), product.id, after) == (section_of(before, product) == id)
+    promises.leads_to(:category(id), product.id, after)
+      == (section_meant_for(before, product) == id)
   }
 
   claim entries_in(before, range, id).sum(each => each.pace)
@@ -782,7 +788,7 @@ proof fn paces_add_up(before: Menu, range: [Stocked], id: CategoryId, after: Men
 
   sum_same(
     range,
-    product => if section_of(before, product) == id { product.pace } else { 0 },
+    product => if section_meant_for(before, product) == id { product.pace } else { 0 },
     product => if promises.leads_to(:category(id), product.id, after) { product.pace } else { 0 },
   )
 }
@@ -846,7 +852,7 @@ proof fn pin_stays(plan: Plan, after: Menu, product: Stocked) {
   require plan.leads_to(after), plan.range.has(product), plan.before.pinned.has(product.id)
   claim promises.keeps_the_way_to(product.id, plan.before, after)
 
-  section = section_of(plan.before, product)
+  section = section_meant_for(plan.before, product)
   product_is_entered(plan, product)
   held_entry_stays(plan, after, section, entry_for(plan.before, product))
   pages.tidy_pages_differ(plan.before.pages)
@@ -856,7 +862,7 @@ proof fn pin_stays(plan: Plan, after: Menu, product: Stocked) {
 
 proof fn way_to_pin_stays(plan: Plan, after: Menu, id: CategoryId, product: Stocked) {
   require plan.leads_to(after), plan.range.has(product), plan.before.pinned.has(product.id)
-  require section_of(plan.before, product) == id
+  require section_meant_for(plan.before, product) == id
   claim promises.stays_put(:category(id), plan.before, after)
 
   group_has_its_products(plan.groups, plan.before, plan.range, id)

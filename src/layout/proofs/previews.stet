@@ -17,7 +17,7 @@ spec fn is_unused(contender: Contender, proposals: [Proposal]) -> Bool {
   proposals.all(proposal => not uses_button(proposal, contender.button))
 }
 
-spec fn are_apart(proposals: [Proposal]) -> Bool {
+spec fn use_each_button_once(proposals: [Proposal]) -> Bool {
   every later in 0..proposals.size {
     every earlier in 0..later {
       not uses_button(proposals[earlier], proposals[later].forward.button)
@@ -58,7 +58,8 @@ proof fn proposal_is_true(proposal: Proposal, menu: Menu, range: [Stocked]) {
 }
 
 proof fn proposals_are_accepted(proposals: [Proposal], menu: Menu, range: [Stocked]) {
-  require are_apart(proposals), every each in proposals { is_true_proposal(each, menu, range) }
+  require use_each_button_once(proposals),
+    every each in proposals { is_true_proposal(each, menu, range) }
   claim swaps.are_allowed(swaps_of(proposals), menu)
     and swaps.all_save(swaps_of(proposals), menu, range)
   claim total_saving(swaps_of(proposals), menu, range) == proposals.sum(each => each.exact_saving())

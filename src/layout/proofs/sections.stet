@@ -37,7 +37,7 @@ spec fn is_finished(page: Page, before: [Page], entries: [Entry], first_new_id: 
     and is_old_or_new(page, before, first_new_id)
     and every entry in entries {
       if entry.is_held and page.slots.has(entry.button) {
-        before.any(was => was.slots.has(entry.button) and stays_put(entry.button, was, page))
+        before.any(was => was.slots.has(entry.button) and is_in_same_spot(entry.button, was, page))
       }
     }
 }
@@ -372,7 +372,7 @@ proof fn section_is_done(
   claim every entry in entries {
     every was in before {
       if entry.is_held and was.slots.has(entry.button) {
-        after.any(now => stays_put(entry.button, was, now))
+        after.any(now => is_in_same_spot(entry.button, was, now))
       }
     }
   }
