@@ -33,7 +33,7 @@ fn add_account(office: HeadOffice, edit tx: Tx, new: NewAccount) -> http.Respons
 
   if new.store_id is some(id)
       and tx.one<Int>("select id from {office.stores()} where id = {id}") is none {
-    fail error.new(422, "There's no store {id}.", code: "unknown_store")
+    fail inputs.unknown_store(id)
   }
 
   token = auth.new_token()

@@ -1,6 +1,8 @@
-// What several routes read from a request.
+// What several routes read from a request, and their errors for an id in a body that names nothing.
+import error
 import unicode
 import server/owned
+import ./layout/pages { CategoryId, ProductId }
 
 pub type Name = Text where is_name(it), "must be 1 to 100 printable characters, and not blank"
 
@@ -12,3 +14,15 @@ fn is_name(text: Str) -> Bool {
 
 // A list's `after` and `limit`, from the query string.
 pub type Paging = owned.Wanted<200>
+
+pub fn unknown_store(id: Int) -> error.Error {
+  error.new(422, "There's no store {id}.", code: "unknown_store")
+}
+
+pub fn unknown_product(id: ProductId) -> error.Error {
+  error.new(422, "There's no product {id}.", code: "unknown_product")
+}
+
+pub fn unknown_category(id: CategoryId) -> error.Error {
+  error.new(422, "There's no category {id}.", code: "unknown_category")
+}

@@ -4,7 +4,9 @@ import json { Json }
 import server/db { Tx }
 import server/http
 import ./access { CatalogEditor, Product }
+import ./inputs
 import ./layout/pages { ProductId }
+import ./merged_ids
 import ./products
 import ./ranges
 import ./sales
@@ -20,9 +22,11 @@ data Merge is Json { into: ProductId }
 fn merge(editor: CatalogEditor, edit tx: Tx, id: ProductId, body: Merge) -> Product {
   _ = error.found(products.find(edit tx, id))
   error.check(body.into != id, "A product can't be merged into itself.")
-  survivor = products.find(edit tx, body.into) else fail ranges.unknown_product(body.into)
+  survivor = products.find(edit tx, body.into) else fail inputs.unknown_product(body.into)
 
-  // The sales go first, since they decide which buttons fill the gaps.
+  merged_ids.record(editor, edit tx, id, body.into)
+
+  // The sales go before the menus, since they decide which buttons fill the gaps.
   sales.hand_over(editor, edit tx, id, body.into)
   for store in editor.stores_selling(edit tx, id) {
     ranges.remove_products(edit tx, store, [id])

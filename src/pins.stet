@@ -5,7 +5,7 @@ import server/http
 import ./access { Manager }
 import ./layout/changes { Spot }
 import ./layout/pages { ProductId }
-import ./ranges
+import ./merged_ids
 import ./saved_menus { Revision }
 import ./turns
 
@@ -22,6 +22,6 @@ fn pin(manager: Manager, edit tx: Tx, new: NewPin) -> Revision {
 }
 
 fn unpin(manager: Manager, edit tx: Tx, product_id: ProductId) -> Revision {
-  ranges.refuse_merged_ids(edit tx, manager.store, [product_id])
+  merged_ids.refuse_if_on_sale(edit tx, manager.store, [product_id])
   saved_menus.update(edit tx, manager.store, :unpin(product_id))
 }

@@ -59,8 +59,7 @@ fn add_product(editor: CatalogEditor, edit tx: Tx, new: NewProduct) -> Created<P
     else fail code_taken()
 
   for id in Set.of(new.store_ids) {
-    store = editor.find_store(edit tx, id)
-      else fail error.new(422, "There's no store {id}.", code: "unknown_store")
+    store = editor.find_store(edit tx, id) else fail inputs.unknown_store(id)
     ranges.add_products(edit tx, store, [ProductId(added.id.value)])
     _ = saved_menus.update(edit tx, store, :restock)
   }
@@ -125,6 +124,6 @@ fn code_taken() -> error.Error {
 
 fn require_category(edit tx: Tx, id: CategoryId) {
   if tx.one<Int>("select id from {access.categories()} where id = {id}") is none {
-    fail error.new(422, "There's no category {id}.", code: "unknown_category")
+    fail inputs.unknown_category(id)
   }
 }

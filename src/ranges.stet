@@ -6,9 +6,10 @@ import server/db { Page, Tx }
 import server/http
 import server/row
 import server/verbs { Verbs }
-import ./access { LockedStore, Manager, MergedProduct, Product, VisibleStore }
+import ./access { LockedStore, Manager, Product, VisibleStore }
 import ./inputs { Paging }
 import ./layout/pages { ProductId }
+import ./merged_ids
 import ./saved_menus { Revision }
 import ./turns
 
@@ -35,25 +36,10 @@ fn change_range(manager: Manager, edit tx: Tx, change: RangeChange) -> Revision 
   )
 
   store = manager.store
-  refuse_merged_ids(edit tx, store, change.remove)
+  merged_ids.refuse_if_on_sale(edit tx, store, change.remove)
   remove_products(edit tx, store, change.remove)
   add_products(edit tx, store, added.keys())
   saved_menus.update(edit tx, store, :restock)
-}
-
-// Fails if the store sells one of these under its survivor's id. Dropping or unpinning it by the
-// old one would do nothing, and its manager wouldn't know.
-pub fn refuse_merged_ids(edit tx: Tx, store: LockedStore, ids: [ProductId]) {
-  merged = tx.one<MergedProduct>("""
-    select * from {access.merged_products()}
-    where former_id = any({ids}) and survivor_id in (select listing.product_id from {store.listings()})
-    order by former_id limit 1
-    """)
-    else return
-  fail error.conflict(
-    "Product {merged.former_id} was merged into product {merged.survivor_id}.",
-    code: "merged_product",
-  )
 }
 
 // Skips any that the store doesn't sell.
@@ -66,7 +52,9 @@ data Listing is Row { product_id: ProductId }
 // Skips any that the store already sells.
 pub fn add_products(edit tx: Tx, store: LockedStore, ids: [ProductId]) {
   known = Set.of(tx.all<ProductId>("select id from {access.products()} where id = any({ids})"))
-  if ids.first_where(id => not known.has(id)) is some(unknown) { fail unknown_product(unknown) }
+  if ids.first_where(id => not known.has(id)) is some(unknown) {
+    fail inputs.unknown_product(unknown)
+  }
 
   listings = ids.map(product_id => Listing { product_id })
   _ = tx.insert_all(store.listings(), listings, on_conflict: "(product_id) do nothing")
@@ -76,8 +64,4 @@ pub fn add_products(edit tx: Tx, store: LockedStore, ids: [ProductId]) {
       code: "range_full",
     )
   }
-}
-
-pub fn unknown_product(id: ProductId) -> error.Error {
-  error.new(422, "There's no product {id}.", code: "unknown_product")
 }

@@ -6,8 +6,9 @@ import sql { Row }
 import time { Date }
 import server/db { Tx }
 import server/http
-import ./access { CatalogEditor, Checkout, LockedStore, MergedProduct, VisibleStore }
+import ./access { CatalogEditor, Checkout, LockedStore, VisibleStore }
 import ./layout/pages { ProductId }
+import ./merged_ids
 import ./paces
 import ./turns
 
@@ -37,7 +38,7 @@ fn report_sales(checkout: Checkout, edit tx: Tx, report: Report) -> Receipt {
     "Sales can't be reported for a day that's later than tomorrow in UTC.",
   )
 
-  current = current_ids(edit tx, report.sales.map(line => line.product_id))
+  current = merged_ids.current_ids(edit tx, report.sales.map(line => line.product_id))
   var counts = Map<ProductId, Int>(), unknown = Set<ProductId>()
   for line in report.sales {
     if current.get(line.product_id) is some(id) {
@@ -51,18 +52,6 @@ fn report_sales(checkout: Checkout, edit tx: Tx, report: Report) -> Receipt {
   paces.record(edit tx, checkout.store, day, counts)
   add_to_totals(edit tx, checkout.store, counts)
   Receipt { unknown_products: unknown.keys() }
-}
-
-// Maps each id to itself, or to its survivor's if it was merged. It leaves out any others.
-fn current_ids(edit tx: Tx, ids: [ProductId]) -> Map<ProductId, ProductId> {
-  merged =
-    tx.all<MergedProduct>("select * from {access.merged_products()} where former_id = any({ids})")
-  var current = Map.of(merged, each => (each.former_id, each.survivor_id))
-  for id in tx.all<ProductId>("select id from {access.products()} where id = any({ids})") {
-    current[id] = id
-  }
-
-  current
 }
 
 data Total is Row { product_id: ProductId, sold: Int }
@@ -95,7 +84,7 @@ fn add_to_totals(edit tx: Tx, store: LockedStore, counts: Map<ProductId, Int>) {
 
 data StoreTotal is Row { store_id: Int, product_id: ProductId, sold: Int }
 
-// Credits a merged product's sales to its survivor in every store, and any that are reported later.
+// Credits a merged product's sales to its survivor in every store.
 pub fn hand_over(editor: CatalogEditor, edit tx: Tx, merged: ProductId, survivor: ProductId) {
   totals = tx.all<StoreTotal>("select * from {editor.sales()} where product_id = {merged}")
   _ = tx.insert_all(
@@ -105,8 +94,4 @@ pub fn hand_over(editor: CatalogEditor, edit tx: Tx, merged: ProductId, survivor
   )
 
   paces.hand_over(editor, edit tx, merged, survivor)
-
-  aliases = editor.merged_products()
-  tx.execute("update {aliases} set survivor_id = {survivor} where survivor_id = {merged}")
-  tx.insert(aliases, MergedProduct { former_id: merged, survivor_id: survivor })
 }
