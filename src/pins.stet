@@ -18,10 +18,10 @@ pub fn add_routes(edit router: http.Router<Text>) {
 data NewPin is Json { product_id: ProductId, at: Spot? }
 
 fn pin(manager: Manager, edit tx: Tx, new: NewPin) -> Revision {
-  saved_menus.update(edit tx, manager.store, :pin(new.product_id, new.at))
+  saved_menus.update(edit tx, manager.store, :pin(new.product_id, new.at)).revision
 }
 
 fn unpin(manager: Manager, edit tx: Tx, product_id: ProductId) -> Revision {
   merged_ids.refuse_if_on_sale(edit tx, manager.store, [product_id])
-  saved_menus.update(edit tx, manager.store, :unpin(product_id))
+  saved_menus.update(edit tx, manager.store, :unpin(product_id)).revision
 }

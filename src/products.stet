@@ -82,18 +82,20 @@ fn edit_product(
   if holder is some(other) and other != id { fail code_taken() }
 
   tx.save(editor.products(), before, Editable { id, details })
-  var unchanged_stores = List<Int>()
-  for store in editor.stores_selling(edit tx, id) {
-    if details.category_id != before.details.category_id {
-      revision = saved_menus.revision_of(edit tx, store.visible)
-      if saved_menus.update(edit tx, store, :recategorize(id)) != revision { continue }
+  stores = editor.stores_selling(edit tx, id)
+  var already_raised = Set<Int>()
+  if details.category_id != before.details.category_id {
+    for store in stores {
+      update = saved_menus.update(edit tx, store, :recategorize(id))
+      if update.has_raised_revision { already_raised.add(store.visible.id) }
     }
-
-    unchanged_stores.push(store.visible.id)
   }
 
+  // A request raises a store's revision just once, even if it both moves a button and relabels it.
   if not details.looks_like(before.details) {
-    saved_menus.mark_relabeled(editor, edit tx, unchanged_stores)
+    yet_to_raise =
+      stores.map(store => store.visible.id).filter(each => not already_raised.has(each))
+    saved_menus.mark_relabeled(editor, edit tx, yet_to_raise)
   }
 
   error.found(find(edit tx, id))

@@ -39,7 +39,7 @@ fn change_range(manager: Manager, edit tx: Tx, change: RangeChange) -> Revision 
   merged_ids.refuse_if_on_sale(edit tx, store, change.remove)
   remove_products(edit tx, store, change.remove)
   add_products(edit tx, store, added.keys())
-  saved_menus.update(edit tx, store, :restock)
+  saved_menus.update(edit tx, store, :restock).revision
 }
 
 // Skips any that the store doesn't sell.

@@ -58,5 +58,5 @@ fn refresh(manager: Manager, edit tx: Tx, body: Refresh) -> Revision {
     fail error.conflict("The menu is at another revision.", code: "stale_revision")
   }
 
-  saved_menus.update(edit tx, manager.store, :refresh(body.swaps))
+  saved_menus.update(edit tx, manager.store, :refresh(body.swaps)).revision
 }

@@ -15,13 +15,16 @@ import ./paces
 // It goes up by one for each request that changes any part of a store's menu.
 pub data Revision is Json, Row { revision: Int }
 
+// If a change leaves every button and pin as it was, the menu keeps its revision.
+pub data Update { revision: Revision, has_raised_revision: Bool }
+
 // Call this once the store's listings and the catalog are as the change leaves them.
-pub fn update(edit tx: Tx, store: LockedStore, change: Change) -> Revision {
+pub fn update(edit tx: Tx, store: LockedStore, change: Change) -> Update {
   update_unless_refused(edit tx, store, change) catch Refusal(refusal) { fail explain(refusal) }
 }
 
 // If this fails with a Refusal or for damage, it has written nothing, so the caller can go on.
-pub fn update_unless_refused(edit tx: Tx, store: LockedStore, change: Change) -> Revision {
+pub fn update_unless_refused(edit tx: Tx, store: LockedStore, change: Change) -> Update {
   // Only a menu that has passed the checks is saved, and attendants are always told of it.
   claim before save(_, _, _, menu) { last changes.apply returned checked and checked == menu }
   claim if succeeds {
@@ -32,12 +35,14 @@ pub fn update_unless_refused(edit tx: Tx, store: LockedStore, change: Change) ->
 
   (before, range) = load_for(edit tx, store.visible, change)
   after = changes.apply(before, change, range)
-  if button_rows(after) == button_rows(before) { return revision_of(edit tx, store.visible) }
+  if button_rows(after) == button_rows(before) {
+    return Update { revision: revision_of(edit tx, store.visible), has_raised_revision: false }
+  }
 
   save(edit tx, store, before, after)
   saved = revision_of(edit tx, store.visible)
   attendants.log_moves(edit tx, store, saved.revision, before, after)
-  saved
+  Update { revision: saved, has_raised_revision: true }
 }
 
 // Returns the menu and the range, or fails if they're too damaged for this change.
