@@ -1,36 +1,22 @@
 // What attendants read: the taps to each product, and the buttons that have moved.
-import json { AsText, Json }
-import sql { Row }
+import json { Json }
 import unicode
 import server/db { Page, Tx }
 import server/http
 import server/verbs { Verbs }
-import ./access { LockedStore, VisibleStore }
+import ./access { VisibleStore }
+import ./directions { Directions, directions_to }
 import ./inputs { Paging }
-import ./labels { Labels }
-import ./layout/menus { Menu }
-import ./layout/pages { CategoryId, PageId, ProductId }
-import ./layout/places { MoveKind, Place }
+import ./labels
+import ./layout/pages { ProductId }
+import ./layout/places
+import ./move_log { LoggedMove }
 import ./sales
 import ./saved_menus
 
 pub fn add_routes(edit router: http.Router<Text>) {
   router.query("GET /stores/:store_id/taps", list_taps)
   router.query("GET /stores/:store_id/moves", list_moves)
-}
-
-// Where to find a button, such as "Fruit, page 2, slot 5, in three taps".
-pub data Directions { title: Text, page_number: Int, page_id: PageId, slot: Int, taps: Int }
-Directions is Json { is_saved = true }
-
-pub fn directions_to(place: Place, names: Labels) -> Directions {
-  Directions {
-    title: names.title(place.category),
-    page_number: place.page_number,
-    page_id: place.page_id,
-    slot: place.slot,
-    taps: place.taps,
-  }
 }
 
 data TapList is Json { revision: Int, products: List<TapLine> }
@@ -65,40 +51,6 @@ fn list_taps(store: VisibleStore, edit tx: Tx) -> TapList {
 
   products.sort_by(line => unicode.lower(line.name))
   TapList { revision: saved_menus.revision_of(edit tx, store).revision, products }
-}
-
-// It has the names as they were then, since it outlasts its product or category.
-data LoggedMove is Json, Row {
-  revision: Int,
-  position: Int,
-  moved_at: Moment,
-  kind: MoveKind,
-  label: Text,
-  product_id: ProductId?,
-  category_id: CategoryId?,
-  was_at: AsText<Directions>?,
-  now_at: AsText<Directions>?,
-}
-
-pub fn log_moves(edit tx: Tx, store: LockedStore, revision: Int, before: Menu, after: Menu) {
-  names = labels.load(edit tx, before.pages + after.pages)
-  moved_at = Clock.now()
-  var logged = List<LoggedMove>()
-  for position, move in places.moves_between(places.locate(before), places.locate(after)) {
-    logged.push(LoggedMove {
-      revision,
-      position,
-      moved_at,
-      kind: move.kind,
-      label: names.label(move.button),
-      product_id: if move.button is :product(id) { id } else { none },
-      category_id: if move.button is :category(id) { id } else { none },
-      was_at: move.was.map(place => AsText(directions_to(place, names))),
-      now_at: move.now.map(place => AsText(directions_to(place, names))),
-    })
-  }
-
-  _ = tx.insert_all(store.moves(), logged)
 }
 
 // `since` is the last revision that the attendant has seen.

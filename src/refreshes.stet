@@ -5,7 +5,7 @@ import server/db { Tx }
 import server/http
 import server/verbs { Verbs }
 import ./access { Manager, ReadingManager }
-import ./attendants { Directions }
+import ./directions { Directions, directions_to }
 import ./labels { Labels }
 import ./layout/previews { Contender }
 import ./layout/swaps { Swap }
@@ -46,7 +46,7 @@ fn button_view(contender: Contender, names: Labels) -> ButtonView {
   ButtonView {
     label: names.label(contender.button),
     pace: contender.pace,
-    at: attendants.directions_to(contender.place, names),
+    at: directions_to(contender.place, names),
   }
 }
 

@@ -6,10 +6,10 @@ import sql { Row }
 import server/db { Tx }
 import server/row
 import ./access { CatalogEditor, LockedStore, VisibleStore }
-import ./attendants
 import ./layout/changes { Change, Refusal }
 import ./layout/menus { Menu, Stocked }
 import ./layout/pages { Button, CategoryId, Page, PageId, ProductId, SlotCount }
+import ./move_log
 import ./paces
 
 // It goes up by one for each request that changes any part of a store's menu.
@@ -28,10 +28,10 @@ pub fn update_unless_refused(edit tx: Tx, store: LockedStore, change: Change) ->
   // Only a menu that has passed the checks is saved, and attendants are always told of it.
   claim before save(_, _, _, menu) { last changes.apply returned checked and checked == menu }
   claim if succeeds {
-    after save(_, _, _, _) returned _ { attendants.log_moves returned _ }
+    after save(_, _, _, _) returned _ { move_log.log_moves returned _ }
   }
 
-  claim if fails Refusal(_) { save never called and attendants.log_moves never called }
+  claim if fails Refusal(_) { save never called and move_log.log_moves never called }
 
   (before, range) = load_for(edit tx, store.visible, change)
   after = changes.apply(before, change, range)
@@ -41,7 +41,7 @@ pub fn update_unless_refused(edit tx: Tx, store: LockedStore, change: Change) ->
 
   save(edit tx, store, before, after)
   saved = revision_of(edit tx, store.visible)
-  attendants.log_moves(edit tx, store, saved.revision, before, after)
+  move_log.log_moves(edit tx, store, saved.revision, before, after)
   Update { revision: saved, has_raised_revision: true }
 }
 
