@@ -5,10 +5,10 @@ import json
 import keys
 import random
 import server/scenarios { Reply }
-import ./layout/changes { Change, Spot }
+import ./layout/changes
 import ./layout/menus { Menu, Stocked }
-import ./layout/pages { CategoryId, ProductId }
-import ./layout/swaps { Swap }
+import ./layout/pages { CategoryId, ProductId, Spot }
+import ./layout/requests { Change, Swap }
 import ./layout/tours { Tour, tour }
 import ./layout/trades
 import ./scene {

@@ -3,8 +3,8 @@ import server/access_test { Customer }
 import server/scenarios
 import server/two_worlds
 import ./greengrocers
-import ./layout/changes { Spot }
-import ./layout/swaps { Swap }
+import ./layout/pages { Spot }
+import ./layout/requests { Swap }
 import ./scene {
   new_account, new_category, new_products, new_store, office, sell, send_pin, send_range,
   send_refresh, with_server,

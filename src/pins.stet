@@ -3,8 +3,7 @@ import json { Json }
 import server/db { Tx }
 import server/http
 import ./access { Manager }
-import ./layout/changes { Spot }
-import ./layout/pages { ProductId }
+import ./layout/pages { ProductId, Spot }
 import ./merged_ids
 import ./saved_menus { Revision }
 import ./turns

@@ -5,8 +5,8 @@ import server/db { Tx }
 import server/http
 import server/row_ids
 import ./access { CatalogEditor, LockedStore }
-import ./layout/changes { Refusal }
 import ./layout/pages { ProductId, Slot }
+import ./layout/requests { Refusal }
 import ./products
 import ./saved_menus
 import ./turns

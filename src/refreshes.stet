@@ -8,7 +8,7 @@ import ./access { Manager, ReadingManager }
 import ./directions { Directions, directions_to }
 import ./labels { Labels }
 import ./layout/previews { Contender }
-import ./layout/swaps { Swap }
+import ./layout/requests { Swap }
 import ./saved_menus { Revision }
 import ./turns
 

@@ -1,7 +1,7 @@
 import keys
 import tasks
 import server/scenarios
-import ./layout/changes { Spot }
+import ./layout/pages { Spot }
 import ./scene {
   days_ago, new_account, new_catalog, new_category, new_product, new_products, new_store, office,
   pin_in_place, restock, sell, send_refresh, send_unpin, with_server,

@@ -6,9 +6,10 @@ import sql { Row }
 import server/db { Tx }
 import server/row
 import ./access { CatalogEditor, LockedStore, VisibleStore }
-import ./layout/changes { Change, Refusal }
+import ./layout/changes
 import ./layout/menus { Menu, Stocked }
 import ./layout/pages { Button, CategoryId, Page, PageId, ProductId, SlotCount }
+import ./layout/requests { Change, Refusal }
 import ./move_log
 import ./paces
 

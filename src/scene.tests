@@ -8,8 +8,8 @@ import server/db { Db, Schema }
 import server/scenarios { Reply, TestClient, as_user }
 import server/test_db
 import ./database
-import ./layout/changes { Spot }
-import ./layout/swaps { Swap }
+import ./layout/pages { Spot }
+import ./layout/requests { Swap }
 import ./main
 
 const admin_token: Str = "the admin's token for tests"

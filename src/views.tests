@@ -1,9 +1,8 @@
 // Reads what checkouts and attendants are sent, for tests. Each reply is only decoded here.
 import json { Json }
 import server/scenarios { Reply }
-import ./layout/changes { Spot }
-import ./layout/pages { Button, CategoryId, PageId, ProductId }
-import ./layout/swaps { Swap }
+import ./layout/pages { Button, CategoryId, PageId, ProductId, Spot }
+import ./layout/requests { Swap }
 import ./layout/tours { Sighting, Tour }
 import ./scene { office }
 

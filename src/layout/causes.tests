@@ -1,8 +1,8 @@
 // What README.md and NOTES.md say that a change may do to a menu, for tests. It calls nothing of
 // the code that lays one out.
-import ./changes { Change, Refusal, Spot }
 import ./menus { Menu, Stocked }
-import ./pages { Button, CategoryId, Page, PageId, ProductId }
+import ./pages { Button, CategoryId, Page, PageId, ProductId, Spot }
+import ./requests { Change, Refusal }
 import ./tours { Sighting, Tour, tour }
 
 // The pins and buttons once a change has been made, but before any page is divided or folded.

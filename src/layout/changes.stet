@@ -1,34 +1,14 @@
-// Everything that can happen to a menu.
+// Works out a menu after a change.
 import ./damage
 import ./menus { Menu, Stocked }
-import ./pages { Button, Page, PageId, ProductId }
+import ./pages { Button, Page, ProductId, Spot }
 import ./promises { holds, is_intact, is_sold, shows }
+import ./requests { Change, Refusal, Swap }
 import ./rules
 import ./sections
-import ./swaps { Swap }
+import ./swaps
 
 part proofs/changes
-
-pub data Spot { page_id: PageId, slot: Int }
-
-pub type Change =
-  | restock  // The range is different.
-  | recategorize(ProductId)
-  | pin(ProductId, Spot?)          // With no spot, it's pinned where it is.
-  | promote(ProductId, slot: Int)  // Head office pins it on the first home page.
-  | unpin(ProductId)
-  | merge(merged: ProductId, survivor: ProductId)
-  | refresh(List<Swap>)
-
-pub type Refusal =
-  | not_in_range
-  | no_such_slot
-  | wrong_category
-  | slot_is_fixed
-  | too_many_pins
-  | pinned_elsewhere
-  | bad_swap
-  | no_saving
 
 // Returns the menu after a change. `range` is what the store sells afterward.
 pub fn apply(before: Menu, change: Change, range: [Stocked]) -> Menu {
@@ -163,24 +143,6 @@ pub fn can_apply(menu: Menu, change: Change, range: [Stocked]) -> Bool {
   }
 }
 
-// The product that may move even if it was pinned, since the store has asked for that.
-pub fn Change.released_pin(self) -> ProductId? {
-  match self {
-    :pin(id, some(_)) | :unpin(id) => id
-    :pin(_, none) | :promote(_, _) => none
-    :restock | :recategorize(_) | :merge(_, _) | :refresh(_) => none
-  }
-}
-
-// The product that may be at home only because it was pinned there, was in another category, or has
-// taken over a merged product's button. So it isn't the one that stood for its category.
-fn Change.joiner(self) -> Button? {
-  match self {
-    :unpin(id) | :recategorize(id) | :merge(_, id) => :product(id)
-    :restock | :pin(_, _) | :promote(_, _) | :refresh(_) => none
-  }
-}
-
 // Returns the menu once the change itself is made, and before any page is divided or folded.
 fn drafted(before: Menu, change: Change, range: [Stocked]) -> Menu {
   proved require is_ready(before, change, range)
@@ -250,7 +212,7 @@ fn pin(edit menu: Menu, product: Stocked, spot: Spot?) {
   menu.pinned.add(product.id)
 
   // Any page may have to be divided one day, and that takes a slot for "More".
-  held = held_buttons(menu)
+  held = menus.held_buttons(menu)
   if menu.pages.any(page => page.slots.all(slot => slot is some(button) and held.has(button))) {
     fail Refusal.too_many_pins
   }
@@ -287,7 +249,7 @@ fn move_to(edit menu: Menu, product: Stocked, spot: Spot) {
     fail Refusal.wrong_category
   }
 
-  if occupant is some(other) and (other is :more or held_buttons(menu).has(other)) {
+  if occupant is some(other) and (other is :more or menus.held_buttons(menu).has(other)) {
     fail Refusal.slot_is_fixed
   }
 
@@ -295,33 +257,6 @@ fn move_to(edit menu: Menu, product: Stocked, spot: Spot) {
   menu.pages[at].slots[spot.slot] = button
   prove is_move((old menu).pages, menu.pages, button, at, spot.slot)
   prove is_free(occupant, old menu, product.id)
-}
-
-// The pinned products, and the categories whose buttons lead to one.
-pub fn held_buttons(menu: Menu) -> Set<Button> {
-  claim never panics
-  claim every button: Button {
-    result.has(button) == (holds(menu, button) and (button is :category(_) or shows(menu, button)))
-  }
-
-  var held = Set<Button>()
-  for at, page in menu.pages {
-    for slot_at, slot in page.slots {
-      invariant every button: Button {
-        held.has(button)
-          == (menu.pages[..at].any(
-            each => each.slots.any(shown => is_held_for(button, shown, each, menu))
-          ) or page.slots[..slot_at].any(shown => is_held_for(button, shown, page, menu)))
-      }
-
-      if slot is some(:product(id)) and menu.pinned.has(id) {
-        held.add(:product(id))
-        if page.category is some(category) { held.add(:category(category)) }
-      }
-    }
-  }
-
-  held
 }
 
 // The survivor takes over the merged product's button if it has none, or if only that was pinned,

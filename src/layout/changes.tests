@@ -1,3 +1,4 @@
+import ./pages { PageId }
 import ./pictures { draw_menu, parse_menu, range_of }
 
 // The pages' ids are 1; 11 and 12; and 21.

@@ -28,6 +28,33 @@ pub fn Menu.page_with(self, button: Button) -> read Page? {
   @pages.first_where(page => page.slots.has(button))
 }
 
+// The pinned products, and the categories whose buttons lead to one.
+pub fn held_buttons(menu: Menu) -> Set<Button> {
+  claim never panics
+  claim every button: Button {
+    result.has(button) == (holds(menu, button) and (button is :category(_) or shows(menu, button)))
+  }
+
+  var held = Set<Button>()
+  for at, page in menu.pages {
+    for slot_at, slot in page.slots {
+      invariant every button: Button {
+        held.has(button)
+          == (menu.pages[..at].any(
+            each => each.slots.any(shown => is_held_for(button, shown, each, menu))
+          ) or page.slots[..slot_at].any(shown => is_held_for(button, shown, page, menu)))
+      }
+
+      if slot is some(:product(id)) and menu.pinned.has(id) {
+        held.add(:product(id))
+        if page.category is some(category) { held.add(:category(category)) }
+      }
+    }
+  }
+
+  held
+}
+
 // Returns the menu once it shows just this range, moving only the buttons that the rules call for.
 // `joiner` is a product that has only now come to belong with its category.
 pub fn Menu.arranged(self, range: [Stocked], joiner: Button?) -> Menu {

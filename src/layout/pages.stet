@@ -28,6 +28,8 @@ pub type Slot = Int where 0 <= it <= max_slots - 1
 // A home page has no category, and a slot that holds none is a gap.
 pub data Page { id: PageId, category: CategoryId?, slots: List<Button?> }
 
+pub data Spot { page_id: PageId, slot: Int }
+
 pub fn Page.blank(id: PageId, category: CategoryId?, slot_count: SlotCount) -> Page {
   Page { id, category, slots: List<Button?>.filled(slot_count, none) }
 }

@@ -1,10 +1,11 @@
 // Proposes the swaps that would save shoppers the most taps.
-import ./changes { Spot }
+import ./changes
 import ./menus { Menu, Stocked }
-import ./pages { Button, CategoryId, PageId }
+import ./pages { Button, CategoryId, PageId, Spot }
 import ./places { Place }
 import ./promises
-import ./swaps { Swap, total_saving, total_taps }
+import ./requests { Swap }
+import ./swaps { total_saving, total_taps }
 
 part proofs/previews
 

@@ -1,11 +1,12 @@
 // Takes a store through a long run of random changes, and looks at each menu as a shopper would.
 import random
 import ./causes
-import ./changes { Change, Spot }
+import ./changes
 import ./menus { Menu, Stocked }
-import ./pages { Button, CategoryId, PageId, ProductId, SlotCount }
+import ./pages { Button, CategoryId, PageId, ProductId, SlotCount, Spot }
 import ./places
 import ./previews
+import ./requests { Change }
 import ./tours { Sighting, Tour, tour }
 import ./trades
 

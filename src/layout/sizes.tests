@@ -1,11 +1,12 @@
 // The largest menus that a store may have, in every shape. A request is stopped if it computes for
 // too long, and one store's menu can then hold up every change to the catalog.
 import tasks
-import ./changes { Change }
+import ./changes
 import ./menus { Menu, Stocked }
 import ./pages { CategoryId, ProductId, SlotCount }
 import ./places
 import ./previews
+import ./requests { Change }
 
 const range_size = 2_000
 

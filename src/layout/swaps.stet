@@ -1,13 +1,10 @@
 // A refresh: pairs of buttons that a manager has chosen exchange their pages and slots.
-import ./changes { Refusal, Spot }
 import ./menus { Menu, Stocked }
-import ./pages { Button, CategoryId, Page, ProductId }
+import ./pages { Button, CategoryId, Page, ProductId, Spot }
 import ./promises { holds, is_intact, pace_of, page_number_of, shows }
+import ./requests { Refusal, Swap }
 
 part proofs/swaps
-
-// `forward` is where the deeper button is.
-pub data Swap { forward: Spot, back: Spot }
 
 // Makes every swap, or none.
 pub fn make(edit menu: Menu, swaps: [Swap], range: [Stocked]) {
@@ -35,7 +32,7 @@ pub fn movable_buttons(menu: Menu, range: [Stocked]) -> Map<Spot, Movable> {
   claim every spot: Spot { result.has(spot) == can_move(button_at(spot, menu), menu) }
   claim every spot, each in result { is_true_of(each, spot, menu, range) }
 
-  (held, paces) = (changes.held_buttons(menu), paces_of(menu, range))
+  (held, paces) = (menus.held_buttons(menu), paces_of(menu, range))
   var movable = Map<Spot, Movable>()
   for at, page in menu.pages {
     for slot, shown in page.slots {

@@ -1,6 +1,7 @@
-import ./changes { Change, Refusal, Spot }
+import ./changes
 import ./pages { PageId }
 import ./pictures { draw_menu, parse_menu, range_of }
+import ./requests { Change }
 
 // 150 is pinned at home, so category 1 has a pace of 33. Category 2 leads to a pin.
 const start: List<Str> = [

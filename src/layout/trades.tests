@@ -1,10 +1,9 @@
 // What the rules say about swaps, in a slow and plain way, for tests. It calls nothing of the code
 // that makes or proposes them.
 import random
-import ./changes { Refusal, Spot }
 import ./menus { Menu, Stocked }
-import ./pages { Button }
-import ./swaps { Swap }
+import ./pages { Button, Spot }
+import ./requests { Refusal, Swap }
 import ./tours { Sighting, tour }
 
 pub data Seat { button: Button, at: Sighting, pace: Int }

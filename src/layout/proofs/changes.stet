@@ -24,12 +24,6 @@ spec fn has_slots_for_more(menu: Menu) -> Bool {
   menu.pages.all(page => promises.has_slot_for_more(page, menu))
 }
 
-spec fn is_held_for(button: Button, slot: Button?, page: Page, menu: Menu) -> Bool {
-  slot is some(:product(id))
-    and menu.pinned.has(id)
-    and (slot == button or (button is :category(category) and page.category == category))
-}
-
 spec fn is_like(was: Page, now: Page) -> Bool {
   promises.is_same_page(was, now) and now.slots.size == was.slots.size
 }
@@ -70,7 +64,7 @@ spec fn is_move(was: [Page], now: [Page], button: Button, at: Int, slot: Int) ->
 spec fn is_free(slot: Button?, menu: Menu, id: ProductId) -> Bool {
   slot is not some(:more) and every page in menu.pages {
     every shown in page.slots {
-      if slot is some(button) and is_held_for(button, shown, page, menu) {
+      if slot is some(button) and menus.is_held_for(button, shown, page, menu) {
         shown == Button.product(id)
       }
     }

@@ -2,6 +2,15 @@
 // arranging does to each, and how they add up to a menu.
 part of menus
 
+// ## Held buttons
+
+// The slot has a pin, which is this button or is behind it.
+pub spec fn is_held_for(button: Button, slot: Button?, page: Page, menu: Menu) -> Bool {
+  slot is some(:product(id))
+    and menu.pinned.has(id)
+    and (slot == button or (button is :category(category) and page.category == category))
+}
+
 // ## Sharing out the range
 
 spec fn section_meant_for(menu: Menu, product: Stocked) -> CategoryId? {
