@@ -9,6 +9,7 @@ import ./access { CatalogEditor, LockedStore, VisibleStore }
 import ./layout/changes
 import ./layout/menus { Menu, Stocked }
 import ./layout/pages { Button, CategoryId, Page, PageId, ProductId, SlotCount }
+import ./layout/promises
 import ./layout/requests { Change, Refusal }
 import ./move_log
 import ./paces
@@ -48,7 +49,7 @@ pub fn update_unless_refused(edit tx: Tx, store: LockedStore, change: Change) ->
 
 // Returns the menu and the range, or fails if they're too damaged for this change.
 pub fn load_for(edit tx: Tx, store: VisibleStore, change: Change) -> (Menu, List<Stocked>) {
-  claim if succeeds { changes.is_ready(result.0, change, result.1) }
+  claim if succeeds { promises.is_ready(result.0, change, result.1) }
 
   (menu, range) = (load(edit tx, store), load_range(edit tx, store))
   if not changes.can_apply(menu, change, range) { fail damaged(store) }

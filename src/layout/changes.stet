@@ -2,7 +2,10 @@
 import ./damage
 import ./menus { Menu, Stocked }
 import ./pages { Button, Page, ProductId, Spot }
-import ./promises { holds, is_intact, is_sold, shows }
+import ./promises {
+  holds, inherits_pin, is_at, is_intact, is_moved_by, is_on_first_page, is_pinned_after, is_ready,
+  is_sold, shows, stays_pinned,
+}
 import ./requests { Change, Refusal, Swap }
 import ./rules
 import ./sections
@@ -91,17 +94,19 @@ pub fn apply(before: Menu, change: Change, range: [Stocked]) -> Menu {
   // A refresh is refused just when the rules say. Otherwise it makes its swaps and nothing else,
   // and that saves just the taps that they save.
   claim if change is :refresh(chosen) {
-    (fails Refusal.bad_swap) == not swaps.are_allowed(chosen, before)
+    (fails Refusal.bad_swap) == not promises.are_allowed(chosen, before)
       and (fails Refusal.no_saving)
-        == (swaps.are_allowed(chosen, before) and not swaps.all_save(chosen, before, range))
-      and succeeds == (swaps.are_allowed(chosen, before) and swaps.all_save(chosen, before, range))
+        == (promises.are_allowed(chosen, before) and not promises.all_save(chosen, before, range))
+      and succeeds
+        == (promises.are_allowed(chosen, before) and promises.all_save(chosen, before, range))
   }
 
   claim if succeeds and change is :refresh(chosen) {
-    swaps.has_just_swapped(before, result, chosen)
-      and swaps.total_taps(result, range)
-        == swaps.total_taps(before, range) - swaps.total_saving(chosen, before, range)
-      and (chosen.is_empty() or swaps.total_taps(result, range) < swaps.total_taps(before, range))
+    promises.has_just_swapped(before, result, chosen)
+      and promises.total_taps(result, range)
+        == promises.total_taps(before, range) - promises.total_saving(chosen, before, range)
+      and (chosen.is_empty()
+        or promises.total_taps(result, range) < promises.total_taps(before, range))
   }
 
   // Swaps leave no page to divide or fold, and a refresh mustn't move anything else.
@@ -151,14 +156,15 @@ fn drafted(before: Menu, change: Change, range: [Stocked]) -> Menu {
   claim if succeeds { is_draft(result, before, change, range) }
   claim if succeeds { pins_where_it_may(change, before, range) }
   claim if change is :refresh(chosen) {
-    (fails Refusal.bad_swap) == not swaps.are_allowed(chosen, before)
+    (fails Refusal.bad_swap) == not promises.are_allowed(chosen, before)
       and (fails Refusal.no_saving)
-        == (swaps.are_allowed(chosen, before) and not swaps.all_save(chosen, before, range))
-      and succeeds == (swaps.are_allowed(chosen, before) and swaps.all_save(chosen, before, range))
+        == (promises.are_allowed(chosen, before) and not promises.all_save(chosen, before, range))
+      and succeeds
+        == (promises.are_allowed(chosen, before) and promises.all_save(chosen, before, range))
   }
 
   claim if succeeds and change is :refresh(chosen) {
-    swaps.is_refresh(before, result, chosen, range)
+    promises.is_refresh(before, result, chosen, range)
   }
 
   var draft = copy before
@@ -295,77 +301,4 @@ fn replace_button(edit menu: Menu, button: Button, replacement: Button?) {
   for edit page in menu.pages {
     if page.slots.find(button) is some(slot) { page.slots[slot] = replacement }
   }
-}
-
-// ## The words that `apply`'s claims use, beside those in promises.stet
-
-pub spec fn is_ready(menu: Menu, change: Change, range: [Stocked]) -> Bool {
-  is_intact(menu) and range.all_distinct(product => product.id) and match change {
-    :pin(id, _) | :promote(id, _) => not is_sold(:product(id), range) or shows(menu, :product(id))
-    :merge(merged, _) => not is_sold(:product(merged), range)
-    :refresh(_) => promises.is_laid_out(menu, range)
-    :restock | :recategorize(_) | :unpin(_) => true
-  }
-}
-
-spec fn is_pinned_after(change: Change, id: ProductId, before: Menu, range: [Stocked]) -> Bool {
-  match change {
-    :restock | :recategorize(_) | :refresh(_) => before.pinned.has(id)
-    :pin(named, _) | :promote(named, _) => before.pinned.has(id) or id == named
-    :unpin(named) => before.pinned.has(id) and id != named
-    :merge(merged, survivor) =>
-      before.pinned.has(id) or (id == survivor and inherits_pin(before, merged, survivor, range))
-  }
-}
-
-// It's pinned where it was, whether it already had a pin there or gets one now.
-spec fn stays_pinned(change: Change, id: ProductId, before: Menu) -> Bool {
-  match change {
-    :pin(named, spot) => if id == named { spot is none } else { before.pinned.has(id) }
-    :unpin(named) => before.pinned.has(id) and id != named
-    :restock | :recategorize(_) | :promote(_, _) | :merge(_, _) | :refresh(_) =>
-      before.pinned.has(id)
-  }
-}
-
-// A pin moves its product and what's in its way, a survivor may take over the other's slot, and a
-// refresh moves the buttons that it names.
-spec fn is_moved_by(change: Change, button: Button, before: Menu, range: [Stocked]) -> Bool {
-  match change {
-    :pin(id, some(spot)) => button == :product(id) or is_at(spot, button, before)
-    :promote(id, slot) => not before.pinned.has(id)
-      and (button == :product(id) or is_on_first_page(slot, button, before))
-    :merge(merged, survivor) => button == :product(merged)
-      or (button == :product(survivor)
-        and (inherits_pin(before, merged, survivor, range) or not shows(before, button)))
-    :refresh(chosen) => chosen.any(swap => swaps.names(swap, button, before))
-    :pin(_, none) | :restock | :recategorize(_) | :unpin(_) => false
-  }
-}
-
-// A survivor that the store already sells only inherits a pin at home, or in its own category.
-spec fn inherits_pin(
-  before: Menu,
-  merged: ProductId,
-  survivor: ProductId,
-  range: [Stocked],
-) -> Bool {
-  before.pinned.has(merged) and not before.pinned.has(survivor) and every product in range {
-    if product.id == survivor and shows(before, :product(survivor)) {
-      every page in before.pages {
-        if page.slots.has(Button.product(merged)) { promises.is_home_or_own(page, product) }
-      }
-    }
-  }
-}
-
-spec fn is_at(spot: Spot, button: Button, menu: Menu) -> Bool {
-  menu.pages.any(
-    page => page.id == spot.page_id and page.slots.get(spot.slot) == some(some(button))
-  )
-}
-
-spec fn is_on_first_page(slot: Int, button: Button, menu: Menu) -> Bool {
-  menu.pages.first_where(page => page.category is none) is some(home)
-    and home.slots.get(slot) == some(some(button))
 }

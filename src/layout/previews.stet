@@ -3,9 +3,9 @@ import ./changes
 import ./menus { Menu, Stocked }
 import ./pages { Button, CategoryId, PageId, Spot }
 import ./places { Place }
-import ./promises
+import ./promises { total_saving, total_taps }
 import ./requests { Swap }
-import ./swaps { total_saving, total_taps }
+import ./swaps
 
 part proofs/previews
 
@@ -27,10 +27,10 @@ fn Contender.spot(self) -> Spot { Spot { page_id: @place.page_id, slot: @place.s
 
 // Each proposal is the best among the buttons that those before it leave.
 pub fn propose(menu: Menu, range: [Stocked], most: Size) -> Preview {
-  proved require changes.is_ready(menu, :refresh([]), range)
+  proved require promises.is_ready(menu, :refresh([]), range)
 
-  claim swaps.are_allowed(swaps_of(result.proposals), menu)
-  claim swaps.all_save(swaps_of(result.proposals), menu, range)
+  claim promises.are_allowed(swaps_of(result.proposals), menu)
+  claim promises.all_save(swaps_of(result.proposals), menu, range)
   claim result.taps_now == total_taps(menu, range)
   claim result.taps_after
     == total_taps(menu, range) - total_saving(swaps_of(result.proposals), menu, range)
@@ -73,7 +73,7 @@ pub fn propose(menu: Menu, range: [Stocked], most: Size) -> Preview {
 
 // Rule 15 of NOTES.md. Nothing calls this, which is only here for its claim.
 pub fn is_kept_when_sent_back(menu: Menu, range: [Stocked], most: Size) -> ProofOnly<Bool> {
-  proved require changes.is_ready(menu, :refresh([]), range)
+  proved require promises.is_ready(menu, :refresh([]), range)
   claim succeeds and result
 
   preview = propose(menu, range, most)
@@ -135,14 +135,14 @@ pub spec fn swaps_of(proposals: [Proposal]) -> [Swap] { proposals.map(each => ea
 pub spec fn is_true_proposal(proposal: Proposal, menu: Menu, range: [Stocked]) -> Bool {
   is_contender(proposal.forward, menu, range)
     and is_contender(proposal.back, menu, range)
-    and swaps.is_allowed(proposal.swap(), menu)
-    and proposal.exact_saving() == swaps.saving(proposal.swap(), menu, range)
+    and promises.is_allowed(proposal.swap(), menu)
+    and proposal.exact_saving() == promises.saving(proposal.swap(), menu, range)
     and proposal.exact_saving() > 0
 }
 
 pub spec fn is_contender(contender: Contender, menu: Menu, range: [Stocked]) -> Bool {
-  swaps.button_at(contender.spot(), menu) == contender.button
-    and swaps.can_move(contender.button, menu)
+  promises.button_at(contender.spot(), menu) == contender.button
+    and promises.can_move(contender.button, menu)
     and places.is_place_of(contender.button, contender.place, menu)
     and contender.pace == promises.pace_of(contender.button, menu, range)
 }

@@ -1,7 +1,8 @@
 // The words that the claims about a whole menu are written in. None of this runs, and it calls
 // nothing of the code that it describes.
 import ./menus { Menu, Stocked }
-import ./pages { Button, Page, ProductId, is_tidy }
+import ./pages { Button, CategoryId, Page, ProductId, Spot, is_tidy }
+import ./requests { Change, Swap }
 
 pub spec fn shows(menu: Menu, button: Button) -> Bool {
   menu.pages.any(page => page.slots.has(button))
@@ -243,4 +244,172 @@ pub spec fn is_not_led_astray(product: Stocked, before: Menu, after: Menu) -> Bo
 
 pub spec fn is_home_or_own(page: Page, product: Stocked) -> Bool {
   page.category is none or page.category == product.category
+}
+
+// ## What a change asks for
+
+pub spec fn is_ready(menu: Menu, change: Change, range: [Stocked]) -> Bool {
+  is_intact(menu) and range.all_distinct(product => product.id) and match change {
+    :pin(id, _) | :promote(id, _) => not is_sold(:product(id), range) or shows(menu, :product(id))
+    :merge(merged, _) => not is_sold(:product(merged), range)
+    :refresh(_) => is_laid_out(menu, range)
+    :restock | :recategorize(_) | :unpin(_) => true
+  }
+}
+
+pub spec fn is_pinned_after(change: Change, id: ProductId, before: Menu, range: [Stocked]) -> Bool {
+  match change {
+    :restock | :recategorize(_) | :refresh(_) => before.pinned.has(id)
+    :pin(named, _) | :promote(named, _) => before.pinned.has(id) or id == named
+    :unpin(named) => before.pinned.has(id) and id != named
+    :merge(merged, survivor) =>
+      before.pinned.has(id) or (id == survivor and inherits_pin(before, merged, survivor, range))
+  }
+}
+
+// It's pinned where it was, whether it already had a pin there or gets one now.
+pub spec fn stays_pinned(change: Change, id: ProductId, before: Menu) -> Bool {
+  match change {
+    :pin(named, spot) => if id == named { spot is none } else { before.pinned.has(id) }
+    :unpin(named) => before.pinned.has(id) and id != named
+    :restock | :recategorize(_) | :promote(_, _) | :merge(_, _) | :refresh(_) =>
+      before.pinned.has(id)
+  }
+}
+
+// A pin moves its product and what's in its way, a survivor may take over the other's slot, and a
+// refresh moves the buttons that it names.
+pub spec fn is_moved_by(change: Change, button: Button, before: Menu, range: [Stocked]) -> Bool {
+  match change {
+    :pin(id, some(spot)) => button == :product(id) or is_at(spot, button, before)
+    :promote(id, slot) => not before.pinned.has(id)
+      and (button == :product(id) or is_on_first_page(slot, button, before))
+    :merge(merged, survivor) => button == :product(merged)
+      or (button == :product(survivor)
+        and (inherits_pin(before, merged, survivor, range) or not shows(before, button)))
+    :refresh(chosen) => chosen.any(swap => names(swap, button, before))
+    :pin(_, none) | :restock | :recategorize(_) | :unpin(_) => false
+  }
+}
+
+// A survivor that the store already sells only inherits a pin at home, or in its own category.
+pub spec fn inherits_pin(
+  before: Menu,
+  merged: ProductId,
+  survivor: ProductId,
+  range: [Stocked],
+) -> Bool {
+  before.pinned.has(merged) and not before.pinned.has(survivor) and every product in range {
+    if product.id == survivor and shows(before, :product(survivor)) {
+      every page in before.pages {
+        if page.slots.has(Button.product(merged)) { is_home_or_own(page, product) }
+      }
+    }
+  }
+}
+
+pub spec fn is_at(spot: Spot, button: Button, menu: Menu) -> Bool {
+  menu.pages.any(
+    page => page.id == spot.page_id and page.slots.get(spot.slot) == some(some(button))
+  )
+}
+
+pub spec fn is_on_first_page(slot: Int, button: Button, menu: Menu) -> Bool {
+  menu.pages.first_where(page => page.category is none) is some(home)
+    and home.slots.get(slot) == some(some(button))
+}
+
+// ## Swaps
+
+// Where there's no button this gives "More", which a swap can't name either.
+pub spec fn button_at(spot: Spot, menu: Menu) -> Button {
+  opaque
+  page = menu.pages.first_where(each => each.id == spot.page_id) else return :more
+  if page.slots.get(spot.slot) is some(some(button)) { button } else { :more }
+}
+
+pub spec fn section_of(button: Button, menu: Menu) -> CategoryId? {
+  opaque
+  page = menu.pages.first_where(each => each.slots.has(button)) else return none
+  page.category
+}
+
+pub spec fn can_move(button: Button, menu: Menu) -> Bool {
+  button is not :more and not holds(menu, button)
+}
+
+pub spec fn is_allowed(swap: Swap, menu: Menu) -> Bool {
+  (forward, back) = (button_at(swap.forward, menu), button_at(swap.back, menu))
+  can_move(forward, menu)
+    and can_move(back, menu)
+    and section_of(forward, menu) == section_of(back, menu)
+    and page_number_of(forward, menu) > page_number_of(back, menu)
+}
+
+pub spec fn names(swap: Swap, button: Button, menu: Menu) -> Bool {
+  button == button_at(swap.forward, menu) or button == button_at(swap.back, menu)
+}
+
+// Each is allowed by itself, and no button is in two.
+pub spec fn are_allowed(swaps: [Swap], menu: Menu) -> Bool {
+  swaps.all(swap => is_allowed(swap, menu)) and every later in 0..swaps.size {
+    every earlier in 0..later {
+      not names(swaps[earlier], button_at(swaps[later].forward, menu), menu)
+        and not names(swaps[earlier], button_at(swaps[later].back, menu), menu)
+    }
+  }
+}
+
+pub spec fn saving(swap: Swap, menu: Menu, range: [Stocked]) -> Int {
+  opaque
+  (forward, back) = (button_at(swap.forward, menu), button_at(swap.back, menu))
+  (pace_of(forward, menu, range) - pace_of(back, menu, range))
+    * (page_number_of(forward, menu) - page_number_of(back, menu))
+}
+
+pub spec fn all_save(swaps: [Swap], menu: Menu, range: [Stocked]) -> Bool {
+  swaps.all(swap => saving(swap, menu, range) > 0)
+}
+
+pub spec fn total_saving(swaps: [Swap], menu: Menu, range: [Stocked]) -> Int {
+  opaque
+  swaps.sum(swap => saving(swap, menu, range))
+}
+
+pub spec fn total_taps(menu: Menu, range: [Stocked]) -> Int {
+  opaque
+  range.sum(product => product.pace * taps_to(:product(product.id), menu))
+}
+
+pub spec fn is_refresh(before: Menu, after: Menu, swaps: [Swap], range: [Stocked]) -> Bool {
+  has_just_swapped(before, after, swaps)
+    and is_intact(after)
+    and is_laid_out(after, range)
+    and total_taps(after, range) == total_taps(before, range) - total_saving(swaps, before, range)
+}
+
+// Each swap's buttons are in each other's slots, and all else is as it was.
+pub spec fn has_just_swapped(before: Menu, after: Menu, swaps: [Swap]) -> Bool {
+  opaque
+  differs_only_in_slots(before, after) and every at, page in before.pages {
+    every slot, was in page.slots { is_swapped(was, after.pages[at].slots[slot], swaps, before) }
+  }
+}
+
+pub spec fn is_swapped(was: Button?, now: Button?, swaps: [Swap], menu: Menu) -> Bool {
+  (now == was or (was is some(button) and swaps.any(swap => names(swap, button, menu))))
+    and every swap in swaps {
+      (forward, back) = (button_at(swap.forward, menu), button_at(swap.back, menu))
+      (was != forward or now == back) and (was != back or now == forward)
+    }
+}
+
+pub spec fn differs_only_in_slots(before: Menu, after: Menu) -> Bool {
+  after.slot_count == before.slot_count
+    and after.next_page_id == before.next_page_id
+    and identical(after.pinned, before.pinned)
+    and after.pages.size == before.pages.size
+    and every at, was in before.pages {
+      is_same_page(was, after.pages[at]) and after.pages[at].slots.size == was.slots.size
+    }
 }

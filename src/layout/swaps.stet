@@ -1,7 +1,11 @@
 // A refresh: pairs of buttons that a manager has chosen exchange their pages and slots.
 import ./menus { Menu, Stocked }
 import ./pages { Button, CategoryId, Page, ProductId, Spot }
-import ./promises { holds, is_intact, pace_of, page_number_of, shows }
+import ./promises {
+  all_save, are_allowed, button_at, can_move, differs_only_in_slots, has_just_swapped, holds,
+  is_allowed, is_intact, is_refresh, names, pace_of, page_number_of, saving, section_of, shows,
+  total_saving, total_taps,
+}
 import ./requests { Refusal, Swap }
 
 part proofs/swaps
@@ -131,99 +135,4 @@ fn exchange(edit menu: Menu, partners: Map<Button, Button>) {
   for edit page in menu.pages {
     page.slots = page.slots.map(slot => slot.map(button => partners.get(button) else button))
   }
-}
-
-// ## The words that the claims about swaps use, beside those in promises.stet
-
-// Where there's no button this gives "More", which a swap can't name either.
-pub spec fn button_at(spot: Spot, menu: Menu) -> Button {
-  opaque
-  page = menu.pages.first_where(each => each.id == spot.page_id) else return :more
-  if page.slots.get(spot.slot) is some(some(button)) { button } else { :more }
-}
-
-pub spec fn section_of(button: Button, menu: Menu) -> CategoryId? {
-  opaque
-  page = menu.pages.first_where(each => each.slots.has(button)) else return none
-  page.category
-}
-
-pub spec fn can_move(button: Button, menu: Menu) -> Bool {
-  button is not :more and not holds(menu, button)
-}
-
-pub spec fn is_allowed(swap: Swap, menu: Menu) -> Bool {
-  (forward, back) = (button_at(swap.forward, menu), button_at(swap.back, menu))
-  can_move(forward, menu)
-    and can_move(back, menu)
-    and section_of(forward, menu) == section_of(back, menu)
-    and page_number_of(forward, menu) > page_number_of(back, menu)
-}
-
-pub spec fn names(swap: Swap, button: Button, menu: Menu) -> Bool {
-  button == button_at(swap.forward, menu) or button == button_at(swap.back, menu)
-}
-
-// Each is allowed by itself, and no button is in two.
-pub spec fn are_allowed(swaps: [Swap], menu: Menu) -> Bool {
-  swaps.all(swap => is_allowed(swap, menu)) and every later in 0..swaps.size {
-    every earlier in 0..later {
-      not names(swaps[earlier], button_at(swaps[later].forward, menu), menu)
-        and not names(swaps[earlier], button_at(swaps[later].back, menu), menu)
-    }
-  }
-}
-
-pub spec fn saving(swap: Swap, menu: Menu, range: [Stocked]) -> Int {
-  opaque
-  (forward, back) = (button_at(swap.forward, menu), button_at(swap.back, menu))
-  (pace_of(forward, menu, range) - pace_of(back, menu, range))
-    * (page_number_of(forward, menu) - page_number_of(back, menu))
-}
-
-pub spec fn all_save(swaps: [Swap], menu: Menu, range: [Stocked]) -> Bool {
-  swaps.all(swap => saving(swap, menu, range) > 0)
-}
-
-pub spec fn total_saving(swaps: [Swap], menu: Menu, range: [Stocked]) -> Int {
-  opaque
-  swaps.sum(swap => saving(swap, menu, range))
-}
-
-pub spec fn total_taps(menu: Menu, range: [Stocked]) -> Int {
-  opaque
-  range.sum(product => product.pace * promises.taps_to(:product(product.id), menu))
-}
-
-pub spec fn is_refresh(before: Menu, after: Menu, swaps: [Swap], range: [Stocked]) -> Bool {
-  has_just_swapped(before, after, swaps)
-    and is_intact(after)
-    and promises.is_laid_out(after, range)
-    and total_taps(after, range) == total_taps(before, range) - total_saving(swaps, before, range)
-}
-
-// Each swap's buttons are in each other's slots, and all else is as it was.
-pub spec fn has_just_swapped(before: Menu, after: Menu, swaps: [Swap]) -> Bool {
-  opaque
-  differs_only_in_slots(before, after) and every at, page in before.pages {
-    every slot, was in page.slots { is_swapped(was, after.pages[at].slots[slot], swaps, before) }
-  }
-}
-
-pub spec fn is_swapped(was: Button?, now: Button?, swaps: [Swap], menu: Menu) -> Bool {
-  (now == was or (was is some(button) and swaps.any(swap => names(swap, button, menu))))
-    and every swap in swaps {
-      (forward, back) = (button_at(swap.forward, menu), button_at(swap.back, menu))
-      (was != forward or now == back) and (was != back or now == forward)
-    }
-}
-
-pub spec fn differs_only_in_slots(before: Menu, after: Menu) -> Bool {
-  after.slot_count == before.slot_count
-    and after.next_page_id == before.next_page_id
-    and identical(after.pinned, before.pinned)
-    and after.pages.size == before.pages.size
-    and every at, was in before.pages {
-      promises.is_same_page(was, after.pages[at]) and after.pages[at].slots.size == was.slots.size
-    }
 }

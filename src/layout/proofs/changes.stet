@@ -310,11 +310,11 @@ proof fn takeover_is_workable(
 }
 
 proof fn refresh_is_drafted(before: Menu, chosen: List<Swap>, range: [Stocked], draft: Menu) {
-  require is_ready(before, :refresh(chosen), range), swaps.are_allowed(chosen, before)
-  require swaps.is_refresh(before, draft, chosen, range)
+  require is_ready(before, :refresh(chosen), range), promises.are_allowed(chosen, before)
+  require promises.is_refresh(before, draft, chosen, range)
   claim is_draft(draft, before, :refresh(chosen), range)
 
-  prove swaps.differs_only_in_slots(before, draft)
+  prove promises.differs_only_in_slots(before, draft)
   prove leaves_others_alone(:refresh(chosen), before, range, draft)
   prove every button: Button {
     if holds(before, button) { not is_moved_by(:refresh(chosen), button, before, range) }

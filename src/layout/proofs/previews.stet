@@ -41,8 +41,8 @@ proof fn contenders_agree(contenders: [Contender], menu: Menu, range: [Stocked])
 
 proof fn place_has_its_button(button: Button, place: Place, menu: Menu) {
   require pages.is_tidy(menu.pages), button is not :more, places.is_place_of(button, place, menu)
-  claim swaps.button_at(Spot { page_id: place.page_id, slot: place.slot }, menu) == button
-  claim swaps.section_of(button, menu) == place.category
+  claim promises.button_at(Spot { page_id: place.page_id, slot: place.slot }, menu) == button
+  claim promises.section_of(button, menu) == place.category
   claim promises.page_number_of(button, menu) == place.page_number
 }
 
@@ -60,11 +60,15 @@ proof fn proposal_is_true(proposal: Proposal, menu: Menu, range: [Stocked]) {
 proof fn proposals_are_accepted(proposals: [Proposal], menu: Menu, range: [Stocked]) {
   require use_each_button_once(proposals),
     every each in proposals { is_true_proposal(each, menu, range) }
-  claim swaps.are_allowed(swaps_of(proposals), menu)
-    and swaps.all_save(swaps_of(proposals), menu, range)
+  claim promises.are_allowed(swaps_of(proposals), menu)
+    and promises.all_save(swaps_of(proposals), menu, range)
   claim total_saving(swaps_of(proposals), menu, range) == proposals.sum(each => each.exact_saving())
 
-  sum_same(proposals, each => swaps.saving(each.swap(), menu, range), each => each.exact_saving())
+  sum_same(
+    proposals,
+    each => promises.saving(each.swap(), menu, range),
+    each => each.exact_saving(),
+  )
 }
 
 proof fn taps_add_up(found: Map<Button, Place>, menu: Menu, range: [Stocked]) {
