@@ -4,7 +4,7 @@ import ./menus { Menu, Stocked }
 import ./pages { Button, Page, ProductId, Spot }
 import ./promises {
   holds, inherits_pin, is_at, is_intact, is_moved_by, is_on_first_page, is_pinned_after, is_ready,
-  is_sold, shows, stays_pinned,
+  is_sold, refusal_of_swaps, shows, stays_pinned,
 }
 import ./requests { Change, Refusal, Swap }
 import ./rules
@@ -94,11 +94,7 @@ pub fn apply(before: Menu, change: Change, range: [Stocked]) -> Menu {
   // A refresh is refused just when the rules say. Otherwise it makes its swaps and nothing else,
   // and that saves just the taps that they save.
   claim if change is :refresh(chosen) {
-    (fails Refusal.bad_swap) == not promises.are_allowed(chosen, before)
-      and (fails Refusal.no_saving)
-        == (promises.are_allowed(chosen, before) and not promises.all_save(chosen, before, range))
-      and succeeds
-        == (promises.are_allowed(chosen, before) and promises.all_save(chosen, before, range))
+    if refusal_of_swaps(chosen, before, range) is some(refusal) { fails refusal } else { succeeds }
   }
 
   claim if succeeds and change is :refresh(chosen) {
@@ -156,11 +152,7 @@ fn drafted(before: Menu, change: Change, range: [Stocked]) -> Menu {
   claim if succeeds { is_draft(result, before, change, range) }
   claim if succeeds { pins_where_it_may(change, before, range) }
   claim if change is :refresh(chosen) {
-    (fails Refusal.bad_swap) == not promises.are_allowed(chosen, before)
-      and (fails Refusal.no_saving)
-        == (promises.are_allowed(chosen, before) and not promises.all_save(chosen, before, range))
-      and succeeds
-        == (promises.are_allowed(chosen, before) and promises.all_save(chosen, before, range))
+    if refusal_of_swaps(chosen, before, range) is some(refusal) { fails refusal } else { succeeds }
   }
 
   claim if succeeds and change is :refresh(chosen) {

@@ -2,7 +2,7 @@
 // nothing of the code that it describes.
 import ./menus { Menu, Stocked }
 import ./pages { Button, CategoryId, Page, ProductId, Spot, is_tidy }
-import ./requests { Change, Swap }
+import ./requests { Change, Refusal, Swap }
 
 pub spec fn shows(menu: Menu, button: Button) -> Bool {
   menu.pages.any(page => page.slots.has(button))
@@ -369,6 +369,12 @@ pub spec fn saving(swap: Swap, menu: Menu, range: [Stocked]) -> Int {
 
 pub spec fn all_save(swaps: [Swap], menu: Menu, range: [Stocked]) -> Bool {
   swaps.all(swap => saving(swap, menu, range) > 0)
+}
+
+// A refresh is refused for just this reason, and is made if there's none.
+pub spec fn refusal_of_swaps(swaps: [Swap], menu: Menu, range: [Stocked]) -> Refusal? {
+  if not are_allowed(swaps, menu) { return :bad_swap }
+  if all_save(swaps, menu, range) { none } else { :no_saving }
 }
 
 pub spec fn total_saving(swaps: [Swap], menu: Menu, range: [Stocked]) -> Int {

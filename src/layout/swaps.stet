@@ -3,8 +3,8 @@ import ./menus { Menu, Stocked }
 import ./pages { Button, CategoryId, Page, ProductId, Spot }
 import ./promises {
   all_save, are_allowed, button_at, can_move, differs_only_in_slots, has_just_swapped, holds,
-  is_allowed, is_intact, is_refresh, names, pace_of, page_number_of, saving, section_of, shows,
-  total_saving, total_taps,
+  is_allowed, is_intact, is_refresh, names, pace_of, page_number_of, saving, section_of,
+  refusal_of_swaps, shows, total_saving, total_taps,
 }
 import ./requests { Refusal, Swap }
 
@@ -15,10 +15,12 @@ pub fn make(edit menu: Menu, swaps: [Swap], range: [Stocked]) {
   proved require is_intact(menu) and promises.is_laid_out(menu, range)
 
   claim never panics except [add_pace]
-  claim (fails Refusal.bad_swap) == not are_allowed(swaps, old menu)
-  claim (fails Refusal.no_saving)
-    == (are_allowed(swaps, old menu) and not all_save(swaps, old menu, range))
-  claim succeeds == (are_allowed(swaps, old menu) and all_save(swaps, old menu, range))
+  claim if refusal_of_swaps(swaps, old menu, range) is some(refusal) {
+    fails refusal
+  } else {
+    succeeds
+  }
+
   claim if succeeds { is_refresh(old menu, menu, swaps, range) }
 
   partners = partners_in(swaps, menu, range)
@@ -97,9 +99,7 @@ pub fn add_pace(edit paces: Map<Button, Int>, button: Button, pace: Int) {
 fn partners_in(swaps: [Swap], menu: Menu, range: [Stocked]) -> Map<Button, Button> {
   proved require is_intact(menu)
   claim never panics except [add_pace]
-  claim (fails Refusal.bad_swap) == not are_allowed(swaps, menu)
-  claim (fails Refusal.no_saving) == (are_allowed(swaps, menu) and not all_save(swaps, menu, range))
-  claim succeeds == (are_allowed(swaps, menu) and all_save(swaps, menu, range))
+  claim if refusal_of_swaps(swaps, menu, range) is some(refusal) { fails refusal } else { succeeds }
   claim if succeeds { is_pairing(result, swaps, menu) }
 
   movable = movable_buttons(menu, range)
