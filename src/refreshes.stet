@@ -27,7 +27,7 @@ data SwapView { forward: ButtonView, back: ButtonView, taps_saved: Int }
 data ButtonView { label: Text, pace: Int, at: Directions }
 
 fn preview(manager: ReadingManager, edit tx: Tx, wanted: Wanted) -> PreviewView {
-  (menu, range) = saved_menus.load_for(edit tx, manager.store, :refresh([]))
+  (menu, range) = saved_menus.load_for_preview(edit tx, manager.store)
   proposed = previews.propose(menu, range, wanted.swaps)
   names = labels.load(edit tx, menu.pages)
   PreviewView {

@@ -9,6 +9,7 @@ import ./access { CatalogEditor, LockedStore, VisibleStore }
 import ./layout/changes
 import ./layout/menus { Menu, Stocked }
 import ./layout/pages { Button, CategoryId, Page, PageId, ProductId, SlotCount }
+import ./layout/previews
 import ./layout/promises
 import ./layout/requests { Change, Refusal }
 import ./move_log
@@ -48,11 +49,20 @@ pub fn update_unless_refused(edit tx: Tx, store: LockedStore, change: Change) ->
 }
 
 // Returns the menu and the range, or fails if they're too damaged for this change.
-pub fn load_for(edit tx: Tx, store: VisibleStore, change: Change) -> (Menu, List<Stocked>) {
+fn load_for(edit tx: Tx, store: VisibleStore, change: Change) -> (Menu, List<Stocked>) {
   claim if succeeds { promises.is_ready(result.0, change, result.1) }
 
   (menu, range) = (load(edit tx, store), load_range(edit tx, store))
   if not changes.can_apply(menu, change, range) { fail damaged(store) }
+  (menu, range)
+}
+
+// The same for a preview, which fails wherever a refresh would.
+pub fn load_for_preview(edit tx: Tx, store: VisibleStore) -> (Menu, List<Stocked>) {
+  claim if succeeds { promises.is_ready_for_swaps(result.0, result.1) }
+
+  (menu, range) = (load(edit tx, store), load_range(edit tx, store))
+  if not previews.can_propose(menu, range) { fail damaged(store) }
   (menu, range)
 }
 

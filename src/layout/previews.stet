@@ -1,5 +1,6 @@
 // Proposes the swaps that would save shoppers the most taps.
 import ./changes
+import ./damage
 import ./menus { Menu, Stocked }
 import ./pages { Button, CategoryId, PageId, Spot }
 import ./places { Place }
@@ -25,9 +26,18 @@ pub fn Proposal.swap(self) -> Swap { Swap { forward: @forward.spot(), back: @bac
 
 fn Contender.spot(self) -> Spot { Spot { page_id: @place.page_id, slot: @place.slot } }
 
+// False only if the database has been damaged from outside, or its caller has a bug.
+pub fn can_propose(menu: Menu, range: [Stocked]) -> Bool {
+  claim never panics
+  claim result == promises.is_ready_for_swaps(menu, range)
+
+  sold = Set.of(range.map(product => product.id))
+  damage.is_intact(menu) and sold.size == range.size and damage.is_laid_out(menu, range)
+}
+
 // Each proposal is the best among the buttons that those before it leave.
 pub fn propose(menu: Menu, range: [Stocked], most: Size) -> Preview {
-  proved require promises.is_ready(menu, :refresh([]), range)
+  proved require promises.is_ready_for_swaps(menu, range)
 
   claim promises.are_allowed(swaps_of(result.proposals), menu)
   claim promises.all_save(swaps_of(result.proposals), menu, range)
@@ -73,7 +83,7 @@ pub fn propose(menu: Menu, range: [Stocked], most: Size) -> Preview {
 
 // Rule 15 of NOTES.md. Nothing calls this, which is only here for its claim.
 pub fn is_kept_when_sent_back(menu: Menu, range: [Stocked], most: Size) -> ProofOnly<Bool> {
-  proved require promises.is_ready(menu, :refresh([]), range)
+  proved require promises.is_ready_for_swaps(menu, range)
   claim succeeds and result
 
   preview = propose(menu, range, most)

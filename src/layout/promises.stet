@@ -321,6 +321,11 @@ pub spec fn is_on_first_page(slot: Int, button: Button, menu: Menu) -> Bool {
 
 // ## Swaps
 
+// A preview needs all that a refresh does, since its swaps have to be accepted when they're sent.
+pub spec fn is_ready_for_swaps(menu: Menu, range: [Stocked]) -> Bool {
+  is_intact(menu) and range.all_distinct(product => product.id) and is_laid_out(menu, range)
+}
+
 // Where there's no button this gives "More", which a swap can't name either.
 pub spec fn button_at(spot: Spot, menu: Menu) -> Button {
   opaque

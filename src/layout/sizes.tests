@@ -60,7 +60,7 @@ test "no menu takes more time to preview and refresh than a request is given" {
   })
 
   preview = tasks.isolated(limits: tasks.Limits { cpu: :total(250ms) }, () => {
-    expect changes.can_apply(menu, :refresh([]), range)
+    expect previews.can_propose(menu, range)
     previews.propose(menu, range, 50)
   })
 

@@ -1,6 +1,7 @@
 import ./changes
 import ./pages { PageId }
 import ./pictures { draw_menu, parse_menu, range_of }
+import ./previews
 import ./requests { Change }
 
 // 150 is pinned at home, so category 1 has a pace of 33. Category 2 leads to a pin.
@@ -49,7 +50,7 @@ test "a bad swap is the reason for a refusal, even after one that saves nothing"
   expect refreshed([(2, 0, 1, 1), (11, 1, 11, 0)]) fails Refusal.bad_swap
 }
 
-test "a refresh isn't made on a menu that any other change would mend" {
+test "a refresh isn't made or previewed on a menu that any other change would mend" {
   (home, fruit) = each(
     ("c1 201 . .", "101 102 . >"),
     ("c1 . . .", "101 102 . ."),
@@ -60,4 +61,5 @@ test "a refresh isn't made on a menu that any other change would mend" {
   (menu, range) = (parse_menu([home, fruit]), range_of([101, 102, 201]))
   expect changes.can_apply(menu, :restock, range)
   expect not changes.can_apply(menu, :refresh([]), range)
+  expect not previews.can_propose(menu, range)
 }
