@@ -22,109 +22,25 @@ pub fn apply(before: Menu, change: Change, range: [Stocked]) -> Menu {
   claim never panics except [sections.new_page, menus.total_pace, swaps.add_pace]
   claim terminates
   claim if fails { change is :pin(_, _) | :promote(_, _) | :refresh(_) }
+  claim if change is :refresh(chosen) {
+    if refusal_of_swaps(chosen, before, range) is some(refusal) { fails refusal } else { succeeds }
+  }
+
   claim if succeeds { rules.is_sound(result, range) }
   claim if succeeds {
     rules.keeps_pins(before, result, range, change.released_pin())
   }
 
-  claim if succeeds { is_intact(result) and promises.is_sound(result, range) }
-  claim if succeeds {
-    range.all(product => promises.is_easy_to_find(product, result))
-  }
-
-  // Pinned or not, nothing that the store already sells is moved to another category's page.
-  claim if succeeds {
-    every product in range {
-      if shows(before, :product(product.id)) { promises.is_not_led_astray(product, before, result) }
-    }
-  }
-
-  claim if succeeds {
-    result.slot_count == before.slot_count and promises.adds_pages_at_the_back(before, result)
-  }
-
-  // A pin only begins or ends when the change says so, or when its product leaves the range.
-  claim if succeeds {
-    every id: ProductId {
-      result.pinned.has(id)
-        == (is_sold(:product(id), range) and is_pinned_after(change, id, before, range))
-    }
-  }
-
-  // Unless the store is moving it, it stays put, as does the category button that leads to it, and
-  // it takes no more taps.
-  claim if succeeds {
-    every id in result.pinned {
-      if stays_pinned(change, id, before) {
-        promises.keeps_the_way_to(id, before, result)
-          and promises.taps_to(:product(id), result) <= promises.taps_to(:product(id), before)
-      }
-    }
-  }
-
-  claim if succeeds and change is :pin(id, some(spot)) { is_at(spot, :product(id), result) }
-
-  claim if succeeds and change is :promote(id, slot) {
-    result.pinned.has(id)
-      and is_on_first_page(slot, :product(id), result)
-      and promises.taps_to(:product(id), result) == 1
-  }
-
-  // A survivor that inherits a pin has the very slot that was pinned.
-  claim if succeeds and change is :merge(merged, survivor) {
-    every spot: Spot {
-      if result.pinned.has(survivor)
-          and not before.pinned.has(survivor)
-          and is_at(spot, :product(merged), before) {
-        is_at(spot, :product(survivor), result)
-      }
-    }
-  }
-
-  // Apart from those that the change itself moves, no button is shuffled, and the slowest go back.
-  claim if succeeds {
-    every button: Button {
-      if not is_moved_by(change, button, before, range) {
-        promises.keeps_its_slot(button, before, result)
-          and (button is :more or promises.goes_back_only_if_slowest(button, before, result, range))
-      }
-    }
-  }
-
-  // A refresh is refused just when the rules say. Otherwise it makes its swaps and nothing else,
-  // and that saves just the taps that they save.
-  claim if change is :refresh(chosen) {
-    if refusal_of_swaps(chosen, before, range) is some(refusal) { fails refusal } else { succeeds }
-  }
-
-  claim if succeeds and change is :refresh(chosen) {
-    promises.has_just_swapped(before, result, chosen)
-      and promises.total_taps(result, range)
-        == promises.total_taps(before, range) - promises.total_saving(chosen, before, range)
-      and (chosen.is_empty()
-        or promises.total_taps(result, range) < promises.total_taps(before, range))
-  }
+  claim if succeeds { promises.is_kept_whole(before, result, range) }
+  claim if succeeds { promises.leads_none_astray(before, result, range) }
+  claim if succeeds { promises.honors_pins(before, change, result, range) }
+  claim if succeeds { promises.stays_familiar(before, change, result, range) }
+  claim if succeeds { promises.does_what_was_asked(before, change, result, range) }
 
   // Swaps leave no page to divide or fold, and a refresh mustn't move anything else.
   draft = drafted(before, change, range)
   after = if change is :refresh(_) { copy draft } else { draft.arranged(range, change.joiner()) }
-  proof {
-    if change is :refresh(chosen) {
-      draft_can_be_kept(draft, range)
-      swaps.savings_add_up(chosen, before, range)
-    }
-
-    pins_stay_put(before, change, range, draft, after)
-    new_pin_is_placed(before, change, range, draft, after)
-    if change is :promote(id, slot) {
-      promotion_takes_one_tap(before, id, slot, range, draft, after)
-    }
-
-    others_stay_familiar(before, change, range, draft, after)
-    pins_come_no_further(before, change, range, after)
-    none_is_led_astray(before, change, range, draft, after)
-  }
-
+  proof promises_are_kept(before, change, range, draft, after)
   if not rules.is_sound(after, range) { panic("the new menu isn't sound") }
   if not rules.keeps_pins(before, after, range, change.released_pin()) { panic("a pin has moved") }
   after

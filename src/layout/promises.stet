@@ -4,6 +4,81 @@ import ./menus { Menu, Stocked }
 import ./pages { Button, CategoryId, Page, ProductId, Spot, is_tidy }
 import ./requests { Change, Refusal, Swap }
 
+// ## What `changes.apply` promises of each menu that it returns
+
+pub spec fn is_kept_whole(before: Menu, after: Menu, range: [Stocked]) -> Bool {
+  is_intact(after)
+    and is_laid_out(after, range)
+    and after.slot_count == before.slot_count
+    and adds_pages_at_the_back(before, after)
+}
+
+// Pinned or not, nothing that the store already sells is moved to another category's page.
+pub spec fn leads_none_astray(before: Menu, after: Menu, range: [Stocked]) -> Bool {
+  every product in range {
+    if shows(before, :product(product.id)) { is_not_led_astray(product, before, after) }
+  }
+}
+
+// A pin only begins or ends when the change says so, or when its product leaves the range. Unless
+// the store is moving it, it stays put, as does the category button that leads to it, and it takes
+// no more taps.
+pub spec fn honors_pins(before: Menu, change: Change, after: Menu, range: [Stocked]) -> Bool {
+  every id: ProductId {
+    after.pinned.has(id)
+      == (is_sold(:product(id), range) and is_pinned_after(change, id, before, range))
+  }
+    and every id in after.pinned {
+      if stays_pinned(change, id, before) {
+        keeps_the_way_to(id, before, after)
+          and taps_to(:product(id), after) <= taps_to(:product(id), before)
+      }
+    }
+}
+
+// Apart from those that the change itself moves, no button is shuffled, and the slowest go back.
+pub spec fn stays_familiar(before: Menu, change: Change, after: Menu, range: [Stocked]) -> Bool {
+  every button: Button {
+    if not is_moved_by(change, button, before, range) {
+      keeps_its_slot(button, before, after)
+        and (button is :more or goes_back_only_if_slowest(button, before, after, range))
+    }
+  }
+}
+
+pub spec fn does_what_was_asked(
+  before: Menu,
+  change: Change,
+  after: Menu,
+  range: [Stocked],
+) -> Bool {
+  match change {
+    :pin(id, some(spot)) => is_at(spot, :product(id), after)
+    :promote(id, slot) => after.pinned.has(id)
+      and is_on_first_page(slot, :product(id), after)
+      and taps_to(:product(id), after) == 1
+
+    // A survivor that inherits a pin has the very slot that was pinned.
+    :merge(merged, survivor) => every spot: Spot {
+      if after.pinned.has(survivor)
+          and not before.pinned.has(survivor)
+          and is_at(spot, :product(merged), before) {
+        is_at(spot, :product(survivor), after)
+      }
+    }
+
+    // A refresh makes its swaps and nothing else, and that saves just the taps that they save.
+    :refresh(chosen) => has_just_swapped(before, after, chosen)
+      and total_taps(after, range)
+        == total_taps(before, range) - total_saving(chosen, before, range)
+      and (chosen.is_empty() or total_taps(after, range) < total_taps(before, range))
+
+    :pin(_, none) | :unpin(_) | :restock | :recategorize(_) => true
+  }
+}
+
+// ## Buttons and pins
+
 pub spec fn shows(menu: Menu, button: Button) -> Bool {
   menu.pages.any(page => page.slots.has(button))
 }
@@ -246,7 +321,7 @@ pub spec fn is_home_or_own(page: Page, product: Stocked) -> Bool {
   page.category is none or page.category == product.category
 }
 
-// ## What a change asks for
+// ## What each kind of change needs, pins and moves
 
 pub spec fn is_ready(menu: Menu, change: Change, range: [Stocked]) -> Bool {
   is_intact(menu) and range.all_distinct(product => product.id) and match change {

@@ -325,6 +325,64 @@ proof fn refresh_is_drafted(before: Menu, chosen: List<Swap>, range: [Stocked], 
 
 // ## From the draft to the finished menu
 
+// What `Menu.arranged` says of the menu that it returns.
+spec fn is_arranged(draft: Menu, after: Menu, range: [Stocked]) -> Bool {
+  after.slot_count == draft.slot_count
+    and promises.is_workable(after)
+    and promises.is_laid_out(after, range)
+    and keeps_pins_of(draft, after, range)
+    and promises.adds_pages_at_the_back(draft, after)
+    and every id: ProductId {
+      after.pinned.has(id) == (draft.pinned.has(id) and is_sold(:product(id), range))
+    }
+    and every button: Button {
+      promises.keeps_its_slot(button, draft, after)
+        and (button is :more or promises.goes_back_only_if_slowest(button, draft, after, range))
+    }
+}
+
+proof fn promises_are_kept(
+  before: Menu,
+  change: Change,
+  range: [Stocked],
+  draft: Menu,
+  after: Menu,
+) {
+  require is_ready(before, change, range), is_draft(draft, before, change, range)
+  require pins_where_it_may(change, before, range)
+  require if change is :refresh(chosen) {
+    identical(after, draft)
+      and promises.is_refresh(before, draft, chosen, range)
+      and promises.all_save(chosen, before, range)
+  } else {
+    is_arranged(draft, after, range)
+  }
+
+  claim promises.is_kept_whole(before, after, range)
+  claim promises.leads_none_astray(before, after, range)
+  claim promises.honors_pins(before, change, after, range)
+  claim promises.stays_familiar(before, change, after, range)
+  claim promises.does_what_was_asked(before, change, after, range)
+  claim every product in range {
+    if stays_pinned(change, product.id, before) { rules.is_pin_kept(product.id, before, after) }
+  }
+
+  if change is :refresh(chosen) {
+    draft_can_be_kept(draft, range)
+    swaps.savings_add_up(chosen, before, range)
+  }
+
+  pins_stay_put(before, change, range, draft, after)
+  new_pin_is_placed(before, change, range, draft, after)
+  if change is :promote(id, slot) {
+    promotion_takes_one_tap(before, id, slot, range, draft, after)
+  }
+
+  others_stay_familiar(before, change, range, draft, after)
+  pins_come_no_further(before, change, range, after)
+  none_is_led_astray(before, change, range, draft, after)
+}
+
 // A refresh's draft is the finished menu.
 proof fn draft_can_be_kept(draft: Menu, range: [Stocked]) {
   require is_intact(draft), promises.is_laid_out(draft, range)
