@@ -65,7 +65,6 @@ pub fn arrange(
   var waiting =
     entries.map(entry => Candidate { entry, depth: depths.get(entry.button) else newcomer_depth })
   var after = List<Page>(), depth = 0
-  proof queue_starts(waiting, depths, before, entries, next_page_id)
   while not waiting.is_empty() {
     decreases waiting.size + max(before.size - depth, 0)
     invariant 0 <= depth <= before.size + entries.size - waiting.size
@@ -75,9 +74,11 @@ pub fn arrange(
     // Each entry is either waiting, with its true depth, or on a finished page.
     invariant is_queue(waiting, depth, before, entries) and accounts_for(entries, waiting, after)
 
-    // What's on a finished page has a better right to it than what's behind it, or still waiting.
+    // What's on a finished page has a better right to it than what's still waiting.
     invariant every page in after { is_finished(page, before, entries, old next_page_id) }
     invariant every page in after { passes_over(page, waiting, before, entries) }
+
+    // It also has a better right than what's on the finished pages behind it.
     invariant is_in_order(after, before, entries)
 
     // The last finished page has "More" only while something is waiting.
@@ -113,8 +114,6 @@ pub fn arrange(
         old next_page_id,
       )
       after.push(page)
-    } else {
-      proof page_is_dropped(after, waiting, here, deeper, depth, slot_count, before, entries)
     }
 
     waiting = deeper

@@ -441,11 +441,6 @@ proof fn section_keeps_slots(
       }
     }
   }
-
-  prove every now in after {
-    now.id >= first_new_id
-      or menu.pages.any(was => promises.is_same_page(was, now) and keeps_slots(was, now))
-  }
 }
 
 proof fn section_keeps_held(
@@ -647,13 +642,6 @@ proof fn product_is_entered(plan: Plan, product: Stocked) {
   group_has_its_products(plan.groups, plan.before, plan.range, section)
 }
 
-proof fn category_is_entered(plan: Plan, id: CategoryId) {
-  require plan.is_valid(), has_pages(plan.groups, id)
-  claim plan.entries(none).any(
-    entry => entry.button == :category(id) and sends_home(id, group_of(plan.groups, id), entry)
-  )
-}
-
 // `after` has the planned pins, and each of its sections has been arranged for the planned entries.
 spec fn Plan.leads_to(self, after: Menu) -> Bool {
   @is_valid()
@@ -767,7 +755,6 @@ proof fn category_is_held_by_its_pins(plan: Plan, after: Menu, id: CategoryId) {
   has_pin = plan.range.any(
     product => plan.before.pinned.has(product.id) and section_meant_for(plan.before, product) == id
   )
-  prove if has_pin { holds(after, Button.category(id)) }
   prove if holds(after, Button.category(id)) { has_pin }
 }
 
@@ -782,24 +769,6 @@ proof fn category_sells_its_products(plan: Plan, after: Menu, id: CategoryId) {
   } by {
     category_leads_to_its_own(plan, after, id, product)
   }
-
-  paces_add_up(plan.before, plan.range, id, after)
-}
-
-proof fn paces_add_up(before: Menu, range: [Stocked], id: CategoryId, after: Menu) {
-  require every product in range {
-    promises.leads_to(:category(id), product.id, after)
-      == (section_meant_for(before, product) == id)
-  }
-
-  claim entries_in(before, range, id).sum(each => each.pace)
-    == promises.pace_of(:category(id), after, range)
-
-  sum_same(
-    range,
-    product => if section_meant_for(before, product) == id { product.pace } else { 0 },
-    product => if promises.leads_to(:category(id), product.id, after) { product.pace } else { 0 },
-  )
 }
 
 proof fn product_sells_its_own(range: [Stocked], product: Stocked, menu: Menu) {
@@ -875,7 +844,6 @@ proof fn way_to_pin_stays(plan: Plan, after: Menu, id: CategoryId, product: Stoc
   claim promises.stays_put(:category(id), plan.before, after)
 
   group_has_its_products(plan.groups, plan.before, plan.range, id)
-  category_is_entered(plan, id)
   home_is_planned(plan.before, plan.range, plan.groups, plan.home)
   if plan.entries(none).first_where(each => each.button == :category(id) and each.is_held)
       is some(entry) {

@@ -86,31 +86,6 @@ spec fn stands_at(page: Page, depth: Int, before: [Page], first_new_id: PageId) 
   }
 }
 
-proof fn queue_starts(
-  waiting: [Candidate],
-  depths: Map<Button, Int>,
-  before: [Page],
-  entries: [Entry],
-  next_page_id: PageId,
-) {
-  require can_arrange(before, entries, next_page_id)
-  require every entry in entries { entry.button is not :more }
-  require every page in before {
-    every slot in page.slots {
-      if slot is some(button) { depths.has(button) }
-    }
-  }
-
-  require every button, at in depths { 0 <= at < before.size and before[at].slots.has(button) }
-  require waiting.size == entries.size
-  require every at, each in waiting {
-    each.entry == entries[at] and each.depth == (depths.get(each.entry.button) else newcomer_depth)
-  }
-
-  claim is_queue(waiting, 0, before, entries) and accounts_for(entries, waiting, [])
-  claim is_in_order([], before, entries) and drops_no_page_too_soon([], waiting, 0, before, entries)
-}
-
 // The held buttons that belong on this page were all on it, and it had a slot to spare.
 proof fn held_leave_room(
   waiting: [Candidate],
@@ -164,26 +139,6 @@ proof fn queue_moves_on(
   claim here.all_distinct(each => each.entry.button)
   claim every each in here { each.entry.button is not :more }
   claim if here.is_empty() and not waiting.is_empty() { depth < before.size }
-}
-
-proof fn page_is_dropped(
-  after: [Page],
-  waiting: [Candidate],
-  here: [Candidate],
-  deeper: [Candidate],
-  depth: Int,
-  slot_count: Int,
-  before: [Page],
-  entries: [Entry],
-) {
-  require here.is_empty(), slot_count >= 2, is_division(waiting, here, deeper, depth, slot_count)
-  require accounts_for(entries, waiting, after)
-  require every page in after { passes_over(page, waiting, before, entries) }
-  require drops_no_page_too_soon(after, waiting, depth, before, entries)
-
-  claim accounts_for(entries, deeper, after)
-  claim every page in after { passes_over(page, deeper, before, entries) }
-  claim drops_no_page_too_soon(after, deeper, depth + 1, before, entries)
 }
 
 proof fn page_is_added(

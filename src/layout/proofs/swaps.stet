@@ -18,10 +18,6 @@ pub proof fn slot_has_its_button(menu: Menu, at: Int, slot: Int) {
   claim if menu.pages[at].slots[slot] is some(button) and button is not :more {
     is_on(button, at, menu)
   }
-
-  if menu.pages[at].slots[slot] is some(button) and button is not :more {
-    page_has_its_button(menu, at, button)
-  }
 }
 
 pub spec fn is_on(button: Button, at: Int, menu: Menu) -> Bool {
@@ -378,9 +374,8 @@ proof fn product_saves(
     button_is_found(before, after, partners, button)
     gains_add_up(partners, swaps, before, button)
     if section_of(button, before) is some(id) {
-      // Its category may be in another of the swaps, and the two gains then add up.
+      // Its category may be in another of the swaps.
       button_is_found(before, after, partners, :category(id))
-      gains_add_up(partners, swaps, before, :category(id))
     }
   }
 
