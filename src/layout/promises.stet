@@ -306,7 +306,7 @@ pub spec fn adds_pages_at_the_back(before: Menu, after: Menu) -> Bool {
   }
 }
 
-// ## Rule 19
+// ## Rule 7
 
 // The product is only on another category's page if it was on that very page already.
 pub spec fn is_not_led_astray(product: Stocked, before: Menu, after: Menu) -> Bool {
