@@ -2,7 +2,7 @@
 import error
 import json { Json }
 import server/db { Page, Tx }
-import server/http { Created, SignedIn, Staff }
+import server/http { Created, SignedIn }
 import server/verbs { Verbs }
 import ./access { CatalogEditor, Category }
 import ./inputs { Name, Paging }

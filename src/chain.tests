@@ -9,7 +9,7 @@ import ./layout/changes
 import ./layout/menus { Menu, Stocked }
 import ./layout/pages { CategoryId, ProductId, Spot }
 import ./layout/requests { Change, Swap }
-import ./layout/tours { Tour, tour }
+import ./layout/tours { tour }
 import ./layout/trades
 import ./scene {
   days_ago, new_category, new_store, office, send_merge, send_pin, send_promotion, send_range,

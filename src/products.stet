@@ -4,9 +4,9 @@ import format { Flat }
 import json { Json }
 import sql { Row }
 import server/db { Page, Tx }
-import server/http { Created, SignedIn, Staff }
+import server/http { Created, SignedIn }
 import server/verbs { Verbs }
-import ./access { CatalogEditor, Category, Product }
+import ./access { CatalogEditor, Product }
 import ./inputs { Name, Paging }
 import ./layout/pages { CategoryId, ProductId }
 import ./ranges

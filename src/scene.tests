@@ -4,7 +4,7 @@ import json
 import keys { FakeKeys }
 import sql
 import time { Date }
-import server/db { Db, Schema }
+import server/db { Db }
 import server/scenarios { Reply, TestClient, as_user }
 import server/test_db
 import ./database

@@ -1,7 +1,7 @@
 // What README.md and NOTES.md say that a change may do to a menu, for tests. It calls nothing of
 // the code that lays one out.
 import ./menus { Menu, Stocked }
-import ./pages { Button, CategoryId, Page, PageId, ProductId, Spot }
+import ./pages { Button, CategoryId, Page, ProductId, Spot }
 import ./requests { Change, Refusal }
 import ./tours { Sighting, Tour, tour }
 

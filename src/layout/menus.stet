@@ -1,9 +1,8 @@
 // A store's whole menu: the home section, and a section for each category that has a button there.
 import ./pages {
-  Button, CategoryId, Page, PageId, ProductId, SlotCount, can_precede, has_no_repeats, is_tidy,
-  keeps_slots,
+  Button, CategoryId, Page, PageId, ProductId, SlotCount, has_no_repeats, is_tidy, keeps_slots,
 }
-import ./promises { can_lay_out, has_pin_on, holds, is_workable, offers_only, shows }
+import ./promises { can_lay_out, holds, is_workable, offers_only, shows }
 import ./sections { Entry }
 
 part proofs/menus

@@ -3,7 +3,7 @@
 import tasks
 import ./changes
 import ./menus { Menu, Stocked }
-import ./pages { CategoryId, ProductId, SlotCount }
+import ./pages { CategoryId, ProductId }
 import ./places
 import ./previews
 import ./requests { Change }

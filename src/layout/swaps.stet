@@ -1,6 +1,6 @@
 // A refresh: pairs of buttons that a manager has chosen exchange their pages and slots.
 import ./menus { Menu, Stocked }
-import ./pages { Button, CategoryId, Page, ProductId, Spot }
+import ./pages { Button, CategoryId, ProductId, Spot }
 import ./promises {
   all_save, are_allowed, button_at, can_move, differs_only_in_slots, has_just_swapped, holds,
   is_allowed, is_intact, is_refresh, names, pace_of, page_number_of, saving, section_of,
