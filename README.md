@@ -80,7 +80,7 @@ A report's `day` looks like "2027-01-09". It's today in UTC by default, and may 
 A failure is `{error, code?}`. Its status is 400 for a malformed request, 404 for an unknown id in the path, 422 for an unknown product, category or store in the body, and 409 for a conflict or a refusal.
 - A write that gets 503 has saved nothing, and can be sent again. After any other 5xx, or no reply, it may have been saved.
 - A write that one account repeats within a day, with the same `Idempotency-Key` header, is done once. Another account's repeat counts again. Checkouts should send a key with their sales.
-- Dropping or unpinning a product by its id from before a merge changes nothing. If the store sells the survivor, it gets 409 with `merged_product`, and the `error` names the present survivor.
+- Dropping or unpinning a product by its id from before a merge gets 409 with `merged_product` if the store sells the survivor, and the request changes nothing. The `error` names the present survivor.
 - A refused refresh gets the first `code` that applies of `stale_revision`, `bad_swap` and `no_saving`.
 - A refused pin, or a store that a promotion skips, gets the first `code` that applies in this table.
 
@@ -124,11 +124,11 @@ These hold for **every change** to an intact menu.
 - Every page has the store's number of slots, and something on it besides "More". It has "More" just if another page follows it. Every category button opens a page, and every category with pages has one button, on a home page.
 - A pinned button keeps its page and slot, and takes no more taps, until the store moves or unpins it or its product leaves the range. The category button that leads to it stays put too.
 - A new pin is where it was asked for, and a survivor inherits a pin and its slot just as described above. No other pin appears.
-- A button that stays on its page stays in its slot. One is only pushed back if its page is left full, and all the buttons there that could move have at least its pace. This leaves out the buttons that the change itself moves: a product that's pinned to a given slot, the button in its way, a survivor that takes over a slot, and swapped buttons.
+- A button that stays on its page stays in its slot. One is only pushed back if its page is left full, and every button there has at least its pace, apart from "More", pins and the categories that lead to them. This leaves out the buttons that the change itself moves: a product that's pinned to a given slot, the button in its way, a survivor that takes over a slot, and swapped buttons.
 
 A **promotion** that isn't refused pins the product in that slot, one tap away, and moves no pin. Each store that's found to sell the product is in just one of the reply's lists, and no other store is in either. A store is only under `pinned` if the try there reported no failure, and a try that reports a refusal has saved no menu and logged no move.
 
-A **refresh** is refused as `bad_swap` just if a swap breaks the rules, and otherwise as `no_saving` just if one saves nothing. Any other makes exactly its swaps, and lowers the sum of pace times taps by just what they save. A **preview** has no more swaps than were asked for, and its paces, places, savings and `taps_now` are true. Sent back to the same menu and paces, it's accepted and gives its `taps_after`.
+A **refresh** mends nothing, so it and a preview first check that the menu has no dead end or misplaced product. It's then refused as `bad_swap` just if a swap breaks the rules, and otherwise as `no_saving` just if one saves nothing. Any other makes exactly its swaps, and lowers the sum of pace times taps by just what they save. A **preview** has no more swaps than were asked for, and its paces, places, savings and `taps_now` are true. Sent back to the same menu and paces, it's accepted and gives its `taps_after`.
 
 These are proved of **single steps**.
 - Laying out the home pages, or one category's, leaves no movable button behind a gap. A button only comes forward to a slot that no newcomer or pushed-back button wants, and only if nothing that could have come instead has a higher pace.
@@ -138,7 +138,7 @@ These are proved of **single steps**.
 As a second defense, separate code checks each new menu's buttons and pins before it's saved, and it's proved that they always pass. Postgres also refuses a product in a range without its button, or the reverse.
 
 ### Only tested
-- **The finer layout.** Only tests show just when a pin or a promotion is refused, who wins a tie, when a page is folded, and which slot a newcomer gets. The same goes for the other finer rules in NOTES.md, and for the rule that sales alone move nothing.
+- **The finer layout.** Only tests show just when a pin or a promotion is refused, who wins a tie, when a page is folded, whether an unpinned product is at home or in its category, and which slot it gets. The same goes for the other finer rules in NOTES.md, and for the rule that sales alone move nothing.
 - **Previews.** Tests show that a preview finds the best swaps.
 - **Promotions.** Tests show that one finds every store and acts as a manager's pin would, and that its reply matches what was saved.
 - **Saving and sending.** Tests cover how menus, ranges, revisions and moves are saved and sent. They show that a change to the catalog reaches every store or none.
